@@ -1,0 +1,98 @@
+// A candidate is one guess at the console's allocator. This module has its six rules, and the
+// arithmetic that follows from them.
+
+// An address or a requested size. The limit leaves room to add a header or an offset to one.
+pub type Number = Int where 0 <= it < 1 << 62
+
+// A size or a position within a heap.
+pub type Offset = Int where 0 <= it < 1 << 32
+
+pub type Header = Int where 0 <= it <= 1024
+pub type Alignment = Int where 1 <= it <= 4096 and it.is_power_of_two()
+pub type Threshold = Int where 1 <= it <= 65536
+
+// Which hole is used, of those that are large enough. Ties go to the lowest address.
+pub type Search =
+  | first   // the lowest
+  | last    // the highest
+  | next    // the first from where the last search stopped, wrapping around
+  | best    // the smallest
+  | worst   // the largest
+  | newest  // the one that was freed last
+  | oldest  // the one that was freed first
+
+// The end of a hole that a block is carved from.
+pub type End = low | high
+
+// Whether a block joins the hole below it and the hole above it as it's freed. `deferred` joins all
+// neighboring holes, but only when a request finds none that's large enough.
+pub table Merge | joins_below: Bool | joins_above: Bool {
+  off           | false             | false
+  below         | true              | false
+  above         | false             | true
+  both          | true              | true
+  deferred      | false             | false
+}
+
+pub data Candidate {
+  header: Header,
+  alignment: Alignment,
+  search: Search,
+  split: Threshold,  // The smallest leftover that becomes a hole. Less stays with the block.
+  carve: End,
+  merge: Merge,
+}
+
+// The memory that the console's allocator manages.
+pub data Arena { base: Number, size: Offset }
+
+// Some of an arena's bytes, counted from its base.
+pub data Span { start: Offset, size: Offset }
+
+pub fn Span.end(self) -> Int { @start + @size }
+
+// Returns the bytes that a request takes, with its header and padding.
+pub fn Candidate.block_size(self, request: Number) -> Int {
+  claim result >= @header + request and result > @header
+  claim result % @alignment == 0
+  claim result - @alignment < @header + max(request, 1)
+
+  (@header + max(request, 1)).round_up(@alignment)
+}
+
+// Returns the one hole of an empty heap, or none if there's no room for it. It's trimmed so that
+// the address after each header is aligned.
+pub fn Candidate.first_hole(self, arena: Arena) -> Span? {
+  claim if result is some(hole) {
+    hole.size > 0
+      and hole.end() <= arena.size
+      and hole.size % @alignment == 0
+      and (arena.base + hole.start + @header) % @alignment == 0
+  }
+
+  first_address = (arena.base + @header).round_up(@alignment)
+  start = first_address - @header - arena.base
+  if arena.size - start < @alignment { return none }
+  Span { start, size: (arena.size - start) / @alignment * @alignment }
+}
+
+// Divides a hole into a block of at least `size` bytes, and what's left over as a smaller hole.
+pub fn Candidate.divide(self, hole: Span, size: Offset) -> (Span, Span?) {
+  require 0 < size <= hole.size, hole.end() < 1 << 32
+
+  // The block is large enough, and the parts cover the hole exactly, with no overlap.
+  claim result.0.size >= size
+  claim match result.1 {
+    none => result.0 == hole
+    some(rest) => rest.size + result.0.size == hole.size
+      and min(rest.start, result.0.start) == hole.start
+      and (rest.end() == result.0.start or result.0.end() == rest.start)
+  }
+
+  leftover = hole.size - size
+  if leftover < @split { return (hole, none) }
+  match @carve {
+    :low => (Span { start: hole.start, size }, Span { start: hole.start + size, size: leftover })
+    :high => (Span { start: hole.start + leftover, size }, Span { ..hole, size: leftover })
+  }
+}
