@@ -1,0 +1,56 @@
+// A heap's bytes. Every block, used or free, describes itself in a tag at each of its ends, so a
+// block's size and its neighbors are found from an offset alone.
+//
+// A tag's outermost byte has "is free" in bit 0, and the block's size in the other seven. If the
+// size doesn't fit there, those bits are 0 and the next four bytes inward hold it. So any block has
+// room for its tags, even one of a single byte. That lets a candidate have any header, or none,
+// since a replay stores no game data that the tags could disturb.
+import ./candidate { Offset, Span }
+
+const max_short_size = 127
+
+pub data Block { span: Span, is_free: Bool }
+
+pub type Region { bytes: List<u8> } where bytes.size < 1 << 32
+
+// Only the pages that are written cost memory, so a large region is as cheap to make as a small
+// one.
+pub fn Region.new(size: Offset) -> Region { Region { bytes: List.filled(size, u8(0)) } }
+
+pub fn Region.mark(edit self, block: Block) {
+  require block.span.size > 0, block.span.end() <= @bytes.size
+
+  // The block reads back from either end, and no other block's bytes change.
+  claim @block_at(block.span.start) == block
+  claim @block_before(block.span.end()) == block
+  claim @bytes.size == old @bytes.size
+  claim every at in 0..@bytes.size {
+    block.span.start <= at < block.span.end() or @bytes[at] == (old @bytes)[at]
+  }
+
+  span = block.span
+  var tag = u8(Int(block.is_free))
+  if span.size <= max_short_size {
+    tag += u8(span.size * 2)
+  } else {
+    @bytes.store_le32(span.start + 1, u32(span.size))
+    @bytes.store_le32(span.end() - 5, u32(span.size))
+  }
+
+  @bytes[span.start] = tag
+  @bytes[span.end() - 1] = tag
+}
+
+// Returns the block that starts at this offset.
+pub fn Region.block_at(self, start: Offset) -> Block {
+  tag = @bytes[start]
+  size = if tag >= 2 { Int(tag / 2) } else { Int(@bytes.load_le32(start + 1)) }
+  Block { span: Span { start, size }, is_free: tag % 2 == 1 }
+}
+
+// Returns the block that ends at this offset.
+pub fn Region.block_before(self, end: Offset) -> Block {
+  tag = @bytes[end - 1]
+  size = if tag >= 2 { Int(tag / 2) } else { Int(@bytes.load_le32(end - 5)) }
+  Block { span: Span { start: end - size, size }, is_free: tag % 2 == 1 }
+}
