@@ -17,6 +17,8 @@ pub type Region { bytes: List<u8> } where bytes.size < 1 << 32
 // one.
 pub fn Region.new(size: Offset) -> Region { Region { bytes: List.filled(size, u8(0)) } }
 
+pub fn Region.size(self) -> Offset { @bytes.size }
+
 pub fn Region.mark(edit self, block: Block) {
   require block.span.size > 0, block.span.end() <= @bytes.size
 

@@ -1,0 +1,93 @@
+import random
+import ./candidate { End, Merge, Search }
+import ./model { Model, random_candidate }
+
+const plain = Candidate {
+  header: 0,
+  alignment: 1,
+  search: :first,
+  split: 1,
+  carve: :low,
+  merge: :off,
+}
+
+// Returns a full heap, whose blocks have these sizes, after freeing these addresses in turn.
+fn heap_with(candidate: Candidate, sizes: [Number], freed: [Int]) -> Heap {
+  var heap = Heap.new(candidate, Arena { base: 0, size: sizes.sum() })
+  for size in sizes { _ = heap.allocate(size) }
+  for address in freed { heap.free(address) }
+  heap
+}
+
+test "each search picks its own hole" {
+  (search, expected) =
+    each((Search.first, 0), (:last, 140), (:best, 20), (:worst, 30), (:newest, 90), (:oldest, 120))
+  sizes: List<Number> = [20, 10, 60, 30, 20, 25]
+  var heap = heap_with(Candidate { ..plain, search }, sizes, [120, 0, 20, 30, 140, 90])
+  expect heap.allocate(10) == expected
+}
+
+test "next fit goes on from where it stopped, and wraps around" {
+  var heap = heap_with(Candidate { ..plain, search: :next }, [10, 30], [0, 10])
+  expect heap.allocate(20) == 10
+  expect heap.allocate(10) == 30
+  expect heap.allocate(10) == 0
+}
+
+test "each way of merging leaves its own holes" {
+  (merge, small, large) = each<(Merge, Answer, Answer)>(
+    (:off, none, none),
+    (:below, 0, none),
+    (:above, 10, none),
+    (:both, 0, 0),
+    (:deferred, 0, 0),
+  )
+
+  var heap = heap_with(Candidate { ..plain, merge }, [10, 10, 10], [0, 20, 10])
+  var other = copy heap
+  expect heap.allocate(20) == small
+  expect other.allocate(30) == large
+}
+
+test "the largest request is refused, and the largest arena can be filled" {
+  arena = Arena { base: (1 << 62) - 8, size: max_offset }
+  var heap = Heap.new(Candidate { ..plain, search: each(Search.all), merge: :both }, arena)
+  expect heap.allocate((1 << 62) - 1) is none
+  expect heap.allocate(max_offset) == arena.base
+  heap.free(arena.base)
+  expect heap.allocate(1) == arena.base
+}
+
+// One heap is restarted for each run, so every run but the first begins on the bytes of another.
+test "agrees with the model, and never hands out bytes that are in use or outside the arena" {
+  var rng = random.new(each(0..10)), heap = Heap.new(plain, Arena { base: 0, size: 0 })
+  for search in Search.all {
+    for merge in Merge.all {
+      candidate = Candidate { ..random_candidate(edit rng, 20, 32, 40), search, merge }
+      arena = Arena { base: rng.below(100), size: rng.below(3000) }
+      heap.restart(candidate, arena)
+      var model = Model.new(candidate, arena), live = List<(Int, Int)>()
+      for _ in 0..200 {
+        if not live.is_empty() and rng.chance(0.45) {
+          (address, _) = live.swap_remove(rng.below(live.size))
+          heap.free(address)
+          model.free(address)
+          continue
+        }
+
+        request = rng.below(if rng.chance(0.8) { 40 } else { 400 })
+        answer = heap.allocate(request)
+        expect answer == model.allocate(request)
+
+        address = answer else continue
+        end = address + request
+        expect address % candidate.alignment == 0
+        expect arena.base <= address - candidate.header and end <= arena.base + arena.size
+        expect live.all(
+          other => end + candidate.header <= other.0 or other.1 + candidate.header <= address
+        )
+        live.push((address, end))
+      }
+    }
+  }
+}
