@@ -96,3 +96,16 @@ pub fn Candidate.divide(self, hole: Span, size: Offset) -> (Span, Span?) {
     :high => (Span { start: hole.start + leftover, size }, Span { ..hole, size: leftover })
   }
 }
+
+// Raising the threshold changes nothing until it passes a leftover that was split off. The search
+// relies on this to try a whole range of thresholds in one replay.
+pub proof fn higher_threshold_divides_alike(
+  candidate: Candidate,
+  higher: Threshold,
+  hole: Span,
+  size: Offset,
+) {
+  require 0 < size <= hole.size, hole.end() < 1 << 32, higher >= candidate.split
+  require if candidate.divide(hole, size).1 is some(rest) { higher <= rest.size }
+  claim Candidate { ..candidate, split: higher }.divide(hole, size) == candidate.divide(hole, size)
+}

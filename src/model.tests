@@ -89,3 +89,26 @@ pub fn random_candidate(
     merge: Merge.all[rng.below(Merge.all.size)],
   }
 }
+
+// Returns the log of a game that makes random calls to a console with these rules.
+pub fn random_log(edit rng: random.Rng, rules: Candidate, arena: Arena, calls: Int) -> Text {
+  var model = Model.new(rules, arena), live = List<Int>(), log = "heap {arena.base} {arena.size}\n"
+  for _ in 0..calls {
+    if not live.is_empty() and rng.chance(0.4) {
+      address = live.swap_remove(rng.below(live.size))
+      model.free(address)
+      log.add("free {address}\n")
+      continue
+    }
+
+    request = rng.below(1 + arena.size / (if rng.chance(0.8) { 16 } else { 3 }))
+    if model.allocate(request) is some(address) {
+      live.push(address)
+      log.add("alloc {request} -> {address}\n")
+    } else {
+      log.add("alloc {request} -> refused\n")
+    }
+  }
+
+  log
+}

@@ -1,0 +1,108 @@
+import random
+import ./model { Model, random_candidate, random_log }
+
+const small = Limits { header: 3, alignment: 4, split: 7 }
+
+fn parse(text: Str) -> Logs {
+  var logs = Logs.new()
+  logs.add_file("a.log", text)
+  logs
+}
+
+// Lists the candidates of `small`, without the search's help.
+fn small_candidates() -> List<Candidate> {
+  sizes = [
+    (1, 1),
+    (1, 2),
+    (1, 3),
+    (1, 4),
+    (1, 5),
+    (1, 6),
+    (1, 7),
+    (2, 2),
+    (2, 4),
+    (2, 6),
+    (2, 8),
+    (4, 4),
+    (4, 8),
+  ]
+  var all = List<Candidate>()
+  for header in 0..=3 {
+    for (alignment, split) in sizes {
+      for order in Search.all {
+        for merge in Merge.all {
+          for carve in End.all {
+            all.push(Candidate { header, alignment, search: order, split, carve, merge })
+          }
+        }
+      }
+    }
+  }
+
+  all
+}
+
+// Returns how many events the model reproduces, and what it gives for the next.
+fn model_match(events: [Event], rules: Candidate) -> (Int, Answer) {
+  var model = Model.new(rules, Arena { base: 0, size: 0 })
+  for index, event in events {
+    match event {
+      :start(arena) => model = Model.new(rules, arena)
+      :free(address) => model.free(address)
+      :allocate(request, logged) => {
+        answer = model.allocate(request)
+        if answer != logged { return (index, answer) }
+      }
+    }
+  }
+
+  (events.size, none)
+}
+
+fn listed(findings: Findings) -> List<(Candidate, Answer)> {
+  findings.finalists.flat_map(finalist => {
+    List.filled_by(finalist.family.size(), i => (finalist.family.member(i), finalist.answer))
+  })
+}
+
+test "a log with no calls rules out nothing" {
+  found = listed(search(parse("heap 0 64"), small)).map(pair => pair.0)
+  expect Set.of(found) == Set.of(small_candidates())
+  expect found.size == small_candidates().size and found.size == small.candidate_count()
+}
+
+// If the second run comes from another console, there's usually no survivor.
+test "finds exactly the candidates that get furthest when each is replayed on the model" {
+  var rng = random.new(each(0..12))
+  calls = each(3, 12, 40)
+  is_one_console = each(true, false)
+  truth = random_candidate(edit rng, 3, 4, 7)
+  other = if is_one_console {
+    truth
+  } else {
+    Candidate { ..random_candidate(edit rng, 3, 4, 7), header: truth.header, carve: truth.carve }
+  }
+
+  first_run = random_log(edit rng, truth, Arena { base: rng.below(9), size: rng.below(120) }, calls)
+  second_run =
+    random_log(edit rng, other, Arena { base: rng.below(9), size: rng.below(120) }, calls)
+  logs = parse(first_run + second_run)
+
+  outcomes = small_candidates().map(candidate => (candidate, model_match(logs.events, candidate)))
+  longest = try outcomes.map(((_, (matched, _))) => matched).max()
+  expected = outcomes.filter_map(((candidate, (matched, answer))) => {
+    if matched == longest { (candidate, answer) } else { none }
+  })
+
+  findings = search(logs, small)
+  expect findings.matched == longest
+  expect Set.of(listed(findings)) == Set.of(expected) and listed(findings).size == expected.size
+  if is_one_console {
+    expect longest == logs.events.size and expected.has((truth, none))
+  }
+}
+
+test "an address that's given twice, or is outside the heap, ends every match" {
+  logs = parse("heap 16 64\nalloc 4 -> 16\nalloc 4 -> {each(16, 0, 80)}\nfree 16")
+  expect search(logs, small).matched == 2
+}
