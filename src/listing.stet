@@ -1,0 +1,81 @@
+// Lists candidates as a table. A short log can leave millions, so a cell may hold several values,
+// and a row stands for every combination of them. Each candidate is in exactly one row.
+import ./candidate { End, Merge, Search }
+import ./search { Family }
+
+type Column = header | alignment | search | split | carve | merge
+
+// A cell for each Column, holding numbers, or the positions of cases. The split's cell holds its
+// lowest value and its highest.
+type Row = List<List<Int>>
+
+pub fn headings() -> List<Text> { Column.all.map(column => Text(column.name)) }
+
+// Returns the words in each cell of each row. The families mustn't overlap.
+pub fn rows(families: [Family]) -> List<List<Text>> {
+  var grouped = families.map(family => row_of(family))
+
+  // Alignments aren't combined, since each one sets the step between its row's thresholds.
+  for column in [Column.merge, :search, :carve, :header] { grouped = combine(grouped, column) }
+  grouped.sort()
+  grouped.map(row => Column.all.map(column => cell_text(column, row[Int(column)])))
+}
+
+fn row_of(family: Family) -> Row {
+  lowest = family.lowest
+  Column.all.map(column => match column {
+    :header => [lowest.header]
+    :alignment => [lowest.alignment]
+    :search => [Int(lowest.search)]
+    :split => [lowest.split, family.highest_split]
+    :carve => [Int(lowest.carve)]
+    :merge => [Int(lowest.merge)]
+  })
+}
+
+// Makes one row of those that differ only in this column.
+fn combine(take separate: List<Row>, column: Column) -> List<Row> {
+  var cells = Map<Row, List<Int>>()
+  for row in take separate {
+    var others = row
+    cell = replace(edit others[Int(column)], [])
+    cells.get_or_insert(others, []).append(cell)
+  }
+
+  cells.map((others, cell) => {
+    var row = copy others
+    row[Int(column)] = cell.sorted()
+    row
+  })
+}
+
+fn cell_text(column: Column, cell: [Int]) -> Text {
+  match column {
+    :header | :alignment => numbers_text(cell)
+    :split => range_text(cell[0], cell[1])
+    :search => cases_text(cell, Search.all.map(choice => choice.name))
+    :carve => cases_text(cell, End.all.map(choice => choice.name))
+    :merge => cases_text(cell, Merge.all.map(choice => choice.name))
+  }
+}
+
+fn cases_text(positions: [Int], names: [Str]) -> Text {
+  if positions.size == names.size { "any" } else { positions.map(at => names[at]).join(",") }
+}
+
+// Shortens each run of consecutive numbers, as in "0,4-7".
+fn numbers_text(numbers: [Int]) -> Text {
+  var ranges = List<Text>(), first = 0
+  for at, number in numbers {
+    if numbers.get(at + 1) != number + 1 {
+      ranges.push(range_text(numbers[first], number))
+      first = at + 1
+    }
+  }
+
+  ranges.join(",")
+}
+
+fn range_text(low: Int, high: Int) -> Text {
+  if low == high { "{low}" } else { "{low}-{high}" }
+}

@@ -1,0 +1,80 @@
+import random
+import ./candidate { Candidate }
+
+const plain = Candidate {
+  header: 4,
+  alignment: 8,
+  search: :best,
+  split: 16,
+  carve: :low,
+  merge: :off,
+}
+
+fn alone(candidate: Candidate) -> Family {
+  Family { lowest: candidate, highest_split: candidate.split }
+}
+
+expect numbers_text([0, 4, 5, 6, 7, 9, 10]) == "0,4-7,9-10"
+
+test "rows are combined only if they differ in one cell" {
+  var families =
+    Merge.all.map(merge => Family { lowest: Candidate { ..plain, merge }, highest_split: 40 })
+  families.push(alone(Candidate { ..plain, header: 2, search: :next }))
+  families.push(alone(Candidate { ..plain, header: 2, search: :first }))
+  families.push(alone(Candidate { ..plain, header: 2, carve: :high }))
+  expect rows(families).map(row => row.join(" "))
+    == ["2 8 first,next 16 low off", "2 8 best 16 high off", "4 8 best 16-40 low any"]
+}
+
+fn read_numbers(cell: Str, step: Int) -> List<Int> {
+  var numbers = List<Int>()
+  for range in cell.split(',') {
+    ends = range.split('-').map(word => word.to_int() else panic("not a number"))
+    for number in ends[0]..=ends[ends.size - 1] by step { numbers.push(number) }
+  }
+
+  numbers
+}
+
+fn allows(cell: Str, name: Str) -> Bool { cell == "any" or cell.split(',').has(name) }
+
+// Reads a row as README.md tells a user to.
+fn read_row(row: [Text]) -> List<Candidate> {
+  var found = List<Candidate>()
+  alignment = row[1].to_int() else panic("not a number")
+  for header in read_numbers(row[0], 1) {
+    for search in Search.all.filter(choice => allows(row[2], choice.name)) {
+      for split in read_numbers(row[3], alignment) {
+        for carve in End.all.filter(choice => allows(row[4], choice.name)) {
+          for merge in Merge.all.filter(choice => allows(row[5], choice.name)) {
+            found.push(Candidate { header, alignment, search, split, carve, merge })
+          }
+        }
+      }
+    }
+  }
+
+  found
+}
+
+test "the table reads back as the same candidates, each once" {
+  var rng = random.new(each(0..5)), families = List<Family>(), expected = Set<Candidate>()
+  density = each(0.0, 0.05, 0.5, 0.98, 1.0)
+  for candidate in read_row(["0-5", "2", "any", "2", "any", "any"])
+      + read_row(["3", "4", "any", "4", "any", "any"]) {
+    if not rng.chance(density) { continue }
+    steps = if rng.chance(density) { 2 } else { 0 }
+    families.push(Family {
+      lowest: candidate,
+      highest_split: candidate.split + steps * candidate.alignment,
+    })
+
+    for step in 0..=steps {
+      expected.add(Candidate { ..candidate, split: candidate.split + step * candidate.alignment })
+    }
+  }
+
+  rng.shuffle(edit families)
+  listed = rows(families).flat_map(row => read_row(row))
+  expect Set.of(listed) == expected and listed.size == expected.size
+}
