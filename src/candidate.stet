@@ -8,7 +8,10 @@ pub type Number = Int where 0 <= it < 1 << 62
 pub type Offset = Int where 0 <= it < 1 << 32
 
 pub type Header = Int where 0 <= it <= 1024
-pub type Alignment = Int where 1 <= it <= 4096 and it.is_power_of_two()
+
+pub type Alignment = Int
+  where 1 <= it <= 4096 and it.is_power_of_two(), "must be a power of two, up to 4096"
+
 pub type Threshold = Int where 1 <= it <= 65536
 
 // Which hole is used, of those that are large enough. Ties go to the lowest address.

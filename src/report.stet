@@ -1,0 +1,56 @@
+// Puts what the search found into words.
+import unicode
+import ./heap { Answer }
+import ./listing
+import ./logs { Event, Logs }
+import ./search { Family, Findings, Limits }
+
+// A bad first address leaves every candidate tied, each with its own wrong answer.
+const max_mismatch_rows = 20
+
+pub fn survivors(logs: Logs, limits: Limits, families: [Family]) -> Text {
+  count = families.sum(family => family.size())
+  verb = if count == 1 { "reproduces" } else { "reproduce" }
+  """
+    {count.with_commas()} of {candidates_text(limits)} {verb} the {calls_text(logs.events)} logged.
+
+    {unicode.format_table([listing.headings()] + listing.rows(families), [])}
+    """
+}
+
+pub fn longest_match(logs: Logs, limits: Limits, findings: Findings) -> Text {
+  :allocate(request, logged) =
+    logs.events[findings.matched] else panic("only a request can mismatch")
+
+  var rows = List<List<Text>>()
+  for answer, group in findings.finalists.group_by(finalist => finalist.answer) {
+    for row in listing.rows(group.map(finalist => finalist.family)) {
+      rows.push(row + [answer_text(answer)])
+    }
+  }
+
+  shown = [listing.headings() + ["gives"]] + rows.first_items(max_mismatch_rows)
+  count = findings.finalists.sum(finalist => finalist.family.size())
+  var text = """
+    None of {candidates_text(limits)} reproduces the {calls_text(logs.events)} logged.
+    The longest match is {calls_text(logs.events[..findings.matched])}, by {count.with_noun("candidate")}. It ends at
+    {logs.place_of(findings.matched)}: alloc {request} -> {answer_text(logged)}
+
+    {unicode.format_table(shown, [])}
+    """
+  if rows.size > max_mismatch_rows {
+    text.add("and {(rows.size - max_mismatch_rows).with_noun("more row")}\n")
+  }
+
+  text
+}
+
+fn candidates_text(limits: Limits) -> Text { limits.candidate_count().with_noun("candidate") }
+
+fn calls_text(events: [Event]) -> Text {
+  events.count(event => event is not :start(_)).with_noun("call")
+}
+
+fn answer_text(answer: Answer) -> Text {
+  if answer is some(address) { "0x{address.hex(1)}" } else { "refused" }
+}
