@@ -88,6 +88,18 @@ pub fn Heap.free(edit self, address: Int) {
   @add_hole(hole, @free_count)
 }
 
+// Returns every block, used or free, by address.
+pub fn Heap.blocks(self) -> List<Block> {
+  var blocks = List<Block>(), at = @usable.start
+  while at < @usable.end() {
+    block = @region.block_at(at)
+    blocks.push(block)
+    at = block.span.end()
+  }
+
+  blocks
+}
+
 // Joins every group of neighboring holes. The result is as new as its newest part.
 fn Heap.sweep(edit self) {
   var at = @usable.start

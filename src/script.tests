@@ -1,0 +1,44 @@
+import ./model { random_candidate }
+
+const plain = Candidate {
+  header: 4,
+  alignment: 4,
+  search: :first,
+  split: 4,
+  carve: :low,
+  merge: :off,
+}
+
+const arena = Arena { base: 0, size: 64 }
+
+test "freeing a request that was refused does nothing" {
+  var heap = Heap.new(plain, arena)
+  script = Script {
+    arena,
+    steps: [:allocate(99), :allocate(8), :free(0), :allocate(8), :free(1), :allocate(8)],
+  }
+
+  expect script.run(plain, edit heap) == [none, 4, none, 16, none, 4]
+  expect free_sizes(heap) == [40]
+}
+
+test "dropping a step keeps each free with its request" {
+  script = Script { arena, steps: [:allocate(1), :free(0), :allocate(2), :free(2)] }
+  expect script.without(0).steps == [:allocate(2), :free(0)]
+  expect script.without(1).steps == [:allocate(1), :allocate(2), :free(1)]
+}
+
+test "a made-up script frees only earlier requests, and each only once" (seed: u32, size: u8) {
+  var rng = random.new(seed), script = Script { arena: Arena { base: 3, size }, steps: [] }
+  var heap = Heap.new(plain, arena)
+  script.grow_to(6, random_candidate(edit rng, 8, 8, 32), edit heap, edit rng)
+  script = script.without(rng.below(6))
+  script.grow_to(12, random_candidate(edit rng, 8, 8, 32), edit heap, edit rng)
+  expect script.steps.size == 12
+  for at, step in script.steps {
+    if step is :free(earlier) {
+      expect earlier < at and script.steps[earlier] is :allocate(_)
+      expect not script.steps[..at].has(step)
+    }
+  }
+}
