@@ -41,6 +41,12 @@ pub fn Family.member(self, index: Int) -> Candidate {
   Candidate { ..@lowest, split: @lowest.split + index * @lowest.alignment }
 }
 
+pub fn Family.has(self, candidate: Candidate) -> Bool {
+  candidate == Candidate { ..@lowest, split: candidate.split }
+    and @lowest.split <= candidate.split <= @highest_split
+    and (candidate.split - @lowest.split) % @lowest.alignment == 0
+}
+
 pub fn search(logs: Logs, limits: Limits) -> Findings {
   // Candidates that last long tend to share a header and an alignment, so dividing the work by the
   // other rules spreads them over the cores.

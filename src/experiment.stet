@@ -1,0 +1,147 @@
+// Looks for a short script whose results differ among the survivors. A random search proposes one,
+// and `confirm` decides whether it may be suggested.
+import random { Rng }
+import ./candidate { Arena, Candidate }
+import ./heap { Answer, Heap }
+import ./script { Script }
+import ./search { Family }
+
+const max_steps = 12
+
+// Scripts are scored on this many survivors, since there can be millions.
+const max_panel_size = 32
+const panel_count = 10
+const tries_per_panel = 3000
+
+pub data Forecast { candidate: Candidate, answers: List<Answer> }
+
+// There's a forecast for each different result that was seen.
+pub data Experiment { script: Script, forecasts: List<Forecast> }
+
+// Returns none if it finds no difference. The same survivors always get the same experiment.
+pub fn suggest(survivors: [Family], arenas: [Arena]) -> Experiment? {
+  require not arenas.is_empty()
+
+  // At least two survivors are named, and running the script gives a different result for each.
+  claim if result is some(experiment) { tells_apart(experiment, survivors) }
+
+  if survivors.sum(family => family.size()) < 2 { return none }
+  var rng = random.new(1)
+  for _ in 0..panel_count {
+    panel = choose_panel(survivors, edit rng)
+    if confirm(best_script(panel, arenas, edit rng), panel, survivors) is some(experiment) {
+      return experiment
+    }
+  }
+
+  none
+}
+
+spec fn tells_apart(experiment: Experiment, survivors: [Family]) -> Bool {
+  forecasts = experiment.forecasts
+  forecasts.size >= 2
+    and (every forecast in forecasts { is_survivor(forecast.candidate, survivors) })
+    and (every forecast in forecasts {
+      forecast.answers == predict(experiment.script, forecast.candidate)
+    })
+    and (every i in 0..forecasts.size {
+      every j in 0..i { forecasts[i].answers != forecasts[j].answers }
+    })
+}
+
+fn confirm(take script: Script, panel: [Candidate], survivors: [Family]) -> Experiment? {
+  claim if result is some(experiment) { tells_apart(experiment, survivors) }
+
+  var forecasts = List<Forecast>()
+  for candidate in panel {
+    invariant every forecast in forecasts { is_survivor(forecast.candidate, survivors) }
+    invariant every forecast in forecasts {
+      forecast.answers == predict(script, forecast.candidate)
+    }
+
+    invariant every i in 0..forecasts.size {
+      every j in 0..i { forecasts[i].answers != forecasts[j].answers }
+    }
+
+    if not is_survivor(candidate, survivors) { panic("a panel holds only survivors") }
+    answers = predict(script, candidate)
+    if forecasts.all(forecast => forecast.answers != answers) {
+      forecasts.push(Forecast { candidate, answers })
+    }
+  }
+
+  if forecasts.size < 2 { return none }
+  Experiment { script, forecasts }
+}
+
+fn is_survivor(candidate: Candidate, survivors: [Family]) -> Bool {
+  survivors.any(family => family.has(candidate))
+}
+
+fn predict(script: Script, candidate: Candidate) -> List<Answer> {
+  var heap = Heap.new(candidate, script.arena)
+  script.run(candidate, edit heap)
+}
+
+// Returns all the survivors if they're few, and otherwise a sample.
+fn choose_panel(survivors: [Family], edit rng: Rng) -> List<Candidate> {
+  if survivors.sum(family => family.size()) <= max_panel_size {
+    return survivors.flat_map(family => List.filled_by(family.size(), at => family.member(at)))
+  }
+
+  var panel = Set<Candidate>()
+  while panel.size < max_panel_size {
+    family = survivors[rng.below(survivors.size)]
+    panel.add(family.member(rng.below(family.size())))
+  }
+
+  panel.keys()
+}
+
+// Returns the script that left the fewest ties in the panel, and of those the shortest.
+fn best_script(panel: [Candidate], arenas: [Arena], edit rng: Rng) -> Script {
+  var best = Script { arena: arenas[0], steps: [] }, heap = Heap.new(panel[0], arenas[0])
+  var fewest_ties = count_ties(best, panel, edit heap)
+  for _ in 0..tries_per_panel {
+    // Half of the tries start afresh, and half build on the start of the best so far.
+    var script = Script { arena: arenas[rng.below(arenas.size)], steps: [] }
+    if not best.steps.is_empty() and rng.chance(0.5) {
+      script = Script { ..best, steps: best.steps[..1 + rng.below(best.steps.size)] }
+    }
+
+    // Once there are no ties, only a shorter script can be better.
+    size = if fewest_ties == 0 { best.steps.size - 1 } else { max_steps }
+    script.grow_to(size, panel[rng.below(panel.size)], edit heap, edit rng)
+    ties = count_ties(script, panel, edit heap)
+    if ties < fewest_ties or (ties == 0 and script.steps.size < best.steps.size) {
+      best = shorten(script, ties, panel, edit heap)
+      fewest_ties = count_ties(best, panel, edit heap)
+    }
+  }
+
+  best
+}
+
+// Drops steps for as long as that leaves no more ties than this.
+fn shorten(take script: Script, ties: Int, panel: [Candidate], edit heap: Heap) -> Script {
+  for at in reverse 0..script.steps.size {
+    shorter = script.without(at)
+    if count_ties(shorter, panel, edit heap) <= ties {
+      return shorten(shorter, ties, panel, edit heap)
+    }
+  }
+
+  script
+}
+
+// Counts the pairs of candidates that get the same results.
+fn count_ties(script: Script, panel: [Candidate], edit heap: Heap) -> Int {
+  var counts = Map<List<Answer>, Int>(), ties = 0
+  for candidate in panel {
+    edit count = counts.get_or_insert(script.run(candidate, edit heap), 0)
+    ties += count
+    count += 1
+  }
+
+  ties
+}

@@ -1,0 +1,118 @@
+import ./candidate { End, Merge, Search }
+import ./logs { Logs }
+import ./model { Model, random_candidate, random_log }
+import ./search { Limits, search }
+
+const plain = Candidate {
+  header: 8,
+  alignment: 8,
+  search: :first,
+  split: 32,
+  carve: :low,
+  merge: :both,
+}
+
+const arena = Arena { base: 0x8000, size: 4096 }
+
+fn alone(candidate: Candidate) -> Family {
+  Family { lowest: candidate, highest_split: candidate.split }
+}
+
+// Runs a script on the model, as a user would on the console. Returns the answers and the log.
+fn perform(script: Script, rules: Candidate) -> (List<Answer>, Text) {
+  var model = Model.new(rules, script.arena), answers = List<Answer>()
+  var log = "heap {script.arena.base} {script.arena.size}\n"
+  for step in script.steps {
+    match step {
+      :allocate(request) => {
+        answer = model.allocate(request)
+        log.add("alloc {request} -> {answer.map(address => "{address}") else "refused"}\n")
+        answers.push(answer)
+      }
+      :free(earlier) => {
+        if answers[earlier] is some(address) {
+          model.free(address)
+          log.add("free {address}\n")
+        }
+
+        answers.push(none)
+      }
+    }
+  }
+
+  (answers, log)
+}
+
+fn expect_told_apart(a: Candidate, b: Candidate) {
+  experiment = suggest([alone(a), alone(b)], [arena]) else panic("{a} and {b} weren't told apart")
+  expect experiment.script.steps.size <= 8
+  expect perform(experiment.script, a).0 != perform(experiment.script, b).0
+}
+
+test "any two searches are told apart" {
+  for at, a in Search.all {
+    for b in Search.all[..at] {
+      expect_told_apart(Candidate { ..plain, search: a }, Candidate { ..plain, search: b })
+    }
+  }
+}
+
+test "any two ways of merging are told apart" {
+  for at, a in Merge.all {
+    for b in Merge.all[..at] {
+      expect_told_apart(Candidate { ..plain, merge: a }, Candidate { ..plain, merge: b })
+    }
+  }
+}
+
+test "the smallest change to any other rule is told apart" {
+  expect_told_apart(plain, Candidate { ..plain, header: 7 })
+  expect_told_apart(plain, Candidate { ..plain, alignment: 4 })
+  expect_told_apart(plain, Candidate { ..plain, split: 40 })
+  expect_told_apart(plain, Candidate { ..plain, carve: :high })
+
+  // These differ only in a sliver that's too small to use until it's merged.
+  expect_told_apart(Candidate { ..plain, split: 8 }, Candidate { ..plain, split: 16 })
+}
+
+test "nothing is suggested for one survivor, or for several that always act alike" {
+  expect suggest([alone(plain)], [arena]) is none
+
+  // This heap has room for just one block.
+  expect suggest([Family { lowest: plain, highest_split: 256 }], [Arena { base: 0, size: 16 }])
+    is none
+}
+
+test "a heap on which they differ is found among those on which they don't" {
+  survivors = [alone(plain), alone(Candidate { ..plain, merge: :off })]
+  experiment =
+    try suggest(survivors, [Arena { base: 0, size: 0 }, arena, Arena { base: 0, size: 16 }])
+  expect experiment.script.arena == arena
+}
+
+// This is the whole job: run each experiment on a secret console, add its log, and search again.
+test "following the experiments leaves only candidates that act like the console" {
+  set_time_limit(120s)
+  var rng = random.new(each(0..8)), logs = Logs.new()
+  console = random_candidate(edit rng, 16, 16, 64)
+  logs.add_file("boot", "heap {arena.base} {arena.size}")
+  var survivors = List<Family>(), count = Int.max_value()
+  loop {
+    findings = search(logs, Limits { header: 16, alignment: 16, split: 64 })
+    survivors = findings.finalists.map(finalist => finalist.family)
+    expect findings.matched == logs.events.size and is_survivor(console, survivors)
+    expect survivors.sum(family => family.size()) < count
+    count = survivors.sum(family => family.size())
+
+    experiment = suggest(survivors, [arena]) else break
+    for forecast in experiment.forecasts {
+      expect perform(experiment.script, forecast.candidate).0 == forecast.answers
+    }
+
+    logs.add_file("experiment", perform(experiment.script, console).1)
+  }
+
+  logs.add_file("game", random_log(edit rng, console, arena, 2000))
+  findings = search(logs, Limits { header: 16, alignment: 16, split: 64 })
+  expect findings.finalists.map(finalist => finalist.family) == survivors
+}
