@@ -4,7 +4,7 @@ import random { Rng }
 import ./candidate { Arena, Candidate }
 import ./heap { Answer, Heap }
 import ./script { Script }
-import ./search { Family }
+import ./search { Family, member_count }
 
 const max_steps = 12
 
@@ -25,7 +25,7 @@ pub fn suggest(survivors: [Family], arenas: [Arena]) -> Experiment? {
   // At least two survivors are named, and running the script gives a different result for each.
   claim if result is some(experiment) { tells_apart(experiment, survivors) }
 
-  if survivors.sum(family => family.size()) < 2 { return none }
+  if member_count(survivors) < 2 { return none }
   var rng = random.new(1)
   for _ in 0..panel_count {
     panel = choose_panel(survivors, edit rng)
@@ -85,7 +85,7 @@ fn predict(script: Script, candidate: Candidate) -> List<Answer> {
 
 // Returns all the survivors if they're few, and otherwise a sample.
 fn choose_panel(survivors: [Family], edit rng: Rng) -> List<Candidate> {
-  if survivors.sum(family => family.size()) <= max_panel_size {
+  if member_count(survivors) <= max_panel_size {
     return survivors.flat_map(family => List.filled_by(family.size(), at => family.member(at)))
   }
 

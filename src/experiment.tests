@@ -101,8 +101,8 @@ test "following the experiments leaves only candidates that act like the console
     findings = search(logs, Limits { header: 16, alignment: 16, split: 64 })
     survivors = findings.finalists.map(finalist => finalist.family)
     expect findings.matched == logs.events.size and is_survivor(console, survivors)
-    expect survivors.sum(family => family.size()) < count
-    count = survivors.sum(family => family.size())
+    expect member_count(survivors) < count
+    count = member_count(survivors)
 
     experiment = suggest(survivors, [arena]) else break
     for forecast in experiment.forecasts {

@@ -1,6 +1,6 @@
 // Lists candidates as a table. A short log can leave millions, so a cell may hold several values,
 // and a row stands for every combination of them. Each candidate is in exactly one row.
-import ./candidate { End, Merge, Search }
+import ./candidate { Candidate, End, Merge, Search }
 import ./search { Family }
 
 type Column = header | alignment | search | split | carve | merge
@@ -18,7 +18,11 @@ pub fn rows(families: [Family]) -> List<List<Text>> {
   // Alignments aren't combined, since each one sets the step between its row's thresholds.
   for column in [Column.merge, :search, :carve, :header] { grouped = combine(grouped, column) }
   grouped.sort()
-  grouped.map(row => Column.all.map(column => cell_text(column, row[Int(column)])))
+  grouped.map(row => row_text(row))
+}
+
+pub fn cells(candidate: Candidate) -> List<Text> {
+  row_text(row_of(Family { lowest: candidate, highest_split: candidate.split }))
 }
 
 fn row_of(family: Family) -> Row {
@@ -35,18 +39,22 @@ fn row_of(family: Family) -> Row {
 
 // Makes one row of those that differ only in this column.
 fn combine(take separate: List<Row>, column: Column) -> List<Row> {
-  var cells = Map<Row, List<Int>>()
+  var combined = Map<Row, List<Int>>()
   for row in take separate {
     var others = row
     cell = replace(edit others[Int(column)], [])
-    cells.get_or_insert(others, []).append(cell)
+    combined.get_or_insert(others, []).append(cell)
   }
 
-  cells.map((others, cell) => {
+  combined.map((others, cell) => {
     var row = copy others
     row[Int(column)] = cell.sorted()
     row
   })
+}
+
+fn row_text(row: Row) -> List<Text> {
+  Column.all.map(column => cell_text(column, row[Int(column)]))
 }
 
 fn cell_text(column: Column, cell: [Int]) -> Text {

@@ -5,9 +5,10 @@ import cli
 import io
 import system
 import ./candidate { Alignment, Header, Threshold }
+import ./experiment
 import ./logs { BadLine, Logs }
 import ./report
-import ./search { Limits, search }
+import ./search { Limits, member_count, search }
 
 // Infers a console's heap rules from logs of its allocator. Reads standard input if there's no LOG.
 data Options {
@@ -56,6 +57,12 @@ fn run(options: Options) -> Bool {
 
   survivors = findings.finalists.map(finalist => finalist.family)
   print(report.survivors(logs, limits, survivors))
+  if experiment.suggest(survivors, logs.arenas()) is some(suggested) {
+    print("\n{report.experiment(suggested)}")
+  } else if member_count(survivors) > 1 {
+    print("\n{report.no_experiment}")
+  }
+
   true
 }
 

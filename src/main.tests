@@ -59,6 +59,45 @@ test "a second log narrows them down" with scenarios {
   })
 }
 
+test "two survivors get an experiment, whose log settles it" with scenarios {
+  log = level_log.trim_suffix("alloc 1 -> 0x800100d0")
+  with_tool(() => {
+    expect run_command("", input: log) == CommandResult {
+      stdout: """
+        2 of 2,325,050 candidates reproduce the 13 calls logged.
+
+        header  alignment  search  split  carve  merge
+        8       16         best    16-32  low    both
+
+        To tell them apart, restart the console with `heap 0x80010000 16384` and log these calls.
+        If a request is refused, skip its free. Here's what 2 of the survivors would give:
+
+        step  call         A           B
+        1     alloc 16344  0x80010010  0x80010010
+        2     alloc 8      0x80013ff0  refused
+
+           header  alignment  search  split  carve  merge
+        A  8       16         best    16     low    both
+        B  8       16         best    32     low    both
+
+        """,
+    }
+
+    observed = "heap 0x80010000 16384\nalloc 16344 -> 0x80010010\nalloc 8 -> 0x80013ff0"
+    settled = run_command("", input: log + observed).stdout
+    expect settled.starts_with("1 of")
+    expect settled.ends_with("8       16         best    16     low    both\n")
+  })
+}
+
+test "it says so when no experiment is found" with scenarios {
+  with_tool(() => {
+    result = run_command("", input: "heap 0 1\nalloc 1 -> 0")
+    expect result.exit_code == 0
+    expect result.stdout.ends_with("1-256  any    any\n\n{report.no_experiment}")
+  })
+}
+
 test "with no survivor, the longest match is shown" with scenarios {
   with_tool(() => {
     expect run_command("", input: "{level_log}\nalloc 1 -> refused\nalloc 1 -> 0")

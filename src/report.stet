@@ -1,15 +1,24 @@
 // Puts what the search found into words.
 import unicode
+import ./experiment { Experiment, Forecast }
 import ./heap { Answer }
 import ./listing
 import ./logs { Event, Logs }
-import ./search { Family, Findings, Limits }
+import ./search { Family, Findings, Limits, member_count }
 
 // A bad first address leaves every candidate tied, each with its own wrong answer.
 const max_mismatch_rows = 20
 
+// There's a column for each, and no more would fit in a terminal.
+const forecast_labels = ["A", "B", "C", "D"]
+
+pub const no_experiment = """
+  No experiment was found that tells them apart. They may act alike on a heap like those logged.
+
+  """
+
 pub fn survivors(logs: Logs, limits: Limits, families: [Family]) -> Text {
-  count = families.sum(family => family.size())
+  count = member_count(families)
   verb = if count == 1 { "reproduces" } else { "reproduce" }
   """
     {count.with_commas()} of {candidates_text(limits)} {verb} the {calls_text(logs.events)} logged.
@@ -43,6 +52,37 @@ pub fn longest_match(logs: Logs, limits: Limits, findings: Findings) -> Text {
   }
 
   text
+}
+
+pub fn experiment(suggested: Experiment) -> Text {
+  script = suggested.script
+  forecasts = suggested.forecasts.first_items(forecast_labels.size)
+  labels = forecast_labels[..forecasts.size].map(label => Text(label))
+
+  var steps: List<List<Text>> = [["step", "call"] + labels]
+  for at, step in script.steps {
+    steps.push(match step {
+      :allocate(request) => ["{at + 1}", "alloc {request}"] + answers_at(at, forecasts)
+      :free(earlier) => ["{at + 1}", "free step {earlier + 1}"]
+    })
+  }
+
+  var legend: List<List<Text>> = [[""] + listing.headings()]
+  for at, forecast in forecasts {
+    legend.push([labels[at]] + listing.cells(forecast.candidate))
+  }
+
+  """
+    To tell them apart, restart the console with `heap 0x{script.arena.base.hex(1)} {script.arena.size}` and log these calls.
+    If a request is refused, skip its free. Here's what {forecasts.size} of the survivors would give:
+
+    {unicode.format_table(steps, [])}
+    {unicode.format_table(legend, [])}
+    """
+}
+
+fn answers_at(step: Int, forecasts: [Forecast]) -> List<Text> {
+  forecasts.map(forecast => answer_text(forecast.answers[step]))
 }
 
 fn candidates_text(limits: Limits) -> Text { limits.candidate_count().with_noun("candidate") }

@@ -35,6 +35,8 @@ pub fn Limits.candidate_count(self) -> Int {
 
 pub fn Family.size(self) -> Int { (@highest_split - @lowest.split) / @lowest.alignment + 1 }
 
+pub fn member_count(families: [Family]) -> Int { families.sum(family => family.size()) }
+
 pub fn Family.member(self, index: Int) -> Candidate {
   require 0 <= index < @size()
 
