@@ -54,6 +54,12 @@ pub data Span { start: Offset, size: Offset }
 
 pub fn Span.end(self) -> Int { @start + @size }
 
+pub fn Span.joined_with(self, neighbor: Span) -> Span {
+  require @end() == neighbor.start or neighbor.end() == @start
+
+  Span { start: min(@start, neighbor.start), size: @size + neighbor.size }
+}
+
 // Returns the bytes that a request takes, with its header and padding.
 pub fn Candidate.block_size(self, request: Number) -> Int {
   claim result >= @header + request and result > @header

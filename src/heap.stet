@@ -17,7 +17,7 @@ pub type Heap {
   rover: Offset = 0,  // Where the last search stopped.
   free_count: Size = 0,
   freed_at: Map<Int, Size> = Map(),  // Each hole's free_count by its start, if the search uses it.
-  has_freed_since_sweep: Bool = false,
+  unswept: List<Offset> = [],  // With deferred merging, where holes were made since the last sweep.
 
   // Any split threshold from the candidate's up to this would have made the same decisions so far.
   pub readonly smallest_leftover: Offset = max_offset,
@@ -48,7 +48,7 @@ fn Heap.in_region(candidate: Candidate, arena: Arena, take region: Region) -> He
 pub fn Heap.allocate(edit self, request: Number) -> Answer {
   size = @candidate.block_size(request)
   var found = @find_hole(size)
-  if found is none and @candidate.merge is :deferred and @has_freed_since_sweep {
+  if found is none and @candidate.merge is :deferred {
     @sweep()
     found = @find_hole(size)
   }
@@ -72,19 +72,18 @@ pub fn Heap.free(edit self, address: Int) {
   block = @region.block_at(address - @candidate.header - @arena.base)
   if block.is_free { panic("only a block that's in use is freed") }
 
-  var hole = copy block.span
+  var hole = block.span
   if @candidate.merge.joins_above and @hole_at(hole.end()) is some(above) {
     _ = @remove_hole(above)
-    hole.size += above.size
+    hole = hole.joined_with(above)
   }
 
   if @candidate.merge.joins_below and @hole_before(hole.start) is some(below) {
     _ = @remove_hole(below)
-    hole = Span { start: below.start, size: below.size + hole.size }
+    hole = hole.joined_with(below)
   }
 
   @free_count += 1
-  @has_freed_since_sweep = true
   @add_hole(hole, @free_count)
 }
 
@@ -100,22 +99,28 @@ pub fn Heap.blocks(self) -> List<Block> {
   blocks
 }
 
-// Joins every group of neighboring holes. The result is as new as its newest part.
+// Joins every group of neighboring holes. The last sweep left none, so each group has a hole that
+// was made since then, and the rest of the heap needn't be walked.
 fn Heap.sweep(edit self) {
-  var at = @usable.start
-  while at < @usable.end() {
-    block = @region.block_at(at)
-    var span = copy block.span
-    while block.is_free and @hole_at(span.end()) is some(above) {
-      freed_at = max(@remove_hole(span), @remove_hole(above))
-      span.size += above.size
-      @add_hole(span, freed_at)
-    }
-
-    at = span.end()
+  var swept_to = 0
+  for start in @unswept.sorted() {
+    // Blocks are only divided between sweeps, so this still starts one, unless it was just joined.
+    if start >= swept_to and @hole_at(start) is some(hole) { swept_to = @join_group(hole).end() }
   }
 
-  @has_freed_since_sweep = false
+  @unswept.clear()
+}
+
+// Makes one hole of all those that touch this one. It's as new as its newest part.
+fn Heap.join_group(edit self, hole: Span) -> Span {
+  var group = hole, freed_at = @remove_hole(hole)
+  while (@hole_before(group.start) else @hole_at(group.end())) is some(neighbor) {
+    freed_at = max(freed_at, @remove_hole(neighbor))
+    group = group.joined_with(neighbor)
+  }
+
+  @add_hole(group, freed_at)
+  group
 }
 
 fn Heap.hole_at(self, start: Offset) -> Span? {
@@ -155,6 +160,7 @@ fn Heap.add_hole(edit self, hole: Span, freed_at: Size) {
   @region.mark(Block { span: hole, is_free: true })
   @holes.add(@rank(hole, freed_at), hole)
   if @ranks_by_age() { @freed_at[hole.start] = freed_at }
+  if @candidate.merge is :deferred { @unswept.push(hole.start) }
 }
 
 // Returns when the hole was freed, or 0 if the search doesn't care.
