@@ -1,0 +1,85 @@
+#!/usr/bin/env python3
+# Runs the built program, $PROGRAM, on the largest inputs. The long logs come from a best-fit
+# allocator that's written here, and shares nothing with the program.
+import bisect
+import os
+import random
+import subprocess
+
+BASE, HEADER, ALIGNMENT, SPLIT = 0x80000000, 12, 4, 24
+
+
+def game_log(heap_size, calls, merges):
+    rng = random.Random(1)
+    holes = []  # (size, start), sorted
+    size_at, start_before = {}, {}  # The same holes, by their starts and by their ends.
+    live = []
+    lines = [f"heap {BASE:#x} {heap_size}"]
+
+    def add_hole(start, size):
+        bisect.insort(holes, (size, start))
+        size_at[start] = size
+        start_before[start + size] = start
+
+    def remove_hole(start):
+        size = size_at.pop(start)
+        del start_before[start + size]
+        del holes[bisect.bisect_left(holes, (size, start))]
+        return size
+
+    add_hole(BASE, heap_size)
+    for _ in range(calls):
+        if live and rng.random() < 0.45:
+            at = rng.randrange(len(live))
+            live[at], live[-1] = live[-1], live[at]
+            start, size = live.pop()
+            lines.append(f"free {start + HEADER:#x}")
+            if merges and start + size in size_at:
+                size += remove_hole(start + size)
+            if merges and start in start_before:
+                start = start_before[start]
+                size += remove_hole(start)
+            add_hole(start, size)
+            continue
+
+        request = rng.randint(1, rng.choice([30, 200, 200, 5000]))
+        size = -(-(HEADER + request) // ALIGNMENT) * ALIGNMENT
+        at = bisect.bisect_left(holes, (size, 0))
+        if at == len(holes):
+            lines.append(f"alloc {request} -> refused")
+            continue
+
+        start = holes[at][1]
+        leftover = remove_hole(start) - size
+        if leftover >= SPLIT:
+            add_hole(start, leftover)
+            start += leftover
+        else:
+            size += leftover
+        live.append((start, size))
+        lines.append(f"alloc {request} -> {start + HEADER:#x}")
+
+    return "\n".join(lines) + "\n"
+
+
+def run(log, exit_code, *options):
+    result = subprocess.run([os.environ["PROGRAM"], *options], input=log, capture_output=True, text=True)
+    assert result.returncode == exit_code, result.stderr + result.stdout
+    return result.stdout.splitlines()
+
+
+for merge in ["both", "off"]:
+    log = game_log(32 << 20, 1_000_000, merges=merge == "both")
+    report = run(log, 0)
+    assert report[0] == "1 of 2,325,050 candidates reproduces the 1,000,000 calls logged.", report
+    assert report[3].split() == ["12", "4", "best", "24", "high", merge], report
+
+report = run(log + "alloc 1 -> 0\n", 1)
+assert report[1].startswith("The longest match is 1,000,000 calls, by 1 candidate."), report
+assert report[2] == "stdin:1000002: alloc 1 -> 0x0", report
+
+# Every candidate within the widest limits survives, on the largest heap.
+widest = "--max-header 1024 --max-alignment 4096 --max-split 65536".split()
+report = run("heap 0 0xffffffff\n", 0, *widest)
+assert report[0].startswith("9,403,268,000 of 9,403,268,000 candidates"), report
+assert any(line.startswith("To tell them apart") for line in report), report
