@@ -91,7 +91,7 @@ test "a heap on which they differ is found among those on which they don't" {
 }
 
 // This is the whole job: run each experiment on a secret console, add its log, and search again.
-test "following the experiments leaves only candidates that act like the console" {
+test "following the experiments leaves only the console's own rules" {
   set_time_limit(120s)
   var rng = random.new(each(0..8)), logs = Logs.new()
   console = random_candidate(edit rng, 16, 16, 64)
@@ -111,6 +111,8 @@ test "following the experiments leaves only candidates that act like the console
 
     logs.add_file("experiment", perform(experiment.script, console).1)
   }
+
+  expect count == 1
 
   logs.add_file("game", random_log(edit rng, console, arena, 2000))
   findings = search(logs, Limits { header: 16, alignment: 16, split: 64 })
