@@ -17,3 +17,17 @@ were chosen. These are the guesses most likely to be wrong for a real log:
 4. A suggested experiment gives different results for at least two survivors.
 5. No candidate hands out bytes that are in use or outside the heap, or a misaligned address.
 6. A line that can't be understood is reported, and never skipped.
+
+## Other rules that a user would notice
+- `next` resumes at the leftover of the last hole that was used, or just after that hole if nothing
+  was left. It starts with the first hole that ends above that point, and wraps around. A refusal
+  doesn't move it.
+- For `newest` and `oldest`, a leftover is as old as its hole, a merged hole is as new as its newest
+  part, and the heap's first hole is the oldest.
+- `below` and `above` join one neighbor, and not a whole series. A leftover joins nothing as it's made.
+- With `deferred`, the holes stay joined even if the request is still refused.
+- A `--max-split` that isn't a multiple of an alignment is rounded up to one.
+- A logged address that's outside the heap, or already in use, is a mismatch and not a bad line.
+- Files are replayed in the order given, and the longest match is counted across them from the first.
+- With no survivor, the table is cut off after 20 rows. A table of survivors is never cut off.
+- An experiment starts from a restart, on one of the logged heaps, and never asks for 0 bytes.
