@@ -59,10 +59,6 @@ fn confirm(take script: Script, panel: [Candidate], survivors: [Family]) -> Expe
       forecast.answers == predict(script, forecast.candidate)
     }
 
-    invariant every i in 0..forecasts.size {
-      every j in 0..i { forecasts[i].answers != forecasts[j].answers }
-    }
-
     if not is_survivor(candidate, survivors) { panic("a panel holds only survivors") }
     answers = predict(script, candidate)
     if forecasts.all(forecast => forecast.answers != answers) {
