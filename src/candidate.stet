@@ -4,6 +4,9 @@
 // An address or a requested size. The limit leaves room to add a header or an offset to one.
 pub type Number = Int where 0 <= it < 1 << 62
 
+// What a request returns: an address, or none for a refusal.
+pub type Answer = Int?
+
 // A size or a position within a heap.
 pub type Offset = Int where 0 <= it < 1 << 32
 

@@ -1,9 +1,8 @@
 // Looks for a short script whose results differ among the survivors. A random search proposes one,
 // and `confirm` decides whether it may be suggested.
 import random { Rng }
-import ./candidate { Arena, Candidate }
-import ./heap { Answer, Heap }
-import ./script { Script }
+import ./candidate { Answer, Arena, Candidate }
+import ./script { Runner, Script }
 import ./search { Family, member_count }
 
 const max_steps = 12
@@ -17,6 +16,13 @@ pub data Forecast { candidate: Candidate, answers: List<Answer> }
 
 // There's a forecast for each different result that was seen.
 pub data Experiment { script: Script, forecasts: List<Forecast> }
+
+data Scorer {
+  panel: List<Candidate>,
+  runner: Runner,
+  results: List<Answer> = [],  // Each different result of a script, one after another.
+  counts: List<Int> = [],      // How many candidates gave each.
+}
 
 // Returns none if it finds no difference. The same survivors always get the same experiment.
 pub fn suggest(survivors: [Family], arenas: [Arena]) -> Experiment? {
@@ -75,8 +81,9 @@ fn is_survivor(candidate: Candidate, survivors: [Family]) -> Bool {
 }
 
 fn predict(script: Script, candidate: Candidate) -> List<Answer> {
-  var heap = Heap.new(candidate, script.arena)
-  script.run(candidate, edit heap)
+  var runner = Runner.new(candidate, script.arena)
+  runner.run(script, candidate)
+  runner.answers
 }
 
 // Returns all the survivors if they're few, and otherwise a sample.
@@ -96,8 +103,9 @@ fn choose_panel(survivors: [Family], edit rng: Rng) -> List<Candidate> {
 
 // Returns the script that left the fewest ties in the panel, and of those the shortest.
 fn best_script(panel: [Candidate], arenas: [Arena], edit rng: Rng) -> Script {
-  var best = Script { arena: arenas[0], steps: [] }, heap = Heap.new(panel[0], arenas[0])
-  var fewest_ties = count_ties(best, panel, edit heap)
+  var best = Script { arena: arenas[0], steps: [] }
+  var scorer = Scorer { panel, runner: Runner.new(panel[0], arenas[0]) }
+  var fewest_ties = scorer.count_ties(best)
   for _ in 0..tries_per_panel {
     // Half of the tries start afresh, and half build on the start of the best so far.
     var script = Script { arena: arenas[rng.below(arenas.size)], steps: [] }
@@ -107,11 +115,11 @@ fn best_script(panel: [Candidate], arenas: [Arena], edit rng: Rng) -> Script {
 
     // Once there are no ties, only a shorter script can be better.
     size = if fewest_ties == 0 { best.steps.size - 1 } else { max_steps }
-    script.grow_to(size, panel[rng.below(panel.size)], edit heap, edit rng)
-    ties = count_ties(script, panel, edit heap)
+    script.grow_to(size, panel[rng.below(panel.size)], edit scorer.runner, edit rng)
+    ties = scorer.count_ties(script, enough: max(fewest_ties - 1, 0))
     if ties < fewest_ties or (ties == 0 and script.steps.size < best.steps.size) {
-      best = shorten(script, ties, panel, edit heap)
-      fewest_ties = count_ties(best, panel, edit heap)
+      best = shorten(script, ties, edit scorer)
+      fewest_ties = scorer.count_ties(best)
     }
   }
 
@@ -119,24 +127,36 @@ fn best_script(panel: [Candidate], arenas: [Arena], edit rng: Rng) -> Script {
 }
 
 // Drops steps for as long as that leaves no more ties than this.
-fn shorten(take script: Script, ties: Int, panel: [Candidate], edit heap: Heap) -> Script {
+fn shorten(take script: Script, ties: Int, edit scorer: Scorer) -> Script {
   for at in reverse 0..script.steps.size {
     shorter = script.without(at)
-    if count_ties(shorter, panel, edit heap) <= ties {
-      return shorten(shorter, ties, panel, edit heap)
+    if scorer.count_ties(shorter, enough: ties) <= ties {
+      return shorten(shorter, ties, edit scorer)
     }
   }
 
   script
 }
 
-// Counts the pairs of candidates that get the same results.
-fn count_ties(script: Script, panel: [Candidate], edit heap: Heap) -> Int {
-  var counts = Map<List<Answer>, Int>(), ties = 0
-  for candidate in panel {
-    edit count = counts.get_or_insert(script.run(candidate, edit heap), 0)
-    ties += count
-    count += 1
+// Counts the pairs of candidates that get the same results, but stops once there are more than
+// `enough`. Most scripts are poor, and show it after a few candidates.
+fn Scorer.count_ties(edit self, script: Script, enough: Int = Int.max_value()) -> Int {
+  size = script.steps.size
+  @results.clear()
+  @counts.clear()
+  var ties = 0
+  for candidate in @panel {
+    @runner.run(script, candidate)
+    var at = 0
+    while at < @counts.size and @results[at * size..(at + 1) * size] != @runner.answers { at += 1 }
+    if at == @counts.size {
+      @results.extend(@runner.answers)
+      @counts.push(0)
+    }
+
+    ties += @counts[at]
+    @counts[at] += 1
+    if ties > enough { break }
   }
 
   ties

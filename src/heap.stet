@@ -1,12 +1,9 @@
 // An allocator that follows one candidate's rules, in a region of real bytes.
-import ./candidate { Arena, Candidate, Number, Offset, Span }
+import ./candidate { Answer, Arena, Candidate, Number, Offset, Span }
 import ./holes { Holes, Rank }
 import ./region { Block, Region }
 
 const max_offset = (1 << 32) - 1
-
-// What a request returns: an address, or none for a refusal.
-pub type Answer = Int?
 
 pub type Heap {
   candidate: Candidate,

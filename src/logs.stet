@@ -4,8 +4,7 @@
 //   alloc 24 -> 0x8008
 //   alloc 9000 -> refused
 //   free 0x8008
-import ./candidate { Arena, Number, Offset }
-import ./heap { Answer }
+import ./candidate { Answer, Arena, Number, Offset }
 
 pub type Event = start(Arena) | allocate(Number, Answer) | free(Number)
 

@@ -1,7 +1,7 @@
 // Puts what the search found into words.
 import unicode
+import ./candidate { Answer }
 import ./experiment { Experiment, Forecast }
-import ./heap { Answer }
 import ./listing
 import ./logs { Event, Logs }
 import ./search { Family, Findings, Limits, member_count }

@@ -1,7 +1,7 @@
 // Short series of calls to an empty heap, and how to make up ones that are likely to be revealing.
 import random { Rng }
-import ./candidate { Arena, Candidate, Number }
-import ./heap { Answer, Heap }
+import ./candidate { Answer, Arena, Candidate, Number, Span }
+import ./small_heap { SmallHeap }
 
 // `free` names an earlier `allocate` by its position, since its address depends on the candidate.
 // It does nothing if that request was refused.
@@ -9,22 +9,33 @@ pub type Step = allocate(Number) | free(Size)
 
 pub data Script { arena: Arena, steps: List<Step> }
 
-// Returns an answer for each step, which is none for a `free`. The heap is only scratch space.
-pub fn Script.run(self, candidate: Candidate, edit heap: Heap) -> List<Answer> {
-  heap.restart(candidate, @arena)
-  var answers = List<Answer>()
-  for step in @steps { take_step(step, edit heap, edit answers) }
-  answers
+// A script's progress under one candidate. It's reused from run to run, so that none allocates.
+pub type Runner {
+  heap: SmallHeap,
+  blocks: List<Span?> = [],                 // What each step was given.
+  pub readonly answers: List<Answer> = [],  // One for each step, which is none for a `free`.
 }
 
-fn take_step(step: Step, edit heap: Heap, edit answers: List<Answer>) {
+pub fn Runner.new(candidate: Candidate, arena: Arena) -> Runner {
+  Runner { heap: SmallHeap.new(candidate, arena) }
+}
+
+pub fn Runner.run(edit self, script: Script, candidate: Candidate) {
+  @heap.restart(candidate, script.arena)
+  @blocks.clear()
+  @answers.clear()
+  for step in script.steps { @take_step(step) }
+}
+
+inline fn Runner.take_step(edit self, step: Step) {
+  var given: Span? = none
   match step {
-    :allocate(request) => answers.push(heap.allocate(request))
-    :free(earlier) => {
-      if answers[earlier] is some(address) { heap.free(address) }
-      answers.push(none)
-    }
+    :allocate(request) => given = @heap.allocate(request)
+    :free(earlier) => if @blocks[earlier] is some(block) { @heap.free(block) }
   }
+
+  @blocks.push(given)
+  @answers.push(given.map(block => @heap.address_of(block)))
 }
 
 // Leaves out a step, along with any `free` that names it.
@@ -41,17 +52,18 @@ pub fn Script.without(self, dropped: Size) -> Script {
 
 // Adds random steps until there are `size`. Sizes drawn blindly would seldom fill the heap or land
 // on a threshold, so they're fitted to the holes that `guide` has at each point.
-pub fn Script.grow_to(edit self, size: Int, guide: Candidate, edit heap: Heap, edit rng: Rng) {
-  var answers = @run(guide, edit heap)
+pub fn Script.grow_to(edit self, size: Int, guide: Candidate, edit runner: Runner, edit rng: Rng) {
+  runner.run(self, guide)
+  var in_use = @unfreed_requests()
   while @steps.size < size {
-    in_use = @unfreed_requests()
     step: Step = if rng.chance(0.2 * F64(min(in_use.size, 3))) {
-      :free(in_use[rng.below(in_use.size)])
+      :free(in_use.remove(rng.below(in_use.size)))
     } else {
-      :allocate(invent_request(guide, heap, edit rng))
+      in_use.push(@steps.size)
+      :allocate(invent_request(guide, runner.heap, edit rng))
     }
 
-    take_step(step, edit heap, edit answers)
+    runner.take_step(step)
     @steps.push(step)
   }
 }
@@ -65,7 +77,7 @@ fn Script.unfreed_requests(self) -> List<Size> {
   positions
 }
 
-fn invent_request(guide: Candidate, heap: Heap, edit rng: Rng) -> Number {
+fn invent_request(guide: Candidate, heap: SmallHeap, edit rng: Rng) -> Number {
   if rng.chance(0.25) { return 1 }
 
   alignment = guide.alignment
@@ -77,7 +89,7 @@ fn invent_request(guide: Candidate, heap: Heap, edit rng: Rng) -> Number {
   }
 
   // The block either leaves that much of a hole, or makes a hole that a small block would.
-  block_size = if rng.chance(0.6) and rng.choice(free_sizes(heap)) is some(room) {
+  block_size = if rng.chance(0.6) and rng.choice(heap.free_sizes()) is some(room) {
     room - leftover
   } else {
     guide.block_size(1) + leftover
@@ -92,20 +104,4 @@ fn invent_request(guide: Candidate, heap: Heap, edit rng: Rng) -> Number {
 
   // Experiments never ask for 0 bytes, since what the console does with that is a guess.
   max(block_size - guide.header + change, 1)
-}
-
-// Returns the size of each hole, and of each series of neighboring holes if they were merged.
-fn free_sizes(heap: Heap) -> List<Int> {
-  blocks = heap.blocks()
-  var sizes = List<Int>()
-  for first in 0..blocks.size {
-    var total = 0
-    for block in blocks[first..] {
-      if not block.is_free { break }
-      total += block.span.size
-      sizes.push(total)
-    }
-  }
-
-  sizes
 }

@@ -12,14 +12,15 @@ const plain = Candidate {
 const arena = Arena { base: 0, size: 64 }
 
 test "freeing a request that was refused does nothing" {
-  var heap = Heap.new(plain, arena)
+  var runner = Runner.new(plain, arena)
   script = Script {
     arena,
     steps: [:allocate(99), :allocate(8), :free(0), :allocate(8), :free(1), :allocate(8)],
   }
 
-  expect script.run(plain, edit heap) == [none, 4, none, 16, none, 4]
-  expect free_sizes(heap) == [40]
+  runner.run(script, plain)
+  expect runner.answers == [none, 4, none, 16, none, 4]
+  expect runner.heap.free_sizes() == [40]
 }
 
 test "dropping a step keeps each free with its request" {
@@ -30,10 +31,10 @@ test "dropping a step keeps each free with its request" {
 
 test "a made-up script frees only earlier requests, and each only once" (seed: u32, size: u8) {
   var rng = random.new(seed), script = Script { arena: Arena { base: 3, size }, steps: [] }
-  var heap = Heap.new(plain, arena)
-  script.grow_to(6, random_candidate(edit rng, 8, 8, 32), edit heap, edit rng)
+  var runner = Runner.new(plain, arena)
+  script.grow_to(6, random_candidate(edit rng, 8, 8, 32), edit runner, edit rng)
   script = script.without(rng.below(6))
-  script.grow_to(12, random_candidate(edit rng, 8, 8, 32), edit heap, edit rng)
+  script.grow_to(12, random_candidate(edit rng, 8, 8, 32), edit runner, edit rng)
   expect script.steps.size == 12
   for at, step in script.steps {
     if step is :free(earlier) {

@@ -1,7 +1,7 @@
 // Replays the logs under every candidate, and keeps the ones that get furthest.
 import parallel
-import ./candidate { Alignment, Arena, Candidate, End, Header, Merge, Search, Threshold }
-import ./heap { Answer, Heap }
+import ./candidate { Alignment, Answer, Arena, Candidate, End, Header, Merge, Search, Threshold }
+import ./heap { Heap }
 import ./logs { Event, Logs }
 
 // The candidates to try: every header up to the limit, every power of two as the alignment, and
