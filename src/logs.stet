@@ -1,22 +1,7 @@
-// Reads logs of what the console's allocator did:
-//
-//   heap 0x8000 4096        # The console starts, with an empty heap of this base and size.
-//   alloc 24 -> 0x8008
-//   alloc 9000 -> refused
-//   free 0x8008
-import ./candidate { Answer, Arena, Number, Offset }
-
-pub type Event = start(Arena) | allocate(Number, Answer) | free(Number)
-
-pub table Problem | message: Str {
-  unknown_line    | "expected `heap BASE SIZE`, `alloc SIZE -> ADDRESS`, `alloc SIZE -> refused` or `free ADDRESS`"
-  bad_number      | "expected a number below 2^62, in decimal or with 0x in hexadecimal"
-  heap_too_large  | "a heap has to be smaller than 4 GiB"
-  no_heap         | "a log has to begin with `heap BASE SIZE`"
-  not_allocated   | "this address isn't allocated, so it can't be freed"
-}
-
-pub data BadLine { line_number: Size, problem: Problem }
+// Holds the events of all the logs.
+import ./calls { Calls, freeing }
+import ./candidate { Arena }
+import ./parser { BadLine, Event, Parser }
 
 data File { name: Text, first_event: Size }
 
@@ -31,42 +16,35 @@ pub type Logs {
 
 pub fn Logs.new() -> Logs { Logs {} }
 
-// Adds nothing if it fails.
 pub fn Logs.add_file(edit self, name: Str, contents: [u8]) fails BadLine {
-  var events = List<Event>(), line_numbers = List<Size>(), line_number = 0
-
-  // These are counts because a log may give an address twice. That isn't a bad line, but the place
-  // where the longest match ends.
-  var in_use = Map<Int, Size>()
-  for line in (contents.strip_prefix("\u{feff}") else contents).split('\n') {
-    line_number += 1
-    parsed = parse_line(line) catch problem { fail BadLine { line_number, problem } }
-    event = parsed else continue
-    if events.is_empty() and event is not :start(_) {
-      fail BadLine { line_number, problem: :no_heap }
-    }
-
-    match event {
-      :start(_) => in_use = Map()
-      :allocate(_, answer) => if answer is some(address) { in_use.get_or_insert(address, 0) += 1 }
-      :free(address) => {
-        count = in_use.swap_remove(address)
-          else fail BadLine { line_number, problem: :not_allocated }
-        if count > 1 { in_use[address] = count - 1 }
-      }
-    }
-
-    events.push(event)
-    line_numbers.push(line_number)
-  }
-
-  if events.is_empty() { fail BadLine { line_number: 1, problem: :no_heap } }
   @files.push(File { name, first_event: @events.size })
-  @events.append(events)
-  @line_numbers.append(line_numbers)
+  var parser = Parser.new(), calls = Calls.new()
+  parser.parse(contents, edit calls, (edit earlier, arena) => {
+    @take_calls(edit earlier)
+    @events.push(:start(arena))
+    @line_numbers.push(0)
+  })
+
+  parser.finish()
+  @take_calls(edit calls)
 }
 
-// Returns where an event was read from, as FILE:LINE.
+fn Logs.take_calls(edit self, edit calls: Calls) {
+  for at, request in calls.requests {
+    @events.push(
+      if request == freeing {
+        :free(calls.addresses[at])
+      } else {
+        :allocate(request, calls.answer(at))
+      }
+    )
+    @line_numbers.push(calls.line_number(at))
+  }
+
+  calls.clear()
+}
+
+// Returns where a call was read from, as FILE:LINE.
 pub fn Logs.place_of(self, event: Size) -> Text {
   file = @files.last_where(file => file.first_event <= event) else panic("every event has a file")
   "{file.name}:{@line_numbers[event]}"
@@ -80,25 +58,4 @@ pub fn Logs.arenas(self) -> List<Arena> {
   }
 
   arenas.keys()
-}
-
-// Returns none for a line that has only blanks or a comment.
-fn parse_line(line: [u8]) -> Event? fails Problem {
-  match line.cut('#').0.words().list() {
-    [] => none
-    ["heap", base, size] => :start(Arena {
-      base: parse_number(base),
-      size: Offset.of(parse_number(size)) else fail :heap_too_large,
-    })
-    ["alloc", size, "->", "refused"] => :allocate(parse_number(size), none)
-    ["alloc", size, "->", address] => :allocate(parse_number(size), parse_number(address))
-    ["free", address] => :free(parse_number(address))
-    else => fail :unknown_line
-  }
-}
-
-fn parse_number(word: [u8]) -> Number fails Problem {
-  hex_digits = word.strip_prefix("0x") else word.strip_prefix("0X")
-  number = if hex_digits is some(digits) { digits.parse_digits(16) } else { word.parse_digits(10) }
-  Number.of(number else fail :bad_number) else fail :bad_number
 }

@@ -6,7 +6,8 @@ import io
 import system
 import ./candidate { Alignment, Header, Threshold }
 import ./experiment
-import ./logs { BadLine, Logs }
+import ./logs { Logs }
+import ./parser { BadLine }
 import ./report
 import ./search { Limits, member_count, search }
 

@@ -3,7 +3,8 @@ import unicode
 import ./candidate { Answer }
 import ./experiment { Experiment, Forecast }
 import ./listing
-import ./logs { Event, Logs }
+import ./logs { Logs }
+import ./parser { Event }
 import ./search { Family, Findings, Limits, member_count }
 
 // A bad first address leaves every candidate tied, each with its own wrong answer.

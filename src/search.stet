@@ -2,7 +2,8 @@
 import parallel
 import ./candidate { Alignment, Answer, Arena, Candidate, End, Header, Merge, Search, Threshold }
 import ./heap { Heap }
-import ./logs { Event, Logs }
+import ./logs { Logs }
+import ./parser { Event }
 
 // The candidates to try: every header up to the limit, every power of two as the alignment, and
 // every multiple of the alignment as the threshold. A leftover is always such a multiple, so the

@@ -1,0 +1,126 @@
+// Reads logs of what the console's allocator did:
+//
+//   heap 0x8000 4096        # The console starts, with an empty heap of this base and size.
+//   alloc 24 -> 0x8008
+//   alloc 9000 -> refused
+//   free 0x8008
+import ./calls { Calls, freeing, refused }
+import ./candidate { Answer, Arena, Number, Offset }
+import ./in_use { InUse }
+import ./scanner { Scanner, unusual }
+
+pub type Event = start(Arena) | allocate(Number, Answer) | free(Number)
+
+pub table Problem | message: Str {
+  unknown_line    | "expected `heap BASE SIZE`, `alloc SIZE -> ADDRESS`, `alloc SIZE -> refused` or `free ADDRESS`"
+  bad_number      | "expected a number below 2^62, in decimal or with 0x in hexadecimal"
+  heap_too_large  | "a heap has to be smaller than 4 GiB"
+  no_heap         | "a log has to begin with `heap BASE SIZE`"
+  not_allocated   | "this address isn't allocated, so it can't be freed"
+}
+
+pub data BadLine { line_number: Size, problem: Problem }
+
+// Reads one file, a piece at a time. Each free that it passes on is of an address that the log
+// shows to be in use. So a candidate that has matched so far has a block there.
+pub type Parser {
+  scanner: Box<Scanner> = Box.of(Scanner.new()),
+  in_use: InUse? = none,  // This is none until the first `heap` line.
+  line_number: Size = 1,  // Of the next line to be read.
+}
+
+pub fn Parser.new() -> Parser { Parser {} }
+
+// Adds the calls in some whole lines to `calls`. At each `heap` line, `restart` is given the calls
+// before it, which it has to clear.
+pub fn Parser.parse(edit self, text: [u8], edit calls: Calls, restart: fn(edit Calls, Arena))
+    fails BadLine {
+  var rest = if @line_number == 1 { text.strip_prefix("\u{feff}") else text } else { text }
+  while not rest.is_empty() {
+    count = @scanner.scan(rest)
+    if count == 0 {
+      (line, after) = rest.cut('\n')
+      @add_unusual_line(line, edit calls, restart)
+      rest = after else return
+      continue
+    }
+
+    var at = 0
+    while at < count {
+      usual_count = @scanner.requests[at..count].find(unusual) else (count - at)
+      if usual_count > 0 {
+        @add_usual_lines(at, at + usual_count, edit calls)
+        at += usual_count
+      } else {
+        line = rest[@scanner.start_of(at)..@scanner.start_of(at + 1) - 1]
+        @add_unusual_line(line, edit calls, restart)
+        at += 1
+      }
+    }
+
+    rest = rest[@scanner.start_of(count)..]
+  }
+}
+
+// Call this at the end of the file.
+pub fn Parser.finish(self) fails BadLine {
+  if @in_use is none { fail BadLine { line_number: 1, problem: :no_heap } }
+}
+
+fn Parser.add_usual_lines(edit self, from: Int, to: Int, edit calls: Calls) fails BadLine {
+  (requests, addresses) = (@scanner.requests[from..to], @scanner.addresses[from..to])
+  add_calls(@line_number, requests, addresses, edit @in_use, edit calls)
+  @line_number += to - from
+}
+
+fn Parser.add_unusual_line(edit self, line: [u8], edit calls: Calls, restart: fn(edit Calls, Arena))
+    fails BadLine {
+  line_number = @line_number
+  @line_number += 1
+  parsed = parse_line(line) catch problem { fail BadLine { line_number, problem } }
+  match parsed else return {
+    :start(arena) => {
+      @in_use = InUse.new()
+      restart(edit calls, arena)
+    }
+    :allocate(request, answer) =>
+      add_calls(line_number, [Int(request)], [answer else refused], edit @in_use, edit calls)
+    :free(address) => add_calls(line_number, [freeing], [Int(address)], edit @in_use, edit calls)
+  }
+}
+
+fn add_calls(
+  line_number: Size,
+  requests: [Int],
+  addresses: [Int],
+  edit in_use: InUse?,
+  edit calls: Calls,
+) fails BadLine {
+  edit known = in_use else fail BadLine { line_number, problem: :no_heap }
+  if known.follow(requests, addresses) is some(at) {
+    fail BadLine { line_number: line_number + at, problem: :not_allocated }
+  }
+
+  calls.extend(line_number, requests, addresses)
+}
+
+// Returns none for a line that has only blanks or a comment.
+fn parse_line(line: [u8]) -> Event? fails Problem {
+  match line.cut('#').0.words().list() {
+    [] => none
+    ["heap", base, size] => :start(Arena {
+      base: parse_number(base),
+      size: Offset.of(parse_number(size)) else fail :heap_too_large,
+    })
+    ["alloc", size, "->", "refused"] => :allocate(parse_number(size), none)
+    ["alloc", size, "->", address] => :allocate(parse_number(size), parse_number(address))
+    ["free", address] => :free(parse_number(address))
+    else => fail :unknown_line
+  }
+}
+
+fn parse_number(word: [u8]) -> Number fails Problem {
+  hex_digits = word.strip_prefix("0x") else word.strip_prefix("0X")
+  number = if hex_digits is some(digits) { digits.parse_digits(16) } else { word.parse_digits(10) }
+  Number.of(number else fail :bad_number) else fail :bad_number
+}

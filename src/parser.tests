@@ -1,0 +1,114 @@
+import random
+import ./plain_logs { Logs }
+
+data Parsed { events: List<Event> = [], places: List<Text> = [] }  // There's a place for each call.
+
+fn Parsed.take_calls(edit self, edit calls: Calls) {
+  for at, request in calls.requests {
+    @events.push(
+      if request == freeing {
+        :free(calls.addresses[at])
+      } else {
+        :allocate(request, calls.answer(at))
+      }
+    )
+    @places.push("a.log:{calls.line_number(at)}")
+  }
+
+  calls.clear()
+}
+
+fn parse(text: [u8]) -> Parsed {
+  var parser = Parser.new(), calls = Calls.new(), parsed = Parsed {}
+  parser.parse(text, edit calls, (edit earlier, arena) => {
+    parsed.take_calls(edit earlier)
+    parsed.events.push(:start(arena))
+  })
+
+  parser.finish()
+  parsed.take_calls(edit calls)
+  parsed
+}
+
+fn expect_plain_reading(text: [u8]) {
+  var logs = Logs.new(), places = List<Text>()
+  logs.add_file("a.log", text) catch BadLine { line_number, problem } {
+    expect parse(text) fails BadLine { line_number, problem }
+    return
+  }
+
+  for at, event in logs.events {
+    if event is not :start(_) { places.push(logs.place_of(at)) }
+  }
+
+  expect parse(text) == Parsed { events: logs.events, places }
+}
+
+test "reads every kind of line" {
+  logs = parse(
+    "\u{feff}# boot\r\nheap 0x80 64\r\n\n  alloc\t8 -> 0X8A # hi\nalloc 0x100 -> refused\nfree 138"
+  )
+  expect logs.events
+    == [:start(Arena { base: 128, size: 64 }), :allocate(8, 138), :allocate(256, none), :free(138)]
+  expect logs.places[0] == "a.log:4"
+}
+
+test "a bad line is reported with its number" {
+  (line, problem) = each<(Str, Problem)>(
+    ("alloc 8", :unknown_line),
+    ("alloc 8 -> 16 24", :unknown_line),
+    ("malloc 8 -> 16", :unknown_line),
+    ("alloc -8 -> 16", :bad_number),
+    ("alloc 8 -> 0x", :bad_number),
+    ("alloc 8 -> null", :bad_number),
+    ("alloc 0x4000000000000000 -> refused", :bad_number),
+    ("free 99999999999999999999", :bad_number),
+    ("heap 0 0x100000000", :heap_too_large),
+    ("free 9", :not_allocated),
+  )
+
+  expect parse("heap 0 64\nalloc 1 -> 8\n{line}\n") fails BadLine { line_number: 3, problem }
+}
+
+test "each file has to begin with its heap" {
+  expect parse("# nothing\n") fails BadLine { line_number: 1, problem: :no_heap }
+  expect parse("\nalloc 1 -> 0") fails BadLine { line_number: 2, problem: :no_heap }
+}
+
+test "an address can be freed once each time that it's given, until the console restarts" {
+  given = "heap 0 64\nalloc 1 -> 8\n"
+  expect parse("{given}free 8\nfree 8") fails BadLine { line_number: 4, problem: :not_allocated }
+  expect parse("{given}heap 0 64\nfree 8") fails BadLine { line_number: 4, problem: :not_allocated }
+  expect parse("{given}alloc 1 -> 8\nfree 8\nfree 8").events.size == 5
+}
+
+test "a usual line with any one byte changed, added or dropped is read as the plain reader would" {
+  line = each("alloc 90 -> 0xa9", "alloc 12345678 -> 0x89aBcDeF", "alloc 7 -> refused", "free 0xf0")
+  at = each(0..line.size)
+  before = concat(["heap 0 64\nalloc 1 -> 0xf0\n", line[..at]])
+  expect_plain_reading(concat([before, line[at + 1..], "\n"]))
+  expect_plain_reading(concat([before, "\n"]))
+  for byte in 0..256 {
+    expect_plain_reading(concat([before, [u8(byte)], line[at + 1..], "\n"]))
+  }
+
+  for byte in "0ax \r\n#".bytes {
+    expect_plain_reading(concat([before, [byte], line[at..], "\n"]))
+  }
+}
+
+test "a long log in a mix of styles is read as the plain reader would" {
+  var rng = random.new(each(0..4)), text = "heap 0 64\n"
+  oddness = each(0.002, 0.3)
+  for _ in 0..600 {
+    (request, address) = (rng.below(1 << rng.below(30)), rng.below(1 << rng.below(35)))
+    endings = ["\r\n", " \n", "\n".repeat(300), " #{"-".repeat(5000)}\n"]
+    ending = if rng.chance(oddness) { endings[rng.below(endings.size)] } else { "\n" }
+    text.add("alloc {request} -> 0x{address.hex(1)}{ending}alloc {request} -> refused\n")
+    text.add(if rng.chance(oddness) { "free {address}\n" } else { "free 0x{address.hex(1)}\n" })
+    if rng.chance(oddness) { text.add("heap {address} 64\n") }
+  }
+
+  expect_plain_reading(text)
+  expect_plain_reading("{text}free 0x1\n")
+}

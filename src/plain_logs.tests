@@ -1,0 +1,88 @@
+// A slow and plain reader of logs, which the real one is compared with.
+import ./candidate { Answer, Arena, Number, Offset }
+import ./parser { BadLine, Event, Problem }
+
+data File { name: Text, first_event: Size }
+
+// The events of all the files, in order. Each file's begin with a `start`, and each `free` is of an
+// address that the log shows to be in use. So a candidate that has matched so far has a block
+// there.
+pub type Logs {
+  pub readonly events: List<Event> = [],
+  line_numbers: List<Size> = [],  // One for each event.
+  files: List<File> = [],
+}
+
+pub fn Logs.new() -> Logs { Logs {} }
+
+// Adds nothing if it fails.
+pub fn Logs.add_file(edit self, name: Str, contents: [u8]) fails BadLine {
+  var events = List<Event>(), line_numbers = List<Size>(), line_number = 0
+
+  // These are counts because a log may give an address twice. That isn't a bad line, but the place
+  // where the longest match ends.
+  var in_use = Map<Int, Size>()
+  for line in (contents.strip_prefix("\u{feff}") else contents).split('\n') {
+    line_number += 1
+    parsed = parse_line(line) catch problem { fail BadLine { line_number, problem } }
+    event = parsed else continue
+    if events.is_empty() and event is not :start(_) {
+      fail BadLine { line_number, problem: :no_heap }
+    }
+
+    match event {
+      :start(_) => in_use = Map()
+      :allocate(_, answer) => if answer is some(address) { in_use.get_or_insert(address, 0) += 1 }
+      :free(address) => {
+        count = in_use.swap_remove(address)
+          else fail BadLine { line_number, problem: :not_allocated }
+        if count > 1 { in_use[address] = count - 1 }
+      }
+    }
+
+    events.push(event)
+    line_numbers.push(line_number)
+  }
+
+  if events.is_empty() { fail BadLine { line_number: 1, problem: :no_heap } }
+  @files.push(File { name, first_event: @events.size })
+  @events.append(events)
+  @line_numbers.append(line_numbers)
+}
+
+// Returns where an event was read from, as FILE:LINE.
+pub fn Logs.place_of(self, event: Size) -> Text {
+  file = @files.last_where(file => file.first_event <= event) else panic("every event has a file")
+  "{file.name}:{@line_numbers[event]}"
+}
+
+// Returns each arena that the logs mention, once.
+pub fn Logs.arenas(self) -> List<Arena> {
+  var arenas = Set<Arena>()
+  for event in @events {
+    if event is :start(arena) { arenas.add(arena) }
+  }
+
+  arenas.keys()
+}
+
+// Returns none for a line that has only blanks or a comment.
+fn parse_line(line: [u8]) -> Event? fails Problem {
+  match line.cut('#').0.words().list() {
+    [] => none
+    ["heap", base, size] => :start(Arena {
+      base: parse_number(base),
+      size: Offset.of(parse_number(size)) else fail :heap_too_large,
+    })
+    ["alloc", size, "->", "refused"] => :allocate(parse_number(size), none)
+    ["alloc", size, "->", address] => :allocate(parse_number(size), parse_number(address))
+    ["free", address] => :free(parse_number(address))
+    else => fail :unknown_line
+  }
+}
+
+fn parse_number(word: [u8]) -> Number fails Problem {
+  hex_digits = word.strip_prefix("0x") else word.strip_prefix("0X")
+  number = if hex_digits is some(digits) { digits.parse_digits(16) } else { word.parse_digits(10) }
+  Number.of(number else fail :bad_number) else fail :bad_number
+}
