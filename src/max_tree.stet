@@ -1,0 +1,202 @@
+// A sparse array of numbers, in which it's quick to find the next or the previous one that's large
+// enough. Every position starts at 0.
+//
+// It's a tree of five levels, whose nodes are vectors. Each lane above the leaves holds a bound on
+// the row below it. Lowering a number may leave the upper bounds too high, and a search that's
+// misled by one corrects it.
+import hint
+import masks
+import cpu/simd512
+
+const lanes = 16
+const top_level = 4
+
+// The three lowest levels are kept in pages, which are made as they're needed.
+const page_levels = 3
+const first_rows = [0, 256, 272]
+
+pub type Position = Int where 0 <= it < 1 << 32
+
+type Row = [u32; lanes]
+type Page = [Row; 273]
+type Level = Int where 0 <= it <= top_level
+
+pub type Direction = up | down
+
+pub type MaxTree {
+  pages: List<Box<Page>?> = [],
+  page_bounds: List<Row> = [],
+  top_rows: List<Row> = [],  // One covers a million positions, so they're just searched in turn.
+}
+
+pub fn MaxTree.new() -> MaxTree { MaxTree {} }
+
+pub inline fn MaxTree.get(self, at: Position) -> u32 {
+  if at >> 12 >= @pages.size { return 0 }
+  page = @pages[at >> 12] else return 0
+  page.value[row_in_page(0, at)][lane_of(0, at)]
+}
+
+// The value mustn't be less than the one that's there.
+pub inline fn MaxTree.raise(edit self, at: Position, value: u32) {
+  if not @has_page(at) { @add_page(at) }
+  edit page = @pages[at >> 12] else panic("it was just added")
+  raise_lane(edit page.value[row_in_page(0, at)], lane_of(0, at), value)
+  raise_lane(edit page.value[row_in_page(1, at)], lane_of(1, at), value)
+  raise_lane(edit page.value[row_in_page(2, at)], lane_of(2, at), value)
+  raise_lane(edit @page_bounds[at >> 16], lane_of(3, at), value)
+  raise_lane(edit @top_rows[at >> 20], lane_of(4, at), value)
+}
+
+// The value mustn't be more than the one that was raised there.
+pub inline fn MaxTree.lower(edit self, at: Position, value: u32, keeps_bounds_exact: Bool = false) {
+  edit page = @pages[at >> 12] else panic("only a position that was raised is lowered")
+  var bound = set_lane(edit page.value[row_in_page(0, at)], lane_of(0, at), value)
+  bound = set_lane(edit page.value[row_in_page(1, at)], lane_of(1, at), bound)
+  bound = set_lane(edit page.value[row_in_page(2, at)], lane_of(2, at), bound)
+  if keeps_bounds_exact {
+    bound = set_lane(edit @page_bounds[at >> 16], lane_of(3, at), bound)
+    _ = set_lane(edit @top_rows[at >> 20], lane_of(4, at), bound)
+  }
+}
+
+// Returns the largest value if the bounds were kept exact, and otherwise at least that.
+pub inline fn MaxTree.bound(self) -> u32 {
+  var bound = u32(0)
+  for row in @top_rows { bound = max(bound, largest(row)) }
+  bound
+}
+
+// Whether there's a value of at least `least` beyond a position that was raised. The answer is
+// nearly always no, which this finds with a single branch.
+pub inline fn MaxTree.has_beyond(
+  edit self,
+  at: Position,
+  direction: Direction,
+  least: u32,
+) -> Bool {
+  page = @pages[at >> 12] else panic("it was raised")
+  var found = lanes_beyond(page.value[row_in_page(0, at)], lane_of(0, at), direction, least)
+    | lanes_beyond(page.value[row_in_page(1, at)], lane_of(1, at), direction, least)
+    | lanes_beyond(page.value[row_in_page(2, at)], lane_of(2, at), direction, least)
+    | lanes_beyond(@page_bounds[at >> 16], lane_of(3, at), direction, least)
+    | lanes_beyond(@top_rows[at >> 20], lane_of(4, at), direction, least)
+  if @top_rows.size > 1 {
+    others = if direction is :up { @top_rows[(at >> 20) + 1..] } else { @top_rows[..at >> 20] }
+    for row in others { found |= lanes_reaching(row, least) }
+  }
+
+  found != 0 and @find(if direction is :up { at + 1 } else { at - 1 }, direction, least) is not none
+}
+
+// Returns the nearest position with a value of at least `least`, starting at `from`.
+pub inline fn MaxTree.find(edit self, from: Int, direction: Direction, least: u32) -> Position? {
+  require least > 0
+
+  if direction is :up { @find_up(from, least) } else { @find_down(from, least) }
+}
+
+simd fn MaxTree.find_up(edit self, from: Int, least: u32) -> Position? {
+  simd512.enable()
+  @walk(from, :up, least)
+}
+
+simd fn MaxTree.find_down(edit self, from: Int, least: u32) -> Position? {
+  simd512.enable()
+  @walk(min(from, (@pages.size << 12) - 1), :down, least)
+}
+
+inline fn MaxTree.walk(edit self, from: Int, direction: Direction, least: u32) -> Position? {
+  if not 0 <= from < @pages.size << 12 { return none }
+  var at: Position = from, level: Level = if @has_page(at) { 0 } else { page_levels }
+
+  // This is -1 or 16 when the whole row is still to be searched.
+  var passed = if direction is :up { lane_of(level, at) - 1 } else { lane_of(level, at) + 1 }
+  loop {
+    found = lanes_beyond(@row(level, at), passed, direction, least)
+    passed = if direction is :up { -1 } else { lanes }
+    if found != 0 {
+      lane = if direction is :up { found.trailing_zeros() } else { 31 - found.leading_zeros() }
+      at += (lane - lane_of(level, at)) * (1 << (4 * level))
+      if level == 0 { return at }
+      level -= 1
+    } else if level < top_level {
+      bound = largest(@row(level, at))
+      level += 1
+      passed = lane_of(level, at)
+      _ = set_lane(edit @row(level, at), passed, bound)
+    } else {
+      next_row = (at >> 20) + (if direction is :up { 1 } else { -1 })
+      if not 0 <= next_row < @top_rows.size { return none }
+      at = next_row << 20
+    }
+  }
+}
+
+// Keeps the pages, and visits only the rows that were used.
+pub fn MaxTree.clear(edit self) {
+  for index in 0..@top_rows.size { @clear_row(top_level, index << 20) }
+}
+
+simd fn MaxTree.clear_row(edit self, level: Level, at: Position) {
+  simd512.enable()
+  var used = u64(lanes_reaching(replace(edit @row(level, at), [0; lanes]), 1))
+  while level > 0 and used != 0 {
+    @clear_row(level - 1, at + (masks.first_set_bit(used) << (4 * level)))
+    used = masks.clear_first_set_bit(used)
+  }
+}
+
+inline fn MaxTree.has_page(self, at: Position) -> Bool {
+  at >> 12 < @pages.size and @pages[at >> 12] is not none
+}
+
+fn MaxTree.add_page(edit self, at: Position) {
+  hint.no_inline()
+  while @pages.size <= at >> 12 { @pages.push(none) }
+  @pages[at >> 12] = Box.of([[u32(0); lanes]; 273])
+  @page_bounds.grow_to((at >> 16) + 1, [0; lanes])
+  @top_rows.grow_to((at >> 20) + 1, [0; lanes])
+}
+
+inline fn MaxTree.row(self, level: Level, at: Position) -> edit Row {
+  if level == top_level { return @top_rows[at >> 20] }
+  if level == page_levels { return @page_bounds[at >> 16] }
+  (@pages[at >> 12] else panic("a bound leads only to a page that exists")).value[row_in_page(
+    level, at,
+  )]
+}
+
+inline fn row_in_page(level: Level, at: Position) -> Int {
+  first_rows[level] + ((at & 0xfff) >> (4 * level + 4))
+}
+
+inline fn lane_of(level: Level, at: Position) -> Int { (at >> (4 * level)) & 15 }
+
+inline fn lanes_reaching(row: Row, least: u32) -> u32 { masks.bitmask_x16(k => row[k] >= least) }
+
+inline fn lanes_beyond(row: Row, lane: Int, direction: Direction, least: u32) -> u32 {
+  side = if direction is :up { u32.max_value() <<% (lane + 1) } else { (u32(1) << lane) - 1 }
+  lanes_reaching(row, least) & side
+}
+
+inline fn largest(row: Row) -> u32 {
+  var most = u32(0)
+  for k in 0..lanes { most = max(most, row[k]) }
+  most
+}
+
+inline fn raise_lane(edit row: Row, lane: Int, value: u32) { row[lane] = max(row[lane], value) }
+
+// Returns the row's largest value. It stores the whole vector, since loading one would stall after
+// a store to a single lane.
+inline fn set_lane(edit row: Row, lane: Int, value: u32) -> u32 {
+  var changed = [u32(0); lanes]
+  chosen = u32(lane)
+  for k in 0..lanes {
+    changed[k] = if u32(k) == chosen { value } else { row[k] }
+  }
+
+  for k in 0..lanes { row[k] = changed[k] }
+  largest(changed)
+}

@@ -1,0 +1,41 @@
+import random
+
+test "an empty tree has nothing to find" {
+  var tree = MaxTree.new()
+  expect tree.find(each(0, 5000), each(Direction.all), 1) is none
+}
+
+// The positions come in clusters, some of which are pages or whole top rows apart.
+test "agrees with a plain table of values, as it fills and empties" {
+  var rng = random.new(each(1, 2)), tree = MaxTree.new(), values = Map<Int, u32>()
+  is_exact = each(false, true)
+  clusters = [150, 4096, 1 << 16, 1 << 20, 3 << 20]
+  for step in 0..2000 {
+    if rng.chance(if step % 1000 < 500 { 0.7 } else { 0.1 }) or values.is_empty() {
+      at = clusters[rng.below(clusters.size)] + rng.between(-150, 150)
+      edit value = values.get_or_insert(at, 0)
+      value = max(value, u32(1 + rng.below(500)))
+      tree.raise(at, value)
+    } else {
+      at = try rng.choice(values.keys())
+      value = if rng.chance(0.3) { tree.get(at) / 2 } else { 0 }
+      expect values.swap_remove(at) == tree.get(at)
+      if value > 0 { values[at] = value }
+      tree.lower(at, value, is_exact)
+    }
+
+    least = u32(400 + rng.below(105))
+    reaching = values.filter_map((at, value) => if value >= least { at } else { none })
+    from = clusters[rng.below(clusters.size)] + rng.between(-150, 150) + 9000 * rng.below(2)
+    expect tree.find(from, :up, least) == reaching.filter(at => at >= from).min()
+    expect tree.find(from, :down, least) == reaching.filter(at => at <= from).max()
+    if is_exact { expect tree.bound() == (values.values().max() else 0) }
+
+    raised = rng.choice(values.keys()) else continue
+    expect tree.has_beyond(raised, :up, least) == reaching.any(at => at > raised)
+    expect tree.has_beyond(raised, :down, least) == reaching.any(at => at < raised)
+  }
+
+  tree.clear()
+  expect tree.bound() == 0 and values.all((at, _) => tree.get(at) == 0)
+}
