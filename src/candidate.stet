@@ -10,6 +10,9 @@ pub type Answer = Int?
 // A size or a position within a heap.
 pub type Offset = Int where 0 <= it < 1 << 32
 
+// How far an offset is shifted, to multiply or divide it by a power of two.
+pub type Shift = Int where 0 <= it <= 12
+
 pub type Header = Int where 0 <= it <= 1024
 
 pub type Alignment = Int
