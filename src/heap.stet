@@ -1,173 +1,249 @@
-// An allocator that follows one candidate's rules, in a region of real bytes.
-import ./candidate { Answer, Arena, Candidate, Number, Offset, Span }
-import ./holes { Holes, Rank }
+// An allocator in a region of real bytes. Its caller gives the rules with each call, so one heap
+// can stand for all the candidates that have made the same decisions so far. Offsets are counted
+// from the first block, wherever a candidate's header and alignment put that.
+//
+// The inline methods are passed the heap's own `searches`, so that a caller who knows them can have
+// the code for the other indexes left out.
+import cpu/simd512
+import ./by_address { ByAddress }
+import ./by_age { Age, ByAge }
+import ./by_size { BySize }
+import ./candidate { Alignment, Merge, Offset, Search, Span }
+import ./policies { Searches }
 import ./region { Block, Region }
 
-const max_offset = (1 << 32) - 1
+// What the heap has to know about its candidates.
+pub data Setup {
+  searches: Searches = Searches { bits: 0 },
+  granule: Alignment = 1,      // Every block starts at a multiple of this.
+  smallest_block: Offset = 1,  // No request fits in a smaller hole.
+  max_size: Offset = 0,
+  may_sweep: Bool = false,
+}
+
+// `freed_at` is 0 for a block that's in use. A newer hole has a higher one, if the searches care.
+pub data Piece { size: u32, freed_at: u32 }
+
+// All of a heap's state, in far less room than its bytes take.
+pub data Layout { pieces: List<Piece>, rover: Offset = 0 }
 
 pub type Heap {
-  candidate: Candidate,
-  arena: Arena,
-  region: Region,
-  usable: Span = Span { start: 0, size: 0 },  // The part of the region that blocks cover.
-  holes: Holes = Holes.new(),
-  rover: Offset = 0,  // Where the last search stopped.
-  free_count: Size = 0,
-  freed_at: Map<Int, Size> = Map(),  // Each hole's free_count by its start, if the search uses it.
-  unswept: List<Offset> = [],  // With deferred merging, where holes were made since the last sweep.
+  pub readonly setup: Setup = Setup {},
+  pub readonly size: Offset = 0,  // How much of the region the blocks cover.
+  region: Region = Region.new(0),
+  by_address: ByAddress = ByAddress.new(),
+  by_age: ByAge = ByAge.new(),
+  by_size: BySize = BySize.new(),
 
-  // Any split threshold from the candidate's up to this would have made the same decisions so far.
-  pub readonly smallest_leftover: Offset = max_offset,
+  // Where the last search stopped, or the start of the hole that has since covered that point.
+  rover: Offset = 0,
+
+  // Where holes were made since the last sweep. Once it's full, it's quicker to walk the whole
+  // heap.
+  unswept: List<u32> = [],
+  max_unswept: Size = 0,
 }
 
-pub fn Heap.new(candidate: Candidate, arena: Arena) -> Heap {
-  Heap.in_region(candidate, arena, Region.new(arena.size))
+pub fn Layout.empty(size: Offset) -> Layout {
+  Layout { pieces: if size > 0 { [Piece { size: u32(size), freed_at: 1 }] } else { [] } }
 }
 
-// Starts again, as a new heap would. The bytes aren't cleared, since a tag is written before it's
-// read, so this takes the same time for any size of arena.
-pub fn Heap.restart(edit self, candidate: Candidate, arena: Arena) {
-  var region = replace(edit @region, Region.new(0))
-  if region.size() < arena.size { region = Region.new(arena.size) }
-  self = Heap.in_region(candidate, arena, region)
-}
+pub fn Heap.new() -> Heap { Heap {} }
 
-fn Heap.in_region(candidate: Candidate, arena: Arena, take region: Region) -> Heap {
-  var heap = Heap { candidate, arena, region }
-  if candidate.first_hole(arena) is some(hole) {
-    heap.usable = hole
-    heap.add_hole(hole, 0)
+// The bytes aren't cleared, since a tag is written before it's trusted, so this takes the same time
+// for any size of arena.
+pub simd fn Heap.load(edit self, setup: Setup, layout: Layout) {
+  simd512.enable()
+  @setup = setup
+  if @region.size() < setup.max_size { @region = Region.new(setup.max_size) }
+  granule_shift = u64(setup.granule).trailing_zeros()
+  if uses_addresses(setup.searches) {
+    @by_address.restart(granule_shift, setup.smallest_block, setup.max_size)
   }
 
-  heap
-}
-
-pub fn Heap.allocate(edit self, request: Number) -> Answer {
-  size = @candidate.block_size(request)
-  var found = @find_hole(size)
-  if found is none and @candidate.merge is :deferred {
-    @sweep()
-    found = @find_hole(size)
+  if uses_ages(setup.searches) {
+    @by_age.restart(layout.pieces.max_by(piece => piece.freed_at)?.freed_at else 0)
   }
 
-  hole = try found
-  freed_at = @remove_hole(hole)
-  (block, leftover) = @candidate.divide(hole, size)
-  @region.mark(Block { span: block, is_free: false })
-  @rover = hole.end()
+  if setup.searches.has(:best) { @by_size.restart(granule_shift) }
+
+  (@size, @rover, @max_unswept) = (0, layout.rover, layout.pieces.size / 4 + 8)
+  @unswept.clear()
+  var follows_hole = false
+  for piece in layout.pieces {
+    span = Span { start: @size, size: piece.size }
+    if piece.freed_at == 0 {
+      @region.mark(Block { span, is_free: false })
+    } else {
+      @add_hole(setup.searches, span, piece.freed_at - 1)
+      if follows_hole { @note_unswept(span) }
+    }
+
+    (@size, follows_hole) = (span.end(), piece.freed_at > 0)
+  }
+}
+
+// Heaps in the same state give equal layouts, however they got there.
+pub fn Heap.save(edit self) -> Layout {
+  if uses_ages(@setup.searches) { @by_age.renumber(edit @region) }
+  @walk(joins_holes: false)
+}
+
+pub inline fn Heap.find_hole(edit self, search: Search, size: Int) -> Span? {
+  if size > @size { return none }
+  match search {
+    :first => @by_address.find(0, :up, size)
+    :last => @by_address.find(@size, :down, size)
+    :next => @by_address.find(@rover, :up, size) else @by_address.find(0, :up, size)
+    :best => @by_size.best_fit(size)
+    :worst => @by_address.find(0, :up, max(size, @by_address.largest_size()))
+    :newest => @by_age.find(:down, size)
+    :oldest => @by_age.find(:up, size)
+  }
+}
+
+// Hands out a block, once `Candidate.divide` has said how to divide the hole.
+pub inline fn Heap.allocate(
+  edit self,
+  searches: Searches,
+  hole: Span,
+  block: Span,
+  leftover: Span?,
+) {
   if leftover is some(rest) {
-    @add_hole(rest, freed_at)
+    if uses_ages(searches) { @by_age.shrink(hole, rest, edit @region) }
+    @unindex(searches, hole)
+    @index(searches, rest)
+    @region.mark(Block { span: rest, is_free: true })
+    if @has_unswept_holes() { @note_unswept(rest) }
     @rover = rest.start
-    @smallest_leftover = min(@smallest_leftover, rest.size)
+  } else {
+    _ = @remove_hole(searches, hole)
+    @rover = hole.end()
   }
 
-  @arena.base + block.start + @candidate.header
+  @region.mark(Block { span: block, is_free: false })
 }
 
-// The address has to be one that `allocate` returned, and that hasn't been freed since.
-pub fn Heap.free(edit self, address: Int) {
-  block = @region.block_at(address - @candidate.header - @arena.base)
+// The block has to be in use.
+pub inline fn Heap.free(edit self, searches: Searches, start: Offset, merge: Merge) {
+  var hole = @used_block_at(start)
+  if merge.joins_above and @hole_at(hole.end()) is some(above) {
+    _ = @remove_hole(searches, above)
+    hole.size += above.size
+  }
+
+  if merge.joins_below and @hole_before(start) is some(below) {
+    _ = @remove_hole(searches, below)
+    hole = Span { start: below.start, size: below.size + hole.size }
+  }
+
+  age: Age = if uses_ages(searches) { @by_age.new_age(edit @region) } else { 0 }
+  @add_hole(searches, hole, age)
+  @note_unswept(hole)
+}
+
+pub inline fn Heap.used_block_at(self, start: Offset) -> Span {
+  block = @region.block_at(start)
   if block.is_free { panic("only a block that's in use is freed") }
-
-  var hole = block.span
-  if @candidate.merge.joins_above and @hole_at(hole.end()) is some(above) {
-    _ = @remove_hole(above)
-    hole = hole.joined_with(above)
-  }
-
-  if @candidate.merge.joins_below and @hole_before(hole.start) is some(below) {
-    _ = @remove_hole(below)
-    hole = hole.joined_with(below)
-  }
-
-  @free_count += 1
-  @add_hole(hole, @free_count)
+  block.span
 }
 
-// Returns every block, used or free, by address.
-pub fn Heap.blocks(self) -> List<Block> {
-  var blocks = List<Block>(), at = @usable.start
-  while at < @usable.end() {
-    block = @region.block_at(at)
-    blocks.push(block)
-    at = block.span.end()
-  }
-
-  blocks
+pub inline fn Heap.hole_at(self, start: Offset) -> Span? {
+  if start == @size or not @region.is_free_tag(start) { return none }
+  @region.block_at(start).span
 }
+
+pub inline fn Heap.hole_before(self, end: Offset) -> Span? {
+  if end == 0 or not @region.is_free_tag(end - 1) { return none }
+  @region.block_before(end).span
+}
+
+pub inline fn Heap.has_unswept_holes(self) -> Bool { not @unswept.is_empty() }
 
 // Joins every group of neighboring holes. The last sweep left none, so each group has a hole that
-// was made since then, and the rest of the heap needn't be walked.
-fn Heap.sweep(edit self) {
+// was made since then.
+pub fn Heap.sweep(edit self) {
+  if @unswept.size >= @max_unswept { return @load(@setup, @walk(joins_holes: true)) }
   var swept_to = 0
   for start in @unswept.sorted() {
     // Blocks are only divided between sweeps, so this still starts one, unless it was just joined.
-    if start >= swept_to and @hole_at(start) is some(hole) { swept_to = @join_group(hole).end() }
+    if Int(start) >= swept_to and @hole_at(start) is some(hole) {
+      swept_to = @join_group(hole).end()
+    }
   }
 
   @unswept.clear()
 }
 
 // Makes one hole of all those that touch this one. It's as new as its newest part.
-fn Heap.join_group(edit self, hole: Span) -> Span {
-  var group = hole, freed_at = @remove_hole(hole)
+simd fn Heap.join_group(edit self, hole: Span) -> Span {
+  simd512.enable()
+  var group = hole, age = @remove_hole(@setup.searches, hole)
   while (@hole_before(group.start) else @hole_at(group.end())) is some(neighbor) {
-    freed_at = max(freed_at, @remove_hole(neighbor))
+    age = max(age, @remove_hole(@setup.searches, neighbor))
     group = group.joined_with(neighbor)
   }
 
-  @add_hole(group, freed_at)
+  @add_hole(@setup.searches, group, age)
   group
 }
 
-fn Heap.hole_at(self, start: Offset) -> Span? {
-  if start == @usable.end() { return none }
-  block = @region.block_at(start)
-  if block.is_free { block.span } else { none }
-}
+fn Heap.walk(self, joins_holes: Bool) -> Layout {
+  var pieces = List<Piece>(), at: Offset = 0
+  while at < @size {
+    block = @region.block_at(at)
+    at = block.span.end()
+    var piece = Piece { size: u32(block.span.size), freed_at: u32(Int(block.is_free)) }
+    if uses_ages(@setup.searches) and block.is_free {
+      piece.freed_at += u32(@by_age.age_of(block.span, @region))
+    }
 
-fn Heap.hole_before(self, end: Offset) -> Span? {
-  if end == @usable.start { return none }
-  block = @region.block_before(end)
-  if block.is_free { block.span } else { none }
-}
-
-fn Heap.find_hole(self, size: Int) -> Span? {
-  match @candidate.search {
-    :next => @holes.first_fit(size, u64(@rover) + 1) else @holes.first_fit(size, 0)
-    :first | :last | :best | :worst | :newest | :oldest => @holes.first_fit(size, 0)
+    if joins_holes and block.is_free and edit pieces.last() is some(last) and last.freed_at > 0 {
+      last = Piece { size: last.size + piece.size, freed_at: max(last.freed_at, piece.freed_at) }
+    } else {
+      pieces.push(piece)
+    }
   }
+
+  // A search from the heap's end wraps around at once.
+  Layout { pieces, rover: if @setup.searches.has(:next) and @rover < @size { @rover } else { 0 } }
 }
 
-// Every search takes the first hole that's large enough, and they differ in how holes are ranked.
-fn Heap.rank(self, hole: Span, freed_at: Size) -> Rank {
-  match @candidate.search {
-    :first | :next => u64(hole.end())
-    :last => u64(max_offset - hole.start)
-    :best => (u64(hole.size) << 32) | u64(hole.start)
-    :worst => (u64(max_offset - hole.size) << 32) | u64(hole.start)
-    :newest => ~u64(freed_at)
-    :oldest => u64(freed_at)
-  }
+inline fn uses_addresses(searches: Searches) -> Bool {
+  searches.has(:first) | searches.has(:last) | searches.has(:next) | searches.has(:worst)
 }
 
-fn Heap.ranks_by_age(self) -> Bool { @candidate.search is :newest | :oldest }
+inline fn uses_ages(searches: Searches) -> Bool { searches.has(:newest) | searches.has(:oldest) }
 
-fn Heap.add_hole(edit self, hole: Span, freed_at: Size) {
+inline fn Heap.add_hole(edit self, searches: Searches, hole: Span, age: Age) {
   @region.mark(Block { span: hole, is_free: true })
-  @holes.add(@rank(hole, freed_at), hole)
-  if @ranks_by_age() { @freed_at[hole.start] = freed_at }
-  if @candidate.merge is :deferred { @unswept.push(hole.start) }
+  @index(searches, hole)
+  if uses_ages(searches) { @by_age.add(hole, age, edit @region) }
+  if searches.has(:next) and (hole.start < @rover) & (@rover < hole.end()) { @rover = hole.start }
 }
 
-// Returns when the hole was freed, or 0 if the search doesn't care.
-fn Heap.remove_hole(edit self, hole: Span) -> Size {
-  freed_at: Size = if @ranks_by_age() {
-    @freed_at.swap_remove(hole.start) else panic("every hole has an age")
-  } else {
-    0
+// Returns the hole's age, or 0 if the searches don't care.
+inline fn Heap.remove_hole(edit self, searches: Searches, hole: Span) -> Age {
+  @unindex(searches, hole)
+  if uses_ages(searches) { @by_age.remove(hole, @region) } else { 0 }
+}
+
+// A hole that's too small for any request is left out of these two indexes. It still needs an age,
+// to pass on when it's swept.
+inline fn Heap.index(edit self, searches: Searches, hole: Span) {
+  if uses_addresses(searches) and hole.size >= @setup.smallest_block { @by_address.add(hole) }
+  if searches.has(:best) and hole.size >= @setup.smallest_block { @by_size.add(hole) }
+}
+
+inline fn Heap.unindex(edit self, searches: Searches, hole: Span) {
+  if uses_addresses(searches) and hole.size >= @setup.smallest_block {
+    @by_address.remove(hole, tracks_largest: searches.has(:worst))
   }
 
-  @holes.remove(@rank(hole, freed_at))
-  freed_at
+  if searches.has(:best) and hole.size >= @setup.smallest_block { @by_size.remove(hole) }
+}
+
+inline fn Heap.note_unswept(edit self, hole: Span) {
+  if @setup.may_sweep and @unswept.size < @max_unswept { @unswept.push(u32(hole.start)) }
 }

@@ -1,6 +1,9 @@
 import random
-import ./candidate { End, Merge, Search }
+import ./candidate { Answer, Arena, Candidate, Number }
+import ./solo { Solo }
 import ./model { Model, random_candidate }
+
+const max_offset = (1 << 32) - 1
 
 const plain = Candidate {
   header: 0,
@@ -12,8 +15,8 @@ const plain = Candidate {
 }
 
 // Returns a full heap, whose blocks have these sizes, after freeing these addresses in turn.
-fn heap_with(candidate: Candidate, sizes: [Number], freed: [Int]) -> Heap {
-  var heap = Heap.new(candidate, Arena { base: 0, size: sizes.sum() })
+fn heap_with(candidate: Candidate, sizes: [Number], freed: [Int]) -> Solo {
+  var heap = Solo.new(candidate, Arena { base: 0, size: sizes.sum() })
   for size in sizes { _ = heap.allocate(size) }
   for address in freed { heap.free(address) }
   heap
@@ -51,7 +54,7 @@ test "each way of merging leaves its own holes" {
 
 test "the largest request is refused, and the largest arena can be filled" {
   arena = Arena { base: (1 << 62) - 8, size: max_offset }
-  var heap = Heap.new(Candidate { ..plain, search: each(Search.all), merge: :both }, arena)
+  var heap = Solo.new(Candidate { ..plain, search: each(Search.all), merge: :both }, arena)
   expect heap.allocate((1 << 62) - 1) is none
   expect heap.allocate(max_offset) == arena.base
   heap.free(arena.base)
@@ -60,7 +63,7 @@ test "the largest request is refused, and the largest arena can be filled" {
 
 // One heap is restarted for each run, so every run but the first begins on the bytes of another.
 test "agrees with the model, and never hands out bytes that are in use or outside the arena" {
-  var rng = random.new(each(0..10)), heap = Heap.new(plain, Arena { base: 0, size: 0 })
+  var rng = random.new(each(0..10)), heap = Solo.new(plain, Arena { base: 0, size: 0 })
   for search in Search.all {
     for merge in Merge.all {
       candidate = Candidate { ..random_candidate(edit rng, 20, 32, 40), search, merge }
@@ -68,6 +71,7 @@ test "agrees with the model, and never hands out bytes that are in use or outsid
       heap.restart(candidate, arena)
       var model = Model.new(candidate, arena), live = List<(Int, Int)>()
       for _ in 0..200 {
+        if rng.chance(0.01) { heap.heap.load(heap.heap.setup, heap.heap.save()) }
         if not live.is_empty() and rng.chance(0.45) {
           (address, _) = live.swap_remove(rng.below(live.size))
           heap.free(address)

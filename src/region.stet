@@ -1,13 +1,17 @@
 // A heap's bytes. Every block, used or free, describes itself in a tag at each of its ends, so a
 // block's size and its neighbors are found from an offset alone.
 //
-// A tag's outermost byte has "is free" in bit 0, and the block's size in the other seven. If the
-// size doesn't fit there, those bits are 0 and the next four bytes inward hold it. So any block has
+// A tag's outermost byte has "is free" in bit 0, and a tiny block's size in the other seven. For
+// any other block those bits are 0, and the next four bytes inward hold its size. So any block has
 // room for its tags, even one of a single byte. That lets a candidate have any header, or none,
 // since a replay stores no game data that the tags could disturb.
 import ./candidate { Offset, Span }
 
-const max_short_size = 127
+// A larger block has room for two long tags and a note.
+const max_short_size = 13
+
+// A hole of this size has room for a note of four bytes after its first tag.
+pub const min_noted_size = 6
 
 pub data Block { span: Span, is_free: Bool }
 
@@ -19,7 +23,7 @@ pub fn Region.new(size: Offset) -> Region { Region { bytes: List.filled(size, u8
 
 pub fn Region.size(self) -> Offset { @bytes.size }
 
-pub fn Region.mark(edit self, block: Block) {
+pub inline fn Region.mark(edit self, block: Block) {
   require block.span.size > 0, block.span.end() <= @bytes.size
 
   // The block reads back from either end, and no other block's bytes change.
@@ -44,15 +48,30 @@ pub fn Region.mark(edit self, block: Block) {
 }
 
 // Returns the block that starts at this offset.
-pub fn Region.block_at(self, start: Offset) -> Block {
+pub inline fn Region.block_at(self, start: Offset) -> Block {
   tag = @bytes[start]
   size = if tag >= 2 { Int(tag / 2) } else { Int(@bytes.load_le32(start + 1)) }
   Block { span: Span { start, size }, is_free: tag % 2 == 1 }
 }
 
 // Returns the block that ends at this offset.
-pub fn Region.block_before(self, end: Offset) -> Block {
+pub inline fn Region.block_before(self, end: Offset) -> Block {
   tag = @bytes[end - 1]
   size = if tag >= 2 { Int(tag / 2) } else { Int(@bytes.load_le32(end - 5)) }
   Block { span: Span { start: end - size, size }, is_free: tag % 2 == 1 }
+}
+
+// The offset has to be a block's first byte or its last.
+pub inline fn Region.is_free_tag(self, at: Offset) -> Bool { @bytes[at] % 2 == 1 }
+
+pub inline fn Region.note(self, hole: Span) -> u32 { @bytes.load_le32(note_offset(hole)) }
+
+pub inline fn Region.set_note(edit self, hole: Span, note: u32) {
+  @bytes.store_le32(note_offset(hole), note)
+}
+
+inline fn note_offset(hole: Span) -> Int {
+  require hole.size >= min_noted_size
+
+  hole.start + (if hole.size <= max_short_size { 1 } else { 5 })
 }

@@ -10,11 +10,16 @@ test "the tags, worked by hand" {
 test "a block reads back from either end, whatever was there before" {
   var region = Region { bytes: List.filled(300, u8(0xff)) }
   block = Block {
-    span: Span { start: 2, size: each(1, 2, 127, 128, 298) },
+    span: Span { start: 2, size: each(1, 2, 6, 13, 14, 127, 128, 298) },
     is_free: each(false, true),
   }
 
   region.mark(block)
+  if block.span.size >= min_noted_size {
+    region.set_note(block.span, 0x1234_5678)
+    expect region.note(block.span) == 0x1234_5678
+  }
+
   expect region.block_at(2) == block
   expect region.block_before(block.span.end()) == block
 }

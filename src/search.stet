@@ -1,7 +1,7 @@
 // Replays the logs under every candidate, and keeps the ones that get furthest.
 import parallel
 import ./candidate { Alignment, Answer, Arena, Candidate, End, Header, Merge, Search, Threshold }
-import ./heap { Heap }
+import ./solo { Solo }
 import ./logs { Logs }
 import ./parser { Event }
 
@@ -77,7 +77,7 @@ fn policies() -> List<Candidate> {
 }
 
 fn search_policy(logs: Logs, limits: Limits, policy: Candidate) -> Findings {
-  var findings = Findings {}, heap = Heap.new(policy, Arena { base: 0, size: 0 })
+  var findings = Findings {}, heap = Solo.new(policy, Arena { base: 0, size: 0 })
   for alignment in limits.alignments() {
     limit = limits.highest_split(alignment)
     for header in 0..=limits.header {
@@ -98,15 +98,15 @@ fn search_policy(logs: Logs, limits: Limits, policy: Candidate) -> Findings {
 }
 
 // Stops at the first mismatch.
-fn replay(events: [Event], candidate: Candidate, edit heap: Heap) -> Replay {
+fn replay(events: [Event], candidate: Candidate, edit heap: Solo) -> Replay {
   var smallest_leftover = Int.max_value()
   for index, event in events {
     match event {
       :start(arena) => heap.restart(candidate, arena)
       :free(address) => heap.free(address)
       :allocate(request, logged) => {
-        answer = heap.allocate(request)
-        smallest_leftover = min(smallest_leftover, heap.smallest_leftover)
+        (answer, leftover) = heap.allocate_with_leftover(request)
+        smallest_leftover = min(smallest_leftover, leftover else smallest_leftover)
         if answer != logged { return Replay { matched: index, answer, smallest_leftover } }
       }
     }

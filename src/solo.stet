@@ -1,0 +1,48 @@
+// A heap that follows just one candidate's rules.
+import ./candidate { Answer, Arena, Candidate, Number }
+import ./heap { Heap, Layout, Setup }
+import ./policies { Searches }
+
+pub data Solo { candidate: Candidate, first_address: Int = 0, heap: Heap = Heap.new() }
+
+pub fn Solo.new(candidate: Candidate, arena: Arena) -> Solo {
+  var solo = Solo { candidate }
+  solo.restart(candidate, arena)
+  solo
+}
+
+pub fn Solo.restart(edit self, candidate: Candidate, arena: Arena) {
+  hole = candidate.first_hole(arena)
+  @candidate = candidate
+  @first_address = arena.base + (hole?.start else 0) + candidate.header
+  setup = Setup {
+    searches: Searches.only(candidate.search),
+    granule: candidate.alignment,
+    smallest_block: candidate.block_size(1),
+    max_size: arena.size,
+    may_sweep: candidate.merge is :deferred,
+  }
+
+  @heap.load(setup, Layout.empty(hole?.size else 0))
+}
+
+// Returns the answer, and the size of any leftover.
+pub fn Solo.allocate_with_leftover(edit self, request: Number) -> (Answer, Int?) {
+  size = @candidate.block_size(request)
+  var found = @heap.find_hole(@candidate.search, size)
+  if found is none and @heap.has_unswept_holes() {
+    @heap.sweep()
+    found = @heap.find_hole(@candidate.search, size)
+  }
+
+  hole = found else return (none, none)
+  (block, leftover) = @candidate.divide(hole, size)
+  @heap.allocate(@heap.setup.searches, hole, block, leftover)
+  (@first_address + block.start, leftover.map(rest => Int(rest.size)))
+}
+
+pub fn Solo.allocate(edit self, request: Number) -> Answer { @allocate_with_leftover(request).0 }
+
+pub fn Solo.free(edit self, address: Int) {
+  @heap.free(@heap.setup.searches, address - @first_address, @candidate.merge)
+}
