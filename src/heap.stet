@@ -89,6 +89,31 @@ pub fn Heap.save(edit self) -> Layout {
   @walk(joins_holes: false)
 }
 
+// Carries on with only some of the candidates.
+pub fn Heap.narrow(edit self, setup: Setup) {
+  if (setup.granule, setup.smallest_block) != (@setup.granule, @setup.smallest_block) {
+    return @load(setup, @save())
+  }
+
+  @setup = setup
+  if not setup.may_sweep { @unswept.clear() }
+}
+
+// Moves the heap's end, by changing the size of its last block.
+pub simd fn Heap.resize(edit self, size: Offset) {
+  simd512.enable()
+  if size == @size { return }
+  if @rover == @size { @rover = 0 }
+  last = @region.block_before(@size)
+  span = Span { start: last.span.start, size: size - last.span.start }
+  @size = size
+  if last.is_free {
+    @add_hole(@setup.searches, span, @remove_hole(@setup.searches, last.span))
+  } else {
+    @region.mark(Block { span, is_free: false })
+  }
+}
+
 pub inline fn Heap.find_hole(edit self, search: Search, size: Int) -> Span? {
   if size > @size { return none }
   match search {

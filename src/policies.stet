@@ -1,8 +1,53 @@
-// Small sets of a candidate's rules.
-import ./candidate { Search }
+// Small sets of a candidate's rules. A policy is a search together with a way of merging.
+import ./candidate { Merge, Search }
 
 pub data Searches { bits: u8 }
+
+// There's a byte of searches for each way of merging.
+pub type Policies { bits: u64 }
+
+const every_merge: u64 = 0x01_0101_0101
+const every_search: u64 = 0x7f
 
 pub inline fn Searches.only(search: Search) -> Searches { Searches { bits: u8(1) << Int(search) } }
 
 pub inline fn Searches.has(self, search: Search) -> Bool { @bits & Searches.only(search).bits != 0 }
+
+pub fn Policies.all() -> Policies { Policies { bits: every_merge * every_search } }
+
+pub fn Policies.empty() -> Policies { Policies { bits: 0 } }
+
+pub fn Policies.is_empty(self) -> Bool { @bits == 0 }
+
+pub fn Policies.has(self, search: Search, merge: Merge) -> Bool {
+  not @with_search(search).with_merge(merge).is_empty()
+}
+
+pub fn Policies.first(self) -> (Search, Merge) {
+  bit = @bits.trailing_zeros()
+  (Search.all[bit % 8], Merge.all[bit / 8])
+}
+
+pub fn Policies.with_search(self, search: Search) -> Policies {
+  Policies { bits: @bits & (every_merge << Int(search)) }
+}
+
+pub fn Policies.with_merge(self, merge: Merge) -> Policies {
+  Policies { bits: @bits & (every_search << (8 * Int(merge))) }
+}
+
+pub fn Policies.union(self, other: Policies) -> Policies { Policies { bits: @bits | other.bits } }
+
+pub fn Policies.without(self, other: Policies) -> Policies {
+  Policies { bits: @bits & ~other.bits }
+}
+
+pub fn Policies.intersection(self, other: Policies) -> Policies {
+  Policies { bits: @bits & other.bits }
+}
+
+pub fn Policies.searches(self) -> Searches {
+  var bits = u8(0)
+  for byte in @bits.le_bytes() { bits |= byte }
+  Searches { bits }
+}

@@ -1,9 +1,10 @@
 // Replays the logs under every candidate, and keeps the ones that get furthest.
-import parallel
-import ./candidate { Alignment, Answer, Arena, Candidate, End, Header, Merge, Search, Threshold }
-import ./solo { Solo }
+import ./bundle { Bundle }
+import ./calls { Calls, freeing, refused }
+import ./candidate { Alignment, Answer, Candidate, End, Header, Merge, Search, Threshold }
 import ./logs { Logs }
-import ./parser { Event }
+import ./policies { Policies }
+import ./replay { Replay }
 
 // The candidates to try: every header up to the limit, every power of two as the alignment, and
 // every multiple of the alignment as the threshold. A leftover is always such a multiple, so the
@@ -21,8 +22,6 @@ pub data Findings {
   finalists: List<Finalist> = [],
 }
 
-data Replay { matched: Size, answer: Answer, smallest_leftover: Int }
-
 pub fn Limits.alignments(self) -> List<Alignment> {
   List.filled_by(u64(@alignment).bit_width(), power => Alignment(1 << power))
 }
@@ -31,7 +30,7 @@ fn Limits.highest_split(self, alignment: Alignment) -> Threshold { @split.round_
 
 pub fn Limits.candidate_count(self) -> Int {
   thresholds = @alignments().sum(alignment => @highest_split(alignment) / alignment)
-  thresholds * (@header + 1) * policies().size
+  thresholds * (@header + 1) * Search.all.size * End.all.size * Merge.all.size
 }
 
 pub fn Family.size(self) -> Int { (@highest_split - @lowest.split) / @lowest.alignment + 1 }
@@ -50,69 +49,72 @@ pub fn Family.has(self, candidate: Candidate) -> Bool {
     and (candidate.split - @lowest.split) % @lowest.alignment == 0
 }
 
-pub fn search(logs: Logs, limits: Limits) -> Findings {
-  // Candidates that last long tend to share a header and an alignment, so dividing the work by the
-  // other rules spreads them over the cores.
-  parts = parallel.map(policies(), policy => search_policy(logs, limits, policy))
-  var findings = Findings {}
-  for part in parts {
-    for finalist in part.finalists { findings.consider(part.matched, finalist) }
+pub fn Limits.bundles(self) -> List<Bundle> {
+  var bundles = List<Bundle>()
+  for alignment in @alignments() {
+    (lowest_split, highest_split) = (alignment, @highest_split(alignment))
+    for header in 0..=@header {
+      for carve in End.all {
+        bundles.push(Bundle {
+          header,
+          alignment,
+          carve,
+          policies: Policies.all(),
+          lowest_split,
+          highest_split,
+        })
+      }
+    }
   }
 
-  findings
+  bundles
 }
 
-// Returns a candidate for each combination of the rules that aren't numbers.
-fn policies() -> List<Candidate> {
-  var all = List<Candidate>()
+pub fn search(logs: Logs, limits: Limits) -> Findings {
+  var replay = Replay.new(limits.bundles()), calls = Calls.new()
+  for at, event in logs.events {
+    if event is :start(_) or calls.size() == 1 << 16 {
+      replay.run(calls)
+      calls.clear()
+    }
+
+    // An event's position stands in for its line number.
+    match event {
+      :start(arena) => replay.restart(arena)
+      :allocate(request, answer) => calls.extend(at, [Int(request)], [answer else refused])
+      :free(address) => calls.extend(at, [freeing], [Int(address)])
+    }
+  }
+
+  replay.run(calls)
+  survivors: List<(Bundle, Answer)> = replay.survivors().map(bundle => (bundle, none))
+  if not survivors.is_empty() { return Findings.of(logs.events.size, survivors) }
+  longest =
+    replay.dropouts.map(group => group.mismatch.line_number).max() else panic("all dropped out")
+  furthest = replay.dropouts.filter(group => group.mismatch.line_number == longest)
+  Findings.of(longest, furthest.flat_map(group => group.answers))
+}
+
+// The order is fixed, however the candidates came to be bundled, since the experiment depends on
+// it.
+fn Findings.of(matched: Size, answers: [(Bundle, Answer)]) -> Findings {
+  ordered =
+    answers.sorted_by(((bundle, _)) => (bundle.alignment, bundle.header, bundle.lowest_split))
+  var findings = Findings {}
   for order in Search.all {
     for carve in End.all {
       for merge in Merge.all {
-        all.push(Candidate { header: 0, alignment: 1, search: order, split: 1, carve, merge })
-      }
-    }
-  }
-
-  all
-}
-
-fn search_policy(logs: Logs, limits: Limits, policy: Candidate) -> Findings {
-  var findings = Findings {}, heap = Solo.new(policy, Arena { base: 0, size: 0 })
-  for alignment in limits.alignments() {
-    limit = limits.highest_split(alignment)
-    for header in 0..=limits.header {
-      var split: Int = alignment
-      while split <= limit {
-        lowest = Candidate { ..policy, header, alignment, split }
-        outcome = replay(logs.events, lowest, edit heap)
-
-        // Thresholds up to the smallest leftover would repeat this replay exactly.
-        family = Family { lowest, highest_split: min(outcome.smallest_leftover, limit) }
-        findings.consider(outcome.matched, Finalist { family, answer: outcome.answer })
-        split = family.highest_split + alignment
+        for (bundle, answer) in ordered {
+          if bundle.carve != carve or not bundle.policies.has(order, merge) { continue }
+          lowest = Candidate { ..bundle.example(), search: order, merge }
+          family = Family { lowest, highest_split: bundle.highest_split }
+          findings.consider(matched, Finalist { family, answer })
+        }
       }
     }
   }
 
   findings
-}
-
-// Stops at the first mismatch.
-fn replay(events: [Event], candidate: Candidate, edit heap: Solo) -> Replay {
-  var smallest_leftover = Int.max_value()
-  for index, event in events {
-    match event {
-      :start(arena) => heap.restart(candidate, arena)
-      :free(address) => heap.free(address)
-      :allocate(request, logged) => {
-        (answer, leftover) = heap.allocate_with_leftover(request)
-        smallest_leftover = min(smallest_leftover, leftover else smallest_leftover)
-        if answer != logged { return Replay { matched: index, answer, smallest_leftover } }
-      }
-    }
-  }
-
-  Replay { matched: events.size, answer: none, smallest_leftover }
 }
 
 fn Findings.consider(edit self, matched: Size, finalist: Finalist) {

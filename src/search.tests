@@ -1,4 +1,6 @@
 import random
+import ./candidate { Arena }
+import ./parser { Event }
 import ./model { Model, random_candidate, random_log }
 
 const small = Limits { header: 3, alignment: 4, split: 7 }

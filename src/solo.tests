@@ -26,8 +26,7 @@ pub fn Solo.restart(edit self, candidate: Candidate, arena: Arena) {
   @heap.load(setup, Layout.empty(hole?.size else 0))
 }
 
-// Returns the answer, and the size of any leftover.
-pub fn Solo.allocate_with_leftover(edit self, request: Number) -> (Answer, Int?) {
+pub fn Solo.allocate(edit self, request: Number) -> Answer {
   size = @candidate.block_size(request)
   var found = @heap.find_hole(@candidate.search, size)
   if found is none and @heap.has_unswept_holes() {
@@ -35,13 +34,11 @@ pub fn Solo.allocate_with_leftover(edit self, request: Number) -> (Answer, Int?)
     found = @heap.find_hole(@candidate.search, size)
   }
 
-  hole = found else return (none, none)
+  hole = try found
   (block, leftover) = @candidate.divide(hole, size)
   @heap.allocate(@heap.setup.searches, hole, block, leftover)
-  (@first_address + block.start, leftover.map(rest => Int(rest.size)))
+  @first_address + block.start
 }
-
-pub fn Solo.allocate(edit self, request: Number) -> Answer { @allocate_with_leftover(request).0 }
 
 pub fn Solo.free(edit self, address: Int) {
   @heap.free(@heap.setup.searches, address - @first_address, @candidate.merge)

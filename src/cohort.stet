@@ -1,0 +1,145 @@
+// A cohort is some candidates whose heaps are alike, so that one heap can stand for them all. They
+// have the same blocks at the same addresses. Only the last block's size may differ, since each
+// header and alignment trims the arena's end in its own way. The heap is kept at the shortest.
+import ./bundle { Bundle }
+import ./candidate { Answer, Arena, Merge, Number, Offset, Search, Span }
+import ./heap { Heap }
+import ./policies { Policies }
+import ./terms { Terms }
+
+pub type Cohort {
+  pub readonly arena: Arena,
+  pub readonly bundles: List<Bundle>,
+  pub readonly terms: Terms,
+}
+
+// What a call does to a candidate's heap. Those that make the same move stay in one cohort.
+pub type Move =
+  | refuse
+  | sweep  // The request is then tried again.
+  | allocate(hole_start: Offset, leftover_start: Offset?)
+  | free(joins_below: Bool, joins_above: Bool)
+
+pub data Votes { moves: Map<Move, List<Bundle>> = Map(), mismatches: List<(Bundle, Answer)> = [] }
+
+pub fn Cohort.new(arena: Arena, take bundles: List<Bundle>) -> Cohort {
+  require not bundles.is_empty()
+
+  Cohort { arena, terms: Terms.of(bundles, arena), bundles }
+}
+
+// Asks each candidate what it would do with a request, and leaves the heap as it was.
+pub fn Cohort.vote_on_request(self, request: Number, logged: Answer, edit heap: Heap) -> Votes {
+  var votes = Votes {}, choices = List<(Span?, Policies)>()
+  for bundle in @bundles {
+    heap.resize(bundle.heap_size(@arena))
+    size = bundle.example().block_size(request)
+    choices.clear()
+    for search in Search.all {
+      policies = bundle.policies.with_search(search)
+      if not policies.is_empty() {
+        add_choice(edit choices, heap.find_hole(search, size), policies)
+      }
+    }
+
+    for (found, policies) in choices {
+      voters = Bundle { ..bundle, policies }
+      if found is some(hole) {
+        votes.add_allocations(voters, hole, size, @terms.first_address, logged)
+      } else {
+        votes.add_refusals(voters, heap.has_unswept_holes(), logged)
+      }
+    }
+  }
+
+  heap.resize(@terms.heap_size)
+  votes
+}
+
+pub fn Cohort.vote_on_free(self, address: Int, heap: Heap) -> Votes {
+  block = heap.used_block_at(address - @terms.first_address)
+  has_below = heap.hole_before(block.start) is not none
+  has_above = heap.hole_at(block.end()) is not none
+  var votes = Votes {}, choices = List<(Move, Policies)>()
+  for merge in Merge.all {
+    move = Move.free(has_below and merge.joins_below, has_above and merge.joins_above)
+    add_choice(edit choices, move, Policies.all().with_merge(merge))
+  }
+
+  for (move, policies) in choices {
+    for bundle in @bundles { votes.add(bundle.with_policies(policies), move) }
+  }
+
+  votes
+}
+
+// Makes the move that all of the cohort voted for.
+pub fn Cohort.make_move(self, move: Move, request: Int, address: Int, edit heap: Heap) {
+  shortest = @bundles.first_where(bundle => bundle.heap_size(@arena) == heap.size)
+    else panic("the heap's size is one of the bundles'")
+  rules = shortest.example()
+  match move {
+    :refuse => {}
+    :sweep => heap.sweep()
+    :allocate(hole_start, _) => {
+      hole = heap.hole_at(hole_start) else panic("the search found it")
+      (block, leftover) = rules.divide(hole, rules.block_size(request))
+      heap.allocate(heap.setup.searches, hole, block, leftover)
+    }
+    :free(_, _) => heap.free(heap.setup.searches, address - @terms.first_address, rules.merge)
+  }
+}
+
+fn add_choice<T: Equal + Copy>(
+  edit choices: List<(T, Policies)>,
+  take choice: T,
+  policies: Policies,
+) {
+  if edit choices.first_where(other => other.0 == choice) is some(same) {
+    same.1 = same.1.union(policies)
+  } else {
+    choices.push((choice, policies))
+  }
+}
+
+// The thresholds up to the leftover split it off, and the higher ones don't.
+fn Votes.add_allocations(
+  edit self,
+  voters: Bundle,
+  hole: Span,
+  size: Offset,
+  first_address: Int,
+  logged: Answer,
+) {
+  spare = hole.size - size
+  for found in [
+    voters.with_splits(0, spare),
+    voters.with_splits(spare + voters.alignment, voters.highest_split),
+  ] {
+    part = found else continue
+    (block, leftover) = part.example().divide(hole, size)
+    @add_answer(part, :allocate(hole.start, leftover?.start), first_address + block.start, logged)
+  }
+}
+
+fn Votes.add_refusals(edit self, voters: Bundle, has_unswept_holes: Bool, logged: Answer) {
+  sweeping = if has_unswept_holes {
+    voters.policies.with_merge(:deferred)
+  } else {
+    Policies.empty()
+  }
+
+  if voters.with_policies(voters.policies.without(sweeping)) is some(refusing) {
+    @add_answer(refusing, :refuse, none, logged)
+  }
+
+  @add(voters.with_policies(sweeping), :sweep)
+}
+
+fn Votes.add_answer(edit self, voters: Bundle, move: Move, answer: Answer, logged: Answer) {
+  if answer == logged { @add(voters, move) } else { @mismatches.push((voters, answer)) }
+}
+
+fn Votes.add(edit self, voters: Bundle?, move: Move) {
+  if voters is some(bundle) { @moves.get_or_insert(move, []).push(bundle) }
+}

@@ -1,0 +1,135 @@
+// Replays a log under many candidates at once, a batch of calls at a time, and drops each candidate
+// at its first mismatch.
+//
+// A cohort divides when its candidates make different moves that both fit the log. There's only one
+// region of bytes, so the parts take turns in it, and wait as layouts. Parts whose heaps have
+// become alike again are reunited.
+import ./bundle { Bundle }
+import ./calls { Calls, freeing }
+import ./candidate { Answer, Arena, Number }
+import ./cohort { Cohort }
+import ./heap { Heap, Layout }
+
+pub data Mismatch {
+  matched: Size,  // How many calls came before it.
+  line_number: Size,
+  request: Number,
+  logged: Answer,
+}
+
+// Some candidates whose match ended at one call, with what each gave.
+pub data Dropouts { mismatch: Mismatch, answers: List<(Bundle, Answer)> }
+
+data Waiting { cohort: Cohort, layout: Layout, next_call: Size = 0 }
+
+pub type Replay {
+  heap: Heap = Heap.new(),
+  current: Cohort?,  // The one that's in the heap.
+  waiting: List<Waiting> = [],
+  pub readonly dropouts: List<Dropouts> = [],
+  pub readonly call_count: Size = 0,
+}
+
+pub fn Replay.new(take candidates: List<Bundle>) -> Replay {
+  Replay { current: Cohort.new(Arena { base: 0, size: 0 }, candidates) }
+}
+
+pub fn Replay.survivors(self) -> List<Bundle> {
+  var bundles = @waiting.flat_map(other => other.cohort.bundles)
+  if @current is some(cohort) { bundles.extend(cohort.bundles) }
+  bundles
+}
+
+// Gives every survivor an empty heap.
+pub fn Replay.restart(edit self, arena: Arena) {
+  groups = @survivors().group_by(bundle => bundle.first_address(arena))
+  @current = none
+  @waiting = groups.map((_, bundles) => {
+    cohort = Cohort.new(arena, bundles)
+    Waiting { layout: Layout.empty(cohort.terms.heap_size), cohort }
+  })
+}
+
+// Each free has to be of an address that the log shows to be in use.
+pub fn Replay.run(edit self, calls: Calls) {
+  var finished = List<Waiting>()
+  var reached_end = if @current.take() is some(cohort) { @advance(cohort, calls, 0) } else { none }
+  while @waiting.pop() is some(next) {
+    if reached_end is some(cohort) {
+      layout = @heap.save()
+      finished.push(Waiting { cohort: reunite(cohort, layout, edit finished) else cohort, layout })
+    }
+
+    @heap.load(next.cohort.terms.setup, next.layout)
+    @heap.resize(next.cohort.terms.heap_size)
+    reached_end = @advance(next.cohort, calls, next.next_call)
+  }
+
+  // The last one stays in the heap, and goes first with the next batch.
+  if not finished.is_empty() and edit reached_end is some(cohort) {
+    layout = @heap.save()
+    if reunite(cohort, layout, edit finished) is some(united) {
+      @heap.load(united.terms.setup, layout)
+      cohort = united
+    }
+  }
+
+  (@current, @waiting) = (reached_end, finished)
+  @call_count += calls.size()
+}
+
+// Takes the cohort that's in the heap to the end of the batch, and returns what's left of it.
+fn Replay.advance(edit self, take cohort: Cohort, calls: Calls, from: Size) -> Cohort? {
+  var at = from
+  while at < calls.size() {
+    (request, address, logged) = (calls.requests[at], calls.addresses[at], calls.answer(at))
+    var votes = if request == freeing {
+      cohort.vote_on_free(address, @heap)
+    } else {
+      cohort.vote_on_request(request, logged, edit @heap)
+    }
+
+    is_unanimous = votes.mismatches.is_empty() and votes.moves.size == 1
+    if not votes.mismatches.is_empty() {
+      mismatch = Mismatch {
+        matched: @call_count + at,
+        line_number: calls.line_number(at),
+        request,
+        logged,
+      }
+
+      @dropouts.push(Dropouts { mismatch, answers: take votes.mismatches })
+    }
+
+    // The first move is made now. Those who voted for another will come back to this call.
+    move = try votes.moves.keys().first()
+    if not is_unanimous {
+      staying = votes.moves.swap_remove(move) else panic("it's one of the keys")
+      cohort = Cohort.new(cohort.arena, staying)
+      for _, bundles in votes.moves {
+        @waiting.push(Waiting {
+          cohort: Cohort.new(cohort.arena, bundles),
+          layout: @heap.save(),
+          next_call: at,
+        })
+      }
+
+      @heap.narrow(cohort.terms.setup)
+      @heap.resize(cohort.terms.heap_size)
+    }
+
+    cohort.make_move(move, request, address, edit @heap)
+    if move is not :sweep { at += 1 }
+  }
+
+  cohort
+}
+
+// If one of the others has this layout at the same address, removes it and returns the two as one.
+fn reunite(cohort: Cohort, layout: Layout, edit others: List<Waiting>) -> Cohort? {
+  at = try others.find_where(other => {
+    other.cohort.terms.first_address == cohort.terms.first_address and other.layout == layout
+  })
+
+  Cohort.new(cohort.arena, cohort.bundles + others.swap_remove(at).cohort.bundles)
+}
