@@ -37,7 +37,6 @@ pub inline fn ByAddress.remove(edit self, hole: Span, tracks_largest: Bool) {
 pub inline fn ByAddress.has(self, hole: Span) -> Bool {
   hole.start & ((1 << @granule_shift) - 1) == 0
     and Int(@tree.get(hole.start >> @cell_shift)) == @value_of(hole)
-    and hole.size > 0
 }
 
 // Whether there's another hole of at least this size on one side of a hole.

@@ -72,7 +72,7 @@ pub fn Candidate.block_size(self, request: Number) -> Int {
   claim result % @alignment == 0
   claim result - @alignment < @header + max(request, 1)
 
-  (@header + max(request, 1)).round_up(@alignment)
+  (@header + max(request, 1) + @alignment - 1) & ~(@alignment - 1)
 }
 
 // Returns the one hole of an empty heap, or none if there's no room for it. It's trimmed so that
@@ -92,7 +92,7 @@ pub fn Candidate.first_hole(self, arena: Arena) -> Span? {
 }
 
 // Divides a hole into a block of at least `size` bytes, and what's left over as a smaller hole.
-pub fn Candidate.divide(self, hole: Span, size: Offset) -> (Span, Span?) {
+pub inline fn Candidate.divide(self, hole: Span, size: Offset) -> (Span, Span?) {
   require 0 < size <= hole.size, hole.end() < 1 << 32
 
   // The block is large enough, and the parts cover the hole exactly, with no overlap.

@@ -8,7 +8,7 @@ import cpu/simd512
 import ./by_address { ByAddress }
 import ./by_age { Age, ByAge }
 import ./by_size { BySize }
-import ./candidate { Alignment, Merge, Offset, Search, Span }
+import ./candidate { Alignment, End, Merge, Offset, Search, Span }
 import ./policies { Searches }
 import ./region { Block, Region }
 
@@ -31,6 +31,7 @@ pub type Heap {
   pub readonly setup: Setup = Setup {},
   pub readonly size: Offset = 0,  // How much of the region the blocks cover.
   region: Region = Region.new(0),
+  hole_count: Int = 0,
   by_address: ByAddress = ByAddress.new(),
   by_age: ByAge = ByAge.new(),
   by_size: BySize = BySize.new(),
@@ -67,7 +68,8 @@ pub simd fn Heap.load(edit self, setup: Setup, layout: Layout) {
 
   if setup.searches.has(:best) { @by_size.restart(granule_shift) }
 
-  (@size, @rover, @max_unswept) = (0, layout.rover, layout.pieces.size / 4 + 8)
+  (@size, @hole_count, @rover) = (0, 0, layout.rover)
+  @max_unswept = layout.pieces.size / 4 + 8
   @unswept.clear()
   var follows_hole = false
   for piece in layout.pieces {
@@ -126,6 +128,94 @@ pub inline fn Heap.find_hole(edit self, search: Search, size: Int) -> Span? {
     :oldest => @by_age.find(:up, size)
   }
 }
+
+// Returns the hole that every search would choose for a block of this size, or none if that isn't
+// plain. The block is where the log says that it went, since it's quicker to check that no hole is
+// better than the one there than it is to search.
+pub inline fn Heap.agreed_hole(edit self, searches: Searches, block: Span, carve: End) -> Span? {
+  size = block.size
+  if searches == Searches.only(:best) { return @by_size.best_fit(size) }
+  hole = try @hole_around(searches, block, carve)
+  age: Age = if uses_ages(searches) { @by_age.age_of(hole, @region) } else { 0 }
+  if searches.has(:first) and @by_address.has_fit_beyond(hole, :down, size) { return none }
+  if searches.has(:last) and @by_address.has_fit_beyond(hole, :up, size) { return none }
+  if searches.has(:next) and hole.start != @rover and @find_hole(:next, size) != hole {
+    return none
+  }
+
+  if searches.has(:best) and @by_size.best_fit(size) != hole { return none }
+  if searches.has(:worst) and hole.size != @by_address.largest_size() { return none }
+  if searches.has(:worst) and @by_address.has_fit_beyond(hole, :down, hole.size) { return none }
+  if searches.has(:newest) and @by_age.has_fit_beyond(age, :up, size) { return none }
+  if searches.has(:oldest) and @by_age.has_fit_beyond(age, :down, size) { return none }
+  hole
+}
+
+// Returns the hole that a block could have been carved from. Stale tags may look like one, so an
+// index has to confirm it.
+inline fn Heap.hole_around(self, searches: Searches, block: Span, carve: End) -> Span? {
+  if carve is :high and @region.guess_block_before(block.end()) is some(hole) {
+    if hole.size >= block.size and @is_indexed(searches, hole) { return hole }
+  }
+
+  hole = try @region.guess_block_at(block.start)
+  if block.size <= hole.size <= @size - hole.start and @is_indexed(searches, hole) {
+    hole
+  } else {
+    none
+  }
+}
+
+inline fn Heap.is_indexed(self, searches: Searches, hole: Span) -> Bool {
+  if uses_addresses(searches) { @by_address.has(hole) } else { @by_age.has(hole, @region) }
+}
+
+// Whether this size would be refused even after a sweep, or if the heap were `slack` bytes longer.
+pub inline fn Heap.surely_refuses(edit self, searches: Searches, size: Int, slack: Offset) -> Bool {
+  not @has_unswept_holes()
+    and @find_hole(searches.first(), size) is none
+    and not (slack > 0 and @hole_before(@size) is some(last) and size <= last.size + slack)
+}
+
+// Whether a search that chose this hole might choose another if the heap were `slack` bytes longer.
+pub inline fn Heap.slack_could_matter(
+  self,
+  searches: Searches,
+  chosen: Span,
+  size: Offset,
+  slack: Offset,
+) -> Bool {
+  last = @hole_before(@size) else return false
+  if chosen.start == last.start {
+    return searches.has(:best)
+      and @by_size.best_fit(last.size + 1) is some(rival)
+      and rival.size <= last.size + slack
+  }
+
+  last.size < size <= last.size + slack
+    or (searches.has(:worst) and last.size + slack > chosen.size)
+}
+
+// Does nothing unless there's just one hole, and the blocks in use are all at its `carve` end. Then
+// `work` may add and remove blocks at that edge of the hole. It returns whether it added any.
+pub inline fn Heap.use_as_stack(edit self, carve: End, work: fn(edit Region, edit Offset) -> Bool) {
+  if @hole_count != 1 { return }
+  hole = (if carve is :low { @hole_before(@size) } else { @hole_at(0) }) else return
+  age = @remove_hole(@setup.searches, hole)
+  var edge: Offset = if carve is :low { hole.start } else { hole.size }
+  has_searched = work(edit @region, edit edge)
+  rest = if carve is :low {
+    Span { start: edge, size: @size - edge }
+  } else {
+    Span { start: 0, size: edge }
+  }
+
+  @add_hole(@setup.searches, rest, age)
+  if has_searched { @rover = rest.start }
+}
+
+// The offset may be outside the heap.
+pub inline fn Heap.prefetch(self, start: Int) { @region.prefetch(start) }
 
 // Hands out a block, once `Candidate.divide` has said how to divide the hole.
 pub inline fn Heap.allocate(
@@ -243,6 +333,7 @@ inline fn uses_ages(searches: Searches) -> Bool { searches.has(:newest) | search
 
 inline fn Heap.add_hole(edit self, searches: Searches, hole: Span, age: Age) {
   @region.mark(Block { span: hole, is_free: true })
+  @hole_count += 1
   @index(searches, hole)
   if uses_ages(searches) { @by_age.add(hole, age, edit @region) }
   if searches.has(:next) and (hole.start < @rover) & (@rover < hole.end()) { @rover = hole.start }
@@ -250,6 +341,7 @@ inline fn Heap.add_hole(edit self, searches: Searches, hole: Span, age: Age) {
 
 // Returns the hole's age, or 0 if the searches don't care.
 inline fn Heap.remove_hole(edit self, searches: Searches, hole: Span) -> Age {
+  @hole_count -= 1
   @unindex(searches, hole)
   if uses_ages(searches) { @by_age.remove(hole, @region) } else { 0 }
 }

@@ -13,6 +13,13 @@ pub inline fn Searches.only(search: Search) -> Searches { Searches { bits: u8(1)
 
 pub inline fn Searches.has(self, search: Search) -> Bool { @bits & Searches.only(search).bits != 0 }
 
+pub inline fn Searches.first(self) -> Search { Search.all[@bits.trailing_zeros()] }
+
+// Returns none if there are several.
+pub fn Searches.sole(self) -> Search? {
+  if @bits.count_ones() == 1 { @first() } else { none }
+}
+
 pub fn Policies.all() -> Policies { Policies { bits: every_merge * every_search } }
 
 pub fn Policies.empty() -> Policies { Policies { bits: 0 } }

@@ -56,9 +56,24 @@ pub inline fn Region.block_at(self, start: Offset) -> Block {
 
 // Returns the block that ends at this offset.
 pub inline fn Region.block_before(self, end: Offset) -> Block {
+  size = @size_before(end)
+  Block { span: Span { start: end - size, size }, is_free: @is_free_tag(end - 1) }
+}
+
+// These two accept any offset. Unless a block does start or end there, the span is nonsense.
+pub inline fn Region.guess_block_at(self, start: Int) -> Span? {
+  if 0 <= start <= @bytes.size - 5 { @block_at(start).span } else { none }
+}
+
+pub inline fn Region.guess_block_before(self, end: Int) -> Span? {
+  if not 5 <= end <= @bytes.size { return none }
+  size = @size_before(end)
+  if size <= end { Span { start: end - size, size } } else { none }
+}
+
+inline fn Region.size_before(self, end: Offset) -> Offset {
   tag = @bytes[end - 1]
-  size = if tag >= 2 { Int(tag / 2) } else { Int(@bytes.load_le32(end - 5)) }
-  Block { span: Span { start: end - size, size }, is_free: tag % 2 == 1 }
+  if tag >= 2 { Int(tag / 2) } else { Int(@bytes.load_le32(end - 5)) }
 }
 
 // The offset has to be a block's first byte or its last.
@@ -75,3 +90,5 @@ inline fn note_offset(hole: Span) -> Int {
 
   hole.start + (if hole.size <= max_short_size { 1 } else { 5 })
 }
+
+pub inline fn Region.prefetch(self, at: Int) { @bytes.prefetch(at) }

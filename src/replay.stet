@@ -9,6 +9,7 @@ import ./calls { Calls, freeing }
 import ./candidate { Answer, Arena, Number }
 import ./cohort { Cohort }
 import ./heap { Heap, Layout }
+import ./unanimous
 
 pub data Mismatch {
   matched: Size,  // How many calls came before it.
@@ -81,7 +82,10 @@ pub fn Replay.run(edit self, calls: Calls) {
 // Takes the cohort that's in the heap to the end of the batch, and returns what's left of it.
 fn Replay.advance(edit self, take cohort: Cohort, calls: Calls, from: Size) -> Cohort? {
   var at = from
-  while at < calls.size() {
+  loop {
+    at = unanimous.make_calls(cohort.terms, calls, at, edit @heap)
+    if at == calls.size() { return cohort }
+
     (request, address, logged) = (calls.requests[at], calls.addresses[at], calls.answer(at))
     var votes = if request == freeing {
       cohort.vote_on_free(address, @heap)
@@ -121,8 +125,6 @@ fn Replay.advance(edit self, take cohort: Cohort, calls: Calls, from: Size) -> C
     cohort.make_move(move, request, address, edit @heap)
     if move is not :sweep { at += 1 }
   }
-
-  cohort
 }
 
 // If one of the others has this layout at the same address, removes it and returns the two as one.

@@ -1,0 +1,152 @@
+// The hot loops of a replay. They make the calls for which it's plain that a whole cohort makes the
+// same move, and gives the logged answer. At any other call they stop, with the heap as it was
+// before that call, and leave it to a vote.
+import cpu/simd512
+import ./calls { Calls, freeing, refused }
+import ./candidate { End, Number, Offset, Span }
+import ./heap { Heap }
+import ./policies { Searches }
+import ./region { Block }
+import ./terms { Terms }
+
+// How many calls ahead a block's tag is fetched into the cache.
+const lookahead = 8
+
+// Returns the position of the first call that it didn't make.
+pub fn make_calls(terms: Terms, calls: Calls, from: Size, edit heap: Heap) -> Size {
+  at = from + follow_stack(terms, calls.requests[from..], calls.addresses[from..], edit heap)
+  at + follow_any(terms, calls.requests[at..], calls.addresses[at..], edit heap)
+}
+
+// Usually one search is left, so each has its own copy of the loop.
+simd fn follow_any(terms: Terms, requests: [Int], addresses: [Int], edit heap: Heap) -> Size {
+  require requests.size == addresses.size
+
+  simd512.enable()
+  match terms.setup.searches.sole() {
+    some(:first) => follow(Searches.only(:first), terms, requests, addresses, edit heap)
+    some(:last) => follow(Searches.only(:last), terms, requests, addresses, edit heap)
+    some(:next) => follow(Searches.only(:next), terms, requests, addresses, edit heap)
+    some(:best) => follow(Searches.only(:best), terms, requests, addresses, edit heap)
+    some(:worst) => follow(Searches.only(:worst), terms, requests, addresses, edit heap)
+    some(:newest) => follow(Searches.only(:newest), terms, requests, addresses, edit heap)
+    some(:oldest) => follow(Searches.only(:oldest), terms, requests, addresses, edit heap)
+    none => follow(terms.setup.searches, terms, requests, addresses, edit heap)
+  }
+}
+
+inline fn follow(
+  searches: Searches,
+  terms: Terms,
+  requests: [Int],
+  addresses: [Int],
+  edit heap: Heap,
+) -> Size {
+  for at, request in requests {
+    if at + lookahead < addresses.size {
+      heap.prefetch(addresses[at + lookahead] - terms.first_address)
+    }
+
+    address = addresses[at]
+    is_made = if request == freeing {
+      try_free(searches, terms, address - terms.first_address, edit heap)
+    } else {
+      try_request(searches, terms, request, address, edit heap)
+    }
+
+    if not is_made { return at }
+  }
+
+  requests.size
+}
+
+inline fn try_free(searches: Searches, terms: Terms, start: Offset, edit heap: Heap) -> Bool {
+  if terms.disputes.joins_below and heap.hole_before(start) is not none { return false }
+  if terms.disputes.joins_above and heap.hole_at(heap.used_block_at(start).end()) is not none {
+    return false
+  }
+
+  heap.free(searches, start, terms.rules.merge)
+  true
+}
+
+inline fn try_request(
+  searches: Searches,
+  terms: Terms,
+  request: Number,
+  address: Int,
+  edit heap: Heap,
+) -> Bool {
+  size = terms.rules.block_size(request)
+  if size - max(request, 1) >= terms.overhead_limit { return false }
+  if address == refused { return heap.surely_refuses(searches, size, terms.slack) }
+
+  start = address - terms.first_address
+  if start < 0 or size > heap.size - start { return false }
+  hole = heap.agreed_hole(searches, Span { start, size }, terms.rules.carve) else return false
+  if terms.slack > 0 and heap.slack_could_matter(searches, hole, size, terms.slack) { return false }
+
+  (block, leftover) = terms.rules.divide(hole, size)
+  slack = if hole.end() == heap.size { terms.slack } else { 0 }
+  is_agreed = if leftover is none {
+    hole.size + slack - size < terms.lowest_split
+  } else {
+    not terms.disputes.carve and (slack == 0 or terms.rules.carve is :low)
+  }
+
+  if not is_agreed or block.start != start { return false }
+  heap.allocate(searches, hole, block, leftover)
+  true
+}
+
+// If a game frees its newest block first, the heap may never have more than one hole. Then there's
+// nothing to search, and a call only moves the edge between that hole and the blocks in use.
+fn follow_stack(terms: Terms, requests: [Int], addresses: [Int], edit heap: Heap) -> Size {
+  require requests.size == addresses.size
+
+  (rules, disputes) = (terms.rules, terms.disputes)
+  if disputes.carve { return 0 }
+  match rules.carve {
+    :low if rules.merge.joins_above and not disputes.joins_above =>
+      move_edge(:low, terms, requests, addresses, edit heap)
+    :high if rules.merge.joins_below and not disputes.joins_below and terms.slack == 0 =>
+      move_edge(:high, terms, requests, addresses, edit heap)
+    else => 0
+  }
+}
+
+// Requests and frees take the same path, since a branch between them couldn't be predicted. So a
+// block is marked as in use even when it's freed, which does no harm once it's inside the hole.
+inline fn move_edge(
+  carve: End,
+  terms: Terms,
+  requests: [Int],
+  addresses: [Int],
+  edit heap: Heap,
+) -> Size {
+  var count: Size = 0
+  heap_size = heap.size
+  heap.use_as_stack(carve, (edit region, edit edge) => {
+    while count < requests.size {
+      (request, start) = (max(requests[count], 1), addresses[count] - terms.first_address)
+      is_free = requests[count] == freeing
+      tagged = region.guess_block_at(start) else break
+      wanted = terms.rules.block_size(request)
+      size = if is_free { tagged.size } else { wanted }
+      if size > heap_size - start { break }
+
+      moves_up = is_free == (carve is :high)
+      (before, after) = if moves_up { (start, start + size) } else { (start + size, start) }
+      leftover = if carve is :low { heap_size - after } else { after }
+      is_agreed = (wanted - request < terms.overhead_limit) & (leftover >= terms.rules.split)
+      if before != edge or not (is_free | is_agreed) { break }
+      region.mark(Block { span: Span { start, size }, is_free: false })
+      edge = after
+      count += 1
+    }
+
+    requests[..count].any(request => request != freeing)
+  })
+
+  count
+}
