@@ -42,3 +42,19 @@ pub fn Bundle.with_splits(self, lowest: Int, highest: Int) -> Bundle? {
   (lowest_split, highest_split) = (max(@lowest_split, lowest), min(@highest_split, highest))
   if lowest_split > highest_split { none } else { Bundle { ..self, lowest_split, highest_split } }
 }
+
+// Candidates, arranged so that it's quick to find which of a bundle's are among them.
+pub type BundleSet { by_shape: Map<(Header, Alignment, End), List<Bundle>> }
+
+pub fn BundleSet.of(bundles: [Bundle]) -> BundleSet {
+  BundleSet {
+    by_shape: bundles.group_by(bundle => (bundle.header, bundle.alignment, bundle.carve)),
+  }
+}
+
+pub fn BundleSet.intersection(self, bundle: Bundle) -> List<Bundle> {
+  alike = @by_shape.get((bundle.header, bundle.alignment, bundle.carve)) else return []
+  alike.filter_map(other => {
+    (try bundle.with_policies(other.policies)).with_splits(other.lowest_split, other.highest_split)
+  })
+}

@@ -1,7 +1,7 @@
 import ./candidate { End, Merge, Search }
-import ./logs { Logs }
 import ./model { Model, random_candidate, random_log }
-import ./search { Limits, search }
+import ./search { Evidence, Limits }
+import ./trial { Trial }
 
 const plain = Candidate {
   header: 8,
@@ -90,17 +90,24 @@ test "a heap on which they differ is found among those on which they don't" {
   expect experiment.script.arena == arena
 }
 
+fn add_file(edit evidence: Evidence, name: Str, text: Str) {
+  var trial = Trial.new(name, evidence.survivors)
+  trial.add_lines(text)
+  evidence.add(trial.finish().0)
+}
+
 // This is the whole job: run each experiment on a secret console, add its log, and search again.
 test "following the experiments leaves only the console's own rules" {
   set_time_limit(120s)
-  var rng = random.new(each(0..8)), logs = Logs.new()
+  var rng = random.new(each(0..8))
+  var evidence = Evidence.new(Limits { header: 16, alignment: 16, split: 64 })
   console = random_candidate(edit rng, 16, 16, 64)
-  logs.add_file("boot", "heap {arena.base} {arena.size}")
+  add_file(edit evidence, "boot", "heap {arena.base} {arena.size}")
   var survivors = List<Family>(), count = Int.max_value()
   loop {
-    findings = search(logs, Limits { header: 16, alignment: 16, split: 64 })
+    findings = evidence.findings()
     survivors = findings.finalists.map(finalist => finalist.family)
-    expect findings.matched == logs.events.size and is_survivor(console, survivors)
+    expect findings.matched == evidence.call_count and is_survivor(console, survivors)
     expect member_count(survivors) < count
     count = member_count(survivors)
 
@@ -109,12 +116,12 @@ test "following the experiments leaves only the console's own rules" {
       expect perform(experiment.script, forecast.candidate).0 == forecast.answers
     }
 
-    logs.add_file("experiment", perform(experiment.script, console).1)
+    add_file(edit evidence, "experiment", perform(experiment.script, console).1)
   }
 
   expect count == 1
 
-  logs.add_file("game", random_log(edit rng, console, arena, 2000))
-  findings = search(logs, Limits { header: 16, alignment: 16, split: 64 })
+  add_file(edit evidence, "game", random_log(edit rng, console, arena, 2000))
+  findings = evidence.findings()
   expect findings.finalists.map(finalist => finalist.family) == survivors
 }

@@ -6,10 +6,10 @@ import io
 import system
 import ./candidate { Alignment, Header, Threshold }
 import ./experiment
-import ./logs { Logs }
 import ./parser { BadLine }
 import ./report
-import ./search { Limits, member_count, search }
+import ./search { Evidence, Limits, member_count }
+import ./trial { Trial }
 
 // Infers a console's heap rules from logs of its allocator. Reads standard input if there's no LOG.
 data Options {
@@ -24,12 +24,35 @@ Options is cli.Cli { logs as "LOG" }
 // Each case holds the message for the user.
 type Failure = bad_input(Text) | write_failed(Text)
 
-fn read_log(edit logs: Logs, file: cli.File?) {
+fn try_file(edit evidence: Evidence, file: cli.File?) {
   name = file?.text() else "stdin"
-  contents = io.reader_or_stdin(file?.path()).read_all() catch e { fail Failure.bad_input("{e}") }
-  logs.add_file(name, contents) catch BadLine { line_number, problem } {
-    fail Failure.bad_input("{name}:{line_number}: {problem.message}")
+  {
+    var input = io.reader_or_stdin(file?.path()), trial = Trial.new(name, evidence.survivors)
+    while read_lines(edit input, edit trial) {}
+    evidence.add(trial.finish().0)
+  } catch e {
+    fail Failure.bad_input(match e {
+      BadLine(bad) => "{name}:{bad.line_number}: {bad.problem.message}"
+      io.Error(error) => "{error}"
+    })
   }
+}
+
+// Returns false at the end of the input.
+fn read_lines(edit input: io.Reader, edit trial: Trial) -> Bool {
+  // What's buffered is a part of a line. Doubling it keeps a very long line from being searched
+  // often.
+  wanted = 2 * input.buffered().size + 1
+  has_more = input.fill(wanted) >= wanted
+  size = if has_more {
+    (input.buffered().find_last('\n') else -1) + 1
+  } else {
+    input.buffered().size
+  }
+
+  trial.add_lines(input.buffered()[..size])
+  input.skip(size)
+  has_more
 }
 
 fn print(text: Str) {
@@ -40,25 +63,23 @@ fn print(text: Str) {
 
 // Returns whether any candidate survives.
 fn run(options: Options) -> Bool {
-  var logs = Logs.new()
-  if options.logs.is_empty() { read_log(edit logs, none) }
-  for file in options.logs { read_log(edit logs, file) }
-
   limits = Limits {
     header: options.max_header,
     alignment: options.max_alignment,
     split: options.max_split,
   }
 
-  findings = search(logs, limits)
-  if findings.matched < logs.events.size {
-    print(report.longest_match(logs, limits, findings))
+  var evidence = Evidence.new(limits)
+  if options.logs.is_empty() { try_file(edit evidence, none) }
+  for file in options.logs { try_file(edit evidence, file) }
+  if evidence.longest_match is some(longest) {
+    print(report.longest_match(evidence.call_count, limits, longest))
     return false
   }
 
-  survivors = findings.finalists.map(finalist => finalist.family)
-  print(report.survivors(logs, limits, survivors))
-  if experiment.suggest(survivors, logs.arenas()) is some(suggested) {
+  survivors = evidence.findings().finalists.map(finalist => finalist.family)
+  print(report.survivors(evidence.call_count, limits, survivors))
+  if experiment.suggest(survivors, evidence.arenas.keys()) is some(suggested) {
     print("\n{report.experiment(suggested)}")
   } else if member_count(survivors) > 1 {
     print("\n{report.no_experiment}")

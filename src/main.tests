@@ -143,11 +143,14 @@ test "bad input is reported, and nothing is searched" with scenarios {
 }
 
 test "a damaged log is rejected or searched, with no panic" (position: u16, new_byte: u8?) {
-  var contents = copy level_log.bytes, logs = Logs.new()
+  var contents = copy level_log.bytes
+  var evidence = Evidence.new(Limits { header: 8, alignment: 16, split: 32 })
   index = Int(position) % contents.size
   if new_byte is some(byte) { contents[index] = byte } else { contents.truncate(index) }
-  logs.add_file("damaged", contents) catch _ { return }
-  expect not search(logs, Limits { header: 8, alignment: 16, split: 32 }).finalists.is_empty()
+  var trial = Trial.new("damaged", evidence.survivors)
+  trial.add_lines(contents) catch _ { return }
+  evidence.add(trial.finish().0) catch _ { return }
+  expect not evidence.findings().finalists.is_empty()
 }
 
 test "a reader that goes away ends the tool with 141" with scenarios {

@@ -11,6 +11,8 @@ import ./cohort { Cohort }
 import ./heap { Heap, Layout }
 import ./unanimous
 
+const calls_per_saved_block = 4
+
 pub data Mismatch {
   matched: Size,  // How many calls came before it.
   line_number: Size,
@@ -29,11 +31,21 @@ pub type Replay {
   waiting: List<Waiting> = [],
   pub readonly dropouts: List<Dropouts> = [],
   pub readonly call_count: Size = 0,
+
+  // A shorter batch would take less time than the cohorts spend taking turns.
+  pub readonly min_batch_size: Size = 0,
 }
 
-pub fn Replay.new(take candidates: List<Bundle>) -> Replay {
-  Replay { current: Cohort.new(Arena { base: 0, size: 0 }, candidates) }
+// The first call has to be to `restart`.
+pub fn Replay.new(take candidates: List<Bundle>, take heap: Heap = Heap.new()) -> Replay {
+  no_arena = Arena { base: 0, size: 0 }
+  Replay {
+    heap,
+    current: if candidates.is_empty() { none } else { Cohort.new(no_arena, candidates) },
+  }
 }
+
+pub fn Replay.into_heap(take self) -> Heap { take @heap }
 
 pub fn Replay.survivors(self) -> List<Bundle> {
   var bundles = @waiting.flat_map(other => other.cohort.bundles)
@@ -53,11 +65,13 @@ pub fn Replay.restart(edit self, arena: Arena) {
 
 // Each free has to be of an address that the log shows to be in use.
 pub fn Replay.run(edit self, calls: Calls) {
+  if calls.size() == 0 { return }
+  @min_batch_size = 0
   var finished = List<Waiting>()
   var reached_end = if @current.take() is some(cohort) { @advance(cohort, calls, 0) } else { none }
   while @waiting.pop() is some(next) {
     if reached_end is some(cohort) {
-      layout = @heap.save()
+      layout = @save_heap()
       finished.push(Waiting { cohort: reunite(cohort, layout, edit finished) else cohort, layout })
     }
 
@@ -68,7 +82,7 @@ pub fn Replay.run(edit self, calls: Calls) {
 
   // The last one stays in the heap, and goes first with the next batch.
   if not finished.is_empty() and edit reached_end is some(cohort) {
-    layout = @heap.save()
+    layout = @save_heap()
     if reunite(cohort, layout, edit finished) is some(united) {
       @heap.load(united.terms.setup, layout)
       cohort = united
@@ -111,11 +125,8 @@ fn Replay.advance(edit self, take cohort: Cohort, calls: Calls, from: Size) -> C
       staying = votes.moves.swap_remove(move) else panic("it's one of the keys")
       cohort = Cohort.new(cohort.arena, staying)
       for _, bundles in votes.moves {
-        @waiting.push(Waiting {
-          cohort: Cohort.new(cohort.arena, bundles),
-          layout: @heap.save(),
-          next_call: at,
-        })
+        layout = @save_heap()
+        @waiting.push(Waiting { cohort: Cohort.new(cohort.arena, bundles), layout, next_call: at })
       }
 
       @heap.narrow(cohort.terms.setup)
@@ -125,6 +136,12 @@ fn Replay.advance(edit self, take cohort: Cohort, calls: Calls, from: Size) -> C
     cohort.make_move(move, request, address, edit @heap)
     if move is not :sweep { at += 1 }
   }
+}
+
+fn Replay.save_heap(edit self) -> Layout {
+  layout = @heap.save()
+  @min_batch_size = max(@min_batch_size, calls_per_saved_block * layout.pieces.size)
+  layout
 }
 
 // If one of the others has this layout at the same address, removes it and returns the two as one.

@@ -3,9 +3,7 @@ import unicode
 import ./candidate { Answer }
 import ./experiment { Experiment, Forecast }
 import ./listing
-import ./logs { Logs }
-import ./parser { Event }
-import ./search { Family, Findings, Limits, member_count }
+import ./search { Family, Limits, LongestMatch, member_count }
 
 // A bad first address leaves every candidate tied, each with its own wrong answer.
 const max_mismatch_rows = 20
@@ -18,20 +16,18 @@ pub const no_experiment = """
 
   """
 
-pub fn survivors(logs: Logs, limits: Limits, families: [Family]) -> Text {
+pub fn survivors(call_count: Size, limits: Limits, families: [Family]) -> Text {
   count = member_count(families)
   verb = if count == 1 { "reproduces" } else { "reproduce" }
   """
-    {count.with_commas()} of {candidates_text(limits)} {verb} the {calls_text(logs.events)} logged.
+    {count.with_commas()} of {candidates_text(limits)} {verb} the {calls_text(call_count)} logged.
 
     {unicode.format_table([listing.headings()] + listing.rows(families), [])}
     """
 }
 
-pub fn longest_match(logs: Logs, limits: Limits, findings: Findings) -> Text {
-  :allocate(request, logged) =
-    logs.events[findings.matched] else panic("only a request can mismatch")
-
+pub fn longest_match(call_count: Size, limits: Limits, longest: LongestMatch) -> Text {
+  (findings, mismatch) = (longest.findings, longest.mismatch)
   var rows = List<List<Text>>()
   for answer, group in findings.finalists.group_by(finalist => finalist.answer) {
     for row in listing.rows(group.map(finalist => finalist.family)) {
@@ -42,9 +38,9 @@ pub fn longest_match(logs: Logs, limits: Limits, findings: Findings) -> Text {
   shown = [listing.headings() + ["gives"]] + rows.first_items(max_mismatch_rows)
   count = findings.finalists.sum(finalist => finalist.family.size())
   var text = """
-    None of {candidates_text(limits)} reproduces the {calls_text(logs.events)} logged.
-    The longest match is {calls_text(logs.events[..findings.matched])}, by {count.with_noun("candidate")}. It ends at
-    {logs.place_of(findings.matched)}: alloc {request} -> {answer_text(logged)}
+    None of {candidates_text(limits)} reproduces the {calls_text(call_count)} logged.
+    The longest match is {calls_text(findings.matched)}, by {count.with_noun("candidate")}. It ends at
+    {longest.file_name}:{mismatch.line_number}: alloc {mismatch.request} -> {answer_text(mismatch.logged)}
 
     {unicode.format_table(shown, [])}
     """
@@ -88,9 +84,7 @@ fn answers_at(step: Int, forecasts: [Forecast]) -> List<Text> {
 
 fn candidates_text(limits: Limits) -> Text { limits.candidate_count().with_noun("candidate") }
 
-fn calls_text(events: [Event]) -> Text {
-  events.count(event => event is not :start(_)).with_noun("call")
-}
+fn calls_text(count: Size) -> Text { count.with_noun("call") }
 
 fn answer_text(answer: Answer) -> Text {
   if answer is some(address) { "0x{address.hex(1)}" } else { "refused" }

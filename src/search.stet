@@ -1,10 +1,9 @@
-// Replays the logs under every candidate, and keeps the ones that get furthest.
-import ./bundle { Bundle }
-import ./calls { Calls, freeing, refused }
-import ./candidate { Alignment, Answer, Candidate, End, Header, Merge, Search, Threshold }
-import ./logs { Logs }
+// Says which candidates to try, and finds the ones that get furthest through all of the files.
+import ./bundle { Bundle, BundleSet }
+import ./candidate { Alignment, Answer, Arena, Candidate, End, Header, Merge, Search, Threshold }
 import ./policies { Policies }
-import ./replay { Replay }
+import ./replay { Mismatch }
+import ./trial { Outcome }
 
 // The candidates to try: every header up to the limit, every power of two as the alignment, and
 // every multiple of the alignment as the threshold. A leftover is always such a multiple, so the
@@ -18,8 +17,18 @@ pub data Family { lowest: Candidate, highest_split: Threshold }
 pub data Finalist { family: Family, answer: Answer }
 
 pub data Findings {
-  matched: Size = 0,  // How many events the finalists reproduce. If it's all, they're survivors.
+  matched: Size = 0,  // How many calls the finalists reproduce. If it's all, they're survivors.
   finalists: List<Finalist> = [],
+}
+
+pub data LongestMatch { file_name: Text, mismatch: Mismatch, findings: Findings }
+
+// What the files show when they're taken together.
+pub type Evidence {
+  pub readonly call_count: Size = 0,
+  pub readonly arenas: Set<Arena> = Set(),
+  pub readonly survivors: List<Bundle>,
+  pub readonly longest_match: LongestMatch? = none,  // This is none while there are survivors.
 }
 
 pub fn Limits.alignments(self) -> List<Alignment> {
@@ -70,29 +79,44 @@ pub fn Limits.bundles(self) -> List<Bundle> {
   bundles
 }
 
-pub fn search(logs: Logs, limits: Limits) -> Findings {
-  var replay = Replay.new(limits.bundles()), calls = Calls.new()
-  for at, event in logs.events {
-    if event is :start(_) or calls.size() == 1 << 16 {
-      replay.run(calls)
-      calls.clear()
-    }
+pub fn Evidence.new(limits: Limits) -> Evidence { Evidence { survivors: limits.bundles() } }
 
-    // An event's position stands in for its line number.
-    match event {
-      :start(arena) => replay.restart(arena)
-      :allocate(request, answer) => calls.extend(at, [Int(request)], [answer else refused])
-      :free(address) => calls.extend(at, [freeing], [Int(address)])
+// Adds the next file, which has to have been tried on at least the survivors so far.
+pub fn Evidence.add(edit self, outcome: Outcome) {
+  if not @survivors.is_empty() {
+    earlier = BundleSet.of(@survivors)
+    @survivors = outcome.survivors.flat_map(bundle => earlier.intersection(bundle))
+    if @survivors.is_empty() { @longest_match = @find_longest_match(earlier, outcome) }
+  }
+
+  @call_count += outcome.call_count
+  @arenas.extend(outcome.arenas)
+}
+
+pub fn Evidence.findings(self) -> Findings {
+  if @longest_match is some(longest) { return longest.findings }
+  Findings.of(@call_count, @survivors.map(bundle => (bundle, none)))
+}
+
+fn Evidence.find_longest_match(self, earlier: BundleSet, outcome: Outcome) -> LongestMatch {
+  last = outcome.dropouts
+      .filter(
+        group => group.answers.any(((bundle, _)) => not earlier.intersection(bundle).is_empty())
+      )
+      .map(group => group.mismatch)
+      .max_by(mismatch => mismatch.matched)
+    else panic("the earlier survivors all dropped out")
+
+  var answers = List<(Bundle, Answer)>()
+  for group in outcome.dropouts {
+    if group.mismatch != last { continue }
+    for (bundle, answer) in group.answers {
+      for part in earlier.intersection(bundle) { answers.push((part, answer)) }
     }
   }
 
-  replay.run(calls)
-  survivors: List<(Bundle, Answer)> = replay.survivors().map(bundle => (bundle, none))
-  if not survivors.is_empty() { return Findings.of(logs.events.size, survivors) }
-  longest =
-    replay.dropouts.map(group => group.mismatch.line_number).max() else panic("all dropped out")
-  furthest = replay.dropouts.filter(group => group.mismatch.line_number == longest)
-  Findings.of(longest, furthest.flat_map(group => group.answers))
+  findings = Findings.of(@call_count + last.matched, answers)
+  LongestMatch { file_name: outcome.file_name, mismatch: last, findings }
 }
 
 // The order is fixed, however the candidates came to be bundled, since the experiment depends on

@@ -1,7 +1,8 @@
 import random
-import ./candidate { Arena }
-import ./parser { Event }
 import ./model { Model, random_candidate, random_log }
+import ./parser { Event }
+import ./plain_logs { Logs }
+import ./trial { Trial }
 
 const small = Limits { header: 3, alignment: 4, split: 7 }
 
@@ -9,6 +10,18 @@ fn parse(text: Str) -> Logs {
   var logs = Logs.new()
   logs.add_file("a.log", text)
   logs
+}
+
+// Each file is tried on every candidate, as it is when the earlier ones haven't finished.
+fn search(files: [Str]) -> Evidence {
+  var evidence = Evidence.new(small)
+  for at, text in files {
+    var trial = Trial.new("{at}.log", small.bundles())
+    trial.add_lines(text)
+    evidence.add(trial.finish().0)
+  }
+
+  evidence
 }
 
 // Lists the candidates of `small`, without the search's help.
@@ -68,7 +81,7 @@ fn listed(findings: Findings) -> List<(Candidate, Answer)> {
 }
 
 test "a log with no calls rules out nothing" {
-  found = listed(search(parse("heap 0 64"), small)).map(pair => pair.0)
+  found = listed(search(["heap 0 64"]).findings()).map(pair => pair.0)
   expect Set.of(found) == Set.of(small_candidates())
   expect found.size == small_candidates().size and found.size == small.candidate_count()
 }
@@ -96,8 +109,9 @@ test "finds exactly the candidates that get furthest when each is replayed on th
     if matched == longest { (candidate, answer) } else { none }
   })
 
-  findings = search(logs, small)
-  expect findings.matched == longest
+  findings = search([first_run + second_run]).findings()
+  expect search([first_run, second_run]).findings() == findings
+  expect findings.matched == logs.events[..longest].count(event => event is not :start(_))
   expect Set.of(listed(findings)) == Set.of(expected) and listed(findings).size == expected.size
   if is_one_console {
     expect longest == logs.events.size and expected.has((truth, none))
@@ -105,6 +119,15 @@ test "finds exactly the candidates that get furthest when each is replayed on th
 }
 
 test "an address that's given twice, or is outside the heap, ends every match" {
-  logs = parse("heap 16 64\nalloc 4 -> 16\nalloc 4 -> {each(16, 0, 80)}\nfree 16")
-  expect search(logs, small).matched == 2
+  log = "heap 16 64\nalloc 4 -> 16\nalloc 4 -> {each(16, 0, 80)}\nfree 16"
+  expect search([log]).findings().matched == 1
+}
+
+test "several files follow one another" {
+  evidence =
+    search(["heap 0 64\nalloc 1 -> 2", "\nheap 0 32\nheap 0 64\nalloc 1 -> 99", "heap 0 8"])
+  longest = try evidence.longest_match
+  expect (longest.file_name, longest.mismatch.line_number, longest.findings.matched)
+    == ("1.log", 4, 1)
+  expect evidence.arenas.keys() == [64, 32, 8].map(size => Arena { base: 0, size })
 }

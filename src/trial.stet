@@ -1,0 +1,64 @@
+// Tries some candidates on one file as it's read, so that only a batch of its calls is ever in
+// memory.
+import ./bundle { Bundle }
+import ./calls { Calls }
+import ./candidate { Arena }
+import ./heap { Heap }
+import ./parser { BadLine, Parser }
+import ./replay { Dropouts, Replay }
+
+// Each candidate that was tried is among either the survivors or the dropouts.
+pub data Outcome {
+  file_name: Text,
+  arenas: List<Arena>,
+  call_count: Size,
+  survivors: List<Bundle>,
+  dropouts: List<Dropouts>,
+}
+
+pub type Trial {
+  pub readonly file_name: Text,
+  replay: Replay,
+  parser: Parser = Parser.new(),
+  batch: Calls = Calls.new(),
+  arenas: Set<Arena> = Set(),
+}
+
+// The heap is only scratch space. One that has been used before already has its memory.
+pub fn Trial.new(
+  file_name: Str,
+  take candidates: List<Bundle>,
+  take heap: Heap = Heap.new(),
+) -> Trial {
+  Trial { file_name, replay: Replay.new(candidates, heap) }
+}
+
+// The text has to end at the end of a line or of the file.
+pub fn Trial.add_lines(edit self, text: [u8]) fails BadLine {
+  @parser.parse(text, edit @batch, (edit earlier, arena) => {
+    run_batch(edit @replay, edit earlier)
+    @replay.restart(arena)
+    @arenas.add(arena)
+  })
+
+  if @batch.size() >= @replay.min_batch_size { run_batch(edit @replay, edit @batch) }
+}
+
+pub fn Trial.finish(take self) -> (Outcome, Heap) fails BadLine {
+  @parser.finish()
+  @replay.run(@batch)
+  outcome = Outcome {
+    file_name: @file_name,
+    arenas: @arenas.keys(),
+    call_count: @replay.call_count,
+    survivors: @replay.survivors(),
+    dropouts: @replay.dropouts,
+  }
+
+  (outcome, (take @replay).into_heap())
+}
+
+fn run_batch(edit replay: Replay, edit batch: Calls) {
+  replay.run(batch)
+  batch.clear()
+}
