@@ -2,14 +2,14 @@
 //
 // Reads the logs, searches the candidates, and prints the report.
 import cli
+import cores
 import io
 import system
 import ./candidate { Alignment, Header, Threshold }
 import ./experiment
-import ./parser { BadLine }
+import ./files { Input, examine }
 import ./report
-import ./search { Evidence, Limits, member_count }
-import ./trial { Trial }
+import ./search { Limits, member_count }
 
 // Infers a console's heap rules from logs of its allocator. Reads standard input if there's no LOG.
 data Options {
@@ -23,37 +23,6 @@ Options is cli.Cli { logs as "LOG" }
 
 // Each case holds the message for the user.
 type Failure = bad_input(Text) | write_failed(Text)
-
-fn try_file(edit evidence: Evidence, file: cli.File?) {
-  name = file?.text() else "stdin"
-  {
-    var input = io.reader_or_stdin(file?.path()), trial = Trial.new(name, evidence.survivors)
-    while read_lines(edit input, edit trial) {}
-    evidence.add(trial.finish().0)
-  } catch e {
-    fail Failure.bad_input(match e {
-      BadLine(bad) => "{name}:{bad.line_number}: {bad.problem.message}"
-      io.Error(error) => "{error}"
-    })
-  }
-}
-
-// Returns false at the end of the input.
-fn read_lines(edit input: io.Reader, edit trial: Trial) -> Bool {
-  // What's buffered is a part of a line. Doubling it keeps a very long line from being searched
-  // often.
-  wanted = 2 * input.buffered().size + 1
-  has_more = input.fill(wanted) >= wanted
-  size = if has_more {
-    (input.buffered().find_last('\n') else -1) + 1
-  } else {
-    input.buffered().size
-  }
-
-  trial.add_lines(input.buffered()[..size])
-  input.skip(size)
-  has_more
-}
 
 fn print(text: Str) {
   io.with_stdout(add => add(text)) catch e {
@@ -69,9 +38,12 @@ fn run(options: Options) -> Bool {
     split: options.max_split,
   }
 
-  var evidence = Evidence.new(limits)
-  if options.logs.is_empty() { try_file(edit evidence, none) }
-  for file in options.logs { try_file(edit evidence, file) }
+  var inputs = options.logs.map(file => Input { name: file.text(), path: file.path() })
+  if inputs.is_empty() { inputs.push(Input { name: "stdin", path: none }) }
+  evidence = examine(inputs, limits, cores.count()) catch bad {
+    fail Failure.bad_input(bad.message)
+  }
+
   if evidence.longest_match is some(longest) {
     print(report.longest_match(evidence.call_count, limits, longest))
     return false

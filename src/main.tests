@@ -1,5 +1,7 @@
 // These tests run the real main on a simulated machine.
 import server/scenarios { CommandResult, run_command, start_command }
+import ./search { Evidence }
+import ./trial { Trial }
 
 const title_log: [u8] = embed "../examples/title.log"
 
@@ -131,6 +133,7 @@ test "the limits can be raised to find a match" with scenarios {
 test "bad input is reported, and nothing is searched" with scenarios {
   (arguments, message) = each(
     ("title.log bad.log", "bad.log:2: this address isn't allocated, so it can't be freed"),
+    ("level.log bad.log missing", "bad.log:2: this address isn't allocated, so it can't be freed"),
     ("", "stdin:1: a log has to begin with `heap BASE SIZE`"),
     ("missing", "\"missing\": no such file or folder"),
     ("--max-alignment 3", "--max-alignment: must be a power of two, up to 4096 (see --help)"),

@@ -1,0 +1,37 @@
+import ./search { Limits }
+
+fn new_agenda(take sizes: List<Size>, core_count: Int) -> Agenda<Progress> {
+  Agenda<Progress>.new(sizes, core_count, Evidence.new(Limits {
+    header: 0,
+    alignment: 1,
+    split: 1,
+  }))
+}
+
+test "files of one size keep all the cores busy to the end" {
+  (file_count, core_count) = each((10, 4), (5, 4), (7, 4), (13, 4), (3, 2), (3, 1))
+  (piece, pieces_per_file) = (1 << 16, 300)
+  var agenda = new_agenda(List.filled(file_count, Size(piece * pieces_per_file)), core_count)
+  var running = List<Progress?>.filled(core_count, none), pieces_read = 0
+  for _ in 0..file_count * pieces_per_file / core_count + 10 {
+    for edit core in running {
+      var job = core.take() else match agenda.assign() else continue {
+        :open(file, _) => Progress { file, bytes_left: piece * pieces_per_file }
+        :resume(paused) => paused
+      }
+
+      job.bytes_left -= piece
+      pieces_read += 1
+      if job.bytes_left == 0 { continue }
+      if agenda.should_pause(job) { agenda.pause(job, job) } else { core = job }
+    }
+  }
+
+  expect pieces_read == file_count * pieces_per_file
+}
+
+test "the earliest file's failure is reported, whichever comes first" {
+  var agenda = new_agenda([1, 1, 1], 3)
+  for file in each([0, 1, 2], [2, 1, 0], [1, 0, 2]) { agenda.end_file(file, :failed("{file}")) }
+  expect agenda.conclusion().1 == "0" and agenda.assign() is none
+}

@@ -1,0 +1,104 @@
+// Reads and replays the files, on several cores.
+import cores
+import io
+import ./agenda { Agenda, Progress }
+import ./bundle { Bundle }
+import ./heap { Heap }
+import ./parser { BadLine }
+import ./search { Evidence, Limits }
+import ./trial { Trial }
+
+// With no path, it's standard input.
+pub data Input { name: Text, path: Path? }
+
+pub data BadInput { message: Text }
+
+type Job { file: Size, reader: io.Reader, trial: Trial }
+
+locked port Files = Agenda<Job> { assign, should_pause, pause, end_file, conclusion }
+
+pub fn examine(inputs: [Input], limits: Limits, max_cores: Int) -> Evidence fails BadInput {
+  // Pipes are read one at a time and in order, since their writer may be waiting for that.
+  sizes = inputs.map(input => input.regular_size())
+  core_count = if sizes.has(none) {
+    1
+  } else {
+    min(inputs.size, min(max_cores, cores.most_threads))
+  }
+
+  with Files = Agenda<Job>.new(sizes.map(size => size else 0), core_count, Evidence.new(limits)) {
+    cores.each(core_count, _ => work(inputs))
+    (evidence, failure) = Files.conclusion()
+    if failure is some(message) { fail BadInput { message } }
+    evidence
+  }
+}
+
+// Returns none unless it's a regular file. Any problem with it is reported when it's opened.
+fn Input.regular_size(self) -> Size? {
+  stat = try (io.stat(try @path) catch _ { none })
+  if stat.kind is :file { stat.size } else { none }
+}
+
+fn work(inputs: [Input]) {
+  var spare_heap = Heap.new()
+  while Files.assign() is some(assignment) {
+    file = match assignment {
+      :open(number, _) => number
+      :resume(job) => job.file
+    }
+
+    {
+      job = match take assignment {
+        :open(_, candidates) =>
+          open(file, inputs[file], candidates, replace(edit spare_heap, Heap.new()))
+        :resume(paused) => paused
+      }
+
+      take_turn(job, edit spare_heap)
+    } catch e {
+      Files.end_file(file, :failed(match e {
+        BadLine(bad) => "{inputs[file].name}:{bad.line_number}: {bad.problem.message}"
+        io.Error(error) => "{error}"
+      }))
+    }
+  }
+}
+
+fn open(file: Size, input: Input, take candidates: List<Bundle>, take heap: Heap) -> Job {
+  Job {
+    file,
+    reader: io.reader_or_stdin(input.path),
+    trial: Trial.new(input.name, candidates, heap),
+  }
+}
+
+// Carries on until the file ends, or another needs this core more.
+fn take_turn(take job: Job, edit spare_heap: Heap) {
+  while read_lines(edit job.reader, edit job.trial) {
+    size = job.reader.size() else continue
+    progress = Progress { file: job.file, bytes_left: size - job.reader.position() }
+    if Files.should_pause(progress) { return Files.pause(progress, job) }
+  }
+
+  (outcome, heap) = (take job.trial).finish()
+  spare_heap = heap
+  Files.end_file(job.file, :finished(outcome))
+}
+
+// Returns false at the end of the input.
+fn read_lines(edit reader: io.Reader, edit trial: Trial) -> Bool {
+  // What's buffered is a part of a line. Doubling it keeps a very long line from being searched
+  // often.
+  wanted = 2 * reader.buffered().size + 1
+  has_more = reader.fill(wanted) >= wanted
+  size = if has_more {
+    (reader.buffered().find_last('\n') else -1) + 1
+  } else {
+    reader.buffered().size
+  }
+
+  trial.add_lines(reader.buffered()[..size])
+  reader.skip(size)
+  has_more
+}

@@ -1,0 +1,32 @@
+import random
+import system { FakeDisk, FakeStdin }
+import ./candidate { Arena }
+import ./model { random_candidate, random_log }
+
+const limits = Limits { header: 3, alignment: 4, split: 8 }
+
+with Fs, Disk, FileInfo, FileControl = FakeDisk.new()
+
+test "cores that take the files in any order find what one core would" {
+  var rng = random.new(each(1, 2)), inputs = List<Input>(), expected = Evidence.new(limits)
+  console = random_candidate(edit rng, 3, 4, 8)
+  last_line = each("", "alloc 1 -> 999")
+  for number in 0..5 {
+    name = "{number}.log"
+    text = random_log(edit rng, console, Arena { base: 8, size: 60 + number }, 4)
+      + (if number >= 2 { last_line } else { "" })
+    Fs.files[name] = copy text.bytes
+    inputs.push(Input { name, path: "./{name}" })
+
+    var trial = Trial.new(name, expected.survivors)
+    trial.add_lines(text)
+    expected.add(trial.finish().0)
+  }
+
+  simulate(only: [], () => {
+    evidence = examine(inputs, limits, max_cores: 3)
+    expect evidence.findings() == expected.findings()
+    expect evidence.longest_match == expected.longest_match
+    expect evidence.arenas.keys() == expected.arenas.keys()
+  })
+}
