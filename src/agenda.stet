@@ -12,7 +12,9 @@ const min_turn_size = 256 << 10
 
 pub data Progress { file: Size, bytes_left: Size }
 
-pub type Assignment<Job> = open(file: Size, candidates: List<Bundle>) | resume(Job)
+pub data Shortlist { file_count: Size, survivors: List<Bundle> }
+
+pub type Assignment<Job> = open(file: Size) | resume(Job)
 
 // A file's failure holds the message for the user.
 pub type Ending = finished(Outcome) | failed(Text)
@@ -44,7 +46,17 @@ pub fn Agenda.assign<Job>(edit self) -> Assignment<Job>? {
   }
 
   @opened_count += 1
-  :open(file, @evidence.survivors)
+  :open(file)
+}
+
+// Returns the survivors of the first few files, unless that's still this many. A later file needn't
+// try any other candidate.
+pub fn Agenda.news_since<Job>(self, file_count: Size?) -> Shortlist? {
+  if file_count == @added_count { return none }
+  Shortlist {
+    file_count: @added_count,
+    survivors: if @failure is none { @evidence.survivors } else { [] },
+  }
 }
 
 pub fn Agenda.should_pause<Job>(self, running: Progress) -> Bool {

@@ -16,7 +16,7 @@ test "files of one size keep all the cores busy to the end" {
   for _ in 0..file_count * pieces_per_file / core_count + 10 {
     for edit core in running {
       var job = core.take() else match agenda.assign() else continue {
-        :open(file, _) => Progress { file, bytes_left: piece * pieces_per_file }
+        :open(file) => Progress { file, bytes_left: piece * pieces_per_file }
         :resume(paused) => paused
       }
 

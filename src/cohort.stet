@@ -1,7 +1,7 @@
 // A cohort is some candidates whose heaps are alike, so that one heap can stand for them all. They
 // have the same blocks at the same addresses. Only the last block's size may differ, since each
 // header and alignment trims the arena's end in its own way. The heap is kept at the shortest.
-import ./bundle { Bundle }
+import ./bundle { Bundle, BundleSet }
 import ./candidate { Answer, Arena, Merge, Number, Offset, Search, Span }
 import ./heap { Heap }
 import ./policies { Policies }
@@ -26,6 +26,18 @@ pub fn Cohort.new(arena: Arena, take bundles: List<Bundle>) -> Cohort {
   require not bundles.is_empty()
 
   Cohort { arena, terms: Terms.of(bundles, arena), bundles }
+}
+
+// Returns the candidates that are in both, or none if there aren't any.
+pub fn Cohort.within(self, others: BundleSet) -> Cohort? {
+  common = @bundles.flat_map(bundle => others.intersection(bundle))
+  if common.is_empty() { none } else { Cohort.new(@arena, common) }
+}
+
+// Fits the heap of a larger cohort to this part of it.
+pub fn Cohort.take_over(self, edit heap: Heap) {
+  heap.narrow(@terms.setup)
+  heap.resize(@terms.heap_size)
 }
 
 // Asks each candidate what it would do with a request, and leaves the heap as it was.

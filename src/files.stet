@@ -13,9 +13,9 @@ pub data Input { name: Text, path: Path? }
 
 pub data BadInput { message: Text }
 
-type Job { file: Size, reader: io.Reader, trial: Trial }
+type Job { file: Size, reader: io.Reader, trial: Trial, files_heeded: Size }
 
-locked port Files = Agenda<Job> { assign, should_pause, pause, end_file, conclusion }
+locked port Files = Agenda<Job> { assign, news_since, should_pause, pause, end_file, conclusion }
 
 pub fn examine(inputs: [Input], limits: Limits, max_cores: Int) -> Evidence fails BadInput {
   // Pipes are read one at a time and in order, since their writer may be waiting for that.
@@ -44,14 +44,13 @@ fn work(inputs: [Input]) {
   var spare_heap = Heap.new()
   while Files.assign() is some(assignment) {
     file = match assignment {
-      :open(number, _) => number
+      :open(number) => number
       :resume(job) => job.file
     }
 
     {
       job = match take assignment {
-        :open(_, candidates) =>
-          open(file, inputs[file], candidates, replace(edit spare_heap, Heap.new()))
+        :open(_) => open(file, inputs[file], replace(edit spare_heap, Heap.new()))
         :resume(paused) => paused
       }
 
@@ -65,17 +64,24 @@ fn work(inputs: [Input]) {
   }
 }
 
-fn open(file: Size, input: Input, take candidates: List<Bundle>, take heap: Heap) -> Job {
+fn open(file: Size, input: Input, take heap: Heap) -> Job {
+  shortlist = Files.news_since(none) else panic("everything is news to a new job")
   Job {
     file,
     reader: io.reader_or_stdin(input.path),
-    trial: Trial.new(input.name, candidates, heap),
+    trial: Trial.new(input.name, shortlist.survivors, heap),
+    files_heeded: shortlist.file_count,
   }
 }
 
 // Carries on until the file ends, or another needs this core more.
 fn take_turn(take job: Job, edit spare_heap: Heap) {
   while read_lines(edit job.reader, edit job.trial) {
+    if Files.news_since(job.files_heeded) is some(shortlist) {
+      job.trial.keep_only(shortlist.survivors)
+      job.files_heeded = shortlist.file_count
+    }
+
     size = job.reader.size() else continue
     progress = Progress { file: job.file, bytes_left: size - job.reader.position() }
     if Files.should_pause(progress) { return Files.pause(progress, job) }

@@ -4,7 +4,7 @@
 // A cohort divides when its candidates make different moves that both fit the log. There's only one
 // region of bytes, so the parts take turns in it, and wait as layouts. Parts whose heaps have
 // become alike again are reunited.
-import ./bundle { Bundle }
+import ./bundle { Bundle, BundleSet }
 import ./calls { Calls, freeing }
 import ./candidate { Answer, Arena, Number }
 import ./cohort { Cohort }
@@ -61,6 +61,14 @@ pub fn Replay.restart(edit self, arena: Arena) {
     cohort = Cohort.new(arena, bundles)
     Waiting { layout: Layout.empty(cohort.terms.heap_size), cohort }
   })
+}
+
+// Stops replaying the candidates that aren't among these.
+pub fn Replay.keep_only(edit self, kept: BundleSet) {
+  @waiting =
+    @waiting.filter_map(other => Waiting { ..other, cohort: try other.cohort.within(kept) })
+  @current = @current?.within(kept)
+  if @current is some(cohort) { cohort.take_over(edit @heap) }
 }
 
 // Each free has to be of an address that the log shows to be in use.
@@ -129,8 +137,7 @@ fn Replay.advance(edit self, take cohort: Cohort, calls: Calls, from: Size) -> C
         @waiting.push(Waiting { cohort: Cohort.new(cohort.arena, bundles), layout, next_call: at })
       }
 
-      @heap.narrow(cohort.terms.setup)
-      @heap.resize(cohort.terms.heap_size)
+      cohort.take_over(edit @heap)
     }
 
     cohort.make_move(move, request, address, edit @heap)

@@ -135,3 +135,22 @@ test "a cohort divides over a leftover, and is reunited when that's merged" {
   expect replay_in_batches([bundle], arena, played[..1], 1).waiting.size == 1
   expect replay_in_batches([bundle], arena, played, 1).waiting.is_empty()
 }
+
+test "dropping some candidates partway doesn't change what becomes of the others" (
+  seed: u32,
+  game: Game,
+) {
+  var rng = random.new(seed), rest = Calls.new()
+  arena = Arena { base: 64, size: 200 }
+  played = play(game, random_candidate(edit rng, 4, 4, 8), arena, edit rng)
+  all = Limits { header: 4, alignment: 4, split: 8 }.bundles()
+  kept = all.filter(_ => rng.chance(0.5))
+  cut = rng.below(20)
+
+  var replay = replay_in_batches(all, arena, played[..cut], 5)
+  replay.keep_only(BundleSet.of(kept))
+  rest.extend(1, played[cut..].map(call => call.request), played[cut..].map(call => call.address))
+  replay.run(rest)
+  expected = replay_in_batches(kept, arena, played, 5).survivors()
+  expect Set.of(replay.survivors().flat_map(members)) == Set.of(expected.flat_map(members))
+}

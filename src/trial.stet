@@ -1,13 +1,13 @@
 // Tries some candidates on one file as it's read, so that only a batch of its calls is ever in
 // memory.
-import ./bundle { Bundle }
+import ./bundle { Bundle, BundleSet }
 import ./calls { Calls }
 import ./candidate { Arena }
 import ./heap { Heap }
 import ./parser { BadLine, Parser }
 import ./replay { Dropouts, Replay }
 
-// Each candidate that was tried is among either the survivors or the dropouts.
+// Each candidate that was tried and kept is among either the survivors or the dropouts.
 pub data Outcome {
   file_name: Text,
   arenas: List<Arena>,
@@ -31,6 +31,10 @@ pub fn Trial.new(
   take heap: Heap = Heap.new(),
 ) -> Trial {
   Trial { file_name, replay: Replay.new(candidates, heap) }
+}
+
+pub fn Trial.keep_only(edit self, candidates: [Bundle]) {
+  @replay.keep_only(BundleSet.of(candidates))
 }
 
 // The text has to end at the end of a line or of the file.

@@ -78,11 +78,14 @@ inline fn try_request(
   edit heap: Heap,
 ) -> Bool {
   size = terms.rules.block_size(request)
-  if size - max(request, 1) >= terms.overhead_limit { return false }
-  if address == refused { return heap.surely_refuses(searches, size, terms.slack) }
+  is_size_agreed = size - max(request, 1) < terms.overhead_limit
+  if address == refused {
+    least = if is_size_agreed { size } else { max(request, terms.setup.smallest_block) }
+    return heap.surely_refuses(searches, least, terms.slack)
+  }
 
   start = address - terms.first_address
-  if start < 0 or size > heap.size - start { return false }
+  if not is_size_agreed or start < 0 or size > heap.size - start { return false }
   hole = heap.agreed_hole(searches, Span { start, size }, terms.rules.carve) else return false
   if terms.slack > 0 and heap.slack_could_matter(searches, hole, size, terms.slack) { return false }
 
