@@ -1,88 +1,91 @@
 // The addresses that a log shows to be in use. One may be here twice, since a log may give an
 // address twice. That isn't a bad line, but the place where the longest match ends.
 //
-// It's a hash table whose buckets are vectors. Adding and removing are then the same step, which
-// finds one value in a bucket and puts another in its place, with no branch on the kind of call.
+// They start in a map. Once there have been enough calls to pay for it, they move to a bitmap of
+// the arena, and the map keeps only those that are repeated, misaligned or outside.
 import hint
-import cpu/simd512
 import ./calls { freeing, refused }
+import ./candidate { Arena, Shift }
 
-const bucket_size = 8
-const max_load = 3
-
-// Adding a refusal's "address" changes nothing.
-const vacant = refused
+// This many are enough to show how the addresses are aligned.
+const min_calls_for_bitmap = 200
+const bits_per_call = 4096
 
 pub type InUse {
-  buckets: List<[Int; bucket_size]>,  // There's a power of two of them.
-  overflow: Map<Int, Size> = Map(),   // How often each address found its bucket full.
-  count: Int = 0,
+  arena: Arena,
+  counts: Map<Int, Size> = Map(),
+  early_calls: Size = 0,  // How many came before the bitmap.
+  shift: Shift = 12,      // The bitmap has a bit for each multiple of this power of two.
+  words: List<u64> = [],
 }
 
-pub fn InUse.new(bucket_count: Size = 4) -> InUse {
-  InUse { buckets: List.filled(bucket_count, [vacant; bucket_size]) }
-}
+pub fn InUse.new(arena: Arena) -> InUse { InUse { arena } }
 
 // Returns the position of the first call that frees an address that isn't in use, and stops there.
-pub simd fn InUse.follow(edit self, requests: [Int], addresses: [Int]) -> Size? {
+pub fn InUse.follow(edit self, requests: [Int], addresses: [Int]) -> Size? {
   require requests.size == addresses.size
 
-  simd512.enable()
-  while @count > max_load * @buckets.size { @grow() }
-  for at in 0..requests.size {
-    address = addresses[at]
-    is_free = requests[at] == freeing
-    before = if is_free { address } else { vacant }
-    if @exchange(address, before, before ^ address ^ vacant) { continue }
-    hint.cold_path()
-    if not is_free { @add_overflow(address) } else if not @remove_overflow(address) { return at }
+  var at: Size = 0
+  loop {
+    at += flip_bits(edit @words, @origin(), @shift, requests[at..], addresses[at..])
+    if at == requests.size { return none }
+    if not @count(addresses[at], is_free: requests[at] == freeing) { return at }
+    if @words.is_empty() { @consider_bitmap(addresses[at]) }
+    at += 1
   }
-
-  @count += addresses.count(address => address != refused)
-    - 2 * requests.count(request => request == freeing)
-  none
 }
 
-// Replaces one value in an address's bucket. Returns false if it isn't there.
-inline fn InUse.exchange(edit self, address: Int, before: Int, after: Int) -> Bool {
-  hash = u64.wrap(address) *% 0x9e37_79b9_7f4a_7c15
-  edit bucket = @buckets[Int(hash.mul_high(u64(@buckets.size)))]
-  var found: u8 = 0
-  for k in 0..bucket_size {
-    found |= if bucket[k] == before { u8(1) << k } else { 0 }
+// Returns the address of the first bit.
+fn InUse.origin(self) -> Int { (@arena.base >> @shift) << @shift }
+
+// Stops at the first call that the bitmap can't take, and returns its position. There's no branch
+// on the kind of call, since it couldn't be predicted.
+fn flip_bits(
+  edit words: [u64],
+  origin: Int,
+  shift: Shift,
+  requests: [Int],
+  addresses: [Int],
+) -> Size {
+  require requests.size == addresses.size
+
+  hint.no_inline()
+  for at, address in addresses {
+    // A misaligned address's low bits are rotated to the top, which puts it out of range.
+    is_given = u64(Int(address != refused))
+    index = u64.wrap(address -% origin).rotate_right(shift) *% is_given
+    if index >> 6 >= u64(words.size) { return at }
+    edit word = words[Int(index >> 6)]
+    bit = is_given << Int(index & 63)
+    expected = u64.wrap(requests[at] >> 63)  // Only a free's request is negative.
+    if (word ^ expected) & bit != 0 { return at }
+    word ^= bit
   }
 
-  // Storing the whole vector lets the next call's load start before this lane is known.
-  lane = found.trailing_zeros()
-  for k in 0..bucket_size {
-    bucket[k] = if k == lane { after } else { bucket[k] }
-  }
-
-  found != 0
+  requests.size
 }
 
-fn InUse.add_overflow(edit self, address: Int) { @overflow.get_or_insert(address, 0) += 1 }
+// Returns false if it frees an address that the map doesn't have.
+fn InUse.count(edit self, address: Int, is_free: Bool) -> Bool {
+  if is_free {
+    count = @counts.swap_remove(address) else return false
+    if count > 1 { @counts[address] = count - 1 }
+  } else if address != refused {
+    @counts.get_or_insert(address, 0) += 1
+  }
 
-fn InUse.remove_overflow(edit self, address: Int) -> Bool {
-  count = @overflow.swap_remove(address) else return false
-  if count > 1 { @overflow[address] = count - 1 }
   true
 }
 
-simd fn InUse.grow(edit self) {
-  simd512.enable()
-  smaller = replace(edit self, InUse { ..InUse.new(2 * @buckets.size), count: @count })
-  for bucket in smaller.buckets {
-    for address in bucket {
-      if address != vacant { @add(address) }
-    }
-  }
+fn InUse.consider_bitmap(edit self, latest: Int) {
+  if latest != refused { @shift = min(@shift, latest.trailing_zeros()) }
+  @early_calls += 1
+  bit_count = (@arena.size >> @shift) + 2
+  if @early_calls < max(min_calls_for_bitmap, bit_count / bits_per_call) { return }
 
-  for address, count in smaller.overflow {
-    for _ in 0..count { @add(address) }
+  @words = List.filled(bit_count.ceil_div(64), u64(0))
+  for address, count in replace(edit @counts, Map()) {
+    left = count - flip_bits(edit @words, @origin(), @shift, [1], [address])
+    if left > 0 { @counts[address] = left }
   }
-}
-
-inline fn InUse.add(edit self, address: Int) {
-  if not @exchange(address, vacant, address) { @add_overflow(address) }
 }

@@ -80,7 +80,7 @@ fn Parser.add_unusual_line(edit self, line: [u8], edit calls: Calls, restart: fn
   parsed = parse_line(line) catch problem { fail BadLine { line_number, problem } }
   match parsed else return {
     :start(arena) => {
-      @in_use = InUse.new()
+      @in_use = InUse.new(arena)
       restart(edit calls, arena)
     }
     :allocate(request, answer) =>
