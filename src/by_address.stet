@@ -3,7 +3,7 @@
 // The heap is divided into cells, which are too small for two holes to start in one. A cell's value
 // in the tree is the size of the hole that starts there, followed by its place in the cell.
 import ./candidate { Offset, Shift, Span }
-import ./max_tree { Direction, MaxTree }
+import ./max_tree { Direction, MaxTree, Upkeep }
 
 pub type ByAddress {
   tree: MaxTree = MaxTree.new(),
@@ -30,8 +30,8 @@ pub inline fn ByAddress.add(edit self, hole: Span) {
   @tree.raise(hole.start >> @cell_shift, u32(@value_of(hole)))
 }
 
-pub inline fn ByAddress.remove(edit self, hole: Span, tracks_largest: Bool) {
-  @tree.lower(hole.start >> @cell_shift, 0, tracks_largest)
+pub inline fn ByAddress.remove(edit self, hole: Span, upkeep: Upkeep) {
+  @tree.lower(hole.start >> @cell_shift, 0, upkeep)
 }
 
 pub inline fn ByAddress.has(self, hole: Span) -> Bool {
@@ -59,8 +59,10 @@ pub inline fn ByAddress.find(edit self, from: Offset, direction: Direction, size
   Span { start: (cell << @cell_shift) + (place << @granule_shift), size: value >> @place_bits }
 }
 
-// Every removal has to have tracked it.
+// Every removal has to have had exact upkeep.
 pub inline fn ByAddress.largest_size(self) -> Offset { Int(@tree.bound()) >> @place_bits }
+
+pub inline fn ByAddress.prefetch(self, at: Int) { @tree.prefetch(at >> @cell_shift) }
 
 inline fn ByAddress.value_of(self, hole: Span) -> Int {
   (hole.size << @place_bits) + ((hole.start >> @granule_shift) & ((1 << @place_bits) - 1))

@@ -50,14 +50,14 @@ pub inline fn ByAge.add(edit self, hole: Span, age: Age, edit region: Region) {
 
 pub inline fn ByAge.remove(edit self, hole: Span, region: Region) -> Age {
   age = @forget(hole, region)
-  @sizes.lower(age, 0)
+  @sizes.lower(age, 0, :within_page)
   age
 }
 
 // Replaces a hole with a part of it, which is just as old.
 pub inline fn ByAge.shrink(edit self, hole: Span, rest: Span, edit region: Region) {
   age = @forget(hole, region)
-  @sizes.lower(age, u32(rest.size))
+  @sizes.lower(age, u32(rest.size), :within_page)
   @record(rest, age, edit region)
 }
 

@@ -67,7 +67,7 @@ pub fn Span.joined_with(self, neighbor: Span) -> Span {
 }
 
 // Returns the bytes that a request takes, with its header and padding.
-pub fn Candidate.block_size(self, request: Number) -> Int {
+pub inline fn Candidate.block_size(self, request: Number) -> Int {
   claim result >= @header + request and result > @header
   claim result % @alignment == 0
   claim result - @alignment < @header + max(request, 1)

@@ -215,7 +215,10 @@ pub inline fn Heap.use_as_stack(edit self, carve: End, work: fn(edit Region, edi
 }
 
 // The offset may be outside the heap.
-pub inline fn Heap.prefetch(self, start: Int) { @region.prefetch(start) }
+pub inline fn Heap.prefetch(self, searches: Searches, start: Int) {
+  @region.prefetch(start)
+  if uses_addresses(searches) { @by_address.prefetch(start) }
+}
 
 // Hands out a block, once `Candidate.divide` has said how to divide the hole.
 pub inline fn Heap.allocate(
@@ -355,7 +358,7 @@ inline fn Heap.index(edit self, searches: Searches, hole: Span) {
 
 inline fn Heap.unindex(edit self, searches: Searches, hole: Span) {
   if uses_addresses(searches) and hole.size >= @setup.smallest_block {
-    @by_address.remove(hole, tracks_largest: searches.has(:worst))
+    @by_address.remove(hole, if searches == Searches.only(:next) { :lazy } else { :exact })
   }
 
   if searches.has(:best) and hole.size >= @setup.smallest_block { @by_size.remove(hole) }

@@ -23,6 +23,9 @@ type Level = Int where 0 <= it <= top_level
 
 pub type Direction = up | down
 
+// Which bounds are corrected as a value is lowered. The rest are left to the searches.
+pub type Upkeep = lazy | within_page | exact
+
 pub type MaxTree {
   pages: List<Box<Page>?> = [],
   page_bounds: List<Row> = [],
@@ -44,20 +47,30 @@ pub inline fn MaxTree.raise(edit self, at: Position, value: u32) {
   raise_lane(edit page.value[row_in_page(0, at)], lane_of(0, at), value)
   raise_lane(edit page.value[row_in_page(1, at)], lane_of(1, at), value)
   raise_lane(edit page.value[row_in_page(2, at)], lane_of(2, at), value)
+  if value <= @page_bounds[at >> 16][lane_of(3, at)] { return }
   raise_lane(edit @page_bounds[at >> 16], lane_of(3, at), value)
   raise_lane(edit @top_rows[at >> 20], lane_of(4, at), value)
 }
 
 // The value mustn't be more than the one that was raised there.
-pub inline fn MaxTree.lower(edit self, at: Position, value: u32, keeps_bounds_exact: Bool = false) {
+pub inline fn MaxTree.lower(edit self, at: Position, value: u32, upkeep: Upkeep) {
   edit page = @pages[at >> 12] else panic("only a position that was raised is lowered")
+  if upkeep is :lazy {
+    page.value[row_in_page(0, at)][lane_of(0, at)] = value
+    return
+  }
+
   var bound = set_lane(edit page.value[row_in_page(0, at)], lane_of(0, at), value)
   bound = set_lane(edit page.value[row_in_page(1, at)], lane_of(1, at), bound)
   bound = set_lane(edit page.value[row_in_page(2, at)], lane_of(2, at), bound)
-  if keeps_bounds_exact {
+  if upkeep is :exact {
     bound = set_lane(edit @page_bounds[at >> 16], lane_of(3, at), bound)
     _ = set_lane(edit @top_rows[at >> 20], lane_of(4, at), bound)
   }
+}
+
+pub inline fn MaxTree.prefetch(self, at: Int) {
+  if @pages.get(at >> 12) is some(some(page)) { page.value.prefetch((at & 0xfff) >> 4) }
 }
 
 // Returns the largest value if the bounds were kept exact, and otherwise at least that.
@@ -186,17 +199,25 @@ inline fn largest(row: Row) -> u32 {
   most
 }
 
-inline fn raise_lane(edit row: Row, lane: Int, value: u32) { row[lane] = max(row[lane], value) }
+inline fn raise_lane(edit row: Row, lane: Int, value: u32) {
+  chosen = u32(lane)
+  for k in 0..lanes {
+    row[k] = max(row[k], if u32(k) == chosen { value } else { 0 })
+  }
+}
 
 // Returns the row's largest value. It stores the whole vector, since loading one would stall after
 // a store to a single lane.
 inline fn set_lane(edit row: Row, lane: Int, value: u32) -> u32 {
-  var changed = [u32(0); lanes]
+  var others = [u32(0); lanes]
   chosen = u32(lane)
   for k in 0..lanes {
-    changed[k] = if u32(k) == chosen { value } else { row[k] }
+    others[k] = if u32(k) == chosen { 0 } else { row[k] }
   }
 
-  for k in 0..lanes { row[k] = changed[k] }
-  largest(changed)
+  for k in 0..lanes {
+    row[k] = if u32(k) == chosen { value } else { others[k] }
+  }
+
+  max(largest(others), value)
 }

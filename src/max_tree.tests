@@ -8,7 +8,7 @@ test "an empty tree has nothing to find" {
 // The positions come in clusters, some of which are pages or whole top rows apart.
 test "agrees with a plain table of values, as it fills and empties" {
   var rng = random.new(each(1, 2)), tree = MaxTree.new(), values = Map<Int, u32>()
-  is_exact = each(false, true)
+  upkeep = each(Upkeep.all)
   clusters = [150, 4096, 1 << 16, 1 << 20, 3 << 20]
   for step in 0..2000 {
     if rng.chance(if step % 1000 < 500 { 0.7 } else { 0.1 }) or values.is_empty() {
@@ -21,7 +21,7 @@ test "agrees with a plain table of values, as it fills and empties" {
       value = if rng.chance(0.3) { tree.get(at) / 2 } else { 0 }
       expect values.swap_remove(at) == tree.get(at)
       if value > 0 { values[at] = value }
-      tree.lower(at, value, is_exact)
+      tree.lower(at, value, upkeep)
     }
 
     least = u32(400 + rng.below(105))
@@ -29,7 +29,7 @@ test "agrees with a plain table of values, as it fills and empties" {
     from = clusters[rng.below(clusters.size)] + rng.between(-150, 150) + 9000 * rng.below(2)
     expect tree.find(from, :up, least) == reaching.filter(at => at >= from).min()
     expect tree.find(from, :down, least) == reaching.filter(at => at <= from).max()
-    if is_exact { expect tree.bound() == (values.values().max() else 0) }
+    if upkeep is :exact { expect tree.bound() == (values.values().max() else 0) }
 
     raised = rng.choice(values.keys()) else continue
     expect tree.has_beyond(raised, :up, least) == reaching.any(at => at > raised)

@@ -44,7 +44,7 @@ inline fn follow(
 ) -> Size {
   for at, request in requests {
     if at + lookahead < addresses.size {
-      heap.prefetch(addresses[at + lookahead] - terms.first_address)
+      heap.prefetch(searches, addresses[at + lookahead] - terms.first_address)
     }
 
     address = addresses[at]
