@@ -1,7 +1,6 @@
 // Holes by their size, for the `best` search. Each small size has a bin of its own, and a bitmap
 // says which bins have any.
 import hint
-import masks
 import sorted { SortedSet }
 import cpu/simd512
 import ./candidate { Offset, Shift, Span }
@@ -9,18 +8,15 @@ import ./candidate { Offset, Shift, Span }
 const lanes = 16
 const max_binned_size = 8191
 
-// A bin isn't sorted, so this limits the time that it takes to search one.
-const max_bin_rows = 16
-
-const vacant = u32.max_value()
-
+// The starts go from the highest to the lowest, which is the next to be used, and then come zeros.
 data Bin {
-  starts: List<[u32; lanes]> = [],  // The first `count` are in use, and the rest are vacant.
-  count: Size = 0,
-  spilled: Size = 0,  // How many more of its holes are in `others`.
+  starts: List<[u32; lanes]> = [],
+  count: Offset = 0,
+  spilled: Offset = 0,  // How many more of its holes are in `others`.
 }
 
 pub type BySize {
+  max_bin_rows: Size,        // This limits the time that it takes to make room in a bin.
   granule_shift: Shift = 0,  // A bin's size is its position, shifted by this.
   bins: List<Bin> = [],
   occupied: List<u64> = [],  // A bit for each bin.
@@ -29,12 +25,12 @@ pub type BySize {
   others: SortedSet<u64> = SortedSet.new(),
 }
 
-pub fn BySize.new() -> BySize { BySize {} }
+pub fn BySize.new(max_bin_rows: Size = 256) -> BySize { BySize { max_bin_rows } }
 
 pub fn BySize.restart(edit self, granule_shift: Shift) {
   var from = 0
   while @next_bin(from) is some(at) {
-    for edit row in @bins[at].starts { row.fill(vacant) }
+    for edit row in @bins[at].starts { row.fill(0) }
     (@bins[at].count, @bins[at].spilled) = (0, 0)
     from = at + 1
   }
@@ -50,22 +46,24 @@ pub inline fn BySize.add(edit self, hole: Span) {
   if at >= @bins.size { @add_bins_to(at) }
   @occupied[at >> 6] |= u64(1) << (at & 63)
   edit bin = @bins[at]
-  if at << @granule_shift != hole.size or (bin.count >> 4 == bin.starts.size and not bin.grow()) {
+  if at << @granule_shift != hole.size
+      or (bin.count >> 4 == bin.starts.size and not bin.grow(@max_bin_rows)) {
     bin.spilled += 1
     return add_other(edit @others, hole)
   }
 
-  bin.starts[bin.count >> 4][bin.count & 15] = u32(hole.start)
-  bin.count += 1
+  bin.add(u32(hole.start))
 }
 
 pub inline fn BySize.remove(edit self, hole: Span) {
   if hole.size > max_binned_size { return remove_other(edit @others, hole) }
   at = hole.size >> @granule_shift
   edit bin = @bins[at]
-  if not bin.remove(u32(hole.start)) {
+  if bin.spilled > 0 and @others.has(rank(hole)) {
     bin.spilled -= 1
     remove_other(edit @others, hole)
+  } else {
+    bin.remove(u32(hole.start))
   }
 
   @occupied[at >> 6] ^= u64(Int(bin.count + bin.spilled == 0)) << (at & 63)
@@ -108,14 +106,8 @@ inline fn BySize.next_bin(self, from: Size) -> Size? {
 
 inline fn BySize.lowest_in(self, at: Size) -> Span {
   bin = @bins[at]
-  var lows = [vacant; lanes], row = 0, lowest = vacant
-  while row * lanes < bin.count {
-    for k in 0..lanes { lows[k] = min(lows[k], bin.starts[row][k]) }
-    row += 1
-  }
-
-  for k in 0..lanes { lowest = min(lowest, lows[k]) }
-  Span { start: lowest, size: at << @granule_shift }
+  last = bin.count - 1
+  Span { start: bin.starts[last >> 4][last & 15], size: at << @granule_shift }
 }
 
 fn BySize.add_bins_to(edit self, at: Size) {
@@ -124,32 +116,47 @@ fn BySize.add_bins_to(edit self, at: Size) {
   @occupied.grow_to((at >> 6) + 1, 0)
 }
 
-fn Bin.grow(edit self) -> Bool {
+fn Bin.grow(edit self, max_rows: Size) -> Bool {
   hint.no_inline()
-  if @starts.size == max_bin_rows { return false }
-  @starts.push([vacant; lanes])
+  if @starts.size == max_rows { return false }
+  @starts.push([0; lanes])
   true
 }
 
-inline fn Bin.remove(edit self, start: u32) -> Bool {
-  var row = 0
-  while row * lanes < @count {
-    found = masks.bitmask_x16(k => @starts[row][k] == start)
-    if found != 0 {
-      @count -= 1
-      (lane, last) = (u32(found.trailing_zeros()), @starts[@count >> 4][@count & 15])
-      for k in 0..lanes {
-        @starts[row][k] = if u32(k) == lane { last } else { @starts[row][k] }
-      }
-
-      @starts[@count >> 4][@count & 15] = vacant
-      return true
+// Moves each lower start along by one lane, a row at a time.
+inline fn Bin.add(edit self, start: u32) {
+  var at = @count >> 4, earlier = [u32(0); lanes]
+  @count += 1
+  loop {
+    carried = if at > 0 { @starts[at - 1][lanes - 1] } else { u32.max_value() }
+    edit row = @starts[at]
+    for k in 0..lanes {
+      earlier[k] = if k == 0 { carried } else { row[(k - 1) & 15] }
     }
 
-    row += 1
+    for k in 0..lanes { row[k] = max(row[k], min(earlier[k], start)) }
+    if carried > start { return }
+    at -= 1
   }
+}
 
-  false
+inline fn Bin.remove(edit self, start: u32) {
+  @count -= 1
+  var at = @count >> 4, carried = u32(0), later = [u32(0); lanes]
+  loop {
+    edit row = @starts[at]
+    for k in 0..lanes {
+      later[k] = if k == lanes - 1 { carried } else { row[(k + 1) & 15] }
+    }
+
+    carried = row[0]
+    for k in 0..lanes {
+      row[k] = if row[k] > start { row[k] } else { later[k] }
+    }
+
+    if at == 0 or carried >= start { return }
+    at -= 1
+  }
 }
 
 fn rank(hole: Span) -> u64 { (u64(hole.size) << 32) | u64(hole.start) }

@@ -2,7 +2,7 @@ import random
 
 // One size is so common that its bin fills, some are too large for a bin, and some are between two.
 test "agrees with a plain list of holes, as it fills and empties" {
-  var rng = random.new(each(1, 2)), index = BySize.new(), holes = List<Span>()
+  var rng = random.new(each(1, 2)), index = BySize.new(max_bin_rows: 16), holes = List<Span>()
   index.add(Span { start: 1, size: 40 })
   index.restart(3)
   for step in 0..2000 {
