@@ -12,6 +12,9 @@ import ./candidate { Alignment, End, Merge, Offset, Search, Span }
 import ./policies { Searches }
 import ./region { Block, Region }
 
+const steps_per_search = 8
+const max_steps_left = 8192
+
 // What the heap has to know about its candidates.
 pub data Setup {
   searches: Searches = Searches { bits: 0 },
@@ -39,6 +42,11 @@ pub type Heap {
   // Where the last search stopped, or the start of the hole that has since covered that point.
   rover: Offset = 0,
 
+  // Next fit usually finds a hole within a few blocks, so it does without an index until it runs
+  // out of steps. Each search earns it a few more.
+  walks_tags: Bool = false,
+  steps_left: Int = 0,
+
   // Where holes were made since the last sweep. Once it's full, it's quicker to walk the whole
   // heap.
   unswept: List<u32> = [],
@@ -53,12 +61,20 @@ pub fn Heap.new() -> Heap { Heap {} }
 
 // The bytes aren't cleared, since a tag is written before it's trusted, so this takes the same time
 // for any size of arena.
-pub simd fn Heap.load(edit self, setup: Setup, layout: Layout) {
+pub fn Heap.load(edit self, setup: Setup, layout: Layout) {
+  (@setup, @walks_tags, @steps_left) = (setup, setup.suits_walking(), max_steps_left)
+  @lay_out(layout)
+}
+
+// Before each sweep, a search would have to walk the whole heap in vain.
+fn Setup.suits_walking(self) -> Bool { @searches == Searches.only(:next) and not @may_sweep }
+
+simd fn Heap.lay_out(edit self, layout: Layout) {
   simd512.enable()
-  @setup = setup
+  setup = @setup
   if @region.size() < setup.max_size { @region = Region.new(setup.max_size) }
   granule_shift = u64(setup.granule).trailing_zeros()
-  if uses_addresses(setup.searches) {
+  if @uses_addresses(setup.searches) {
     @by_address.restart(granule_shift, setup.smallest_block, setup.max_size)
   }
 
@@ -88,7 +104,7 @@ pub simd fn Heap.load(edit self, setup: Setup, layout: Layout) {
 // Heaps in the same state give equal layouts, however they got there.
 pub fn Heap.save(edit self) -> Layout {
   if uses_ages(@setup.searches) { @by_age.renumber(edit @region) }
-  @walk(joins_holes: false)
+  @list_blocks(joins_holes: false)
 }
 
 // Carries on with only some of the candidates.
@@ -97,6 +113,7 @@ pub fn Heap.narrow(edit self, setup: Setup) {
     return @load(setup, @save())
   }
 
+  if setup.suits_walking() and not @setup.suits_walking() { @walks_tags = true }
   @setup = setup
   if not setup.may_sweep { @unswept.clear() }
 }
@@ -121,12 +138,31 @@ pub inline fn Heap.find_hole(edit self, search: Search, size: Int) -> Span? {
   match search {
     :first => @by_address.find(0, :up, size)
     :last => @by_address.find(@size, :down, size)
-    :next => @by_address.find(@rover, :up, size) else @by_address.find(0, :up, size)
+    :next => if @walks_tags { @walk_from_rover(size) } else { @find_from_rover(size) }
     :best => @by_size.best_fit(size)
     :worst => @by_address.find(0, :up, max(size, @by_address.largest_size()))
     :newest => @by_age.find(:down, size)
     :oldest => @by_age.find(:up, size)
   }
+}
+
+inline fn Heap.find_from_rover(edit self, size: Offset) -> Span? {
+  @by_address.find(@rover, :up, size) else @by_address.find(0, :up, size)
+}
+
+inline fn Heap.walk_from_rover(edit self, size: Offset) -> Span? {
+  @steps_left = min(@steps_left + steps_per_search, max_steps_left)
+  var at = @rover
+  while @steps_left > 0 {
+    block = @region.block_at(if at == @size { 0 } else { at })
+    if block.is_free & (block.span.size >= size) { return block.span }
+    at = block.span.end()
+    @steps_left -= 1
+  }
+
+  @walks_tags = false
+  @lay_out(@save())
+  @find_from_rover(size)
 }
 
 // Returns the hole that every search would choose for a block of this size, or none if that isn't
@@ -135,6 +171,7 @@ pub inline fn Heap.find_hole(edit self, search: Search, size: Int) -> Span? {
 pub inline fn Heap.agreed_hole(edit self, searches: Searches, block: Span, carve: End) -> Span? {
   size = block.size
   if searches == Searches.only(:best) { return @by_size.best_fit(size) }
+  if searches.has(:next) and @walks_tags { return @walk_from_rover(size) }
   hole = try @hole_around(searches, block, carve)
   age: Age = if uses_ages(searches) { @by_age.age_of(hole, @region) } else { 0 }
   if searches.has(:first) and @by_address.has_fit_beyond(hole, :down, size) { return none }
@@ -167,7 +204,7 @@ inline fn Heap.hole_around(self, searches: Searches, block: Span, carve: End) ->
 }
 
 inline fn Heap.is_indexed(self, searches: Searches, hole: Span) -> Bool {
-  if uses_addresses(searches) { @by_address.has(hole) } else { @by_age.has(hole, @region) }
+  if @uses_addresses(searches) { @by_address.has(hole) } else { @by_age.has(hole, @region) }
 }
 
 // Whether this size would be refused even after a sweep, or if the heap were `slack` bytes longer.
@@ -217,7 +254,7 @@ pub inline fn Heap.use_as_stack(edit self, carve: End, work: fn(edit Region, edi
 // The offset may be outside the heap.
 pub inline fn Heap.prefetch(self, searches: Searches, start: Int) {
   @region.prefetch(start)
-  if uses_addresses(searches) { @by_address.prefetch(start) }
+  if @uses_addresses(searches) { @by_address.prefetch(start) }
 }
 
 // Hands out a block, once `Candidate.divide` has said how to divide the hole.
@@ -282,7 +319,7 @@ pub inline fn Heap.has_unswept_holes(self) -> Bool { not @unswept.is_empty() }
 // Joins every group of neighboring holes. The last sweep left none, so each group has a hole that
 // was made since then.
 pub fn Heap.sweep(edit self) {
-  if @unswept.size >= @max_unswept { return @load(@setup, @walk(joins_holes: true)) }
+  if @unswept.size >= @max_unswept { return @load(@setup, @list_blocks(joins_holes: true)) }
   var swept_to = 0
   for start in @unswept.sorted() {
     // Blocks are only divided between sweeps, so this still starts one, unless it was just joined.
@@ -307,7 +344,7 @@ simd fn Heap.join_group(edit self, hole: Span) -> Span {
   group
 }
 
-fn Heap.walk(self, joins_holes: Bool) -> Layout {
+fn Heap.list_blocks(self, joins_holes: Bool) -> Layout {
   var pieces = List<Piece>(), at: Offset = 0
   while at < @size {
     block = @region.block_at(at)
@@ -328,8 +365,9 @@ fn Heap.walk(self, joins_holes: Bool) -> Layout {
   Layout { pieces, rover: if @setup.searches.has(:next) and @rover < @size { @rover } else { 0 } }
 }
 
-inline fn uses_addresses(searches: Searches) -> Bool {
-  searches.has(:first) | searches.has(:last) | searches.has(:next) | searches.has(:worst)
+inline fn Heap.uses_addresses(self, searches: Searches) -> Bool {
+  (searches.has(:first) | searches.has(:last) | searches.has(:worst))
+    or (searches.has(:next) and not @walks_tags)
 }
 
 inline fn uses_ages(searches: Searches) -> Bool { searches.has(:newest) | searches.has(:oldest) }
@@ -352,12 +390,12 @@ inline fn Heap.remove_hole(edit self, searches: Searches, hole: Span) -> Age {
 // A hole that's too small for any request is left out of these two indexes. It still needs an age,
 // to pass on when it's swept.
 inline fn Heap.index(edit self, searches: Searches, hole: Span) {
-  if uses_addresses(searches) and hole.size >= @setup.smallest_block { @by_address.add(hole) }
+  if @uses_addresses(searches) and hole.size >= @setup.smallest_block { @by_address.add(hole) }
   if searches.has(:best) and hole.size >= @setup.smallest_block { @by_size.add(hole) }
 }
 
 inline fn Heap.unindex(edit self, searches: Searches, hole: Span) {
-  if uses_addresses(searches) and hole.size >= @setup.smallest_block {
+  if @uses_addresses(searches) and hole.size >= @setup.smallest_block {
     @by_address.remove(hole, if searches == Searches.only(:next) { :lazy } else { :exact })
   }
 

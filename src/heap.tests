@@ -95,3 +95,19 @@ test "agrees with the model, and never hands out bytes that are in use or outsid
     }
   }
 }
+
+test "next fit starts to use an index once its searches grow long" {
+  freed = List.filled_by(100, at => 2 * at)
+  var solo = heap_with(
+    Candidate { ..plain, search: :next },
+    List.filled(200, Number(1)) + [Number(9)],
+    freed,
+  )
+  expect solo.heap.walks_tags
+  for _ in 0..100 {
+    solo.free(200)
+    expect solo.allocate(9) == 200
+  }
+
+  expect not solo.heap.walks_tags and solo.allocate(1) == 0
+}
