@@ -23,7 +23,10 @@ pub data Mismatch {
 // Some candidates whose match ended at one call, with what each gave.
 pub data Dropouts { mismatch: Mismatch, answers: List<(Bundle, Answer)> }
 
-data Waiting { cohort: Cohort, layout: Layout, next_call: Size = 0 }
+// A heap as it was before one of the batch's calls.
+data Checkpoint { layout: Frozen<Layout>, next_call: Size = 0 }
+
+data Waiting { cohort: Cohort, start: Checkpoint }
 
 pub type Replay {
   heap: Heap = Heap.new(),
@@ -59,7 +62,10 @@ pub fn Replay.restart(edit self, arena: Arena) {
   @current = none
   @waiting = groups.map((_, bundles) => {
     cohort = Cohort.new(arena, bundles)
-    Waiting { layout: Layout.empty(cohort.terms.heap_size), cohort }
+    Waiting {
+      start: Checkpoint { layout: Frozen.of(Layout.empty(cohort.terms.heap_size)) },
+      cohort,
+    }
   })
 }
 
@@ -74,36 +80,50 @@ pub fn Replay.keep_only(edit self, kept: BundleSet) {
 // Each free has to be of an address that the log shows to be in use.
 pub fn Replay.run(edit self, calls: Calls) {
   if calls.size() == 0 { return }
-  @min_batch_size = 0
-  var finished = List<Waiting>()
-  var reached_end = if @current.take() is some(cohort) { @advance(cohort, calls, 0) } else { none }
+  var finished = List<Waiting>(), saved_blocks = 0
+  var reached_end = if @current.take() is some(cohort) {
+    @advance(cohort, calls, none)
+  } else {
+    none
+  }
+
+  var arrivals = Int(reached_end is not none)
   while @waiting.pop() is some(next) {
     if reached_end is some(cohort) {
-      layout = @save_heap()
-      finished.push(Waiting { cohort: reunite(cohort, layout, edit finished) else cohort, layout })
+      layout = @heap.save()
+      saved_blocks = max(saved_blocks, layout.pieces.size)
+      united = reunite(cohort, layout, edit finished) else cohort
+      finished.push(Waiting { cohort: united, start: Checkpoint { layout: Frozen.of(layout) } })
     }
 
-    @heap.load(next.cohort.terms.setup, next.layout)
+    @heap.load(next.cohort.terms.setup, next.start.layout.value)
     @heap.resize(next.cohort.terms.heap_size)
-    reached_end = @advance(next.cohort, calls, next.next_call)
+    reached_end = @advance(next.cohort, calls, next.start)
+    arrivals += Int(reached_end is not none)
   }
 
   // The last one stays in the heap, and goes first with the next batch.
   if not finished.is_empty() and edit reached_end is some(cohort) {
-    layout = @save_heap()
+    layout = @heap.save()
     if reunite(cohort, layout, edit finished) is some(united) {
       @heap.load(united.terms.setup, layout)
       cohort = united
     }
   }
 
+  @min_batch_size = if arrivals > 1 { calls_per_saved_block * saved_blocks } else { 0 }
   (@current, @waiting) = (reached_end, finished)
   @call_count += calls.size()
 }
 
 // Takes the cohort that's in the heap to the end of the batch, and returns what's left of it.
-fn Replay.advance(edit self, take cohort: Cohort, calls: Calls, from: Size) -> Cohort? {
-  var at = from
+fn Replay.advance(
+  edit self,
+  take cohort: Cohort,
+  calls: Calls,
+  take checkpoint: Checkpoint?,
+) -> Cohort? {
+  var at: Size = checkpoint?.next_call else 0
   loop {
     at = unanimous.make_calls(cohort.terms, calls, at, edit @heap)
     if at == calls.size() { return cohort }
@@ -117,13 +137,8 @@ fn Replay.advance(edit self, take cohort: Cohort, calls: Calls, from: Size) -> C
 
     is_unanimous = votes.mismatches.is_empty() and votes.moves.size == 1
     if not votes.mismatches.is_empty() {
-      mismatch = Mismatch {
-        matched: @call_count + at,
-        line_number: calls.line_number(at),
-        request,
-        logged,
-      }
-
+      line_number = calls.line_number(at)
+      mismatch = Mismatch { matched: @call_count + at, line_number, request, logged }
       @dropouts.push(Dropouts { mismatch, answers: take votes.mismatches })
     }
 
@@ -133,8 +148,8 @@ fn Replay.advance(edit self, take cohort: Cohort, calls: Calls, from: Size) -> C
       staying = votes.moves.swap_remove(move) else panic("it's one of the keys")
       cohort = Cohort.new(cohort.arena, staying)
       for _, bundles in votes.moves {
-        layout = @save_heap()
-        @waiting.push(Waiting { cohort: Cohort.new(cohort.arena, bundles), layout, next_call: at })
+        start = @recent_checkpoint(edit checkpoint, at)
+        @waiting.push(Waiting { cohort: Cohort.new(cohort.arena, bundles), start })
       }
 
       cohort.take_over(edit @heap)
@@ -145,16 +160,22 @@ fn Replay.advance(edit self, take cohort: Cohort, calls: Calls, from: Size) -> C
   }
 }
 
-fn Replay.save_heap(edit self) -> Layout {
-  layout = @heap.save()
-  @min_batch_size = max(@min_batch_size, calls_per_saved_block * layout.pieces.size)
-  layout
+// Keeps the last checkpoint if it's quicker to repeat the calls since then than to save the heap.
+fn Replay.recent_checkpoint(edit self, edit last: Checkpoint?, next_call: Size) -> Checkpoint {
+  if last is some(saved) and next_call - saved.next_call <= saved.layout.pieces.size / 8 {
+    return saved
+  }
+
+  fresh = Checkpoint { layout: Frozen.of(@heap.save()), next_call }
+  last = fresh
+  fresh
 }
 
 // If one of the others has this layout at the same address, removes it and returns the two as one.
 fn reunite(cohort: Cohort, layout: Layout, edit others: List<Waiting>) -> Cohort? {
   at = try others.find_where(other => {
-    other.cohort.terms.first_address == cohort.terms.first_address and other.layout == layout
+    other.cohort.terms.first_address == cohort.terms.first_address
+      and other.start.layout.value == layout
   })
 
   Cohort.new(cohort.arena, cohort.bundles + others.swap_remove(at).cohort.bundles)
