@@ -3,7 +3,7 @@
 // The heap is divided into cells, which are too small for two holes to start in one. A cell's value
 // in the tree is the size of the hole that starts there, followed by its place in the cell.
 import ./candidate { Offset, Shift, Span }
-import ./max_tree { Direction, MaxTree, Upkeep }
+import ./max_tree { Direction, MaxTree }
 
 pub type ByAddress {
   tree: MaxTree = MaxTree.new(),
@@ -30,8 +30,8 @@ pub inline fn ByAddress.add(edit self, hole: Span) {
   @tree.raise(hole.start >> @cell_shift, u32(@value_of(hole)))
 }
 
-pub inline fn ByAddress.remove(edit self, hole: Span, upkeep: Upkeep) {
-  @tree.lower(hole.start >> @cell_shift, 0, upkeep)
+pub inline fn ByAddress.remove(edit self, hole: Span) {
+  @tree.lower(hole.start >> @cell_shift, 0, :exact)
 }
 
 pub inline fn ByAddress.has(self, hole: Span) -> Bool {
@@ -54,12 +54,19 @@ pub inline fn ByAddress.has_fit_beyond(
 // Returns the nearest hole of at least this size. `from` mustn't be inside a hole.
 pub inline fn ByAddress.find(edit self, from: Offset, direction: Direction, size: Offset) -> Span? {
   cell = try @tree.find(from >> @cell_shift, direction, try u32.of(size << @place_bits))
-  value = Int(@tree.get(cell))
+  @hole_in(cell, @tree.get(cell))
+}
+
+// Visits the holes from the lowest to the highest.
+pub inline fn ByAddress.each_hole(self, visit: fn(Span)) {
+  for entry in @tree.entries() { visit(@hole_in(entry.position, entry.value)) }
+}
+
+inline fn ByAddress.hole_in(self, cell: Offset, value: Offset) -> Span {
   place = value & ((1 << @place_bits) - 1)
   Span { start: (cell << @cell_shift) + (place << @granule_shift), size: value >> @place_bits }
 }
 
-// Every removal has to have had exact upkeep.
 pub inline fn ByAddress.largest_size(self) -> Offset { Int(@tree.bound()) >> @place_bits }
 
 pub inline fn ByAddress.prefetch(self, at: Int) { @tree.prefetch(at >> @cell_shift) }

@@ -3,6 +3,7 @@
 // A hole's age is its position in a tree of sizes, and a newer one has a higher position. The hole
 // keeps that in its own bytes, as a note.
 import cpu/simd512
+import sorted/numbers
 import ./candidate { Offset, Span }
 import ./max_tree { Direction, MaxTree, Position }
 import ./region { Region, min_noted_size }
@@ -87,18 +88,24 @@ pub fn ByAge.find(edit self, direction: Direction, size: Offset) -> Span? {
   Span { start: @starts[age], size: @sizes.get(age) }
 }
 
-// Gives the holes consecutive ages from 0, in the same order.
-pub simd fn ByAge.renumber(edit self, edit region: Region) {
-  simd512.enable()
-  var holes = List.filled(@starts.size + 1, (u32(0), u32(0))), count = 0
-  for age, start in @starts {
-    size = @sizes.get(age)
-    holes[count] = (start, size)
-    count += Int(size > 0)
+// Visits the holes from the lowest to the highest, each with the number that are older.
+pub inline fn ByAge.each_hole(self, visit: fn(Span, Age)) {
+  entries = @sizes.entries()
+  var order =
+    List.filled_by(entries.size, rank => (u64(@starts[entries[rank].position]) << 32) | u64(rank))
+  numbers.sort_u64s(edit order)
+  for key in order {
+    rank = Int(key & 0xffff_ffff)
+    visit(Span { start: Int(key >> 32), size: entries[rank].value }, rank)
   }
+}
 
-  @restart(count)
-  for age, (start, size) in holes[..count] { @add(Span { start, size }, age, edit region) }
+// Gives the holes consecutive ages from 0, in the same order.
+simd fn ByAge.renumber(edit self, edit region: Region) {
+  simd512.enable()
+  holes = @sizes.entries().map(entry => (@starts[entry.position], entry.value))
+  @restart(holes.size)
+  for age, (start, size) in holes { @add(Span { start, size }, age, edit region) }
 }
 
 inline fn ByAge.record(edit self, hole: Span, age: Age, edit region: Region) {

@@ -57,6 +57,20 @@ pub fn Layout.empty(size: Offset) -> Layout {
   Layout { pieces: if size > 0 { [Piece { size: u32(size), freed_at: 1 }] } else { [] } }
 }
 
+// Returns it with each series of neighboring holes joined.
+fn Layout.swept(self) -> Layout {
+  var pieces = List<Piece>()
+  for piece in @pieces {
+    if piece.freed_at > 0 and edit pieces.last() is some(last) and last.freed_at > 0 {
+      last = Piece { size: last.size + piece.size, freed_at: max(last.freed_at, piece.freed_at) }
+    } else {
+      pieces.push(piece)
+    }
+  }
+
+  Layout { pieces, rover: @rover }
+}
+
 pub fn Heap.new() -> Heap { Heap {} }
 
 // The bytes aren't cleared, since a tag is written before it's trusted, so this takes the same time
@@ -102,9 +116,19 @@ simd fn Heap.lay_out(edit self, layout: Layout) {
 }
 
 // Heaps in the same state give equal layouts, however they got there.
-pub fn Heap.save(edit self) -> Layout {
-  if uses_ages(@setup.searches) { @by_age.renumber(edit @region) }
-  @list_blocks(joins_holes: false)
+pub fn Heap.save(self) -> Layout {
+  // Each tag is likely to be a cache miss, so the holes are taken from an index if there is one.
+  var pieces = List<Piece>(), at: Offset = 0
+  if uses_ages(@setup.searches) {
+    @by_age.each_hole((hole, age) => @read_through(edit at, hole, age, edit pieces))
+  } else if @uses_addresses(@setup.searches) {
+    @by_address.each_hole(hole => @read_through(edit at, hole, 0, edit pieces))
+  }
+
+  @read_pieces(edit at, @size, edit pieces)
+
+  // A search from the heap's end wraps around at once.
+  Layout { pieces, rover: if @setup.searches.has(:next) and @rover < @size { @rover } else { 0 } }
 }
 
 // Carries on with only some of the candidates.
@@ -160,8 +184,9 @@ inline fn Heap.walk_from_rover(edit self, size: Offset) -> Span? {
     @steps_left -= 1
   }
 
+  layout = @save()
   @walks_tags = false
-  @lay_out(@save())
+  @lay_out(layout)
   @find_from_rover(size)
 }
 
@@ -228,6 +253,10 @@ pub inline fn Heap.slack_could_matter(
       and @by_size.best_fit(last.size + 1) is some(rival)
       and rival.size <= last.size + slack
   }
+
+  // These searches stopped before they came to the last hole.
+  if searches == Searches.only(:first) { return false }
+  if searches == Searches.only(:next) and chosen.start >= @rover { return false }
 
   last.size < size <= last.size + slack
     or (searches.has(:worst) and last.size + slack > chosen.size)
@@ -319,7 +348,7 @@ pub inline fn Heap.has_unswept_holes(self) -> Bool { not @unswept.is_empty() }
 // Joins every group of neighboring holes. The last sweep left none, so each group has a hole that
 // was made since then.
 pub fn Heap.sweep(edit self) {
-  if @unswept.size >= @max_unswept { return @load(@setup, @list_blocks(joins_holes: true)) }
+  if @unswept.size >= @max_unswept { return @load(@setup, @save().swept()) }
   var swept_to = 0
   for start in @unswept.sorted() {
     // Blocks are only divided between sweeps, so this still starts one, unless it was just joined.
@@ -344,25 +373,19 @@ simd fn Heap.join_group(edit self, hole: Span) -> Span {
   group
 }
 
-fn Heap.list_blocks(self, joins_holes: Bool) -> Layout {
-  var pieces = List<Piece>(), at: Offset = 0
-  while at < @size {
+// Adds the blocks from `at` up to `end`, by reading their tags.
+inline fn Heap.read_pieces(self, edit at: Offset, end: Offset, edit pieces: List<Piece>) {
+  while at < end {
     block = @region.block_at(at)
+    pieces.push(Piece { size: u32(block.span.size), freed_at: u32(Int(block.is_free)) })
     at = block.span.end()
-    var piece = Piece { size: u32(block.span.size), freed_at: u32(Int(block.is_free)) }
-    if uses_ages(@setup.searches) and block.is_free {
-      piece.freed_at += u32(@by_age.age_of(block.span, @region))
-    }
-
-    if joins_holes and block.is_free and edit pieces.last() is some(last) and last.freed_at > 0 {
-      last = Piece { size: last.size + piece.size, freed_at: max(last.freed_at, piece.freed_at) }
-    } else {
-      pieces.push(piece)
-    }
   }
+}
 
-  // A search from the heap's end wraps around at once.
-  Layout { pieces, rover: if @setup.searches.has(:next) and @rover < @size { @rover } else { 0 } }
+inline fn Heap.read_through(self, edit at: Offset, hole: Span, age: Age, edit pieces: List<Piece>) {
+  @read_pieces(edit at, hole.start, edit pieces)
+  pieces.push(Piece { size: u32(hole.size), freed_at: u32(age + 1) })
+  at = hole.end()
 }
 
 inline fn Heap.uses_addresses(self, searches: Searches) -> Bool {
@@ -395,9 +418,7 @@ inline fn Heap.index(edit self, searches: Searches, hole: Span) {
 }
 
 inline fn Heap.unindex(edit self, searches: Searches, hole: Span) {
-  if @uses_addresses(searches) and hole.size >= @setup.smallest_block {
-    @by_address.remove(hole, if searches == Searches.only(:next) { :lazy } else { :exact })
-  }
+  if @uses_addresses(searches) and hole.size >= @setup.smallest_block { @by_address.remove(hole) }
 
   if searches.has(:best) and hole.size >= @setup.smallest_block { @by_size.remove(hole) }
 }

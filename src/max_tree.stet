@@ -24,7 +24,9 @@ type Level = Int where 0 <= it <= top_level
 pub type Direction = up | down
 
 // Which bounds are corrected as a value is lowered. The rest are left to the searches.
-pub type Upkeep = lazy | within_page | exact
+pub type Upkeep = within_page | exact
+
+pub data Entry { position: u32, value: u32 }
 
 pub type MaxTree {
   pages: List<Box<Page>?> = [],
@@ -55,11 +57,6 @@ pub inline fn MaxTree.raise(edit self, at: Position, value: u32) {
 // The value mustn't be more than the one that was raised there.
 pub inline fn MaxTree.lower(edit self, at: Position, value: u32, upkeep: Upkeep) {
   edit page = @pages[at >> 12] else panic("only a position that was raised is lowered")
-  if upkeep is :lazy {
-    page.value[row_in_page(0, at)][lane_of(0, at)] = value
-    return
-  }
-
   var bound = set_lane(edit page.value[row_in_page(0, at)], lane_of(0, at), value)
   bound = set_lane(edit page.value[row_in_page(1, at)], lane_of(1, at), bound)
   bound = set_lane(edit page.value[row_in_page(2, at)], lane_of(2, at), bound)
@@ -146,18 +143,51 @@ inline fn MaxTree.walk(edit self, from: Int, direction: Direction, least: u32) -
   }
 }
 
-// Keeps the pages, and visits only the rows that were used.
-pub fn MaxTree.clear(edit self) {
-  for index in 0..@top_rows.size { @clear_row(top_level, index << 20) }
+// Returns each position whose value isn't 0, in order.
+pub simd fn MaxTree.entries(self) -> List<Entry> {
+  simd512.enable()
+  var entries = List<Entry>()
+  for index in 0..@pages.size {
+    if @page_bounds[index >> 4][index & 15] == 0 { continue }
+    page = @pages[index] else panic("a bound leads only to a page that exists")
+    for group in 0..first_rows[1] / 4 {
+      var used = u64(0)
+      for k in 0..4 {
+        used |= u64(lanes_reaching(page.value[4 * group + k], 1)) << (lanes * k)
+      }
+
+      while used != 0 {
+        at = 64 * group + masks.first_set_bit(used)
+        entries.push(Entry {
+          position: u32((index << 12) + at),
+          value: page.value[at >> 4][at & 15],
+        })
+
+        used = masks.clear_first_set_bit(used)
+      }
+    }
+  }
+
+  entries
 }
 
-simd fn MaxTree.clear_row(edit self, level: Level, at: Position) {
+// Keeps the pages, and clears only the parts that were used.
+pub simd fn MaxTree.clear(edit self) {
   simd512.enable()
-  var used = u64(lanes_reaching(replace(edit @row(level, at), [0; lanes]), 1))
-  while level > 0 and used != 0 {
-    @clear_row(level - 1, at + (masks.first_set_bit(used) << (4 * level)))
-    used = masks.clear_first_set_bit(used)
+  for index in 0..@pages.size {
+    if @page_bounds[index >> 4][index & 15] == 0 { continue }
+    edit page = @pages[index] else panic("a bound leads only to a page that exists")
+    for lane in 0..lanes {
+      if page.value[first_rows[2]][lane] != 0 {
+        page.value[lanes * lane..lanes * (lane + 1)].fill([0; lanes])
+      }
+    }
+
+    page.value[first_rows[1]..].fill([0; lanes])
   }
+
+  @page_bounds.fill([0; lanes])
+  @top_rows.fill([0; lanes])
 }
 
 inline fn MaxTree.has_page(self, at: Position) -> Bool {

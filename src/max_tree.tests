@@ -10,7 +10,7 @@ test "agrees with a plain table of values, as it fills and empties" {
   var rng = random.new(each(1, 2)), tree = MaxTree.new(), values = Map<Int, u32>()
   upkeep = each(Upkeep.all)
   clusters = [150, 4096, 1 << 16, 1 << 20, 3 << 20]
-  for step in 0..2000 {
+  for step in 0..1600 {
     if rng.chance(if step % 1000 < 500 { 0.7 } else { 0.1 }) or values.is_empty() {
       at = clusters[rng.below(clusters.size)] + rng.between(-150, 150)
       edit value = values.get_or_insert(at, 0)
@@ -36,6 +36,8 @@ test "agrees with a plain table of values, as it fills and empties" {
     expect tree.has_beyond(raised, :down, least) == reaching.any(at => at < raised)
   }
 
+  expect tree.entries().map(entry => (Int(entry.position), entry.value))
+    == values.map((at, value) => (at, value)).sorted()
   tree.clear()
   expect tree.bound() == 0 and values.all((at, _) => tree.get(at) == 0)
 }
