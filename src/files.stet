@@ -17,6 +17,15 @@ type Job { file: Size, reader: io.Reader, trial: Trial, files_heeded: Size }
 
 locked port Files = Agenda<Job> { assign, news_since, should_pause, pause, end_file, conclusion }
 
+// A file takes over the heap of one that has ended, whose memory is already mapped.
+type HeapPool { heaps: List<Heap> = [] }
+
+locked port SpareHeaps = HeapPool { reuse, put_back }
+
+fn HeapPool.reuse(edit self) -> Heap { @heaps.pop() else Heap.new() }
+
+fn HeapPool.put_back(edit self, take heap: Heap) { @heaps.push(heap) }
+
 pub fn examine(inputs: [Input], limits: Limits, max_cores: Int) -> Evidence fails BadInput {
   // Pipes are read one at a time and in order, since their writer may be waiting for that.
   sizes = inputs.map(input => input.regular_size())
@@ -26,7 +35,8 @@ pub fn examine(inputs: [Input], limits: Limits, max_cores: Int) -> Evidence fail
     min(inputs.size, min(max_cores, cores.most_threads))
   }
 
-  with Files = Agenda<Job>.new(sizes.map(size => size else 0), core_count, Evidence.new(limits)) {
+  agenda = Agenda<Job>.new(sizes.map(size => size else 0), core_count, Evidence.new(limits))
+  with Files = take agenda, SpareHeaps = HeapPool {} {
     cores.each(core_count, _ => work(inputs))
     (evidence, failure) = Files.conclusion()
     if failure is some(message) { fail BadInput { message } }
@@ -41,7 +51,6 @@ fn Input.regular_size(self) -> Size? {
 }
 
 fn work(inputs: [Input]) {
-  var spare_heap = Heap.new()
   while Files.assign() is some(assignment) {
     file = match assignment {
       :open(number) => number
@@ -50,11 +59,11 @@ fn work(inputs: [Input]) {
 
     {
       job = match take assignment {
-        :open(_) => open(file, inputs[file], replace(edit spare_heap, Heap.new()))
+        :open(_) => open(file, inputs[file])
         :resume(paused) => paused
       }
 
-      take_turn(job, edit spare_heap)
+      take_turn(job)
     } catch e {
       Files.end_file(file, :failed(match e {
         BadLine(bad) => "{inputs[file].name}:{bad.line_number}: {bad.problem.message}"
@@ -64,18 +73,18 @@ fn work(inputs: [Input]) {
   }
 }
 
-fn open(file: Size, input: Input, take heap: Heap) -> Job {
+fn open(file: Size, input: Input) -> Job {
   shortlist = Files.news_since(none) else panic("everything is news to a new job")
   Job {
     file,
     reader: io.reader_or_stdin(input.path),
-    trial: Trial.new(input.name, shortlist.survivors, heap),
+    trial: Trial.new(input.name, shortlist.survivors, SpareHeaps.reuse()),
     files_heeded: shortlist.file_count,
   }
 }
 
 // Carries on until the file ends, or another needs this core more.
-fn take_turn(take job: Job, edit spare_heap: Heap) {
+fn take_turn(take job: Job) {
   while read_lines(edit job.reader, edit job.trial) {
     if Files.news_since(job.files_heeded) is some(shortlist) {
       job.trial.keep_only(shortlist.survivors)
@@ -88,7 +97,7 @@ fn take_turn(take job: Job, edit spare_heap: Heap) {
   }
 
   (outcome, heap) = (take job.trial).finish()
-  spare_heap = heap
+  SpareHeaps.put_back(heap)
   Files.end_file(job.file, :finished(outcome))
 }
 

@@ -9,8 +9,8 @@ import ./policies { Searches }
 import ./region { Block }
 import ./terms { Terms }
 
-// How many calls ahead a block's tag is fetched into the cache.
-const lookahead = 8
+// How many calls ahead a block's tags are fetched into the cache.
+const lookahead = 24
 
 // Returns the position of the first call that it didn't make.
 pub fn make_calls(terms: Terms, calls: Calls, from: Size, edit heap: Heap) -> Size {
@@ -44,7 +44,9 @@ inline fn follow(
 ) -> Size {
   for at, request in requests {
     if at + lookahead < addresses.size {
-      heap.prefetch(searches, addresses[at + lookahead] - terms.first_address)
+      start = addresses[at + lookahead] - terms.first_address
+      heap.prefetch(searches, start)
+      heap.prefetch(searches, start + requests[at + lookahead])
     }
 
     address = addresses[at]
