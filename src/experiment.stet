@@ -1,5 +1,6 @@
 // Looks for a short script whose results differ among the survivors. A random search proposes one,
 // and `confirm` decides whether it may be suggested.
+import parallel
 import random { Rng }
 import ./candidate { Answer, Arena, Candidate }
 import ./script { Runner, Script }
@@ -11,11 +12,14 @@ const max_steps = 12
 const max_panel_size = 32
 const panel_count = 10
 const tries_per_panel = 3000
+const tries_per_pass = 16
 
 pub data Forecast { candidate: Candidate, answers: List<Answer> }
 
 // There's a forecast for each different result that was seen.
 pub data Experiment { script: Script, forecasts: List<Forecast> }
+
+data Try { script: Script, rng_after: Rng }
 
 data Scorer {
   panel: List<Candidate>,
@@ -102,28 +106,62 @@ fn choose_panel(survivors: [Family], edit rng: Rng) -> List<Candidate> {
 }
 
 // Returns the script that left the fewest ties in the panel, and of those the shortest.
+//
+// Each try depends on the best so far, which seldom changes. So a round of tries is made up ahead
+// and scored on all cores, and those that follow a better one are made up again.
 fn best_script(panel: [Candidate], arenas: [Arena], edit rng: Rng) -> Script {
   var best = Script { arena: arenas[0], steps: [] }
   var scorer = Scorer { panel, runner: Runner.new(panel[0], arenas[0]) }
-  var fewest_ties = scorer.count_ties(best)
-  for _ in 0..tries_per_panel {
-    // Half of the tries start afresh, and half build on the start of the best so far.
-    var script = Script { arena: arenas[rng.below(arenas.size)], steps: [] }
-    if not best.steps.is_empty() and rng.chance(0.5) {
-      script = Script { ..best, steps: best.steps[..1 + rng.below(best.steps.size)] }
-    }
-
+  var fewest_ties = scorer.count_ties(best), tried = 0
+  while tried < tries_per_panel {
     // Once there are no ties, only a shorter script can be better.
     size = if fewest_ties == 0 { best.steps.size - 1 } else { max_steps }
-    script.grow_to(size, panel[rng.below(panel.size)], edit scorer.runner, edit rng)
-    ties = scorer.count_ties(script, enough: max(fewest_ties - 1, 0))
-    if ties < fewest_ties or (ties == 0 and script.steps.size < best.steps.size) {
-      best = shorten(script, ties, edit scorer)
-      fewest_ties = scorer.count_ties(best)
+    var round = List<Try>()
+    for _ in 0..min(tried / 4 + 1, tries_per_panel - tried) {
+      // Half of the tries start afresh, and half build on the start of the best so far.
+      var script = Script { arena: arenas[rng.below(arenas.size)], steps: [] }
+      script.steps.reserve(max_steps)
+      if not best.steps.is_empty() and rng.chance(0.5) {
+        script.arena = best.arena
+        script.steps.extend(best.steps[..1 + rng.below(best.steps.size)])
+      }
+
+      script.grow_to(size, panel[rng.below(panel.size)], edit scorer.runner, edit rng)
+      round.push(Try { script, rng_after: rng })
     }
+
+    at = scorer.find_better(round, fewest_ties, best.steps.size) else {
+      tried += round.size
+      continue
+    }
+
+    (tried, rng) = (tried + at + 1, round[at].rng_after)
+    best = shorten(round[at].script, scorer.count_ties(round[at].script), edit scorer)
+    fewest_ties = scorer.count_ties(best)
+    scorer.put_ties_first(best)
   }
 
   best
+}
+
+// Returns the position of the first try that beats a script with this many ties and steps.
+fn Scorer.find_better(self, round: [Try], fewest_ties: Int, size: Int) -> Size? {
+  verdicts = parallel.map(round.chunks(tries_per_pass).list(), tries => {
+    var scorer = copy self
+    tries.map(attempt => {
+      ties = scorer.count_ties(attempt.script, enough: max(fewest_ties - 1, 0))
+      ties < fewest_ties or (ties == 0 and attempt.script.steps.size < size)
+    })
+  })
+
+  verdicts.flatten().find(true)
+}
+
+// Candidates that tie on the best script are likely to on a poor one. With those first, and the
+// largest group of them at the front, a poor script shows itself sooner.
+fn Scorer.put_ties_first(edit self, best: Script) {
+  groups = @panel.group_by(candidate => predict(best, candidate)).values()
+  @panel = groups.sorted_by(group => -group.size).flatten()
 }
 
 // Drops steps for as long as that leaves no more ties than this.
