@@ -130,22 +130,26 @@ inline fn move_edge(
   edit heap: Heap,
 ) -> Size {
   var count: Size = 0
-  heap_size = heap.size
+  (heap_size, rules) = (heap.size, terms.rules)
+
+  // A free takes the place of a request that needs no padding, which is the likeliest to be agreed.
+  unpadded = rules.block_size(1) - rules.header
+  furthest_edge = if carve is :low { heap_size - rules.split } else { Int(rules.split) }
   heap.use_as_stack(carve, (edit region, edit edge) => {
     while count < requests.size {
-      (request, start) = (max(requests[count], 1), addresses[count] - terms.first_address)
       is_free = requests[count] == freeing
-      tagged = region.guess_block_at(start) else break
-      wanted = terms.rules.block_size(request)
-      size = if is_free { tagged.size } else { wanted }
-      if size > heap_size - start { break }
+      request = if is_free { unpadded } else { max(requests[count], 1) }
+      wanted = rules.block_size(request)
+      if wanted - request >= terms.overhead_limit { break }
 
-      moves_up = is_free == (carve is :high)
-      (before, after) = if moves_up { (start, start + size) } else { (start + size, start) }
-      leftover = if carve is :low { heap_size - after } else { after }
-      is_agreed = (wanted - request < terms.overhead_limit) & (leftover >= terms.rules.split)
-      if before != edge or not (is_free | is_agreed) { break }
-      region.mark(Block { span: Span { start, size }, is_free: false })
+      start = addresses[count] - terms.first_address
+      tagged = region.guess_block_at(start) else break
+      end = start + (if is_free { tagged.size } else { wanted })
+      (before, after) = if is_free == (carve is :high) { (start, end) } else { (end, start) }
+      if before != edge { break }
+      if (if carve is :low { after > furthest_edge } else { after < furthest_edge }) { break }
+
+      region.mark(Block { span: Span { start, size: end - start }, is_free: false })
       edge = after
       count += 1
     }
