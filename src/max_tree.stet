@@ -1,15 +1,15 @@
 // A sparse array of numbers, in which it's quick to find the next or the previous one that's large
 // enough. Every position starts at 0.
 //
-// It's a tree of five levels, whose nodes are vectors. Each lane above the leaves holds a bound on
-// the row below it. Lowering a number may leave the upper bounds too high, and a search that's
-// misled by one corrects it.
+// It's a tree of at least five levels, whose nodes are vectors. Each lane above the leaves holds a
+// bound on the row below it. Lowering a number may leave the upper bounds too high, and a search
+// that's misled by one corrects it.
 import hint
 import masks
 import cpu/simd512
 
 const lanes = 16
-const top_level = 4
+const fixed_levels = 5
 
 // The three lowest levels are kept in pages, which are made as they're needed.
 const page_levels = 3
@@ -19,7 +19,7 @@ pub type Position = Int where 0 <= it < 1 << 32
 
 type Row = [u32; lanes]
 type Page = [Row; 273]
-type Level = Int where 0 <= it <= top_level
+type Level = Int where 0 <= it <= 7
 
 pub type Direction = up | down
 
@@ -31,7 +31,8 @@ pub data Entry { position: u32, value: u32 }
 pub type MaxTree {
   pages: List<Box<Page>?> = [],
   page_bounds: List<Row> = [],
-  top_rows: List<Row> = [],  // One covers a million positions, so they're just searched in turn.
+  section_bounds: List<Row> = [[0; lanes]],
+  higher_levels: List<List<Row>> = [],  // These are added until the top level has just one row.
 }
 
 pub fn MaxTree.new() -> MaxTree { MaxTree {} }
@@ -51,7 +52,10 @@ pub inline fn MaxTree.raise(edit self, at: Position, value: u32) {
   raise_lane(edit page.value[row_in_page(2, at)], lane_of(2, at), value)
   if value <= @page_bounds[at >> 16][lane_of(3, at)] { return }
   raise_lane(edit @page_bounds[at >> 16], lane_of(3, at), value)
-  raise_lane(edit @top_rows[at >> 20], lane_of(4, at), value)
+  raise_lane(edit @section_bounds[at >> 20], lane_of(4, at), value)
+  for level in fixed_levels..=@top_level() {
+    raise_lane(edit @higher_row(level, at), lane_of(level, at), value)
+  }
 }
 
 // The value mustn't be more than the one that was raised there.
@@ -62,7 +66,10 @@ pub inline fn MaxTree.lower(edit self, at: Position, value: u32, upkeep: Upkeep)
   bound = set_lane(edit page.value[row_in_page(2, at)], lane_of(2, at), bound)
   if upkeep is :exact {
     bound = set_lane(edit @page_bounds[at >> 16], lane_of(3, at), bound)
-    _ = set_lane(edit @top_rows[at >> 20], lane_of(4, at), bound)
+    bound = set_lane(edit @section_bounds[at >> 20], lane_of(4, at), bound)
+    for level in fixed_levels..=@top_level() {
+      bound = set_lane(edit @higher_row(level, at), lane_of(level, at), bound)
+    }
   }
 }
 
@@ -71,11 +78,7 @@ pub inline fn MaxTree.prefetch(self, at: Int) {
 }
 
 // Returns the largest value if the bounds were kept exact, and otherwise at least that.
-pub inline fn MaxTree.bound(self) -> u32 {
-  var bound = u32(0)
-  for row in @top_rows { bound = max(bound, largest(row)) }
-  bound
-}
+pub inline fn MaxTree.bound(self) -> u32 { largest(@row(@top_level(), 0)) }
 
 // Whether there's a value of at least `least` beyond a position that was raised. The answer is
 // nearly always no, which this finds with a single branch.
@@ -90,10 +93,9 @@ pub inline fn MaxTree.has_beyond(
     | lanes_beyond(page.value[row_in_page(1, at)], lane_of(1, at), direction, least)
     | lanes_beyond(page.value[row_in_page(2, at)], lane_of(2, at), direction, least)
     | lanes_beyond(@page_bounds[at >> 16], lane_of(3, at), direction, least)
-    | lanes_beyond(@top_rows[at >> 20], lane_of(4, at), direction, least)
-  if @top_rows.size > 1 {
-    others = if direction is :up { @top_rows[(at >> 20) + 1..] } else { @top_rows[..at >> 20] }
-    for row in others { found |= lanes_reaching(row, least) }
+    | lanes_beyond(@section_bounds[at >> 20], lane_of(4, at), direction, least)
+  for level in fixed_levels..=@top_level() {
+    found |= lanes_beyond(@higher_row(level, at), lane_of(level, at), direction, least)
   }
 
   found != 0 and @find(if direction is :up { at + 1 } else { at - 1 }, direction, least) is not none
@@ -130,15 +132,13 @@ inline fn MaxTree.walk(edit self, from: Int, direction: Direction, least: u32) -
       at += (lane - lane_of(level, at)) * (1 << (4 * level))
       if level == 0 { return at }
       level -= 1
-    } else if level < top_level {
+    } else if level < @top_level() {
       bound = largest(@row(level, at))
       level += 1
       passed = lane_of(level, at)
       _ = set_lane(edit @row(level, at), passed, bound)
     } else {
-      next_row = (at >> 20) + (if direction is :up { 1 } else { -1 })
-      if not 0 <= next_row < @top_rows.size { return none }
-      at = next_row << 20
+      return none
     }
   }
 }
@@ -187,7 +187,8 @@ pub simd fn MaxTree.clear(edit self) {
   }
 
   @page_bounds.fill([0; lanes])
-  @top_rows.fill([0; lanes])
+  @section_bounds.fill([0; lanes])
+  for edit rows in @higher_levels { rows.fill([0; lanes]) }
 }
 
 inline fn MaxTree.has_page(self, at: Position) -> Bool {
@@ -199,11 +200,27 @@ fn MaxTree.add_page(edit self, at: Position) {
   while @pages.size <= at >> 12 { @pages.push(none) }
   @pages[at >> 12] = Box.of([[u32(0); lanes]; 273])
   @page_bounds.grow_to((at >> 16) + 1, [0; lanes])
-  @top_rows.grow_to((at >> 20) + 1, [0; lanes])
+  @section_bounds.grow_to((at >> 20) + 1, [0; lanes])
+  while at >> (4 * @top_level() + 4) > 0 {
+    var top = [u32(0); lanes]
+    top[0] = @bound()
+    @higher_levels.push([top])
+  }
+
+  for level in fixed_levels..=@top_level() {
+    @higher_levels[level - fixed_levels].grow_to((at >> (4 * level + 4)) + 1, [0; lanes])
+  }
+}
+
+inline fn MaxTree.top_level(self) -> Level { fixed_levels - 1 + @higher_levels.size }
+
+inline fn MaxTree.higher_row(self, level: Level, at: Position) -> edit Row {
+  @higher_levels[level - fixed_levels][at >> (4 * level + 4)]
 }
 
 inline fn MaxTree.row(self, level: Level, at: Position) -> edit Row {
-  if level == top_level { return @top_rows[at >> 20] }
+  if level >= fixed_levels { return @higher_row(level, at) }
+  if level > page_levels { return @section_bounds[at >> 20] }
   if level == page_levels { return @page_bounds[at >> 16] }
   (@pages[at >> 12] else panic("a bound leads only to a page that exists")).value[row_in_page(
     level, at,

@@ -5,11 +5,11 @@ test "an empty tree has nothing to find" {
   expect tree.find(each(0, 5000), each(Direction.all), 1) is none
 }
 
-// The positions come in clusters, some of which are pages or whole top rows apart.
+// The positions come in clusters, some of which are pages or levels apart.
 test "agrees with a plain table of values, as it fills and empties" {
   var rng = random.new(each(1, 2)), tree = MaxTree.new(), values = Map<Int, u32>()
   upkeep = each(Upkeep.all)
-  clusters = [150, 4096, 1 << 16, 1 << 20, 3 << 20]
+  clusters = [150, 4096, 1 << 16, 1 << 20, 3 << 20, 17 << 20]
   for step in 0..1600 {
     if rng.chance(if step % 1000 < 500 { 0.7 } else { 0.1 }) or values.is_empty() {
       at = clusters[rng.below(clusters.size)] + rng.between(-150, 150)
