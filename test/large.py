@@ -9,7 +9,7 @@ import subprocess
 BASE, HEADER, ALIGNMENT, SPLIT = 0x80000000, 12, 4, 24
 
 
-def game_log(heap_size, calls, merges):
+def game_log(heap_size, calls, merges, multiple=1, frees_newest=False):
     rng = random.Random(1)
     holes = []  # (size, start), sorted
     size_at, start_before = {}, {}  # The same holes, by their starts and by their ends.
@@ -30,7 +30,7 @@ def game_log(heap_size, calls, merges):
     add_hole(BASE, heap_size)
     for _ in range(calls):
         if live and rng.random() < 0.45:
-            at = rng.randrange(len(live))
+            at = -1 if frees_newest else rng.randrange(len(live))
             live[at], live[-1] = live[-1], live[at]
             start, size = live.pop()
             lines.append(f"free {start + HEADER:#x}")
@@ -43,6 +43,7 @@ def game_log(heap_size, calls, merges):
             continue
 
         request = rng.randint(1, rng.choice([30, 200, 200, 5000]))
+        request += -request % multiple
         size = -(-(HEADER + request) // ALIGNMENT) * ALIGNMENT
         at = bisect.bisect_left(holes, (size, 0))
         if at == len(holes):
@@ -77,6 +78,27 @@ for merge in ["both", "off"]:
 report = run(log + "alloc 1 -> 0\n", 1)
 assert report[1].startswith("The longest match is 1,000,000 calls, by 1 candidate."), report
 assert report[2] == "stdin:1000002: alloc 1 -> 0x0", report
+
+
+def write(name, text):
+    with open(name, "w") as file:
+        file.write(text)
+
+
+# Ten files at once, which take turns on the cores. These games leave many survivors.
+write("round.log", game_log(256 << 20, 1_000_000, merges=True, multiple=16))
+report = run("", 0, *["round.log"] * 10)
+assert report[0] == "7 of 2,325,050 candidates reproduce the 10,000,000 calls logged.", report
+
+log = game_log(256 << 20, 1_000_000, merges=True, multiple=16, frees_newest=True)
+write("stack.log", log)
+report = run("", 0, *["stack.log"] * 10)
+assert report[0] == "6,272 of 2,325,050 candidates reproduce the 10,000,000 calls logged.", report
+
+write("wrong.log", log + "alloc 1 -> 0\n")
+report = run("", 1, "round.log", *["stack.log"] * 3, "wrong.log", *["stack.log"] * 5)
+assert report[1].startswith("The longest match is 5,000,000 calls, by 7 candidates."), report
+assert report[2] == "wrong.log:1000002: alloc 1 -> 0x0", report
 
 # Every candidate within the widest limits survives, on the largest heap.
 widest = "--max-header 1024 --max-alignment 4096 --max-split 65536".split()

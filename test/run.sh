@@ -26,6 +26,11 @@ printf 'heap 0x8000 4096\nalloc 24 -> 0x7000\n' > impossible.log
 expect_exit 1 "$PROGRAM" good.log impossible.log
 expect_text out 'impossible.log:2: alloc 24 -> 0x7000'
 
+mkfifo first.pipe second.pipe
+{ cat good.log > first.pipe; cat good.log > second.pipe; } &
+expect_exit 0 "$PROGRAM" first.pipe second.pipe
+expect_text out 'reproduce the 2 calls logged'
+
 expect_exit 2 "$PROGRAM" missing
 expect_text err 'no such file or folder'
 
