@@ -1,6 +1,5 @@
 // Holes by their size, for the `best` search. Each small size has a bin of its own, and a bitmap
 // says which bins have any.
-import hint
 import sorted { SortedSet }
 import cpu/simd512
 import ./candidate { Offset, Shift, Span }
@@ -111,13 +110,11 @@ inline fn BySize.lowest_in(self, at: Size) -> Span {
 }
 
 fn BySize.add_bins_to(edit self, at: Size) {
-  hint.no_inline()
   @bins.grow_to(at + 1, Bin {})
   @occupied.grow_to((at >> 6) + 1, 0)
 }
 
 fn Bin.grow(edit self, max_rows: Size) -> Bool {
-  hint.no_inline()
   if @starts.size == max_rows { return false }
   @starts.push([0; lanes])
   true
@@ -161,18 +158,13 @@ inline fn Bin.remove(edit self, start: u32) {
 
 fn rank(hole: Span) -> u64 { (u64(hole.size) << 32) | u64(hole.start) }
 
-fn add_other(edit others: SortedSet<u64>, hole: Span) {
-  hint.no_inline()
-  _ = others.add(rank(hole))
-}
+fn add_other(edit others: SortedSet<u64>, hole: Span) { _ = others.add(rank(hole)) }
 
 fn remove_other(edit others: SortedSet<u64>, hole: Span) {
-  hint.no_inline()
   if not others.remove(rank(hole)) { panic("only a hole that was added is removed") }
 }
 
 fn best_other(others: SortedSet<u64>, size: Offset) -> Span? {
-  hint.no_inline()
   for found in others.iter().at_least(rank(Span { start: 0, size })) {
     return Span { start: Int(found & 0xffff_ffff), size: Int(found >> 32) }
   }

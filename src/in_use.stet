@@ -3,7 +3,6 @@
 //
 // They start in a map. Once there have been enough calls to pay for it, they move to a bitmap of
 // the arena, and the map keeps only those that are repeated, misaligned or outside.
-import hint
 import ./calls { freeing, refused }
 import ./candidate { Arena, Shift }
 
@@ -49,7 +48,6 @@ fn flip_bits(
 ) -> Size {
   require requests.size == addresses.size
 
-  hint.no_inline()
   for at, address in addresses {
     // A misaligned address's low bits are rotated to the top, which puts it out of range.
     is_given = u64(Int(address != refused))

@@ -4,7 +4,6 @@
 // It's a tree of at least five levels, whose nodes are vectors. Each lane above the leaves holds a
 // bound on the row below it. Lowering a number may leave the upper bounds too high, and a search
 // that's misled by one corrects it.
-import hint
 import masks
 import cpu/simd512
 
@@ -196,7 +195,6 @@ inline fn MaxTree.has_page(self, at: Position) -> Bool {
 }
 
 fn MaxTree.add_page(edit self, at: Position) {
-  hint.no_inline()
   while @pages.size <= at >> 12 { @pages.push(none) }
   @pages[at >> 12] = Box.of([[u32(0); lanes]; 273])
   @page_bounds.grow_to((at >> 16) + 1, [0; lanes])
