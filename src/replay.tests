@@ -119,6 +119,33 @@ test "every candidate gets as far as it does alone on the model, on generated lo
   expect_model_outcomes(game, console, edit rng)
 }
 
+// A header of 4 leaves the heap four bytes longer than a header of 1 does.
+test "candidates part ways when the size of the last hole changes a search's choice" {
+  (order, header, size) = (each(Search.all), each(1, 4), each(36, 40, 44, 48))
+  policies = Policies.all().with_search(order).with_merge(:both)
+  shorter = Bundle {
+    header: 1,
+    alignment: 4,
+    carve: :low,
+    policies,
+    lowest_split: 4,
+    highest_split: 4,
+  }
+
+  bundles = [shorter, Bundle { ..shorter, header: 4 }]
+  arena = Arena { base: 64, size }
+  var played: List<Call> = [
+    Call { request: 12, address: 68 },
+    Call { request: 4, address: 84 },
+    Call { request: freeing, address: 68 },
+    Call { request: each(4, 8, 12), address: 0 },
+  ]
+  played[3].address = try model_match(Candidate { ..shorter.example(), header }, arena, played).1
+
+  expected = bundles.filter(bundle => model_match(bundle.example(), arena, played).0 == played.size)
+  expect Set.of(replay_in_batches(bundles, arena, played, 4).survivors()) == Set.of(expected)
+}
+
 test "a cohort divides over a leftover, and is reunited when that's merged" {
   policies = Policies.all().with_merge(:both)
   bundle = Bundle {
