@@ -30,7 +30,7 @@ data Waiting { cohort: Cohort, start: Checkpoint }
 
 pub type Replay {
   heap: Heap = Heap.new(),
-  current: Cohort?,  // The one that's in the heap.
+  current: Cohort? = none,  // The one that's in the heap.
   waiting: List<Waiting> = [],
   pub readonly dropouts: List<Dropouts> = [],
   pub readonly call_count: Size = 0,
@@ -39,13 +39,17 @@ pub type Replay {
   pub readonly min_batch_size: Size = 0,
 }
 
-// The first call has to be to `restart`.
+fn Waiting.at_start(arena: Arena, take bundles: List<Bundle>) -> Waiting {
+  cohort = Cohort.new(arena, bundles)
+  Waiting { start: Checkpoint { layout: Frozen.of(Layout.empty(cohort.terms.heap_size)) }, cohort }
+}
+
+// It has to be restarted before it's run.
 pub fn Replay.new(take candidates: List<Bundle>, take heap: Heap = Heap.new()) -> Replay {
-  no_arena = Arena { base: 0, size: 0 }
-  Replay {
-    heap,
-    current: if candidates.is_empty() { none } else { Cohort.new(no_arena, candidates) },
-  }
+  if candidates.is_empty() { return Replay { heap } }
+
+  // They wait, since the heap may still hold another file's blocks.
+  Replay { heap, waiting: [Waiting.at_start(Arena { base: 0, size: 0 }, candidates)] }
 }
 
 pub fn Replay.into_heap(take self) -> Heap { take @heap }
@@ -60,13 +64,7 @@ pub fn Replay.survivors(self) -> List<Bundle> {
 pub fn Replay.restart(edit self, arena: Arena) {
   groups = @survivors().group_by(bundle => bundle.first_address(arena))
   @current = none
-  @waiting = groups.map((_, bundles) => {
-    cohort = Cohort.new(arena, bundles)
-    Waiting {
-      start: Checkpoint { layout: Frozen.of(Layout.empty(cohort.terms.heap_size)) },
-      cohort,
-    }
-  })
+  @waiting = groups.map((_, bundles) => Waiting.at_start(arena, bundles))
 }
 
 // Stops replaying the candidates that aren't among these.

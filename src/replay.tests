@@ -181,3 +181,15 @@ test "dropping some candidates partway doesn't change what becomes of the others
   expected = replay_in_batches(kept, arena, played, 5).survivors()
   expect Set.of(replay.survivors().flat_map(members)) == Set.of(expected.flat_map(members))
 }
+
+// An earlier file may end before this one's first line has been read.
+test "candidates can be dropped before the first restart, in a heap that has been used" {
+  arena = Arena { base: 64, size: 200 }
+  all = Limits { header: 4, alignment: 4, split: 8 }.bundles()
+  used = replay_in_batches(all, arena, [Call { request: 4, address: 68 }], 1).into_heap()
+
+  var replay = Replay.new(all, used)
+  replay.keep_only(BundleSet.of(all[..3]))
+  replay.restart(arena)
+  expect Set.of(replay.survivors()) == Set.of(all[..3])
+}
