@@ -146,9 +146,8 @@ inline fn MaxTree.walk(edit self, from: Int, direction: Direction, least: u32) -
 pub simd fn MaxTree.entries(self) -> List<Entry> {
   simd512.enable()
   var entries = List<Entry>()
-  for index in 0..@pages.size {
-    if @page_bounds[index >> 4][index & 15] == 0 { continue }
-    page = @pages[index] else panic("a bound leads only to a page that exists")
+  for start in @used_rows(page_levels - 1) {
+    page = @pages[start >> 12] else panic("a bound leads only to a page that exists")
     for group in 0..first_rows[1] / 4 {
       var used = u64(0)
       for k in 0..4 {
@@ -157,11 +156,7 @@ pub simd fn MaxTree.entries(self) -> List<Entry> {
 
       while used != 0 {
         at = 64 * group + masks.first_set_bit(used)
-        entries.push(Entry {
-          position: u32((index << 12) + at),
-          value: page.value[at >> 4][at & 15],
-        })
-
+        entries.push(Entry { position: u32(start + at), value: page.value[at >> 4][at & 15] })
         used = masks.clear_first_set_bit(used)
       }
     }
@@ -173,9 +168,8 @@ pub simd fn MaxTree.entries(self) -> List<Entry> {
 // Keeps the pages, and clears only the parts that were used.
 pub simd fn MaxTree.clear(edit self) {
   simd512.enable()
-  for index in 0..@pages.size {
-    if @page_bounds[index >> 4][index & 15] == 0 { continue }
-    edit page = @pages[index] else panic("a bound leads only to a page that exists")
+  for start in @used_rows(page_levels - 1) {
+    edit page = @pages[start >> 12] else panic("a bound leads only to a page that exists")
     for lane in 0..lanes {
       if page.value[first_rows[2]][lane] != 0 {
         page.value[lanes * lane..lanes * (lane + 1)].fill([0; lanes])
@@ -185,9 +179,23 @@ pub simd fn MaxTree.clear(edit self) {
     page.value[first_rows[1]..].fill([0; lanes])
   }
 
-  @page_bounds.fill([0; lanes])
-  @section_bounds.fill([0; lanes])
-  for edit rows in @higher_levels { rows.fill([0; lanes]) }
+  for level in page_levels..=@top_level() {
+    for start in @used_rows(level) { @row(level, start).fill(0) }
+  }
+}
+
+// Returns the first position under each of a level's rows that the bounds above lead to, in order.
+// A tree that was once large has far more rows than that.
+fn MaxTree.used_rows(self, level: Level) -> List<Position> {
+  if level == @top_level() { return [0] }
+  var starts = List<Position>()
+  for parent in @used_rows(level + 1) {
+    for lane, bound in @row(level + 1, parent) {
+      if bound != 0 { starts.push(parent + (lane << (4 * level + 4))) }
+    }
+  }
+
+  starts
 }
 
 inline fn MaxTree.has_page(self, at: Position) -> Bool {

@@ -41,3 +41,14 @@ test "agrees with a plain table of values, as it fills and empties" {
   tree.clear()
   expect tree.bound() == 0 and values.all((at, _) => tree.get(at) == 0)
 }
+
+test "a tree that was large keeps nothing from before it was cleared" {
+  var tree = MaxTree.new()
+  for at in [5, 1 << 20, (1 << 32) - 1] { tree.raise(at, 9) }
+  tree.lower(1 << 20, 0, each(Upkeep.all))
+  tree.clear()
+  expect tree.entries().is_empty() and tree.used_rows(page_levels).is_empty()
+
+  tree.raise((1 << 32) - 2, 3)
+  expect tree.entries() == [Entry { position: u32.max_value() - 1, value: 3 }] and tree.bound() == 3
+}
