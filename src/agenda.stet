@@ -59,9 +59,10 @@ pub fn Agenda.news_since<Job>(self, file_count: Size?) -> Shortlist? {
   }
 }
 
+// A wave doesn't take turns until the one before it has ended, since each open file holds a heap.
 pub fn Agenda.should_pause<Job>(self, running: Progress) -> Bool {
   @most_urgent() is some(other)
-    and @wave_of(other) <= @wave_of(running)
+    and @wave_of(other.file) <= @wave_of(@added_count)
     and other.bytes_left - running.bytes_left > max(running.bytes_left / 4, min_turn_size)
 }
 
@@ -90,9 +91,7 @@ fn Agenda.most_urgent<Job>(self) -> Progress? {
     waiting.push(Progress { file: @opened_count, bytes_left: size })
   }
 
-  waiting.min_by(other => (@wave_of(other), -other.bytes_left))
+  waiting.min_by(other => (@wave_of(other.file), -other.bytes_left))
 }
 
-fn Agenda.wave_of<Job>(self, progress: Progress) -> Int {
-  progress.file * @wave_count / @sizes.size
-}
+fn Agenda.wave_of<Job>(self, file: Size) -> Int { file * @wave_count / @sizes.size }

@@ -8,6 +8,18 @@ fn new_agenda(take sizes: List<Size>, core_count: Int) -> Agenda<Progress> {
   }))
 }
 
+fn Agenda.finish<Job>(edit self, file: Size) {
+  outcome = Outcome {
+    file_name: "",
+    arenas: [],
+    call_count: 0,
+    survivors: @evidence.survivors,
+    dropouts: [],
+  }
+
+  @end_file(file, :finished(outcome))
+}
+
 test "files of one size keep all the cores busy to the end" {
   (file_count, core_count) = each((10, 4), (5, 4), (7, 4), (13, 4), (3, 2), (3, 1))
   (piece, pieces_per_file) = (1 << 16, 300)
@@ -22,12 +34,28 @@ test "files of one size keep all the cores busy to the end" {
 
       job.bytes_left -= piece
       pieces_read += 1
-      if job.bytes_left == 0 { continue }
-      if agenda.should_pause(job) { agenda.pause(job, job) } else { core = job }
+      if job.bytes_left == 0 {
+        agenda.finish(job.file)
+      } else if agenda.should_pause(job) {
+        agenda.pause(job, job)
+      } else {
+        core = job
+      }
     }
   }
 
   expect pieces_read == file_count * pieces_per_file
+}
+
+test "a wave's files don't take turns until the wave before has ended" {
+  var agenda = new_agenda(List.filled(10, Size(20 << 20)), 4)
+  for _ in 0..6 { _ = agenda.assign() }
+  for file in 0..4 { agenda.finish(file) }
+  running = Progress { file: 5, bytes_left: 1 << 20 }
+  expect not agenda.should_pause(running)
+
+  agenda.finish(4)
+  expect agenda.should_pause(running)
 }
 
 test "the earliest file's failure is reported, whichever comes first" {
