@@ -28,6 +28,8 @@ were chosen. These are the guesses most likely to be wrong for a real log:
 - With `deferred`, the holes stay joined even if the request is still refused.
 - A `--max-split` that isn't a multiple of an alignment is rounded up to one.
 - A logged address that's outside the heap, or already in use, is a mismatch and not a bad line.
-- Files are replayed in the order given, and the longest match is counted across them from the first.
+- The longest match is counted across the files in the order given, from the first. If several files
+  are bad, the earliest one's error is reported.
+- If any log is a pipe, the logs are read one at a time, in order.
 - With no survivor, the table is cut off after 20 rows. A table of survivors is never cut off.
 - An experiment starts from a restart, on one of the logged heaps, and never asks for 0 bytes.
