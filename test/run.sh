@@ -34,5 +34,12 @@ expect_text out 'reproduce the 2 calls logged'
 expect_exit 2 "$PROGRAM" missing
 expect_text err 'no such file or folder'
 
+# A report that's lost mustn't pass for either verdict.
+without_output() { "$@" >&-; }
+for log in good.log impossible.log; do
+  expect_exit 3 without_output "$PROGRAM" "$log"
+  expect_text err 'guess-allocator: the output is incomplete'
+done
+
 expect_exit 0 "$PROGRAM" --help
 expect_text out usage
