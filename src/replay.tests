@@ -5,15 +5,26 @@ import ./model { Model, random_candidate }
 import ./policies { Policies }
 import ./search { Limits }
 
+const default_limits = Limits { header: 64, alignment: 256, split: 256 }
+
 type Game = any_size | round_sizes | round_sizes_in_a_stack
 
 data Call { request: Int, address: Int }
 
+// Requests are a few units long, and a round size is a multiple of the unit.
+data Scale { unit: Int = 4, calls: Int = 80, max_live: Int = 10 }
+
 // The heap is small, so that the game often reaches its end.
-fn play(game: Game, rules: Candidate, arena: Arena, edit rng: Rng) -> List<Call> {
+fn play(
+  game: Game,
+  rules: Candidate,
+  arena: Arena,
+  edit rng: Rng,
+  scale: Scale = Scale {},
+) -> List<Call> {
   var model = Model.new(rules, arena), live = List<Int>(), played = List<Call>()
-  for _ in 0..80 {
-    if rng.below(10) < live.size {
+  for _ in 0..scale.calls {
+    if rng.below(scale.max_live) < live.size {
       address = live.remove(
         if game is :round_sizes_in_a_stack { live.size - 1 } else { rng.below(live.size) }
       )
@@ -22,8 +33,8 @@ fn play(game: Game, rules: Candidate, arena: Arena, edit rng: Rng) -> List<Call>
       continue
     }
 
-    request = rng.below(if rng.chance(0.8) { 16 } else { 60 })
-      .round_up(if game is :any_size { 1 } else { 4 })
+    request = rng.below(scale.unit * (if rng.chance(0.8) { 4 } else { 15 }))
+      .round_up(if game is :any_size { 1 } else { scale.unit })
     answer = model.allocate(request)
     if answer is some(address) { live.push(address) }
     played.push(Call { request, address: answer else refused })
@@ -77,22 +88,27 @@ fn model_match(rules: Candidate, arena: Arena, played: [Call]) -> (Int, Answer) 
   (played.size, none)
 }
 
+// Returns how many calls each bundle reproduces, and what it gives for the next.
+fn Replay.outcomes(self) -> List<(Bundle, Int, Answer)> {
+  var outcomes: List<(Bundle, Int, Answer)> =
+    @survivors().map(bundle => (bundle, @call_count, none))
+  for group in @dropouts {
+    for (bundle, answer) in group.answers {
+      outcomes.push((bundle, group.mismatch.matched, answer))
+    }
+  }
+
+  outcomes
+}
+
 fn expect_model_outcomes(game: Game, console: Candidate, edit rng: Rng) {
   limits = Limits { header: 4, alignment: 4, split: 8 }
   arena = Arena { base: if rng.chance(0.7) { 64 } else { rng.below(9) }, size: 4 * rng.below(80) }
   played = play(game, console, arena, edit rng)
   replay = replay_in_batches(limits.bundles(), arena, played, 1 + rng.below(20))
 
-  var outcomes: List<(Bundle, Int, Answer)> =
-    replay.survivors().map(bundle => (bundle, played.size, none))
-  for group in replay.dropouts {
-    for (bundle, answer) in group.answers {
-      outcomes.push((bundle, group.mismatch.matched, answer))
-    }
-  }
-
   var seen = Set<Candidate>()
-  for (bundle, matched, answer) in outcomes {
+  for (bundle, matched, answer) in replay.outcomes() {
     for candidate in members(bundle) {
       expect model_match(candidate, arena, played) == (matched, answer) and not seen.has(candidate)
       seen.add(candidate)
@@ -117,6 +133,84 @@ test "every candidate gets as far as it does alone on the model, on generated lo
   var rng = random.new(seed)
   console = random_candidate(edit rng, 4, 4, 8)
   expect_model_outcomes(game, console, edit rng)
+}
+
+// Real consoles align to between 8 and 64 bytes. Then dozens of headers and several alignments
+// share a heap, and its length differs among them by more than a block.
+fn real_console(edit rng: Rng) -> Candidate {
+  alignment = 8 << rng.below(4)
+  rules = random_candidate(edit rng, 64, 64, 256)
+  Candidate { ..rules, alignment, split: rules.split.round_up(alignment) }
+}
+
+fn Scale.random(edit rng: Rng) -> Scale {
+  Scale { unit: 8 << rng.below(5), calls: 400, max_live: rng.between(4, 60) }
+}
+
+// It may be far too small for the game, or have room to spare.
+fn Scale.arena(self, edit rng: Rng) -> Arena {
+  Arena {
+    base: 0x8001_0000 + (if rng.chance(0.7) { 0 } else { rng.below(256) }),
+    size: rng.below(@max_live * (3 * @unit + 200)),
+  }
+}
+
+// Replays all 2.3 million default candidates. Most of them miss the first address, so the model
+// takes just one from each bundle of those. Of any other bundle it takes up to `max_compared`.
+fn expect_real_outcomes(
+  game: Game,
+  console: Candidate,
+  scale: Scale,
+  edit rng: Rng,
+  max_compared: Int = Int.max_value(),
+) {
+  arena = scale.arena(edit rng)
+  played = play(game, console, arena, edit rng, scale)
+  replay =
+    replay_in_batches(default_limits.bundles(), arena, played, 1 + rng.below(scale.calls / 4))
+  expect replay.survivors().any(bundle => members(bundle).has(console))
+
+  var seen = Set<Candidate>(), count = 0
+  for (bundle, matched, answer) in replay.outcomes() {
+    var untried = members(bundle)
+    count += untried.size
+    for _ in 0..min(untried.size, if matched == 0 { 1 } else { max_compared }) {
+      candidate = untried.swap_remove(rng.below(untried.size))
+      expect model_match(candidate, arena, played) == (matched, answer) and not seen.has(candidate)
+      seen.add(candidate)
+    }
+  }
+
+  expect count == default_limits.candidate_count()
+}
+
+test "the default candidates agree with the model, for each kind of real console and game" {
+  set_time_limit(120s)
+  (game, order, merge) = (each(Game.all), each(Search.all), each(Merge.all))
+  var rng = random.new(Int(game) * 100 + Int(order) * 10 + Int(merge))
+  console = Candidate { ..real_console(edit rng), search: order, merge }
+  scale = Scale.random(edit rng)
+  expect_real_outcomes(game, console, scale, edit rng)
+}
+
+test "the default candidates agree with the model, on generated real consoles" (
+  seed: u32,
+  game: Game,
+) {
+  set_time_limit(120s)
+  var rng = random.new(seed)
+  (console, scale) = (real_console(edit rng), Scale.random(edit rng))
+  expect_real_outcomes(game, console, scale, edit rng, max_compared: 3)
+}
+
+test "the default candidates agree with the model, on real consoles with heaps of megabytes" {
+  set_time_limit(120s)
+  (order, merge) = (each(Search.all), each(Merge.all))
+  var rng = random.new(Int(order) * 10 + Int(merge))
+  console = Candidate { ..real_console(edit rng), search: order, merge }
+  game: Game = if rng.chance(0.5) { :any_size } else { :round_sizes }
+  scale = Scale { unit: 1024, calls: 2000, max_live: 1200 }
+  expect_real_outcomes(game, console, scale, edit rng, max_compared: 1)
 }
 
 // A header of 4 leaves the heap four bytes longer than a header of 1 does.
