@@ -213,6 +213,36 @@ test "the default candidates agree with the model, on real consoles with heaps o
   expect_real_outcomes(game, console, scale, edit rng, max_compared: 1)
 }
 
+// A replay starts from the logged address, and the tags of earlier blocks still lie in its holes.
+test "a log that repeats an address fits just the candidates that would, and none if it's in use" {
+  set_time_limit(120s)
+  (game, order, merge) = (each(Game.all), each(Search.all), each(Merge.all))
+  var rng = random.new(Int(game) * 100 + Int(order) * 10 + Int(merge))
+  console = Candidate { ..real_console(edit rng), search: order, merge }
+  alone = Bundle {
+    header: console.header,
+    alignment: console.alignment,
+    carve: console.carve,
+    policies: Policies.all().with_search(order).with_merge(merge),
+    lowest_split: console.split,
+    highest_split: console.split,
+  }
+
+  arena = Arena { base: 0x8001_0000, size: 4096 }
+  played = play(game, console, arena, edit rng, Scale { unit: 16, max_live: 20 })
+  for earlier in played.filter(call => call.request != freeing) {
+    forged = played + [earlier]
+    (matched, answer) = model_match(console, arena, forged)
+    replay = replay_in_batches([alone], arena, forged, 1 + rng.below(forged.size))
+    expect replay.outcomes() == [(alone, matched, answer)]
+
+    latest = try played.last_where(call => call.address == earlier.address)
+    if latest.address != refused and latest.request != freeing {
+      expect replay.survivors().is_empty()
+    }
+  }
+}
+
 // A header of 4 leaves the heap four bytes longer than a header of 1 does.
 test "candidates part ways when the size of the last hole changes a search's choice" {
   (order, header, size) = (each(Search.all), each(1, 4), each(36, 40, 44, 48))
