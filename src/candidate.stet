@@ -60,6 +60,10 @@ pub data Span { start: Offset, size: Offset }
 
 pub fn Span.end(self) -> Int { @start + @size }
 
+pub spec fn Span.is_apart_from(self, other: Span) -> Bool {
+  @end() <= other.start or other.end() <= @start
+}
+
 pub fn Span.joined_with(self, neighbor: Span) -> Span {
   require @end() == neighbor.start or neighbor.end() == @start
 
@@ -85,6 +89,17 @@ pub fn Candidate.first_hole(self, arena: Arena) -> Span? {
       and (arena.base + hole.start + @header) % @alignment == 0
   }
 
+  // No more is trimmed than has to be: the hole covers every place where a block could go.
+  claim if result is some(hole) {
+    hole.start < @alignment and arena.size - hole.end() < @alignment
+  }
+
+  claim every at: Offset {
+    if (arena.base + at + @header) % @alignment == 0 and at + @alignment <= arena.size {
+      result is some(hole) and hole.start <= at and at + @alignment <= hole.end()
+    }
+  }
+
   first_address = (arena.base + @header).round_up(@alignment)
   start = first_address - @header - arena.base
   if arena.size - start < @alignment { return none }
@@ -102,6 +117,15 @@ pub inline fn Candidate.divide(self, hole: Span, size: Offset) -> (Span, Span?) 
     some(rest) => rest.size + result.0.size == hole.size
       and min(rest.start, result.0.start) == hole.start
       and (rest.end() == result.0.start or result.0.end() == rest.start)
+  }
+
+  // It's split just when the leftover reaches the threshold, and then the block is at the right
+  // end.
+  claim (result.1 is not none) == (hole.size >= size + @split)
+  claim if result.1 is some(rest) { result.0.size == size and rest.size >= @split }
+  claim match @carve {
+    :low => result.0.start == hole.start
+    :high => result.0.end() == hole.end()
   }
 
   leftover = hole.size - size
