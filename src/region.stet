@@ -23,6 +23,26 @@ pub fn Region.new(size: Offset) -> Region { Region { bytes: List.filled(size, u8
 
 pub fn Region.size(self) -> Offset { @bytes.size }
 
+// Whether both of the block's tags are in place.
+pub spec fn Region.has_tags(self, block: Block) -> Bool {
+  span = block.span
+  is_short = span.size <= max_short_size
+  tag = Int(block.is_free) + (if is_short { 2 * span.size } else { 0 })
+  0 < span.size
+    and span.end() <= @bytes.size
+    and @bytes[span.start] == tag
+    and @bytes[span.end() - 1] == tag
+    and (is_short
+      or (@bytes.load_le32(span.start + 1) == span.size
+        and @bytes.load_le32(span.end() - 5) == span.size))
+}
+
+pub proof fn tags_read_back(region: Region, block: Block) {
+  require region.has_tags(block)
+  claim region.block_at(block.span.start) == block
+    and region.block_before(block.span.end()) == block
+}
+
 pub inline fn Region.mark(edit self, block: Block) {
   require block.span.size > 0, block.span.end() <= @bytes.size
 
@@ -32,6 +52,11 @@ pub inline fn Region.mark(edit self, block: Block) {
   claim @bytes.size == old @bytes.size
   claim every at in 0..@bytes.size {
     block.span.start <= at < block.span.end() or @bytes[at] == (old @bytes)[at]
+  }
+
+  claim @has_tags(block)
+  claim every other: Block {
+    if (old self).has_tags(other) and other.span.is_apart_from(block.span) { @has_tags(other) }
   }
 
   span = block.span
@@ -82,6 +107,20 @@ pub inline fn Region.is_free_tag(self, at: Offset) -> Bool { @bytes[at] % 2 == 1
 pub inline fn Region.note(self, hole: Span) -> u32 { @bytes.load_le32(note_offset(hole)) }
 
 pub inline fn Region.set_note(edit self, hole: Span, note: u32) {
+  // The note reads back, and no byte changes outside the hole.
+  claim @note(hole) == note
+  claim @bytes.size == old @bytes.size
+  claim every at in 0..@bytes.size {
+    hole.start <= at < hole.end() or @bytes[at] == (old @bytes)[at]
+  }
+
+  // The hole keeps its tags, and so does every other block.
+  claim every block: Block {
+    if (old self).has_tags(block) and (block.span == hole or block.span.is_apart_from(hole)) {
+      @has_tags(block)
+    }
+  }
+
   @bytes.store_le32(note_offset(hole), note)
 }
 
