@@ -11,8 +11,26 @@ pub data Bundle {
   lowest_split: Threshold,
   highest_split: Threshold,
 }
+  where not policies.is_empty() and lowest_split <= highest_split,
+    lowest_split % alignment == 0 and highest_split % alignment == 0
+
+pub spec fn Bundle.has(self, candidate: Candidate) -> Bool {
+  candidate.header == @header
+    and candidate.alignment == @alignment
+    and candidate.carve == @carve
+    and @policies.has(candidate.search, candidate.merge)
+    and @lowest_split <= candidate.split <= @highest_split
+    and candidate.split % candidate.alignment == 0
+}
+
+// How many of the bundles have this candidate. Claims count, so that a candidate can't be doubled.
+pub spec fn copies(bundles: [Bundle], candidate: Candidate) -> Int {
+  bundles.count(bundle => bundle.has(candidate))
+}
 
 pub fn Bundle.example(self) -> Candidate {
+  claim @has(result)
+
   (search, merge) = @policies.first()
   Candidate {
     header: @header,
@@ -33,28 +51,61 @@ pub fn Bundle.heap_size(self, arena: Arena) -> Offset { @example().first_hole(ar
 
 // Returns the candidates that have one of these policies, or none if there aren't any.
 pub fn Bundle.with_policies(self, policies: Policies) -> Bundle? {
+  claim every candidate: Candidate {
+    (result is some(part) and part.has(candidate))
+      == (@has(candidate) and policies.has(candidate.search, candidate.merge))
+  }
+
   common = @policies.intersection(policies)
   if common.is_empty() { none } else { Bundle { ..self, policies: common } }
 }
 
 // The limits have to be multiples of the alignment.
 pub fn Bundle.with_splits(self, lowest: Int, highest: Int) -> Bundle? {
+  claim every candidate: Candidate {
+    (result is some(part) and part.has(candidate))
+      == (@has(candidate) and lowest <= candidate.split <= highest)
+  }
+
   (lowest_split, highest_split) = (max(@lowest_split, lowest), min(@highest_split, highest))
   if lowest_split > highest_split { none } else { Bundle { ..self, lowest_split, highest_split } }
 }
 
 // Candidates, arranged so that it's quick to find which of a bundle's are among them.
 pub type BundleSet { by_shape: Map<(Header, Alignment, End), List<Bundle>> }
+  claim every shape, alike in @by_shape {
+    every bundle in alike { shape == (bundle.header, bundle.alignment, bundle.carve) }
+  }
+
+pub spec fn BundleSet.copies(self, candidate: Candidate) -> Int {
+  alike = @by_shape.get((candidate.header, candidate.alignment, candidate.carve)) else return 0
+  copies(alike, candidate)
+}
 
 pub fn BundleSet.of(bundles: [Bundle]) -> BundleSet {
+  claim every candidate: Candidate { result.copies(candidate) == copies(bundles, candidate) }
+
   BundleSet {
     by_shape: bundles.group_by(bundle => (bundle.header, bundle.alignment, bundle.carve)),
   }
 }
 
 pub fn BundleSet.intersection(self, bundle: Bundle) -> List<Bundle> {
+  claim every candidate: Candidate {
+    copies(result, candidate) == if bundle.has(candidate) { @copies(candidate) } else { 0 }
+  }
+
   alike = @by_shape.get((bundle.header, bundle.alignment, bundle.carve)) else return []
-  alike.filter_map(other => {
-    (try bundle.with_policies(other.policies)).with_splits(other.lowest_split, other.highest_split)
-  })
+  var common = List<Bundle>()
+  for at, other in alike {
+    invariant every candidate: Candidate {
+      copies(common, candidate)
+        == if bundle.has(candidate) { copies(alike[..at], candidate) } else { 0 }
+    }
+
+    narrowed = bundle.with_policies(other.policies) else continue
+    common.push(narrowed.with_splits(other.lowest_split, other.highest_split) else continue)
+  }
+
+  common
 }

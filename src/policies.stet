@@ -5,6 +5,7 @@ pub data Searches { bits: u8 }
 
 // There's a byte of searches for each way of merging.
 pub type Policies { bits: u64 }
+  claim @bits & ~(every_merge * every_search) == 0
 
 const every_merge: u64 = 0x01_0101_0101
 const every_search: u64 = 0x7f
@@ -20,40 +21,82 @@ pub fn Searches.sole(self) -> Search? {
   if @bits.count_ones() == 1 { @first() } else { none }
 }
 
-pub fn Policies.all() -> Policies { Policies { bits: every_merge * every_search } }
+pub fn Policies.all() -> Policies {
+  claim every search: Search, merge: Merge { result.has(search, merge) }
 
-pub fn Policies.empty() -> Policies { Policies { bits: 0 } }
+  Policies { bits: every_merge * every_search }
+}
 
-pub fn Policies.is_empty(self) -> Bool { @bits == 0 }
+pub fn Policies.empty() -> Policies {
+  claim every search: Search, merge: Merge { not result.has(search, merge) }
+
+  Policies { bits: 0 }
+}
+
+pub fn Policies.is_empty(self) -> Bool {
+  claim if result {
+    every search: Search, merge: Merge { not @has(search, merge) }
+  }
+
+  @bits == 0
+}
 
 pub fn Policies.has(self, search: Search, merge: Merge) -> Bool {
-  not @with_search(search).with_merge(merge).is_empty()
+  (@bits >> (8 * Int(merge) + Int(search))) & 1 == 1
 }
 
 pub fn Policies.first(self) -> (Search, Merge) {
+  claim @has(result.0, result.1)
+
   bit = @bits.trailing_zeros()
   (Search.all[bit % 8], Merge.all[bit / 8])
 }
 
-pub fn Policies.with_search(self, search: Search) -> Policies {
-  Policies { bits: @bits & (every_merge << Int(search)) }
+pub fn Policies.with_search(self, kept: Search) -> Policies {
+  claim every search: Search, merge: Merge {
+    result.has(search, merge) == (@has(search, merge) and search == kept)
+  }
+
+  Policies { bits: @bits & (every_merge << Int(kept)) }
 }
 
-pub fn Policies.with_merge(self, merge: Merge) -> Policies {
-  Policies { bits: @bits & (every_search << (8 * Int(merge))) }
+pub fn Policies.with_merge(self, kept: Merge) -> Policies {
+  claim every search: Search, merge: Merge {
+    result.has(search, merge) == (@has(search, merge) and merge == kept)
+  }
+
+  Policies { bits: @bits & (every_search << (8 * Int(kept))) }
 }
 
-pub fn Policies.union(self, other: Policies) -> Policies { Policies { bits: @bits | other.bits } }
+pub fn Policies.union(self, other: Policies) -> Policies {
+  claim every search: Search, merge: Merge {
+    result.has(search, merge) == (@has(search, merge) or other.has(search, merge))
+  }
+
+  Policies { bits: @bits | other.bits }
+}
 
 pub fn Policies.without(self, other: Policies) -> Policies {
+  claim every search: Search, merge: Merge {
+    result.has(search, merge) == (@has(search, merge) and not other.has(search, merge))
+  }
+
   Policies { bits: @bits & ~other.bits }
 }
 
 pub fn Policies.intersection(self, other: Policies) -> Policies {
+  claim every search: Search, merge: Merge {
+    result.has(search, merge) == (@has(search, merge) and other.has(search, merge))
+  }
+
   Policies { bits: @bits & other.bits }
 }
 
 pub fn Policies.searches(self) -> Searches {
+  claim every search: Search, merge: Merge {
+    if @has(search, merge) { result.has(search) }
+  }
+
   var bits = u8(0)
   for byte in @bits.le_bytes() { bits |= byte }
   Searches { bits }

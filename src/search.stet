@@ -1,5 +1,5 @@
 // Says which candidates to try, and finds the ones that get furthest through all of the files.
-import ./bundle { Bundle, BundleSet }
+import ./bundle { Bundle, BundleSet, copies }
 import ./candidate { Alignment, Answer, Arena, Candidate, End, Header, Merge, Search, Threshold }
 import ./policies { Policies }
 import ./replay { Mismatch }
@@ -32,6 +32,9 @@ pub type Evidence {
 }
 
 pub fn Limits.alignments(self) -> List<Alignment> {
+  claim every power, alignment in result { alignment == 1 << power }
+  claim 1 << result.size == 2 * @alignment
+
   List.filled_by(u64(@alignment).bit_width(), power => Alignment(1 << power))
 }
 
@@ -58,11 +61,30 @@ pub fn Family.has(self, candidate: Candidate) -> Bool {
     and (candidate.split - @lowest.split) % @lowest.alignment == 0
 }
 
+// The candidates that README.md promises to try.
+pub spec fn Limits.has(self, candidate: Candidate) -> Bool {
+  candidate.header <= @header
+    and candidate.alignment <= @alignment
+    and candidate.split % candidate.alignment == 0
+    and candidate.split - candidate.alignment < @split
+}
+
 pub fn Limits.bundles(self) -> List<Bundle> {
+  claim every candidate: Candidate { copies(result, candidate) == Int(@has(candidate)) }
+
   var bundles = List<Bundle>()
-  for alignment in @alignments() {
+  for power, alignment in @alignments() {
+    invariant every candidate: Candidate {
+      copies(bundles, candidate) == Int(@has(candidate) and candidate.alignment < 1 << power)
+    }
+
     (lowest_split, highest_split) = (alignment, @highest_split(alignment))
-    for header in 0..=@header {
+    for header in 0..@header + 1 {
+      invariant every candidate: Candidate {
+        copies(bundles, candidate)
+          == Int(@has(candidate) and (candidate.alignment, candidate.header) < (alignment, header))
+      }
+
       for carve in End.all {
         bundles.push(Bundle {
           header,
