@@ -1,5 +1,5 @@
 // A compact set of candidates, which the search divides as their decisions come to differ.
-import ./candidate { Alignment, Arena, Candidate, End, Header, Offset, Threshold }
+import ./candidate { Alignment, Answer, Arena, Candidate, End, Header, Offset, Threshold }
 import ./policies { Policies }
 
 // Every combination of these policies and thresholds, which go up in steps of the alignment.
@@ -26,6 +26,15 @@ pub spec fn Bundle.has(self, candidate: Candidate) -> Bool {
 // How many of the bundles have this candidate. Claims count, so that a candidate can't be doubled.
 pub spec fn copies(bundles: [Bundle], candidate: Candidate) -> Int {
   bundles.count(bundle => bundle.has(candidate))
+}
+
+// The same, of the bundles that gave this answer.
+pub spec fn copies_giving(
+  answers: [(Bundle, Answer)],
+  candidate: Candidate,
+  answer: Answer,
+) -> Int {
+  answers.count(given => given.0.has(candidate) and given.1 == answer)
 }
 
 pub fn Bundle.example(self) -> Candidate {
@@ -105,6 +114,24 @@ pub fn BundleSet.intersection(self, bundle: Bundle) -> List<Bundle> {
 
     narrowed = bundle.with_policies(other.policies) else continue
     common.push(narrowed.with_splits(other.lowest_split, other.highest_split) else continue)
+  }
+
+  common
+}
+
+// Returns the candidates that are both here and in these bundles.
+pub fn BundleSet.common_with(self, bundles: [Bundle]) -> List<Bundle> {
+  claim every candidate: Candidate {
+    copies(result, candidate) == @copies(candidate) * copies(bundles, candidate)
+  }
+
+  var common = List<Bundle>()
+  for at, bundle in bundles {
+    invariant every candidate: Candidate {
+      copies(common, candidate) == @copies(candidate) * copies(bundles[..at], candidate)
+    }
+
+    common.append(@intersection(bundle))
   }
 
   common

@@ -30,7 +30,7 @@ pub fn Cohort.new(arena: Arena, take bundles: List<Bundle>) -> Cohort {
 
 // Returns the candidates that are in both, or none if there aren't any.
 pub fn Cohort.within(self, others: BundleSet) -> Cohort? {
-  common = @bundles.flat_map(bundle => others.intersection(bundle))
+  common = others.common_with(@bundles)
   if common.is_empty() { none } else { Cohort.new(@arena, common) }
 }
 

@@ -1,5 +1,5 @@
 // Says which candidates to try, and finds the ones that get furthest through all of the files.
-import ./bundle { Bundle, BundleSet, copies }
+import ./bundle { Bundle, BundleSet, copies, copies_giving }
 import ./candidate { Alignment, Answer, Arena, Candidate, End, Header, Merge, Search, Threshold }
 import ./policies { Policies }
 import ./replay { Mismatch }
@@ -12,6 +12,9 @@ pub data Limits { header: Header, alignment: Alignment, split: Threshold }
 
 // Candidates that differ only in their thresholds, which go up in steps of the alignment.
 pub data Family { lowest: Candidate, highest_split: Threshold }
+  where lowest.split <= highest_split,
+    lowest.split % lowest.alignment == 0,
+    highest_split % lowest.alignment == 0
 
 // What a family gave at its first mismatch. It's none for a survivor.
 pub data Finalist { family: Family, answer: Answer }
@@ -105,9 +108,15 @@ pub fn Evidence.new(limits: Limits) -> Evidence { Evidence { survivors: limits.b
 
 // Adds the next file, which has to have been tried on at least the survivors so far.
 pub fn Evidence.add(edit self, outcome: Outcome) {
+  // The survivors are those that survived before, and survive this file.
+  claim every candidate: Candidate {
+    copies(@survivors, candidate)
+      == copies(old @survivors, candidate) * copies(outcome.survivors, candidate)
+  }
+
   if not @survivors.is_empty() {
     earlier = BundleSet.of(@survivors)
-    @survivors = outcome.survivors.flat_map(bundle => earlier.intersection(bundle))
+    @survivors = earlier.common_with(outcome.survivors)
     if @survivors.is_empty() { @longest_match = @find_longest_match(earlier, outcome) }
   }
 
@@ -116,6 +125,14 @@ pub fn Evidence.add(edit self, outcome: Outcome) {
 }
 
 pub fn Evidence.findings(self) -> Findings {
+  claim if @longest_match is some(longest) {
+    result == longest.findings
+  } else {
+    every candidate: Candidate {
+      result.copies_giving(candidate, none) == copies(@survivors, candidate)
+    }
+  }
+
   if @longest_match is some(longest) { return longest.findings }
   Findings.of(@call_count, @survivors.map(bundle => (bundle, none)))
 }
@@ -141,21 +158,32 @@ fn Evidence.find_longest_match(self, earlier: BundleSet, outcome: Outcome) -> Lo
   LongestMatch { file_name: outcome.file_name, mismatch: last, findings }
 }
 
+// How many of the finalists have this candidate, with this answer.
+pub spec fn Findings.copies_giving(self, candidate: Candidate, answer: Answer) -> Int {
+  @finalists.count(finalist => finalist.family.has(candidate) and finalist.answer == answer)
+}
+
 // The order is fixed, however the candidates came to be bundled, since the experiment depends on
 // it.
 fn Findings.of(matched: Size, answers: [(Bundle, Answer)]) -> Findings {
+  claim result.matched == matched
+  claim every candidate: Candidate, answer: Answer {
+    result.copies_giving(candidate, answer) == copies_giving(answers, candidate, answer)
+  }
+
   ordered =
     answers.sorted_by(((bundle, _)) => (bundle.alignment, bundle.header, bundle.lowest_split))
-  var findings = Findings {}
-  for order in Search.all {
-    for carve in End.all {
-      for merge in Merge.all {
-        for (bundle, answer) in ordered {
-          if bundle.carve != carve or not bundle.policies.has(order, merge) { continue }
-          lowest = Candidate { ..bundle.example(), search: order, merge }
-          family = Family { lowest, highest_split: bundle.highest_split }
-          findings.consider(matched, Finalist { family, answer })
-        }
+  var findings = Findings { matched }
+  for i, order in Search.all {
+    invariant findings.lists_up_to(ordered, (i, 0, 0))
+
+    for j, carve in End.all {
+      invariant findings.lists_up_to(ordered, (i, j, 0))
+
+      for k, merge in Merge.all {
+        invariant findings.lists_up_to(ordered, (i, j, k))
+
+        findings.add_families(ordered, order, carve, merge)
       }
     }
   }
@@ -163,13 +191,73 @@ fn Findings.of(matched: Size, answers: [(Bundle, Answer)]) -> Findings {
   findings
 }
 
-fn Findings.consider(edit self, matched: Size, finalist: Finalist) {
-  // The longest match so far is kept, and a shorter one changes nothing.
-  claim @matched == max(old @matched, matched)
-  claim if matched < old @matched { self == old self }
+// Whether it has just the candidates whose search, carving end and way of merging come before
+// these.
+spec fn Findings.lists_up_to(self, answers: [(Bundle, Answer)], next: (Int, Int, Int)) -> Bool {
+  every candidate: Candidate, answer: Answer {
+    @copies_giving(candidate, answer)
+      == if (Int(candidate.search), Int(candidate.carve), Int(candidate.merge)) < next {
+        copies_giving(answers, candidate, answer)
+      } else {
+        0
+      }
+  }
+}
 
-  if matched < @matched { return }
-  if matched > @matched { self = Findings { matched } }
+// Adds the candidates that have these three rules.
+fn Findings.add_families(
+  edit self,
+  answers: [(Bundle, Answer)],
+  order: Search,
+  carve: End,
+  merge: Merge,
+) {
+  claim every candidate: Candidate, answer: Answer {
+    @copies_giving(candidate, answer)
+      == (old self).copies_giving(candidate, answer)
+        + if (candidate.search, candidate.carve, candidate.merge) == (order, carve, merge) {
+          copies_giving(answers, candidate, answer)
+        } else {
+          0
+        }
+  }
+
+  for at, (bundle, given) in answers {
+    invariant every candidate: Candidate, answer: Answer {
+      @copies_giving(candidate, answer)
+        == (old self).copies_giving(candidate, answer)
+          + if (candidate.search, candidate.carve, candidate.merge) == (order, carve, merge) {
+            copies_giving(answers[..at], candidate, answer)
+          } else {
+            0
+          }
+    }
+
+    if bundle.carve != carve or not bundle.policies.has(order, merge) { continue }
+    @add(Finalist { family: Family.of(bundle, order, merge), answer: given })
+  }
+}
+
+fn Family.of(bundle: Bundle, order: Search, merge: Merge) -> Family {
+  proved require bundle.policies.has(order, merge)
+  claim every candidate: Candidate {
+    result.has(candidate)
+      == (bundle.has(candidate) and candidate.search == order and candidate.merge == merge)
+  }
+
+  Family {
+    lowest: Candidate { ..bundle.example(), search: order, merge },
+    highest_split: bundle.highest_split,
+  }
+}
+
+fn Findings.add(edit self, finalist: Finalist) {
+  claim every candidate: Candidate, answer: Answer {
+    @copies_giving(candidate, answer)
+      == (old self).copies_giving(candidate, answer)
+        + Int(finalist.family.has(candidate) and finalist.answer == answer)
+  }
+
   if edit @finalists.last() is some(last) and finalist.continues(last) {
     last.family.highest_split = finalist.family.highest_split
   } else {
@@ -179,6 +267,13 @@ fn Findings.consider(edit self, matched: Size, finalist: Finalist) {
 
 // Whether this one's thresholds carry on from the other's, and the two are otherwise the same.
 fn Finalist.continues(self, other: Finalist) -> Bool {
+  claim if result {
+    every candidate: Candidate {
+      Int(Family { ..other.family, highest_split: @family.highest_split }.has(candidate))
+        == Int(other.family.has(candidate)) + Int(@family.has(candidate))
+    }
+  }
+
   lowest = @family.lowest
   @answer == other.answer
     and lowest.split == other.family.highest_split + lowest.alignment
