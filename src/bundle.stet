@@ -136,3 +136,41 @@ pub fn BundleSet.common_with(self, bundles: [Bundle]) -> List<Bundle> {
 
   common
 }
+
+// The same, for bundles that each keep their answer.
+pub fn BundleSet.common_answers(self, answers: [(Bundle, Answer)]) -> List<(Bundle, Answer)> {
+  claim every candidate: Candidate, answer: Answer {
+    copies_giving(result, candidate, answer)
+      == @copies(candidate) * copies_giving(answers, candidate, answer)
+  }
+
+  var common = List<(Bundle, Answer)>()
+  for i, (bundle, given) in answers {
+    invariant every candidate: Candidate, answer: Answer {
+      copies_giving(common, candidate, answer)
+        == @copies(candidate) * copies_giving(answers[..i], candidate, answer)
+    }
+
+    spec before = common
+    parts = @intersection(bundle)
+    for j, part in parts {
+      invariant every candidate: Candidate, answer: Answer {
+        copies_giving(common, candidate, answer)
+          == copies_giving(before, candidate, answer)
+            + if answer == given { copies(parts[..j], candidate) } else { 0 }
+      }
+
+      common.push((part, given))
+    }
+  }
+
+  common
+}
+
+pub fn BundleSet.overlaps(self, bundle: Bundle) -> Bool {
+  claim result == any candidate: Candidate { bundle.has(candidate) and @copies(candidate) > 0 }
+
+  common = @intersection(bundle)
+  prove if common.size > 0 { copies(common, common[0].example()) > 0 }
+  not common.is_empty()
+}

@@ -2,7 +2,7 @@
 import ./bundle { Bundle, BundleSet, copies, copies_giving }
 import ./candidate { Alignment, Answer, Arena, Candidate, End, Header, Merge, Search, Threshold }
 import ./policies { Policies }
-import ./replay { Mismatch }
+import ./replay { Dropouts, Mismatch }
 import ./trial { Outcome }
 
 // The candidates to try: every header up to the limit, every power of two as the alignment, and
@@ -31,8 +31,9 @@ pub type Evidence {
   pub readonly call_count: Size = 0,
   pub readonly arenas: Set<Arena> = Set(),
   pub readonly survivors: List<Bundle>,
-  pub readonly longest_match: LongestMatch? = none,  // This is none while there are survivors.
+  pub readonly longest_match: LongestMatch? = none,
 }
+  claim (@longest_match is none) == not @survivors.is_empty()
 
 pub fn Limits.alignments(self) -> List<Alignment> {
   claim every power, alignment in result { alignment == 1 << power }
@@ -74,6 +75,7 @@ pub spec fn Limits.has(self, candidate: Candidate) -> Bool {
 
 pub fn Limits.bundles(self) -> List<Bundle> {
   claim every candidate: Candidate { copies(result, candidate) == Int(@has(candidate)) }
+  claim not result.is_empty()
 
   var bundles = List<Bundle>()
   for power, alignment in @alignments() {
@@ -114,10 +116,24 @@ pub fn Evidence.add(edit self, outcome: Outcome) {
       == copies(old @survivors, candidate) * copies(outcome.survivors, candidate)
   }
 
+  // The longest match ends in the file that rules out the last of them, and counts the earlier
+  // calls.
+  claim @call_count == old @call_count + outcome.call_count
+  claim if (old @survivors).is_empty() {
+    @longest_match == old @longest_match
+  } else if @survivors.is_empty() {
+    @longest_match is some(longest)
+      and is_longest(longest, old @survivors, outcome)
+      and longest.findings.matched == old @call_count + longest.mismatch.matched
+  }
+
   if not @survivors.is_empty() {
-    earlier = BundleSet.of(@survivors)
-    @survivors = earlier.common_with(outcome.survivors)
-    if @survivors.is_empty() { @longest_match = @find_longest_match(earlier, outcome) }
+    left = BundleSet.of(@survivors).common_with(outcome.survivors)
+    if left.is_empty() {
+      @longest_match = find_longest_match(@survivors, @call_count, outcome)
+    }
+
+    @survivors = left
   }
 
   @call_count += outcome.call_count
@@ -137,25 +153,87 @@ pub fn Evidence.findings(self) -> Findings {
   Findings.of(@call_count, @survivors.map(bundle => (bundle, none)))
 }
 
-fn Evidence.find_longest_match(self, earlier: BundleSet, outcome: Outcome) -> LongestMatch {
-  last = outcome.dropouts
-      .filter(
-        group => group.answers.any(((bundle, _)) => not earlier.intersection(bundle).is_empty())
-      )
-      .map(group => group.mismatch)
-      .max_by(mismatch => mismatch.matched)
-    else panic("the earlier survivors all dropped out")
+// Whether this is the furthest that any of the earlier survivors got in the file.
+spec fn is_longest(longest: LongestMatch, earlier: [Bundle], outcome: Outcome) -> Bool {
+  last = longest.mismatch
+  longest.file_name == outcome.file_name
+    // One of them got this far, and none got further.
+    and (any group in outcome.dropouts { group.mismatch == last and has_any_of(group, earlier) })
+    and (every group in outcome.dropouts {
+      if has_any_of(group, earlier) { group.mismatch.matched <= last.matched }
+    })
+    // It lists just those that did, each with what it gave.
+    and (every candidate: Candidate, answer: Answer {
+      longest.findings.copies_giving(candidate, answer)
+        == copies(earlier, candidate) * copies_dropped_at(last, outcome.dropouts, candidate, answer)
+    })
+}
 
-  var answers = List<(Bundle, Answer)>()
-  for group in outcome.dropouts {
-    if group.mismatch != last { continue }
-    for (bundle, answer) in group.answers {
-      for part in earlier.intersection(bundle) { answers.push((part, answer)) }
+spec fn has_any_of(group: Dropouts, bundles: [Bundle]) -> Bool {
+  any given in group.answers {
+    any candidate: Candidate { given.0.has(candidate) and copies(bundles, candidate) > 0 }
+  }
+}
+
+spec fn copies_dropped_at(
+  mismatch: Mismatch,
+  dropouts: [Dropouts],
+  candidate: Candidate,
+  answer: Answer,
+) -> Int {
+  dropouts.sum(group => if group.mismatch == mismatch {
+    copies_giving(group.answers, candidate, answer)
+  } else {
+    0
+  })
+}
+
+fn find_longest_match(earlier: [Bundle], earlier_calls: Size, outcome: Outcome) -> LongestMatch {
+  claim is_longest(result, earlier, outcome)
+  claim result.findings.matched == earlier_calls + result.mismatch.matched
+
+  kept = BundleSet.of(earlier)
+  var furthest: Mismatch? = none
+  for at, group in outcome.dropouts {
+    invariant if furthest is some(found) {
+      any other in outcome.dropouts { other.mismatch == found and has_any_of(other, earlier) }
     }
+
+    invariant every other in outcome.dropouts[..at] {
+      if has_any_of(other, earlier) {
+        furthest is some(found) and other.mismatch.matched <= found.matched
+      }
+    }
+
+    if furthest is some(found) and group.mismatch.matched <= found.matched { continue }
+    is_kept = group.answers.any(given => kept.overlaps(given.0))
+    prove is_kept == has_any_of(group, earlier)
+    if is_kept { furthest = group.mismatch }
   }
 
-  findings = Findings.of(@call_count + last.matched, answers)
+  last = furthest else panic("the earlier survivors all dropped out")
+  findings = Findings.of(earlier_calls + last.matched, answers_at(last, outcome.dropouts, kept))
   LongestMatch { file_name: outcome.file_name, mismatch: last, findings }
+}
+
+// Returns those of the kept candidates that dropped out at this call, with what each gave.
+fn answers_at(mismatch: Mismatch, dropouts: [Dropouts], kept: BundleSet) -> List<(Bundle, Answer)> {
+  claim every candidate: Candidate, answer: Answer {
+    copies_giving(result, candidate, answer)
+      == kept.copies(candidate) * copies_dropped_at(mismatch, dropouts, candidate, answer)
+  }
+
+  var answers = List<(Bundle, Answer)>()
+  for i, group in dropouts {
+    invariant every candidate: Candidate, answer: Answer {
+      copies_giving(answers, candidate, answer)
+        == kept.copies(candidate) * copies_dropped_at(mismatch, dropouts[..i], candidate, answer)
+    }
+
+    if group.mismatch == mismatch { answers.append(kept.common_answers(group.answers)) }
+  }
+
+  answers
 }
 
 // How many of the finalists have this candidate, with this answer.
