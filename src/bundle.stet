@@ -56,7 +56,13 @@ pub fn Bundle.first_address(self, arena: Arena) -> Int? {
   @example().first_hole(arena).map(hole => arena.base + hole.start + @header)
 }
 
-pub fn Bundle.heap_size(self, arena: Arena) -> Offset { @example().first_hole(arena)?.size else 0 }
+pub fn Bundle.heap_size(self, arena: Arena) -> Offset {
+  claim every candidate: Candidate {
+    if @has(candidate) { result == (candidate.first_hole(arena)?.size else 0) }
+  }
+
+  @example().first_hole(arena)?.size else 0
+}
 
 // Returns the candidates that have one of these policies, or none if there aren't any.
 pub fn Bundle.with_policies(self, policies: Policies) -> Bundle? {

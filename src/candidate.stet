@@ -64,6 +64,11 @@ pub spec fn Span.is_apart_from(self, other: Span) -> Bool {
   @end() <= other.start or other.end() <= @start
 }
 
+// Whether this is the other span with up to `slack` more bytes at its end.
+pub spec fn Span.extends(self, other: Span, slack: Int) -> Bool {
+  @start == other.start and other.size <= @size <= other.size + slack and @end() < 1 << 32
+}
+
 pub fn Span.joined_with(self, neighbor: Span) -> Span {
   require @end() == neighbor.start or neighbor.end() == @start
 
@@ -77,6 +82,16 @@ pub inline fn Candidate.block_size(self, request: Number) -> Int {
   claim result - @alignment < @header + max(request, 1)
 
   (@header + max(request, 1) + @alignment - 1) & ~(@alignment - 1)
+}
+
+// A candidate adds at least its header to a request, and less than its header plus its alignment.
+// Only one multiple of its alignment is in that range, so a coarser one's size may be its size too.
+pub proof fn rounds_alike(fine: Candidate, coarse: Candidate, request: Number) {
+  require fine.header <= coarse.header, fine.alignment <= coarse.alignment
+  require coarse.block_size(request) - max(request, 1) < fine.header + fine.alignment
+  claim fine.block_size(request) == coarse.block_size(request)
+
+  prove coarse.block_size(request) % fine.alignment == 0 by bits
 }
 
 // Returns the one hole of an empty heap, or none if there's no room for it. It's trimmed so that

@@ -327,6 +327,11 @@ pub inline fn Heap.free(edit self, searches: Searches, start: Offset, merge: Mer
   @note_unswept(hole)
 }
 
+// Returns the hole that's just above the block in use that starts here.
+pub inline fn Heap.hole_after(self, start: Offset) -> Span? {
+  @hole_at(@used_block_at(start).end())
+}
+
 pub inline fn Heap.used_block_at(self, start: Offset) -> Span {
   block = @region.block_at(start)
   if block.is_free { panic("only a block that's in use is freed") }

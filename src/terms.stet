@@ -1,6 +1,6 @@
 // A summary of a cohort's rules, from which it's quick to see that they all agree about a call.
 import ./bundle { Bundle }
-import ./candidate { Arena, Candidate, Merge, Offset, Threshold }
+import ./candidate { Arena, Candidate, End, Merge, Number, Offset, Span, Threshold, rounds_alike }
 import ./heap { Setup }
 import ./policies { Policies }
 
@@ -19,17 +19,57 @@ pub data Terms {
   disputes: Disputes,
   lowest_split: Threshold,
 
-  // A candidate adds at least its header to a request, and less than its header plus its alignment.
-  // So if `rules` add less than this, every candidate comes to the same size.
+  // The least that any candidate's header and alignment add up to.
   overhead_limit: Int,
 }
 
+// Whether the summary is true of this candidate. The shortcuts below hold for any that it covers.
+pub spec fn Terms.covers(self, candidate: Candidate) -> Bool {
+  candidate.header <= @rules.header
+    and candidate.alignment <= @rules.alignment
+    and @lowest_split <= candidate.split <= @rules.split
+    and @overhead_limit <= candidate.header + candidate.alignment
+    and @setup.smallest_block <= candidate.block_size(1)
+    and @setup.searches.has(candidate.search)
+    and (@setup.may_sweep or candidate.merge is not :deferred)
+    and (@disputes.carve or candidate.carve == @rules.carve)
+    and (@disputes.joins_below or candidate.merge.joins_below == @rules.merge.joins_below)
+    and (@disputes.joins_above or candidate.merge.joins_above == @rules.merge.joins_above)
+}
+
 pub fn Terms.of(bundles: [Bundle], arena: Arena) -> Terms {
+  claim every bundle in bundles {
+    every candidate: Candidate {
+      if bundle.has(candidate) { result.covers(candidate) }
+    }
+  }
+
+  claim every bundle in bundles {
+    0 <= bundle.heap_size(arena) - result.heap_size <= result.slack
+  }
+
   first = bundles[0].example()
   var rules = copy first, policies = Policies.empty(), lowest_split = first.split
   var shortest = arena.size, longest: Offset = 0
   var smallest_block = Int.max_value(), overhead_limit = Int.max_value()
-  for bundle in bundles {
+  for at, bundle in bundles {
+    invariant rules.carve == first.carve and rules.merge == first.merge
+    invariant every other in bundles[..at] {
+      other.header <= rules.header
+        and other.alignment <= rules.alignment
+        and lowest_split <= other.lowest_split
+        and other.highest_split <= rules.split
+        and overhead_limit <= other.header + other.alignment
+        and smallest_block <= other.example().block_size(1)
+        and shortest <= other.heap_size(arena) <= longest
+    }
+
+    invariant every other in bundles[..at] {
+      every candidate: Candidate {
+        if other.has(candidate) { policies.has(candidate.search, candidate.merge) }
+      }
+    }
+
     policies = policies.union(bundle.policies)
     rules.header = max(rules.header, bundle.header)
     rules.alignment = max(rules.alignment, bundle.alignment)
@@ -61,5 +101,66 @@ pub fn Terms.of(bundles: [Bundle], arena: Arena) -> Terms {
     },
     lowest_split,
     overhead_limit,
+  }
+}
+
+pub inline fn Terms.agrees_on_size(self, request: Number) -> Bool {
+  claim every candidate: Candidate {
+    if result and @covers(candidate) { candidate.block_size(request) == @rules.block_size(request) }
+  } by {
+    rounds_alike(candidate, @rules, request)
+  }
+
+  @rules.block_size(request) - max(request, 1) < @overhead_limit
+}
+
+// No candidate could put this request in a smaller hole.
+pub inline fn Terms.least_size(self, request: Number) -> Int {
+  claim every candidate: Candidate {
+    if @covers(candidate) { result <= candidate.block_size(request) }
+  }
+
+  if @agrees_on_size(request) {
+    @rules.block_size(request)
+  } else {
+    max(request, @setup.smallest_block)
+  }
+}
+
+// Whether every candidate starts the block and the leftover where `rules` do, even if its own hole
+// is up to `slack` bytes longer.
+pub inline fn Terms.agrees_on_division(self, hole: Span, size: Offset, slack: Offset) -> Bool {
+  claim every candidate: Candidate, own: Span {
+    if result and @covers(candidate) and 0 < size <= hole.size and own.extends(hole, slack) {
+      starts(candidate.divide(own, size)) == starts(@rules.divide(hole, size))
+    }
+  }
+
+  if hole.size - size < @rules.split { return hole.size + slack - size < @lowest_split }
+  not @disputes.carve and (slack == 0 or @rules.carve is :low)
+}
+
+// Where a block starts, and its leftover.
+pub spec fn starts(parts: (Span, Span?)) -> (Offset, Offset?) { (parts.0.start, parts.1?.start) }
+
+// Returns the end at which every candidate carves, if each also joins a block that's freed there to
+// the hole that it came from.
+pub fn Terms.stack_end(self) -> End? {
+  claim every candidate: Candidate {
+    if result is some(end) and @covers(candidate) {
+      candidate.carve == end
+        and if end is :low {
+          candidate.merge.joins_above
+        } else {
+          candidate.merge.joins_below and @slack == 0
+        }
+    }
+  }
+
+  if @disputes.carve { return none }
+  match @rules.carve {
+    :low if @rules.merge.joins_above and not @disputes.joins_above => :low
+    :high if @rules.merge.joins_below and not @disputes.joins_below and @slack == 0 => :high
+    else => none
   }
 }

@@ -3,11 +3,11 @@
 // before that call, and leave it to a vote.
 import cpu/simd512
 import ./calls { Calls, freeing, refused }
-import ./candidate { End, Number, Offset, Span }
+import ./candidate { Candidate, End, Number, Offset, Span }
 import ./heap { Heap }
 import ./policies { Searches }
 import ./region { Block }
-import ./terms { Terms }
+import ./terms { Terms, starts }
 
 // How many calls ahead a block's tags are fetched into the cache.
 const lookahead = 24
@@ -63,10 +63,18 @@ inline fn follow(
 }
 
 inline fn try_free(searches: Searches, terms: Terms, start: Offset, edit heap: Heap) -> Bool {
-  if terms.disputes.joins_below and heap.hole_before(start) is not none { return false }
-  if terms.disputes.joins_above and heap.hole_at(heap.used_block_at(start).end()) is not none {
-    return false
+  // The block joins just the holes that each candidate's own way of merging would join.
+  claim before Heap.free(found, _, freed, merge) {
+    every candidate: Candidate {
+      if terms.covers(candidate) {
+        (candidate.merge.joins_below == merge.joins_below or found.hole_before(freed) is none)
+          and (candidate.merge.joins_above == merge.joins_above or found.hole_after(freed) is none)
+      }
+    }
   }
+
+  if terms.disputes.joins_below and heap.hole_before(start) is not none { return false }
+  if terms.disputes.joins_above and heap.hole_after(start) is not none { return false }
 
   heap.free(searches, start, terms.rules.merge)
   true
@@ -79,27 +87,30 @@ inline fn try_request(
   address: Int,
   edit heap: Heap,
 ) -> Bool {
-  size = terms.rules.block_size(request)
-  is_size_agreed = size - max(request, 1) < terms.overhead_limit
-  if address == refused {
-    least = if is_size_agreed { size } else { max(request, terms.setup.smallest_block) }
-    return heap.surely_refuses(searches, least, terms.slack)
+  // Each candidate would put the block at the logged address, and leave the same leftover, even if
+  // this is the last hole and its own heap is longer.
+  claim before Heap.allocate(found, _, chosen, given, rest) {
+    terms.first_address + given.start == address and every candidate: Candidate, own: Span {
+      if terms.covers(candidate)
+          and own.extends(chosen, if chosen.end() == found.size { terms.slack } else { 0 }) {
+        candidate.block_size(request) <= chosen.size
+          and starts(candidate.divide(own, candidate.block_size(request))) == starts((given, rest))
+      }
+    }
   }
 
-  start = address - terms.first_address
-  if not is_size_agreed or start < 0 or size > heap.size - start { return false }
+  if address == refused {
+    return heap.surely_refuses(searches, terms.least_size(request), terms.slack)
+  }
+
+  (start, size) = (address - terms.first_address, terms.rules.block_size(request))
+  if not terms.agrees_on_size(request) or start < 0 or size > heap.size - start { return false }
   hole = heap.agreed_hole(searches, Span { start, size }, terms.rules.carve) else return false
   if terms.slack > 0 and heap.slack_could_matter(searches, hole, size, terms.slack) { return false }
 
   (block, leftover) = terms.rules.divide(hole, size)
   slack = if hole.end() == heap.size { terms.slack } else { 0 }
-  is_agreed = if leftover is none {
-    hole.size + slack - size < terms.lowest_split
-  } else {
-    not terms.disputes.carve and (slack == 0 or terms.rules.carve is :low)
-  }
-
-  if not is_agreed or block.start != start { return false }
+  if not terms.agrees_on_division(hole, size, slack) or block.start != start { return false }
   heap.allocate(searches, hole, block, leftover)
   true
 }
@@ -109,14 +120,9 @@ inline fn try_request(
 fn follow_stack(terms: Terms, requests: [Int], addresses: [Int], edit heap: Heap) -> Size {
   require requests.size == addresses.size
 
-  (rules, disputes) = (terms.rules, terms.disputes)
-  if disputes.carve { return 0 }
-  match rules.carve {
-    :low if rules.merge.joins_above and not disputes.joins_above =>
-      move_edge(:low, terms, requests, addresses, edit heap)
-    :high if rules.merge.joins_below and not disputes.joins_below and terms.slack == 0 =>
-      move_edge(:high, terms, requests, addresses, edit heap)
-    else => 0
+  match terms.stack_end() else return 0 {
+    :low => move_edge(:low, terms, requests, addresses, edit heap)
+    :high => move_edge(:high, terms, requests, addresses, edit heap)
   }
 }
 
@@ -140,7 +146,7 @@ inline fn move_edge(
       is_free = requests[count] == freeing
       request = if is_free { unpadded } else { max(requests[count], 1) }
       wanted = rules.block_size(request)
-      if wanted - request >= terms.overhead_limit { break }
+      if not terms.agrees_on_size(request) { break }
 
       start = addresses[count] - terms.first_address
       tagged = region.guess_block_at(start) else break
