@@ -1,8 +1,8 @@
 // A cohort is some candidates whose heaps are alike, so that one heap can stand for them all. They
 // have the same blocks at the same addresses. Only the last block's size may differ, since each
 // header and alignment trims the arena's end in its own way. The heap is kept at the shortest.
-import ./bundle { Bundle, BundleSet }
-import ./candidate { Answer, Arena, Merge, Number, Offset, Search, Span }
+import ./bundle { Bundle, BundleSet, copies }
+import ./candidate { Answer, Arena, Candidate, Merge, Number, Offset, Search, Span }
 import ./heap { Heap }
 import ./policies { Policies }
 import ./terms { Terms }
@@ -12,6 +12,15 @@ pub type Cohort {
   pub readonly bundles: List<Bundle>,
   pub readonly terms: Terms,
 }
+  // The shortcuts that are taken under these terms are right for each of the candidates.
+  claim every bundle in @bundles {
+    every candidate: Candidate {
+      if bundle.has(candidate) { @terms.covers(candidate) }
+    }
+  }
+  claim every bundle in @bundles {
+    0 <= bundle.heap_size(@arena) - @terms.heap_size <= @terms.slack
+  }
 
 // What a call does to a candidate's heap. Those that make the same move stay in one cohort.
 pub type Move =
@@ -22,14 +31,33 @@ pub type Move =
 
 pub data Votes { moves: Map<Move, List<Bundle>> = Map(), mismatches: List<(Bundle, Answer)> = [] }
 
+pub spec fn Votes.copies_moving(self, candidate: Candidate) -> Int {
+  @moves.values().sum(voters => copies(voters, candidate))
+}
+
+// How many votes the candidate has cast, counting a mismatch as one.
+pub spec fn Votes.cast_by(self, candidate: Candidate) -> Int {
+  @copies_moving(candidate) + @mismatches.count(given => given.0.has(candidate))
+}
+
+spec fn Votes.cast_for(self, move: Move, candidate: Candidate) -> Int {
+  if @moves.get(move) is some(voters) { copies(voters, candidate) } else { 0 }
+}
+
 pub fn Cohort.new(arena: Arena, take bundles: List<Bundle>) -> Cohort {
   require not bundles.is_empty()
+  claim result.bundles == old bundles
 
   Cohort { arena, terms: Terms.of(bundles, arena), bundles }
 }
 
 // Returns the candidates that are in both, or none if there aren't any.
 pub fn Cohort.within(self, others: BundleSet) -> Cohort? {
+  claim every candidate: Candidate {
+    (if result is some(part) { copies(part.bundles, candidate) } else { 0 })
+      == others.copies(candidate) * copies(@bundles, candidate)
+  }
+
   common = others.common_with(@bundles)
   if common.is_empty() { none } else { Cohort.new(@arena, common) }
 }
@@ -42,19 +70,37 @@ pub fn Cohort.take_over(self, edit heap: Heap) {
 
 // Asks each candidate what it would do with a request, and leaves the heap as it was.
 pub fn Cohort.vote_on_request(self, request: Number, logged: Answer, edit heap: Heap) -> Votes {
+  claim every candidate: Candidate { result.cast_by(candidate) == copies(@bundles, candidate) }
+
   var votes = Votes {}, choices = List<(Span?, Policies)>()
-  for bundle in @bundles {
+  for at, bundle in @bundles {
+    invariant every candidate: Candidate {
+      votes.cast_by(candidate) == copies(@bundles[..at], candidate)
+    }
+
     heap.resize(bundle.heap_size(@arena))
     size = bundle.example().block_size(request)
     choices.clear()
-    for search in Search.all {
+    for asked, search in Search.all {
+      invariant every candidate: Candidate {
+        times_chosen(choices, candidate) == Int(
+          bundle.policies.has(candidate.search, candidate.merge) and Int(candidate.search) < asked
+        )
+      }
+
       policies = bundle.policies.with_search(search)
       if not policies.is_empty() {
         add_choice(edit choices, heap.find_hole(search, size), policies)
       }
     }
 
-    for (found, policies) in choices {
+    for counted, (found, policies) in choices {
+      invariant every candidate: Candidate {
+        votes.cast_by(candidate)
+          == copies(@bundles[..at], candidate)
+            + if bundle.has(candidate) { times_chosen(choices[..counted], candidate) } else { 0 }
+      }
+
       voters = Bundle { ..bundle, policies }
       if found is some(hole) {
         votes.add_allocations(voters, hole, size, @terms.first_address, logged)
@@ -69,17 +115,41 @@ pub fn Cohort.vote_on_request(self, request: Number, logged: Answer, edit heap: 
 }
 
 pub fn Cohort.vote_on_free(self, address: Int, heap: Heap) -> Votes {
+  claim every candidate: Candidate { result.cast_by(candidate) == copies(@bundles, candidate) }
+
   block = heap.used_block_at(address - @terms.first_address)
   has_below = heap.hole_before(block.start) is not none
   has_above = heap.hole_at(block.end()) is not none
   var votes = Votes {}, choices = List<(Move, Policies)>()
-  for merge in Merge.all {
+  for asked, merge in Merge.all {
+    invariant every candidate: Candidate {
+      times_chosen(choices, candidate) == Int(Int(candidate.merge) < asked)
+    }
+
     move = Move.free(has_below and merge.joins_below, has_above and merge.joins_above)
     add_choice(edit choices, move, Policies.all().with_merge(merge))
   }
 
-  for (move, policies) in choices {
-    for bundle in @bundles { votes.add(bundle.with_policies(policies), move) }
+  for counted, (move, policies) in choices {
+    invariant every candidate: Candidate {
+      votes.cast_by(candidate)
+        == times_chosen(choices[..counted], candidate) * copies(@bundles, candidate)
+    }
+
+    spec earlier = votes
+    for at, bundle in @bundles {
+      invariant every candidate: Candidate {
+        votes.cast_by(candidate)
+          == earlier.cast_by(candidate)
+            + if policies.has(candidate.search, candidate.merge) {
+              copies(@bundles[..at], candidate)
+            } else {
+              0
+            }
+      }
+
+      votes.add(bundle.with_policies(policies), move)
+    }
   }
 
   votes
@@ -102,11 +172,24 @@ pub fn Cohort.make_move(self, move: Move, request: Int, address: Int, edit heap:
   }
 }
 
+spec fn times_chosen<T: Exact>(choices: [(T, Policies)], candidate: Candidate) -> Int {
+  choices.count(choice => choice.1.has(candidate.search, candidate.merge))
+}
+
 fn add_choice<T: Equal + Copy>(
   edit choices: List<(T, Policies)>,
   take choice: T,
   policies: Policies,
 ) {
+  proved require every candidate: Candidate {
+    if policies.has(candidate.search, candidate.merge) { times_chosen(choices, candidate) == 0 }
+  }
+
+  claim every candidate: Candidate {
+    times_chosen(choices, candidate)
+      == times_chosen(old choices, candidate) + Int(policies.has(candidate.search, candidate.merge))
+  }
+
   if edit choices.first_where(other => other.0 == choice) is some(same) {
     same.1 = same.1.union(policies)
   } else {
@@ -123,6 +206,26 @@ fn Votes.add_allocations(
   first_address: Int,
   logged: Answer,
 ) {
+  require size <= hole.size, (hole.size - size) % voters.alignment == 0
+  claim every candidate: Candidate {
+    @cast_by(candidate) == (old self).cast_by(candidate) + Int(voters.has(candidate))
+  }
+
+  // Each votes for its own division of the hole, unless that misses the logged address.
+  claim every candidate: Candidate {
+    if voters.has(candidate) and candidate.divide(hole, size) is (block, leftover) {
+      if logged is some(address) and address == first_address + block.start {
+        @cast_for(:allocate(hole.start, leftover?.start), candidate) > 0
+      } else {
+        any given in @mismatches {
+          given.0.has(candidate)
+            and given.1 is some(address)
+            and address == first_address + block.start
+        }
+      }
+    }
+  }
+
   spare = hole.size - size
   for found in [
     voters.with_splits(0, spare),
@@ -135,6 +238,10 @@ fn Votes.add_allocations(
 }
 
 fn Votes.add_refusals(edit self, voters: Bundle, has_unswept_holes: Bool, logged: Answer) {
+  claim every candidate: Candidate {
+    @cast_by(candidate) == (old self).cast_by(candidate) + Int(voters.has(candidate))
+  }
+
   sweeping = if has_unswept_holes {
     voters.policies.with_merge(:deferred)
   } else {
@@ -149,9 +256,24 @@ fn Votes.add_refusals(edit self, voters: Bundle, has_unswept_holes: Bool, logged
 }
 
 fn Votes.add_answer(edit self, voters: Bundle, move: Move, answer: Answer, logged: Answer) {
+  claim every candidate: Candidate {
+    @cast_by(candidate) == (old self).cast_by(candidate) + Int(voters.has(candidate))
+  }
+
   if answer == logged { @add(voters, move) } else { @mismatches.push((voters, answer)) }
 }
 
 fn Votes.add(edit self, voters: Bundle?, move: Move) {
+  claim every candidate: Candidate {
+    @copies_moving(candidate)
+      == (old self).copies_moving(candidate) + Int(voters is some(bundle) and bundle.has(candidate))
+  }
+
+  claim every candidate: Candidate, other: Move {
+    @cast_for(other, candidate)
+      == (old self).cast_for(other, candidate)
+        + Int(other == move and voters is some(bundle) and bundle.has(candidate))
+  }
+
   if voters is some(bundle) { @moves.get_or_insert(move, []).push(bundle) }
 }
