@@ -51,11 +51,14 @@ pub fn Cohort.new(arena: Arena, take bundles: List<Bundle>) -> Cohort {
   Cohort { arena, terms: Terms.of(bundles, arena), bundles }
 }
 
+pub spec fn copies_in(cohort: Cohort?, candidate: Candidate) -> Int {
+  if cohort is some(found) { copies(found.bundles, candidate) } else { 0 }
+}
+
 // Returns the candidates that are in both, or none if there aren't any.
 pub fn Cohort.within(self, others: BundleSet) -> Cohort? {
   claim every candidate: Candidate {
-    (if result is some(part) { copies(part.bundles, candidate) } else { 0 })
-      == others.copies(candidate) * copies(@bundles, candidate)
+    copies_in(result, candidate) == others.copies(candidate) * copies(@bundles, candidate)
   }
 
   common = others.common_with(@bundles)

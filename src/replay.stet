@@ -4,10 +4,10 @@
 // A cohort divides when its candidates make different moves that both fit the log. There's only one
 // region of bytes, so the parts take turns in it, and wait as layouts. Parts whose heaps have
 // become alike again are reunited.
-import ./bundle { Bundle, BundleSet }
+import ./bundle { Bundle, BundleSet, copies }
 import ./calls { Calls, freeing }
-import ./candidate { Answer, Arena, Number }
-import ./cohort { Cohort }
+import ./candidate { Answer, Arena, Candidate, Number }
+import ./cohort { Cohort, copies_in }
 import ./heap { Heap, Layout }
 import ./unanimous
 
@@ -39,13 +39,38 @@ pub type Replay {
   pub readonly min_batch_size: Size = 0,
 }
 
+spec fn copies_waiting(waiting: [Waiting], candidate: Candidate) -> Int {
+  waiting.sum(other => copies(other.cohort.bundles, candidate))
+}
+
+pub spec fn Replay.copies_surviving(self, candidate: Candidate) -> Int {
+  copies_waiting(@waiting, candidate) + copies_in(@current, candidate)
+}
+
+pub spec fn copies_dropped(dropouts: [Dropouts], candidate: Candidate) -> Int {
+  dropouts.sum(group => group.answers.count(given => given.0.has(candidate)))
+}
+
+// How many times the candidate is here, as a survivor or as a dropout.
+pub spec fn Replay.copies(self, candidate: Candidate) -> Int {
+  @copies_surviving(candidate) + copies_dropped(@dropouts, candidate)
+}
+
 fn Waiting.at_start(arena: Arena, take bundles: List<Bundle>) -> Waiting {
+  claim result.cohort.bundles == old bundles
+
   cohort = Cohort.new(arena, bundles)
   Waiting { start: Checkpoint { layout: Frozen.of(Layout.empty(cohort.terms.heap_size)) }, cohort }
 }
 
 // It has to be restarted before it's run.
 pub fn Replay.new(take candidates: List<Bundle>, take heap: Heap = Heap.new()) -> Replay {
+  claim every candidate: Candidate {
+    result.copies_surviving(candidate) == copies(old candidates, candidate)
+  }
+
+  claim result.dropouts.is_empty()
+
   if candidates.is_empty() { return Replay { heap } }
 
   // They wait, since the heap may still hold another file's blocks.
@@ -55,6 +80,8 @@ pub fn Replay.new(take candidates: List<Bundle>, take heap: Heap = Heap.new()) -
 pub fn Replay.into_heap(take self) -> Heap { take @heap }
 
 pub fn Replay.survivors(self) -> List<Bundle> {
+  claim every candidate: Candidate { copies(result, candidate) == @copies_surviving(candidate) }
+
   var bundles = @waiting.flat_map(other => other.cohort.bundles)
   if @current is some(cohort) { bundles.extend(cohort.bundles) }
   bundles
@@ -62,21 +89,60 @@ pub fn Replay.survivors(self) -> List<Bundle> {
 
 // Gives every survivor an empty heap.
 pub fn Replay.restart(edit self, arena: Arena) {
-  groups = @survivors().group_by(bundle => bundle.first_address(arena))
+  claim every candidate: Candidate {
+    @copies_surviving(candidate) == (old self).copies_surviving(candidate)
+  }
+
+  survivors = @survivors()
+  var groups = Map<Int?, List<Bundle>>()
+  for at, bundle in survivors {
+    invariant every candidate: Candidate {
+      groups.values().sum(group => copies(group, candidate)) == copies(survivors[..at], candidate)
+    }
+
+    groups.get_or_insert(bundle.first_address(arena), []).push(bundle)
+  }
+
   @current = none
-  @waiting = groups.map((_, bundles) => Waiting.at_start(arena, bundles))
+  @waiting.clear()
+  alike = groups.values()
+  for at, bundles in alike {
+    invariant every candidate: Candidate {
+      copies_waiting(@waiting, candidate) == alike[..at].sum(group => copies(group, candidate))
+    }
+
+    @waiting.push(Waiting.at_start(arena, bundles))
+  }
 }
 
 // Stops replaying the candidates that aren't among these.
 pub fn Replay.keep_only(edit self, kept: BundleSet) {
-  @waiting =
-    @waiting.filter_map(other => Waiting { ..other, cohort: try other.cohort.within(kept) })
+  claim every candidate: Candidate {
+    @copies_surviving(candidate) == kept.copies(candidate) * (old self).copies_surviving(candidate)
+  }
+
+  var left = List<Waiting>()
+  for at, other in @waiting {
+    invariant every candidate: Candidate {
+      copies_waiting(left, candidate)
+        == kept.copies(candidate) * copies_waiting(@waiting[..at], candidate)
+    }
+
+    if other.cohort.within(kept) is some(cohort) {
+      left.push(Waiting { cohort, start: other.start })
+    }
+  }
+
+  @waiting = left
   @current = @current?.within(kept)
   if @current is some(cohort) { cohort.take_over(edit @heap) }
 }
 
 // Each free has to be of an address that the log shows to be in use.
 pub fn Replay.run(edit self, calls: Calls) {
+  // However the cohorts divide and reunite, no candidate is lost or doubled.
+  claim every candidate: Candidate { @copies(candidate) == (old self).copies(candidate) }
+
   if calls.size() == 0 { return }
   var finished = List<Waiting>(), saved_blocks = 0
   var reached_end = if @current.take() is some(cohort) {
@@ -87,6 +153,12 @@ pub fn Replay.run(edit self, calls: Calls) {
 
   var arrivals = Int(reached_end is not none)
   while @waiting.pop() is some(next) {
+    invariant @current is none
+    invariant every candidate: Candidate {
+      @copies(candidate) + copies_in(reached_end, candidate) + copies_waiting(finished, candidate)
+        == (old self).copies(candidate)
+    }
+
     if reached_end is some(cohort) {
       layout = @heap.save()
       saved_blocks = max(saved_blocks, layout.pieces.size)
@@ -121,8 +193,18 @@ fn Replay.advance(
   calls: Calls,
   take checkpoint: Checkpoint?,
 ) -> Cohort? {
+  claim every candidate: Candidate {
+    @copies(candidate) + copies_in(result, candidate)
+      == (old self).copies(candidate) + copies((old cohort).bundles, candidate)
+  }
+
   var at: Size = checkpoint?.next_call else 0
   loop {
+    invariant every candidate: Candidate {
+      @copies(candidate) + copies(cohort.bundles, candidate)
+        == (old self).copies(candidate) + copies((old cohort).bundles, candidate)
+    }
+
     at = unanimous.make_calls(cohort.terms, calls, at, edit @heap)
     if at == calls.size() { return cohort }
 
@@ -145,7 +227,15 @@ fn Replay.advance(
     if not is_unanimous {
       staying = votes.moves.swap_remove(move) else panic("it's one of the keys")
       cohort = Cohort.new(cohort.arena, staying)
-      for _, bundles in votes.moves {
+      leaving = votes.moves.values()
+      spec earlier = @waiting
+      for added, bundles in leaving {
+        invariant every candidate: Candidate {
+          copies_waiting(@waiting, candidate)
+            == copies_waiting(earlier, candidate)
+              + leaving[..added].sum(voters => copies(voters, candidate))
+        }
+
         start = @recent_checkpoint(edit checkpoint, at)
         @waiting.push(Waiting { cohort: Cohort.new(cohort.arena, bundles), start })
       }
@@ -171,6 +261,11 @@ fn Replay.recent_checkpoint(edit self, edit last: Checkpoint?, next_call: Size) 
 
 // If one of the others has this layout at the same address, removes it and returns the two as one.
 fn reunite(cohort: Cohort, layout: Layout, edit others: List<Waiting>) -> Cohort? {
+  claim every candidate: Candidate {
+    copies_waiting(others, candidate) + copies((result else cohort).bundles, candidate)
+      == copies_waiting(old others, candidate) + copies(cohort.bundles, candidate)
+  }
+
   at = try others.find_where(other => {
     other.cohort.terms.first_address == cohort.terms.first_address
       and other.start.layout.value == layout

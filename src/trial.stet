@@ -1,11 +1,11 @@
 // Tries some candidates on one file as it's read, so that only a batch of its calls is ever in
 // memory.
-import ./bundle { Bundle, BundleSet }
+import ./bundle { Bundle, BundleSet, copies }
 import ./calls { Calls }
-import ./candidate { Arena }
+import ./candidate { Arena, Candidate }
 import ./heap { Heap }
 import ./parser { BadLine, Parser }
-import ./replay { Dropouts, Replay }
+import ./replay { Dropouts, Replay, copies_dropped }
 
 // Each candidate that was tried and kept is among either the survivors or the dropouts.
 pub data Outcome {
@@ -30,6 +30,10 @@ pub fn Trial.new(
   take candidates: List<Bundle>,
   take heap: Heap = Heap.new(),
 ) -> Trial {
+  claim every candidate: Candidate {
+    result.replay.copies(candidate) == copies(old candidates, candidate)
+  }
+
   Trial { file_name, replay: Replay.new(candidates, heap) }
 }
 
@@ -39,7 +43,13 @@ pub fn Trial.keep_only(edit self, candidates: [Bundle]) {
 
 // The text has to end at the end of a line or of the file.
 pub fn Trial.add_lines(edit self, text: [u8]) fails BadLine {
+  claim every candidate: Candidate { @replay.copies(candidate) == (old @replay).copies(candidate) }
+
   @parser.parse(text, edit @batch, (edit earlier, arena) => {
+    invariant every candidate: Candidate {
+      @replay.copies(candidate) == (old @replay).copies(candidate)
+    }
+
     run_batch(edit @replay, edit earlier)
     @replay.restart(arena)
     @arenas.add(arena)
@@ -49,6 +59,13 @@ pub fn Trial.add_lines(edit self, text: [u8]) fails BadLine {
 }
 
 pub fn Trial.finish(take self) -> (Outcome, Heap) fails BadLine {
+  claim if succeeds {
+    every candidate: Candidate {
+      copies(result.0.survivors, candidate) + copies_dropped(result.0.dropouts, candidate)
+        == (old @replay).copies(candidate)
+    }
+  }
+
   @parser.finish()
   @replay.run(@batch)
   outcome = Outcome {
