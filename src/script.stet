@@ -12,9 +12,18 @@ pub data Script { arena: Arena, steps: List<Step> }
 // A script's progress under one candidate. It's reused from run to run, so that none allocates.
 pub type Runner {
   heap: SmallHeap,
-  blocks: List<Span?> = [],                 // What each step was given.
+  blocks: List<Span?> = [],                 // What each step was given, until it's freed.
   pub readonly answers: List<Answer> = [],  // One for each step, which is none for a `free`.
 }
+  // The blocks in use are inside the heap and aligned, and no two of them share a byte.
+  claim every given in @blocks {
+    if given is some(block) { @heap.is_taken(block) }
+  }
+  claim every j in 0..@blocks.size {
+    every i in 0..j {
+      if @blocks[i] is some(earlier) and @blocks[j] is some(later) { earlier.is_apart_from(later) }
+    }
+  }
 
 pub fn Runner.new(candidate: Candidate, arena: Arena) -> Runner {
   Runner { heap: SmallHeap.new(candidate, arena) }
@@ -31,7 +40,7 @@ inline fn Runner.take_step(edit self, step: Step) {
   var given: Span? = none
   match step {
     :allocate(request) => given = @heap.allocate(request)
-    :free(earlier) => if @blocks[earlier] is some(block) { @heap.free(block) }
+    :free(earlier) => if @blocks[earlier].take() is some(block) { @heap.free(block) }
   }
 
   @blocks.push(given)

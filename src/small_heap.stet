@@ -6,36 +6,68 @@ data Hole { span: Span, freed_at: Size }
 
 pub type SmallHeap {
   candidate: Candidate,
-  base: Number = 0,
+  arena: Arena,
   holes: List<Hole> = [],  // By address.
   rover: Offset = 0,       // Where the last search stopped.
   free_count: Size = 0,
 }
+  claim every hole in @holes { is_well_placed(hole.span, @candidate, @arena) }
+  claim every j in 0..@holes.size {
+    every i in 0..j { @holes[i].span.end() <= @holes[j].span.start }
+  }
+
+// Whether it's inside the arena, and the address after its header is aligned.
+spec fn is_well_placed(span: Span, candidate: Candidate, arena: Arena) -> Bool {
+  span.size > 0
+    and span.end() <= arena.size
+    and span.size % candidate.alignment == 0
+    and (arena.base + span.start + candidate.header) % candidate.alignment == 0
+}
+
+// Whether the block is well placed, and none of its bytes are in a hole.
+pub spec fn SmallHeap.is_taken(self, block: Span) -> Bool {
+  is_well_placed(block, @candidate, @arena)
+    and every hole in @holes { hole.span.is_apart_from(block) }
+}
 
 pub fn SmallHeap.new(candidate: Candidate, arena: Arena) -> SmallHeap {
-  var heap = SmallHeap { candidate }
+  var heap = SmallHeap { candidate, arena }
   heap.restart(candidate, arena)
   heap
 }
 
 pub fn SmallHeap.restart(edit self, candidate: Candidate, arena: Arena) {
-  (@candidate, @base, @rover, @free_count) = (candidate, arena.base, 0, 0)
+  (@candidate, @arena, @rover, @free_count) = (candidate, arena, 0, 0)
   @holes.clear()
   if candidate.first_hole(arena) is some(span) { @holes.push(Hole { span, freed_at: 0 }) }
 }
 
-pub fn SmallHeap.address_of(self, block: Span) -> Int { @base + block.start + @candidate.header }
+pub fn SmallHeap.address_of(self, block: Span) -> Int {
+  @arena.base + block.start + @candidate.header
+}
 
 pub inline fn SmallHeap.allocate(edit self, request: Number) -> Span? {
+  // The block has room for the request, and has no byte of any that was taken before.
+  claim if result is some(given) {
+    @is_taken(given) and given.size >= @candidate.header + request
+  }
+
+  claim every other: Span {
+    if (old self).is_taken(other) {
+      @is_taken(other) and if result is some(given) { given.is_apart_from(other) }
+    }
+  }
+
   size = @candidate.block_size(request)
   var found = @find_hole(size)
   if found is none and @candidate.merge is :deferred {
-    for at in reverse 1..@holes.size { @join_with_previous(at) }
+    @sweep()
     found = @find_hole(size)
   }
 
   at = try found
   (block, leftover) = @candidate.divide(@holes[at].span, size)
+  proof parts_are_well_placed(@holes[at].span, size, @candidate, @arena)
   if leftover is some(rest) {
     @holes[at].span = rest
     @rover = rest.start
@@ -47,7 +79,20 @@ pub inline fn SmallHeap.allocate(edit self, request: Number) -> Span? {
   block
 }
 
+proof fn parts_are_well_placed(hole: Span, size: Offset, candidate: Candidate, arena: Arena) {
+  require is_well_placed(hole, candidate, arena),
+    0 < size <= hole.size,
+    size % candidate.alignment == 0
+  claim is_well_placed(candidate.divide(hole, size).0, candidate, arena)
+  claim if candidate.divide(hole, size).1 is some(rest) { is_well_placed(rest, candidate, arena) }
+}
+
 pub inline fn SmallHeap.free(edit self, block: Span) {
+  proved require @is_taken(block)
+  claim every other: Span {
+    if (old self).is_taken(other) and other.is_apart_from(block) { @is_taken(other) }
+  }
+
   at = @holes.count(hole => hole.span.start < block.start)
   @free_count += 1
   @holes.insert(at, Hole { span: block, freed_at: @free_count })
@@ -70,8 +115,26 @@ pub fn SmallHeap.free_sizes(self) -> List<Int> {
   sizes
 }
 
+inline fn SmallHeap.sweep(edit self) {
+  claim every block: Span {
+    if (old self).is_taken(block) { @is_taken(block) }
+  }
+
+  for at in reverse 1..@holes.size {
+    invariant every block: Span {
+      if (old self).is_taken(block) { @is_taken(block) }
+    }
+
+    @join_with_previous(at)
+  }
+}
+
 // Does nothing unless the two holes touch.
 fn SmallHeap.join_with_previous(edit self, at: Int) {
+  claim every block: Span {
+    if (old self).is_taken(block) { @is_taken(block) }
+  }
+
   (lower, upper) = (@holes[at - 1], @holes[at])
   if lower.span.end() != upper.span.start { return }
   @holes[at - 1] = Hole {
