@@ -6,7 +6,7 @@ import cpu/simd512
 import sorted/numbers
 import ./candidate { Offset, Span }
 import ./max_tree { Direction, MaxTree, Position }
-import ./region { Region, min_noted_size }
+import ./region { Block, Region, min_noted_size }
 
 pub type Age = Position
 
@@ -19,6 +19,18 @@ pub type ByAge {
   starts: List<u32> = [],  // One for each age that has been given out.
   capacity: Size = min_capacity,
   tiny_holes: Map<Int, Age> = Map(),  // By their starts. These have no room for a note.
+}
+
+// Whether each note that it would write is inside one of the region's holes.
+pub spec fn ByAge.notes_only_holes(self, region: Region) -> Bool {
+  every age: Age {
+    if age < @starts.size and @sizes.get(age) >= min_noted_size {
+      region.holds(Block {
+        span: Span { start: @starts[age], size: @sizes.get(age) },
+        is_free: true,
+      })
+    }
+  }
 }
 
 pub fn ByAge.new() -> ByAge { ByAge {} }
@@ -34,6 +46,10 @@ pub fn ByAge.restart(edit self, age_count: Size) {
 
 // Returns an age that's newer than every hole's. The other holes' ages may change.
 pub inline fn ByAge.new_age(edit self, edit region: Region) -> Age {
+  claim if (old self).notes_only_holes(old region) {
+    every block: Block { region.holds(block) == (old region).holds(block) }
+  }
+
   if @starts.size >= @capacity { @renumber(edit region) }
   @starts.push(0)
   @starts.size - 1
@@ -102,10 +118,20 @@ pub inline fn ByAge.each_hole(self, visit: fn(Span, Age)) {
 
 // Gives the holes consecutive ages from 0, in the same order.
 simd fn ByAge.renumber(edit self, edit region: Region) {
+  claim if (old self).notes_only_holes(old region) {
+    every block: Block { region.holds(block) == (old region).holds(block) }
+  }
+
   simd512.enable()
   holes = @sizes.entries().map(entry => (@starts[entry.position], entry.value))
   @restart(holes.size)
-  for age, (start, size) in holes { @add(Span { start, size }, age, edit region) }
+  for age, (start, size) in holes {
+    invariant if (old self).notes_only_holes(old region) {
+      every block: Block { region.holds(block) == (old region).holds(block) }
+    }
+
+    @add(Span { start, size }, age, edit region)
+  }
 }
 
 inline fn ByAge.record(edit self, hole: Span, age: Age, edit region: Region) {

@@ -69,6 +69,16 @@ pub spec fn Span.extends(self, other: Span, slack: Int) -> Bool {
   @start == other.start and other.size <= @size <= other.size + slack and @end() < 1 << 32
 }
 
+// Whether the parts cover this span exactly, with no overlap.
+pub spec fn Span.is_divided_into(self, block: Span, leftover: Span?) -> Bool {
+  rest = leftover else return block == self
+  block.size > 0
+    and rest.size > 0
+    and rest.size + block.size == @size
+    and min(rest.start, block.start) == @start
+    and (rest.end() == block.start or block.end() == rest.start)
+}
+
 pub fn Span.joined_with(self, neighbor: Span) -> Span {
   require @end() == neighbor.start or neighbor.end() == @start
 
@@ -127,12 +137,7 @@ pub inline fn Candidate.divide(self, hole: Span, size: Offset) -> (Span, Span?) 
 
   // The block is large enough, and the parts cover the hole exactly, with no overlap.
   claim result.0.size >= size
-  claim match result.1 {
-    none => result.0 == hole
-    some(rest) => rest.size + result.0.size == hole.size
-      and min(rest.start, result.0.start) == hole.start
-      and (rest.end() == result.0.start or result.0.end() == rest.start)
-  }
+  claim hole.is_divided_into(result.0, result.1)
 
   // It's split just when the leftover reaches the threshold, and then the block is at the right
   // end.

@@ -71,6 +71,33 @@ fn Layout.swept(self) -> Layout {
   Layout { pieces, rover: @rover }
 }
 
+pub spec fn Heap.is_hole(self, span: Span) -> Bool {
+  span.end() <= @size and @region.holds(Block { span, is_free: true })
+}
+
+pub spec fn Heap.is_in_use(self, span: Span) -> Bool {
+  span.end() <= @size and @region.holds(Block { span, is_free: false })
+}
+
+// Whether one of the heap's blocks starts or ends here.
+pub spec fn Heap.has_edge(self, at: Offset) -> Bool {
+  any block: Block {
+    @region.holds(block)
+      and block.span.end() <= @size
+      and (block.span.start == at or block.span.end() == at)
+  }
+}
+
+// Whether each of the heap's bytes is in one of its blocks, so that a block's neighbors can be
+// read.
+pub spec fn Heap.is_whole(self) -> Bool {
+  every at in 0..@size { @region.covers(at, @size) }
+}
+
+pub spec fn Heap.notes_only_holes(self, searches: Searches) -> Bool {
+  not uses_ages(searches) or @by_age.notes_only_holes(@region)
+}
+
 pub fn Heap.new() -> Heap { Heap {} }
 
 // The bytes aren't cleared, since a tag is written before it's trusted, so this takes the same time
@@ -294,6 +321,19 @@ pub inline fn Heap.allocate(
   block: Span,
   leftover: Span?,
 ) {
+  proved require hole.is_divided_into(block, leftover)
+
+  // If it really is a hole, the block has no byte of any that's in use, and those stay as they
+  // were.
+  claim if (old self).is_hole(hole) {
+    every other: Span {
+      @is_in_use(other) == (other == block or (old self).is_in_use(other))
+        and if (old self).is_in_use(other) { other.is_apart_from(block) }
+    }
+  }
+
+  claim if (old self).is_hole(hole) and (old self).is_whole() { @is_whole() }
+
   if leftover is some(rest) {
     if uses_ages(searches) { @by_age.shrink(hole, rest, edit @region) }
     @unindex(searches, hole)
@@ -311,6 +351,18 @@ pub inline fn Heap.allocate(
 
 // The block has to be in use.
 pub inline fn Heap.free(edit self, searches: Searches, start: Offset, merge: Merge) {
+  // Whatever it's merged with, just this block stops being in use.
+  claim every freed: Span {
+    if (old self).is_whole()
+        and (old self).notes_only_holes(searches)
+        and (old self).is_in_use(freed)
+        and freed.start == start {
+      @is_whole() and every other: Span {
+        @is_in_use(other) == ((old self).is_in_use(other) and other != freed)
+      }
+    }
+  }
+
   var hole = @used_block_at(start)
   if merge.joins_above and @hole_at(hole.end()) is some(above) {
     _ = @remove_hole(searches, above)
@@ -339,11 +391,19 @@ pub inline fn Heap.used_block_at(self, start: Offset) -> Span {
 }
 
 pub inline fn Heap.hole_at(self, start: Offset) -> Span? {
+  claim if @is_whole() and result is some(hole) and @has_edge(start) {
+    @is_hole(hole) and hole.start == start
+  }
+
   if start == @size or not @region.is_free_tag(start) { return none }
   @region.block_at(start).span
 }
 
 pub inline fn Heap.hole_before(self, end: Offset) -> Span? {
+  claim if @is_whole() and result is some(hole) and @has_edge(end) {
+    @is_hole(hole) and hole.end() == end
+  }
+
   if end == 0 or not @region.is_free_tag(end - 1) { return none }
   @region.block_before(end).span
 }

@@ -59,6 +59,10 @@ pub inline fn MaxTree.raise(edit self, at: Position, value: u32) {
 
 // The value mustn't be more than the one that was raised there.
 pub inline fn MaxTree.lower(edit self, at: Position, value: u32, upkeep: Upkeep) {
+  claim every other: Position {
+    @get(other) == if other == at { value } else { (old self).get(other) }
+  }
+
   edit page = @pages[at >> 12] else panic("only a position that was raised is lowered")
   var bound = set_lane(edit page.value[row_in_page(0, at)], lane_of(0, at), value)
   bound = set_lane(edit page.value[row_in_page(1, at)], lane_of(1, at), bound)
@@ -144,6 +148,8 @@ inline fn MaxTree.walk(edit self, from: Int, direction: Direction, least: u32) -
 
 // Returns each position whose value isn't 0, in order.
 pub simd fn MaxTree.entries(self) -> List<Entry> {
+  claim every entry in result { @get(entry.position) == entry.value }
+
   simd512.enable()
   var entries = List<Entry>()
   for start in @used_rows(page_levels - 1) {
@@ -187,6 +193,10 @@ pub simd fn MaxTree.clear(edit self) {
 // Returns the first position under each of a level's rows that the bounds above lead to, in order.
 // A tree that was once large has far more rows than that.
 fn MaxTree.used_rows(self, level: Level) -> List<Position> {
+  claim if level >= page_levels - 1 {
+    every start in result { start & 0xfff == 0 }
+  }
+
   if level == @top_level() { return [0] }
   var starts = List<Position>()
   for parent in @used_rows(level + 1) {

@@ -15,7 +15,25 @@ pub const min_noted_size = 6
 
 pub data Block { span: Span, is_free: Bool }
 
-pub type Region { bytes: List<u8> } where bytes.size < 1 << 32
+pub type Region {
+  bytes: List<u8>,
+
+  // The blocks that have been marked, and not written over since. Any other tag is stale.
+  blocks: ProofOnly<List<Block>> = proof_only([]),
+} where bytes.size < 1 << 32
+  claim every block in @blocks { @has_tags(block) }
+  claim every block in @blocks {
+    every other in @blocks { other == block or other.span.is_apart_from(block.span) }
+  }
+
+pub spec fn Region.holds(self, block: Block) -> Bool { @blocks.has(block) }
+
+// Whether a byte belongs to a block that doesn't go past `end`.
+pub spec fn Region.covers(self, at: Int, end: Int) -> Bool {
+  any block: Block {
+    @holds(block) and block.span.start <= at < block.span.end() <= end
+  }
+}
 
 // Only the pages that are written cost memory, so a large region is as cheap to make as a small
 // one.
@@ -24,7 +42,7 @@ pub fn Region.new(size: Offset) -> Region { Region { bytes: List.filled(size, u8
 pub fn Region.size(self) -> Offset { @bytes.size }
 
 // Whether both of the block's tags are in place.
-pub spec fn Region.has_tags(self, block: Block) -> Bool {
+spec fn Region.has_tags(self, block: Block) -> Bool {
   span = block.span
   is_short = span.size <= max_short_size
   tag = Int(block.is_free) + (if is_short { 2 * span.size } else { 0 })
@@ -35,12 +53,6 @@ pub spec fn Region.has_tags(self, block: Block) -> Bool {
     and (is_short
       or (@bytes.load_le32(span.start + 1) == span.size
         and @bytes.load_le32(span.end() - 5) == span.size))
-}
-
-pub proof fn tags_read_back(region: Region, block: Block) {
-  require region.has_tags(block)
-  claim region.block_at(block.span.start) == block
-    and region.block_before(block.span.end()) == block
 }
 
 pub inline fn Region.mark(edit self, block: Block) {
@@ -59,7 +71,14 @@ pub inline fn Region.mark(edit self, block: Block) {
     if (old self).has_tags(other) and other.span.is_apart_from(block.span) { @has_tags(other) }
   }
 
+  // It takes the place of just the blocks that it overlaps.
+  claim every other: Block {
+    @holds(other)
+      == (other == block or ((old self).holds(other) and other.span.is_apart_from(block.span)))
+  }
+
   span = block.span
+  @blocks = proof_only(@blocks.filter(other => other.span.is_apart_from(span)) + [block])
   var tag = u8(Int(block.is_free))
   if span.size <= max_short_size {
     tag += u8(span.size * 2)
@@ -74,6 +93,10 @@ pub inline fn Region.mark(edit self, block: Block) {
 
 // Returns the block that starts at this offset.
 pub inline fn Region.block_at(self, start: Offset) -> Block {
+  claim every block: Block {
+    if @holds(block) and block.span.start == start { result == block }
+  }
+
   tag = @bytes[start]
   size = if tag >= 2 { Int(tag / 2) } else { Int(@bytes.load_le32(start + 1)) }
   Block { span: Span { start, size }, is_free: tag % 2 == 1 }
@@ -81,6 +104,10 @@ pub inline fn Region.block_at(self, start: Offset) -> Block {
 
 // Returns the block that ends at this offset.
 pub inline fn Region.block_before(self, end: Offset) -> Block {
+  claim every block: Block {
+    if @holds(block) and block.span.end() == end { result == block }
+  }
+
   size = @size_before(end)
   Block { span: Span { start: end - size, size }, is_free: @is_free_tag(end - 1) }
 }
@@ -121,6 +148,13 @@ pub inline fn Region.set_note(edit self, hole: Span, note: u32) {
     }
   }
 
+  claim every block: Block {
+    @holds(block)
+      == ((old self).holds(block) and (block.span == hole or block.span.is_apart_from(hole)))
+  }
+
+  @blocks =
+    proof_only(@blocks.filter(block => block.span == hole or block.span.is_apart_from(hole)))
   @bytes.store_le32(note_offset(hole), note)
 }
 
