@@ -98,11 +98,17 @@ pub spec fn Heap.notes_only_holes(self, searches: Searches) -> Bool {
   not uses_ages(searches) or @by_age.notes_only_holes(@region)
 }
 
+spec fn Heap.has_same_blocks_in_use(self, other: Heap) -> Bool {
+  every block: Span { @is_in_use(block) == other.is_in_use(block) }
+}
+
 pub fn Heap.new() -> Heap { Heap {} }
 
 // The bytes aren't cleared, since a tag is written before it's trusted, so this takes the same time
 // for any size of arena.
 pub fn Heap.load(edit self, setup: Setup, layout: Layout) {
+  claim @is_whole()
+
   (@setup, @walks_tags, @steps_left) = (setup, setup.suits_walking(), max_steps_left)
   @lay_out(layout)
 }
@@ -111,6 +117,8 @@ pub fn Heap.load(edit self, setup: Setup, layout: Layout) {
 fn Setup.suits_walking(self) -> Bool { @searches == Searches.only(:next) and not @may_sweep }
 
 simd fn Heap.lay_out(edit self, layout: Layout) {
+  claim @is_whole()
+
   simd512.enable()
   setup = @setup
   if @region.size() < setup.max_size { @region = Region.new(setup.max_size) }
@@ -130,6 +138,8 @@ simd fn Heap.lay_out(edit self, layout: Layout) {
   @unswept.clear()
   var follows_hole = false
   for piece in layout.pieces {
+    invariant @is_whole()
+
     span = Span { start: @size, size: piece.size }
     if piece.freed_at == 0 {
       @region.mark(Block { span, is_free: false })
@@ -171,6 +181,19 @@ pub fn Heap.narrow(edit self, setup: Setup) {
 
 // Moves the heap's end, by changing the size of its last block.
 pub simd fn Heap.resize(edit self, size: Offset) {
+  // Every block in use keeps its place, and only the last one's size changes.
+  claim if (old self).is_whole() {
+    @is_whole() and every block: Span {
+      if (old self).is_in_use(block) {
+        if block.end() < old @size {
+          @is_in_use(block)
+        } else {
+          block.start < size and @is_in_use(Span { ..block, size: size - block.start })
+        }
+      }
+    }
+  }
+
   simd512.enable()
   if size == @size { return }
   if @rover == @size { @rover = 0 }
@@ -427,9 +450,22 @@ pub fn Heap.sweep(edit self) {
 
 // Makes one hole of all those that touch this one. It's as new as its newest part.
 simd fn Heap.join_group(edit self, hole: Span) -> Span {
+  claim if (old self).is_whole() and (old self).is_hole(hole) {
+    @is_whole() and @has_same_blocks_in_use(old self)
+  }
+
   simd512.enable()
   var group = hole, age = @remove_hole(@setup.searches, hole)
   while (@hole_before(group.start) else @hole_at(group.end())) is some(neighbor) {
+    invariant if (old self).is_whole() and (old self).is_hole(hole) {
+      @has_edge(group.start)
+        and group.end() <= @size
+        and @has_edge(group.end())
+        and every block: Span {
+          if @is_in_use(block) { block.is_apart_from(group) }
+        }
+    }
+
     age = max(age, @remove_hole(@setup.searches, neighbor))
     group = group.joined_with(neighbor)
   }
