@@ -96,6 +96,70 @@ test "agrees with the model, and never hands out bytes that are in use or outsid
   }
 }
 
+fn Heap.tagged_holes(self) -> List<Span> {
+  var holes = List<Span>(), at: Offset = 0
+  while at < @size {
+    block = @region.block_at(at)
+    at = block.span.end()
+    expect at <= @size and @region.block_before(at) == block
+    if block.is_free { holes.push(block.span) }
+  }
+
+  holes
+}
+
+fn Heap.expect_real_holes(edit self, rules: Candidate, size: Offset) {
+  (holes, searches) = (@tagged_holes(), @setup.searches)
+  var indexed = List<Span>()
+  if uses_ages(searches) {
+    @by_age.each_hole((hole, _) => indexed.push(hole))
+    expect indexed == holes
+  } else if @uses_addresses(searches) {
+    @by_address.each_hole(hole => indexed.push(hole))
+    expect indexed == holes.filter(hole => hole.size >= rules.block_size(1))
+  }
+
+  fitting = holes.filter(hole => hole.size >= size)
+  found = @find_hole(rules.search, size)
+  expect if found is some(hole) { fitting.has(hole) } else { fitting.is_empty() }
+
+  // Wherever a log says that the block went, no stale tag passes for the search's hole.
+  for start in 0..@size - size + 1 {
+    if @agreed_hole(searches, Span { start, size }, rules.carve) is some(hole) {
+      expect hole == found
+    }
+  }
+}
+
+// The claims on `allocate` and `free` take this for granted.
+test "the indexes hold only real holes, and a search finds nothing else" {
+  (search, merge, carve) = (each(Search.all), each(Merge.all), each(End.all))
+  var rng = random.new(Int(search) * 100 + Int(merge) * 10 + Int(carve))
+  var solo = Solo.new(plain, Arena { base: 0, size: 0 })
+  for alignment in [64, 1, 16, 8] {
+    rules = Candidate {
+      header: rng.below(2 * alignment),
+      alignment,
+      search,
+      split: alignment * rng.between(1, 3),
+      carve,
+      merge,
+    }
+
+    solo.restart(rules, Arena { base: rng.below(100), size: 500 + rng.below(40 * alignment) })
+    var live = List<Int>()
+    for _ in 0..200 {
+      if not live.is_empty() and rng.chance(0.45) {
+        solo.free(live.swap_remove(rng.below(live.size)))
+      } else if solo.allocate(rng.below(60)) is some(address) {
+        live.push(address)
+      }
+
+      solo.heap.expect_real_holes(rules, rules.block_size(rng.below(60)))
+    }
+  }
+}
+
 test "next fit starts to use an index once its searches grow long" {
   freed = List.filled_by(100, at => 2 * at)
   var solo = heap_with(
