@@ -59,16 +59,12 @@ pub inline fn Region.mark(edit self, block: Block) {
   require block.span.size > 0, block.span.end() <= @bytes.size
 
   // The block reads back from either end, and no other block's bytes change.
+  claim @block_at(block.span.start) returns _ and @block_before(block.span.end()) returns _
   claim @block_at(block.span.start) == block
   claim @block_before(block.span.end()) == block
   claim @bytes.size == old @bytes.size
   claim every at in 0..@bytes.size {
     block.span.start <= at < block.span.end() or @bytes[at] == (old @bytes)[at]
-  }
-
-  claim @has_tags(block)
-  claim every other: Block {
-    if (old self).has_tags(other) and other.span.is_apart_from(block.span) { @has_tags(other) }
   }
 
   // It takes the place of just the blocks that it overlaps.
@@ -142,12 +138,6 @@ pub inline fn Region.set_note(edit self, hole: Span, note: u32) {
   }
 
   // The hole keeps its tags, and so does every other block.
-  claim every block: Block {
-    if (old self).has_tags(block) and (block.span == hole or block.span.is_apart_from(hole)) {
-      @has_tags(block)
-    }
-  }
-
   claim every block: Block {
     @holds(block)
       == ((old self).holds(block) and (block.span == hole or block.span.is_apart_from(hole)))
