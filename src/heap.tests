@@ -160,6 +160,31 @@ test "the indexes hold only real holes, and a search finds nothing else" {
   }
 }
 
+test "a choice or a refusal that slack is said not to change is the same on each longer heap" {
+  rules = Candidate { ..plain, search: each(Search.all) }
+  (last_size, freed) = (each(1..16), each([0, 13], [13, 0]))
+  var heap = heap_with(rules, [12, 1, last_size], freed).heap
+  heap.load(Setup { ..heap.setup, max_size: 64 }, Layout { ..heap.save(), rover: each(0, 13) })
+  searches = heap.setup.searches
+  for size in 1..20 {
+    for slack in 1..8 {
+      found = heap.find_hole(rules.search, size)
+      is_settled = if found is some(hole) {
+        not heap.slack_could_matter(searches, hole, size, slack)
+      } else {
+        heap.surely_refuses(searches, size, slack)
+      }
+
+      if not is_settled { continue }
+      var longer = copy heap
+      for extra in 1..=slack {
+        longer.resize(heap.size + extra)
+        expect longer.find_hole(rules.search, size)?.start == found?.start
+      }
+    }
+  }
+}
+
 test "next fit starts to use an index once its searches grow long" {
   freed = List.filled_by(100, at => 2 * at)
   var solo = heap_with(

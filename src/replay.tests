@@ -306,6 +306,20 @@ test "dropping some candidates partway doesn't change what becomes of the others
   expect Set.of(replay.survivors().flat_map(members)) == Set.of(expected.flat_map(members))
 }
 
+test "the heap grows when the candidates with the shortest one are dropped" {
+  all = Limits { header: 4, alignment: 4, split: 4 }.bundles()
+    .filter(bundle => bundle.alignment == 4 and bundle.carve is :low and bundle.header > 0)
+  longest = all.filter(bundle => bundle.header == 4)
+  var replay =
+    replay_in_batches(all, Arena { base: 64, size: 40 }, [Call { request: 4, address: 68 }], 1)
+  replay.keep_only(BundleSet.of(longest))
+
+  var rest = Calls.new()
+  rest.extend(2, [28], [76])
+  replay.run(rest)
+  expect replay.survivors() == longest
+}
+
 // An earlier file may end before this one's first line has been read.
 test "candidates can be dropped before the first restart, in a heap that has been used" {
   arena = Arena { base: 64, size: 200 }

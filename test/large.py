@@ -100,6 +100,12 @@ report = run("", 1, "round.log", *["stack.log"] * 3, "wrong.log", *["stack.log"]
 assert report[1].startswith("The longest match is 5,000,000 calls, by 7 candidates."), report
 assert report[2] == "wrong.log:1000002: alloc 1 -> 0x0", report
 
+# A bad line is reported even when it's far into a file, and no candidate is left to replay it.
+write("bad.log", log + "alloc 1 => 0\n")
+result = subprocess.run([os.environ["PROGRAM"], "wrong.log", *["stack.log"] * 8, "bad.log"], capture_output=True, text=True)
+assert (result.returncode, result.stdout) == (2, ""), result
+assert result.stderr.startswith("guess-allocator: bad.log:1000002: expected"), result
+
 # Every candidate within the widest limits survives, on the largest heap.
 widest = "--max-header 1024 --max-alignment 4096 --max-split 65536".split()
 report = run("heap 0 0xffffffff\n", 0, *widest)
