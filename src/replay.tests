@@ -314,10 +314,12 @@ test "the heap grows when the candidates with the shortest one are dropped" {
     replay_in_batches(all, Arena { base: 64, size: 40 }, [Call { request: 4, address: 68 }], 1)
   replay.keep_only(BundleSet.of(longest))
 
+  // Only the longest heap has room for this.
   var rest = Calls.new()
-  rest.extend(2, [28], [76])
+  logged = each(76, refused)
+  rest.extend(2, [28], [logged])
   replay.run(rest)
-  expect replay.survivors() == longest
+  expect replay.survivors() == longest.filter(_ => logged != refused)
 }
 
 // An earlier file may end before this one's first line has been read.
