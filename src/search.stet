@@ -106,7 +106,13 @@ pub fn Limits.bundles(self) -> List<Bundle> {
   bundles
 }
 
-pub fn Evidence.new(limits: Limits) -> Evidence { Evidence { survivors: limits.bundles() } }
+pub fn Evidence.new(limits: Limits) -> Evidence {
+  claim every candidate: Candidate {
+    copies(result.survivors, candidate) == Int(limits.has(candidate))
+  }
+
+  Evidence { survivors: limits.bundles() }
+}
 
 // Adds the next file, which has to have been tried on at least the survivors so far.
 pub fn Evidence.add(edit self, outcome: Outcome) {
@@ -144,8 +150,9 @@ pub fn Evidence.findings(self) -> Findings {
   claim if @longest_match is some(longest) {
     result == longest.findings
   } else {
-    every candidate: Candidate {
-      result.copies_giving(candidate, none) == copies(@survivors, candidate)
+    every candidate: Candidate, answer: Answer {
+      result.copies_giving(candidate, answer)
+        == if answer is none { copies(@survivors, candidate) } else { 0 }
     }
   }
 
@@ -165,7 +172,8 @@ spec fn is_longest(longest: LongestMatch, earlier: [Bundle], outcome: Outcome) -
     // It lists just those that did, each with what it gave.
     and (every candidate: Candidate, answer: Answer {
       longest.findings.copies_giving(candidate, answer)
-        == copies(earlier, candidate) * copies_dropped_at(last, outcome.dropouts, candidate, answer)
+        == copies(earlier, candidate)
+          * copies_dropped_at(last.matched, outcome.dropouts, candidate, answer)
     })
 }
 
@@ -176,12 +184,12 @@ spec fn has_any_of(group: Dropouts, bundles: [Bundle]) -> Bool {
 }
 
 spec fn copies_dropped_at(
-  mismatch: Mismatch,
+  matched: Size,
   dropouts: [Dropouts],
   candidate: Candidate,
   answer: Answer,
 ) -> Int {
-  dropouts.sum(group => if group.mismatch == mismatch {
+  dropouts.sum(group => if group.mismatch.matched == matched {
     copies_giving(group.answers, candidate, answer)
   } else {
     0
@@ -212,25 +220,26 @@ fn find_longest_match(earlier: [Bundle], earlier_calls: Size, outcome: Outcome) 
   }
 
   last = furthest else panic("the earlier survivors all dropped out")
-  findings = Findings.of(earlier_calls + last.matched, answers_at(last, outcome.dropouts, kept))
+  findings =
+    Findings.of(earlier_calls + last.matched, answers_at(last.matched, outcome.dropouts, kept))
   LongestMatch { file_name: outcome.file_name, mismatch: last, findings }
 }
 
-// Returns those of the kept candidates that dropped out at this call, with what each gave.
-fn answers_at(mismatch: Mismatch, dropouts: [Dropouts], kept: BundleSet) -> List<(Bundle, Answer)> {
+// Returns those of the kept candidates that dropped out after this many calls, with what each gave.
+fn answers_at(matched: Size, dropouts: [Dropouts], kept: BundleSet) -> List<(Bundle, Answer)> {
   claim every candidate: Candidate, answer: Answer {
     copies_giving(result, candidate, answer)
-      == kept.copies(candidate) * copies_dropped_at(mismatch, dropouts, candidate, answer)
+      == kept.copies(candidate) * copies_dropped_at(matched, dropouts, candidate, answer)
   }
 
   var answers = List<(Bundle, Answer)>()
   for i, group in dropouts {
     invariant every candidate: Candidate, answer: Answer {
       copies_giving(answers, candidate, answer)
-        == kept.copies(candidate) * copies_dropped_at(mismatch, dropouts[..i], candidate, answer)
+        == kept.copies(candidate) * copies_dropped_at(matched, dropouts[..i], candidate, answer)
     }
 
-    if group.mismatch == mismatch { answers.append(kept.common_answers(group.answers)) }
+    if group.mismatch.matched == matched { answers.append(kept.common_answers(group.answers)) }
   }
 
   answers

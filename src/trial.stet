@@ -38,6 +38,11 @@ pub fn Trial.new(
 }
 
 pub fn Trial.keep_only(edit self, candidates: [Bundle]) {
+  claim every candidate: Candidate {
+    @replay.copies_surviving(candidate)
+      == copies(candidates, candidate) * (old @replay).copies_surviving(candidate)
+  }
+
   @replay.keep_only(BundleSet.of(candidates))
 }
 
