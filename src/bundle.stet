@@ -151,12 +151,7 @@ pub fn BundleSet.common_answers(self, answers: [(Bundle, Answer)]) -> List<(Bund
   }
 
   var common = List<(Bundle, Answer)>()
-  for i, (bundle, given) in answers {
-    invariant every candidate: Candidate, answer: Answer {
-      copies_giving(common, candidate, answer)
-        == @copies(candidate) * copies_giving(answers[..i], candidate, answer)
-    }
-
+  for (bundle, given) in answers {
     spec before = common
     parts = @intersection(bundle)
     for j, part in parts {

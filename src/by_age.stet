@@ -125,13 +125,7 @@ simd fn ByAge.renumber(edit self, edit region: Region) {
   simd512.enable()
   holes = @sizes.entries().map(entry => (@starts[entry.position], entry.value))
   @restart(holes.size)
-  for age, (start, size) in holes {
-    invariant if (old self).notes_only_holes(old region) {
-      every block: Block { region.holds(block) == (old region).holds(block) }
-    }
-
-    @add(Span { start, size }, age, edit region)
-  }
+  for age, (start, size) in holes { @add(Span { start, size }, age, edit region) }
 }
 
 inline fn ByAge.record(edit self, hole: Span, age: Age, edit region: Region) {

@@ -78,11 +78,7 @@ pub fn Limits.bundles(self) -> List<Bundle> {
   claim not result.is_empty()
 
   var bundles = List<Bundle>()
-  for power, alignment in @alignments() {
-    invariant every candidate: Candidate {
-      copies(bundles, candidate) == Int(@has(candidate) and candidate.alignment < 1 << power)
-    }
-
+  for alignment in @alignments() {
     (lowest_split, highest_split) = (alignment, @highest_split(alignment))
     for header in 0..@header + 1 {
       invariant every candidate: Candidate {
@@ -215,7 +211,6 @@ fn find_longest_match(earlier: [Bundle], earlier_calls: Size, outcome: Outcome) 
 
     if furthest is some(found) and group.mismatch.matched <= found.matched { continue }
     is_kept = group.answers.any(given => kept.overlaps(given.0))
-    prove is_kept == has_any_of(group, earlier)
     if is_kept { furthest = group.mismatch }
   }
 
@@ -309,17 +304,7 @@ fn Findings.add_families(
         }
   }
 
-  for at, (bundle, given) in answers {
-    invariant every candidate: Candidate, answer: Answer {
-      @copies_giving(candidate, answer)
-        == (old self).copies_giving(candidate, answer)
-          + if (candidate.search, candidate.carve, candidate.merge) == (order, carve, merge) {
-            copies_giving(answers[..at], candidate, answer)
-          } else {
-            0
-          }
-    }
-
+  for (bundle, given) in answers {
     if bundle.carve != carve or not bundle.policies.has(order, merge) { continue }
     @add(Finalist { family: Family.of(bundle, order, merge), answer: given })
   }

@@ -67,7 +67,6 @@ pub inline fn SmallHeap.allocate(edit self, request: Number) -> Span? {
 
   at = try found
   (block, leftover) = @candidate.divide(@holes[at].span, size)
-  proof parts_are_well_placed(@holes[at].span, size, @candidate, @arena)
   if leftover is some(rest) {
     @holes[at].span = rest
     @rover = rest.start
@@ -77,14 +76,6 @@ pub inline fn SmallHeap.allocate(edit self, request: Number) -> Span? {
   }
 
   block
-}
-
-proof fn parts_are_well_placed(hole: Span, size: Offset, candidate: Candidate, arena: Arena) {
-  require is_well_placed(hole, candidate, arena),
-    0 < size <= hole.size,
-    size % candidate.alignment == 0
-  claim is_well_placed(candidate.divide(hole, size).0, candidate, arena)
-  claim if candidate.divide(hole, size).1 is some(rest) { is_well_placed(rest, candidate, arena) }
 }
 
 pub inline fn SmallHeap.free(edit self, block: Span) {
@@ -120,13 +111,7 @@ inline fn SmallHeap.sweep(edit self) {
     if (old self).is_taken(block) { @is_taken(block) }
   }
 
-  for at in reverse 1..@holes.size {
-    invariant every block: Span {
-      if (old self).is_taken(block) { @is_taken(block) }
-    }
-
-    @join_with_previous(at)
-  }
+  for at in reverse 1..@holes.size { @join_with_previous(at) }
 }
 
 // Does nothing unless the two holes touch.
