@@ -270,6 +270,33 @@ test "candidates part ways when the size of the last hole changes a search's cho
   expect Set.of(replay_in_batches(bundles, arena, played, 4).survivors()) == Set.of(expected)
 }
 
+// The candidates that are aligned to 32 share this heap, and its last block is only 16 bytes long.
+test "next fit wraps around after it takes a heap's last block" {
+  console = Candidate {
+    header: 4,
+    alignment: 16,
+    search: :next,
+    split: 16,
+    carve: :low,
+    merge: :off,
+  }
+
+  (first, last) = (0x8001_0020, 0x8001_1000)
+  logged = each(first, last)
+  played = [
+    Call { request: 15, address: first },
+    Call { request: 4024, address: first + 32 },
+    Call { request: 1, address: last },
+    Call { request: freeing, address: last },
+    Call { request: freeing, address: first },
+    Call { request: 1, address: logged },
+  ]
+
+  arena = Arena { base: 0x8001_0018, size: 4096 }
+  replay = replay_in_batches(default_limits.bundles(), arena, played, played.size)
+  expect replay.survivors().any(bundle => members(bundle).has(console)) == (logged == first)
+}
+
 test "a cohort divides over a leftover, and is reunited when that's merged" {
   policies = Policies.all().with_merge(:both)
   bundle = Bundle {
