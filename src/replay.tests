@@ -11,8 +11,9 @@ type Game = any_size | round_sizes | round_sizes_in_a_stack
 
 data Call { request: Int, address: Int }
 
-// Requests are a few units long, and a round size is a multiple of the unit.
-data Scale { unit: Int = 4, calls: Int = 80, max_live: Int = 10 }
+// Requests are a few units long, and a round size is a multiple of the unit. If any `requests` are
+// listed, the game makes only those.
+data Scale { unit: Int = 4, calls: Int = 80, max_live: Int = 10, requests: List<Int> = [] }
 
 // The heap is small, so that the game often reaches its end.
 fn play(
@@ -33,8 +34,9 @@ fn play(
       continue
     }
 
-    request = rng.below(scale.unit * (if rng.chance(0.8) { 4 } else { 15 }))
-      .round_up(if game is :any_size { 1 } else { scale.unit })
+    request = rng.choice(scale.requests)
+      else rng.below(scale.unit * (if rng.chance(0.8) { 4 } else { 15 }))
+        .round_up(if game is :any_size { 1 } else { scale.unit })
     answer = model.allocate(request)
     if answer is some(address) { live.push(address) }
     played.push(Call { request, address: answer else refused })
@@ -211,6 +213,33 @@ test "the default candidates agree with the model, on real consoles with heaps o
   game: Game = if rng.chance(0.5) { :any_size } else { :round_sizes }
   scale = Scale { unit: 1024, calls: 2000, max_live: 1200 }
   expect_real_outcomes(game, console, scale, edit rng, max_compared: 1)
+}
+
+// The games above soon rule out all alignments but one. This one asks for sizes that keep several
+// in one cohort, and fills a heap whose end each of them trims in its own way.
+test "a candidate gets as far as it does alone, whichever others share its heap" {
+  set_time_limit(120s)
+  (order, unit, carve) = (each(Search.all), each(4, 8, 32), each(End.all))
+  var rng = random.new(Int(order) * 100 + unit)
+  all = Limits { header: unit / 2, alignment: unit, split: 1 }.bundles()
+    .filter(bundle => bundle.alignment >= unit / 2 and bundle.carve == carve)
+  for _ in 0..1000 {
+    (first_address, max_header) = (0x8001_0000, rng.below(unit / 2))
+    arena = Arena { base: first_address - max_header, size: rng.between(unit, 4 * unit) }
+    alike = all.filter(bundle => bundle.first_address(arena) == first_address)
+    if alike.is_empty() { continue }
+
+    sharing = rng.sample(alike, min(alike.size, rng.between(2, 6)))
+    console = Candidate { ..sharing[0].example(), search: order, merge: Merge.all[rng.below(5)] }
+    requests: List<Int> = [1, unit - max_header, 2 * unit - max_header]
+    played = play(:any_size, console, arena, edit rng, Scale { calls: 20, max_live: 4, requests })
+    replay = replay_in_batches(sharing, arena, played, 1 + rng.below(played.size))
+    for (bundle, matched, answer) in replay.outcomes() {
+      for candidate in members(bundle) {
+        expect model_match(candidate, arena, played) == (matched, answer)
+      }
+    }
+  }
 }
 
 // A replay starts from the logged address, and the tags of earlier blocks still lie in its holes.
