@@ -53,6 +53,9 @@ pub inline fn ByAddress.has_fit_beyond(
 
 // Returns the nearest hole of at least this size. `from` mustn't be inside a hole.
 pub inline fn ByAddress.find(edit self, from: Offset, direction: Direction, size: Offset) -> Span? {
+  // From between two granules, a search upward could return the small hole that ends there.
+  require direction is :down or from & ((1 << @granule_shift) - 1) == 0
+
   cell = try @tree.find(from >> @cell_shift, direction, try u32.of(size << @place_bits))
   @hole_in(cell, @tree.get(cell))
 }

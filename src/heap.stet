@@ -39,7 +39,8 @@ pub type Heap {
   by_age: ByAge = ByAge.new(),
   by_size: BySize = BySize.new(),
 
-  // Where the last search stopped, or the start of the hole that has since covered that point.
+  // Where the last search stopped, or the start of the hole that has since covered that point. It's
+  // always a block's start, and never the heap's end, which needn't be a multiple of the granule.
   rover: Offset = 0,
 
   // Next fit usually finds a hole within a few blocks, so it does without an index until it runs
@@ -163,9 +164,7 @@ pub fn Heap.save(self) -> Layout {
   }
 
   @read_pieces(edit at, @size, edit pieces)
-
-  // A search from the heap's end wraps around at once.
-  Layout { pieces, rover: if @setup.searches.has(:next) and @rover < @size { @rover } else { 0 } }
+  Layout { pieces, rover: if @setup.searches.has(:next) { @rover } else { 0 } }
 }
 
 // Carries on with only some of the candidates.
@@ -196,7 +195,6 @@ pub simd fn Heap.resize(edit self, size: Offset) {
 
   simd512.enable()
   if size == @size { return }
-  if @rover == @size { @rover = 0 }
   last = @region.block_before(@size)
   span = Span { start: last.span.start, size: size - last.span.start }
   @size = size
@@ -366,7 +364,7 @@ pub inline fn Heap.allocate(
     @rover = rest.start
   } else {
     _ = @remove_hole(searches, hole)
-    @rover = hole.end()
+    @rover = if hole.end() == @size { 0 } else { hole.end() }
   }
 
   @region.mark(Block { span: block, is_free: false })
