@@ -100,6 +100,16 @@ test "it says so when no experiment is found" with scenarios {
   })
 }
 
+test "an experiment is suggested when just a few of the survivors act differently" with scenarios {
+  // A threshold of 63 leaves room for a second block of 1 byte, and the higher ones don't.
+  log = "heap 0 64\nalloc 1 -> 0\nfree 0\nalloc 2 -> 0\nalloc 1 -> refused"
+  with_tool(() => {
+    result = run_command("", input: log)
+    expect result.stdout.starts_with("27,174 of")
+    expect result.stdout.contains("To tell them apart")
+  })
+}
+
 test "with no survivor, the longest match is shown" with scenarios {
   with_tool(() => {
     expect run_command("", input: "{level_log}\nalloc 1 -> refused\nalloc 1 -> 0")
