@@ -83,6 +83,50 @@ test "nothing is suggested for one survivor, or for several that always act alik
     is none
 }
 
+test "one survivor that differs is found among millions that act alike" {
+  // A threshold of the heap's whole size never splits it, so no other rule shows.
+  var rng = random.new(each(0..4)), survivors = List<Family>()
+  for alignment in [1, 2, 4, 8] {
+    for order in Search.all {
+      for carve in End.all {
+        for merge in Merge.all {
+          lowest = Candidate {
+            header: 0,
+            alignment,
+            search: order,
+            split: arena.size,
+            carve,
+            merge,
+          }
+
+          survivors.push(Family { lowest, highest_split: 65536 })
+        }
+      }
+    }
+  }
+
+  expect suggest(survivors, [arena]) is none
+
+  at = rng.below(survivors.size)
+  usual = survivors[at].lowest
+  odd = each(
+    Candidate { ..usual, split: usual.split - usual.alignment },
+    Candidate { ..usual, header: 1 },
+  )
+  if odd.header == 0 { survivors[at].lowest = odd } else { survivors.push(alone(odd)) }
+  experiment = try suggest(survivors, [arena])
+  expect experiment.forecasts.any(forecast => forecast.candidate == odd)
+}
+
+test "the highest threshold is found when it's the only one that acts differently" {
+  // The heap has room for two of the smallest blocks, and a smaller leftover is never seen.
+  lowest = Candidate { ..plain, header: each(100, 500, 1000), alignment: 1, split: 1 }
+  smallest_block = lowest.block_size(1)
+  small = Arena { ..arena, size: 2 * smallest_block }
+  expect suggest([Family { lowest, highest_split: smallest_block }], [small]) is none
+  expect suggest([Family { lowest, highest_split: smallest_block + 1 }], [small]) is not none
+}
+
 test "a heap on which they differ is found among those on which they don't" {
   survivors = [alone(plain), alone(Candidate { ..plain, merge: :off })]
   experiment =
