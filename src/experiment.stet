@@ -11,6 +11,8 @@ const max_steps = 12
 // Scripts are scored on this many survivors, since there can be millions.
 const max_panel_size = 32
 const panel_count = 10
+const families_per_panel = (max_panel_size - 1) / 2
+const max_end_families = 1000
 const tries_per_panel = 3000
 const tries_per_pass = 16
 
@@ -39,6 +41,12 @@ pub fn suggest(survivors: [Family], arenas: [Arena]) -> Experiment? {
   var rng = random.new(1)
   for _ in 0..panel_count {
     panel = choose_panel(survivors, edit rng)
+    if confirm(best_script(panel, arenas, edit rng), panel, survivors) is some(experiment) {
+      return experiment
+    }
+  }
+
+  for panel in end_panels(survivors, edit rng) {
     if confirm(best_script(panel, arenas, edit rng), panel, survivors) is some(experiment) {
       return experiment
     }
@@ -103,6 +111,17 @@ fn choose_panel(survivors: [Family], edit rng: Rng) -> List<Candidate> {
   }
 
   panel.keys()
+}
+
+// A sample can miss a few survivors that differ from all the rest. So these panels have each
+// family's lowest and highest thresholds, if there aren't too many. One survivor is on them all, in
+// case each panel agrees within itself.
+fn end_panels(survivors: [Family], edit rng: Rng) -> List<List<Candidate>> {
+  families = rng.sample(survivors, min(survivors.size, max_end_families))
+  families.chunks(families_per_panel).map(group => {
+    [survivors[0].lowest]
+      + group.flat_map(family => [family.lowest, family.member(family.size() - 1)])
+  })
 }
 
 // Returns the script that left the fewest ties in the panel, and of those the shortest.
