@@ -70,6 +70,10 @@ test "a bad line is reported with its number" {
   expect parse("heap 0 64\nalloc 1 -> 8\n{line}\n") fails BadLine { line_number: 3, problem }
 }
 
+test "a comment doesn't hide the lines after it, in a log whose lines end with CR alone" {
+  expect parse("heap 0 64 # boot\ralloc 1 -> 999\r") fails BadLine { line_number: 1, .. }
+}
+
 test "each file has to begin with its heap" {
   expect parse("# nothing\n") fails BadLine { line_number: 1, problem: :no_heap }
   expect parse("\nalloc 1 -> 0") fails BadLine { line_number: 2, problem: :no_heap }
