@@ -74,6 +74,23 @@ test "a comment doesn't hide the lines after it, in a log whose lines end with C
   expect parse("heap 0 64 # boot\ralloc 1 -> 999\r") fails BadLine { line_number: 1, .. }
 }
 
+test "however its lines end, a log is either rejected or read in full" {
+  endings = ["\n", "\r\n", "\n\r", "\r\r\n", "\r"]
+  var text = "", has_lone_return = false
+  for line in ["heap 0 64", "alloc 1 -> 0x8", "free 0x8"] {
+    ending = endings[each(0..endings.size)]
+    text.add("{line}{each("", " # note")}{ending}")
+    if ending == "\r" { has_lone_return = true }
+  }
+
+  parsed = parse(text) catch _ {
+    expect has_lone_return
+    return
+  }
+
+  expect parsed.events == [:start(Arena { base: 0, size: 64 }), :allocate(1, 8), :free(8)]
+}
+
 test "each file has to begin with its heap" {
   expect parse("# nothing\n") fails BadLine { line_number: 1, problem: :no_heap }
   expect parse("\nalloc 1 -> 0") fails BadLine { line_number: 2, problem: :no_heap }
