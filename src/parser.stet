@@ -14,6 +14,7 @@ pub type Event = start(Arena) | allocate(Number, Answer) | free(Number)
 pub table Problem | message: Str {
   unknown_line    | "expected `heap BASE SIZE`, `alloc SIZE -> ADDRESS`, `alloc SIZE -> refused` or `free ADDRESS`"
   bad_number      | "expected a number below 2^62, in decimal or with 0x in hexadecimal"
+  lone_return     | "a line has to end with LF or CR LF, and not with CR alone"
   heap_too_large  | "a heap has to be smaller than 4 GiB"
   no_heap         | "a log has to begin with `heap BASE SIZE`"
   not_allocated   | "this address isn't allocated, so it can't be freed"
@@ -106,6 +107,8 @@ fn add_calls(
 
 // Returns none for a line that has only blanks or a comment.
 fn parse_line(line: [u8]) -> Event? fails Problem {
+  // Whatever follows a lone CR would otherwise be lost in a comment.
+  if line.trim().has('\r') { fail :lone_return }
   match line.cut('#').0.words().list() {
     [] => none
     ["heap", base, size] => :start(Arena {

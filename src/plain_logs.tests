@@ -68,6 +68,7 @@ pub fn Logs.arenas(self) -> List<Arena> {
 
 // Returns none for a line that has only blanks or a comment.
 fn parse_line(line: [u8]) -> Event? fails Problem {
+  if line.trim().has('\r') { fail :lone_return }
   match line.cut('#').0.words().list() {
     [] => none
     ["heap", base, size] => :start(Arena {
