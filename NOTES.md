@@ -10,6 +10,16 @@ were chosen. These are the guesses most likely to be wrong for a real log:
 - **What does a request for 0 bytes do?** Here it's treated as a request for 1.
 - **What does a double free do?** Here the log is rejected, since no rule says what would follow.
 
+SPEC.md sets no limits on time or memory, and doesn't say when an experiment may be missing:
+
+- **Must an experiment be found whenever one exists?** Here the search is bounded, and the report says
+  when it finds none. A complete search would have to try every survivor on every short script.
+- **Is up to 25 seconds for a million repetitive calls acceptable?** Here survivors that disagree
+  about a call are asked about it one group at a time, however often it's repeated. Remembering their
+  answers would be quicker, but it's more state that could go wrong.
+- **Will heaps of gigabytes be logged?** Here each open file has a region as large as its heap, with up
+  to seven open on four cores, so memory could run out. Opening fewer would be slower.
+
 ## Rules that must always hold
 1. A candidate that's reported gives every address and every refusal in my logs, exactly.
 2. No candidate that fits my logs is left out of the report.
@@ -27,6 +37,7 @@ were chosen. These are the guesses most likely to be wrong for a real log:
 - `below` and `above` join one neighbor, and not a whole series. A leftover joins nothing as it's made.
 - With `deferred`, the holes stay joined even if the request is still refused.
 - A `--max-split` that isn't a multiple of an alignment is rounded up to one.
+- A CR at either end of a line is ignored. One inside a line, even in a comment, makes it a bad line.
 - A logged address that's outside the heap, or already in use, is a mismatch and not a bad line.
 - The longest match is counted across the files in the order given, from the first. If several files
   are bad, the earliest one's error is reported.
