@@ -17,8 +17,8 @@ SPEC.md sets no limits on time or memory, and doesn't say when an experiment may
 - **Is up to 25 seconds for a million repetitive calls acceptable?** Here survivors that disagree
   about a call are asked about it one group at a time, however often it's repeated. Remembering their
   answers would be quicker, but it's more state that could go wrong.
-- **Will heaps of gigabytes be logged?** Here each open file has a region as large as its heap, with up
-  to seven open on four cores, so memory could run out. Opening fewer would be slower.
+- **Will heaps of gigabytes be logged?** Here each open file has a region as large as its heap, and
+  several are open at once, so memory could run out. Opening fewer would be slower.
 
 ## Rules that must always hold
 1. A candidate that's reported gives every address and every refusal in my logs, exactly.
