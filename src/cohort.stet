@@ -68,7 +68,7 @@ pub fn Cohort.within(self, others: BundleSet) -> Cohort? {
 // Fits the heap of a larger cohort to this part of it.
 pub fn Cohort.take_over(self, edit heap: Heap) {
   heap.narrow(@terms.setup)
-  heap.resize(@terms.heap_size)
+  heap.move_end(@terms.heap_size)
 }
 
 // Asks each candidate what it would do with a request, and leaves the heap as it was.
@@ -81,7 +81,7 @@ pub fn Cohort.vote_on_request(self, request: Number, logged: Answer, edit heap: 
       votes.cast_by(candidate) == copies(@bundles[..at], candidate)
     }
 
-    heap.resize(bundle.heap_size(@arena))
+    heap.move_end(bundle.heap_size(@arena))
     size = bundle.example().block_size(request)
     choices.clear()
     for asked, search in Search.all {
@@ -113,7 +113,7 @@ pub fn Cohort.vote_on_request(self, request: Number, logged: Answer, edit heap: 
     }
   }
 
-  heap.resize(@terms.heap_size)
+  heap.move_end(@terms.heap_size)
   votes
 }
 

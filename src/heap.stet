@@ -179,7 +179,7 @@ pub fn Heap.narrow(edit self, setup: Setup) {
 }
 
 // Moves the heap's end, by changing the size of its last block.
-pub simd fn Heap.resize(edit self, size: Offset) {
+pub simd fn Heap.move_end(edit self, size: Offset) {
   // Every block in use keeps its place, and only the last one's size changes.
   claim if (old self).is_whole() {
     @is_whole() and every block: Span {

@@ -178,7 +178,7 @@ test "a choice or a refusal that slack is said not to change is the same on each
       if not is_settled { continue }
       var longer = copy heap
       for extra in 1..=slack {
-        longer.resize(heap.size + extra)
+        longer.move_end(heap.size + extra)
         expect longer.find_hole(rules.search, size)?.start == found?.start
       }
     }

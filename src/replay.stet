@@ -167,7 +167,7 @@ pub fn Replay.run(edit self, calls: Calls) {
     }
 
     @heap.load(next.cohort.terms.setup, next.start.layout.value)
-    @heap.resize(next.cohort.terms.heap_size)
+    @heap.move_end(next.cohort.terms.heap_size)
     reached_end = @advance(next.cohort, calls, next.start)
     arrivals += Int(reached_end is not none)
   }
