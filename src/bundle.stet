@@ -48,6 +48,7 @@ pub fn Bundle.example(self) -> Candidate {
     split: @lowest_split,
     carve: @carve,
     merge,
+    resize: :move,
   }
 }
 

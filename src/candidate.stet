@@ -1,4 +1,4 @@
-// A candidate is one guess at the console's allocator. This module has its six rules, and the
+// A candidate is one guess at the console's allocator. This module has its seven rules, and the
 // arithmetic that follows from them.
 
 // An address or a requested size. The limit leaves room to add a header or an offset to one.
@@ -43,6 +43,13 @@ pub table Merge | joins_below: Bool | joins_above: Bool {
   deferred      | false             | false
 }
 
+// What becomes of a block that's resized.
+pub type Resize =
+  | move  // It always moves.
+  | keep  // It's left alone if it's large enough, and otherwise moves.
+  | trim  // The same, but spare bytes that reach the threshold are cut off and freed.
+  | grow  // The same, but one that's too small first tries the hole just above it.
+
 pub data Candidate {
   header: Header,
   alignment: Alignment,
@@ -50,6 +57,7 @@ pub data Candidate {
   split: Threshold,  // The smallest leftover that becomes a hole. Less stays with the block.
   carve: End,
   merge: Merge,
+  resize: Resize,
 }
 
 // The memory that the console's allocator manages.
@@ -57,6 +65,13 @@ pub data Arena { base: Number, size: Offset }
 
 // Some of an arena's bytes, counted from its base.
 pub data Span { start: Offset, size: Offset }
+
+// How a candidate resizes one block.
+pub type Plan =
+  | leave  // A new block is requested, and then this one is freed.
+  | keep
+  | trim(kept: Span, spare: Span)       // These are the parts of the block.
+  | grow(taken: Span, leftover: Span?)  // These are the parts of the hole above it.
 
 pub fn Span.end(self) -> Int { @start + @size }
 
@@ -154,6 +169,51 @@ pub inline fn Candidate.divide(self, hole: Span, size: Offset) -> (Span, Span?) 
     :low => (Span { start: hole.start, size }, Span { start: hole.start + size, size: leftover })
     :high => (Span { start: hole.start + leftover, size }, Span { ..hole, size: leftover })
   }
+}
+
+// Decides how a block comes to have `size` bytes, given the hole that's just above it.
+pub fn Candidate.plan_resize(self, block: Span, above: Span?, size: Int) -> Plan {
+  require size > 0, block.end() < 1 << 32
+  require if above is some(hole) { hole.start == block.end() and hole.end() < 1 << 32 }
+
+  // A block that stays has room, and has no bytes but its own and the hole's.
+  claim match result {
+    :leave => true
+    :keep => block.size >= size
+    :trim(kept, spare) => kept == Span { ..block, size } and block.is_divided_into(kept, spare)
+    :grow(taken, leftover) => above is some(hole)
+      and hole.is_divided_into(taken, leftover)
+      and taken.start == block.end()
+      and block.size < size <= block.size + taken.size
+  }
+
+  // It stays just when its rule allows.
+  claim (result is not :leave) == match @resize {
+    :move => false
+    :keep | :trim => size <= block.size
+    :grow => size <= block.size + (above?.size else 0)
+  }
+
+  // What it doesn't need is split off just when that reaches the threshold.
+  claim (result is :trim(_, _)) == (@resize is :trim | :grow and block.size >= size + @split)
+  claim if result is :grow(taken, leftover) and above is some(hole) {
+    (leftover is not none) == (block.size + hole.size >= size + @split)
+      and (leftover is none or block.size + taken.size == size)
+  }
+
+  if @resize is :move { return :leave }
+  from_low_end = Candidate { ..self, carve: :low }
+  if size <= block.size {
+    (kept, spare) = from_low_end.divide(block, size)
+    return if @resize is not :keep and spare is some(rest) { :trim(kept, rest) } else { :keep }
+  }
+
+  if @resize is :grow and above is some(hole) and size <= block.size + hole.size {
+    (taken, leftover) = from_low_end.divide(hole, size - block.size)
+    return :grow(taken, leftover)
+  }
+
+  :leave
 }
 
 // Raising the threshold changes nothing until it passes a leftover that was split off. The search

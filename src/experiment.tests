@@ -10,6 +10,7 @@ const plain = Candidate {
   split: 32,
   carve: :low,
   merge: :both,
+  resize: :move,
 }
 
 const arena = Arena { base: 0x8000, size: 4096 }
@@ -97,6 +98,7 @@ test "one survivor that differs is found among millions that act alike" {
             split: arena.size,
             carve,
             merge,
+            resize: :move,
           }
 
           survivors.push(Family { lowest, highest_split: 65536 })

@@ -12,6 +12,7 @@ const plain = Candidate {
   split: 1,
   carve: :low,
   merge: :off,
+  resize: :move,
 }
 
 // Returns a full heap, whose blocks have these sizes, after freeing these addresses in turn.
@@ -144,6 +145,7 @@ test "the indexes hold only real holes, and a search finds nothing else" {
       split: alignment * rng.between(1, 3),
       carve,
       merge,
+      resize: :move,
     }
 
     solo.restart(rules, Arena { base: rng.below(100), size: 500 + rng.below(40 * alignment) })

@@ -8,6 +8,7 @@ const plain = Candidate {
   split: 16,
   carve: :low,
   merge: :off,
+  resize: :move,
 }
 
 fn alone(candidate: Candidate) -> Family {
@@ -47,7 +48,7 @@ fn read_row(row: [Text]) -> List<Candidate> {
       for split in read_numbers(row[3], alignment) {
         for carve in End.all.filter(choice => allows(row[4], choice.name)) {
           for merge in Merge.all.filter(choice => allows(row[5], choice.name)) {
-            found.push(Candidate { header, alignment, search, split, carve, merge })
+            found.push(Candidate { header, alignment, search, split, carve, merge, resize: :move })
           }
         }
       }

@@ -39,9 +39,18 @@ fn Model.join(edit self, at: Int) {
   @pieces[at].freed_at = max(@pieces[at].freed_at, upper.freed_at)
 }
 
-pub fn Model.allocate(edit self, request: Int) -> Int? {
+fn Model.needed_size(self, request: Int) -> Int {
   var size = @rules.header + (if request == 0 { 1 } else { request })
   while size % @rules.alignment != 0 { size += 1 }
+  size
+}
+
+fn Model.position_of(self, address: Int) -> Int {
+  @pieces.find_where(piece => piece.address + @rules.header == address) else panic("no block")
+}
+
+pub fn Model.allocate(edit self, request: Int) -> Int? {
+  size = @needed_size(request)
   if @rules.merge == :deferred and @choose(size) is none {
     for at in reverse 0..@pieces.size { @join(at) }
   }
@@ -64,12 +73,47 @@ pub fn Model.allocate(edit self, request: Int) -> Int? {
 }
 
 pub fn Model.free(edit self, address: Int) {
-  at = @pieces.find_where(piece => piece.address + @rules.header == address) else panic("no block")
+  at = @position_of(address)
   @clock += 1
   @pieces[at].is_free = true
   @pieces[at].freed_at = @clock
   if @rules.merge is :above | :both { @join(at) }
   if @rules.merge is :below | :both { @join(at - 1) }
+}
+
+pub fn Model.resize(edit self, address: Int, request: Int) -> Int? {
+  (at, size) = (@position_of(address), @needed_size(request))
+  (end, spare) = (@pieces[at].address + size, @pieces[at].size - size)
+  if @rules.resize != :move and spare >= 0 {
+    if @rules.resize != :keep and spare >= @rules.split {
+      @pieces[at].size = size
+      @pieces.insert(at + 1, Piece { address: end, size: spare, is_free: false })
+      @free(end + @rules.header)
+    }
+
+    return address
+  }
+
+  if @rules.resize == :grow and at + 1 < @pieces.size and @pieces[at + 1].is_free {
+    rest = spare + @pieces[at + 1].size
+    if rest >= @rules.split {
+      @pieces[at].size = size
+      @pieces[at + 1] = Piece { ..@pieces[at + 1], address: end, size: rest }
+      @rover = end
+      return address
+    }
+
+    if rest >= 0 {
+      @pieces[at].size = size + rest
+      _ = @pieces.remove(at + 1)
+      @rover = end + rest
+      return address
+    }
+  }
+
+  moved = try @allocate(request)
+  @free(address)
+  moved
 }
 
 // Returns a candidate whose threshold is a multiple of its alignment, as the search's are.
@@ -87,6 +131,7 @@ pub fn random_candidate(
     split: (1 + rng.below(max_split)).round_up(alignment),
     carve: End.all[rng.below(2)],
     merge: Merge.all[rng.below(Merge.all.size)],
+    resize: :move,
   }
 }
 

@@ -308,6 +308,7 @@ test "next fit wraps around after it takes a heap's last block" {
     split: 16,
     carve: :low,
     merge: :off,
+    resize: :move,
   }
 
   (first, last) = (0x8001_0020, 0x8001_1000)

@@ -2,7 +2,16 @@ import ./candidate { Arena, Candidate }
 import ./script { Script }
 
 test "an experiment shows its calls, and what up to four survivors would give" {
-  plain = Candidate { header: 0, alignment: 1, search: :last, split: 1, carve: :low, merge: :off }
+  plain = Candidate {
+    header: 0,
+    alignment: 1,
+    search: :last,
+    split: 1,
+    carve: :low,
+    merge: :off,
+    resize: :move,
+  }
+
   script = Script { arena: Arena { base: 16, size: 8 }, steps: [:allocate(6), :free(0)] }
   forecasts = [0, 1, 2, 3, 4].map(header => Forecast {
     candidate: Candidate { ..plain, header },

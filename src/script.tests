@@ -7,6 +7,7 @@ const plain = Candidate {
   split: 4,
   carve: :low,
   merge: :off,
+  resize: :move,
 }
 
 const arena = Arena { base: 0, size: 64 }

@@ -47,7 +47,15 @@ fn small_candidates() -> List<Candidate> {
       for order in Search.all {
         for merge in Merge.all {
           for carve in End.all {
-            all.push(Candidate { header, alignment, search: order, split, carve, merge })
+            all.push(Candidate {
+              header,
+              alignment,
+              search: order,
+              split,
+              carve,
+              merge,
+              resize: :move,
+            })
           }
         }
       }

@@ -67,15 +67,46 @@ pub inline fn SmallHeap.allocate(edit self, request: Number) -> Span? {
 
   at = try found
   (block, leftover) = @candidate.divide(@holes[at].span, size)
-  if leftover is some(rest) {
-    @holes[at].span = rest
-    @rover = rest.start
+  @use_hole(at, leftover)
+  block
+}
+
+// Returns the block as it is afterwards, or none if that's refused.
+pub fn SmallHeap.resize(edit self, block: Span, request: Number) -> Span? {
+  proved require @is_taken(block)
+
+  // The block has room for its new size. After a refusal, all of it is still taken.
+  claim if result is some(given) {
+    @is_taken(given) and given.size >= @candidate.header + request
   } else {
-    _ = @holes.remove(at)
-    @rover = block.end()
+    @is_taken(block)
   }
 
-  block
+  // It has no byte of any other block, and those stay taken.
+  claim every other: Span {
+    if (old self).is_taken(other) and other.is_apart_from(block) {
+      @is_taken(other) and if result is some(given) { given.is_apart_from(other) }
+    }
+  }
+
+  above = @holes.find_where(hole => hole.span.start == block.end())
+  size = @candidate.block_size(request)
+  match @candidate.plan_resize(block, above.map(at => @holes[at].span), size) {
+    :leave => {
+      moved = try @allocate(request)
+      @free(block)
+      moved
+    }
+    :keep => block
+    :trim(kept, spare) => {
+      @free(spare)
+      kept
+    }
+    :grow(taken, leftover) => {
+      @use_hole(above else panic("a block only grows into a hole"), leftover)
+      block.joined_with(taken)
+    }
+  }
 }
 
 pub inline fn SmallHeap.free(edit self, block: Span) {
@@ -104,6 +135,15 @@ pub fn SmallHeap.free_sizes(self) -> List<Int> {
   }
 
   sizes
+}
+
+inline fn SmallHeap.use_hole(edit self, at: Size, leftover: Span?) {
+  if leftover is some(rest) {
+    @holes[at].span = rest
+    @rover = rest.start
+  } else {
+    @rover = @holes.remove(at).span.end()
+  }
 }
 
 inline fn SmallHeap.sweep(edit self) {
