@@ -52,6 +52,9 @@ pub type Heap {
   // heap.
   unswept: List<u32> = [],
   max_unswept: Size = 0,
+
+  // Where a block has since grown over a hole's start. There's no tag to be read there.
+  overgrown: Set<u32> = Set(),
 }
 
 pub fn Layout.empty(size: Offset) -> Layout {
@@ -136,7 +139,7 @@ simd fn Heap.lay_out(edit self, layout: Layout) {
 
   (@size, @hole_count, @rover) = (0, 0, layout.rover)
   @max_unswept = layout.pieces.size / 4 + 8
-  @unswept.clear()
+  @forget_unswept()
   var follows_hole = false
   for piece in layout.pieces {
     invariant @is_whole()
@@ -175,7 +178,7 @@ pub fn Heap.narrow(edit self, setup: Setup) {
 
   if setup.suits_walking() and not @setup.suits_walking() { @walks_tags = true }
   @setup = setup
-  if not setup.may_sweep { @unswept.clear() }
+  if not setup.may_sweep { @forget_unswept() }
 }
 
 // Moves the heap's end, by changing the size of its last block.
@@ -400,6 +403,50 @@ pub inline fn Heap.free(edit self, searches: Searches, start: Offset, merge: Mer
   @note_unswept(hole)
 }
 
+// Cuts a block that's in use in two, and frees the spare part.
+pub simd fn Heap.trim(edit self, kept: Span, spare: Span, merge: Merge) {
+  // Just the spare bytes stop being in use.
+  claim every block: Span {
+    if (old self).is_whole()
+        and (old self).notes_only_holes(old @setup.searches)
+        and (old self).is_in_use(block)
+        and block.is_divided_into(kept, spare) {
+      @is_whole() and every other: Span {
+        @is_in_use(other) == (other == kept or ((old self).is_in_use(other) and other != block))
+      }
+    }
+  }
+
+  simd512.enable()
+  @region.mark(Block { span: kept, is_free: false })
+  @region.mark(Block { span: spare, is_free: false })
+  @free(@setup.searches, spare.start, merge)
+}
+
+// Adds the low part of the hole above it to a block that's in use.
+pub simd fn Heap.grow(edit self, block: Span, hole: Span, taken: Span, leftover: Span?) {
+  proved require hole.is_divided_into(taken, leftover), taken.start == block.end()
+
+  // If it really is a hole, the block gains no byte of any other that's in use, and those stay as
+  // they were.
+  spec grown = Span { ..block, size: block.size + taken.size }
+  claim if (old self).is_hole(hole) and (old self).is_in_use(block) {
+    every other: Span {
+      @is_in_use(other) == (other == grown or ((old self).is_in_use(other) and other != block))
+        and if @is_in_use(other) and other != grown { other.is_apart_from(grown) }
+    }
+  }
+
+  claim if (old self).is_hole(hole) and (old self).is_in_use(block) and (old self).is_whole() {
+    @is_whole()
+  }
+
+  simd512.enable()
+  @allocate(@setup.searches, hole, taken, leftover)
+  @region.mark(Block { span: block.joined_with(taken), is_free: false })
+  if 0 < @unswept.size < @max_unswept { @overgrown.add(u32(hole.start)) }
+}
+
 // Returns the hole that's just above the block in use that starts here.
 pub inline fn Heap.hole_after(self, start: Offset) -> Span? {
   @hole_at(@used_block_at(start).end())
@@ -407,7 +454,7 @@ pub inline fn Heap.hole_after(self, start: Offset) -> Span? {
 
 pub inline fn Heap.used_block_at(self, start: Offset) -> Span {
   block = @region.block_at(start)
-  if block.is_free { panic("only a block that's in use is freed") }
+  if block.is_free { panic("only a block that's in use is freed or resized") }
   block.span
 }
 
@@ -437,13 +484,14 @@ pub fn Heap.sweep(edit self) {
   if @unswept.size >= @max_unswept { return @load(@setup, @save().swept()) }
   var swept_to = 0
   for start in @unswept.sorted() {
-    // Blocks are only divided between sweeps, so this still starts one, unless it was just joined.
-    if Int(start) >= swept_to and @hole_at(start) is some(hole) {
+    // No holes are joined between sweeps, so this still starts a block, unless it was just joined
+    // or has been grown over.
+    if Int(start) >= swept_to and not @overgrown.has(start) and @hole_at(start) is some(hole) {
       swept_to = @join_group(hole).end()
     }
   }
 
-  @unswept.clear()
+  @forget_unswept()
 }
 
 // Makes one hole of all those that touch this one. It's as new as its newest part.
@@ -523,5 +571,13 @@ inline fn Heap.unindex(edit self, searches: Searches, hole: Span) {
 }
 
 inline fn Heap.note_unswept(edit self, hole: Span) {
-  if @setup.may_sweep and @unswept.size < @max_unswept { @unswept.push(u32(hole.start)) }
+  if @setup.may_sweep and @unswept.size < @max_unswept {
+    @unswept.push(u32(hole.start))
+    if not @overgrown.is_empty() { _ = @overgrown.swap_remove(u32(hole.start)) }
+  }
+}
+
+inline fn Heap.forget_unswept(edit self) {
+  @unswept.clear()
+  @overgrown.clear()
 }

@@ -1,5 +1,5 @@
 import random
-import ./candidate { Answer, Arena, Candidate, Number }
+import ./candidate { Answer, Arena, Candidate, Number, Resize }
 import ./solo { Solo }
 import ./model { Model, random_candidate }
 
@@ -53,6 +53,20 @@ test "each way of merging leaves its own holes" {
   expect other.allocate(30) == large
 }
 
+test "a sweep doesn't take the tag of a hole that a block has grown over for a hole" {
+  var heap = heap_with(Candidate { ..plain, merge: :deferred, resize: :grow }, [10, 10, 10], [10])
+  expect heap.resize(0, 20) == 0
+  expect heap.allocate(10) is none
+}
+
+test "a sweep joins a hole that's made where a block had grown over another" {
+  var heap = heap_with(Candidate { ..plain, merge: :deferred, resize: :grow }, [10, 10, 10], [20])
+  expect heap.allocate(20) is none
+  heap.free(10)
+  expect heap.resize(0, 20) == 0 and heap.resize(0, 10) == 0
+  expect heap.allocate(20) == 10
+}
+
 test "the largest request is refused, and the largest arena can be filled" {
   arena = Arena { base: (1 << 62) - 8, size: max_offset }
   var heap = Solo.new(Candidate { ..plain, search: each(Search.all), merge: :both }, arena)
@@ -65,9 +79,10 @@ test "the largest request is refused, and the largest arena can be filled" {
 // One heap is restarted for each run, so every run but the first begins on the bytes of another.
 test "agrees with the model, and never hands out bytes that are in use or outside the arena" {
   var rng = random.new(each(0..10)), heap = Solo.new(plain, Arena { base: 0, size: 0 })
+  (resize, resize_chance) = (each(Resize.all), each(0.0, 0.5))
   for search in Search.all {
     for merge in Merge.all {
-      candidate = Candidate { ..random_candidate(edit rng, 20, 32, 40), search, merge }
+      candidate = Candidate { ..random_candidate(edit rng, 20, 32, 40), search, merge, resize }
       arena = Arena { base: rng.below(100), size: rng.below(3000) }
       heap.restart(candidate, arena)
       var model = Model.new(candidate, arena), live = List<(Int, Int)>()
@@ -81,11 +96,27 @@ test "agrees with the model, and never hands out bytes that are in use or outsid
         }
 
         request = rng.below(if rng.chance(0.8) { 40 } else { 400 })
-        answer = heap.allocate(request)
-        expect answer == model.allocate(request)
+        var answer: Answer = none
+        if not live.is_empty() and rng.chance(resize_chance) {
+          at = rng.below(live.size)
+          (resized, start) = (live[at].0, live[at].0 - heap.first_address)
+          before = heap.heap.used_block_at(start)
+          answer = heap.resize(resized, request)
+          expect answer == model.resize(resized, request)
+          if answer is none {
+            expect heap.heap.used_block_at(start) == before
+          } else {
+            _ = live.swap_remove(at)
+          }
+        } else {
+          answer = heap.allocate(request)
+          expect answer == model.allocate(request)
+        }
 
         address = answer else continue
         end = address + request
+        block = heap.heap.used_block_at(address - heap.first_address)
+        expect block.size >= candidate.header + request
         expect address % candidate.alignment == 0
         expect arena.base <= address - candidate.header and end <= arena.base + arena.size
         expect live.all(
@@ -132,9 +163,10 @@ fn Heap.expect_real_holes(edit self, rules: Candidate, size: Offset) {
   }
 }
 
-// The claims on `allocate` and `free` take this for granted.
+// The claims on `allocate`, `free`, `trim` and `grow` take this for granted.
 test "the indexes hold only real holes, and a search finds nothing else" {
   (search, merge, carve) = (each(Search.all), each(Merge.all), each(End.all))
+  resize_chance = each(0.0, 0.5)
   var rng = random.new(Int(search) * 100 + Int(merge) * 10 + Int(carve))
   var solo = Solo.new(plain, Arena { base: 0, size: 0 })
   for alignment in [64, 1, 16, 8] {
@@ -145,7 +177,7 @@ test "the indexes hold only real holes, and a search finds nothing else" {
       split: alignment * rng.between(1, 3),
       carve,
       merge,
-      resize: :move,
+      resize: :grow,
     }
 
     solo.restart(rules, Arena { base: rng.below(100), size: 500 + rng.below(40 * alignment) })
@@ -153,6 +185,9 @@ test "the indexes hold only real holes, and a search finds nothing else" {
     for _ in 0..200 {
       if not live.is_empty() and rng.chance(0.45) {
         solo.free(live.swap_remove(rng.below(live.size)))
+      } else if not live.is_empty() and rng.chance(resize_chance) {
+        edit address = live[rng.below(live.size)]
+        address = solo.resize(address, rng.below(120)) else address
       } else if solo.allocate(rng.below(60)) is some(address) {
         live.push(address)
       }

@@ -43,3 +43,20 @@ pub fn Solo.allocate(edit self, request: Number) -> Answer {
 pub fn Solo.free(edit self, address: Int) {
   @heap.free(@heap.setup.searches, address - @first_address, @candidate.merge)
 }
+
+pub fn Solo.resize(edit self, address: Int, request: Number) -> Answer {
+  block = @heap.used_block_at(address - @first_address)
+  above = @heap.hole_at(block.end())
+  match @candidate.plan_resize(block, above, @candidate.block_size(request)) {
+    :leave => {
+      moved = try @allocate(request)
+      @free(address)
+      return moved
+    }
+    :keep => {}
+    :trim(kept, spare) => @heap.trim(kept, spare, @candidate.merge)
+    :grow(taken, leftover) => @heap.grow(block, above else panic("no hole"), taken, leftover)
+  }
+
+  address
+}
