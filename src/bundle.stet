@@ -1,17 +1,19 @@
 // A compact set of candidates, which the search divides as their decisions come to differ.
 import ./candidate { Alignment, Answer, Arena, Candidate, End, Header, Offset, Threshold }
-import ./policies { Policies }
+import ./policies { Policies, Resizes }
 
-// Every combination of these policies and thresholds, which go up in steps of the alignment.
+// Every combination of these policies, ways of resizing and thresholds. The thresholds go up in
+// steps of the alignment.
 pub data Bundle {
   header: Header,
   alignment: Alignment,
   carve: End,
   policies: Policies,
+  resizes: Resizes = Resizes.all(),
   lowest_split: Threshold,
   highest_split: Threshold,
 }
-  where not policies.is_empty() and lowest_split <= highest_split,
+  where not policies.is_empty() and not resizes.is_empty() and lowest_split <= highest_split,
     lowest_split % alignment == 0 and highest_split % alignment == 0
 
 pub spec fn Bundle.has(self, candidate: Candidate) -> Bool {
@@ -19,6 +21,7 @@ pub spec fn Bundle.has(self, candidate: Candidate) -> Bool {
     and candidate.alignment == @alignment
     and candidate.carve == @carve
     and @policies.has(candidate.search, candidate.merge)
+    and @resizes.has(candidate.resize)
     and @lowest_split <= candidate.split <= @highest_split
     and candidate.split % candidate.alignment == 0
 }
@@ -48,7 +51,7 @@ pub fn Bundle.example(self) -> Candidate {
     split: @lowest_split,
     carve: @carve,
     merge,
-    resize: :move,
+    resize: @resizes.first(),
   }
 }
 
@@ -74,6 +77,16 @@ pub fn Bundle.with_policies(self, policies: Policies) -> Bundle? {
 
   common = @policies.intersection(policies)
   if common.is_empty() { none } else { Bundle { ..self, policies: common } }
+}
+
+pub fn Bundle.with_resizes(self, resizes: Resizes) -> Bundle? {
+  claim every candidate: Candidate {
+    (result is some(part) and part.has(candidate))
+      == (@has(candidate) and resizes.has(candidate.resize))
+  }
+
+  common = @resizes.intersection(resizes)
+  if common.is_empty() { none } else { Bundle { ..self, resizes: common } }
 }
 
 // The limits have to be multiples of the alignment.
@@ -119,7 +132,8 @@ pub fn BundleSet.intersection(self, bundle: Bundle) -> List<Bundle> {
         == if bundle.has(candidate) { copies(alike[..at], candidate) } else { 0 }
     }
 
-    narrowed = bundle.with_policies(other.policies) else continue
+    same_policies = bundle.with_policies(other.policies) else continue
+    narrowed = same_policies.with_resizes(other.resizes) else continue
     common.push(narrowed.with_splits(other.lowest_split, other.highest_split) else continue)
   }
 

@@ -1,5 +1,5 @@
 // Small sets of a candidate's rules. A policy is a search together with a way of merging.
-import ./candidate { Merge, Search }
+import ./candidate { Merge, Resize, Search }
 
 pub data Searches { bits: u8 }
 
@@ -7,6 +7,10 @@ pub data Searches { bits: u8 }
 pub type Policies { bits: u64 }
   claim @bits & ~(every_merge * every_search) == 0
 
+pub type Resizes { bits: u8 }
+  claim @bits <= every_resize
+
+const every_resize: u8 = 0x0f
 const every_merge: u64 = 0x01_0101_0101
 const every_search: u64 = 0x7f
 
@@ -21,6 +25,40 @@ pub fn Searches.sole(self) -> Search? {
   if @bits.count_ones() == 1 { @first() } else { none }
 }
 
+pub fn Resizes.all() -> Resizes {
+  claim every resize: Resize { result.has(resize) }
+
+  Resizes { bits: every_resize }
+}
+
+pub fn Resizes.only(kept: Resize) -> Resizes {
+  claim every resize: Resize { result.has(resize) == (resize == kept) }
+
+  Resizes { bits: u8(1) << Int(kept) }
+}
+
+pub fn Resizes.is_empty(self) -> Bool {
+  claim if result {
+    every resize: Resize { not @has(resize) }
+  }
+
+  @bits == 0
+}
+
+pub fn Resizes.has(self, resize: Resize) -> Bool { (@bits >> Int(resize)) & 1 == 1 }
+
+pub fn Resizes.first(self) -> Resize {
+  claim @has(result)
+
+  Resize.all[@bits.trailing_zeros()]
+}
+
+pub fn Resizes.intersection(self, other: Resizes) -> Resizes {
+  claim every resize: Resize { result.has(resize) == (@has(resize) and other.has(resize)) }
+
+  Resizes { bits: @bits & other.bits }
+}
+
 pub fn Policies.all() -> Policies {
   claim every search: Search, merge: Merge { result.has(search, merge) }
 
@@ -31,6 +69,12 @@ pub fn Policies.empty() -> Policies {
   claim every search: Search, merge: Merge { not result.has(search, merge) }
 
   Policies { bits: 0 }
+}
+
+pub fn Policies.joining_above() -> Policies {
+  claim every search: Search, merge: Merge { result.has(search, merge) == merge.joins_above }
+
+  Policies.all().with_merge(:above).union(Policies.all().with_merge(:both))
 }
 
 pub fn Policies.is_empty(self) -> Bool {
