@@ -1,29 +1,55 @@
 // A batch of a log's calls, with no restart among them. They're kept as plain numbers, which vector
 // code can read and write.
-import ./candidate { Answer }
+//
+// A request or a free is one step. A resize begins with a step that holds the block's address, at
+// which each candidate decides whether the block stays. For those that move it, the next step is
+// the request, and if the log shows that it did move, the last is the free of the old block.
+import ./candidate { Answer, Number }
 
-// What stands in the place of a free's request, and of a refusal's address.
+// What stands in the place of the request in a free and in a resize's first step, and of a
+// refusal's address.
 pub const freeing = -1
+pub const resizing = -3
 pub const refused = -1
 
-// Some calls that are on consecutive lines.
-data Stretch { first_call: Size, line_number: Size }
+// Some steps that are on consecutive lines.
+data Stretch { first_step: Size, calls_before: Size, line_number: Size }
 
 pub type Calls {
   pub readonly requests: List<Int> = [],
   pub readonly addresses: List<Int> = [],
+  pub readonly call_count: Size = 0,
   stretches: List<Stretch> = [],
 }
 
 pub fn Calls.new() -> Calls { Calls {} }
 
+// Returns the number of steps.
 pub fn Calls.size(self) -> Size { @requests.size }
 
-// Adds calls that were read from this line and the ones that follow it.
+// Adds requests and frees that were read from this line and the ones that follow it.
 pub fn Calls.extend(edit self, line_number: Size, requests: [Int], addresses: [Int]) {
   require requests.size == addresses.size
 
-  @stretches.push(Stretch { first_call: @size(), line_number })
+  @add_steps(line_number, requests, addresses)
+  @call_count += requests.size
+}
+
+pub fn Calls.add_resize(
+  edit self,
+  line_number: Size,
+  address: Int,
+  request: Number,
+  answer: Answer,
+) {
+  @add_steps(line_number, [resizing], [address])
+  @add_steps(line_number, [Int(request)], [answer else refused])
+  if answer is some(moved) and moved != address { @add_steps(line_number, [freeing], [address]) }
+  @call_count += 1
+}
+
+fn Calls.add_steps(edit self, line_number: Size, requests: [Int], addresses: [Int]) {
+  @stretches.push(Stretch { first_step: @size(), calls_before: @call_count, line_number })
   @requests.extend(requests)
   @addresses.extend(addresses)
 }
@@ -32,13 +58,28 @@ pub fn Calls.clear(edit self) {
   @requests.clear()
   @addresses.clear()
   @stretches.clear()
+  @call_count = 0
 }
 
-pub fn Calls.answer(self, call: Size) -> Answer {
-  if @addresses[call] == refused { none } else { @addresses[call] }
+pub fn Calls.answer(self, step: Size) -> Answer {
+  if @addresses[step] == refused { none } else { @addresses[step] }
 }
 
-pub fn Calls.line_number(self, call: Size) -> Size {
-  stretch = @stretches[@stretches.partition_point(other => other.first_call <= call) - 1]
-  stretch.line_number + call - stretch.first_call
+// Returns the block's address if this request is a resize's.
+pub fn Calls.resized(self, step: Size) -> Int? {
+  if step > 0 and @requests[step - 1] == resizing { @addresses[step - 1] } else { none }
+}
+
+pub fn Calls.line_number(self, step: Size) -> Size {
+  stretch = @stretch_of(step)
+  stretch.line_number + step - stretch.first_step
+}
+
+pub fn Calls.calls_before(self, step: Size) -> Size {
+  stretch = @stretch_of(step)
+  stretch.calls_before + step - stretch.first_step
+}
+
+fn Calls.stretch_of(self, step: Size) -> Stretch {
+  @stretches[@stretches.partition_point(other => other.first_step <= step) - 1]
 }

@@ -2,9 +2,9 @@
 // have the same blocks at the same addresses. Only the last block's size may differ, since each
 // header and alignment trims the arena's end in its own way. The heap is kept at the shortest.
 import ./bundle { Bundle, BundleSet, copies }
-import ./candidate { Answer, Arena, Candidate, Merge, Number, Offset, Search, Span }
+import ./candidate { Answer, Arena, Candidate, Merge, Number, Offset, Resize, Search, Span }
 import ./heap { Heap }
-import ./policies { Policies }
+import ./policies { Policies, Resizes }
 import ./terms { Terms }
 
 pub type Cohort {
@@ -22,12 +22,23 @@ pub type Cohort {
     0 <= bundle.heap_size(@arena) - @terms.heap_size <= @terms.slack
   }
 
-// What a call does to a candidate's heap. Those that make the same move stay in one cohort.
+// What a step does to a candidate's heap. Those that make the same move stay in one cohort.
 pub type Move =
   | refuse
   | sweep  // The request is then tried again.
   | allocate(hole_start: Offset, leftover_start: Offset?)
   | free(joins_below: Bool, joins_above: Bool)
+  | leave  // A resized block has to move, which the next steps do.
+  | keep
+  | trim(spare_start: Offset, joins_above: Bool)
+  | grow(leftover_start: Offset?)
+
+// How many steps a move finishes. A resized block that stays has no use for its request's step.
+pub table steps_done(move: Move) -> Size {
+  :sweep                           => 0
+  :keep or :trim(_, _) or :grow(_) => 2
+  else                             => 1
+}
 
 pub data Votes { moves: Map<Move, List<Bundle>> = Map(), mismatches: List<(Bundle, Answer)> = [] }
 
@@ -158,13 +169,48 @@ pub fn Cohort.vote_on_free(self, address: Int, heap: Heap) -> Votes {
   votes
 }
 
+// Asks each candidate whether a resized block stays, and leaves the heap as it was.
+pub fn Cohort.vote_on_resize(
+  self,
+  address: Int,
+  request: Number,
+  logged: Answer,
+  edit heap: Heap,
+) -> Votes {
+  claim every candidate: Candidate { result.cast_by(candidate) == copies(@bundles, candidate) }
+
+  var votes = Votes {}
+  for at, bundle in @bundles {
+    invariant every candidate: Candidate {
+      votes.cast_by(candidate) == copies(@bundles[..at], candidate)
+    }
+
+    heap.move_end(bundle.heap_size(@arena))
+    block = heap.used_block_at(address - @terms.first_address)
+    (above, size) = (heap.hole_at(block.end()), bundle.example().block_size(request))
+    for asked, resize in Resize.all {
+      invariant every candidate: Candidate {
+        votes.cast_by(candidate)
+          == copies(@bundles[..at], candidate)
+            + Int(bundle.has(candidate) and Int(candidate.resize) < asked)
+      }
+
+      voters = bundle.with_resizes(Resizes.only(resize)) else continue
+      votes.add_resizes(voters, block, above, size, address, logged)
+    }
+  }
+
+  heap.move_end(@terms.heap_size)
+  votes
+}
+
 // Makes the move that all of the cohort voted for.
 pub fn Cohort.make_move(self, move: Move, request: Int, address: Int, edit heap: Heap) {
   shortest = @bundles.first_where(bundle => bundle.heap_size(@arena) == heap.size)
     else panic("the heap's size is one of the bundles'")
   rules = shortest.example()
   match move {
-    :refuse => {}
+    :refuse | :leave | :keep => {}
     :sweep => heap.sweep()
     :allocate(hole_start, _) => {
       hole = heap.hole_at(hole_start) else panic("the search found it")
@@ -172,6 +218,18 @@ pub fn Cohort.make_move(self, move: Move, request: Int, address: Int, edit heap:
       heap.allocate(heap.setup.searches, hole, block, leftover)
     }
     :free(_, _) => heap.free(heap.setup.searches, address - @terms.first_address, rules.merge)
+    :trim(_, _) | :grow(_) =>
+      heap.resize_in_place(address - @terms.first_address, rules.block_size(request), rules)
+  }
+}
+
+// The move that a candidate makes at a resize's first step.
+fn resize_move(candidate: Candidate, block: Span, above: Span?, size: Int) -> Move {
+  match candidate.plan_resize(block, above, size) {
+    :leave => :leave
+    :keep => :keep
+    :trim(_, spare) => :trim(spare.start, above is not none and candidate.merge.joins_above)
+    :grow(_, leftover) => :grow(leftover?.start)
   }
 }
 
@@ -237,6 +295,36 @@ fn Votes.add_allocations(
     part = found else continue
     (block, leftover) = part.example().divide(hole, size)
     @add_answer(part, :allocate(hole.start, leftover?.start), first_address + block.start, logged)
+  }
+}
+
+// The voters all have one way of resizing. They're divided only where their moves differ.
+fn Votes.add_resizes(
+  edit self,
+  voters: Bundle,
+  block: Span,
+  above: Span?,
+  size: Int,
+  address: Int,
+  logged: Answer,
+) {
+  plan = voters.example().plan_resize(block, above, size)
+  spare: Int = match plan {
+    :leave => return @add(voters, :leave)
+    :trim(_, rest) | :grow(_, some(rest)) => rest.size
+    else => voters.highest_split
+  }
+
+  may_join = plan is :trim(_, _) and above is not none
+  joining = if may_join { Policies.joining_above() } else { Policies.empty() }
+  splitting = voters.with_splits(0, spare)
+  for found in [
+    splitting?.with_policies(joining),
+    splitting?.with_policies(Policies.all().without(joining)),
+    voters.with_splits(spare + voters.alignment, voters.highest_split),
+  ] {
+    part = found else continue
+    @add_answer(part, resize_move(part.example(), block, above, size), address, logged)
   }
 }
 

@@ -8,7 +8,7 @@ import cpu/simd512
 import ./by_address { ByAddress }
 import ./by_age { Age, ByAge }
 import ./by_size { BySize }
-import ./candidate { Alignment, End, Merge, Offset, Search, Span }
+import ./candidate { Alignment, Candidate, End, Merge, Offset, Search, Span }
 import ./policies { Searches }
 import ./region { Block, Region }
 
@@ -403,8 +403,22 @@ pub inline fn Heap.free(edit self, searches: Searches, start: Offset, merge: Mer
   @note_unswept(hole)
 }
 
+// The block has to be in use, and the rules have to let it stay.
+pub simd fn Heap.resize_in_place(edit self, start: Offset, size: Int, rules: Candidate) {
+  simd512.enable()
+  block = @used_block_at(start)
+  above = @hole_at(block.end())
+  match rules.plan_resize(block, above, size) {
+    :leave => panic("the rules let it stay")
+    :keep => {}
+    :trim(kept, spare) => @trim(kept, spare, rules.merge)
+    :grow(taken, leftover) =>
+      @grow(block, above else panic("a block only grows into a hole"), taken, leftover)
+  }
+}
+
 // Cuts a block that's in use in two, and frees the spare part.
-pub simd fn Heap.trim(edit self, kept: Span, spare: Span, merge: Merge) {
+inline fn Heap.trim(edit self, kept: Span, spare: Span, merge: Merge) {
   // Just the spare bytes stop being in use.
   claim every block: Span {
     if (old self).is_whole()
@@ -417,14 +431,13 @@ pub simd fn Heap.trim(edit self, kept: Span, spare: Span, merge: Merge) {
     }
   }
 
-  simd512.enable()
   @region.mark(Block { span: kept, is_free: false })
   @region.mark(Block { span: spare, is_free: false })
   @free(@setup.searches, spare.start, merge)
 }
 
 // Adds the low part of the hole above it to a block that's in use.
-pub simd fn Heap.grow(edit self, block: Span, hole: Span, taken: Span, leftover: Span?) {
+inline fn Heap.grow(edit self, block: Span, hole: Span, taken: Span, leftover: Span?) {
   proved require hole.is_divided_into(taken, leftover), taken.start == block.end()
 
   // If it really is a hole, the block gains no byte of any other that's in use, and those stay as
@@ -441,7 +454,6 @@ pub simd fn Heap.grow(edit self, block: Span, hole: Span, taken: Span, leftover:
     @is_whole()
   }
 
-  simd512.enable()
   @allocate(@setup.searches, hole, taken, leftover)
   @region.mark(Block { span: block.joined_with(taken), is_free: false })
   if 0 < @unswept.size < @max_unswept { @overgrown.add(u32(hole.start)) }

@@ -5,9 +5,9 @@
 // region of bytes, so the parts take turns in it, and wait as layouts. Parts whose heaps have
 // become alike again are reunited.
 import ./bundle { Bundle, BundleSet, copies }
-import ./calls { Calls, freeing }
+import ./calls { Calls, freeing, resizing }
 import ./candidate { Answer, Arena, Candidate, Number }
-import ./cohort { Cohort, copies_in }
+import ./cohort { Cohort, copies_in, steps_done }
 import ./heap { Heap, Layout }
 import ./unanimous
 
@@ -16,6 +16,7 @@ const calls_per_saved_block = 4
 pub data Mismatch {
   matched: Size,  // How many calls came before it.
   line_number: Size,
+  resized: Int?,  // The block's address, if the call is a resize.
   request: Number,
   logged: Answer,
 }
@@ -23,8 +24,8 @@ pub data Mismatch {
 // Some candidates whose match ended at one call, with what each gave.
 pub data Dropouts { mismatch: Mismatch, answers: List<(Bundle, Answer)> }
 
-// A heap as it was before one of the batch's calls.
-data Checkpoint { layout: Frozen<Layout>, next_call: Size = 0 }
+// A heap as it was before one of the batch's steps.
+data Checkpoint { layout: Frozen<Layout>, next_step: Size = 0 }
 
 data Waiting { cohort: Cohort, start: Checkpoint }
 
@@ -138,7 +139,7 @@ pub fn Replay.keep_only(edit self, kept: BundleSet) {
   if @current is some(cohort) { cohort.take_over(edit @heap) }
 }
 
-// Each free has to be of an address that the log shows to be in use.
+// Each free and resize has to be of an address that the log shows to be in use.
 pub fn Replay.run(edit self, calls: Calls) {
   // However the cohorts divide and reunite, no candidate is lost or doubled.
   claim every candidate: Candidate { @copies(candidate) == (old self).copies(candidate) }
@@ -183,7 +184,7 @@ pub fn Replay.run(edit self, calls: Calls) {
 
   @min_batch_size = if arrivals > 1 { calls_per_saved_block * saved_blocks } else { 0 }
   (@current, @waiting) = (reached_end, finished)
-  @call_count += calls.size()
+  @call_count += calls.call_count
 }
 
 // Takes the cohort that's in the heap to the end of the batch, and returns what's left of it.
@@ -198,7 +199,7 @@ fn Replay.advance(
       == (old self).copies(candidate) + copies((old cohort).bundles, candidate)
   }
 
-  var at: Size = checkpoint?.next_call else 0
+  var at: Size = checkpoint?.next_step else 0
   loop {
     invariant every candidate: Candidate {
       @copies(candidate) + copies(cohort.bundles, candidate)
@@ -208,8 +209,12 @@ fn Replay.advance(
     at = unanimous.make_calls(cohort.terms, calls, at, edit @heap)
     if at == calls.size() { return cohort }
 
-    (request, address, logged) = (calls.requests[at], calls.addresses[at], calls.answer(at))
-    var votes = if request == freeing {
+    is_resize = calls.requests[at] == resizing
+    asked = at + Int(is_resize)
+    (request, address, logged) = (calls.requests[asked], calls.addresses[at], calls.answer(asked))
+    var votes = if is_resize {
+      cohort.vote_on_resize(address, request, logged, edit @heap)
+    } else if request == freeing {
       cohort.vote_on_free(address, @heap)
     } else {
       cohort.vote_on_request(request, logged, edit @heap)
@@ -217,12 +222,12 @@ fn Replay.advance(
 
     is_unanimous = votes.mismatches.is_empty() and votes.moves.size == 1
     if not votes.mismatches.is_empty() {
-      line_number = calls.line_number(at)
-      mismatch = Mismatch { matched: @call_count + at, line_number, request, logged }
+      (matched, line_number) = (@call_count + calls.calls_before(at), calls.line_number(at))
+      mismatch = Mismatch { matched, line_number, resized: calls.resized(asked), request, logged }
       @dropouts.push(Dropouts { mismatch, answers: take votes.mismatches })
     }
 
-    // The first move is made now. Those who voted for another will come back to this call.
+    // The first move is made now. Those who voted for another will come back to this step.
     move = try votes.moves.keys().first()
     if not is_unanimous {
       staying = votes.moves.swap_remove(move) else panic("it's one of the keys")
@@ -244,17 +249,17 @@ fn Replay.advance(
     }
 
     cohort.make_move(move, request, address, edit @heap)
-    if move is not :sweep { at += 1 }
+    at += steps_done(move)
   }
 }
 
 // Keeps the last checkpoint if it's quicker to repeat the calls since then than to save the heap.
-fn Replay.recent_checkpoint(edit self, edit last: Checkpoint?, next_call: Size) -> Checkpoint {
-  if last is some(saved) and next_call - saved.next_call <= saved.layout.pieces.size / 8 {
+fn Replay.recent_checkpoint(edit self, edit last: Checkpoint?, next_step: Size) -> Checkpoint {
+  if last is some(saved) and next_step - saved.next_step <= saved.layout.pieces.size / 8 {
     return saved
   }
 
-  fresh = Checkpoint { layout: Frozen.of(@heap.save()), next_call }
+  fresh = Checkpoint { layout: Frozen.of(@heap.save()), next_step }
   last = fresh
   fresh
 }

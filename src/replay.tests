@@ -1,19 +1,25 @@
 import random { Rng }
 import ./calls { refused }
-import ./candidate { Candidate, End, Merge, Search }
+import ./candidate { Candidate, End, Merge, Resize, Search }
 import ./model { Model, random_candidate }
-import ./policies { Policies }
+import ./policies { Policies, Resizes }
 import ./search { Limits }
 
 const default_limits = Limits { header: 64, alignment: 256, split: 256 }
 
 type Game = any_size | round_sizes | round_sizes_in_a_stack
 
-data Call { request: Int, address: Int }
+data Call { resized: Int? = none, request: Int, address: Int }
 
 // Requests are a few units long, and a round size is a multiple of the unit. If any `requests` are
 // listed, the game makes only those.
-data Scale { unit: Int = 4, calls: Int = 80, max_live: Int = 10, requests: List<Int> = [] }
+data Scale {
+  unit: Int = 4,
+  calls: Int = 80,
+  max_live: Int = 10,
+  requests: List<Int> = [],
+  resize_chance: F64 = 0.0,
+}
 
 // The heap is small, so that the game often reaches its end.
 fn play(
@@ -37,6 +43,14 @@ fn play(
     request = rng.choice(scale.requests)
       else rng.below(scale.unit * (if rng.chance(0.8) { 4 } else { 15 }))
         .round_up(if game is :any_size { 1 } else { scale.unit })
+    if scale.resize_chance > 0.0 and not live.is_empty() and rng.chance(scale.resize_chance) {
+      at = if game is :round_sizes_in_a_stack { live.size - 1 } else { rng.below(live.size) }
+      moved = model.resize(live[at], request)
+      played.push(Call { resized: live[at], request, address: moved else refused })
+      live[at] = moved else live[at]
+      continue
+    }
+
     answer = model.allocate(request)
     if answer is some(address) { live.push(address) }
     played.push(Call { request, address: answer else refused })
@@ -55,19 +69,39 @@ fn replay_in_batches(
   replay.restart(arena)
   for chunk in played.chunks(batch_size) {
     batch.clear()
-    batch.extend(1, chunk.map(call => call.request), chunk.map(call => call.address))
+    for call in chunk {
+      if call.resized is some(block) {
+        answer: Answer = if call.address == refused { none } else { call.address }
+        batch.add_resize(1, block, call.request, answer)
+      } else {
+        batch.extend(1, [call.request], [call.address])
+      }
+    }
+
     replay.run(batch)
   }
 
   replay
 }
 
+// Where nothing is resized, the ways of resizing have to stay together, and one stands for all.
 fn members(bundle: Bundle) -> List<Candidate> {
+  expect bundle.resizes == Resizes.all()
+  members_with(bundle, :move)
+}
+
+fn all_members(bundle: Bundle) -> List<Candidate> {
+  Resize.all
+    .filter(resize => bundle.resizes.has(resize))
+    .flat_map(resize => members_with(bundle, resize))
+}
+
+fn members_with(bundle: Bundle, resize: Resize) -> List<Candidate> {
   var found = List<Candidate>()
   for order in Search.all {
     for merge in Merge.all.filter(choice => bundle.policies.has(order, choice)) {
       for split in bundle.lowest_split..=bundle.highest_split by bundle.alignment {
-        found.push(Candidate { ..bundle.example(), search: order, merge, split })
+        found.push(Candidate { ..bundle.example(), search: order, merge, split, resize })
       }
     }
   }
@@ -82,7 +116,12 @@ fn model_match(rules: Candidate, arena: Arena, played: [Call]) -> (Int, Answer) 
     if call.request == freeing {
       model.free(call.address)
     } else {
-      answer = model.allocate(call.request)
+      answer = if call.resized is some(block) {
+        model.resize(block, call.request)
+      } else {
+        model.allocate(call.request)
+      }
+
       if (answer else refused) != call.address { return (at, answer) }
     }
   }
@@ -240,6 +279,100 @@ test "a candidate gets as far as it does alone, whichever others share its heap"
       }
     }
   }
+}
+
+// Replays a game that resizes its blocks. Of each bundle, the model takes up to `max_compared`, or
+// just one if it misses the first address.
+fn expect_resized_outcomes(
+  bundles: [Bundle],
+  arena: Arena,
+  played: [Call],
+  edit rng: Rng,
+  max_compared: Int = Int.max_value(),
+) {
+  replay = replay_in_batches(bundles, arena, played, 1 + rng.below(played.size))
+  var seen = Set<Candidate>(), count = 0
+  for (bundle, matched, answer) in replay.outcomes() {
+    count += member_count(bundle)
+    var untried = if matched == 0 { [bundle.example()] } else { all_members(bundle) }
+    for _ in 0..min(untried.size, max_compared) {
+      candidate = untried.swap_remove(rng.below(untried.size))
+      expect model_match(candidate, arena, played) == (matched, answer) and not seen.has(candidate)
+      seen.add(candidate)
+    }
+  }
+
+  expect count == bundles.sum(member_count)
+}
+
+fn member_count(bundle: Bundle) -> Int {
+  Search.all.sum(order => Merge.all.count(merge => bundle.policies.has(order, merge)))
+    * Resize.all.count(resize => bundle.resizes.has(resize))
+    * ((bundle.highest_split - bundle.lowest_split) / bundle.alignment + 1)
+}
+
+test "every candidate gets as far as it does alone on the model, when blocks are resized" {
+  set_time_limit(120s)
+  (resize, order, merge) = (each(Resize.all), each(Search.all), each(Merge.all))
+  var rng = random.new(Int(resize) * 100 + Int(order) * 10 + Int(merge))
+  console = Candidate { ..random_candidate(edit rng, 4, 4, 8), search: order, merge, resize }
+  arena = Arena { base: if rng.chance(0.7) { 64 } else { rng.below(9) }, size: 4 * rng.below(80) }
+  played = play(Game.all[rng.below(3)], console, arena, edit rng, Scale { resize_chance: 0.5 })
+  bundles = Limits { header: 4, alignment: 4, split: 8 }.bundles()
+  expect_resized_outcomes(bundles, arena, played, edit rng)
+}
+
+test "the default candidates agree with the model, on generated real consoles that resize" (
+  seed: u32,
+  game: Game,
+  resize: Resize,
+) {
+  set_time_limit(120s)
+  var rng = random.new(seed)
+  console = Candidate { ..real_console(edit rng), resize }
+  scale = Scale { ..Scale.random(edit rng), resize_chance: 0.4 }
+  arena = scale.arena(edit rng)
+  played = play(game, console, arena, edit rng, scale)
+  expect_resized_outcomes(default_limits.bundles(), arena, played, edit rng, max_compared: 3)
+}
+
+// Each candidate has its own size for the heap's last block, or for the hole above the one before.
+test "a block at the heap's end is resized as it would be alone, whichever others share the heap" {
+  set_time_limit(120s)
+  (resize, unit, carve) = (each(Resize.all), each(4, 8, 32), each(End.all))
+  var rng = random.new(Int(resize) * 100 + unit)
+  all = Limits { header: unit / 2, alignment: unit, split: unit }.bundles()
+    .filter(bundle => bundle.alignment >= unit / 2 and bundle.carve == carve)
+  for _ in 0..150 {
+    (first_address, max_header) = (0x8001_0000, rng.below(unit / 2))
+    arena = Arena { base: first_address - max_header, size: rng.between(unit, 5 * unit) }
+    alike = all.filter(bundle => bundle.first_address(arena) == first_address)
+    if alike.is_empty() { continue }
+
+    sharing = rng.sample(alike, min(alike.size, rng.between(2, 6)))
+    console = try rng.choice(members_with(sharing[0], resize))
+    requests: List<Int> = [1, unit - max_header, 2 * unit - max_header, 3 * unit - max_header]
+    scale = Scale { calls: 20, max_live: 4, requests, resize_chance: 0.6 }
+    played = play(:any_size, console, arena, edit rng, scale)
+    expect_resized_outcomes(sharing, arena, played, edit rng)
+  }
+}
+
+test "a block that can't grow moves, though the sweep for that move joins the holes above it" {
+  logged = each(0, 8)
+  played = [
+    Call { request: 8, address: 0 },
+    Call { request: 8, address: 8 },
+    Call { request: 16, address: 16 },
+    Call { request: freeing, address: 8 },
+    Call { request: freeing, address: 16 },
+    Call { resized: 0, request: 24, address: logged },
+  ]
+
+  bundles = Limits { header: 0, alignment: 8, split: 8 }.bundles()
+  replay = replay_in_batches(bundles, Arena { base: 0, size: 32 }, played, played.size)
+  survivors = replay.survivors().flat_map(all_members)
+  expect survivors.any(rules => rules.merge is :deferred and rules.resize is :grow) == (logged == 8)
 }
 
 // A replay starts from the logged address, and the tags of earlier blocks still lie in its holes.

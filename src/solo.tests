@@ -46,17 +46,13 @@ pub fn Solo.free(edit self, address: Int) {
 
 pub fn Solo.resize(edit self, address: Int, request: Number) -> Answer {
   block = @heap.used_block_at(address - @first_address)
-  above = @heap.hole_at(block.end())
-  match @candidate.plan_resize(block, above, @candidate.block_size(request)) {
-    :leave => {
-      moved = try @allocate(request)
-      @free(address)
-      return moved
-    }
-    :keep => {}
-    :trim(kept, spare) => @heap.trim(kept, spare, @candidate.merge)
-    :grow(taken, leftover) => @heap.grow(block, above else panic("no hole"), taken, leftover)
+  size = @candidate.block_size(request)
+  if @candidate.plan_resize(block, @heap.hole_at(block.end()), size) is not :leave {
+    @heap.resize_in_place(block.start, size, @candidate)
+    return address
   }
 
-  address
+  moved = try @allocate(request)
+  @free(address)
+  moved
 }

@@ -2,7 +2,7 @@
 // same move, and gives the logged answer. At any other call they stop, with the heap as it was
 // before that call, and leave it to a vote.
 import cpu/simd512
-import ./calls { Calls, freeing, refused }
+import ./calls { Calls, freeing, refused, resizing }
 import ./candidate { Candidate, End, Number, Offset, Span }
 import ./heap { Heap }
 import ./policies { Searches }
@@ -12,7 +12,7 @@ import ./terms { Terms, starts }
 // How many calls ahead a block's tags are fetched into the cache.
 const lookahead = 24
 
-// Returns the position of the first call that it didn't make.
+// Returns the position of the first step that it didn't make.
 pub fn make_calls(terms: Terms, calls: Calls, from: Size, edit heap: Heap) -> Size {
   at = from + follow_stack(terms, calls.requests[from..], calls.addresses[from..], edit heap)
   at + follow_any(terms, calls.requests[at..], calls.addresses[at..], edit heap)
@@ -53,7 +53,7 @@ inline fn follow(
     is_made = if request == freeing {
       try_free(searches, terms, address - terms.first_address, edit heap)
     } else {
-      try_request(searches, terms, request, address, edit heap)
+      request != resizing and try_request(searches, terms, request, address, edit heap)
     }
 
     if not is_made { return at }
@@ -142,7 +142,7 @@ inline fn move_edge(
   unpadded = rules.block_size(1) - rules.header
   furthest_edge = if carve is :low { heap_size - rules.split } else { Int(rules.split) }
   heap.use_as_stack(carve, (edit region, edit edge) => {
-    while count < requests.size {
+    while count < requests.size and requests[count] != resizing {
       is_free = requests[count] == freeing
       request = if is_free { unpadded } else { max(requests[count], 1) }
       wanted = rules.block_size(request)
