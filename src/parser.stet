@@ -3,27 +3,33 @@
 //   heap 0x8000 4096        # The console starts, with an empty heap of this base and size.
 //   alloc 24 -> 0x8008
 //   alloc 9000 -> refused
-//   free 0x8008
+//   realloc 0x8008 40 -> 0x8028
+//   free 0x8028
 import ./calls { Calls, freeing, refused }
 import ./candidate { Answer, Arena, Number, Offset }
 import ./in_use { InUse }
 import ./scanner { Scanner, unusual }
 
-pub type Event = start(Arena) | allocate(Number, Answer) | free(Number)
+pub type Event =
+  | start(Arena)
+  | allocate(Number, Answer)
+  | free(Number)
+  | resize(address: Number, request: Number, Answer)
 
 pub table Problem | message: Str {
-  unknown_line    | "expected `heap BASE SIZE`, `alloc SIZE -> ADDRESS`, `alloc SIZE -> refused` or `free ADDRESS`"
+  unknown_line    | "expected `heap BASE SIZE`, `alloc SIZE -> ADDRESS`, `alloc SIZE -> refused`, `realloc ADDRESS SIZE -> ADDRESS`, `realloc ADDRESS SIZE -> refused` or `free ADDRESS`"
   bad_number      | "expected a number below 2^62, in decimal or with 0x in hexadecimal"
   lone_return     | "a line has to end with LF or CR LF, and not with CR alone"
   heap_too_large  | "a heap has to be smaller than 4 GiB"
   no_heap         | "a log has to begin with `heap BASE SIZE`"
   not_allocated   | "this address isn't allocated, so it can't be freed"
+  not_resizable   | "this address isn't allocated, so it can't be resized"
 }
 
 pub data BadLine { line_number: Size, problem: Problem }
 
-// Reads one file, a piece at a time. Each free that it passes on is of an address that the log
-// shows to be in use. So a candidate that has matched so far has a block there.
+// Reads one file, a piece at a time. Each free and resize that it passes on is of an address that
+// the log shows to be in use. So a candidate that has matched so far has a block there.
 pub type Parser {
   scanner: Box<Scanner> = Box.of(Scanner.new()),
   in_use: InUse? = none,  // This is none until the first `heap` line.
@@ -87,6 +93,14 @@ fn Parser.add_unusual_line(edit self, line: [u8], edit calls: Calls, restart: fn
     :allocate(request, answer) =>
       add_calls(line_number, [Int(request)], [answer else refused], edit @in_use, edit calls)
     :free(address) => add_calls(line_number, [freeing], [Int(address)], edit @in_use, edit calls)
+    :resize(address, request, answer) => {
+      edit known = @in_use else fail BadLine { line_number, problem: :no_heap }
+      if known.follow([freeing, request], [address, answer else address]) is not none {
+        fail BadLine { line_number, problem: :not_resizable }
+      }
+
+      calls.add_resize(line_number, address, request, answer)
+    }
   }
 }
 
@@ -118,6 +132,10 @@ fn parse_line(line: [u8]) -> Event? fails Problem {
     ["alloc", size, "->", "refused"] => :allocate(parse_number(size), none)
     ["alloc", size, "->", address] => :allocate(parse_number(size), parse_number(address))
     ["free", address] => :free(parse_number(address))
+    ["realloc", address, size, "->", "refused"] =>
+      :resize(parse_number(address), parse_number(size), none)
+    ["realloc", address, size, "->", moved] =>
+      :resize(parse_number(address), parse_number(size), parse_number(moved))
     else => fail :unknown_line
   }
 }

@@ -1,13 +1,23 @@
 import random
+import ./calls { resizing }
 import ./plain_logs { Logs }
 
 data Parsed { events: List<Event> = [], places: List<Text> = [] }  // There's a place for each call.
 
 fn Parsed.take_calls(edit self, edit calls: Calls) {
   for at, request in calls.requests {
+    // A resize is read from its request, which is the second of its steps.
+    if request == resizing { continue }
+    if at > 0 and request == freeing and calls.calls_before(at) == calls.calls_before(at - 1) {
+      expect calls.resized(at - 1) == calls.addresses[at]
+      continue
+    }
+
     @events.push(
       if request == freeing {
         :free(calls.addresses[at])
+      } else if calls.resized(at) is some(address) {
+        :resize(address, request, calls.answer(at))
       } else {
         :allocate(request, calls.answer(at))
       }
@@ -65,6 +75,11 @@ test "a bad line is reported with its number" {
     ("free 99999999999999999999", :bad_number),
     ("heap 0 0x100000000", :heap_too_large),
     ("free 9", :not_allocated),
+    ("realloc 8 -> 16", :unknown_line),
+    ("realloc 8 -1 -> 16", :bad_number),
+    ("realloc 8 1 -> null", :bad_number),
+    ("realloc 9 1 -> 8", :not_resizable),
+    ("realloc 9 1 -> refused", :not_resizable),
   )
 
   expect parse("heap 0 64\nalloc 1 -> 8\n{line}\n") fails BadLine { line_number: 3, problem }
@@ -94,6 +109,7 @@ test "however its lines end, a log is either rejected or read in full" {
 test "each file has to begin with its heap" {
   expect parse("# nothing\n") fails BadLine { line_number: 1, problem: :no_heap }
   expect parse("\nalloc 1 -> 0") fails BadLine { line_number: 2, problem: :no_heap }
+  expect parse("realloc 0 1 -> 0") fails BadLine { line_number: 1, problem: :no_heap }
 }
 
 test "an address can be freed once each time that it's given, until the console restarts" {
@@ -103,8 +119,30 @@ test "an address can be freed once each time that it's given, until the console 
   expect parse("{given}alloc 1 -> 8\nfree 8\nfree 8").events.size == 5
 }
 
+test "a resized block is in use at the returned address alone, or at its old one if refused" {
+  (word, answer, kept, other) = each<(Str, Answer, Number, Number)>(
+    ("0x10", 16, 16, 8),
+    ("8", 8, 8, 16),
+    ("refused", none, 8, 16),
+  )
+  given = "heap 0 64\nalloc 1 -> 8\nrealloc 8 0 -> {word}\n"
+  expect parse("{given}free {kept}").events[2..] == [:resize(8, 0, answer), :free(kept)]
+  expect parse("{given}free {other}") fails BadLine { line_number: 4, problem: :not_allocated }
+  expect parse("{given}free {kept}\nrealloc {kept} 1 -> 8") fails BadLine {
+    line_number: 5,
+    problem: :not_resizable,
+  }
+}
+
 test "a usual line with any one byte changed, added or dropped is read as the plain reader would" {
-  line = each("alloc 90 -> 0xa9", "alloc 12345678 -> 0x89aBcDeF", "alloc 7 -> refused", "free 0xf0")
+  line = each(
+    "alloc 90 -> 0xa9",
+    "alloc 12345678 -> 0x89aBcDeF",
+    "alloc 7 -> refused",
+    "free 0xf0",
+    "realloc 0xf0 9 -> 0xa9",
+  )
+
   at = each(0..line.size)
   before = concat(["heap 0 64\nalloc 1 -> 0xf0\n", line[..at]])
   expect_plain_reading(concat([before, line[at + 1..], "\n"]))
@@ -126,6 +164,11 @@ test "a long log in a mix of styles is read as the plain reader would" {
     endings = ["\r\n", " \n", "\n".repeat(300), " #{"-".repeat(5000)}\n"]
     ending = if rng.chance(oddness) { endings[rng.below(endings.size)] } else { "\n" }
     text.add("alloc {request} -> 0x{address.hex(1)}{ending}alloc {request} -> refused\n")
+    if rng.chance(oddness) {
+      text.add("realloc {address} {request} -> refused\nrealloc {address} 0 -> {request}\n")
+      text.add("realloc {request} 1 -> {request}\nrealloc {request} 2 -> {address}{ending}")
+    }
+
     text.add(if rng.chance(oddness) { "free {address}\n" } else { "free 0x{address.hex(1)}\n" })
     if rng.chance(oddness) { text.add("heap {address} 64\n") }
   }

@@ -4,9 +4,9 @@ import ./parser { BadLine, Event, Problem }
 
 data File { name: Text, first_event: Size }
 
-// The events of all the files, in order. Each file's begin with a `start`, and each `free` is of an
-// address that the log shows to be in use. So a candidate that has matched so far has a block
-// there.
+// The events of all the files, in order. Each file's begin with a `start`, and each `free` and
+// `resize` is of an address that the log shows to be in use. So a candidate that has matched so far
+// has a block there.
 pub type Logs {
   pub readonly events: List<Event> = [],
   line_numbers: List<Size> = [],  // One for each event.
@@ -37,6 +37,13 @@ pub fn Logs.add_file(edit self, name: Str, contents: [u8]) fails BadLine {
         count = in_use.swap_remove(address)
           else fail BadLine { line_number, problem: :not_allocated }
         if count > 1 { in_use[address] = count - 1 }
+      }
+      :resize(address, _, answer) => {
+        count = in_use.get(address) else fail BadLine { line_number, problem: :not_resizable }
+        if answer is some(moved) {
+          if count > 1 { in_use[address] = count - 1 } else { _ = in_use.swap_remove(address) }
+          in_use.get_or_insert(moved, 0) += 1
+        }
       }
     }
 
@@ -78,6 +85,11 @@ fn parse_line(line: [u8]) -> Event? fails Problem {
     ["alloc", size, "->", "refused"] => :allocate(parse_number(size), none)
     ["alloc", size, "->", address] => :allocate(parse_number(size), parse_number(address))
     ["free", address] => :free(parse_number(address))
+    ["realloc", address, size, "->", answer] => :resize(
+      parse_number(address),
+      parse_number(size),
+      if answer == "refused" { none } else { parse_number(answer) },
+    )
     else => fail :unknown_line
   }
 }

@@ -76,6 +76,10 @@ fn model_match(events: [Event], rules: Candidate) -> (Int, Answer) {
         answer = model.allocate(request)
         if answer != logged { return (index, answer) }
       }
+      :resize(address, request, logged) => {
+        answer = model.resize(address, request)
+        if answer != logged { return (index, answer) }
+      }
     }
   }
 
