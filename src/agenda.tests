@@ -13,6 +13,7 @@ fn Agenda.finish<Job>(edit self, file: Size) {
     file_name: "",
     arenas: [],
     call_count: 0,
+    has_resizes: false,
     survivors: @evidence.survivors,
     dropouts: [],
   }

@@ -26,7 +26,10 @@ test "cores that take the files in any order find what one core would" {
   simulate(only: [], () => {
     evidence = examine(inputs, limits, max_cores: 3)
     expect evidence.findings() == expected.findings()
-    expect evidence.longest_match == expected.longest_match
+
+    // The findings have the rest of the longest match, which may be bundled differently.
+    expect evidence.longest_match.map(longest => (longest.file_name, longest.mismatch))
+      == expected.longest_match.map(longest => (longest.file_name, longest.mismatch))
     expect evidence.arenas.keys() == expected.arenas.keys()
   })
 }

@@ -1,19 +1,28 @@
 // Lists candidates as a table. A short log can leave millions, so a cell may hold several values,
 // and a row stands for every combination of them. Each candidate is in exactly one row.
-import ./candidate { Candidate, End, Merge, Search }
+import ./candidate { Candidate, End, Merge, Resize, Search }
 import ./search { Family }
 
-type Column = header | alignment | search | split | carve | merge
+type Column = header | alignment | search | split | carve | merge | resize
 
-// A cell for each Column, holding numbers, or the positions of cases. The split's cell holds its
-// lowest value and its highest.
+// A cell for each column that's shown, holding numbers, or the positions of cases. The split's cell
+// holds its lowest value and its highest.
 type Row = List<List<Int>>
 
-pub fn headings() -> List<Text> { Column.all.map(column => Text(column.name)) }
+// The last column is shown only if the logs have resizes.
+fn columns(has_resizes: Bool) -> List<Column> {
+  Column.all.filter(column => has_resizes or column is not :resize)
+}
+
+pub fn headings(has_resizes: Bool) -> List<Text> {
+  columns(has_resizes).map(column => Text(column.name))
+}
 
 // Returns the words in each cell of each row. The families mustn't overlap.
-pub fn rows(families: [Family]) -> List<List<Text>> {
-  var grouped = families.map(family => row_of(family))
+pub fn rows(families: [Family], has_resizes: Bool) -> List<List<Text>> {
+  shown = columns(has_resizes)
+  var grouped = families.map(family => row_of(family, shown))
+  if has_resizes { grouped = combine(grouped, :resize) }
 
   // Alignments aren't combined, since each one sets the step between its row's thresholds.
   for column in [Column.merge, :search, :carve, :header] { grouped = combine(grouped, column) }
@@ -21,19 +30,22 @@ pub fn rows(families: [Family]) -> List<List<Text>> {
   grouped.map(row => row_text(row))
 }
 
-pub fn cells(candidate: Candidate) -> List<Text> {
-  row_text(row_of(Family { lowest: candidate, highest_split: candidate.split }))
+pub fn cells(candidate: Candidate, has_resizes: Bool) -> List<Text> {
+  row_text(
+    row_of(Family { lowest: candidate, highest_split: candidate.split }, columns(has_resizes))
+  )
 }
 
-fn row_of(family: Family) -> Row {
+fn row_of(family: Family, shown: [Column]) -> Row {
   lowest = family.lowest
-  Column.all.map(column => match column {
+  shown.map(column => match column {
     :header => [lowest.header]
     :alignment => [lowest.alignment]
     :search => [Int(lowest.search)]
     :split => [lowest.split, family.highest_split]
     :carve => [Int(lowest.carve)]
     :merge => [Int(lowest.merge)]
+    :resize => [Int(lowest.resize)]
   })
 }
 
@@ -54,7 +66,7 @@ fn combine(take separate: List<Row>, column: Column) -> List<Row> {
 }
 
 fn row_text(row: Row) -> List<Text> {
-  Column.all.map(column => cell_text(column, row[Int(column)]))
+  Column.all[..row.size].map(column => cell_text(column, row[Int(column)]))
 }
 
 fn cell_text(column: Column, cell: [Int]) -> Text {
@@ -64,6 +76,7 @@ fn cell_text(column: Column, cell: [Int]) -> Text {
     :search => cases_text(cell, Search.all.map(choice => choice.name))
     :carve => cases_text(cell, End.all.map(choice => choice.name))
     :merge => cases_text(cell, Merge.all.map(choice => choice.name))
+    :resize => cases_text(cell, Resize.all.map(choice => choice.name))
   }
 }
 

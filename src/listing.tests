@@ -23,8 +23,14 @@ test "rows are combined only if they differ in one cell" {
   families.push(alone(Candidate { ..plain, header: 2, search: :next }))
   families.push(alone(Candidate { ..plain, header: 2, search: :first }))
   families.push(alone(Candidate { ..plain, header: 2, carve: :high }))
-  expect rows(families).map(row => row.join(" "))
+  expect rows(families, has_resizes: false).map(row => row.join(" "))
     == ["2 8 first,next 16 low off", "2 8 best 16 high off", "4 8 best 16-40 low any"]
+}
+
+test "ways of resizing are listed in their order, or as any" {
+  families = [Resize.grow, :move, :trim, :keep].map(resize => alone(Candidate { ..plain, resize }))
+  expect rows(families[..3], has_resizes: true)[0].join(" ") == "4 8 best 16 low off move,trim,grow"
+  expect rows(families, has_resizes: true)[0].join(" ") == "4 8 best 16 low off any"
 }
 
 fn read_numbers(cell: Str, step: Int) -> List<Int> {
@@ -48,7 +54,9 @@ fn read_row(row: [Text]) -> List<Candidate> {
       for split in read_numbers(row[3], alignment) {
         for carve in End.all.filter(choice => allows(row[4], choice.name)) {
           for merge in Merge.all.filter(choice => allows(row[5], choice.name)) {
-            found.push(Candidate { header, alignment, search, split, carve, merge, resize: :move })
+            for resize in Resize.all.filter(choice => allows(row.get(6) else "move", choice.name)) {
+              found.push(Candidate { header, alignment, search, split, carve, merge, resize })
+            }
           }
         }
       }
@@ -61,8 +69,10 @@ fn read_row(row: [Text]) -> List<Candidate> {
 test "the table reads back as the same candidates, each once" {
   var rng = random.new(each(0..5)), families = List<Family>(), expected = Set<Candidate>()
   density = each(0.0, 0.05, 0.5, 0.98, 1.0)
-  for candidate in read_row(["0-5", "2", "any", "2", "any", "any"])
-      + read_row(["3", "4", "any", "4", "any", "any"]) {
+  has_resizes = each(false, true)
+  resizes = if has_resizes { "any" } else { "move" }
+  for candidate in read_row(["0-5", "2", "any", "2", "any", "any", resizes])
+      + read_row(["3", "4", "any", "4", "any", "any", resizes]) {
     if not rng.chance(density) { continue }
     steps = if rng.chance(density) { 2 } else { 0 }
     families.push(Family {
@@ -76,6 +86,6 @@ test "the table reads back as the same candidates, each once" {
   }
 
   rng.shuffle(edit families)
-  listed = rows(families).flat_map(row => read_row(row))
+  listed = rows(families, has_resizes).flat_map(row => read_row(row))
   expect Set.of(listed) == expected and listed.size == expected.size
 }

@@ -45,14 +45,14 @@ fn run(options: Options) -> Bool {
   }
 
   if evidence.longest_match is some(longest) {
-    print(report.longest_match(evidence.call_count, limits, longest))
+    print(report.longest_match(evidence, limits, longest))
     return false
   }
 
   survivors = evidence.findings().finalists.map(finalist => finalist.family)
-  print(report.survivors(evidence.call_count, limits, survivors))
+  print(report.survivors(evidence, limits, survivors))
   if experiment.suggest(survivors, evidence.arenas.keys()) is some(suggested) {
-    print("\n{report.experiment(suggested)}")
+    print("\n{report.experiment(suggested, evidence.has_resizes)}")
   } else if member_count(survivors) > 1 {
     print("\n{report.no_experiment}")
   }

@@ -136,7 +136,13 @@ pub fn random_candidate(
 }
 
 // Returns the log of a game that makes random calls to a console with these rules.
-pub fn random_log(edit rng: random.Rng, rules: Candidate, arena: Arena, calls: Int) -> Text {
+pub fn random_log(
+  edit rng: random.Rng,
+  rules: Candidate,
+  arena: Arena,
+  calls: Int,
+  resize_chance: F64 = 0.0,
+) -> Text {
   var model = Model.new(rules, arena), live = List<Int>(), log = "heap {arena.base} {arena.size}\n"
   for _ in 0..calls {
     if not live.is_empty() and rng.chance(0.4) {
@@ -147,7 +153,12 @@ pub fn random_log(edit rng: random.Rng, rules: Candidate, arena: Arena, calls: I
     }
 
     request = rng.below(1 + arena.size / (if rng.chance(0.8) { 16 } else { 3 }))
-    if model.allocate(request) is some(address) {
+    if resize_chance > 0.0 and not live.is_empty() and rng.chance(resize_chance) {
+      edit address = live[rng.below(live.size)]
+      moved = model.resize(address, request)
+      log.add("realloc {address} {request} -> {moved.map(found => "{found}") else "refused"}\n")
+      address = moved else address
+    } else if model.allocate(request) is some(address) {
       live.push(address)
       log.add("alloc {request} -> {address}\n")
     } else {

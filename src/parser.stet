@@ -34,6 +34,7 @@ pub type Parser {
   scanner: Box<Scanner> = Box.of(Scanner.new()),
   in_use: InUse? = none,  // This is none until the first `heap` line.
   line_number: Size = 1,  // Of the next line to be read.
+  pub readonly has_resizes: Bool = false,
 }
 
 pub fn Parser.new() -> Parser { Parser {} }
@@ -100,6 +101,7 @@ fn Parser.add_unusual_line(edit self, line: [u8], edit calls: Calls, restart: fn
       }
 
       calls.add_resize(line_number, address, request, answer)
+      @has_resizes = true
     }
   }
 }

@@ -3,7 +3,8 @@ import unicode
 import ./candidate { Answer }
 import ./experiment { Experiment, Forecast }
 import ./listing
-import ./search { Family, Limits, LongestMatch, member_count }
+import ./replay { Mismatch }
+import ./search { Evidence, Family, Limits, LongestMatch, member_count }
 
 // A bad first address leaves every candidate tied, each with its own wrong answer.
 const max_mismatch_rows = 20
@@ -16,31 +17,33 @@ pub const no_experiment = """
 
   """
 
-pub fn survivors(call_count: Size, limits: Limits, families: [Family]) -> Text {
+pub fn survivors(evidence: Evidence, limits: Limits, families: [Family]) -> Text {
+  (call_count, has_resizes) = (evidence.call_count, evidence.has_resizes)
   count = member_count(families)
   verb = if count == 1 { "reproduces" } else { "reproduce" }
   """
-    {count.with_commas()} of {candidates_text(limits)} {verb} the {calls_text(call_count)} logged.
+    {count.with_commas()} of {candidates_text(limits, has_resizes)} {verb} the {calls_text(call_count)} logged.
 
-    {unicode.format_table([listing.headings()] + listing.rows(families), [])}
+    {unicode.format_table([listing.headings(has_resizes)] + listing.rows(families, has_resizes), [])}
     """
 }
 
-pub fn longest_match(call_count: Size, limits: Limits, longest: LongestMatch) -> Text {
-  (findings, mismatch) = (longest.findings, longest.mismatch)
+pub fn longest_match(evidence: Evidence, limits: Limits, longest: LongestMatch) -> Text {
+  (call_count, has_resizes) = (evidence.call_count, evidence.has_resizes)
+  (findings, mismatch) = (evidence.findings(), longest.mismatch)
   var rows = List<List<Text>>()
   for answer, group in findings.finalists.group_by(finalist => finalist.answer) {
-    for row in listing.rows(group.map(finalist => finalist.family)) {
+    for row in listing.rows(group.map(finalist => finalist.family), has_resizes) {
       rows.push(row + [answer_text(answer)])
     }
   }
 
-  shown = [listing.headings() + ["gives"]] + rows.first_items(max_mismatch_rows)
+  shown = [listing.headings(has_resizes) + ["gives"]] + rows.first_items(max_mismatch_rows)
   count = findings.finalists.sum(finalist => finalist.family.size())
   var text = """
-    None of {candidates_text(limits)} reproduces the {calls_text(call_count)} logged.
+    None of {candidates_text(limits, has_resizes)} reproduces the {calls_text(call_count)} logged.
     The longest match is {calls_text(findings.matched)}, by {count.with_noun("candidate")}. It ends at
-    {longest.file_name}:{mismatch.line_number}: alloc {mismatch.request} -> {answer_text(mismatch.logged)}
+    {longest.file_name}:{mismatch.line_number}: {call_text(mismatch)} -> {answer_text(mismatch.logged)}
 
     {unicode.format_table(shown, [])}
     """
@@ -51,7 +54,7 @@ pub fn longest_match(call_count: Size, limits: Limits, longest: LongestMatch) ->
   text
 }
 
-pub fn experiment(suggested: Experiment) -> Text {
+pub fn experiment(suggested: Experiment, has_resizes: Bool) -> Text {
   script = suggested.script
   forecasts = suggested.forecasts.first_items(forecast_labels.size)
   labels = forecast_labels[..forecasts.size].map(label => Text(label))
@@ -64,9 +67,9 @@ pub fn experiment(suggested: Experiment) -> Text {
     })
   }
 
-  var legend: List<List<Text>> = [[""] + listing.headings()]
+  var legend: List<List<Text>> = [[""] + listing.headings(has_resizes)]
   for at, forecast in forecasts {
-    legend.push([labels[at]] + listing.cells(forecast.candidate))
+    legend.push([labels[at]] + listing.cells(forecast.candidate, has_resizes))
   }
 
   """
@@ -82,7 +85,14 @@ fn answers_at(step: Int, forecasts: [Forecast]) -> List<Text> {
   forecasts.map(forecast => answer_text(forecast.answers[step]))
 }
 
-fn candidates_text(limits: Limits) -> Text { limits.candidate_count().with_noun("candidate") }
+fn call_text(mismatch: Mismatch) -> Text {
+  address = mismatch.resized else return "alloc {mismatch.request}"
+  "realloc 0x{address.hex(1)} {mismatch.request}"
+}
+
+fn candidates_text(limits: Limits, has_resizes: Bool) -> Text {
+  limits.candidate_count(has_resizes).with_noun("candidate")
+}
 
 fn calls_text(count: Size) -> Text { count.with_noun("call") }
 

@@ -18,7 +18,7 @@ test "an experiment shows its calls, and what up to four survivors would give" {
     answers: [if header <= 2 { 16 + header } else { none }, none],
   })
 
-  expect experiment(Experiment { script, forecasts }) == """
+  expect experiment(Experiment { script, forecasts }, has_resizes: false) == """
     To tell them apart, restart the console with `heap 0x10 8` and log these calls.
     If a request is refused, skip its free. Here's what 4 of the survivors would give:
 

@@ -1,6 +1,8 @@
 // Says which candidates to try, and finds the ones that get furthest through all of the files.
 import ./bundle { Bundle, BundleSet, copies, copies_giving }
-import ./candidate { Alignment, Answer, Arena, Candidate, End, Header, Merge, Search, Threshold }
+import ./candidate {
+  Alignment, Answer, Arena, Candidate, End, Header, Merge, Resize, Search, Threshold,
+}
 import ./policies { Policies }
 import ./replay { Dropouts, Mismatch }
 import ./trial { Outcome }
@@ -24,11 +26,17 @@ pub data Findings {
   finalists: List<Finalist> = [],
 }
 
-pub data LongestMatch { file_name: Text, mismatch: Mismatch, findings: Findings }
+pub data LongestMatch {
+  file_name: Text,
+  mismatch: Mismatch,
+  matched: Size,                    // This counts the calls in earlier files too.
+  answers: List<(Bundle, Answer)>,  // The candidates that got this far, with what each gave.
+}
 
 // What the files show when they're taken together.
 pub type Evidence {
   pub readonly call_count: Size = 0,
+  pub readonly has_resizes: Bool = false,
   pub readonly arenas: Set<Arena> = Set(),
   pub readonly survivors: List<Bundle>,
   pub readonly longest_match: LongestMatch? = none,
@@ -44,9 +52,14 @@ pub fn Limits.alignments(self) -> List<Alignment> {
 
 fn Limits.highest_split(self, alignment: Alignment) -> Threshold { @split.round_up(alignment) }
 
-pub fn Limits.candidate_count(self) -> Int {
+// Every way of resizing is always tried, since a resize may be on the last file's last line. If
+// there's none, they all fare alike, and the report has `move` stand for them.
+fn is_listed(resize: Resize, has_resizes: Bool) -> Bool { has_resizes or resize is :move }
+
+pub fn Limits.candidate_count(self, has_resizes: Bool = false) -> Int {
+  resizes = Resize.all.count(resize => is_listed(resize, has_resizes))
   thresholds = @alignments().sum(alignment => @highest_split(alignment) / alignment)
-  thresholds * (@header + 1) * Search.all.size * End.all.size * Merge.all.size
+  thresholds * (@header + 1) * Search.all.size * End.all.size * Merge.all.size * resizes
 }
 
 pub fn Family.size(self) -> Int { (@highest_split - @lowest.split) / @lowest.alignment + 1 }
@@ -118,6 +131,8 @@ pub fn Evidence.add(edit self, outcome: Outcome) {
       == copies(old @survivors, candidate) * copies(outcome.survivors, candidate)
   }
 
+  claim @has_resizes == (old @has_resizes or outcome.has_resizes)
+
   // The longest match ends in the file that rules out the last of them, and counts the earlier
   // calls.
   claim @call_count == old @call_count + outcome.call_count
@@ -126,7 +141,7 @@ pub fn Evidence.add(edit self, outcome: Outcome) {
   } else if @survivors.is_empty() {
     @longest_match is some(longest)
       and is_longest(longest, old @survivors, outcome)
-      and longest.findings.matched == old @call_count + longest.mismatch.matched
+      and longest.matched == old @call_count + longest.mismatch.matched
   }
 
   if not @survivors.is_empty() {
@@ -139,21 +154,30 @@ pub fn Evidence.add(edit self, outcome: Outcome) {
   }
 
   @call_count += outcome.call_count
+  @has_resizes = @has_resizes or outcome.has_resizes
   @arenas.extend(outcome.arenas)
 }
 
 pub fn Evidence.findings(self) -> Findings {
-  claim if @longest_match is some(longest) {
-    result == longest.findings
-  } else {
-    every candidate: Candidate, answer: Answer {
-      result.copies_giving(candidate, answer)
-        == if answer is none { copies(@survivors, candidate) } else { 0 }
-    }
+  claim result.matched == (@longest_match?.matched else @call_count)
+  claim every candidate: Candidate, answer: Answer {
+    result.copies_giving(candidate, answer)
+      == if not @has_resizes and candidate.resize is not :move {
+        0
+      } else if @longest_match is some(longest) {
+        copies_giving(longest.answers, candidate, answer)
+      } else if answer is none {
+        copies(@survivors, candidate)
+      } else {
+        0
+      }
   }
 
-  if @longest_match is some(longest) { return longest.findings }
-  Findings.of(@call_count, @survivors.map(bundle => (bundle, none)))
+  if @longest_match is some(longest) {
+    return Findings.of(longest.matched, longest.answers, @has_resizes)
+  }
+
+  Findings.of(@call_count, @survivors.map(bundle => (bundle, none)), @has_resizes)
 }
 
 // Whether this is the furthest that any of the earlier survivors got in the file.
@@ -167,7 +191,7 @@ spec fn is_longest(longest: LongestMatch, earlier: [Bundle], outcome: Outcome) -
     })
     // It lists just those that did, each with what it gave.
     and (every candidate: Candidate, answer: Answer {
-      longest.findings.copies_giving(candidate, answer)
+      copies_giving(longest.answers, candidate, answer)
         == copies(earlier, candidate)
           * copies_dropped_at(last.matched, outcome.dropouts, candidate, answer)
     })
@@ -194,7 +218,7 @@ spec fn copies_dropped_at(
 
 fn find_longest_match(earlier: [Bundle], earlier_calls: Size, outcome: Outcome) -> LongestMatch {
   claim is_longest(result, earlier, outcome)
-  claim result.findings.matched == earlier_calls + result.mismatch.matched
+  claim result.matched == earlier_calls + result.mismatch.matched
 
   kept = BundleSet.of(earlier)
   var furthest: Mismatch? = none
@@ -215,9 +239,12 @@ fn find_longest_match(earlier: [Bundle], earlier_calls: Size, outcome: Outcome) 
   }
 
   last = furthest else panic("the earlier survivors all dropped out")
-  findings =
-    Findings.of(earlier_calls + last.matched, answers_at(last.matched, outcome.dropouts, kept))
-  LongestMatch { file_name: outcome.file_name, mismatch: last, findings }
+  LongestMatch {
+    file_name: outcome.file_name,
+    mismatch: last,
+    matched: earlier_calls + last.matched,
+    answers: answers_at(last.matched, outcome.dropouts, kept),
+  }
 }
 
 // Returns those of the kept candidates that dropped out after this many calls, with what each gave.
@@ -247,25 +274,36 @@ pub spec fn Findings.copies_giving(self, candidate: Candidate, answer: Answer) -
 
 // The order is fixed, however the candidates came to be bundled, since the experiment depends on
 // it.
-fn Findings.of(matched: Size, answers: [(Bundle, Answer)]) -> Findings {
+fn Findings.of(matched: Size, answers: [(Bundle, Answer)], has_resizes: Bool) -> Findings {
   claim result.matched == matched
   claim every candidate: Candidate, answer: Answer {
-    result.copies_giving(candidate, answer) == copies_giving(answers, candidate, answer)
+    result.copies_giving(candidate, answer)
+      == if is_listed(candidate.resize, has_resizes) {
+        copies_giving(answers, candidate, answer)
+      } else {
+        0
+      }
   }
 
   ordered =
     answers.sorted_by(((bundle, _)) => (bundle.alignment, bundle.header, bundle.lowest_split))
   var findings = Findings { matched }
   for i, order in Search.all {
-    invariant findings.lists_up_to(ordered, (i, 0, 0))
+    invariant findings.lists_up_to(ordered, has_resizes, (i, 0, 0, 0))
 
     for j, carve in End.all {
-      invariant findings.lists_up_to(ordered, (i, j, 0))
+      invariant findings.lists_up_to(ordered, has_resizes, (i, j, 0, 0))
 
       for k, merge in Merge.all {
-        invariant findings.lists_up_to(ordered, (i, j, k))
+        invariant findings.lists_up_to(ordered, has_resizes, (i, j, k, 0))
 
-        findings.add_families(ordered, order, carve, merge)
+        for m, resize in Resize.all {
+          invariant findings.lists_up_to(ordered, has_resizes, (i, j, k, m))
+
+          if is_listed(resize, has_resizes) {
+            findings.add_families(ordered, order, carve, merge, resize)
+          }
+        }
       }
     }
   }
@@ -273,52 +311,67 @@ fn Findings.of(matched: Size, answers: [(Bundle, Answer)]) -> Findings {
   findings
 }
 
-// Whether it has just the candidates whose search, carving end and way of merging come before
-// these.
-spec fn Findings.lists_up_to(self, answers: [(Bundle, Answer)], next: (Int, Int, Int)) -> Bool {
+// Whether it has just the listed candidates whose search, carving end and ways of merging and
+// resizing come before these.
+spec fn Findings.lists_up_to(
+  self,
+  answers: [(Bundle, Answer)],
+  has_resizes: Bool,
+  next: (Int, Int, Int, Int),
+) -> Bool {
   every candidate: Candidate, answer: Answer {
     @copies_giving(candidate, answer)
-      == if (Int(candidate.search), Int(candidate.carve), Int(candidate.merge)) < next {
-        copies_giving(answers, candidate, answer)
-      } else {
-        0
-      }
+      == if is_listed(candidate.resize, has_resizes)
+          and (
+            Int(candidate.search),
+            Int(candidate.carve),
+            Int(candidate.merge),
+            Int(candidate.resize),
+          ) < next {
+            copies_giving(answers, candidate, answer)
+          } else {
+            0
+          }
   }
 }
 
-// Adds the candidates that have these three rules.
+// Adds the candidates that have these four rules.
 fn Findings.add_families(
   edit self,
   answers: [(Bundle, Answer)],
   order: Search,
   carve: End,
   merge: Merge,
+  resize: Resize,
 ) {
   claim every candidate: Candidate, answer: Answer {
     @copies_giving(candidate, answer)
       == (old self).copies_giving(candidate, answer)
-        + if (candidate.search, candidate.carve, candidate.merge) == (order, carve, merge) {
-          copies_giving(answers, candidate, answer)
-        } else {
-          0
-        }
+        + if (candidate.search, candidate.carve, candidate.merge, candidate.resize)
+            == (order, carve, merge, resize) {
+              copies_giving(answers, candidate, answer)
+            } else {
+              0
+            }
   }
 
   for (bundle, given) in answers {
     if bundle.carve != carve or not bundle.policies.has(order, merge) { continue }
-    @add(Finalist { family: Family.of(bundle, order, merge), answer: given })
+    if not bundle.resizes.has(resize) { continue }
+    @add(Finalist { family: Family.of(bundle, order, merge, resize), answer: given })
   }
 }
 
-fn Family.of(bundle: Bundle, order: Search, merge: Merge) -> Family {
-  proved require bundle.policies.has(order, merge)
+fn Family.of(bundle: Bundle, order: Search, merge: Merge, resize: Resize) -> Family {
+  proved require bundle.policies.has(order, merge), bundle.resizes.has(resize)
   claim every candidate: Candidate {
     result.has(candidate)
-      == (bundle.has(candidate) and candidate.search == order and candidate.merge == merge)
+      == (bundle.has(candidate)
+        and (candidate.search, candidate.merge, candidate.resize) == (order, merge, resize))
   }
 
   Family {
-    lowest: Candidate { ..bundle.example(), search: order, merge },
+    lowest: Candidate { ..bundle.example(), search: order, merge, resize },
     highest_split: bundle.highest_split,
   }
 }

@@ -100,10 +100,11 @@ test "a log with no calls rules out nothing" {
 
 // If the second run comes from another console, there's usually no survivor.
 test "finds exactly the candidates that get furthest when each is replayed on the model" {
-  var rng = random.new(each(0..12))
+  seed = each(0..12)
+  var rng = random.new(seed)
   calls = each(3, 12, 40)
-  is_one_console = each(true, false)
-  truth = random_candidate(edit rng, 3, 4, 7)
+  (is_one_console, resize_chance) = (each(true, false), each(0.0, 0.4))
+  truth = Candidate { ..random_candidate(edit rng, 3, 4, 7), resize: Resize.all[seed % 4] }
   other = if is_one_console {
     truth
   } else {
@@ -111,11 +112,17 @@ test "finds exactly the candidates that get furthest when each is replayed on th
   }
 
   first_run = random_log(edit rng, truth, Arena { base: rng.below(9), size: rng.below(120) }, calls)
-  second_run =
-    random_log(edit rng, other, Arena { base: rng.below(9), size: rng.below(120) }, calls)
+  second_arena = Arena { base: rng.below(9), size: rng.below(120) }
+  second_run = random_log(edit rng, other, second_arena, calls, resize_chance)
   logs = parse(first_run + second_run)
 
-  outcomes = small_candidates().map(candidate => (candidate, model_match(logs.events, candidate)))
+  has_resizes = second_run.contains("realloc")
+  candidates = Resize.all[..if has_resizes { 4 } else { 1 }].flat_map(
+    resize => small_candidates().map(candidate => Candidate { ..candidate, resize })
+  )
+  expect candidates.size == small.candidate_count(has_resizes)
+
+  outcomes = candidates.map(candidate => (candidate, model_match(logs.events, candidate)))
   longest = try outcomes.map(((_, (matched, _))) => matched).max()
   expected = outcomes.filter_map(((candidate, (matched, answer))) => {
     if matched == longest { (candidate, answer) } else { none }
@@ -126,7 +133,8 @@ test "finds exactly the candidates that get furthest when each is replayed on th
   expect findings.matched == logs.events[..longest].count(event => event is not :start(_))
   expect Set.of(listed(findings)) == Set.of(expected) and listed(findings).size == expected.size
   if is_one_console {
-    expect longest == logs.events.size and expected.has((truth, none))
+    shown = if has_resizes { truth } else { Candidate { ..truth, resize: :move } }
+    expect longest == logs.events.size and expected.has((shown, none))
   }
 }
 
@@ -135,11 +143,18 @@ test "an address that's given twice, or is outside the heap, ends every match" {
   expect search([log]).findings().matched == 1
 }
 
+test "a resize counts as one call, and is where a match ends if it gives an address in use" {
+  log = "heap 16 64\nalloc 4 -> 16\nrealloc 16 4 -> 20\nalloc 4 -> 16\nrealloc 16 9 -> 20\nfree 20"
+  evidence = search([log])
+  expect evidence.call_count == 5
+  expect (try evidence.longest_match).mismatch
+    == Mismatch { matched: 3, line_number: 5, resized: 16, request: 9, logged: 20 }
+}
+
 test "several files follow one another" {
   evidence =
     search(["heap 0 64\nalloc 1 -> 2", "\nheap 0 32\nheap 0 64\nalloc 1 -> 99", "heap 0 8"])
   longest = try evidence.longest_match
-  expect (longest.file_name, longest.mismatch.line_number, longest.findings.matched)
-    == ("1.log", 4, 1)
+  expect (longest.file_name, longest.mismatch.line_number, longest.matched) == ("1.log", 4, 1)
   expect evidence.arenas.keys() == [64, 32, 8].map(size => Arena { base: 0, size })
 }

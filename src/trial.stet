@@ -12,6 +12,7 @@ pub data Outcome {
   file_name: Text,
   arenas: List<Arena>,
   call_count: Size,
+  has_resizes: Bool,
   survivors: List<Bundle>,
   dropouts: List<Dropouts>,
 }
@@ -77,6 +78,7 @@ pub fn Trial.finish(take self) -> (Outcome, Heap) fails BadLine {
     file_name: @file_name,
     arenas: @arenas.keys(),
     call_count: @replay.call_count,
+    has_resizes: @parser.has_resizes,
     survivors: @replay.survivors(),
     dropouts: @replay.dropouts,
   }
