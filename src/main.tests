@@ -173,3 +173,212 @@ test "a reader that goes away ends the tool with 141" with scenarios {
     expect process.wait_for_exit(1m) == 141
   })
 }
+
+const small_limits = "--max-header 8 --max-alignment 8 --max-split 16"
+
+fn expect_report(arguments: Str, log: Str, stdout: Str) {
+  with_tool(() => {
+    expect run_command(arguments, input: log) == CommandResult { stdout }
+  })
+}
+
+test "finds a console that grows a block in place" with scenarios {
+  log = """
+    heap 0x8000 512
+    alloc 24 -> 0x8010
+    alloc 9 -> 0x8030
+    alloc 40 -> 0x8050
+    realloc 0x8050 100 -> 0x8050
+    alloc 4 -> 0x80c0
+    free 0x8030
+    free 0x8010
+    realloc 0x8050 3 -> 0x8050
+    alloc 232 -> 0x80d0
+    alloc 4 -> 0x8010
+    alloc 8 -> 0x8020
+    alloc 4 -> 0x8030
+    free 0x8010
+    realloc 0x8020 9 -> 0x8060
+    alloc 7 -> 0x8010
+    alloc 1 -> 0x8080
+    """
+  expect_report("", log, """
+    1 of 9,300,200 candidates reproduces the 16 calls logged.
+
+    header  alignment  search  split  carve  merge  resize
+    8       16         first   32     low    both   grow
+
+    """)
+}
+
+test "finds a console that always moves a block" with scenarios {
+  log = """
+    heap 0x1000 128
+    alloc 20 -> 0x1004
+    alloc 1 -> 0x101c
+    realloc 0x1004 8 -> 0x1024
+    alloc 55 -> 0x1030
+    realloc 0x101c 4 -> 0x1004
+    realloc 0x1030 7 -> 0x100c
+    realloc 0x100c 9 -> 0x106c
+    realloc 0x1024 18 -> 0x1030
+    realloc 0x106c 33 -> refused
+    alloc 11 -> 0x100c
+    free 0x106c
+    alloc 13 -> 0x1048
+    """
+  expect_report(small_limits, log, """
+    1 of 75,600 candidates reproduces the 12 calls logged.
+
+    header  alignment  search  split  carve  merge  resize
+    4       4          best    8      low    off    move
+
+    """)
+}
+
+test "finds a console that keeps a block that's large enough" with scenarios {
+  log = """
+    heap 0x2000 160
+    alloc 40 -> 0x2078
+    alloc 1 -> 0x2070
+    realloc 0x2078 0 -> 0x2078
+    realloc 0x2078 40 -> 0x2078
+    free 0x2078
+    alloc 25 -> 0x2078
+    free 0x2078
+    free 0x2070
+    alloc 6 -> 0x2070
+    realloc 0x2070 22 -> 0x2058
+    """
+  expect_report(small_limits, log, """
+    1 of 75,600 candidates reproduces the 10 calls logged.
+
+    header  alignment  search  split  carve  merge  resize
+    0       8          newest  16     high   below  keep
+
+    """)
+}
+
+test "finds a console that trims a block" with scenarios {
+  log = """
+    heap 0x3000 200
+    alloc 60 -> 0x3008
+    alloc 1 -> 0x3048
+    realloc 0x3008 4 -> 0x3008
+    alloc 21 -> 0x3050
+    realloc 0x3050 5 -> 0x3050
+    alloc 20 -> 0x3070
+    alloc 13 -> 0x3088
+    realloc 0x3088 46 -> 0x3010
+    free 0x3048
+    alloc 70 -> refused
+    alloc 4 -> 0x3060
+    alloc 2 -> 0x3088
+    """
+  expect_report("--max-header 8 --max-alignment 8 --max-split 24", log, """
+    1 of 113,400 candidates reproduces the 12 calls logged.
+
+    header  alignment  search  split  carve  merge     resize
+    4       8          oldest  16     low    deferred  trim
+
+    """)
+}
+
+test "finds a console that grows a block, though it carves from the high end" with scenarios {
+  log = """
+    heap 0x4000 128
+    alloc 28 -> 0x4064
+    alloc 5 -> 0x4058
+    free 0x4064
+    realloc 0x4058 16 -> 0x4058
+    realloc 0x4058 7 -> 0x4058
+    alloc 23 -> 0x4064
+    free 0x4058
+    alloc 2 -> 0x4050
+    """
+  expect_report(small_limits, log, """
+    1 of 75,600 candidates reproduces the 8 calls logged.
+
+    header  alignment  search  split  carve  merge  resize
+    4       4          next    8      high   above  grow
+
+    """)
+}
+
+const unresized_log = """
+  heap 0x1000 128
+  alloc 20 -> 0x1004
+  alloc 1 -> 0x101c
+  alloc 9 -> 0x1024
+  free 0x1004
+  alloc 10 -> 0x1004
+  free 0x1024
+  free 0x101c
+  alloc 20 -> 0x1014
+  alloc 20 -> 0x102c
+  free 0x1004
+  alloc 20 -> 0x1044
+  free 0x102c
+  alloc 5 -> 0x1004
+  free 0x1014
+  alloc 4 -> 0x1014
+
+  """
+
+test "with no resize in the logs, the report has no such rule" with scenarios {
+  expect_report(small_limits, unresized_log, """
+    1 of 18,900 candidates reproduces the 15 calls logged.
+
+    header  alignment  search  split  carve  merge
+    4       4          first   8      low    both
+
+    """)
+}
+
+test "a longest match may end at a resize" with scenarios {
+  level = "heap 0x1000 128\nalloc 20 -> 0x1004\nalloc 1 -> 0x101c\nrealloc 0x1004 40 -> 0x1004\nfree 0x1004\n"
+  files = [("title.log", unresized_log.bytes), ("level.log", level.bytes)]
+  scenarios.run(main, autostart: false, files: files, () => {
+    expect run_command("{small_limits} title.log level.log") == CommandResult {
+      exit_code: 1,
+      stdout: """
+        None of 75,600 candidates reproduces the 19 calls logged.
+        The longest match is 17 calls, by 4 candidates. It ends at
+        level.log:4: realloc 0x1004 40 -> 0x1004
+
+        header  alignment  search  split  carve  merge  resize  gives
+        4       4          first   8      low    both   any     0x1024
+
+        """,
+    }
+  })
+}
+
+test "a resize brings in the rule, even in a file after the longest match has ended"
+    with scenarios {
+  wrong = "{unresized_log}alloc 999 -> 0x1004"
+  later = "heap 0 64\nalloc 1 -> 4\nrealloc 4 1 -> 4"
+  files = [("wrong.log", wrong.bytes), ("later.log", later.bytes)]
+  scenarios.run(main, autostart: false, files: files, () => {
+    expect run_command("{small_limits} wrong.log later.log").stdout == """
+      None of 75,600 candidates reproduces the 18 calls logged.
+      The longest match is 15 calls, by 4 candidates. It ends at
+      wrong.log:17: alloc 999 -> 0x1004
+
+      header  alignment  search  split  carve  merge  resize  gives
+      4       4          first   8      low    both   any     refused
+
+      """
+  })
+}
+
+test "a block can't be resized at an address that it has moved from" with scenarios {
+  log =
+    "heap 0x1000 128\nalloc 20 -> 0x1004\nrealloc 0x1004 40 -> 0x101c\nrealloc 0x1004 8 -> 0x1004\n"
+  with_tool(() => {
+    expect run_command("", input: log) == CommandResult {
+      exit_code: 2,
+      stderr: "guess-allocator: stdin:4: this address isn't allocated, so it can't be resized\n",
+    }
+  })
+}
