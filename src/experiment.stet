@@ -31,7 +31,7 @@ data Scorer {
 }
 
 // Returns none if it finds no difference. The same survivors always get the same experiment.
-pub fn suggest(survivors: [Family], arenas: [Arena]) -> Experiment? {
+pub fn suggest(survivors: [Family], arenas: [Arena], may_resize: Bool = false) -> Experiment? {
   require not arenas.is_empty()
 
   // At least two survivors are named, and running the script gives a different result for each.
@@ -41,13 +41,15 @@ pub fn suggest(survivors: [Family], arenas: [Arena]) -> Experiment? {
   var rng = random.new(1)
   for _ in 0..panel_count {
     panel = choose_panel(survivors, edit rng)
-    if confirm(best_script(panel, arenas, edit rng), panel, survivors) is some(experiment) {
+    if confirm(best_script(panel, arenas, may_resize, edit rng), panel, survivors)
+        is some(experiment) {
       return experiment
     }
   }
 
   for panel in end_panels(survivors, edit rng) {
-    if confirm(best_script(panel, arenas, edit rng), panel, survivors) is some(experiment) {
+    if confirm(best_script(panel, arenas, may_resize, edit rng), panel, survivors)
+        is some(experiment) {
       return experiment
     }
   }
@@ -128,7 +130,7 @@ fn end_panels(survivors: [Family], edit rng: Rng) -> List<List<Candidate>> {
 //
 // Each try depends on the best so far, which seldom changes. So a round of tries is made up ahead
 // and scored on all cores, and those that follow a better one are made up again.
-fn best_script(panel: [Candidate], arenas: [Arena], edit rng: Rng) -> Script {
+fn best_script(panel: [Candidate], arenas: [Arena], may_resize: Bool, edit rng: Rng) -> Script {
   var best = Script { arena: arenas[0], steps: [] }
   var scorer = Scorer { panel, runner: Runner.new(panel[0], arenas[0]) }
   var fewest_ties = scorer.count_ties(best), tried = 0
@@ -145,7 +147,7 @@ fn best_script(panel: [Candidate], arenas: [Arena], edit rng: Rng) -> Script {
         script.steps.extend(best.steps[..1 + rng.below(best.steps.size)])
       }
 
-      script.grow_to(size, panel[rng.below(panel.size)], edit scorer.runner, edit rng)
+      script.grow_to(size, may_resize, panel[rng.below(panel.size)], edit scorer.runner, edit rng)
       round.push(Try { script, rng_after: rng })
     }
 

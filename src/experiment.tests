@@ -1,5 +1,6 @@
-import ./candidate { End, Merge, Search }
+import ./candidate { End, Merge, Resize, Search }
 import ./model { Model, random_candidate, random_log }
+import ./script { Step }
 import ./search { Evidence, Limits }
 import ./trial { Trial }
 
@@ -22,16 +23,29 @@ fn alone(candidate: Candidate) -> Family {
 // Runs a script on the model, as a user would on the console. Returns the answers and the log.
 fn perform(script: Script, rules: Candidate) -> (List<Answer>, Text) {
   var model = Model.new(rules, script.arena), answers = List<Answer>()
-  var log = "heap {script.arena.base} {script.arena.size}\n"
-  for step in script.steps {
+  var log = "heap {script.arena.base} {script.arena.size}\n", addresses = Map<Int, Int>()
+  for at, step in script.steps {
     match step {
       :allocate(request) => {
         answer = model.allocate(request)
         log.add("alloc {request} -> {answer.map(address => "{address}") else "refused"}\n")
         answers.push(answer)
+        if answer is some(address) { addresses[at] = address }
+      }
+      :resize(earlier, request) => {
+        var answer: Answer = none
+        if edit addresses.get(earlier) is some(address) {
+          answer = model.resize(address, request)
+          log.add(
+            "realloc {address} {request} -> {answer.map(moved => "{moved}") else "refused"}\n"
+          )
+          address = answer else address
+        }
+
+        answers.push(answer)
       }
       :free(earlier) => {
-        if answers[earlier] is some(address) {
+        if addresses.swap_remove(earlier) is some(address) {
           model.free(address)
           log.add("free {address}\n")
         }
@@ -44,8 +58,9 @@ fn perform(script: Script, rules: Candidate) -> (List<Answer>, Text) {
   (answers, log)
 }
 
-fn expect_told_apart(a: Candidate, b: Candidate) {
-  experiment = suggest([alone(a), alone(b)], [arena]) else panic("{a} and {b} weren't told apart")
+fn expect_told_apart(a: Candidate, b: Candidate, may_resize: Bool = false) {
+  experiment =
+    suggest([alone(a), alone(b)], [arena], may_resize) else panic("{a} and {b} weren't told apart")
   expect experiment.script.steps.size <= 8
   expect perform(experiment.script, a).0 != perform(experiment.script, b).0
 }
@@ -64,6 +79,25 @@ test "any two ways of merging are told apart" {
       expect_told_apart(Candidate { ..plain, merge: a }, Candidate { ..plain, merge: b })
     }
   }
+}
+
+test "any two ways of resizing are told apart, whatever the other rules are" {
+  set_time_limit(120s)
+  var rng = random.new(each(0..8))
+  rules = random_candidate(edit rng, 64, 64, 256)
+  for at, a in Resize.all {
+    for b in Resize.all[..at] {
+      expect_told_apart(
+        Candidate { ..rules, resize: a },
+        Candidate { ..rules, resize: b },
+        may_resize: true,
+      )
+    }
+  }
+}
+
+test "no resize is suggested for a console that may have no such call" {
+  expect suggest(Resize.all.map(resize => alone(Candidate { ..plain, resize })), [arena]) is none
 }
 
 test "the smallest change to any other rule is told apart" {
@@ -145,10 +179,15 @@ fn add_file(edit evidence: Evidence, name: Str, text: Str) {
 // This is the whole job: run each experiment on a secret console, add its log, and search again.
 test "following the experiments leaves only the console's own rules" {
   set_time_limit(120s)
-  var rng = random.new(each(0..8))
+  (seed, has_resizes) = (each(0..8), each(false, true))
+  var rng = random.new(seed)
   var evidence = Evidence.new(Limits { header: 16, alignment: 16, split: 64 })
-  console = random_candidate(edit rng, 16, 16, 64)
-  add_file(edit evidence, "boot", "heap {arena.base} {arena.size}")
+  resize: Resize = if has_resizes { Resize.all[seed % 4] } else { :move }
+  console = Candidate { ..random_candidate(edit rng, 16, 16, 64), resize }
+
+  // A resize that's too large for the heap says nothing about the rule.
+  boot: List<Step> = if has_resizes { [:allocate(1), :resize(0, 2 * arena.size)] } else { [] }
+  add_file(edit evidence, "boot", perform(Script { arena, steps: boot }, console).1)
   var survivors = List<Family>(), count = Int.max_value()
   loop {
     findings = evidence.findings()
@@ -157,7 +196,7 @@ test "following the experiments leaves only the console's own rules" {
     expect member_count(survivors) < count
     count = member_count(survivors)
 
-    experiment = suggest(survivors, [arena]) else break
+    experiment = suggest(survivors, [arena], evidence.has_resizes) else break
     for forecast in experiment.forecasts {
       expect perform(experiment.script, forecast.candidate).0 == forecast.answers
     }
@@ -167,7 +206,8 @@ test "following the experiments leaves only the console's own rules" {
 
   expect count == 1
 
-  add_file(edit evidence, "game", random_log(edit rng, console, arena, 2000))
+  game = random_log(edit rng, console, arena, 2000, if has_resizes { 0.2 } else { 0.0 })
+  add_file(edit evidence, "game", game)
   findings = evidence.findings()
   expect findings.finalists.map(finalist => finalist.family) == survivors
 }

@@ -51,7 +51,8 @@ fn run(options: Options) -> Bool {
 
   survivors = evidence.findings().finalists.map(finalist => finalist.family)
   print(report.survivors(evidence, limits, survivors))
-  if experiment.suggest(survivors, evidence.arenas.keys()) is some(suggested) {
+  if experiment.suggest(survivors, evidence.arenas.keys(), evidence.has_resizes)
+      is some(suggested) {
     print("\n{report.experiment(suggested, evidence.has_resizes)}")
   } else if member_count(survivors) > 1 {
     print("\n{report.no_experiment}")

@@ -382,3 +382,33 @@ test "a block can't be resized at an address that it has moved from" with scenar
     }
   })
 }
+
+test "survivors that differ only in their resizing are told apart by resizes" with scenarios {
+  expect_report(
+    small_limits,
+    "{unresized_log}realloc 0x1004 999 -> refused",
+    """
+      4 of 75,600 candidates reproduce the 16 calls logged.
+
+      header  alignment  search  split  carve  merge  resize
+      4       4          first   8      low    both   any
+
+      To tell them apart, restart the console with `heap 0x1000 128` and log these calls.
+      `step N` means the block that step N's alloc gave, wherever it has moved since. If a realloc is
+      refused, the block stays where it was. If an alloc is refused, skip its reallocs, which are shown
+      as `skipped`, and its free. Here's what 4 of the survivors would give:
+
+      step  call                   A        B        C       D
+      1     alloc 9                0x1004   0x1004   0x1004  0x1004
+      2     realloc step 1 to 1    0x1014   0x1004   0x1004  0x1004
+      3     realloc step 1 to 116  refused  refused  0x100c  0x1004
+
+         header  alignment  search  split  carve  merge  resize
+      A  4       4          first   8      low    both   move
+      B  4       4          first   8      low    both   keep
+      C  4       4          first   8      low    both   trim
+      D  4       4          first   8      low    both   grow
+
+      """,
+  )
+}

@@ -17,6 +17,12 @@ pub const no_experiment = """
 
   """
 
+const resize_advice = """
+  `step N` means the block that step N's alloc gave, wherever it has moved since. If a realloc is
+  refused, the block stays where it was. If an alloc is refused, skip its reallocs, which are shown
+  as `skipped`, and its free.
+  """
+
 pub fn survivors(evidence: Evidence, limits: Limits, families: [Family]) -> Text {
   (call_count, has_resizes) = (evidence.call_count, evidence.has_resizes)
   count = member_count(families)
@@ -64,6 +70,8 @@ pub fn experiment(suggested: Experiment, has_resizes: Bool) -> Text {
     steps.push(match step {
       :allocate(request) => ["{at + 1}", "alloc {request}"] + answers_at(at, forecasts)
       :free(earlier) => ["{at + 1}", "free step {earlier + 1}"]
+      :resize(earlier, request) =>
+        ["{at + 1}", "realloc step {earlier + 1} to {request}"] + resizes_at(at, earlier, forecasts)
     })
   }
 
@@ -72,9 +80,15 @@ pub fn experiment(suggested: Experiment, has_resizes: Bool) -> Text {
     legend.push([labels[at]] + listing.cells(forecast.candidate, has_resizes))
   }
 
+  advice = if script.steps.any(step => step is :resize(_, _)) {
+    resize_advice
+  } else {
+    "If a request is refused, skip its free."
+  }
+
   """
     To tell them apart, restart the console with `heap 0x{script.arena.base.hex(1)} {script.arena.size}` and log these calls.
-    If a request is refused, skip its free. Here's what {forecasts.size} of the survivors would give:
+    {advice} Here's what {forecasts.size} of the survivors would give:
 
     {unicode.format_table(steps, [])}
     {unicode.format_table(legend, [])}
@@ -83,6 +97,16 @@ pub fn experiment(suggested: Experiment, has_resizes: Bool) -> Text {
 
 fn answers_at(step: Int, forecasts: [Forecast]) -> List<Text> {
   forecasts.map(forecast => answer_text(forecast.answers[step]))
+}
+
+fn resizes_at(step: Int, allocation: Int, forecasts: [Forecast]) -> List<Text> {
+  forecasts.map(forecast => {
+    if forecast.answers[allocation] is none {
+      "skipped"
+    } else {
+      answer_text(forecast.answers[step])
+    }
+  })
 }
 
 fn call_text(mismatch: Mismatch) -> Text {

@@ -3,17 +3,18 @@ import random { Rng }
 import ./candidate { Answer, Arena, Candidate, Number, Span }
 import ./small_heap { SmallHeap }
 
-// `free` names an earlier `allocate` by its position, since its address depends on the candidate.
-// It does nothing if that request was refused.
-pub type Step = allocate(Number) | free(Size)
+// `free` and `resize` name an earlier `allocate` by its position, since its block's address depends
+// on the candidate. They do nothing if that request was refused.
+pub type Step = allocate(Number) | free(Size) | resize(Size, Number)
 
 pub data Script { arena: Arena, steps: List<Step> }
 
 // A script's progress under one candidate. It's reused from run to run, so that none allocates.
 pub type Runner {
   heap: SmallHeap,
-  blocks: List<Span?> = [],                 // What each step was given, until it's freed.
-  pub readonly answers: List<Answer> = [],  // One for each step, which is none for a `free`.
+  blocks: List<Span?> = [],  // Where each `allocate`'s block is, until it's freed.
+  // One for each step, which is none if it's a `free` or skipped.
+  pub readonly answers: List<Answer> = [],
 }
   // The blocks in use are inside the heap and aligned, and no two of them share a byte.
   claim every given in @blocks {
@@ -41,19 +42,48 @@ inline fn Runner.take_step(edit self, step: Step) {
   match step {
     :allocate(request) => given = @heap.allocate(request)
     :free(earlier) => if @blocks[earlier].take() is some(block) { @heap.free(block) }
+    :resize(earlier, request) => return @resize(earlier, request)
   }
 
   @blocks.push(given)
   @answers.push(given.map(block => @heap.address_of(block)))
 }
 
-// Leaves out a step, along with any `free` that names it.
+fn Runner.resize(edit self, earlier: Size, request: Number) {
+  // If it's refused, every block is where it was and as large as it was. Otherwise just this one
+  // changes, and it has room for the request.
+  claim every at in 0..old @blocks.size {
+    if at == earlier and @answers.last() is some(some(address)) {
+      @blocks[at] is some(block)
+        and address == @heap.address_of(block)
+        and @heap.has_room(block, request)
+    } else {
+      @blocks[at] == (old @blocks)[at]
+    }
+  }
+
+  var answer: Answer = none
+  if @blocks[earlier] is some(block) and @heap.resize(block, request) is some(resized) {
+    @blocks[earlier] = resized
+    answer = @heap.address_of(resized)
+  }
+
+  @blocks.push(none)
+  @answers.push(answer)
+}
+
+// Leaves out a step, along with any that names it.
 pub fn Script.without(self, dropped: Size) -> Script {
   var steps = List<Step>(), new_positions = List<Size>()
   for at, step in @steps {
     new_positions.push(steps.size)
-    if at == dropped or step == :free(dropped) { continue }
-    steps.push(if step is :free(earlier) { :free(new_positions[earlier]) } else { step })
+    match step {
+      _ if at == dropped => {}
+      :free(earlier) | :resize(earlier, _) if earlier == dropped => {}
+      :allocate(_) => steps.push(step)
+      :free(earlier) => steps.push(:free(new_positions[earlier]))
+      :resize(earlier, request) => steps.push(:resize(new_positions[earlier], request))
+    }
   }
 
   Script { arena: @arena, steps }
@@ -61,15 +91,24 @@ pub fn Script.without(self, dropped: Size) -> Script {
 
 // Adds random steps until there are `size`. Sizes drawn blindly would seldom fill the heap or land
 // on a threshold, so they're fitted to the holes that `guide` has at each point.
-pub fn Script.grow_to(edit self, size: Int, guide: Candidate, edit runner: Runner, edit rng: Rng) {
+pub fn Script.grow_to(
+  edit self,
+  size: Int,
+  may_resize: Bool,
+  guide: Candidate,
+  edit runner: Runner,
+  edit rng: Rng,
+) {
   runner.run(self, guide)
   var in_use = @unfreed_requests()
   while @steps.size < size {
     step: Step = if rng.chance(0.2 * F64(min(in_use.size, 3))) {
       :free(in_use.remove(rng.below(in_use.size)))
+    } else if may_resize and rng.chance(0.4) and rng.choice(in_use) is some(earlier) {
+      :resize(earlier, invent_request(guide, runner.heap, runner.blocks[earlier], edit rng))
     } else {
       in_use.push(@steps.size)
-      :allocate(invent_request(guide, runner.heap, edit rng))
+      :allocate(invent_request(guide, runner.heap, none, edit rng))
     }
 
     runner.take_step(step)
@@ -86,7 +125,8 @@ fn Script.unfreed_requests(self) -> List<Size> {
   positions
 }
 
-fn invent_request(guide: Candidate, heap: SmallHeap, edit rng: Rng) -> Number {
+// A resized block is fitted to the room that it has where it is, in place of the holes.
+fn invent_request(guide: Candidate, heap: SmallHeap, resized: Span?, edit rng: Rng) -> Number {
   if rng.chance(0.25) { return 1 }
 
   alignment = guide.alignment
@@ -98,7 +138,7 @@ fn invent_request(guide: Candidate, heap: SmallHeap, edit rng: Rng) -> Number {
   }
 
   // The block either leaves that much of a hole, or makes a hole that a small block would.
-  block_size = if rng.chance(0.6) and rng.choice(heap.free_sizes()) is some(room) {
+  block_size = if rng.chance(0.6) and rng.choice(rooms(heap, resized)) is some(room) {
     room - leftover
   } else {
     guide.block_size(1) + leftover
@@ -113,4 +153,8 @@ fn invent_request(guide: Candidate, heap: SmallHeap, edit rng: Rng) -> Number {
 
   // Experiments never ask for 0 bytes, since what the console does with that is a guess.
   max(block_size - guide.header + change, 1)
+}
+
+fn rooms(heap: SmallHeap, resized: Span?) -> List<Int> {
+  if resized is some(block) { heap.sizes_in_place(block) } else { heap.free_sizes() }
 }

@@ -30,6 +30,10 @@ pub spec fn SmallHeap.is_taken(self, block: Span) -> Bool {
     and every hole in @holes { hole.span.is_apart_from(block) }
 }
 
+pub spec fn SmallHeap.has_room(self, block: Span, request: Number) -> Bool {
+  block.size >= @candidate.header + request
+}
+
 pub fn SmallHeap.new(candidate: Candidate, arena: Arena) -> SmallHeap {
   var heap = SmallHeap { candidate, arena }
   heap.restart(candidate, arena)
@@ -77,7 +81,7 @@ pub fn SmallHeap.resize(edit self, block: Span, request: Number) -> Span? {
 
   // The block has room for its new size. After a refusal, all of it is still taken.
   claim if result is some(given) {
-    @is_taken(given) and given.size >= @candidate.header + request
+    @is_taken(given) and @has_room(given, request)
   } else {
     @is_taken(block)
   }
@@ -131,6 +135,19 @@ pub fn SmallHeap.free_sizes(self) -> List<Int> {
       if hole.span.start != end { break }
       end = hole.span.end()
       sizes.push(end - first.span.start)
+    }
+  }
+
+  sizes
+}
+
+// Returns the block's size, and what that would be with each further hole in the series above it.
+pub fn SmallHeap.sizes_in_place(self, block: Span) -> List<Int> {
+  var sizes: List<Int> = [block.size], end = block.end()
+  for hole in @holes {
+    if hole.span.start == end {
+      end = hole.span.end()
+      sizes.push(end - block.start)
     }
   }
 
