@@ -49,8 +49,25 @@ pub fn Resizes.has(self, resize: Resize) -> Bool { (@bits >> Int(resize)) & 1 ==
 
 pub fn Resizes.first(self) -> Resize {
   claim @has(result)
+  claim every resize: Resize {
+    if @has(resize) { Int(result) <= Int(resize) }
+  }
 
   Resize.all[@bits.trailing_zeros()]
+}
+
+pub fn Resizes.last(self) -> Resize {
+  claim every resize: Resize {
+    if @has(resize) { Int(resize) <= Int(result) }
+  }
+
+  Resize.all[@bits.bit_width() - 1]
+}
+
+pub fn Resizes.union(self, other: Resizes) -> Resizes {
+  claim every resize: Resize { result.has(resize) == (@has(resize) or other.has(resize)) }
+
+  Resizes { bits: @bits | other.bits }
 }
 
 pub fn Resizes.intersection(self, other: Resizes) -> Resizes {

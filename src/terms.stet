@@ -1,6 +1,8 @@
 // A summary of a cohort's rules, from which it's quick to see that they all agree about a call.
 import ./bundle { Bundle }
-import ./candidate { Arena, Candidate, End, Merge, Number, Offset, Span, Threshold, rounds_alike }
+import ./candidate {
+  Arena, Candidate, End, Merge, Number, Offset, Resize, Span, Threshold, rounds_alike,
+}
 import ./heap { Setup }
 import ./policies { Policies }
 
@@ -14,10 +16,11 @@ pub data Terms {
   slack: Offset,       // How much longer the longest is.
 
   // These do what all the candidates do, wherever they agree. They have the largest of the headers,
-  // of the alignments and of the thresholds.
+  // of the alignments and of the thresholds, and the first of the ways of resizing.
   rules: Candidate,
   disputes: Disputes,
   lowest_split: Threshold,
+  last_resize: Resize,
 
   // The least that any candidate's header and alignment add up to.
   overhead_limit: Int,
@@ -28,6 +31,7 @@ pub spec fn Terms.covers(self, candidate: Candidate) -> Bool {
   candidate.header <= @rules.header
     and candidate.alignment <= @rules.alignment
     and @lowest_split <= candidate.split <= @rules.split
+    and Int(@rules.resize) <= Int(candidate.resize) <= Int(@last_resize)
     and @overhead_limit <= candidate.header + candidate.alignment
     and @setup.smallest_block <= candidate.block_size(1)
     and @setup.searches.has(candidate.search)
@@ -50,7 +54,7 @@ pub fn Terms.of(bundles: [Bundle], arena: Arena) -> Terms {
 
   first = bundles[0].example()
   var rules = copy first, policies = Policies.empty(), lowest_split = first.split
-  var shortest = arena.size, longest: Offset = 0
+  var shortest = arena.size, longest: Offset = 0, resizes = bundles[0].resizes
   var smallest_block = Int.max_value(), overhead_limit = Int.max_value()
   for at, bundle in bundles {
     invariant rules.carve == first.carve and rules.merge == first.merge
@@ -70,7 +74,14 @@ pub fn Terms.of(bundles: [Bundle], arena: Arena) -> Terms {
       }
     }
 
+    invariant every other in bundles[..at] {
+      every resize: Resize {
+        if other.resizes.has(resize) { resizes.has(resize) }
+      }
+    }
+
     policies = policies.union(bundle.policies)
+    resizes = resizes.union(bundle.resizes)
     rules.header = max(rules.header, bundle.header)
     rules.alignment = max(rules.alignment, bundle.alignment)
     rules.split = max(rules.split, bundle.highest_split)
@@ -81,6 +92,7 @@ pub fn Terms.of(bundles: [Bundle], arena: Arena) -> Terms {
     (shortest, longest) = (min(shortest, heap_size), max(longest, heap_size))
   }
 
+  rules.resize = resizes.first()
   merges = Merge.all.filter(merge => not policies.with_merge(merge).is_empty())
   Terms {
     setup: Setup {
@@ -100,6 +112,7 @@ pub fn Terms.of(bundles: [Bundle], arena: Arena) -> Terms {
       joins_above: merges.any(merge => merge.joins_above != first.merge.joins_above),
     },
     lowest_split,
+    last_resize: resizes.last(),
     overhead_limit,
   }
 }
@@ -138,6 +151,19 @@ pub inline fn Terms.agrees_on_division(self, hole: Span, size: Offset, slack: Of
 
   if hole.size - size < @rules.split { return hole.size + slack - size < @lowest_split }
   not @disputes.carve and (slack == 0 or @rules.carve is :low)
+}
+
+// Whether every candidate would resize this block as `rules` do. A later way of resizing or a lower
+// threshold only ever does more, so it's enough that the two extremes agree.
+pub inline fn Terms.agrees_on_plan(self, block: Span, above: Span?, size: Int) -> Bool {
+  claim every candidate: Candidate {
+    if result and @covers(candidate) {
+      candidate.plan_resize(block, above, size) == @rules.plan_resize(block, above, size)
+    }
+  }
+
+  boldest = Candidate { ..@rules, resize: @last_resize, split: @lowest_split }
+  boldest.plan_resize(block, above, size) == @rules.plan_resize(block, above, size)
 }
 
 // Where a block starts, and its leftover.

@@ -14,8 +14,52 @@ const lookahead = 24
 
 // Returns the position of the first step that it didn't make.
 pub fn make_calls(terms: Terms, calls: Calls, from: Size, edit heap: Heap) -> Size {
-  at = from + follow_stack(terms, calls.requests[from..], calls.addresses[from..], edit heap)
-  at + follow_any(terms, calls.requests[at..], calls.addresses[at..], edit heap)
+  var at = from
+  loop {
+    at += follow_stack(terms, calls.requests[at..], calls.addresses[at..], edit heap)
+    at += follow_any(terms, calls.requests[at..], calls.addresses[at..], edit heap)
+    if calls.requests.get(at) != resizing { return at }
+    (request, logged) = (calls.requests[at + 1], calls.addresses[at + 1])
+    at += try_resize(terms, calls.addresses[at], request, logged, edit heap) else return at
+  }
+}
+
+// Returns how many steps it made: just the resize's first if the block has to move, and its request
+// too if the block stays.
+fn try_resize(terms: Terms, address: Int, request: Number, logged: Int, edit heap: Heap) -> Size? {
+  // Each candidate has the same plan for the block, which only stays if the log says so. Neither it
+  // nor the hole above it is longer in any candidate's own heap.
+  spec found = (old heap).used_block_at(address - terms.first_address)
+  spec hole = (old heap).hole_at(found.end())
+  spec plan = terms.rules.plan_resize(found, hole, terms.rules.block_size(request))
+  claim if result is some(steps) {
+    (if plan is :leave { steps == 1 } else { steps == 2 and logged == address })
+      and (terms.slack == 0 or (hole else found).end() != (old heap).size)
+      and every candidate: Candidate {
+        if terms.covers(candidate) {
+          candidate.plan_resize(found, hole, candidate.block_size(request)) == plan
+            and if plan is :trim(_, _) and hole is not none {
+              candidate.merge.joins_above == terms.rules.merge.joins_above
+            }
+        }
+      }
+  }
+
+  block = heap.used_block_at(address - terms.first_address)
+  (above, size) = (heap.hole_at(block.end()), terms.rules.block_size(request))
+  if terms.slack > 0 and (above else block).end() == heap.size { return none }
+  if not terms.agrees_on_size(request) or not terms.agrees_on_plan(block, above, size) {
+    return none
+  }
+
+  match terms.rules.plan_resize(block, above, size) {
+    :leave => return 1
+    :trim(_, _) if terms.disputes.joins_above and above is not none => return none
+    else => if logged != address { return none }
+  }
+
+  heap.resize_in_place(block.start, size, terms.rules)
+  2
 }
 
 // Usually one search is left, so each has its own copy of the loop.
