@@ -9,7 +9,7 @@ import subprocess
 BASE, HEADER, ALIGNMENT, SPLIT = 0x80000000, 12, 4, 24
 
 
-def game_log(heap_size, calls, merges, multiple=1, frees_newest=False):
+def game_log(heap_size, calls, merges, multiple=1, frees_newest=False, resize=None):
     rng = random.Random(1)
     holes = []  # (size, start), sorted
     size_at, start_before = {}, {}  # The same holes, by their starts and by their ends.
@@ -27,38 +27,72 @@ def game_log(heap_size, calls, merges, multiple=1, frees_newest=False):
         del holes[bisect.bisect_left(holes, (size, start))]
         return size
 
+    def free(start, size):
+        if merges and start + size in size_at:
+            size += remove_hole(start + size)
+        if merges and start in start_before:
+            start = start_before[start]
+            size += remove_hole(start)
+        add_hole(start, size)
+
+    def allocate(size):
+        at = bisect.bisect_left(holes, (size, 0))
+        if at == len(holes):
+            return None
+
+        start = holes[at][1]
+        leftover = remove_hole(start) - size
+        if leftover < SPLIT:
+            return start, size + leftover
+        add_hole(start, leftover)
+        return start + leftover, size
+
+    def reallocate(start, present, size):
+        if resize != "move" and size <= present:
+            if resize == "keep" or present - size < SPLIT:
+                return start, present
+            free(start + size, present - size)
+            return start, size
+
+        if resize == "grow" and size <= present + size_at.get(start + present, 0):
+            leftover = present + remove_hole(start + present) - size
+            if leftover < SPLIT:
+                return start, size + leftover
+            add_hole(start + size, leftover)
+            return start, size
+
+        moved = allocate(size)
+        if moved:
+            free(start, present)
+        return moved
+
+    def answer(block):
+        return f"{block[0] + HEADER:#x}" if block else "refused"
+
     add_hole(BASE, heap_size)
     for _ in range(calls):
-        if live and rng.random() < 0.45:
+        is_resize = resize and live and rng.random() < 0.1
+        if not is_resize and live and rng.random() < 0.45:
             at = -1 if frees_newest else rng.randrange(len(live))
             live[at], live[-1] = live[-1], live[at]
-            start, size = live.pop()
-            lines.append(f"free {start + HEADER:#x}")
-            if merges and start + size in size_at:
-                size += remove_hole(start + size)
-            if merges and start in start_before:
-                start = start_before[start]
-                size += remove_hole(start)
-            add_hole(start, size)
+            lines.append(f"free {answer(live[-1])}")
+            free(*live.pop())
             continue
 
         request = rng.randint(1, rng.choice([30, 200, 200, 5000]))
         request += -request % multiple
         size = -(-(HEADER + request) // ALIGNMENT) * ALIGNMENT
-        at = bisect.bisect_left(holes, (size, 0))
-        if at == len(holes):
-            lines.append(f"alloc {request} -> refused")
+        if is_resize:
+            at = rng.randrange(len(live))
+            block = reallocate(*live[at], size)
+            lines.append(f"realloc {answer(live[at])} {request} -> {answer(block)}")
+            live[at] = block or live[at]
             continue
 
-        start = holes[at][1]
-        leftover = remove_hole(start) - size
-        if leftover >= SPLIT:
-            add_hole(start, leftover)
-            start += leftover
-        else:
-            size += leftover
-        live.append((start, size))
-        lines.append(f"alloc {request} -> {start + HEADER:#x}")
+        block = allocate(size)
+        lines.append(f"alloc {request} -> {answer(block)}")
+        if block:
+            live.append(block)
 
     return "\n".join(lines) + "\n"
 
@@ -78,6 +112,18 @@ for merge in ["both", "off"]:
 report = run(log + "alloc 1 -> 0\n", 1)
 assert report[1].startswith("The longest match is 1,000,000 calls, by 1 candidate."), report
 assert report[2] == "stdin:1000002: alloc 1 -> 0x0", report
+
+# A tenth of these calls are resizes.
+for resize, merge in [("move", "both"), ("keep", "off"), ("trim", "off"), ("grow", "both")]:
+    log = game_log(32 << 20, 1_000_000, merges=merge == "both", resize=resize)
+    report = run(log, 0)
+    assert report[0] == "1 of 9,300,200 candidates reproduces the 1,000,000 calls logged.", report
+    assert report[3].split() == ["12", "4", "best", "24", "high", merge, resize], report
+
+address = log[log.rindex("-> 0x"):].split()[1]
+report = run(log[:log.rindex("-> 0x")] + f"-> {address}\nrealloc {address} 1 -> refused\n", 1)
+assert report[2].endswith(f": realloc {address} 1 -> refused"), report
+assert report[5].split()[-2:] == ["grow", address], report
 
 
 def write(name, text):
@@ -111,3 +157,9 @@ widest = "--max-header 1024 --max-alignment 4096 --max-split 65536".split()
 report = run("heap 0 0xffffffff\n", 0, *widest)
 assert report[0].startswith("9,403,268,000 of 9,403,268,000 candidates"), report
 assert any(line.startswith("To tell them apart") for line in report), report
+
+# The largest heap is filled by a resize, and the largest resize is refused.
+log = f"heap 0 0xffffffff\nalloc 1 -> 0\nrealloc 0 0xffffffff -> 0\nrealloc 0 {2**62 - 1} -> refused\n"
+report = run(log, 0, *widest)
+assert report[0].startswith("2,293,760 of 37,613,072,000 candidates"), report
+assert report[3].split() == ["0", "1", "any", "1-65536", "low", "any", "grow"], report
