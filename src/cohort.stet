@@ -196,7 +196,16 @@ pub fn Cohort.vote_on_resize(
       }
 
       voters = bundle.with_resizes(Resizes.only(resize)) else continue
-      votes.add_resizes(voters, block, above, size, address, logged)
+      parts = divide_by_move(voters, block, above, size)
+      spec earlier = votes
+      for added, part in parts {
+        invariant every candidate: Candidate {
+          votes.cast_by(candidate)
+            == earlier.cast_by(candidate) + parts[..added].count(other => is_in(other, candidate))
+        }
+
+        votes.add_resizes(part, block, above, size, address, logged)
+      }
     }
   }
 
@@ -231,6 +240,50 @@ fn resize_move(candidate: Candidate, block: Span, above: Span?, size: Int) -> Mo
     :trim(_, spare) => :trim(spare.start, above is not none and candidate.merge.joins_above)
     :grow(_, leftover) => :grow(leftover?.start)
   }
+}
+
+spec fn is_in(part: Bundle?, candidate: Candidate) -> Bool {
+  part is some(bundle) and bundle.has(candidate)
+}
+
+spec fn moves_alike(part: Bundle?, block: Span, above: Span?, size: Int) -> Bool {
+  bundle = part else return true
+  every candidate: Candidate {
+    if bundle.has(candidate) {
+      resize_move(candidate, block, above, size)
+        == resize_move(bundle.example(), block, above, size)
+    }
+  }
+}
+
+// Divides candidates that have one way of resizing, just where their moves differ: by whether they
+// split off what's spare, and by whether that then joins the hole above.
+fn divide_by_move(voters: Bundle, block: Span, above: Span?, size: Int) -> [Bundle?; 3] {
+  proved require every resize: Resize {
+    if voters.resizes.has(resize) { resize == voters.resizes.first() }
+  }
+
+  claim every candidate: Candidate {
+    result.count(part => is_in(part, candidate)) == Int(voters.has(candidate))
+  }
+
+  claim every part in result { moves_alike(part, block, above, size) }
+
+  plan = voters.example().plan_resize(block, above, size)
+  spare: Int = match plan {
+    :trim(_, rest) | :grow(_, some(rest)) => rest.size
+    else => voters.highest_split
+  }
+
+  if spare % voters.alignment != 0 { panic("every size is a multiple of the alignment") }
+  may_join = plan is :trim(_, _) and above is not none
+  joining = if may_join { Policies.joining_above() } else { Policies.empty() }
+  splitting = voters.with_splits(0, spare)
+  [
+    splitting?.with_policies(joining),
+    splitting?.with_policies(Policies.all().without(joining)),
+    voters.with_splits(spare + voters.alignment, voters.highest_split),
+  ]
 }
 
 spec fn times_chosen<T: Exact>(choices: [(T, Policies)], candidate: Candidate) -> Int {
@@ -298,34 +351,34 @@ fn Votes.add_allocations(
   }
 }
 
-// The voters all have one way of resizing. They're divided only where their moves differ.
 fn Votes.add_resizes(
   edit self,
-  voters: Bundle,
+  voters: Bundle?,
   block: Span,
   above: Span?,
   size: Int,
   address: Int,
   logged: Answer,
 ) {
-  plan = voters.example().plan_resize(block, above, size)
-  spare: Int = match plan {
-    :leave => return @add(voters, :leave)
-    :trim(_, rest) | :grow(_, some(rest)) => rest.size
-    else => voters.highest_split
+  proved require moves_alike(voters, block, above, size)
+  claim every candidate: Candidate {
+    @cast_by(candidate) == (old self).cast_by(candidate) + Int(is_in(voters, candidate))
   }
 
-  may_join = plan is :trim(_, _) and above is not none
-  joining = if may_join { Policies.joining_above() } else { Policies.empty() }
-  splitting = voters.with_splits(0, spare)
-  for found in [
-    splitting?.with_policies(joining),
-    splitting?.with_policies(Policies.all().without(joining)),
-    voters.with_splits(spare + voters.alignment, voters.highest_split),
-  ] {
-    part = found else continue
-    @add_answer(part, resize_move(part.example(), block, above, size), address, logged)
+  // Each votes for its own move, unless the block would stay and the log says otherwise.
+  claim every candidate: Candidate {
+    if is_in(voters, candidate) {
+      if resize_move(candidate, block, above, size) is :leave or logged == address {
+        @cast_for(resize_move(candidate, block, above, size), candidate) > 0
+      } else {
+        any given in @mismatches { given.0.has(candidate) and given.1 == address }
+      }
+    }
   }
+
+  part = voters else return
+  move = resize_move(part.example(), block, above, size)
+  if move is :leave { @add(part, move) } else { @add_answer(part, move, address, logged) }
 }
 
 fn Votes.add_refusals(edit self, voters: Bundle, has_unswept_holes: Bool, logged: Answer) {

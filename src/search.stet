@@ -3,7 +3,7 @@ import ./bundle { Bundle, BundleSet, copies, copies_giving }
 import ./candidate {
   Alignment, Answer, Arena, Candidate, End, Header, Merge, Resize, Search, Threshold,
 }
-import ./policies { Policies }
+import ./policies { Policies, Resizes }
 import ./replay { Dropouts, Mismatch }
 import ./trial { Outcome }
 
@@ -105,6 +105,7 @@ pub fn Limits.bundles(self) -> List<Bundle> {
           alignment,
           carve,
           policies: Policies.all(),
+          resizes: Resizes.all(),
           lowest_split,
           highest_split,
         })

@@ -155,6 +155,13 @@ pub fn SmallHeap.sizes_in_place(self, block: Span) -> List<Int> {
 }
 
 inline fn SmallHeap.use_hole(edit self, at: Size, leftover: Span?) {
+  proved require at < @holes.size
+    and if leftover is some(rest) {
+      is_well_placed(rest, @candidate, @arena)
+        and @holes[at].span.start <= rest.start
+        and rest.end() <= @holes[at].span.end()
+    }
+
   if leftover is some(rest) {
     @holes[at].span = rest
     @rover = rest.start
