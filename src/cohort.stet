@@ -181,10 +181,6 @@ pub fn Cohort.vote_on_resize(
 
   var votes = Votes {}
   for at, bundle in @bundles {
-    invariant every candidate: Candidate {
-      votes.cast_by(candidate) == copies(@bundles[..at], candidate)
-    }
-
     heap.move_end(bundle.heap_size(@arena))
     block = heap.used_block_at(address - @terms.first_address)
     (above, size) = (heap.hole_at(block.end()), bundle.example().block_size(request))

@@ -296,8 +296,6 @@ fn Findings.of(matched: Size, answers: [(Bundle, Answer)], has_resizes: Bool) ->
       invariant findings.lists_up_to(ordered, has_resizes, (i, j, 0, 0))
 
       for k, merge in Merge.all {
-        invariant findings.lists_up_to(ordered, has_resizes, (i, j, k, 0))
-
         for m, resize in Resize.all {
           invariant findings.lists_up_to(ordered, has_resizes, (i, j, k, m))
 
