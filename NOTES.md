@@ -1,7 +1,10 @@
 # Notes
 
 ## Open questions about the spec
-None.
+- **Does "a few seconds for a million varied calls" cover a log whose resizes only ever shrink?** Here
+  it doesn't, if the console also never reuses a hole. Such a log can't show what was trimmed, so each
+  threshold is replayed apart, which can take from ten seconds to two minutes. It's treated like a
+  repetitive log, as one that rules little out.
 
 ## Rules that must always hold
 1. A candidate that's reported gives every address and every refusal in my logs, exactly, resizes

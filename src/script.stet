@@ -151,7 +151,7 @@ fn invent_request(guide: Candidate, heap: SmallHeap, resized: Span?, edit rng: R
     else => 0
   }
 
-  // Experiments never ask for 0 bytes, since what the console does with that is a guess.
+  // Experiments never ask for 0 bytes, which would only count as 1.
   max(block_size - guide.header + change, 1)
 }
 
