@@ -1,10 +1,12 @@
 # Notes
 
 ## Open questions about the spec
-- **Does "a few seconds for a million varied calls" cover a log whose resizes only ever shrink?** Here
-  it doesn't, if the console also never reuses a hole. Such a log can't show what was trimmed, so each
-  threshold is replayed apart, which can take from ten seconds to two minutes. It's treated like a
-  repetitive log, as one that rules little out.
+- **What does 0 mean in a heap that begins at 0?** A console with no header really gives that address
+  there, and a trace prints it just like a null pointer. To read it as null every time would lose the
+  true candidate and could report false ones, against rules 1 and 2. So it's an address wherever it
+  can be one, and null everywhere else. The price is that, in such a heap alone, a refusal that would
+  have fitted at 0 still has to be typed as `refused`, and a null `free` or `realloc` has to be retyped
+  while there's a block at 0. If no console ever gives 0 as an address, this exception can go.
 
 ## Rules that must always hold
 1. A candidate that's reported gives every address and every refusal in my logs, exactly, resizes
@@ -16,11 +18,14 @@
 6. A line that can't be understood is reported, and never skipped.
 7. A resized block has room for its new size, and overlaps no other block in use. After a refusal,
    it's where it was and as large as it was.
+8. A trace leaves the same survivors as it would with its null pointers retyped by hand, apart from
+   bringing in the `resize` rule. The one exception is a 0 that can be an address, as above.
 
 ## Other rules that a user would notice
 - A request or a resize for 0 bytes counts as one for 1.
-- Freeing or resizing an address that isn't in use, as in a double free, is a bad line. After a
-  resize, a block is in use at the returned address alone, or at its old one if that was refused.
+- Freeing or resizing an address that isn't in use, as in a double free, is a bad line, unless it's a
+  null pointer. After a resize, a block is in use at the returned address alone, or at its old one if
+  that was refused.
 - `next` resumes at the leftover of the last hole that was used, or just after that hole if nothing
   was left. It starts with the first hole that ends above that point, and wraps around. A refusal
   doesn't move it, and nor does keeping or trimming a block. Growing into a hole is a use of it.
@@ -31,7 +36,8 @@
   grow into the one hole above it moves, even if the joining for that move would have let it grow.
 - A `--max-split` that isn't a multiple of an alignment is rounded up to one.
 - A CR at either end of a line is ignored. One inside a line, even in a comment, makes it a bad line.
-- A logged address that's outside the heap, or already in use, is a mismatch and not a bad line.
+- A logged address that's outside the heap, or already in use, is a mismatch and not a bad line. If
+  it's 0, it's a null pointer, and so a refusal.
 - The longest match is counted across the files in the order given, from the first. If several files
   are bad, the earliest one's error is reported.
 - A `realloc` in any log brings in the `resize` rule, even if it comes after the longest match ends.
