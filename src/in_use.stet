@@ -11,7 +11,7 @@ const min_calls_for_bitmap = 200
 const bits_per_call = 4096
 
 pub type InUse {
-  arena: Arena,
+  pub readonly arena: Arena,
   counts: Map<Int, Size> = Map(),
   early_calls: Size = 0,  // How many came before the bitmap.
   shift: Shift = 12,      // The bitmap has a bit for each multiple of this power of two.

@@ -5,6 +5,7 @@
 //   alloc 9000 -> refused
 //   realloc 0x8008 40 -> 0x8028
 //   free 0x8028
+//   free 0                  # A null pointer, which any call may have in place of an address.
 import ./calls { Calls, freeing, refused }
 import ./candidate { Answer, Arena, Number, Offset }
 import ./in_use { InUse }
@@ -86,7 +87,12 @@ fn Parser.add_unusual_line(edit self, line: [u8], edit calls: Calls, restart: fn
   line_number = @line_number
   @line_number += 1
   parsed = parse_line(line) catch problem { fail BadLine { line_number, problem } }
-  match parsed else return {
+  event = parsed else return
+  if event is :resize(_, _, _) { @has_resizes = true }
+
+  // Before the first heap, any call is left as it is, to be rejected.
+  retyped = if @in_use is some(known) { without_nulls(event, known) } else { event }
+  match retyped else return {
     :start(arena) => {
       @in_use = InUse.new(arena)
       restart(edit calls, arena)
@@ -101,8 +107,20 @@ fn Parser.add_unusual_line(edit self, line: [u8], edit calls: Calls, restart: fn
       }
 
       calls.add_resize(line_number, address, request, answer)
-      @has_resizes = true
     }
+  }
+}
+
+// Returns the event as it would be written with no null pointers, or none if it does nothing.
+fn without_nulls(event: Event, in_use: InUse) -> Event? {
+  // In a heap that begins at 0, a block with no header can be at that address.
+  if in_use.arena.base == 0 { return event }
+  match event {
+    :free(0) => none
+    :allocate(request, some(0)) | :resize(0, request, some(0)) => :allocate(request, none)
+    :resize(0, request, answer) => :allocate(request, answer)
+    :resize(address, request, some(0)) => :resize(address, request, none)
+    else => event
   }
 }
 

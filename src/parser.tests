@@ -74,12 +74,15 @@ test "a bad line is reported with its number" {
     ("alloc 0x4000000000000000 -> refused", :bad_number),
     ("free 99999999999999999999", :bad_number),
     ("heap 0 0x100000000", :heap_too_large),
+    ("free NULL", :bad_number),
+    ("realloc NULL 1 -> 16", :bad_number),
     ("free 9", :not_allocated),
     ("realloc 8 -> 16", :unknown_line),
     ("realloc 8 -1 -> 16", :bad_number),
     ("realloc 8 1 -> null", :bad_number),
     ("realloc 9 1 -> 8", :not_resizable),
     ("realloc 9 1 -> refused", :not_resizable),
+    ("realloc 9 1 -> 0", :not_resizable),
   )
 
   expect parse("heap 0 64\nalloc 1 -> 8\n{line}\n") fails BadLine { line_number: 3, problem }
@@ -110,6 +113,7 @@ test "each file has to begin with its heap" {
   expect parse("# nothing\n") fails BadLine { line_number: 1, problem: :no_heap }
   expect parse("\nalloc 1 -> 0") fails BadLine { line_number: 2, problem: :no_heap }
   expect parse("realloc 0 1 -> 0") fails BadLine { line_number: 1, problem: :no_heap }
+  expect parse("free 0x0\nheap 8 64") fails BadLine { line_number: 1, problem: :no_heap }
 }
 
 test "an address can be freed once each time that it's given, until the console restarts" {
@@ -134,6 +138,27 @@ test "a resized block is in use at the returned address alone, or at its old one
   }
 }
 
+test "a null pointer is read as it would be retyped, however it's spelled" {
+  null = each("0", "00", "0x0", "0X0", "0x00000000", "0x0000000000000000")
+  (traced, retyped) = each<(Text, Str)>(
+    ("alloc 9 -> {null}", "alloc 9 -> refused"),
+    ("realloc 8 9 -> {null}", "realloc 8 9 -> refused"),
+    ("realloc 8 0 -> {null}", "realloc 8 0 -> refused"),
+    ("free {null}\nfree {null}", "\n"),
+    ("realloc {null} 9 -> 16\nfree 16", "alloc 9 -> 16\nfree 16"),
+    ("realloc {null} 0 -> {null}", "alloc 0 -> refused"),
+    ("realloc {null} 9 -> refused", "alloc 9 -> refused"),
+  )
+
+  given = "heap 8 64\nalloc 1 -> 0x8\n"
+  expect parse("{given}{traced}\nfree 0x8\n") == parse("{given}{retyped}\nfree 0x8\n")
+}
+
+test "a block at the start of a heap that begins at 0 isn't taken for a null pointer" {
+  expect parse("heap 0 64\nalloc 1 -> 0x0\nrealloc 0 64 -> 0\nfree 0x0\n").events[1..]
+    == [:allocate(1, 0), :resize(0, 64, 0), :free(0)]
+}
+
 test "a usual line with any one byte changed, added or dropped is read as the plain reader would" {
   line = each(
     "alloc 90 -> 0xa9",
@@ -141,10 +166,12 @@ test "a usual line with any one byte changed, added or dropped is read as the pl
     "alloc 7 -> refused",
     "free 0xf0",
     "realloc 0xf0 9 -> 0xa9",
+    "alloc 9 -> 0x00",
+    "free 0x00",
   )
 
   at = each(0..line.size)
-  before = concat(["heap 0 64\nalloc 1 -> 0xf0\n", line[..at]])
+  before = concat(["heap {each(0, 8)} 64\nalloc 1 -> 0xf0\n", line[..at]])
   expect_plain_reading(concat([before, line[at + 1..], "\n"]))
   expect_plain_reading(concat([before, "\n"]))
   for byte in 0..256 {

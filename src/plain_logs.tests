@@ -21,17 +21,24 @@ pub fn Logs.add_file(edit self, name: Str, contents: [u8]) fails BadLine {
 
   // These are counts because a log may give an address twice. That isn't a bad line, but the place
   // where the longest match ends.
-  var in_use = Map<Int, Size>()
+  var in_use = Map<Int, Size>(), heap = Arena { base: 0, size: 0 }
   for line in (contents.strip_prefix("\u{feff}") else contents).split('\n') {
     line_number += 1
     parsed = parse_line(line) catch problem { fail BadLine { line_number, problem } }
-    event = parsed else continue
+    var event = parsed else continue
     if events.is_empty() and event is not :start(_) {
       fail BadLine { line_number, problem: :no_heap }
     }
 
+    if heap.base != 0 {
+      if event == :free(0) { continue }
+      if event is :resize(0, request, answer) { event = :allocate(request, answer) }
+      if event is :allocate(request, some(0)) { event = :allocate(request, none) }
+      if event is :resize(address, request, some(0)) { event = :resize(address, request, none) }
+    }
+
     match event {
-      :start(_) => in_use = Map()
+      :start(arena) => (in_use, heap) = (Map(), arena)
       :allocate(_, answer) => if answer is some(address) { in_use.get_or_insert(address, 0) += 1 }
       :free(address) => {
         count = in_use.swap_remove(address)

@@ -4,8 +4,8 @@
 //   alloc 9000 -> refused
 //   free 0x8008
 //
-// That's with single spaces, no comment, and up to eight digits in each number. Any other line is
-// only marked as unusual, for the general parser to read or reject.
+// That's with single spaces, no comment, up to eight digits in each number, and an address other
+// than 0. Any other line is only marked as unusual, for the general parser to read or reject.
 import masks
 import cpu/simd512
 import ./calls { freeing, refused }
@@ -128,7 +128,8 @@ inline fn Scanner.convert(edit self, line: Int) {
 
   address_width = @widths[line] -% width_before_address
 
-  (address, address_faults) = last_hex_digits(tail, address_width)
+  (address, digit_faults) = last_hex_digits(tail, address_width)
+  address_faults = digit_faults | u64(Int(address == 0))
   (request, request_faults) = first_digits(@request_words[line], request_width)
   alloc_faults = request_faults | ((head ^ alloc_word) <<% 16)
   is_refused =

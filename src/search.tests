@@ -139,7 +139,7 @@ test "finds exactly the candidates that get furthest when each is replayed on th
 }
 
 test "an address that's given twice, or is outside the heap, ends every match" {
-  log = "heap 16 64\nalloc 4 -> 16\nalloc 4 -> {each(16, 0, 80)}\nfree 16"
+  log = "heap 16 64\nalloc 4 -> 16\nalloc 4 -> {each(16, 1, 80)}\nfree 16"
   expect search([log]).findings().matched == 1
 }
 

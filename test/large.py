@@ -109,9 +109,9 @@ for merge in ["both", "off"]:
     assert report[0] == "1 of 2,325,050 candidates reproduces the 1,000,000 calls logged.", report
     assert report[3].split() == ["12", "4", "best", "24", "high", merge], report
 
-report = run(log + "alloc 1 -> 0\n", 1)
+report = run(log + "alloc 1 -> 1\n", 1)
 assert report[1].startswith("The longest match is 1,000,000 calls, by 1 candidate."), report
-assert report[2] == "stdin:1000002: alloc 1 -> 0x0", report
+assert report[2] == "stdin:1000002: alloc 1 -> 0x1", report
 
 # A tenth of these calls are resizes.
 for resize, merge in [("move", "both"), ("keep", "off"), ("trim", "off"), ("grow", "both")]:
@@ -141,10 +141,10 @@ write("stack.log", log)
 report = run("", 0, *["stack.log"] * 10)
 assert report[0] == "6,272 of 2,325,050 candidates reproduce the 10,000,000 calls logged.", report
 
-write("wrong.log", log + "alloc 1 -> 0\n")
+write("wrong.log", log + "alloc 1 -> 1\n")
 report = run("", 1, "round.log", *["stack.log"] * 3, "wrong.log", *["stack.log"] * 5)
 assert report[1].startswith("The longest match is 5,000,000 calls, by 7 candidates."), report
-assert report[2] == "wrong.log:1000002: alloc 1 -> 0x0", report
+assert report[2] == "wrong.log:1000002: alloc 1 -> 0x1", report
 
 # A bad line is reported even when it's far into a file, and no candidate is left to replay it.
 write("bad.log", log + "alloc 1 => 0\n")
