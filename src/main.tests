@@ -412,3 +412,151 @@ test "survivors that differ only in their resizing are told apart by resizes" wi
       """,
   )
 }
+
+test "a trace's null pointers are refusals, and frees that aren't counted" with scenarios {
+  log = """
+    heap 0x1000 128
+    free 0
+    alloc 20 -> 0x1004
+    alloc 1 -> 0x101c
+    alloc 9 -> 0x1024
+    free 0x1004
+    free 0x0
+    free 0x00000000
+    alloc 900 -> 0
+    alloc 10 -> 0x1004
+    free 0x1024
+    free 0x101c
+    alloc 20 -> 0x1014
+    alloc 20 -> 0x102c
+    free 0x1004
+    alloc 20 -> 0x1044
+    free 0x102c
+    alloc 5 -> 0x1004
+    free 0x1014
+    alloc 4 -> 0x1014
+    alloc 100 -> 0x00000000
+    alloc 100 -> refused
+    free 0
+    """
+  expect_report(small_limits, log, """
+    1 of 18,900 candidates reproduces the 18 calls logged.
+
+    header  alignment  search  split  carve  merge
+    4       4          first   8      low    both
+
+    """)
+}
+
+test "resizing a null pointer is a request" with scenarios {
+  log = """
+    heap 0x1000 128
+    realloc 0 20 -> 0x1004
+    alloc 1 -> 0x101c
+    realloc 0x1004 8 -> 0x1024
+    alloc 55 -> 0x1030
+    realloc 0x101c 4 -> 0x1004
+    realloc 0x1030 7 -> 0x100c
+    realloc 0x100c 9 -> 0x106c
+    realloc 0x1024 18 -> 0x1030
+    realloc 0x106c 33 -> 0x00000000
+    alloc 11 -> 0x100c
+    free 0x106c
+    realloc 0x0 13 -> 0x1048
+    """
+  expect_report(small_limits, log, """
+    1 of 75,600 candidates reproduces the 12 calls logged.
+
+    header  alignment  search  split  carve  merge  resize
+    4       4          best    8      low    off    move
+
+    """)
+}
+
+test "a resize that returns a null pointer leaves its block in use, even if it's for 0 bytes"
+    with scenarios {
+  log = """
+    heap 0x1000 128
+    alloc 20 -> 0x1004
+    alloc 1 -> 0x101c
+    realloc 0x1004 8 -> 0x1024
+    alloc 55 -> 0x1030
+    realloc 0x101c 4 -> 0x1004
+    realloc 0x1030 7 -> 0x100c
+    realloc 0x100c 9 -> 0x106c
+    realloc 0x1024 18 -> 0x1030
+    realloc 0x106c 33 -> refused
+    alloc 11 -> 0x100c
+    free 0x106c
+    alloc 13 -> 0x1048
+    heap 0x1000 24
+    alloc 20 -> 0x1004
+    realloc 0x1004 0 -> 0
+    realloc 0 8 -> 0
+    free 0x1004
+    realloc 0 0 -> 0x1004
+    """
+  expect_report(small_limits, log, """
+    1 of 75,600 candidates reproduces the 17 calls logged.
+
+    header  alignment  search  split  carve  merge  resize
+    4       4          best    8      low    off    move
+
+    """)
+}
+
+test "a longest match shows a null pointer as `refused`, at its line in the file" with scenarios {
+  with_tool(() => {
+    expect run_command(small_limits, input: "{unresized_log}free 0\nalloc 8 -> 0x0\n")
+      == CommandResult {
+        exit_code: 1,
+        stdout: """
+          None of 18,900 candidates reproduces the 16 calls logged.
+          The longest match is 15 calls, by 1 candidate. It ends at
+          stdin:18: alloc 8 -> refused
+
+          header  alignment  search  split  carve  merge  gives
+          4       4          first   8      low    both   0x101c
+
+          """,
+      }
+  })
+}
+
+test "resizing a null pointer brings in the rule, and is shown as a request" with scenarios {
+  level = "heap 0x1000 128\nrealloc 0x0 20 -> 0x1004\nfree 0\nrealloc 0 1 -> 0x1020\n"
+  files = [("title.log", unresized_log.bytes), ("level.log", level.bytes)]
+  scenarios.run(main, autostart: false, files: files, () => {
+    expect run_command("{small_limits} title.log level.log") == CommandResult {
+      exit_code: 1,
+      stdout: """
+        None of 75,600 candidates reproduces the 17 calls logged.
+        The longest match is 16 calls, by 4 candidates. It ends at
+        level.log:4: alloc 1 -> 0x1020
+
+        header  alignment  search  split  carve  merge  resize  gives
+        4       4          first   8      low    both   any     0x101c
+
+        """,
+    }
+  })
+}
+
+test "null pointers don't excuse a bad line" with scenarios {
+  (log, message) = each(
+    ("# Power-on.\nfree 0\nheap 0x1000 128\n", "2: a log has to begin with `heap BASE SIZE`"),
+    (
+      "heap 0x1000 128\nalloc 20 -> 0x1004\nfree 0\nfree 0x1004\nfree 0\nfree 0x1004\n",
+      "6: this address isn't allocated, so it can't be freed",
+    ),
+    (
+      "heap 0x1000 128\nfree 0\nalloc 900 -> NULL\n",
+      "3: expected a number below 2^62, in decimal or with 0x in hexadecimal",
+    ),
+  )
+
+  with_tool(() => {
+    expect run_command("", input: log)
+      == CommandResult { exit_code: 2, stderr: "guess-allocator: stdin:{message}\n" }
+  })
+}
