@@ -36,6 +36,9 @@
   grow into the one hole above it moves, even if the joining for that move would have let it grow.
 - A `--max-split` that isn't a multiple of an alignment is rounded up to one.
 - A CR at either end of a line is ignored. One inside a line, even in a comment, makes it a bad line.
+- In a heap that begins at 0, `free 0` and `realloc 0` name the block at 0 if there is one. A returned
+  0 is an address if the requested bytes fit in the heap from there, below every other block in use.
+  A block that's being resized counts as another, unless it's the one at 0.
 - A logged address that's outside the heap, or already in use, is a mismatch and not a bad line. If
   it's 0, it's a null pointer, and so a refusal.
 - The longest match is counted across the files in the order given, from the first. If several files

@@ -34,6 +34,32 @@ pub fn InUse.follow(edit self, requests: [Int], addresses: [Int]) -> Size? {
   }
 }
 
+pub fn InUse.has_block_at_zero(self) -> Bool {
+  @arena.base == 0 and (@counts.has(0) or (@words.first() is some(word) and word & 1 != 0))
+}
+
+// Whether this many bytes from address 0 are inside the heap, and no block begins at a later one.
+pub fn InUse.has_room_at_zero(self, size: Int) -> Bool {
+  if @arena.base != 0 or size > @arena.size { return false }
+
+  // Either the map or the range may be huge, so this goes through the smaller.
+  if size < @counts.size {
+    for address in 1..size {
+      if @counts.has(address) { return false }
+    }
+  } else if @counts.any((address, _) => 0 < address < size) {
+    return false
+  }
+
+  bit_count = size.ceil_div(1 << @shift)
+  for at, word in @words.first_items(bit_count.ceil_div(64)) {
+    later = if at == 0 { word & ~1 } else { word }
+    if later != 0 { return at * 64 + later.trailing_zeros() >= bit_count }
+  }
+
+  true
+}
+
 // Returns the address of the first bit.
 fn InUse.origin(self) -> Int { (@arena.base >> @shift) << @shift }
 

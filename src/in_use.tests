@@ -17,3 +17,16 @@ test "agrees with a plain count of each address" {
 
   expect not in_use.words.is_empty()
 }
+
+test "finds the room at address 0, in the map and in the bitmap" {
+  var in_use = InUse.new(Arena { base: 0, size: 1000 })
+  (earlier_calls, lowest, is_taken) = (each(0, 500), each(1, 4, 6, 256, 260), each(false, true))
+  for _ in 0..earlier_calls / 2 { expect in_use.follow([1, freeing], [4, 4]) is none }
+  expect in_use.has_room_at_zero(1000) and not in_use.has_room_at_zero(1001)
+
+  for address in lowest..1000 by 32 { expect in_use.follow([1], [address]) is none }
+  if is_taken { expect in_use.follow([1], [0]) is none }
+  expect in_use.words.is_empty() == (earlier_calls == 0)
+  expect in_use.has_block_at_zero() == is_taken
+  for size in 1..300 { expect in_use.has_room_at_zero(size) == (size <= lowest) }
+}

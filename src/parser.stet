@@ -111,16 +111,23 @@ fn Parser.add_unusual_line(edit self, line: [u8], edit calls: Calls, restart: fn
   }
 }
 
-// Returns the event as it would be written with no null pointers, or none if it does nothing.
+// Returns the event as it would be written with no null pointers, or none if it does nothing. A 0
+// is null unless it can be the address of a block with no header, in a heap that begins at 0.
 fn without_nulls(event: Event, in_use: InUse) -> Event? {
-  // In a heap that begins at 0, a block with no header can be at that address.
-  if in_use.arena.base == 0 { return event }
-  match event {
-    :free(0) => none
-    :allocate(request, some(0)) | :resize(0, request, some(0)) => :allocate(request, none)
-    :resize(0, request, answer) => :allocate(request, answer)
-    :resize(address, request, some(0)) => :resize(address, request, none)
+  is_taken = in_use.has_block_at_zero()
+  call: Event = match event {
+    :free(0) if not is_taken => return none
+    :resize(0, request, answer) if not is_taken => :allocate(request, answer)
     else => event
+  }
+
+  match call {
+    :allocate(request, some(0)) if is_taken or not in_use.has_room_at_zero(max(request, 1)) =>
+      :allocate(request, none)
+    :resize(address, request, some(0))
+      if (is_taken and address != 0) or not in_use.has_room_at_zero(max(request, 1)) =>
+        :resize(address, request, none)
+    else => call
   }
 }
 

@@ -159,6 +159,47 @@ test "a block at the start of a heap that begins at 0 isn't taken for a null poi
     == [:allocate(1, 0), :resize(0, 64, 0), :free(0)]
 }
 
+test "in a heap that begins at 0, a 0 is still null where no block can be at that address" {
+  (earlier, traced, retyped) = each(
+    ("", "free 0", ""),
+    ("alloc 1 -> 0\nfree 0", "free 0", ""),
+    ("", "realloc 0 1 -> 8", "alloc 1 -> 8"),
+    ("", "alloc 65 -> 0", "alloc 65 -> refused"),
+    ("heap 0 0", "alloc 0 -> 0", "alloc 0 -> refused"),
+    ("alloc 1 -> 0", "alloc 0 -> 0", "alloc 0 -> refused"),
+    ("alloc 1 -> 8", "alloc 9 -> 0", "alloc 9 -> refused"),
+    ("alloc 1 -> 8", "realloc 8 9 -> 0", "realloc 8 9 -> refused"),
+    ("alloc 1 -> 0\nalloc 1 -> 8", "realloc 8 1 -> 0", "realloc 8 1 -> refused"),
+    ("alloc 1 -> 0\nalloc 1 -> 8", "realloc 0 9 -> 0", "realloc 0 9 -> refused"),
+  )
+
+  expect parse("heap 0 64\n{earlier}\n{traced}") == parse("heap 0 64\n{earlier}\n{retyped}")
+}
+
+test "a long trace that's full of zeros is read as the plain reader would" {
+  var rng = random.new(each(0..8)), text = "heap {each(0, 8)} 600\n"
+  step = each(1, 8)
+  for _ in 0..300 {
+    address = step * rng.between(1, 600 / step)
+    text.add("alloc 1 -> {address}\n")
+    for _ in 0..3 {
+      request = if rng.chance(0.5) { address + rng.between(-1, 1) } else { rng.below(700) }
+      lines = [
+        "free 0x0",
+        "alloc {request} -> 0x0",
+        "realloc 0 {request} -> 0",
+        "realloc {address} {address + 1} -> 0",
+      ]
+      text.add("{lines[rng.below(lines.size)]}\n")
+    }
+
+    if rng.chance(0.98) { text.add("free {address}\n") }
+  }
+
+  expect parse(text).events.size > 600
+  expect_plain_reading(text)
+}
+
 test "a usual line with any one byte changed, added or dropped is read as the plain reader would" {
   line = each(
     "alloc 90 -> 0xa9",

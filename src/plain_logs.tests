@@ -30,11 +30,18 @@ pub fn Logs.add_file(edit self, name: Str, contents: [u8]) fails BadLine {
       fail BadLine { line_number, problem: :no_heap }
     }
 
-    if heap.base != 0 {
+    if not in_use.has(0) {
       if event == :free(0) { continue }
       if event is :resize(0, request, answer) { event = :allocate(request, answer) }
-      if event is :allocate(request, some(0)) { event = :allocate(request, none) }
-      if event is :resize(address, request, some(0)) { event = :resize(address, request, none) }
+    }
+
+    if event is :allocate(request, some(0)) and not fits_at_zero(request, heap, in_use.keys()) {
+      event = :allocate(request, none)
+    }
+
+    if event is :resize(address, request, some(0)) {
+      others = in_use.keys().filter(other => other != 0 or address != 0)
+      if not fits_at_zero(request, heap, others) { event = :resize(address, request, none) }
     }
 
     match event {
@@ -62,6 +69,11 @@ pub fn Logs.add_file(edit self, name: Str, contents: [u8]) fails BadLine {
   @files.push(File { name, first_event: @events.size })
   @events.append(events)
   @line_numbers.append(line_numbers)
+}
+
+fn fits_at_zero(request: Int, heap: Arena, others: [Int]) -> Bool {
+  end = max(request, 1)
+  heap.base == 0 and end <= heap.size and others.all(other => other >= end)
 }
 
 // Returns where an event was read from, as FILE:LINE.

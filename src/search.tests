@@ -158,3 +158,20 @@ test "several files follow one another" {
   expect (longest.file_name, longest.mismatch.line_number, longest.matched) == ("1.log", 4, 1)
   expect evidence.arenas.keys() == [64, 32, 8].map(size => Arena { base: 0, size })
 }
+
+test "a console that gives the address 0 survives its own log" {
+  seed = each(0..40)
+  var rng = random.new(seed)
+  console = Candidate {
+    ..random_candidate(edit rng, 3, 4, 7),
+    header: 0,
+    resize: Resize.all[seed % 4],
+  }
+
+  log = random_log(edit rng, console, Arena { base: 0, size: 64 }, 300, resize_chance: 0.3)
+  expect log.contains("-> 0\n")
+
+  evidence = search([log])
+  expect evidence.call_count == 300 and evidence.longest_match is none
+  expect listed(evidence.findings()).has((console, none))
+}
