@@ -175,3 +175,39 @@ test "a console that gives the address 0 survives its own log" {
   expect evidence.call_count == 300 and evidence.longest_match is none
   expect listed(evidence.findings()).has((console, none))
 }
+
+// Returns the log as a trace might print it, line for line.
+fn as_trace(log: Str, edit rng: random.Rng) -> Text {
+  nulls = ["0", "0x0", "0x00000000"]
+  var trace = ""
+  for line in log.lines() {
+    null = nulls[rng.below(nulls.size)]
+    var traced = if line.is_empty() { "free {null}" } else { line.replace("refused", null) }
+    if traced.starts_with("alloc") and rng.chance(0.05) {
+      traced = traced.replace("alloc", "realloc {null}")
+    }
+
+    trace.add("{traced}\n")
+  }
+
+  trace
+}
+
+// The second run is a different console's or the same one's, so there may or may not be survivors.
+test "a trace finds what it would if its null pointers were retyped" {
+  var rng = random.new(each(0..30)), log = ""
+  truth = Candidate { ..random_candidate(edit rng, 3, 4, 7), resize: Resize.all[rng.below(4)] }
+  resize_chance = each(0.0, 0.3)
+  for console in [truth, Candidate { ..truth, merge: each(truth.merge, :off) }] {
+    arena = Arena { base: 1 + rng.below(9), size: rng.below(60) }
+    for line in random_log(edit rng, console, arena, 30, resize_chance).lines() {
+      log.add("{line}\n{"\n".repeat(rng.below(3))}")
+    }
+  }
+
+  traced_log = as_trace(log, edit rng)
+  (traced, retyped) = (search([traced_log]), search([log]))
+  expect traced.has_resizes == traced_log.contains("realloc")
+  expect (traced.call_count, traced.survivors) == (retyped.call_count, retyped.survivors)
+  expect traced.longest_match == retyped.longest_match
+}

@@ -125,6 +125,13 @@ report = run(log[:log.rindex("-> 0x")] + f"-> {address}\nrealloc {address} 1 -> 
 assert report[2].endswith(f": realloc {address} 1 -> refused"), report
 assert report[5].split()[-2:] == ["grow", address], report
 
+# The same game as a trace prints it, with a null pointer in every other line.
+trace = log.replace("refused", "0x00000000").replace("\nalloc", "\nrealloc 0").replace("\n", "\nfree 0x0\n")
+assert run(trace, 0) == run(log, 0)
+report = run(trace + "realloc 0 1 -> 0\n", 1)
+assert report[1].startswith("The longest match is 1,000,000 calls, by 1 candidate."), report
+assert report[2] == "stdin:2000003: alloc 1 -> refused", report
+
 
 def write(name, text):
     with open(name, "w") as file:
