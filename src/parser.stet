@@ -91,7 +91,7 @@ fn Parser.add_unusual_line(edit self, line: [u8], edit calls: Calls, restart: fn
   if event is :resize(_, _, _) { @has_resizes = true }
 
   // Before the first heap, any call is left as it is, to be rejected.
-  retyped = if @in_use is some(known) { without_nulls(event, known) } else { event }
+  retyped = if edit @in_use is some(known) { without_nulls(event, edit known) } else { event }
   match retyped else return {
     :start(arena) => {
       @in_use = InUse.new(arena)
@@ -113,7 +113,7 @@ fn Parser.add_unusual_line(edit self, line: [u8], edit calls: Calls, restart: fn
 
 // Returns the event as it would be written with no null pointers, or none if it does nothing. A 0
 // is null unless it can be the address of a block with no header, in a heap that begins at 0.
-fn without_nulls(event: Event, in_use: InUse) -> Event? {
+fn without_nulls(event: Event, edit in_use: InUse) -> Event? {
   is_taken = in_use.has_block_at_zero()
   call: Event = match event {
     :free(0) if not is_taken => return none
@@ -122,13 +122,17 @@ fn without_nulls(event: Event, in_use: InUse) -> Event? {
   }
 
   match call {
-    :allocate(request, some(0)) if is_taken or not in_use.has_room_at_zero(max(request, 1)) =>
-      :allocate(request, none)
-    :resize(address, request, some(0))
-      if (is_taken and address != 0) or not in_use.has_room_at_zero(max(request, 1)) =>
-        :resize(address, request, none)
-    else => call
+    :allocate(request, some(0)) => if is_taken or not in_use.has_room_at_zero(max(request, 1)) {
+      return :allocate(request, none)
+    }
+    :resize(address, request, some(0)) => if (is_taken and address != 0)
+        or not in_use.has_room_at_zero(max(request, 1)) {
+      return :resize(address, request, none)
+    }
+    else => {}
   }
+
+  call
 }
 
 fn add_calls(
