@@ -47,6 +47,8 @@ pub fn InUse.has_block_at_zero(self) -> Bool {
 
 // Whether this many bytes from address 0 are inside the heap, and no block begins at a later one.
 pub fn InUse.has_room_at_zero(edit self, size: Int) -> Bool {
+  claim if result { old @arena.base == 0 }
+
   if @arena.base != 0 or size > @arena.size { return false }
 
   // Either the map or the range may be huge, so this goes through the smaller.

@@ -114,6 +114,13 @@ fn Parser.add_unusual_line(edit self, line: [u8], edit calls: Calls, restart: fn
 // Returns the event as it would be written with no null pointers, or none if it does nothing. A 0
 // is null unless it can be the address of a block with no header, in a heap that begins at 0.
 fn without_nulls(event: Event, edit in_use: InUse) -> Event? {
+  // In any other heap, every 0 is null.
+  claim if old in_use.arena.base != 0 { result == retyped_by_hand(event) }
+
+  // In every heap, an event with no 0 for an address is left alone, and only `free 0` is dropped.
+  claim if retyped_by_hand(event) == event { result == event }
+  claim if result is none { event == :free(0) }
+
   is_taken = in_use.has_block_at_zero()
   call: Event = match event {
     :free(0) if not is_taken => return none
@@ -133,6 +140,16 @@ fn without_nulls(event: Event, edit in_use: InUse) -> Event? {
   }
 
   call
+}
+
+spec fn retyped_by_hand(event: Event) -> Event? {
+  match event {
+    :free(0) => none
+    :allocate(request, some(0)) | :resize(0, request, some(0)) => :allocate(request, none)
+    :resize(0, request, answer) => :allocate(request, answer)
+    :resize(address, request, some(0)) => :resize(address, request, none)
+    else => event
+  }
 }
 
 fn add_calls(
