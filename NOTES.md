@@ -6,7 +6,8 @@
   true candidate and could report false ones, against rules 1 and 2. So it's an address wherever it
   can be one, and null everywhere else. The price is that, in such a heap alone, a refusal that would
   have fitted at 0 still has to be typed as `refused`, and a null `free` or `realloc` has to be retyped
-  while there's a block at 0. If no console ever gives 0 as an address, this exception can go.
+  while there's a block at 0. A second free of that block passes for a null one. If no console ever
+  gives 0 as an address, this exception can go.
 
 ## Rules that must always hold
 1. A candidate that's reported gives every address and every refusal in my logs, exactly, resizes
