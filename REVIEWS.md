@@ -77,3 +77,62 @@ Below, `;` separates a log's lines.
    alloc 12 -> 0x00001004; alloc 12 -> 0x00001014; free 0x00001004; free 0x00001014;
    alloc 20 -> 0x00001004`. It leaves 588 survivors. Cut off after the last `0x0000`, it leaves 392
    others, and still exits with 0. Should a null pointer with no line ending after it get a warning?
+
+## 2027-01-08, of commit 952d8b0
+Two more bugs of speed, in logs with no `realloc` and no 0. No wrong answer or panic was seen. The code
+is as it was in the review above, so that review's bugs and questions are still open.
+
+**Tried,** where that review didn't look
+- 3,000 consoles, half of them with other limits, up to the largest. Following the experiments never
+  lost the true rules. Where several survivors were left, a random search couldn't tell them apart.
+- 4,900 logs of up to 30,000 calls, and 22,600 sets of up to nine files whose games change their
+  habits and leave the threshold hidden. About a quarter ended in a wrong answer. Survivors and longest
+  matches agreed with an independent model, on a sample of the candidates near the true one.
+- 1,000 runs with up to 5,000 restarts, or 2,000 files, or raised limits. The slowest took 8 s.
+- Every byte, inserted or substituted at every place in five calls. The fast reader and the general
+  one agreed.
+- A log that changes during the run. If it's cut short or rewritten, that's an error. If it's replaced,
+  removed or added to, it's read as it was when it was opened.
+- Files mixed with pipes, input that comes a byte at a time, a 300 MB comment, UTF-16, odd file names
+  and bad options.
+
+Times are on four cores, with one run at a time for those below.
+
+### Bug 3: six minutes and 6.3 GiB for a game that puts smaller blocks where its scratch buffers were
+The console has a header of 16, an alignment of 16 and `first`. This prints a million calls:
+
+```python
+import random
+rng, at = random.Random(1), 0x80000010
+print("heap 0x80000000 0x10000000")
+for _ in range(250_000):
+    print(f"alloc 512 -> {at:#x}\nalloc 512 -> {at + 528:#x}\nfree {at:#x}")
+    print(f"alloc {rng.randint(257, 512)} -> {at:#x}")
+    at += 1056
+```
+
+- **Right:** a report in seconds. README.md gives a million calls with no resizes 25 seconds at most,
+  and the owner has accepted more only for resizes that shrink.
+- **Seen:** 19,200 survivors after 385 s, with a peak of 6.3 GiB for a heap of 256 MiB. A tenth of the
+  calls took about 30 s and 0.7 GiB. It resembles bug 1, but nothing here is resized.
+
+### Bug 4: over two minutes for a game that keeps renewing one buffer, below a block that it keeps
+The console is the same, and merges `both` ways. No more than two blocks are ever in use:
+
+```python
+import random
+rng = random.Random(1)
+print("heap 0x80000000 0x1000000\nalloc 256 -> 0x80000010\nalloc 32 -> 0x80000120")
+for _ in range(499_999):
+    print(f"free 0x80000010\nalloc {rng.randint(1, 256)} -> 0x80000010")
+```
+
+- **Right:** a report in seconds. README.md says that if a log "only takes and frees one buffer", a
+  million calls can take 10 to 25 seconds.
+- **Seen:** 7,725 survivors after 135 s. Without the one `alloc 32` line, it takes 1 s.
+
+### For the owner to decide
+4. **The order of the files can cost minutes, and README.md doesn't say so.** With a log of 300 varied
+   calls that leaves one survivor, bug 4's log takes 0.09 s if it's named second, and 134 s if it's
+   named first. A user is likely to name an experiment's log last. A mistyped name, too, is reported
+   only when the files before it are done. Should short logs be used first, or README.md advise that?
