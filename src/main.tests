@@ -560,3 +560,14 @@ test "null pointers don't excuse a bad line" with scenarios {
       == CommandResult { exit_code: 2, stderr: "guess-allocator: stdin:{message}\n" }
   })
 }
+
+test "a heap may reach 2^62, and no further" with scenarios {
+  call = "alloc 20 -> 0x3fffffffffffff04\n"
+  with_tool(() => {
+    expect run_command("", input: "heap 0x3fffffffffffff00 256\n{call}").exit_code == 0
+    expect run_command("", input: "heap 0x3fffffffffffff00 257\n{call}") == CommandResult {
+      exit_code: 2,
+      stderr: "guess-allocator: stdin:1: a heap's base and size can't add up to more than 2^62\n",
+    }
+  })
+}
