@@ -25,6 +25,10 @@ pub type Runner {
       if @blocks[i] is some(earlier) and @blocks[j] is some(later) { earlier.is_apart_from(later) }
     }
   }
+  // Each address that's forecast is one that a log may have.
+  claim every answer in @answers {
+    if answer is some(address) { Number.of(address) is not none }
+  }
 
 pub fn Runner.new(candidate: Candidate, arena: Arena) -> Runner {
   Runner { heap: SmallHeap.new(candidate, arena) }
