@@ -60,8 +60,8 @@ pub data Candidate {
   resize: Resize,
 }
 
-// The memory that the console's allocator manages.
-pub data Arena { base: Number, size: Offset }
+// The memory that the console's allocator manages. Each address in it is a `Number`.
+pub data Arena { base: Number, size: Offset } where base + size <= 1 << 62
 
 // Some of an arena's bytes, counted from its base.
 pub data Span { start: Offset, size: Offset }

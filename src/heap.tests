@@ -68,7 +68,7 @@ test "a sweep joins a hole that's made where a block had grown over another" {
 }
 
 test "the largest request is refused, and the largest arena can be filled" {
-  arena = Arena { base: (1 << 62) - 8, size: max_offset }
+  arena = Arena { base: (1 << 62) - max_offset, size: max_offset }
   var heap = Solo.new(Candidate { ..plain, search: each(Search.all), merge: :both }, arena)
   expect heap.allocate((1 << 62) - 1) is none
   expect heap.allocate(max_offset) == arena.base

@@ -22,6 +22,7 @@ pub table Problem | message: Str {
   bad_number      | "expected a number below 2^62, in decimal or with 0x in hexadecimal"
   lone_return     | "a line has to end with LF or CR LF, and not with CR alone"
   heap_too_large  | "a heap has to be smaller than 4 GiB"
+  heap_too_high   | "a heap's base and size can't add up to more than 2^62"
   no_heap         | "a log has to begin with `heap BASE SIZE`"
   not_allocated   | "this address isn't allocated, so it can't be freed"
   not_resizable   | "this address isn't allocated, so it can't be resized"
@@ -173,10 +174,7 @@ fn parse_line(line: [u8]) -> Event? fails Problem {
   if line.trim().has('\r') { fail :lone_return }
   match line.cut('#').0.words().list() {
     [] => none
-    ["heap", base, size] => :start(Arena {
-      base: parse_number(base),
-      size: Offset.of(parse_number(size)) else fail :heap_too_large,
-    })
+    ["heap", base, size] => :start(checked_arena(parse_number(base), parse_number(size)))
     ["alloc", size, "->", "refused"] => :allocate(parse_number(size), none)
     ["alloc", size, "->", address] => :allocate(parse_number(size), parse_number(address))
     ["free", address] => :free(parse_number(address))
@@ -186,6 +184,12 @@ fn parse_line(line: [u8]) -> Event? fails Problem {
       :resize(parse_number(address), parse_number(size), parse_number(moved))
     else => fail :unknown_line
   }
+}
+
+fn checked_arena(base: Number, size: Number) -> Arena fails Problem {
+  if Offset.of(size) is none { fail :heap_too_large }
+  if base + size > 1 << 62 { fail :heap_too_high }
+  Arena { base, size }
 }
 
 fn parse_number(word: [u8]) -> Number fails Problem {

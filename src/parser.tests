@@ -74,6 +74,7 @@ test "a bad line is reported with its number" {
     ("alloc 0x4000000000000000 -> refused", :bad_number),
     ("free 99999999999999999999", :bad_number),
     ("heap 0 0x100000000", :heap_too_large),
+    ("heap 0x3fffffffffffff00 0x1000", :heap_too_high),
     ("free NULL", :bad_number),
     ("realloc NULL 1 -> 16", :bad_number),
     ("free 9", :not_allocated),

@@ -97,10 +97,12 @@ fn parse_line(line: [u8]) -> Event? fails Problem {
   if line.trim().has('\r') { fail :lone_return }
   match line.cut('#').0.words().list() {
     [] => none
-    ["heap", base, size] => :start(Arena {
-      base: parse_number(base),
-      size: Offset.of(parse_number(size)) else fail :heap_too_large,
-    })
+    ["heap", base_word, size_word] => {
+      (base, size) = (parse_number(base_word), parse_number(size_word))
+      if size >= 1 << 32 { fail :heap_too_large }
+      if size > (1 << 62) - base { fail :heap_too_high }
+      :start(Arena { base, size })
+    }
     ["alloc", size, "->", "refused"] => :allocate(parse_number(size), none)
     ["alloc", size, "->", address] => :allocate(parse_number(size), parse_number(address))
     ["free", address] => :free(parse_number(address))
