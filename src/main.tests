@@ -571,3 +571,98 @@ test "a heap may reach 2^62, and no further" with scenarios {
     }
   })
 }
+
+test "a 0 in a heap that begins at 0 is a bad line, until `--zero` says what it is" with scenarios {
+  log = "heap 0 64\nalloc 12 -> 4\nalloc 12 -> 20\nalloc 28 -> 36\nfree 4\nalloc 16 -> 0\n"
+  with_tool(() => {
+    expect run_command("", input: log) == CommandResult {
+      exit_code: 2,
+      stderr: "guess-allocator: stdin:6: this heap begins at 0, so say what 0 means, with `--zero null` or `--zero address`\n",
+    }
+
+    expect run_command("--zero null", input: log).stdout.starts_with("1,960 of")
+    expect run_command("--zero address", input: log).exit_code == 1
+  })
+}
+
+test "with `--zero null`, 0 is a null pointer even in a heap that begins there" with scenarios {
+  log = """
+    heap 0x0 128
+    free 0x0
+    realloc 0x0 13 -> 0x4
+    free 0x4
+    alloc 7 -> 0x4
+    free 0x4
+    alloc 19 -> 0x18
+    alloc 50 -> 0x30
+    realloc 0x18 16 -> 0x68
+    alloc 43 -> 0x0
+    free 0x30
+    alloc 13 -> 0x18
+    realloc 0x68 5 -> 0x4
+    realloc 0x18 42 -> 0x30
+    free 0x30
+    free 0x4
+    alloc 16 -> 0x68
+    realloc 0x68 8 -> 0x4
+    heap 0x0 64
+    alloc 12 -> 0x4
+    alloc 12 -> 0x14
+    alloc 28 -> 0x24
+    free 0x4
+    alloc 16 -> 0x0
+    realloc 0x24 16 -> 0x0
+    free 0x24
+    free 0x0
+    """
+  expect_report("{small_limits} --zero null", log, """
+    1 of 75,600 candidates reproduces the 23 calls logged.
+
+    header  alignment  search  split  carve  merge  resize
+    4       4          best    8      low    off    move
+
+    """)
+}
+
+const headerless_log = """
+  heap 0x0 128
+  alloc 12 -> 0x0
+  alloc 22 -> 0xc
+  alloc 32 -> 0x24
+  free 0x0
+  alloc 22 -> 0x44
+  alloc 14 -> 0x5c
+  free 0x24
+  free 0x44
+  alloc 6 -> 0x0
+  alloc 7 -> 0x6c
+  alloc 13 -> 0x44
+  free 0x6c
+  alloc 1 -> 0x54
+  alloc 43 -> refused
+  free 0x0
+  alloc 7 -> 0x6c
+
+  """
+
+test "with `--zero address`, 0 is an address just in a heap that begins there" with scenarios {
+  log = "{headerless_log}heap 0x1000 64\nfree 0x0\nalloc 900 -> 0x0\nalloc 8 -> 0x1000\n"
+  expect_report("{small_limits} --zero address", log, """
+    1 of 18,900 candidates reproduces the 18 calls logged.
+
+    header  alignment  search  split  carve  merge
+    0       4          best    8      low    off
+
+    """)
+}
+
+test "with `--zero address`, 0 can't be freed or resized unless it's in use" with scenarios {
+  (call, verb) = each(("free 0x0", "freed"), ("realloc 0 8 -> 8", "resized"))
+  with_tool(() => {
+    expect run_command("--zero address", input: "heap 0 64\nalloc 8 -> 0\nfree 0\n{call}\n")
+      == CommandResult {
+        exit_code: 2,
+        stderr: "guess-allocator: stdin:4: this address isn't allocated, so it can't be {verb}\n",
+      }
+  })
+}
