@@ -1,5 +1,8 @@
 // These tests run the real main on a simulated machine.
+import random
 import server/scenarios { CommandResult, run_command, start_command }
+import ./candidate { Arena }
+import ./model { random_candidate, random_log }
 import ./search { Evidence }
 import ./trial { Trial }
 
@@ -664,5 +667,31 @@ test "with `--zero address`, 0 can't be freed or resized unless it's in use" wit
         exit_code: 2,
         stderr: "guess-allocator: stdin:4: this address isn't allocated, so it can't be {verb}\n",
       }
+  })
+}
+
+test "in any heap, a trace gets its retyped log's report, or is asked what 0 means" with scenarios {
+  var rng = random.new(each(0..12))
+  arena = Arena { base: each(0, 8), size: 64 }
+  console = random_candidate(edit rng, 3, 4, 8)
+  log = random_log(edit rng, console, arena, 200, resize_chance: 0.2) + "alloc 99 -> refused\n"
+
+  // A console that gives the address 0 has no trace that could be retyped.
+  if log.contains("-> 0\n") { return }
+  trace = log.replace("refused", "0")
+  line = 1 + (try log.lines().find_where(call => call.ends_with("refused")))
+  with_tool(() => {
+    retyped = run_command(small_limits, input: log)
+    expect retyped.exit_code == 0
+
+    unexplained = run_command(small_limits, input: trace)
+    if arena.base == 0 {
+      expect unexplained.exit_code == 2 and unexplained.stderr.contains("stdin:{line}: this heap")
+    } else {
+      expect unexplained == retyped
+      expect run_command("{small_limits} --zero address", input: trace) == retyped
+    }
+
+    expect run_command("{small_limits} --zero null", input: trace) == retyped
   })
 }
