@@ -1,0 +1,39 @@
+#!/usr/bin/env python3
+# Runs the built program, $PROGRAM, on long logs that could take it minutes. The limits are on
+# processor time, so a busy machine doesn't matter, and they leave room for a slower one.
+import os
+import random
+import resource
+import subprocess
+
+
+def write(name, lines):
+    with open(name, "w") as file:
+        file.writelines(line + "\n" for line in lines)
+    return name
+
+
+def run(*arguments, seconds, exit_code=0):
+    result = subprocess.run(
+        [os.environ["PROGRAM"], *arguments],
+        capture_output=True,
+        text=True,
+        preexec_fn=lambda: resource.setrlimit(resource.RLIMIT_CPU, (seconds, seconds)),
+    )
+    assert result.returncode >= 0, f"{arguments} took over {seconds} s"
+    assert result.returncode == exit_code, result
+    return result.stdout
+
+
+def renews_block_at_zero(buffer_size, kept_sizes, rounds):
+    yield f"heap 0 0x1000000\nalloc {buffer_size} -> 0"
+    at = buffer_size
+    for size in kept_sizes:
+        yield f"alloc {size} -> {at:#x}"
+        at += size
+    yield from [f"free 0\nalloc {buffer_size} -> 0"] * rounds
+
+
+log = write("zero.log", renews_block_at_zero(614400, [16] * 300 + [12] * 200_000, 400_000))
+report = run("--zero", "address", log, seconds=5)
+assert report.startswith("6,720 of"), report
