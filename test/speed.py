@@ -37,3 +37,10 @@ def renews_block_at_zero(buffer_size, kept_sizes, rounds):
 log = write("zero.log", renews_block_at_zero(614400, [16] * 300 + [12] * 200_000, 400_000))
 report = run("--zero", "address", log, seconds=5)
 assert report.startswith("6,720 of"), report
+
+# That holds for a block of any size, however the others are aligned.
+rng = random.Random(1)
+for _ in range(6):
+    kept_sizes = [rng.choice([16, 64, 256])] * 300 + [rng.randint(1, 24)] * rng.randint(1, 200_000)
+    log = write("zero.log", renews_block_at_zero(256 << rng.randint(4, 15), kept_sizes, 200_000))
+    run("--zero", "address", log, seconds=5)
