@@ -1,13 +1,7 @@
 # Notes
 
 ## Open questions about the spec
-- **What does 0 mean in a heap that begins at 0?** A console with no header really gives that address
-  there, and a trace prints it just like a null pointer. To read it as null every time would lose the
-  true candidate and could report false ones, against rules 1 and 2. So it's an address wherever it
-  can be one, and null everywhere else. The price is that, in such a heap alone, a refusal that would
-  have fitted at 0 still has to be typed as `refused`, and a null `free` or `realloc` has to be retyped
-  while there's a block at 0. A second free of that block passes for a null one. If no console ever
-  gives 0 as an address, this exception can go.
+None.
 
 ## Rules that must always hold
 1. A candidate that's reported gives every address and every refusal in my logs, exactly, resizes
@@ -19,8 +13,9 @@
 6. A line that can't be understood is reported, and never skipped.
 7. A resized block has room for its new size, and overlaps no other block in use. After a refusal,
    it's where it was and as large as it was.
-8. A trace leaves the same survivors as it would with its null pointers retyped by hand, apart from
-   bringing in the `resize` rule. The one exception is a 0 that can be an address, as above.
+8. In every heap, a trace leaves the same survivors as it would with its null pointers retyped by
+   hand, apart from bringing in the `resize` rule.
+9. Each 0 is read as I said, or rejected, and never guessed.
 
 ## Other rules that a user would notice
 - A request or a resize for 0 bytes counts as one for 1.
@@ -37,11 +32,10 @@
   grow into the one hole above it moves, even if the joining for that move would have let it grow.
 - A `--max-split` that isn't a multiple of an alignment is rounded up to one.
 - A CR at either end of a line is ignored. One inside a line, even in a comment, makes it a bad line.
-- In a heap that begins at 0, `free 0` and `realloc 0` name the block at 0 if there is one. A returned
-  0 is an address if the requested bytes fit in the heap from there, below every other block in use.
-  A block that's being resized counts as another, unless it's the one at 0.
-- A logged address that's outside the heap, or already in use, is a mismatch and not a bad line. If
-  it's 0, it's a null pointer, and so a refusal.
+- A logged address that's outside the heap, or already in use, is a mismatch and not a bad line. That
+  goes for 0 too, wherever it's an address.
+- `--zero null` is about reading the logs. A candidate may still give the address 0, which matches no
+  line.
 - The longest match is counted across the files in the order given, from the first. If several files
   are bad, the earliest one's error is reported.
 - A `realloc` in any log brings in the `resize` rule, even if it comes after the longest match ends.

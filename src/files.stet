@@ -4,12 +4,12 @@ import io
 import ./agenda { Agenda, Progress }
 import ./bundle { Bundle }
 import ./heap { Heap }
-import ./parser { BadLine }
+import ./parser { BadLine, Zero }
 import ./search { Evidence, Limits }
 import ./trial { Trial }
 
 // With no path, it's standard input.
-pub data Input { name: Text, path: Path? }
+pub data Input { name: Text, path: Path?, zero: Zero? = none }
 
 pub data BadInput { message: Text }
 
@@ -78,7 +78,7 @@ fn open(file: Size, input: Input) -> Job {
   Job {
     file,
     reader: io.reader_or_stdin(input.path),
-    trial: Trial.new(input.name, shortlist.survivors, SpareHeaps.reuse()),
+    trial: Trial.new(input.name, shortlist.survivors, input.zero, SpareHeaps.reuse()),
     files_heeded: shortlist.file_count,
   }
 }

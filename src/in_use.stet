@@ -10,18 +10,12 @@ import ./candidate { Arena, Shift }
 const min_calls_for_bitmap = 200
 const bits_per_call = 4096
 
-const words_per_page = 64
-
 pub type InUse {
   pub readonly arena: Arena,
   counts: Map<Int, Size> = Map(),
   early_calls: Size = 0,  // How many came before the bitmap.
   shift: Shift = 12,      // The bitmap has a bit for each multiple of this power of two.
   words: List<u64> = [],
-
-  // If the arena begins at 0, these say which pages of the bitmap may have a bit set. Otherwise a
-  // large block at 0 would cost a long search each time that it's given.
-  touched: List<Bool> = [],
 }
 
 pub fn InUse.new(arena: Arena) -> InUse { InUse { arena } }
@@ -30,7 +24,6 @@ pub fn InUse.new(arena: Arena) -> InUse { InUse { arena } }
 pub fn InUse.follow(edit self, requests: [Int], addresses: [Int]) -> Size? {
   require requests.size == addresses.size
 
-  if not @touched.is_empty() { @touch(addresses) }
   var at: Size = 0
   loop {
     at += flip_bits(edit @words, @origin(), @shift, requests[at..], addresses[at..])
@@ -38,47 +31,6 @@ pub fn InUse.follow(edit self, requests: [Int], addresses: [Int]) -> Size? {
     if not @count(addresses[at], is_free: requests[at] == freeing) { return at }
     if @words.is_empty() { @consider_bitmap(addresses[at]) }
     at += 1
-  }
-}
-
-pub fn InUse.has_block_at_zero(self) -> Bool {
-  @arena.base == 0 and (@counts.has(0) or (@words.first() is some(word) and word & 1 != 0))
-}
-
-// Whether this many bytes from address 0 are inside the heap, and no block begins at a later one.
-pub fn InUse.has_room_at_zero(edit self, size: Int) -> Bool {
-  claim if result { old @arena.base == 0 }
-
-  if @arena.base != 0 or size > @arena.size { return false }
-
-  // Either the map or the range may be huge, so this goes through the smaller.
-  if size < @counts.size {
-    for address in 1..size {
-      if @counts.has(address) { return false }
-    }
-  } else if @counts.any((address, _) => 0 < address < size) {
-    return false
-  }
-
-  bit_count = size.ceil_div(1 << @shift)
-  page_count = bit_count.ceil_div(64 * words_per_page)
-  var page = 0
-  while @touched.first_items(page_count)[page..].find(true) is some(skipped) {
-    page += skipped
-    for at in page * words_per_page..min((page + 1) * words_per_page, @words.size) {
-      later = if at == 0 { @words[at] & ~1 } else { @words[at] }
-      if later != 0 { return at * 64 + later.trailing_zeros() >= bit_count }
-    }
-
-    @touched[page] = false
-  }
-
-  true
-}
-
-fn InUse.touch(edit self, addresses: [Int]) {
-  for address in addresses {
-    if 0 < address < @arena.size { @touched[(address >> @shift) / (64 * words_per_page)] = true }
   }
 }
 
@@ -130,10 +82,6 @@ fn InUse.consider_bitmap(edit self, latest: Int) {
   if @early_calls < max(min_calls_for_bitmap, bit_count / bits_per_call) { return }
 
   @words = List.filled(bit_count.ceil_div(64), u64(0))
-  if @arena.base == 0 {
-    @touched = List.filled(@words.size.ceil_div(words_per_page), true)
-  }
-
   for address, count in replace(edit @counts, Map()) {
     left = count - flip_bits(edit @words, @origin(), @shift, [1], [address])
     if left > 0 { @counts[address] = left }

@@ -8,6 +8,7 @@ import system
 import ./candidate { Alignment, Header, Threshold }
 import ./experiment
 import ./files { Input, examine }
+import ./parser { Zero }
 import ./report
 import ./search { Limits, member_count }
 
@@ -17,9 +18,10 @@ data Options {
   max_header: Header = 64,         // try headers of up to N bytes
   max_alignment: Alignment = 256,  // try alignments of up to N bytes, a power of two
   max_split: Threshold = 256,      // try split thresholds of up to N bytes
+  zero: Zero?,                     // what 0 means in a heap that begins at 0
 }
 
-Options is cli.Cli { logs as "LOG" }
+Options is cli.Cli { logs as "LOG", zero as "--zero" }
 
 // Each case holds the message for the user.
 type Failure = bad_input(Text) | write_failed(Text)
@@ -38,8 +40,9 @@ fn run(options: Options) -> Bool {
     split: options.max_split,
   }
 
-  var inputs = options.logs.map(file => Input { name: file.text(), path: file.path() })
-  if inputs.is_empty() { inputs.push(Input { name: "stdin", path: none }) }
+  zero = options.zero
+  var inputs = options.logs.map(file => Input { name: file.text(), path: file.path(), zero })
+  if inputs.is_empty() { inputs.push(Input { name: "stdin", path: none, zero }) }
   evidence = examine(inputs, limits, cores.count()) catch bad {
     fail Failure.bad_input(bad.message)
   }

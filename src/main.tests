@@ -97,7 +97,7 @@ test "two survivors get an experiment, whose log settles it" with scenarios {
 
 test "it says so when no experiment is found" with scenarios {
   with_tool(() => {
-    result = run_command("", input: "heap 0 1\nalloc 1 -> 0")
+    result = run_command("--zero address", input: "heap 0 1\nalloc 1 -> 0")
     expect result.exit_code == 0
     expect result.stdout.ends_with("1-256  any    any\n\n{report.no_experiment}")
   })
@@ -107,7 +107,7 @@ test "an experiment is suggested when just a few of the survivors act differentl
   // A threshold of 63 leaves room for a second block of 1 byte, and the higher ones don't.
   log = "heap 0 64\nalloc 1 -> 0\nfree 0\nalloc 2 -> 0\nalloc 1 -> refused"
   with_tool(() => {
-    result = run_command("", input: log)
+    result = run_command("--zero address", input: log)
     expect result.stdout.starts_with("27,174 of")
     expect result.stdout.contains("To tell them apart")
   })
@@ -149,6 +149,7 @@ test "bad input is reported, and nothing is searched" with scenarios {
     ("level.log bad.log missing", "bad.log:2: this address isn't allocated, so it can't be freed"),
     ("", "stdin:1: a log has to begin with `heap BASE SIZE`"),
     ("missing", "\"missing\": no such file or folder"),
+    ("--zero maybe", "--zero has to be one of null, address (see --help)"),
     ("--max-alignment 3", "--max-alignment: must be a power of two, up to 4096 (see --help)"),
   )
 

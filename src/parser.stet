@@ -17,6 +17,9 @@ pub type Event =
   | free(Number)
   | resize(address: Number, request: Number, Answer)
 
+// What the user says that 0 is, in a heap that begins there. In any other heap it's null.
+pub type Zero = null | address
+
 pub table Problem | message: Str {
   unknown_line    | "expected `heap BASE SIZE`, `alloc SIZE -> ADDRESS`, `alloc SIZE -> refused`, `realloc ADDRESS SIZE -> ADDRESS`, `realloc ADDRESS SIZE -> refused` or `free ADDRESS`"
   bad_number      | "expected a number below 2^62, in decimal or with 0x in hexadecimal"
@@ -24,6 +27,7 @@ pub table Problem | message: Str {
   heap_too_large  | "a heap has to be smaller than 4 GiB"
   heap_too_high   | "a heap's base and size can't add up to more than 2^62"
   no_heap         | "a log has to begin with `heap BASE SIZE`"
+  unclear_zero    | "this heap begins at 0, so say what 0 means, with `--zero null` or `--zero address`"
   not_allocated   | "this address isn't allocated, so it can't be freed"
   not_resizable   | "this address isn't allocated, so it can't be resized"
 }
@@ -33,13 +37,14 @@ pub data BadLine { line_number: Size, problem: Problem }
 // Reads one file, a piece at a time. Each free and resize that it passes on is of an address that
 // the log shows to be in use. So a candidate that has matched so far has a block there.
 pub type Parser {
+  zero: Zero?,
   scanner: Box<Scanner> = Box.of(Scanner.new()),
   in_use: InUse? = none,  // This is none until the first `heap` line.
   line_number: Size = 1,  // Of the next line to be read.
   pub readonly has_resizes: Bool = false,
 }
 
-pub fn Parser.new() -> Parser { Parser {} }
+pub fn Parser.new(zero: Zero?) -> Parser { Parser { zero } }
 
 // Adds the calls in some whole lines to `calls`. At each `heap` line, `restart` is given the calls
 // before it, which it has to clear.
@@ -92,7 +97,12 @@ fn Parser.add_unusual_line(edit self, line: [u8], edit calls: Calls, restart: fn
   if event is :resize(_, _, _) { @has_resizes = true }
 
   // Before the first heap, any call is left as it is, to be rejected.
-  retyped = if edit @in_use is some(known) { without_nulls(event, edit known) } else { event }
+  retyped = if @in_use is some(known) {
+    without_nulls(event, known.arena, @zero) catch problem { fail BadLine { line_number, problem } }
+  } else {
+    event
+  }
+
   match retyped else return {
     :start(arena) => {
       @in_use = InUse.new(arena)
@@ -112,35 +122,41 @@ fn Parser.add_unusual_line(edit self, line: [u8], edit calls: Calls, restart: fn
   }
 }
 
-// Returns the event as it would be written with no null pointers, or none if it does nothing. A 0
-// is null unless it can be the address of a block with no header, in a heap that begins at 0.
-fn without_nulls(event: Event, edit in_use: InUse) -> Event? {
-  // In any other heap, every 0 is null.
-  claim if old in_use.arena.base != 0 { result == retyped_by_hand(event) }
+// Returns the event as it would be written with no null pointers, or none if it does nothing.
+fn without_nulls(event: Event, arena: Arena, zero: Zero?) -> Event? fails Problem {
+  // A 0 is never guessed at: it's rejected just when it could be either, and the user hasn't said.
+  claim fails == (arena.base == 0 and zero is none and retyped_by_hand(event) != event)
+  claim if succeeds {
+    if arena.base == 0 and zero == :address {
+      result == event
+    } else {
+      result == retyped_by_hand(event)
+    }
+  }
 
   // In every heap, an event with no 0 for an address is left alone, and only `free 0` is dropped.
-  claim if retyped_by_hand(event) == event { result == event }
-  claim if result is none { event == :free(0) }
+  claim if retyped_by_hand(event) == event { succeeds and result == event }
+  claim if succeeds and result is none { event == :free(0) }
 
-  is_taken = in_use.has_block_at_zero()
-  call: Event = match event {
-    :free(0) if not is_taken => return none
-    :resize(0, request, answer) if not is_taken => :allocate(request, answer)
-    else => event
+  if event is not :free(0) | :allocate(_, some(0)) | :resize(0, _, _) | :resize(_, _, some(0)) {
+    return event
+  }
+
+  meaning: Zero = if arena.base == 0 { zero else fail :unclear_zero } else { :null }
+  if meaning is :address { return event }
+
+  call: Event = if event is :resize(0, request, answer) {
+    :allocate(request, answer)
+  } else {
+    event
   }
 
   match call {
-    :allocate(request, some(0)) => if is_taken or not in_use.has_room_at_zero(max(request, 1)) {
-      return :allocate(request, none)
-    }
-    :resize(address, request, some(0)) => if (is_taken and address != 0)
-        or not in_use.has_room_at_zero(max(request, 1)) {
-      return :resize(address, request, none)
-    }
-    else => {}
+    :free(0) => none
+    :allocate(request, some(0)) => :allocate(request, none)
+    :resize(address, request, some(0)) => :resize(address, request, none)
+    else => call
   }
-
-  call
 }
 
 spec fn retyped_by_hand(event: Event) -> Event? {

@@ -28,8 +28,8 @@ fn Parsed.take_calls(edit self, edit calls: Calls) {
   calls.clear()
 }
 
-fn parse(text: [u8]) -> Parsed {
-  var parser = Parser.new(), calls = Calls.new(), parsed = Parsed {}
+fn parse(text: [u8], zero: Zero? = none) -> Parsed {
+  var parser = Parser.new(zero), calls = Calls.new(), parsed = Parsed {}
   parser.parse(text, edit calls, (edit earlier, arena) => {
     parsed.take_calls(edit earlier)
     parsed.events.push(:start(arena))
@@ -40,10 +40,10 @@ fn parse(text: [u8]) -> Parsed {
   parsed
 }
 
-fn expect_plain_reading(text: [u8]) {
+fn expect_plain_reading(text: [u8], zero: Zero?) {
   var logs = Logs.new(), places = List<Text>()
-  logs.add_file("a.log", text) catch BadLine { line_number, problem } {
-    expect parse(text) fails BadLine { line_number, problem }
+  logs.add_file("a.log", text, zero) catch BadLine { line_number, problem } {
+    expect parse(text, zero) fails BadLine { line_number, problem }
     return
   }
 
@@ -51,7 +51,7 @@ fn expect_plain_reading(text: [u8]) {
     if event is not :start(_) { places.push(logs.place_of(at)) }
   }
 
-  expect parse(text) == Parsed { events: logs.events, places }
+  expect parse(text, zero) == Parsed { events: logs.events, places }
 }
 
 test "reads every kind of line" {
@@ -86,7 +86,7 @@ test "a bad line is reported with its number" {
     ("realloc 9 1 -> 0", :not_resizable),
   )
 
-  expect parse("heap 0 64\nalloc 1 -> 8\n{line}\n") fails BadLine { line_number: 3, problem }
+  expect parse("heap 0 64\nalloc 1 -> 8\n{line}\n", :null) fails BadLine { line_number: 3, problem }
 }
 
 test "a comment doesn't hide the lines after it, in a log whose lines end with CR alone" {
@@ -151,35 +151,25 @@ test "a null pointer is read as it would be retyped, however it's spelled" {
     ("realloc {null} 9 -> refused", "alloc 9 -> refused"),
   )
 
-  given = "heap 8 64\nalloc 1 -> 0x8\n"
-  expect parse("{given}{traced}\nfree 0x8\n") == parse("{given}{retyped}\nfree 0x8\n")
+  (base, zero) = each<(Int, Zero?)>((8, none), (8, :null), (8, :address), (0, :null))
+  given = "heap {base} 64\nalloc 1 -> 0x8\n"
+  expect parse("{given}{traced}\nfree 0x8\n", zero) == parse("{given}{retyped}\nfree 0x8\n")
 }
 
-test "a block at the start of a heap that begins at 0 isn't taken for a null pointer" {
-  expect parse("heap 0 64\nalloc 1 -> 0x0\nrealloc 0 64 -> 0\nfree 0x0\n").events[1..]
+test "a block at 0 isn't taken for a null pointer, if 0 is said to be an address" {
+  expect parse("heap 0 64\nalloc 1 -> 0x0\nrealloc 0 64 -> 0\nfree 0x0\n", :address).events[1..]
     == [:allocate(1, 0), :resize(0, 64, 0), :free(0)]
 }
 
-test "in a heap that begins at 0, a 0 is still null where no block can be at that address" {
-  (earlier, traced, retyped) = each(
-    ("", "free 0", ""),
-    ("alloc 1 -> 0\nfree 0", "free 0", ""),
-    ("", "realloc 0 1 -> 8", "alloc 1 -> 8"),
-    ("", "alloc 65 -> 0", "alloc 65 -> refused"),
-    ("heap 0 0", "alloc 0 -> 0", "alloc 0 -> refused"),
-    ("alloc 1 -> 0", "alloc 0 -> 0", "alloc 0 -> refused"),
-    ("alloc 1 -> 8", "alloc 9 -> 0", "alloc 9 -> refused"),
-    ("alloc 1 -> 8", "realloc 8 9 -> 0", "realloc 8 9 -> refused"),
-    ("alloc 1 -> 0\nalloc 1 -> 8", "realloc 8 1 -> 0", "realloc 8 1 -> refused"),
-    ("alloc 1 -> 0\nalloc 1 -> 8", "realloc 0 9 -> 0", "realloc 0 9 -> refused"),
-  )
-
-  expect parse("heap 0 64\n{earlier}\n{traced}") == parse("heap 0 64\n{earlier}\n{retyped}")
+test "in a heap that begins at 0, a 0 that nobody has explained is a bad line" {
+  call = each("free 0x0", "alloc 99 -> 0x0", "realloc 0 1 -> 16", "realloc 8 99 -> 0")
+  given = "heap 8 64\nfree 0\nheap 0 64\nalloc 0 -> 8\n"
+  expect parse("{given}{call}\n") fails BadLine { line_number: 5, problem: :unclear_zero }
 }
 
 test "a long trace that's full of zeros is read as the plain reader would" {
-  var rng = random.new(each(0..8)), text = "heap {each(0, 8)} 600\n"
-  step = each(1, 8)
+  (base, step, zero) = (each(0, 8), each(1, 8), each(Zero.all))
+  var rng = random.new(each(0..8)), text = "heap {base} 600\n"
   for _ in 0..300 {
     address = step * rng.between(1, 600 / step)
     text.add("alloc 1 -> {address}\n")
@@ -191,14 +181,17 @@ test "a long trace that's full of zeros is read as the plain reader would" {
         "realloc 0 {request} -> 0",
         "realloc {address} {address + 1} -> 0",
       ]
+
+      // Where 0 is an address, each of those lines needs a block to use up.
+      if base == 0 and zero is :address { text.add("alloc 1 -> 0\nalloc 1 -> {address}\n") }
       text.add("{lines[rng.below(lines.size)]}\n")
     }
 
     if rng.chance(0.98) { text.add("free {address}\n") }
   }
 
-  expect parse(text).events.size > 600
-  expect_plain_reading(text)
+  expect parse(text, zero).events.size > 600
+  expect_plain_reading(text, zero)
 }
 
 test "a usual line with any one byte changed, added or dropped is read as the plain reader would" {
@@ -213,15 +206,16 @@ test "a usual line with any one byte changed, added or dropped is read as the pl
   )
 
   at = each(0..line.size)
-  before = concat(["heap {each(0, 8)} 64\nalloc 1 -> 0xf0\n", line[..at]])
-  expect_plain_reading(concat([before, line[at + 1..], "\n"]))
-  expect_plain_reading(concat([before, "\n"]))
+  (base, zero) = each<(Int, Zero?)>((8, none), (0, none), (0, :null), (0, :address))
+  before = concat(["heap {base} 64\nalloc 1 -> 0xf0\n", line[..at]])
+  expect_plain_reading(concat([before, line[at + 1..], "\n"]), zero)
+  expect_plain_reading(concat([before, "\n"]), zero)
   for byte in 0..256 {
-    expect_plain_reading(concat([before, [u8(byte)], line[at + 1..], "\n"]))
+    expect_plain_reading(concat([before, [u8(byte)], line[at + 1..], "\n"]), zero)
   }
 
   for byte in "0ax \r\n#".bytes {
-    expect_plain_reading(concat([before, [byte], line[at..], "\n"]))
+    expect_plain_reading(concat([before, [byte], line[at..], "\n"]), zero)
   }
 }
 
@@ -242,6 +236,7 @@ test "a long log in a mix of styles is read as the plain reader would" {
     if rng.chance(oddness) { text.add("heap {address} 64\n") }
   }
 
-  expect_plain_reading(text)
-  expect_plain_reading("{text}free 0x1\n")
+  zero = each(Zero.all)
+  expect_plain_reading(text, zero)
+  expect_plain_reading("{text}free 0x1\n", zero)
 }

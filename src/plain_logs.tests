@@ -1,6 +1,6 @@
 // A slow and plain reader of logs, which the real one is compared with.
 import ./candidate { Answer, Arena, Number, Offset }
-import ./parser { BadLine, Event, Problem }
+import ./parser { BadLine, Event, Problem, Zero }
 
 data File { name: Text, first_event: Size }
 
@@ -16,7 +16,7 @@ pub type Logs {
 pub fn Logs.new() -> Logs { Logs {} }
 
 // Adds nothing if it fails.
-pub fn Logs.add_file(edit self, name: Str, contents: [u8]) fails BadLine {
+pub fn Logs.add_file(edit self, name: Str, contents: [u8], zero: Zero?) fails BadLine {
   var events = List<Event>(), line_numbers = List<Size>(), line_number = 0
 
   // These are counts because a log may give an address twice. That isn't a bad line, but the place
@@ -30,18 +30,22 @@ pub fn Logs.add_file(edit self, name: Str, contents: [u8]) fails BadLine {
       fail BadLine { line_number, problem: :no_heap }
     }
 
-    if not in_use.has(0) {
+    has_zero = match event {
+      :start(_) => false
+      :allocate(_, answer) => answer == 0
+      :free(address) => address == 0
+      :resize(address, _, answer) => address == 0 or answer == 0
+    }
+
+    if has_zero and heap.base == 0 and zero is none {
+      fail BadLine { line_number, problem: :unclear_zero }
+    }
+
+    if heap.base != 0 or zero == :null {
       if event == :free(0) { continue }
       if event is :resize(0, request, answer) { event = :allocate(request, answer) }
-    }
-
-    if event is :allocate(request, some(0)) and not fits_at_zero(request, heap, in_use.keys()) {
-      event = :allocate(request, none)
-    }
-
-    if event is :resize(address, request, some(0)) {
-      others = in_use.keys().filter(other => other != 0 or address != 0)
-      if not fits_at_zero(request, heap, others) { event = :resize(address, request, none) }
+      if event is :allocate(request, some(0)) { event = :allocate(request, none) }
+      if event is :resize(address, request, some(0)) { event = :resize(address, request, none) }
     }
 
     match event {
@@ -69,11 +73,6 @@ pub fn Logs.add_file(edit self, name: Str, contents: [u8]) fails BadLine {
   @files.push(File { name, first_event: @events.size })
   @events.append(events)
   @line_numbers.append(line_numbers)
-}
-
-fn fits_at_zero(request: Int, heap: Arena, others: [Int]) -> Bool {
-  end = max(request, 1)
-  heap.base == 0 and end <= heap.size and others.all(other => other >= end)
 }
 
 // Returns where an event was read from, as FILE:LINE.

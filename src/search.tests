@@ -8,7 +8,7 @@ const small = Limits { header: 3, alignment: 4, split: 7 }
 
 fn parse(text: Str) -> Logs {
   var logs = Logs.new()
-  logs.add_file("a.log", text)
+  logs.add_file("a.log", text, :address)
   logs
 }
 
@@ -16,7 +16,7 @@ fn parse(text: Str) -> Logs {
 fn search(files: [Str]) -> Evidence {
   var evidence = Evidence.new(small)
   for at, text in files {
-    var trial = Trial.new("{at}.log", small.bundles())
+    var trial = Trial.new("{at}.log", small.bundles(), :address)
     trial.add_lines(text)
     evidence.add(trial.finish().0)
   }

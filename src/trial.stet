@@ -4,7 +4,7 @@ import ./bundle { Bundle, BundleSet, copies }
 import ./calls { Calls }
 import ./candidate { Arena, Candidate }
 import ./heap { Heap }
-import ./parser { BadLine, Parser }
+import ./parser { BadLine, Parser, Zero }
 import ./replay { Dropouts, Replay, copies_dropped }
 
 // Each candidate that was tried and kept is among either the survivors or the dropouts.
@@ -20,7 +20,7 @@ pub data Outcome {
 pub type Trial {
   pub readonly file_name: Text,
   replay: Replay,
-  parser: Parser = Parser.new(),
+  parser: Parser,
   batch: Calls = Calls.new(),
   arenas: Set<Arena> = Set(),
 }
@@ -29,13 +29,14 @@ pub type Trial {
 pub fn Trial.new(
   file_name: Str,
   take candidates: List<Bundle>,
+  zero: Zero? = none,
   take heap: Heap = Heap.new(),
 ) -> Trial {
   claim every candidate: Candidate {
     result.replay.copies(candidate) == copies(old candidates, candidate)
   }
 
-  Trial { file_name, replay: Replay.new(candidates, heap) }
+  Trial { file_name, replay: Replay.new(candidates, heap), parser: Parser.new(zero) }
 }
 
 pub fn Trial.keep_only(edit self, candidates: [Bundle]) {

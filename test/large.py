@@ -167,6 +167,6 @@ assert any(line.startswith("To tell them apart") for line in report), report
 
 # The largest heap is filled by a resize, and the largest resize is refused.
 log = f"heap 0 0xffffffff\nalloc 1 -> 0\nrealloc 0 0xffffffff -> 0\nrealloc 0 {2**62 - 1} -> refused\n"
-report = run(log, 0, *widest)
+report = run(log, 0, "--zero", "address", *widest)
 assert report[0].startswith("2,293,760 of 37,613,072,000 candidates"), report
 assert report[3].split() == ["0", "1", "any", "1-65536", "low", "any", "grow"], report
