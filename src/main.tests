@@ -696,3 +696,12 @@ test "in any heap, a trace gets its retyped log's report, or is asked what 0 mea
     expect run_command("{small_limits} --zero null", input: trace) == retyped
   })
 }
+
+test "a mistyped name is reported ahead of a bad line in an earlier file" with scenarios {
+  with_tool(() => {
+    expect run_command("bad.log levle.log") == CommandResult {
+      exit_code: 2,
+      stderr: "guess-allocator: \"levle.log\": no such file or folder\n",
+    }
+  })
+}
