@@ -33,3 +33,19 @@ test "cores that take the files in any order find what one core would" {
     expect evidence.arenas.keys() == expected.arenas.keys()
   })
 }
+
+test "the first missing file is reported before any file is opened" (is_missing: [Bool; 4]) {
+  first = is_missing.find(true) else return
+  var inputs = List<Input>()
+  for number, is_absent in is_missing {
+    name = "{number}.log"
+    if not is_absent { Fs.files[name] = copy "heap 8 64".bytes }
+    inputs.push(Input { name, path: "./{name}" })
+  }
+
+  expect examine(inputs, limits, max_cores: 2) fails BadInput {
+    message: "\"./{first}.log\": no such file or folder",
+  }
+
+  expect Disk.open.calls.is_empty()
+}
