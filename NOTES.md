@@ -36,8 +36,9 @@ None.
   goes for 0 too, wherever it's an address.
 - `--zero null` is about reading the logs. A candidate may still give the address 0, which matches no
   line.
-- The longest match is counted across the files in the order given, from the first. If several files
-  are bad, the earliest one's error is reported.
+- The longest match is counted across the files in the order given, from the first.
+- The first file that doesn't exist is reported before any is read. Otherwise, if several files are
+  bad, the earliest one's error is reported.
 - A `realloc` in any log brings in the `resize` rule, even if it comes after the longest match ends.
 - If any log is a pipe, the logs are read one at a time, in order.
 - With no survivor, the table is cut off after 20 rows. A table of survivors is never cut off.

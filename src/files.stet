@@ -44,9 +44,12 @@ pub fn examine(inputs: [Input], limits: Limits, max_cores: Int) -> Evidence fail
   }
 }
 
-// Returns none unless it's a regular file. Any problem with it is reported when it's opened.
-fn Input.regular_size(self) -> Size? {
-  stat = try (io.stat(try @path) catch _ { none })
+// Returns none unless it's a regular file. A missing one is reported now, and any other problem
+// when it's opened.
+fn Input.regular_size(self) -> Size? fails BadInput {
+  path = try @path
+  found = io.stat(path) catch _ { return none }
+  stat = found else fail BadInput { message: "{io.error(path, :missing)}" }
   if stat.kind is :file { stat.size } else { none }
 }
 

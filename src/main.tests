@@ -146,7 +146,7 @@ test "the limits can be raised to find a match" with scenarios {
 test "bad input is reported, and nothing is searched" with scenarios {
   (arguments, message) = each(
     ("title.log bad.log", "bad.log:2: this address isn't allocated, so it can't be freed"),
-    ("level.log bad.log missing", "bad.log:2: this address isn't allocated, so it can't be freed"),
+    ("level.log bad.log missing", "\"missing\": no such file or folder"),
     ("", "stdin:1: a log has to begin with `heap BASE SIZE`"),
     ("missing", "\"missing\": no such file or folder"),
     ("--zero maybe", "--zero has to be one of null, address (see --help)"),
