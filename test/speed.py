@@ -44,3 +44,36 @@ for _ in range(6):
     kept_sizes = [rng.choice([16, 64, 256])] * 300 + [rng.randint(1, 24)] * rng.randint(1, 200_000)
     log = write("zero.log", renews_block_at_zero(256 << rng.randint(4, 15), kept_sizes, 200_000))
     run("--zero", "address", log, seconds=5)
+
+
+# The next logs are from a console with a header of 16, an alignment of 16, `first` and `both`.
+def renews_buffer(rounds):
+    rng = random.Random(1)
+    yield "heap 0x80000000 0x1000000\nalloc 256 -> 0x80000010\nalloc 32 -> 0x80000120"
+    for _ in range(rounds):
+        yield f"free 0x80000010\nalloc {rng.randint(1, 256)} -> 0x80000010"
+
+
+def varied(calls):
+    rng, blocks = random.Random(1), []  # (start, end), sorted
+    yield "heap 0x80000000 0x1000000"
+    for _ in range(calls):
+        if rng.randrange(40) < len(blocks):
+            yield f"free {blocks.pop(rng.randrange(len(blocks)))[0] + 16:#x}"
+            continue
+
+        request, start = rng.randint(1, 300), 0x80000000
+        size = 16 + request + -request % 16
+        for other_start, other_end in blocks:
+            if other_start - start >= size:
+                break
+            start = other_end
+        blocks = sorted(blocks + [(start, start + size)])
+        yield f"alloc {request} -> {start + 16:#x}"
+
+
+# Alone, the long log takes minutes.
+slow, short = write("slow.log", renews_buffer(499_999)), write("short.log", varied(300))
+report = run(short, slow, seconds=10)
+assert report.startswith("1 of"), report
+assert run(slow, short, seconds=10) == report
