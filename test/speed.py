@@ -77,3 +77,13 @@ slow, short = write("slow.log", renews_buffer(499_999)), write("short.log", vari
 report = run(short, slow, seconds=10)
 assert report.startswith("1 of"), report
 assert run(slow, short, seconds=10) == report
+
+# It's the same wherever the telling log is, among any number of long ones and others that say little.
+others = [slow, slow, write("half.log", renews_buffer(200_000)), write("tiny.log", varied(1))]
+medium = write("medium.log", varied(50_000))
+for _ in range(8):
+    logs = [rng.choice([short, medium])] + rng.choices(others, k=rng.randint(2, 12))
+    report = run(*logs, seconds=30)
+    assert report.startswith("1 of"), report
+    assert run(*reversed(logs), seconds=30) == report
+    assert run(*rng.sample(logs, len(logs)), seconds=30) == report
