@@ -100,6 +100,44 @@ pub fn Bundle.with_splits(self, lowest: Int, highest: Int) -> Bundle? {
   if lowest_split > highest_split { none } else { Bundle { ..self, lowest_split, highest_split } }
 }
 
+// Adds the candidates that the other bundle doesn't have to `rest`.
+fn Bundle.add_without(self, other: Bundle, edit rest: List<Bundle>) {
+  claim every candidate: Candidate {
+    copies(rest, candidate)
+      == copies(old rest, candidate) + Int(@has(candidate) and not other.has(candidate))
+  }
+
+  if (other.header, other.alignment, other.carve) != (@header, @alignment, @carve) {
+    return rest.push(self)
+  }
+
+  same_policies = @with_policies(other.policies) else return rest.push(self)
+  alike = same_policies.with_resizes(other.resizes) else return rest.push(self)
+  if alike.with_splits(other.lowest_split, other.highest_split) is none { return rest.push(self) }
+
+  add_part(@with_policies(@policies.without(other.policies)), edit rest)
+  add_part(same_policies.with_resizes(@resizes.without(other.resizes)), edit rest)
+  prove every candidate: Candidate {
+    if alike.has(candidate) {
+      (candidate.split >= other.lowest_split or candidate.split <= other.lowest_split - @alignment)
+        and (candidate.split <= other.highest_split
+          or candidate.split >= other.highest_split + @alignment)
+    }
+  }
+
+  add_part(alike.with_splits(0, other.lowest_split - @alignment), edit rest)
+  add_part(alike.with_splits(other.highest_split + @alignment, @highest_split), edit rest)
+}
+
+fn add_part(part: Bundle?, edit bundles: List<Bundle>) {
+  claim every candidate: Candidate {
+    copies(bundles, candidate)
+      == copies(old bundles, candidate) + Int(part is some(bundle) and bundle.has(candidate))
+  }
+
+  if part is some(bundle) { bundles.push(bundle) }
+}
+
 // Candidates, arranged so that it's quick to find which of a bundle's are among them.
 pub type BundleSet { by_shape: Map<(Header, Alignment, End), List<Bundle>> }
   claim every shape, alike in @by_shape {
@@ -181,6 +219,44 @@ pub fn BundleSet.common_answers(self, answers: [(Bundle, Answer)]) -> List<(Bund
   }
 
   common
+}
+
+// Returns the bundle's candidates that aren't here.
+pub fn BundleSet.missing_from(self, bundle: Bundle) -> List<Bundle> {
+  claim every candidate: Candidate {
+    copies(result, candidate) == Int(bundle.has(candidate) and @copies(candidate) == 0)
+  }
+
+  var missing: List<Bundle> = [bundle]
+  alike = @by_shape.get((bundle.header, bundle.alignment, bundle.carve)) else return missing
+  for at, other in alike {
+    invariant every candidate: Candidate {
+      copies(missing, candidate)
+        == Int(bundle.has(candidate) and copies(alike[..at], candidate) == 0)
+    }
+
+    missing = all_without(missing, other)
+  }
+
+  missing
+}
+
+fn all_without(bundles: [Bundle], other: Bundle) -> List<Bundle> {
+  claim every candidate: Candidate {
+    copies(result, candidate) == if other.has(candidate) { 0 } else { copies(bundles, candidate) }
+  }
+
+  var rest = List<Bundle>()
+  for at, bundle in bundles {
+    invariant every candidate: Candidate {
+      copies(rest, candidate)
+        == if other.has(candidate) { 0 } else { copies(bundles[..at], candidate) }
+    }
+
+    bundle.add_without(other, edit rest)
+  }
+
+  rest
 }
 
 pub fn BundleSet.overlaps(self, bundle: Bundle) -> Bool {

@@ -70,6 +70,14 @@ pub fn Resizes.union(self, other: Resizes) -> Resizes {
   Resizes { bits: @bits | other.bits }
 }
 
+pub fn Resizes.without(self, other: Resizes) -> Resizes {
+  claim every resize: Resize {
+    result.has(resize) == (@has(resize) and not other.has(resize))
+  }
+
+  Resizes { bits: @bits & ~other.bits }
+}
+
 pub fn Resizes.intersection(self, other: Resizes) -> Resizes {
   claim every resize: Resize { result.has(resize) == (@has(resize) and other.has(resize)) }
 
