@@ -16,6 +16,7 @@ None.
 8. In every heap, a trace leaves the same survivors as it would with its null pointers retyped by
    hand, apart from bringing in the `resize` rule.
 9. Each 0 is read as I said, or rejected, and never guessed.
+10. The order of my files never changes the survivors.
 
 ## Other rules that a user would notice
 - A request or a resize for 0 bytes counts as one for 1.
@@ -40,6 +41,7 @@ None.
 - The first file that doesn't exist is reported before any is read. Otherwise, if several files are
   bad, the earliest one's error is reported.
 - A `realloc` in any log brings in the `resize` rule, even if it comes after the longest match ends.
+- With no survivor, a file may be read twice. If it has changed by then, the second reading counts.
 - If any log is a pipe, the logs are read one at a time, in order.
 - With no survivor, the table is cut off after 20 rows. A table of survivors is never cut off.
 - An experiment starts from a restart, on one of the logged heaps, and never asks for 0 bytes.

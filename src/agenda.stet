@@ -1,10 +1,12 @@
-// Decides which file each core works on, and adds up their outcomes in the order of the files.
+// Decides which file each core works on.
 //
 // A file's replay can't be divided, so ten files on four cores would take as long as twelve.
 // They're taken in waves instead, here of five, whose files take turns so that they all end
-// together.
+// together. Meanwhile scouts take the short files out of order, since any of those may save the
+// long ones most of their work.
 import ./bundle { Bundle }
-import ./search { Evidence }
+import ./search { Evidence, Limits }
+import ./tally { Tally }
 import ./trial { Outcome }
 
 // Changing files empties a core's caches, so it isn't worth it for less than this many bytes.
@@ -12,57 +14,67 @@ const min_turn_size = 256 << 10
 
 pub data Progress { file: Size, bytes_left: Size }
 
-pub data Shortlist { file_count: Size, survivors: List<Bundle> }
+pub data Shortlist { edition: Size, survivors: List<Bundle> }
 
-pub type Assignment<Job> = open(file: Size) | resume(Job)
+// A file has an `earlier` outcome if this is its second reading.
+pub type Assignment<Job> = open(file: Size, earlier: Outcome?) | resume(Job)
 
-// A file's failure holds the message for the user.
+// A failure holds the message for the user.
 pub type Ending = finished(Outcome) | failed(Text)
+pub type Conclusion = found(Evidence) | failed(Text)
+
+data Failure { file: Size, message: Text }
 
 pub type Agenda<Job> {
   sizes: List<Size>,
+  largest_size: Size,
   wave_count: Size,
-  opened_count: Size = 0,
+  unopened: List<Size>,  // In order.
   paused: List<(Progress, Job)> = [],
-  early_endings: Map<Int, Ending> = Map(),  // These wait for an earlier file.
-  added_count: Size = 0,
-  evidence: Evidence,
-  failure: Text? = none,
+  first_unended: Size = 0,
+  edition: Size = 0,  // Of the shortlist.
+  tally: Tally,
+  failure: Failure? = none,  // The earliest file's so far.
 }
 
-pub fn Agenda.new<Job>(
-  take sizes: List<Size>,
-  core_count: Int,
-  take evidence: Evidence,
-) -> Agenda<Job> {
-  Agenda { wave_count: max(sizes.size / core_count, 1), sizes, evidence }
+pub fn Agenda.new<Job>(take sizes: List<Size>, core_count: Int, limits: Limits) -> Agenda<Job> {
+  Agenda {
+    largest_size: sizes.max() else 0,
+    wave_count: max(sizes.size / core_count, 1),
+    unopened: List.filled_by(sizes.size, file => Size(file)),
+    tally: Tally.new(sizes.size, limits),
+    sizes,
+  }
+}
+
+// The first few files each have a core at once.
+pub fn Agenda.scouts_needed<Job>(self, core_count: Int) -> Int {
+  min(@unopened[core_count..].count(file => @is_short(file)), core_count)
 }
 
 // Returns none if the other cores have all the work that's left.
-pub fn Agenda.assign<Job>(edit self) -> Assignment<Job>? {
-  file = (try @most_urgent()).file
+pub fn Agenda.assign<Job>(edit self, is_scout: Bool) -> Assignment<Job>? {
+  file = try (if is_scout { @next_for_scout() } else { @most_urgent()?.file })
   if @paused.find_where(other => other.0.file == file) is some(at) {
     return :resume(@paused.swap_remove(at).1)
   }
 
-  @opened_count += 1
-  :open(file)
+  @unopened.retain(other => other != file)
+  :open(file, @tally.outcomes[file])
 }
 
-// Returns the survivors of the first few files, unless that's still this many. A later file needn't
-// try any other candidate.
-pub fn Agenda.news_since<Job>(self, file_count: Size?) -> Shortlist? {
-  if file_count == @added_count { return none }
-  Shortlist {
-    file_count: @added_count,
-    survivors: if @failure is none { @evidence.survivors } else { [] },
-  }
+// Returns the candidates that are still worth trying, unless the caller has the latest edition.
+// After a failure, files are only read to find an earlier one.
+pub fn Agenda.news_since<Job>(self, edition: Size?) -> Shortlist? {
+  if edition == @edition { return none }
+  Shortlist { edition: @edition, survivors: if @failure is none { @tally.shortlist() } else { [] } }
 }
 
 // A wave doesn't take turns until the one before it has ended, since each open file holds a heap.
 pub fn Agenda.should_pause<Job>(self, running: Progress) -> Bool {
   @most_urgent() is some(other)
-    and @wave_of(other.file) <= @wave_of(@added_count)
+    and @wave_of(other.file) <= @wave_of(@first_unended)
+    and not (@is_short(running.file) or @is_short(other.file))
     and other.bytes_left - running.bytes_left > max(running.bytes_left / 4, min_turn_size)
 }
 
@@ -71,27 +83,46 @@ pub fn Agenda.pause<Job>(edit self, progress: Progress, take job: Job) {
 }
 
 pub fn Agenda.end_file<Job>(edit self, file: Size, take ending: Ending) {
-  @early_endings[file] = ending
-  while @failure is none and @early_endings.swap_remove(@added_count) is some(next) {
-    @added_count += 1
-    match next {
-      :finished(outcome) => @evidence.add(outcome)
-      :failed(message) => @failure = message
+  @edition += 1
+  match take ending {
+    :finished(outcome) => if @failure is none {
+      for again in @tally.record(file, outcome) {
+        @unopened.insert(@unopened.partition_point(other => other < again), again)
+      }
+
+      while @tally.outcomes.get(@first_unended) is some(some(_)) { @first_unended += 1 }
+    }
+    :failed(message) => if not (@failure is some(other) and other.file < file) {
+      @failure = Failure { file, message }
+      @unopened.retain(other => other < file)
+      @paused.retain(other => other.0.file < file)
     }
   }
 }
 
-// Returns the evidence, and the message of the first file that failed.
-pub fn Agenda.conclusion<Job>(self) -> (Evidence, Text?) { (@evidence, @failure) }
+// Call this when all the work is done.
+pub fn Agenda.conclusion<Job>(self) -> Conclusion {
+  if @failure is some(failure) { :failed(failure.message) } else { :found(@tally.conclusion()) }
+}
 
 fn Agenda.most_urgent<Job>(self) -> Progress? {
-  if @failure is not none { return none }
   var waiting = @paused.map(other => other.0)
-  if @sizes.get(@opened_count) is some(size) {
-    waiting.push(Progress { file: @opened_count, bytes_left: size })
-  }
+  if @unopened.first() is some(file) { waiting.push(Progress { file, bytes_left: @sizes[file] }) }
 
-  waiting.min_by(other => (@wave_of(other.file), -other.bytes_left))
+  waiting.min_by(other => (not @has_been_read(other.file), @wave_of(other.file), -other.bytes_left))
 }
+
+// If none can survive, a file helps only those after it, and they may be keeping every core from
+// its second reading.
+fn Agenda.next_for_scout<Job>(self) -> Size? {
+  if not @tally.may_have_survivors() { return @unopened.first_where(file => @has_been_read(file)) }
+
+  shortest = try @unopened.min_by(file => @sizes[file])
+  if @is_short(shortest) { shortest } else { none }
+}
+
+fn Agenda.is_short<Job>(self, file: Size) -> Bool { 2 * @sizes[file] <= @largest_size }
+
+fn Agenda.has_been_read<Job>(self, file: Size) -> Bool { @tally.outcomes[file] is not none }
 
 fn Agenda.wave_of<Job>(self, file: Size) -> Int { file * @wave_count / @sizes.size }

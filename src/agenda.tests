@@ -1,11 +1,7 @@
 import ./search { Limits }
 
 fn new_agenda(take sizes: List<Size>, core_count: Int) -> Agenda<Progress> {
-  Agenda<Progress>.new(sizes, core_count, Evidence.new(Limits {
-    header: 0,
-    alignment: 1,
-    split: 1,
-  }))
+  Agenda<Progress>.new(sizes, core_count, Limits { header: 0, alignment: 1, split: 1 })
 }
 
 fn Agenda.finish<Job>(edit self, file: Size) {
@@ -14,7 +10,7 @@ fn Agenda.finish<Job>(edit self, file: Size) {
     arenas: [],
     call_count: 0,
     has_resizes: false,
-    survivors: @evidence.survivors,
+    survivors: @tally.shortlist(),
     dropouts: [],
   }
 
@@ -28,8 +24,8 @@ test "files of one size keep all the cores busy to the end" {
   var running = List<Progress?>.filled(core_count, none), pieces_read = 0
   for _ in 0..file_count * pieces_per_file / core_count + 10 {
     for edit core in running {
-      var job = core.take() else match agenda.assign() else continue {
-        :open(file) => Progress { file, bytes_left: piece * pieces_per_file }
+      var job = core.take() else match agenda.assign(is_scout: false) else continue {
+        :open(file, _) => Progress { file, bytes_left: piece * pieces_per_file }
         :resume(paused) => paused
       }
 
@@ -50,7 +46,7 @@ test "files of one size keep all the cores busy to the end" {
 
 test "a wave's files don't take turns until the wave before has ended" {
   var agenda = new_agenda(List.filled(10, Size(20 << 20)), 4)
-  for _ in 0..6 { _ = agenda.assign() }
+  for _ in 0..6 { _ = agenda.assign(is_scout: false) }
   for file in 0..4 { agenda.finish(file) }
   running = Progress { file: 5, bytes_left: 1 << 20 }
   expect not agenda.should_pause(running)
@@ -62,5 +58,21 @@ test "a wave's files don't take turns until the wave before has ended" {
 test "the earliest file's failure is reported, whichever comes first" {
   var agenda = new_agenda([1, 1, 1], 3)
   for file in each([0, 1, 2], [2, 1, 0], [1, 0, 2]) { agenda.end_file(file, :failed("{file}")) }
-  expect agenda.conclusion().1 == "0" and agenda.assign() is none
+  expect agenda.conclusion() is :failed("0") and agenda.assign(is_scout: false) is none
+}
+
+test "a short file doesn't give way to long ones" {
+  var agenda = new_agenda([1 << 20, 20 << 20, 20 << 20], 2)
+  for _ in 0..2 { _ = agenda.assign(is_scout: false) }
+  expect not agenda.should_pause(Progress { file: 0, bytes_left: 0 })
+  expect agenda.should_pause(Progress { file: 1, bytes_left: 0 })
+}
+
+test "scouts take the files that are at most half as long as the longest, from the shortest up" {
+  var agenda = new_agenda([100, 51, 50, 0, 7], 1)
+  for file in [3, 4, 2] {
+    expect agenda.assign(is_scout: true) is some(:open(taken, _)) and taken == file
+  }
+
+  expect agenda.assign(is_scout: true) is none
 }

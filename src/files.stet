@@ -6,14 +6,20 @@ import ./bundle { Bundle }
 import ./heap { Heap }
 import ./parser { BadLine, Zero }
 import ./search { Evidence, Limits }
-import ./trial { Trial }
+import ./trial { Outcome, Trial }
 
 // With no path, it's standard input.
 pub data Input { name: Text, path: Path?, zero: Zero? = none }
 
 pub data BadInput { message: Text }
 
-type Job { file: Size, reader: io.Reader, trial: Trial, files_heeded: Size }
+type Job {
+  file: Size,
+  reader: io.Reader,
+  trial: Trial,
+  edition_heeded: Size,
+  earlier: Outcome?,  // Of the first reading, whose candidates aren't tried again.
+}
 
 locked port Files = Agenda<Job> { assign, news_since, should_pause, pause, end_file, conclusion }
 
@@ -27,46 +33,50 @@ fn HeapPool.reuse(edit self) -> Heap { @heaps.pop() else Heap.new() }
 fn HeapPool.put_back(edit self, take heap: Heap) { @heaps.push(heap) }
 
 pub fn examine(inputs: [Input], limits: Limits, max_cores: Int) -> Evidence fails BadInput {
-  // Pipes are read one at a time and in order, since their writer may be waiting for that.
-  sizes = inputs.map(input => input.regular_size())
-  core_count = if sizes.has(none) {
-    1
-  } else {
-    min(inputs.size, min(max_cores, cores.most_threads))
-  }
+  stats = inputs.map(input => input.regular_stat())
+  sizes = stats.map(stat => Size(stat?.size else 0))
 
-  agenda = Agenda<Job>.new(sizes.map(size => size else 0), core_count, Evidence.new(limits))
+  // Pipes are read one at a time and in order, since their writer may be waiting for that.
+  has_pipes = stats.has(none)
+  core_count = if has_pipes { 1 } else { min(inputs.size, min(max_cores, cores.most_threads)) }
+  agenda = Agenda<Job>.new(sizes, core_count, limits)
+  scout_count = if has_pipes { 0 } else { agenda.scouts_needed(core_count) }
+
   with Files = take agenda, SpareHeaps = HeapPool {} {
-    cores.each(core_count, _ => work(inputs))
-    (evidence, failure) = Files.conclusion()
-    if failure is some(message) { fail BadInput { message } }
-    evidence
+    cores.each(min(core_count + scout_count, cores.most_threads), worker => {
+      work(inputs, stats, is_scout: worker >= core_count)
+    })
+
+    match Files.conclusion() {
+      :found(evidence) => evidence
+      :failed(message) => fail BadInput { message }
+    }
   }
 }
 
 // Returns none unless it's a regular file. A missing one is reported now, and any other problem
 // when it's opened.
-fn Input.regular_size(self) -> Size? fails BadInput {
+fn Input.regular_stat(self) -> io.Stat? fails BadInput {
   path = try @path
   found = io.stat(path) catch _ { return none }
   stat = found else fail BadInput { message: "{io.error(path, :missing)}" }
-  if stat.kind is :file { stat.size } else { none }
+  if stat.kind is :file { stat } else { none }
 }
 
-fn work(inputs: [Input]) {
-  while Files.assign() is some(assignment) {
+fn work(inputs: [Input], stats: [io.Stat?], is_scout: Bool) {
+  while Files.assign(is_scout) is some(assignment) {
     file = match assignment {
-      :open(number) => number
+      :open(number, _) => number
       :resume(job) => job.file
     }
 
     {
       job = match take assignment {
-        :open(_) => open(file, inputs[file])
+        :open(_, earlier) => open(file, inputs[file], stats[file], earlier)
         :resume(paused) => paused
       }
 
-      take_turn(job)
+      take_turn(job, is_scout)
     } catch e {
       Files.end_file(file, :failed(match e {
         BadLine(bad) => "{inputs[file].name}:{bad.line_number}: {bad.problem.message}"
@@ -76,32 +86,42 @@ fn work(inputs: [Input]) {
   }
 }
 
-fn open(file: Size, input: Input) -> Job {
-  shortlist = Files.news_since(none) else panic("everything is news to a new job")
-  Job {
-    file,
-    reader: io.reader_or_stdin(input.path),
-    trial: Trial.new(input.name, shortlist.survivors, input.zero, SpareHeaps.reuse()),
-    files_heeded: shortlist.file_count,
+fn open(file: Size, input: Input, first_stat: io.Stat?, take earlier: Outcome?) -> Job {
+  reader = io.reader_or_stdin(input.path)
+
+  // A file that has changed since its first reading is read afresh.
+  if earlier is not none and input.path is some(path) and io.stat(path) != first_stat {
+    earlier = none
   }
+
+  shortlist = Files.news_since(none) else panic("everything is news to a new job")
+  untried = if earlier?.tried() is some(tried) {
+    shortlist.survivors.flat_map(bundle => tried.missing_from(bundle))
+  } else {
+    shortlist.survivors
+  }
+
+  trial = Trial.new(input.name, untried, input.zero, SpareHeaps.reuse())
+  Job { file, reader, trial, edition_heeded: shortlist.edition, earlier }
 }
 
-// Carries on until the file ends, or another needs this core more.
-fn take_turn(take job: Job) {
+// Carries on until the file ends, or another needs this core more. A scout never gives way.
+fn take_turn(take job: Job, is_scout: Bool) {
   while read_lines(edit job.reader, edit job.trial) {
-    if Files.news_since(job.files_heeded) is some(shortlist) {
+    if job.earlier is not none and job.trial.is_decided() { break }
+    if Files.news_since(job.edition_heeded) is some(shortlist) {
       job.trial.keep_only(shortlist.survivors)
-      job.files_heeded = shortlist.file_count
+      job.edition_heeded = shortlist.edition
     }
 
     size = job.reader.size() else continue
     progress = Progress { file: job.file, bytes_left: size - job.reader.position() }
-    if Files.should_pause(progress) { return Files.pause(progress, job) }
+    if not is_scout and Files.should_pause(progress) { return Files.pause(progress, job) }
   }
 
   (outcome, heap) = (take job.trial).finish()
   SpareHeaps.put_back(heap)
-  Files.end_file(job.file, :finished(outcome))
+  Files.end_file(job.file, :finished(job.earlier?.joined_with(outcome) else outcome))
 }
 
 // Returns false at the end of the input.

@@ -705,3 +705,23 @@ test "a mistyped name is reported ahead of a bad line in an earlier file" with s
     }
   })
 }
+
+test "the longest match counts in the order given, though a short log is named last"
+    with scenarios {
+  short = "heap 0 64\nalloc 8 -> 0\nalloc 900 -> 0\n"
+  files = [("game.log", headerless_log.bytes), ("short.log", short.bytes)]
+  scenarios.run(main, autostart: false, files: files, () => {
+    expect run_command("{small_limits} --zero address game.log short.log") == CommandResult {
+      exit_code: 1,
+      stdout: """
+        None of 18,900 candidates reproduces the 18 calls logged.
+        The longest match is 17 calls, by 1 candidate. It ends at
+        short.log:3: alloc 900 -> 0x0
+
+        header  alignment  search  split  carve  merge  gives
+        0       4          best    8      low    off    refused
+
+        """,
+    }
+  })
+}

@@ -80,6 +80,8 @@ pub fn Replay.new(take candidates: List<Bundle>, take heap: Heap = Heap.new()) -
 
 pub fn Replay.into_heap(take self) -> Heap { take @heap }
 
+pub fn Replay.has_survivors(self) -> Bool { @current is not none or not @waiting.is_empty() }
+
 pub fn Replay.survivors(self) -> List<Bundle> {
   claim every candidate: Candidate { copies(result, candidate) == @copies_surviving(candidate) }
 

@@ -159,6 +159,9 @@ pub fn Evidence.add(edit self, outcome: Outcome) {
   @arenas.extend(outcome.arenas)
 }
 
+// The experiment depends on their order, which should be that of the files as they were given.
+pub fn Evidence.reorder_arenas(edit self, arenas: [Arena]) { @arenas = Set.of(arenas) }
+
 pub fn Evidence.findings(self) -> Findings {
   claim result.matched == (@longest_match?.matched else @call_count)
   claim every candidate: Candidate, answer: Answer {

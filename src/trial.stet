@@ -17,6 +17,29 @@ pub data Outcome {
   dropouts: List<Dropouts>,
 }
 
+pub fn Outcome.tried(self) -> BundleSet {
+  claim every candidate: Candidate {
+    result.copies(candidate) == copies(@survivors, candidate) + copies_dropped(@dropouts, candidate)
+  }
+
+  var bundles = copy @survivors
+  for at, group in @dropouts {
+    invariant every candidate: Candidate {
+      copies(bundles, candidate)
+        == copies(@survivors, candidate) + copies_dropped(@dropouts[..at], candidate)
+    }
+
+    bundles.append(group.answers.map(given => given.0))
+  }
+
+  BundleSet.of(bundles)
+}
+
+// Adds what became of other candidates in the same file.
+pub fn Outcome.joined_with(self, other: Outcome) -> Outcome {
+  Outcome { ..self, survivors: @survivors + other.survivors, dropouts: @dropouts + other.dropouts }
+}
+
 pub type Trial {
   pub readonly file_name: Text,
   replay: Replay,
@@ -47,6 +70,9 @@ pub fn Trial.keep_only(edit self, candidates: [Bundle]) {
 
   @replay.keep_only(BundleSet.of(candidates))
 }
+
+// Whether it has begun, and has no candidate left.
+pub fn Trial.is_decided(self) -> Bool { not @arenas.is_empty() and not @replay.has_survivors() }
 
 // The text has to end at the end of a line or of the file.
 pub fn Trial.add_lines(edit self, text: [u8]) fails BadLine {

@@ -87,3 +87,9 @@ for _ in range(8):
     assert report.startswith("1 of"), report
     assert run(*reversed(logs), seconds=30) == report
     assert run(*rng.sample(logs, len(logs)), seconds=30) == report
+
+# A long log that's named first still helps the shorter ones, even if none survives in the end.
+logs = [write("long.log", varied(1_000_000)), *["half.log"] * 12]
+assert run(*logs, seconds=30).startswith("1 of")
+wrong = write("wrong.log", ["heap 8 8", "alloc 1 -> 1"])
+assert "wrong.log:2:" in run(*logs, short, wrong, seconds=30, exit_code=1)
