@@ -93,3 +93,31 @@ logs = [write("long.log", varied(1_000_000)), *["half.log"] * 12]
 assert run(*logs, seconds=30).startswith("1 of")
 wrong = write("wrong.log", ["heap 8 8", "alloc 1 -> 1"])
 assert "wrong.log:2:" in run(*logs, short, wrong, seconds=30, exit_code=1)
+
+
+# These two games never use what's left over, so the threshold stays hidden. Their sizes are
+# multiples of the console's header, which is also its alignment.
+def shrinks_and_grows(rng, rounds, header=8, size=256, grown=320):
+    at = 0x80000000 + header
+    yield "heap 0x80000000 0x10000000"
+    for _ in range(rounds):
+        yield f"alloc {size} -> {at:#x}\nrealloc {at:#x} {rng.randint(1, size)} -> {at:#x}"
+        at += header + size
+        if rng.random() < 0.3:
+            yield f"realloc {at - header - size:#x} {grown} -> {at:#x}"
+            at += header + grown
+
+
+def reuses_scratch(rng, rounds, header=16, size=512):
+    at = 0x80000000 + header
+    yield "heap 0x80000000 0x10000000"
+    for _ in range(rounds):
+        yield f"alloc {size} -> {at:#x}\nalloc {size} -> {at + header + size:#x}\nfree {at:#x}"
+        yield f"alloc {rng.randint(size // 2 + 1, size)} -> {at:#x}"
+        at += 2 * (header + size)
+
+
+report = run(write("game.log", shrinks_and_grows(random.Random(1), 435_000)), seconds=30)
+assert report.startswith("32,800 of 9,300,200 candidates reproduce the 1,001,072 calls"), report
+report = run(write("game.log", reuses_scratch(random.Random(1), 250_000)), seconds=30)
+assert report.startswith("19,200 of 2,325,050 candidates reproduce the 1,000,000 calls"), report
