@@ -121,3 +121,10 @@ report = run(write("game.log", shrinks_and_grows(random.Random(1), 435_000)), se
 assert report.startswith("32,800 of 9,300,200 candidates reproduce the 1,001,072 calls"), report
 report = run(write("game.log", reuses_scratch(random.Random(1), 250_000)), seconds=30)
 assert report.startswith("19,200 of 2,325,050 candidates reproduce the 1,000,000 calls"), report
+
+# It's the same for other sizes and consoles.
+for _ in range(3):
+    header, size = rng.choice([4, 8, 16]), 64 * rng.randint(2, 5)
+    grown = size + 16 * rng.randint(1, 4)
+    run(write("game.log", shrinks_and_grows(rng, 300_000, header, size, grown)), seconds=30)
+    run(write("game.log", reuses_scratch(rng, 200_000, header, size)), seconds=30)
