@@ -552,7 +552,7 @@ inline fn Heap.uses_addresses(self, searches: Searches) -> Bool {
     or (searches.has(:next) and not @walks_tags)
 }
 
-inline fn uses_ages(searches: Searches) -> Bool { searches.has(:newest) | searches.has(:oldest) }
+pub inline fn uses_ages(searches: Searches) -> Bool { searches.has(:newest) | searches.has(:oldest) }
 
 inline fn Heap.add_hole(edit self, searches: Searches, hole: Span, age: Age) {
   @region.mark(Block { span: hole, is_free: true })

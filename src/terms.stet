@@ -117,6 +117,11 @@ pub fn Terms.of(bundles: [Bundle], arena: Arena) -> Terms {
   }
 }
 
+// Returns how much longer a span may be in a candidate's own heap.
+pub inline fn Terms.slack_after(self, span: Span) -> Offset {
+  if span.end() == @heap_size { @slack } else { 0 }
+}
+
 pub inline fn Terms.agrees_on_size(self, request: Number) -> Bool {
   claim every candidate: Candidate {
     if result and @covers(candidate) { candidate.block_size(request) == @rules.block_size(request) }
