@@ -459,6 +459,26 @@ inline fn Heap.grow(edit self, block: Span, hole: Span, taken: Span, leftover: S
   if 0 < @unswept.size < @max_unswept { @overgrown.add(u32(hole.start)) }
 }
 
+// Makes one block in use out of some bytes that are in no hole. The caller covers what's left of
+// any block that this cuts.
+pub fn Heap.cover(edit self, span: Span) {
+  @region.mark(Block { span, is_free: false })
+  if span.start < @rover < span.end() {
+    @rover = if span.end() == @size { 0 } else { span.end() }
+  }
+}
+
+// Turns a hole into a block in use, with no search.
+pub fn Heap.withdraw(edit self, hole: Span) {
+  _ = @remove_hole(@setup.searches, hole)
+  @cover(hole)
+}
+
+// It may be in use or a hole.
+pub inline fn Heap.block_before(self, end: Offset) -> Span? {
+  if end == 0 { none } else { @region.block_before(end).span }
+}
+
 // Returns the hole that's just above the block in use that starts here.
 pub inline fn Heap.hole_after(self, start: Offset) -> Span? {
   @hole_at(@used_block_at(start).end())
@@ -552,7 +572,9 @@ inline fn Heap.uses_addresses(self, searches: Searches) -> Bool {
     or (searches.has(:next) and not @walks_tags)
 }
 
-pub inline fn uses_ages(searches: Searches) -> Bool { searches.has(:newest) | searches.has(:oldest) }
+pub inline fn uses_ages(searches: Searches) -> Bool {
+  searches.has(:newest) | searches.has(:oldest)
+}
 
 inline fn Heap.add_hole(edit self, searches: Searches, hole: Span, age: Age) {
   @region.mark(Block { span: hole, is_free: true })

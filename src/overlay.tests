@@ -35,3 +35,17 @@ test "heaps have no overlay if a search would take their holes in different orde
   expect overlay([(split, 5), (whole, 16)]) is none
   expect overlay([([(8, 1), (8, 0), (16, 2)], 0), ([(8, 2), (8, 0), (16, 1)], 0)]) is none
 }
+
+test "the last hole is unsure if a longer heap has another beyond it" {
+  bundles = Limits { header: 4, alignment: 4, split: 4 }.bundles()
+    .filter(bundle => bundle.alignment == 4 and bundle.carve is :low and bundle.header is 1 | 4)
+  arena = Arena { base: 64, size: 16 }
+  pieces = [Piece { size: 12, freed_at: 1 }, Piece { size: 4, freed_at: 2 }]
+  layers = [0, 1].map(at => Layer {
+    terms: Terms.of([bundles[at]], arena),
+    layout: Frozen.of(Layout { pieces: pieces[..at + 1] }),
+  })
+
+  expect (try Overlay.of(layers, Terms.of(bundles, arena))).parts
+    == [Part { span: Span { start: 0, size: 12 }, kind: :unsure }]
+}

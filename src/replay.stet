@@ -9,6 +9,8 @@ import ./calls { Calls, freeing, resizing }
 import ./candidate { Answer, Arena, Candidate, Number }
 import ./cohort { Cohort, copies_in, steps_done }
 import ./heap { Heap, Layout }
+import ./outline { Outline }
+import ./overlay { Layer }
 import ./unanimous
 
 const calls_per_saved_block = 4
@@ -187,6 +189,18 @@ pub fn Replay.run(edit self, calls: Calls) {
   @min_batch_size = if arrivals > 1 { calls_per_saved_block * saved_blocks } else { 0 }
   (@current, @waiting) = (reached_end, finished)
   @call_count += calls.call_count
+}
+
+// Has every cohort wait, and draws an outline of them all in the heap.
+fn Replay.draw_outline(edit self) -> Outline? {
+  claim every candidate: Candidate { @copies(candidate) == (old self).copies(candidate) }
+
+  if @current.take() is some(cohort) {
+    @waiting.push(Waiting { cohort, start: Checkpoint { layout: Frozen.of(@heap.save()) } })
+  }
+
+  layers = @waiting.map(other => Layer { terms: other.cohort.terms, layout: other.start.layout })
+  Outline.of(Cohort.new(@waiting[0].cohort.arena, @survivors()), layers, edit @heap)
 }
 
 // Takes the cohort that's in the heap to the end of the batch, and returns what's left of it.

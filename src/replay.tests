@@ -65,23 +65,24 @@ fn replay_in_batches(
   played: [Call],
   batch_size: Int,
 ) -> Replay {
-  var replay = Replay.new(bundles), batch = Calls.new()
+  var replay = Replay.new(bundles)
   replay.restart(arena)
-  for chunk in played.chunks(batch_size) {
-    batch.clear()
-    for call in chunk {
-      if call.resized is some(block) {
-        answer: Answer = if call.address == refused { none } else { call.address }
-        batch.add_resize(1, block, call.request, answer)
-      } else {
-        batch.extend(1, [call.request], [call.address])
-      }
-    }
+  for chunk in played.chunks(batch_size) { replay.run(batch_of(chunk)) }
+  replay
+}
 
-    replay.run(batch)
+fn batch_of(played: [Call]) -> Calls {
+  var batch = Calls.new()
+  for call in played {
+    if call.resized is some(block) {
+      answer: Answer = if call.address == refused { none } else { call.address }
+      batch.add_resize(1, block, call.request, answer)
+    } else {
+      batch.extend(1, [call.request], [call.address])
+    }
   }
 
-  replay
+  batch
 }
 
 // Where nothing is resized, the ways of resizing have to stay together, and one stands for all.
@@ -381,22 +382,13 @@ test "a log that repeats an address fits just the candidates that would, and non
   (game, order, merge) = (each(Game.all), each(Search.all), each(Merge.all))
   var rng = random.new(Int(game) * 100 + Int(order) * 10 + Int(merge))
   console = Candidate { ..real_console(edit rng), search: order, merge }
-  alone = Bundle {
-    header: console.header,
-    alignment: console.alignment,
-    carve: console.carve,
-    policies: Policies.all().with_search(order).with_merge(merge),
-    lowest_split: console.split,
-    highest_split: console.split,
-  }
-
   arena = Arena { base: 0x8001_0000, size: 4096 }
   played = play(game, console, arena, edit rng, Scale { unit: 16, max_live: 20 })
   for earlier in played.filter(call => call.request != freeing) {
     forged = played + [earlier]
     (matched, answer) = model_match(console, arena, forged)
-    replay = replay_in_batches([alone], arena, forged, 1 + rng.below(forged.size))
-    expect replay.outcomes() == [(alone, matched, answer)]
+    replay = replay_in_batches([alone(console)], arena, forged, 1 + rng.below(forged.size))
+    expect replay.outcomes() == [(alone(console), matched, answer)]
 
     latest = try played.last_where(call => call.address == earlier.address)
     if latest.address != refused and latest.request != freeing {
@@ -522,4 +514,128 @@ test "candidates can be dropped before the first restart, in a heap that has bee
   replay.keep_only(BundleSet.of(all[..3]))
   replay.restart(arena)
   expect Set.of(replay.survivors()) == Set.of(all[..3])
+}
+
+fn alone(rules: Candidate) -> Bundle {
+  Bundle {
+    header: rules.header,
+    alignment: rules.alignment,
+    carve: rules.carve,
+    policies: Policies.all().with_search(rules.search).with_merge(rules.merge),
+    resizes: Resizes.only(rules.resize),
+    lowest_split: rules.split,
+    highest_split: rules.split,
+  }
+}
+
+// Returns a few candidates that differ from a console in only some of their rules.
+fn relatives(console: Candidate, edit rng: Rng) -> List<Candidate> {
+  varies = List.filled_by(5, _ => rng.chance(0.3))
+  var found = Set<Candidate>()
+  for _ in 0..rng.between(2, 4) {
+    var rules = random_candidate(edit rng, 4, 4, 24)
+    if not varies[0] {
+      (rules.header, rules.alignment) = (console.header, console.alignment)
+    }
+
+    if not varies[1] { rules.search = console.search }
+    if not varies[2] { rules.merge = console.merge }
+    if not varies[3] or rng.chance(0.8) { rules.carve = console.carve }
+    rules.resize = if varies[4] { Resize.all[rng.below(4)] } else { console.resize }
+    rules.split = rules.split.round_up(rules.alignment)
+    found.add(rules)
+  }
+
+  found.keys()
+}
+
+// Returns the call with this model's answer.
+fn Model.answer(edit self, call: Call) -> Call {
+  if call.request == freeing {
+    @free(call.address)
+    return call
+  }
+
+  given = if call.resized is some(block) {
+    @resize(block, call.request)
+  } else {
+    @allocate(call.request)
+  }
+
+  Call { ..call, address: given else refused }
+}
+
+// The game goes on with just the calls on which the candidates agree, so their heaps drift apart
+// unseen. Returns how many of those an outline followed, and how many it doubted.
+fn expect_sound_outlines(edit rng: Rng) -> (Int, Int) {
+  console = Candidate { ..random_candidate(edit rng, 4, 4, 24), resize: Resize.all[rng.below(4)] }
+  (candidates, arena) =
+    (relatives(console, edit rng), Arena { base: 64, size: rng.below(32 << rng.below(5)) })
+  var models = candidates.map(rules => Model.new(rules, arena)), live = List<Int>()
+  var exact = replay_in_batches(candidates.map(alone), arena, [], 1)
+  var drawn: (Outline, Heap)? = none, followed = 0, doubted = 0
+  (max_request, max_live) = (8 << rng.below(3), rng.between(3, 16))
+  for _ in 0..150 {
+    if drawn is none {
+      var scratch = copy exact
+      drawn = scratch.draw_outline().map(outline => (outline, scratch.heap))
+    }
+
+    request = rng.below(max_request).round_up(if rng.chance(0.5) { 4 } else { 1 })
+    asked = if rng.below(max_live) < live.size {
+      Call { request: freeing, address: live[rng.below(live.size)] }
+    } else {
+      Call { resized: if rng.chance(0.4) { rng.choice(live) } else { none }, request, address: 0 }
+    }
+
+    var after = copy models, answered = List<Call>()
+    for edit model in after { answered.push_unique(model.answer(asked)) }
+    [call] = answered else {
+      for disputed in answered {
+        var tried = copy (drawn else break)
+        expect not tried.0.follow(batch_of([disputed]), edit tried.1)
+      }
+
+      continue
+    }
+
+    models = after
+    exact.run(batch_of([call]))
+    if call.request == freeing {
+      live.retain(block => block != call.address)
+    } else if call.address != refused {
+      live.retain(block => block != call.resized)
+      live.push(call.address)
+    }
+
+    edit current = drawn else continue
+    if call.request != freeing {
+      forged = Call {
+        ..call,
+        address: if rng.chance(0.2) { refused } else { 64 + rng.below(arena.size + 1) },
+      }
+
+      var tried = copy current
+      expect forged == call or not tried.0.follow(batch_of([forged]), edit tried.1)
+    }
+
+    if current.0.follow(batch_of([call]), edit current.1) {
+      followed += 1
+    } else {
+      (drawn, doubted) = (none, doubted + 1)
+    }
+  }
+
+  (followed, doubted)
+}
+
+test "an outline follows a call only if every candidate gives the logged answer on the model" {
+  set_time_limit(120s)
+  var rng = random.new(each(0..200)), followed = 0, doubted = 0
+  for _ in 0..100 {
+    counts = expect_sound_outlines(edit rng)
+    (followed, doubted) = (followed + counts.0, doubted + counts.1)
+  }
+
+  expect followed > 3 * doubted
 }

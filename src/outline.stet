@@ -1,0 +1,356 @@
+// One heap that stands for many cohorts, by leaving vague the parts in which they differ.
+//
+// If a game never uses its leftovers, each threshold has a heap of its own, though they all give
+// the same answers. An outline has only the holes that every candidate has, and some bounds on the
+// rest. It follows a log for as long as those show that every candidate gives the logged answer. It
+// never rules one out: at the first doubt it gives up, and the cohorts have to be replayed.
+//
+// Its parts are those of an `Overlay`. The heap takes an unsure one for a block in use, and no two
+// of those touch, so each of the other holes is inside one of them.
+import cpu/simd512
+import ./bundle { Bundle }
+import ./calls { Calls, freeing, refused, resizing }
+import ./candidate { Candidate, Number, Offset, Search, Span }
+import ./cohort { Cohort }
+import ./heap { Heap, Layout, Piece, Setup }
+import ./overlay { Ages, Extent, Layer, Overlay }
+import ./policies { Policies, Resizes }
+import ./terms { Terms }
+
+// These are true of every hole that any candidate has in an unsure part.
+data Bounds { largest: Int = 0, start: Int = Int.max_value(), end: Int = 0, ages: Ages }
+
+pub type Outline {
+  terms: Terms,
+
+  // These have the lowest threshold for each header and alignment.
+  shapes: List<Candidate>,
+  trimmers: List<Candidate>,          // Of those that trim a block.
+  joining_trimmers: List<Candidate>,  // Of those that also join what's trimmed to the hole above.
+
+  hole_ages: Map<Offset, Size> = Map(),  // By their starts, like the next two.
+  unsure_parts: Set<Offset> = Set(),
+  extents: Map<Offset, Extent> = Map(),  // Of the blocks that may go on into an unsure part.
+  bounds: Bounds,
+  next_age: Size,
+  rover: Offset?,  // If it's the same for every candidate.
+
+  // Where a sure hole has come to touch another, or an unsure part. A sweep could join them.
+  seams: List<Offset> = [],
+}
+
+fn lowest_of_each_shape(bundles: [Bundle]) -> List<Candidate> {
+  var lowest = Map<(Int, Int), Candidate>()
+  for bundle in bundles {
+    edit found = lowest.get_or_insert((bundle.header, bundle.alignment), bundle.example())
+    found.split = min(found.split, bundle.lowest_split)
+  }
+
+  lowest.values()
+}
+
+// `all` has the candidates of all the layers. The heap is the outline's until that's dropped.
+pub fn Outline.of(all: Cohort, layers: [Layer], edit heap: Heap) -> Outline? {
+  overlay = try Overlay.of(layers, all.terms)
+  trimming = Resizes.only(:trim).union(Resizes.only(:grow))
+  trimmers = all.bundles.filter_map(bundle => bundle.with_resizes(trimming))
+  joining = trimmers.filter_map(bundle => bundle.with_policies(Policies.joining_above()))
+  var outline = Outline {
+    terms: all.terms,
+    shapes: lowest_of_each_shape(all.bundles),
+    trimmers: lowest_of_each_shape(trimmers),
+    joining_trimmers: lowest_of_each_shape(joining),
+    bounds: Bounds { ages: overlay.unsure_ages },
+    next_age: overlay.parts.size,
+    rover: if overlay.is_rover_exact { overlay.rover } else { none },
+  }
+
+  pieces = overlay.parts.map(part => Piece {
+    size: u32(part.span.size),
+    freed_at: if part.kind is :hole(age) { u32(age + 1) } else { 0 },
+  })
+
+  heap.load(Setup { ..all.terms.setup, may_sweep: false }, Layout { pieces, rover: overlay.rover })
+  for part in overlay.parts {
+    span = part.span
+    match part.kind {
+      :used(extent) => if extent.longest > span.size { outline.extents[span.start] = extent }
+      :hole(age) => outline.hole_ages[span.start] = age
+      :unsure => outline.note_unsure(span)
+    }
+
+    outline.note_seam(span.start, heap)
+  }
+
+  if all.terms.slack > 0 and heap.hole_before(heap.size) is none {
+    outline.note_unsure(Span { start: heap.size, size: 0 })
+  }
+
+  outline
+}
+
+// Returns whether every candidate is sure to give the logged answers. If not, it's of no more use.
+pub simd fn Outline.follow(edit self, calls: Calls, edit heap: Heap) -> Bool {
+  simd512.enable()
+  var at: Size = 0
+  while at < calls.size() {
+    (request, address) = (calls.requests[at], calls.addresses[at])
+    start = address - @terms.first_address
+    at += 1
+    if request == freeing {
+      @free(heap.used_block_at(start), edit heap)
+    } else if request != resizing {
+      is_sure = if address == refused {
+        @refuse(request, edit heap)
+      } else {
+        @allocate(request, start, edit heap)
+      }
+
+      if not is_sure { return false }
+    } else if calls.addresses[at] == address {
+      if not @resize_in_place(heap.used_block_at(start), calls.requests[at], edit heap) {
+        return false
+      }
+
+      at += 1
+    } else if not @has_to_move(heap.used_block_at(start), calls.requests[at], heap) {
+      return false
+    }
+  }
+
+  true
+}
+
+// Returns the least and the most that a request takes.
+inline fn Outline.sizes(self, request: Number) -> (Int, Int) {
+  var least = @shapes[0].block_size(request), most = least
+  if @terms.agrees_on_size(request) { return (least, most) }
+  for shape in @shapes {
+    size = shape.block_size(request)
+    (least, most) = (min(least, size), max(most, size))
+  }
+
+  (least, most)
+}
+
+inline fn Outline.refuse(edit self, request: Number, edit heap: Heap) -> Bool {
+  if @seams.any(at => @is_seam(at, heap)) { return false }
+  @seams.clear()
+  (least, _) = @sizes(request)
+  @bounds.largest < least and heap.surely_refuses(heap.setup.searches, least, @terms.slack)
+}
+
+// A hole that's chosen for the least size is chosen for any larger one that it fits.
+inline fn Outline.allocate(edit self, request: Number, start: Int, edit heap: Heap) -> Bool {
+  (searches, rules, (least, most)) = (heap.setup.searches, @terms.rules, @sizes(request))
+  if start < 0 or most > heap.size - start { return false }
+  hole = heap.agreed_hole(searches, Span { start, size: least }, rules.carve) else return false
+  if hole.size < most
+      or heap.slack_could_matter(searches, hole, least, @terms.slack)
+      or (least <= @bounds.largest
+        and Search.all.any(search => searches.has(search) and not @beats_unsure(search, hole))) {
+    return false
+  }
+
+  slack = @terms.slack_after(hole)
+  is_never_split = hole.size + slack - least < @terms.lowest_split
+  if is_never_split or (least == most and @terms.agrees_on_division(hole, most, slack)) {
+    (block, leftover) = rules.divide(hole, most)
+    @use_hole(hole, block, leftover, edit heap)
+    return block.start == start
+  }
+
+  if @terms.disputes.carve or rules.carve is :high or hole.start != start { return false }
+  age = @age_of(hole)
+  @use_hole(hole, hole, none, edit heap)
+  @cut_short(hole, least, request, age, edit heap)
+  @rover = none
+  true
+}
+
+// Whether a search prefers this hole to any that's in an unsure part.
+fn Outline.beats_unsure(self, search: Search, hole: Span) -> Bool {
+  match search {
+    :first => hole.start < @bounds.start
+    :last => hole.start >= @bounds.end
+    :next => @rover is some(rover) and hole.start <= rover < hole.end()
+    :best => false
+    :worst => hole.size > @bounds.largest
+    :newest => @age_of(hole) >= @bounds.ages.to
+    :oldest => @age_of(hole) < @bounds.ages.from
+  }
+}
+
+inline fn Outline.use_hole(edit self, hole: Span, block: Span, leftover: Span?, edit heap: Heap) {
+  age = @forget(hole)
+  if leftover is some(rest) { @hole_ages[rest.start] = age }
+  @rover = leftover?.start else hole.end()
+  heap.allocate(heap.setup.searches, hole, block, leftover)
+}
+
+inline fn Outline.free(edit self, block: Span, edit heap: Heap) {
+  (merge, disputes) = (@terms.rules.merge, @terms.disputes)
+  may_join_below = merge.joins_below or disputes.joins_below
+  may_join_above = merge.joins_above or disputes.joins_above
+  below = if may_join_below { heap.hole_before(block.start) } else { none }
+  above = if may_join_above { @hole_in_reach(block, heap) } else { none }
+  is_unsure = @extent_of(block).longest > block.size
+    or (may_join_below and @unsure_before(block.start, heap) is not none)
+    or (may_join_above and @unsure_at(block.end(), heap) is not none)
+    or (disputes.joins_below and below is not none)
+    or (disputes.joins_above and above is not none)
+
+  _ = @extents.swap_remove(block.start)
+  if is_unsure {
+    @blur(block, @new_age(), edit heap)
+    for neighbor in [below, above] { @blur_hole(neighbor else continue, edit heap) }
+    return
+  }
+
+  for neighbor in [below, above] { _ = @forget(neighbor else continue) }
+  heap.free(heap.setup.searches, block.start, merge)
+  start = (below else block).start
+  @hole_ages[start] = @new_age()
+  for edge in [start, (above else block).end()] { @note_seam(edge, heap) }
+}
+
+fn Outline.has_to_move(self, block: Span, request: Number, heap: Heap) -> Bool {
+  most_room = match @terms.last_resize {
+    :move => return true
+    :keep | :trim => @extent_of(block).longest
+    :grow => {
+      furthest = @hole_in_reach(block, heap) else @unsure_at(block.end(), heap) else block
+      furthest.end() + @terms.slack_after(furthest) - block.start
+    }
+  }
+
+  @sizes(request).0 > most_room
+}
+
+inline fn Outline.resize_in_place(
+  edit self,
+  block: Span,
+  request: Number,
+  edit heap: Heap,
+) -> Bool {
+  (extent, above, (least, most)) = (@extent_of(block), @hole_in_reach(block, heap), @sizes(request))
+  if least == most
+      and @unsure_at(block.end(), heap) is none
+      and @terms.slack_after(above else block) == 0
+      and @terms.agrees_on_plan(block, above, most) {
+    match @terms.rules.plan_resize(block, above, most) {
+      :leave => return false
+      :keep => {}
+      :trim(kept, spare) => {
+        for part in [kept, spare] { heap.cover(part) }
+        @free(spare, edit heap)
+      }
+      :grow(taken, leftover) => {
+        @use_hole(above else panic("a block only grows into a hole"), taken, leftover, edit heap)
+        heap.cover(block.joined_with(taken))
+      }
+    }
+
+    return true
+  }
+
+  if @terms.rules.resize is :move or max(request, 1) > extent.room { return false }
+  if may_trim(@trimmers, extent, request) {
+    @cut_short(block, min(least, block.size), request, @new_age(), edit heap)
+    if above is some(hole) and may_trim(@joining_trimmers, extent, request) {
+      @blur_hole(hole, edit heap)
+    }
+  }
+
+  true
+}
+
+inline fn may_trim(trimmers: [Candidate], extent: Extent, request: Number) -> Bool {
+  trimmers.any(rules => rules.block_size(request) + rules.split <= extent.longest)
+}
+
+// Leaves it unsure how much more than `size` bytes a block has, though it has room for the request.
+fn Outline.cut_short(
+  edit self,
+  block: Span,
+  size: Offset,
+  request: Number,
+  age: Size,
+  edit heap: Heap,
+) {
+  @extents[block.start] = Extent { ..@extent_of(block), room: max(request, 1) }
+  heap.cover(Span { ..block, size })
+  @blur(Span { start: block.start + size, size: block.size - size }, age, edit heap)
+}
+
+fn Outline.blur_hole(edit self, hole: Span, edit heap: Heap) {
+  heap.withdraw(hole)
+  @blur(hole, @forget(hole), edit heap)
+}
+
+// Makes some bytes unsure, since a hole of this age may be among them.
+fn Outline.blur(edit self, span: Span, age: Size, edit heap: Heap) {
+  var part = span
+  if @unsure_before(span.start, heap) is some(below) { part = part.joined_with(below) }
+  if @unsure_at(span.end(), heap) is some(above) {
+    _ = @unsure_parts.swap_remove(above.start)
+    part = part.joined_with(above)
+  }
+
+  @bounds.ages.widen(age, age + 1)
+  @note_unsure(part)
+  if part.size == 0 { return }
+  heap.cover(part)
+  for edge in [part.start, part.end()] { @note_seam(edge, heap) }
+}
+
+// A part may be empty at the heap's end, where it stands for what the longer heaps have beyond it.
+fn Outline.note_unsure(edit self, part: Span) {
+  if part.size > 0 { @unsure_parts.add(part.start) }
+  size = part.size + @terms.slack_after(part)
+  @bounds.largest = max(@bounds.largest, size)
+  @bounds.start = min(@bounds.start, part.start)
+  @bounds.end = max(@bounds.end, part.start + size)
+}
+
+fn Outline.note_seam(edit self, at: Offset, heap: Heap) {
+  if @terms.setup.may_sweep and @is_seam(at, heap) { @seams.push(at) }
+}
+
+// The offset needn't still be a part's start.
+fn Outline.is_seam(self, at: Offset, heap: Heap) -> Bool {
+  (@hole_ages.has(at) or @unsure_parts.has(at))
+    and (heap.hole_before(at) else @unsure_before(at, heap)) is not none
+}
+
+fn Outline.unsure_at(self, start: Offset, heap: Heap) -> Span? {
+  if @unsure_parts.has(start) { heap.used_block_at(start) } else { none }
+}
+
+fn Outline.unsure_before(self, end: Offset, heap: Heap) -> Span? {
+  @unsure_at((try heap.block_before(end)).start, heap)
+}
+
+// Returns the sure hole that may be just above a block.
+fn Outline.hole_in_reach(self, block: Span, heap: Heap) -> Span? {
+  end = (@unsure_at(block.end(), heap) else block).end()
+  if block.start + @extent_of(block).longest >= end { heap.hole_at(end) } else { none }
+}
+
+fn Outline.extent_of(self, block: Span) -> Extent {
+  @extents.get(block.start) else Extent {
+    room: block.size - @terms.rules.header,
+    longest: block.size + @terms.slack_after(block),
+  }
+}
+
+fn Outline.new_age(edit self) -> Size { replace(edit @next_age, @next_age + 1) }
+
+fn Outline.age_of(self, hole: Span) -> Size {
+  @hole_ages.get(hole.start) else panic("every sure hole has an age")
+}
+
+// Returns the hole's age.
+fn Outline.forget(edit self, hole: Span) -> Size {
+  @hole_ages.swap_remove(hole.start) else panic("every sure hole has an age")
+}
