@@ -54,6 +54,20 @@ fn Calls.add_steps(edit self, line_number: Size, requests: [Int], addresses: [In
   @addresses.extend(addresses)
 }
 
+pub fn Calls.append(edit self, later: Calls) {
+  for stretch in later.stretches {
+    @stretches.push(Stretch {
+      first_step: @size() + stretch.first_step,
+      calls_before: @call_count + stretch.calls_before,
+      line_number: stretch.line_number,
+    })
+  }
+
+  @requests.extend(later.requests)
+  @addresses.extend(later.addresses)
+  @call_count += later.call_count
+}
+
 pub fn Calls.clear(edit self) {
   @requests.clear()
   @addresses.clear()

@@ -19,6 +19,7 @@ type Job {
   trial: Trial,
   edition_heeded: Size,
   earlier: Outcome?,  // Of the first reading, whose candidates aren't tried again.
+  has_more_lines: Bool = true,
 }
 
 locked port Files = Agenda<Job> { assign, news_since, should_pause, pause, end_file, conclusion }
@@ -107,7 +108,7 @@ fn open(file: Size, input: Input, first_stat: io.Stat?, take earlier: Outcome?) 
 
 // Carries on until the file ends, or another needs this core more. A scout never gives way.
 fn take_turn(take job: Job, is_scout: Bool) {
-  while read_lines(edit job.reader, edit job.trial) {
+  while job.advance() {
     if job.earlier is not none and job.trial.is_decided() { break }
     if Files.news_since(job.edition_heeded) is some(shortlist) {
       job.trial.keep_only(shortlist.survivors)
@@ -122,6 +123,15 @@ fn take_turn(take job: Job, is_scout: Bool) {
   (outcome, heap) = (take job.trial).finish()
   SpareHeaps.put_back(heap)
   Files.end_file(job.file, :finished(job.earlier?.joined_with(outcome) else outcome))
+}
+
+// Does a little of the work. Returns false if there was none left.
+fn Job.advance(edit self) -> Bool {
+  if @trial.catch_up() { return true }
+  if not @has_more_lines { return false }
+  @has_more_lines = read_lines(edit @reader, edit @trial)
+  if not @has_more_lines { @trial.flush() }
+  true
 }
 
 // Returns false at the end of the input.

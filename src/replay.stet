@@ -4,6 +4,9 @@
 // A cohort divides when its candidates make different moves that both fit the log. There's only one
 // region of bytes, so the parts take turns in it, and wait as layouts. Parts whose heaps have
 // become alike again are reunited.
+//
+// If there are many, they all wait while an outline follows the log for them. They only have to
+// catch up if it comes to a call that it isn't sure of.
 import ./bundle { Bundle, BundleSet, copies }
 import ./calls { Calls, freeing, resizing }
 import ./candidate { Answer, Arena, Candidate, Number }
@@ -14,6 +17,9 @@ import ./overlay { Layer }
 import ./unanimous
 
 const calls_per_saved_block = 4
+
+// With fewer, an outline that came to nothing would add noticeably to the time.
+const min_outlined_cohorts = 32
 
 pub data Mismatch {
   matched: Size,  // How many calls came before it.
@@ -37,6 +43,10 @@ pub type Replay {
   waiting: List<Waiting> = [],
   pub readonly dropouts: List<Dropouts> = [],
   pub readonly call_count: Size = 0,
+
+  outline: Outline? = none,
+  backlog: Deque<Calls> = Deque(),  // What the cohorts haven't replayed.
+  replayed_count: Size = 0,         // How many calls came before that.
 
   // A shorter batch would take less time than the cohorts spend taking turns.
   pub readonly min_batch_size: Size = 0,
@@ -85,6 +95,7 @@ pub fn Replay.into_heap(take self) -> Heap { take @heap }
 pub fn Replay.has_survivors(self) -> Bool { @current is not none or not @waiting.is_empty() }
 
 pub fn Replay.survivors(self) -> List<Bundle> {
+  require not @is_behind()
   claim every candidate: Candidate { copies(result, candidate) == @copies_surviving(candidate) }
 
   var bundles = @waiting.flat_map(other => other.cohort.bundles)
@@ -94,6 +105,7 @@ pub fn Replay.survivors(self) -> List<Bundle> {
 
 // Gives every survivor an empty heap.
 pub fn Replay.restart(edit self, arena: Arena) {
+  require not @is_behind()
   claim every candidate: Candidate {
     @copies_surviving(candidate) == (old self).copies_surviving(candidate)
   }
@@ -108,7 +120,8 @@ pub fn Replay.restart(edit self, arena: Arena) {
     groups.get_or_insert(bundle.first_address(arena), []).push(bundle)
   }
 
-  @current = none
+  (@current, @outline, @replayed_count, @min_batch_size) = (none, none, @call_count, 0)
+  @backlog.clear()
   @waiting.clear()
   alike = groups.values()
   for at, bundles in alike {
@@ -149,6 +162,38 @@ pub fn Replay.run(edit self, calls: Calls) {
   claim every candidate: Candidate { @copies(candidate) == (old self).copies(candidate) }
 
   if calls.size() == 0 { return }
+  @call_count += calls.call_count
+  if @waiting.size >= min_outlined_cohorts and not @is_behind() {
+    if @outline is none { @outline = @draw_outline() }
+    if edit @outline is some(outline) and outline.follow(calls, edit @heap) {
+      return @backlog.push_back(calls)
+    }
+  }
+
+  @outline = none
+  if @backlog.is_empty() { @take_turns(calls) } else { @backlog.push_back(calls) }
+}
+
+// Whether an outline has given up. The survivors aren't known until the cohorts have caught up.
+pub fn Replay.is_behind(self) -> Bool { @outline is none and not @backlog.is_empty() }
+
+// Replays one batch of the backlog.
+pub fn Replay.catch_up(edit self) {
+  require @is_behind()
+  claim every candidate: Candidate { @copies(candidate) == (old self).copies(candidate) }
+
+  var batch = Calls.new()
+  while @backlog.pop_front() is some(part) {
+    batch.append(part)
+    if batch.size() >= @min_batch_size { break }
+  }
+
+  @take_turns(batch)
+}
+
+fn Replay.take_turns(edit self, calls: Calls) {
+  claim every candidate: Candidate { @copies(candidate) == (old self).copies(candidate) }
+
   var finished = List<Waiting>(), saved_blocks = 0
   var reached_end = if @current.take() is some(cohort) {
     @advance(cohort, calls, none)
@@ -188,7 +233,7 @@ pub fn Replay.run(edit self, calls: Calls) {
 
   @min_batch_size = if arrivals > 1 { calls_per_saved_block * saved_blocks } else { 0 }
   (@current, @waiting) = (reached_end, finished)
-  @call_count += calls.call_count
+  @replayed_count += calls.call_count
 }
 
 // Has every cohort wait, and draws an outline of them all in the heap.
@@ -238,7 +283,7 @@ fn Replay.advance(
 
     is_unanimous = votes.mismatches.is_empty() and votes.moves.size == 1
     if not votes.mismatches.is_empty() {
-      (matched, line_number) = (@call_count + calls.calls_before(at), calls.line_number(at))
+      (matched, line_number) = (@replayed_count + calls.calls_before(at), calls.line_number(at))
       mismatch = Mismatch { matched, line_number, resized: calls.resized(asked), request, logged }
       @dropouts.push(Dropouts { mismatch, answers: take votes.mismatches })
     }

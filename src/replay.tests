@@ -67,7 +67,11 @@ fn replay_in_batches(
 ) -> Replay {
   var replay = Replay.new(bundles)
   replay.restart(arena)
-  for chunk in played.chunks(batch_size) { replay.run(batch_of(chunk)) }
+  for chunk in played.chunks(batch_size) {
+    replay.run(batch_of(chunk))
+    while replay.is_behind() { replay.catch_up() }
+  }
+
   replay
 }
 
@@ -638,4 +642,38 @@ test "an outline follows a call only if every candidate gives the logged answer 
   }
 
   expect followed > 3 * doubted
+}
+
+test "cohorts that waited for an outline get as far as they do on the model" {
+  set_time_limit(120s)
+  (order, resize, late_calls) = (each(Search.all), each(Resize.keep, :trim), each(0, 1, 20))
+  var rng = random.new(Int(order) * 10 + Int(resize))
+  console = Candidate {
+    header: 4,
+    alignment: 4,
+    search: order,
+    split: 24,
+    carve: :low,
+    merge: :off,
+    resize,
+  }
+
+  arena = Arena { base: 64, size: 30_000 }
+  var model = Model.new(console, arena), played = List<Call>()
+
+  // No leftover is large enough to use, until the late calls.
+  for _ in 0..100 {
+    played.push(model.answer(Call { request: 64, address: 0 }))
+    block = played[played.size - 1].address
+    played.push(model.answer(Call { resized: block, request: rng.below(65), address: 0 }))
+  }
+
+  bundles = Limits { header: 4, alignment: 4, split: 64 }.bundles()
+  expect replay_in_batches(bundles, arena, played, 10).backlog.size > 5
+
+  for _ in 0..late_calls {
+    played.push(model.answer(Call { request: rng.below(40), address: 0 }))
+  }
+
+  expect_resized_outcomes(bundles, arena, played, edit rng, max_compared: 1)
 }

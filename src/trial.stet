@@ -1,5 +1,4 @@
-// Tries some candidates on one file as it's read, so that only a batch of its calls is ever in
-// memory.
+// Tries some candidates on one file as it's read, a batch of calls at a time.
 import ./bundle { Bundle, BundleSet, copies }
 import ./calls { Calls }
 import ./candidate { Arena, Candidate }
@@ -40,10 +39,14 @@ pub fn Outcome.joined_with(self, other: Outcome) -> Outcome {
   Outcome { ..self, survivors: @survivors + other.survivors, dropouts: @dropouts + other.dropouts }
 }
 
+type Task = run(Calls) | restart(Arena)
+
 pub type Trial {
   pub readonly file_name: Text,
   replay: Replay,
   parser: Parser,
+  // These wait for the replay to catch up, and come before the batch.
+  held_up: Deque<Task> = Deque(),
   batch: Calls = Calls.new(),
   arenas: Set<Arena> = Set(),
 }
@@ -83,12 +86,40 @@ pub fn Trial.add_lines(edit self, text: [u8]) fails BadLine {
       @replay.copies(candidate) == (old @replay).copies(candidate)
     }
 
-    run_batch(edit @replay, edit earlier)
-    @replay.restart(arena)
+    run_batch(edit @replay, edit earlier, edit @held_up)
+    if @replay.is_behind() { @held_up.push_back(:restart(arena)) } else { @replay.restart(arena) }
     @arenas.add(arena)
   })
 
-  if @batch.size() >= @replay.min_batch_size { run_batch(edit @replay, edit @batch) }
+  if @batch.size() >= @replay.min_batch_size { @flush() }
+}
+
+// Passes on the calls that have been read, however few they are.
+pub fn Trial.flush(edit self) {
+  claim every candidate: Candidate { @replay.copies(candidate) == (old @replay).copies(candidate) }
+
+  run_batch(edit @replay, edit @batch, edit @held_up)
+}
+
+// Returns false if the replay isn't behind. It does just a part of the work, which can be long, so
+// that candidates can be dropped along the way.
+pub fn Trial.catch_up(edit self) -> Bool {
+  claim every candidate: Candidate { @replay.copies(candidate) == (old @replay).copies(candidate) }
+
+  if not @replay.is_behind() { return false }
+  @replay.catch_up()
+  while not @replay.is_behind() and @held_up.pop_front() is some(task) {
+    invariant every candidate: Candidate {
+      @replay.copies(candidate) == (old @replay).copies(candidate)
+    }
+
+    match task {
+      :run(calls) => @replay.run(calls)
+      :restart(arena) => @replay.restart(arena)
+    }
+  }
+
+  true
 }
 
 pub fn Trial.finish(take self) -> (Outcome, Heap) fails BadLine {
@@ -100,7 +131,13 @@ pub fn Trial.finish(take self) -> (Outcome, Heap) fails BadLine {
   }
 
   @parser.finish()
-  @replay.run(@batch)
+  @flush()
+  while @catch_up() {
+    invariant every candidate: Candidate {
+      @replay.copies(candidate) == (old @replay).copies(candidate)
+    }
+  }
+
   outcome = Outcome {
     file_name: @file_name,
     arenas: @arenas.keys(),
@@ -113,7 +150,7 @@ pub fn Trial.finish(take self) -> (Outcome, Heap) fails BadLine {
   (outcome, (take @replay).into_heap())
 }
 
-fn run_batch(edit replay: Replay, edit batch: Calls) {
-  replay.run(batch)
+fn run_batch(edit replay: Replay, edit batch: Calls, edit held_up: Deque<Task>) {
+  if held_up.is_empty() { replay.run(batch) } else { held_up.push_back(:run(batch)) }
   batch.clear()
 }

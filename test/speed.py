@@ -128,3 +128,6 @@ for _ in range(3):
     grown = size + 16 * rng.randint(1, 4)
     run(write("game.log", shrinks_and_grows(rng, 300_000, header, size, grown)), seconds=30)
     run(write("game.log", reuses_scratch(rng, 200_000, header, size)), seconds=30)
+
+# And for a game that restarts.
+run(write("game.log", [line for _ in range(10) for line in reuses_scratch(rng, 25_000)]), seconds=30)
