@@ -130,7 +130,7 @@ fn Job.advance(edit self) -> Bool {
   if @trial.catch_up() { return true }
   if not @has_more_lines { return false }
   @has_more_lines = read_lines(edit @reader, edit @trial)
-  if not @has_more_lines { @trial.flush() }
+  if not @has_more_lines { @trial.end_input() }
   true
 }
 

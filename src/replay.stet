@@ -21,6 +21,9 @@ const calls_per_saved_block = 4
 // With fewer, an outline that came to nothing would add noticeably to the time.
 const min_outlined_cohorts = 32
 
+// Once their layouts are this large, cohorts that are catching up don't stop to take turns again.
+const max_saved_pieces = 8 << 20
+
 pub data Mismatch {
   matched: Size,  // How many calls came before it.
   line_number: Size,
@@ -43,6 +46,7 @@ pub type Replay {
   waiting: List<Waiting> = [],
   pub readonly dropouts: List<Dropouts> = [],
   pub readonly call_count: Size = 0,
+  is_ending: Bool = false,  // Whether it has been given the last calls before a restart.
 
   outline: Outline? = none,
   backlog: Deque<Calls> = Deque(),  // What the cohorts haven't replayed.
@@ -120,7 +124,8 @@ pub fn Replay.restart(edit self, arena: Arena) {
     groups.get_or_insert(bundle.first_address(arena), []).push(bundle)
   }
 
-  (@current, @outline, @replayed_count, @min_batch_size) = (none, none, @call_count, 0)
+  (@current, @outline, @is_ending) = (none, none, false)
+  (@replayed_count, @min_batch_size) = (@call_count, 0)
   @backlog.clear()
   @waiting.clear()
   alike = groups.values()
@@ -156,11 +161,15 @@ pub fn Replay.keep_only(edit self, kept: BundleSet) {
   if @current is some(cohort) { cohort.take_over(edit @heap) }
 }
 
-// Each free and resize has to be of an address that the log shows to be in use.
-pub fn Replay.run(edit self, calls: Calls) {
+// Each free and resize has to be of an address that the log shows to be in use. After the last
+// calls, it has to be restarted before it's given more.
+pub fn Replay.run(edit self, calls: Calls, is_last: Bool = false) {
+  require not @is_ending or calls.size() == 0
+
   // However the cohorts divide and reunite, no candidate is lost or doubled.
   claim every candidate: Candidate { @copies(candidate) == (old self).copies(candidate) }
 
+  if is_last { @is_ending = true }
   if calls.size() == 0 { return }
   @call_count += calls.call_count
   if @waiting.size >= min_outlined_cohorts and not @is_behind() {
@@ -182,10 +191,11 @@ pub fn Replay.catch_up(edit self) {
   require @is_behind()
   claim every candidate: Candidate { @copies(candidate) == (old self).copies(candidate) }
 
+  may_stop = @waiting.sum(other => other.start.layout.pieces.size) < max_saved_pieces
   var batch = Calls.new()
   while @backlog.pop_front() is some(part) {
     batch.append(part)
-    if batch.size() >= @min_batch_size { break }
+    if may_stop and batch.size() >= @min_batch_size { break }
   }
 
   @take_turns(batch)
@@ -194,6 +204,7 @@ pub fn Replay.catch_up(edit self) {
 fn Replay.take_turns(edit self, calls: Calls) {
   claim every candidate: Candidate { @copies(candidate) == (old self).copies(candidate) }
 
+  keeps_heaps = not @is_ending or not @backlog.is_empty()
   var finished = List<Waiting>(), saved_blocks = 0
   var reached_end = if @current.take() is some(cohort) {
     @advance(cohort, calls, none)
@@ -209,7 +220,9 @@ fn Replay.take_turns(edit self, calls: Calls) {
         == (old self).copies(candidate)
     }
 
-    if reached_end is some(cohort) {
+    if not keeps_heaps and reached_end is some(cohort) {
+      finished.push(Waiting.at_start(cohort.arena, cohort.bundles))
+    } else if reached_end is some(cohort) {
       layout = @heap.save()
       saved_blocks = max(saved_blocks, layout.pieces.size)
       united = reunite(cohort, layout, edit finished) else cohort
@@ -223,7 +236,7 @@ fn Replay.take_turns(edit self, calls: Calls) {
   }
 
   // The last one stays in the heap, and goes first with the next batch.
-  if not finished.is_empty() and edit reached_end is some(cohort) {
+  if keeps_heaps and not finished.is_empty() and edit reached_end is some(cohort) {
     layout = @heap.save()
     if reunite(cohort, layout, edit finished) is some(united) {
       @heap.load(united.terms.setup, layout)

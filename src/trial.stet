@@ -39,7 +39,7 @@ pub fn Outcome.joined_with(self, other: Outcome) -> Outcome {
   Outcome { ..self, survivors: @survivors + other.survivors, dropouts: @dropouts + other.dropouts }
 }
 
-type Task = run(Calls) | restart(Arena)
+type Task = run(Calls, is_last: Bool) | restart(Arena)
 
 pub type Trial {
   pub readonly file_name: Text,
@@ -81,24 +81,27 @@ pub fn Trial.is_decided(self) -> Bool { not @arenas.is_empty() and not @replay.h
 pub fn Trial.add_lines(edit self, text: [u8]) fails BadLine {
   claim every candidate: Candidate { @replay.copies(candidate) == (old @replay).copies(candidate) }
 
+  // A batch waits for more text, since the last one needs far less memory.
+  if not text.is_empty() and @batch.size() >= @replay.min_batch_size {
+    run_batch(edit @replay, edit @batch, edit @held_up, is_last: false)
+  }
+
   @parser.parse(text, edit @batch, (edit earlier, arena) => {
     invariant every candidate: Candidate {
       @replay.copies(candidate) == (old @replay).copies(candidate)
     }
 
-    run_batch(edit @replay, edit earlier, edit @held_up)
+    run_batch(edit @replay, edit earlier, edit @held_up, is_last: true)
     if @replay.is_behind() { @held_up.push_back(:restart(arena)) } else { @replay.restart(arena) }
     @arenas.add(arena)
   })
-
-  if @batch.size() >= @replay.min_batch_size { @flush() }
 }
 
-// Passes on the calls that have been read, however few they are.
-pub fn Trial.flush(edit self) {
+// No lines may be added after this.
+pub fn Trial.end_input(edit self) {
   claim every candidate: Candidate { @replay.copies(candidate) == (old @replay).copies(candidate) }
 
-  run_batch(edit @replay, edit @batch, edit @held_up)
+  run_batch(edit @replay, edit @batch, edit @held_up, is_last: true)
 }
 
 // Returns false if the replay isn't behind. It does just a part of the work, which can be long, so
@@ -114,7 +117,7 @@ pub fn Trial.catch_up(edit self) -> Bool {
     }
 
     match task {
-      :run(calls) => @replay.run(calls)
+      :run(calls, is_last) => @replay.run(calls, is_last)
       :restart(arena) => @replay.restart(arena)
     }
   }
@@ -131,7 +134,7 @@ pub fn Trial.finish(take self) -> (Outcome, Heap) fails BadLine {
   }
 
   @parser.finish()
-  @flush()
+  @end_input()
   while @catch_up() {
     invariant every candidate: Candidate {
       @replay.copies(candidate) == (old @replay).copies(candidate)
@@ -150,7 +153,12 @@ pub fn Trial.finish(take self) -> (Outcome, Heap) fails BadLine {
   (outcome, (take @replay).into_heap())
 }
 
-fn run_batch(edit replay: Replay, edit batch: Calls, edit held_up: Deque<Task>) {
-  if held_up.is_empty() { replay.run(batch) } else { held_up.push_back(:run(batch)) }
+fn run_batch(edit replay: Replay, edit batch: Calls, edit held_up: Deque<Task>, is_last: Bool) {
+  if held_up.is_empty() {
+    replay.run(batch, is_last)
+  } else {
+    held_up.push_back(:run(batch, is_last))
+  }
+
   batch.clear()
 }

@@ -27,7 +27,6 @@ test "a trial that falls behind finds what it would from one batch, whenever it 
   whole.add_lines(log)
   for line in log.lines() {
     by_lines.add_lines("{line}\n")
-    if line.starts_with("alloc 50") { by_lines.flush() }
     was_behind = was_behind or by_lines.replay.is_behind()
     if is_prompt { _ = by_lines.catch_up() }
   }
