@@ -136,3 +136,6 @@ for _ in range(499_999):
    calls that leaves one survivor, bug 4's log takes 0.09 s if it's named second, and 134 s if it's
    named first. A user is likely to name an experiment's log last. A mistyped name, too, is reported
    only when the files before it are done. Should short logs be used first, or README.md advise that?
+
+## Since those reviews
+Bugs 1 to 3 are fixed. The owner has accepted bug 4, and settled the four questions as README.md says.
