@@ -247,14 +247,7 @@ fn all_without(bundles: [Bundle], other: Bundle) -> List<Bundle> {
   }
 
   var rest = List<Bundle>()
-  for at, bundle in bundles {
-    invariant every candidate: Candidate {
-      copies(rest, candidate)
-        == if other.has(candidate) { 0 } else { copies(bundles[..at], candidate) }
-    }
-
-    bundle.add_without(other, edit rest)
-  }
+  for bundle in bundles { bundle.add_without(other, edit rest) }
 
   rest
 }

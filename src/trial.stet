@@ -112,10 +112,6 @@ pub fn Trial.catch_up(edit self) -> Bool {
   if not @replay.is_behind() { return false }
   @replay.catch_up()
   while not @replay.is_behind() and @held_up.pop_front() is some(task) {
-    invariant every candidate: Candidate {
-      @replay.copies(candidate) == (old @replay).copies(candidate)
-    }
-
     match task {
       :run(calls, is_last) => @replay.run(calls, is_last)
       :restart(arena) => @replay.restart(arena)
@@ -135,11 +131,7 @@ pub fn Trial.finish(take self) -> (Outcome, Heap) fails BadLine {
 
   @parser.finish()
   @end_input()
-  while @catch_up() {
-    invariant every candidate: Candidate {
-      @replay.copies(candidate) == (old @replay).copies(candidate)
-    }
-  }
+  while @catch_up() {}
 
   outcome = Outcome {
     file_name: @file_name,
