@@ -725,3 +725,34 @@ test "the longest match counts in the order given, though a short log is named l
     }
   })
 }
+
+test "a heap at either end of the addresses needs no option, if no call has a 0" with scenarios {
+  log = """
+    heap 0x0 128
+    alloc 5 -> 0x4
+    alloc 13 -> 0x10
+    alloc 7 -> 0x24
+    free 0x4
+    alloc 25 -> 0x30
+    free 0x30
+    alloc 31 -> 0x30
+    alloc 0 -> 0x4
+    free 0x10
+    alloc 36 -> 0x54
+    free 0x24
+    alloc 37 -> refused
+    alloc 17 -> 0x10
+    free 0x30
+    alloc 0 -> 0x28
+    free 0x28
+    heap 0x3fffffffffffff00 256
+    alloc 20 -> 0x3fffffffffffff04
+    """
+  expect_report(small_limits, log, """
+    1 of 18,900 candidates reproduces the 17 calls logged.
+
+    header  alignment  search  split  carve  merge
+    4       4          first   8      low    both
+
+    """)
+}
