@@ -6,6 +6,8 @@ import ./model { random_candidate, random_log }
 import ./search { Evidence }
 import ./trial { Trial }
 
+const small_limits = "--max-header 8 --max-alignment 8 --max-split 16"
+
 const title_log: [u8] = embed "../examples/title.log"
 
 // With the title screen's log, this leaves only one candidate.
@@ -27,14 +29,67 @@ const level_log = """
   alloc 1 -> 0x800100d0
   """
 
+const unresized_log = """
+  heap 0x1000 128
+  alloc 20 -> 0x1004
+  alloc 1 -> 0x101c
+  alloc 9 -> 0x1024
+  free 0x1004
+  alloc 10 -> 0x1004
+  free 0x1024
+  free 0x101c
+  alloc 20 -> 0x1014
+  alloc 20 -> 0x102c
+  free 0x1004
+  alloc 20 -> 0x1044
+  free 0x102c
+  alloc 5 -> 0x1004
+  free 0x1014
+  alloc 4 -> 0x1014
+
+  """
+
+const headerless_log = """
+  heap 0x0 128
+  alloc 12 -> 0x0
+  alloc 22 -> 0xc
+  alloc 32 -> 0x24
+  free 0x0
+  alloc 22 -> 0x44
+  alloc 14 -> 0x5c
+  free 0x24
+  free 0x44
+  alloc 6 -> 0x0
+  alloc 7 -> 0x6c
+  alloc 13 -> 0x44
+  free 0x6c
+  alloc 1 -> 0x54
+  alloc 43 -> refused
+  free 0x0
+  alloc 7 -> 0x6c
+
+  """
+
+fn with_files(files: [(Str, [u8])], scene: fn()) {
+  scenarios.run(main, autostart: false, files: files, scene)
+}
+
 fn with_tool(scene: fn()) {
   files = [
     ("title.log", title_log),
     ("level.log", level_log.bytes),
     ("bad.log", "heap 0 64\nfree 8".bytes),
   ]
-  scenarios.run(main, autostart: false, files: files, scene)
+  with_files(files, scene)
 }
+
+fn expect_report(arguments: Str, log: Str, stdout: Str) {
+  with_tool(() => {
+    expect run_command(arguments, input: log) == CommandResult { stdout }
+  })
+}
+
+// ---- Survivors ----
 
 test "every survivor is listed" with scenarios {
   with_tool(() => {
@@ -64,126 +119,14 @@ test "a second log narrows them down" with scenarios {
   })
 }
 
-test "two survivors get an experiment, whose log settles it" with scenarios {
-  log = level_log.trim_suffix("alloc 1 -> 0x800100d0")
-  with_tool(() => {
-    expect run_command("", input: log) == CommandResult {
-      stdout: """
-        2 of 2,325,050 candidates reproduce the 13 calls logged.
+test "with no resize in the logs, the report has no such rule" with scenarios {
+  expect_report(small_limits, unresized_log, """
+    1 of 18,900 candidates reproduces the 15 calls logged.
 
-        header  alignment  search  split  carve  merge
-        8       16         best    16-32  low    both
+    header  alignment  search  split  carve  merge
+    4       4          first   8      low    both
 
-        To tell them apart, restart the console with `heap 0x80010000 16384` and log these calls.
-        If a request is refused, skip its free. Here's what 2 of the survivors would give:
-
-        step  call         A           B
-        1     alloc 16344  0x80010010  0x80010010
-        2     alloc 8      0x80013ff0  refused
-
-           header  alignment  search  split  carve  merge
-        A  8       16         best    16     low    both
-        B  8       16         best    32     low    both
-
-        """,
-    }
-
-    observed = "heap 0x80010000 16384\nalloc 16344 -> 0x80010010\nalloc 8 -> 0x80013ff0"
-    settled = run_command("", input: log + observed).stdout
-    expect settled.starts_with("1 of")
-    expect settled.ends_with("8       16         best    16     low    both\n")
-  })
-}
-
-test "it says so when no experiment is found" with scenarios {
-  with_tool(() => {
-    result = run_command("--zero address", input: "heap 0 1\nalloc 1 -> 0")
-    expect result.exit_code == 0
-    expect result.stdout.ends_with("1-256  any    any\n\n{report.no_experiment}")
-  })
-}
-
-test "an experiment is suggested when just a few of the survivors act differently" with scenarios {
-  // A threshold of 63 leaves room for a second block of 1 byte, and the higher ones don't.
-  log = "heap 0 64\nalloc 1 -> 0\nfree 0\nalloc 2 -> 0\nalloc 1 -> refused"
-  with_tool(() => {
-    result = run_command("--zero address", input: log)
-    expect result.stdout.starts_with("27,174 of")
-    expect result.stdout.contains("To tell them apart")
-  })
-}
-
-test "with no survivor, the longest match is shown" with scenarios {
-  with_tool(() => {
-    expect run_command("", input: "{level_log}\nalloc 1 -> refused\nalloc 1 -> 0")
-      == CommandResult {
-        exit_code: 1,
-        stdout: """
-          None of 2,325,050 candidates reproduces the 16 calls logged.
-          The longest match is 14 calls, by 1 candidate. It ends at
-          stdin:16: alloc 1 -> refused
-
-          header  alignment  search  split  carve  merge  gives
-          8       16         best    32     low    both   0x800100e0
-
-          """,
-      }
-  })
-}
-
-test "the limits can be raised to find a match" with scenarios {
-  log = "heap 0 1000\nalloc 1 -> 100\nalloc 1 -> 201"
-  with_tool(() => {
-    failed = run_command("", input: log)
-    expect failed.exit_code == 1 and failed.stdout.ends_with(" more rows\n")
-
-    found = run_command("--max-header 100 --max-alignment 2 --max-split 4", input: log)
-    expect found.exit_code == 0
-    expect found.stdout.starts_with("140 of 42,420 candidates")
-  })
-}
-
-test "bad input is reported, and nothing is searched" with scenarios {
-  (arguments, message) = each(
-    ("title.log bad.log", "bad.log:2: this address isn't allocated, so it can't be freed"),
-    ("level.log bad.log missing", "\"missing\": no such file or folder"),
-    ("", "stdin:1: a log has to begin with `heap BASE SIZE`"),
-    ("missing", "\"missing\": no such file or folder"),
-    ("--zero maybe", "--zero has to be one of null, address (see --help)"),
-    ("--max-alignment 3", "--max-alignment: must be a power of two, up to 4096 (see --help)"),
-  )
-
-  with_tool(() => {
-    expect run_command(arguments)
-      == CommandResult { exit_code: 2, stderr: "guess-allocator: {message}\n" }
-  })
-}
-
-test "a damaged log is rejected or searched, with no panic" (position: u16, new_byte: u8?) {
-  var contents = copy level_log.bytes
-  var evidence = Evidence.new(Limits { header: 8, alignment: 16, split: 32 })
-  index = Int(position) % contents.size
-  if new_byte is some(byte) { contents[index] = byte } else { contents.truncate(index) }
-  var trial = Trial.new("damaged", evidence.survivors)
-  trial.add_lines(contents) catch _ { return }
-  evidence.add(trial.finish().0) catch _ { return }
-  expect not evidence.findings().finalists.is_empty()
-}
-
-test "a reader that goes away ends the tool with 141" with scenarios {
-  with_tool(() => {
-    process = start_command("title.log")
-    process.close_output()
-    expect process.wait_for_exit(1m) == 141
-  })
-}
-
-const small_limits = "--max-header 8 --max-alignment 8 --max-split 16"
-
-fn expect_report(arguments: Str, log: Str, stdout: Str) {
-  with_tool(() => {
-    expect run_command(arguments, input: log) == CommandResult { stdout }
-  })
+    """)
 }
 
 test "finds a console that grows a block in place" with scenarios {
@@ -309,81 +252,48 @@ test "finds a console that grows a block, though it carves from the high end" wi
     """)
 }
 
-const unresized_log = """
-  heap 0x1000 128
-  alloc 20 -> 0x1004
-  alloc 1 -> 0x101c
-  alloc 9 -> 0x1024
-  free 0x1004
-  alloc 10 -> 0x1004
-  free 0x1024
-  free 0x101c
-  alloc 20 -> 0x1014
-  alloc 20 -> 0x102c
-  free 0x1004
-  alloc 20 -> 0x1044
-  free 0x102c
-  alloc 5 -> 0x1004
-  free 0x1014
-  alloc 4 -> 0x1014
+test "the limits can be raised to find a match" with scenarios {
+  log = "heap 0 1000\nalloc 1 -> 100\nalloc 1 -> 201"
+  with_tool(() => {
+    failed = run_command("", input: log)
+    expect failed.exit_code == 1 and failed.stdout.ends_with(" more rows\n")
 
-  """
-
-test "with no resize in the logs, the report has no such rule" with scenarios {
-  expect_report(small_limits, unresized_log, """
-    1 of 18,900 candidates reproduces the 15 calls logged.
-
-    header  alignment  search  split  carve  merge
-    4       4          first   8      low    both
-
-    """)
+    found = run_command("--max-header 100 --max-alignment 2 --max-split 4", input: log)
+    expect found.exit_code == 0
+    expect found.stdout.starts_with("140 of 42,420 candidates")
+  })
 }
 
-test "a longest match may end at a resize" with scenarios {
-  level = "heap 0x1000 128\nalloc 20 -> 0x1004\nalloc 1 -> 0x101c\nrealloc 0x1004 40 -> 0x1004\nfree 0x1004\n"
-  files = [("title.log", unresized_log.bytes), ("level.log", level.bytes)]
-  scenarios.run(main, autostart: false, files: files, () => {
-    expect run_command("{small_limits} title.log level.log") == CommandResult {
-      exit_code: 1,
-      stdout: """
-        None of 75,600 candidates reproduces the 19 calls logged.
-        The longest match is 17 calls, by 4 candidates. It ends at
-        level.log:4: realloc 0x1004 40 -> 0x1004
+// ---- Experiments ----
 
-        header  alignment  search  split  carve  merge  resize  gives
-        4       4          first   8      low    both   any     0x1024
+test "two survivors get an experiment, whose log settles it" with scenarios {
+  log = level_log.trim_suffix("alloc 1 -> 0x800100d0")
+  with_tool(() => {
+    expect run_command("", input: log) == CommandResult {
+      stdout: """
+        2 of 2,325,050 candidates reproduce the 13 calls logged.
+
+        header  alignment  search  split  carve  merge
+        8       16         best    16-32  low    both
+
+        To tell them apart, restart the console with `heap 0x80010000 16384` and log these calls.
+        If a request is refused, skip its free. Here's what 2 of the survivors would give:
+
+        step  call         A           B
+        1     alloc 16344  0x80010010  0x80010010
+        2     alloc 8      0x80013ff0  refused
+
+           header  alignment  search  split  carve  merge
+        A  8       16         best    16     low    both
+        B  8       16         best    32     low    both
 
         """,
     }
-  })
-}
 
-test "a resize brings in the rule, even in a file after the longest match has ended"
-    with scenarios {
-  wrong = "{unresized_log}alloc 999 -> 0x1004"
-  later = "heap 0 64\nalloc 1 -> 4\nrealloc 4 1 -> 4"
-  files = [("wrong.log", wrong.bytes), ("later.log", later.bytes)]
-  scenarios.run(main, autostart: false, files: files, () => {
-    expect run_command("{small_limits} wrong.log later.log").stdout == """
-      None of 75,600 candidates reproduces the 18 calls logged.
-      The longest match is 15 calls, by 4 candidates. It ends at
-      wrong.log:17: alloc 999 -> 0x1004
-
-      header  alignment  search  split  carve  merge  resize  gives
-      4       4          first   8      low    both   any     refused
-
-      """
-  })
-}
-
-test "a block can't be resized at an address that it has moved from" with scenarios {
-  log =
-    "heap 0x1000 128\nalloc 20 -> 0x1004\nrealloc 0x1004 40 -> 0x101c\nrealloc 0x1004 8 -> 0x1004\n"
-  with_tool(() => {
-    expect run_command("", input: log) == CommandResult {
-      exit_code: 2,
-      stderr: "guess-allocator: stdin:4: this address isn't allocated, so it can't be resized\n",
-    }
+    observed = "heap 0x80010000 16384\nalloc 16344 -> 0x80010010\nalloc 8 -> 0x80013ff0"
+    settled = run_command("", input: log + observed).stdout
+    expect settled.starts_with("1 of")
+    expect settled.ends_with("8       16         best    16     low    both\n")
   })
 }
 
@@ -416,6 +326,100 @@ test "survivors that differ only in their resizing are told apart by resizes" wi
       """,
   )
 }
+
+test "an experiment is suggested when just a few of the survivors act differently" with scenarios {
+  // A threshold of 63 leaves room for a second block of 1 byte, and the higher ones don't.
+  log = "heap 0 64\nalloc 1 -> 0\nfree 0\nalloc 2 -> 0\nalloc 1 -> refused"
+  with_tool(() => {
+    result = run_command("--zero address", input: log)
+    expect result.stdout.starts_with("27,174 of")
+    expect result.stdout.contains("To tell them apart")
+  })
+}
+
+test "it says so when no experiment is found" with scenarios {
+  with_tool(() => {
+    result = run_command("--zero address", input: "heap 0 1\nalloc 1 -> 0")
+    expect result.exit_code == 0
+    expect result.stdout.ends_with("1-256  any    any\n\n{report.no_experiment}")
+  })
+}
+
+// ---- The longest match ----
+
+test "with no survivor, the longest match is shown" with scenarios {
+  with_tool(() => {
+    expect run_command("", input: "{level_log}\nalloc 1 -> refused\nalloc 1 -> 0")
+      == CommandResult {
+        exit_code: 1,
+        stdout: """
+          None of 2,325,050 candidates reproduces the 16 calls logged.
+          The longest match is 14 calls, by 1 candidate. It ends at
+          stdin:16: alloc 1 -> refused
+
+          header  alignment  search  split  carve  merge  gives
+          8       16         best    32     low    both   0x800100e0
+
+          """,
+      }
+  })
+}
+
+test "a longest match may end at a resize" with scenarios {
+  level = "heap 0x1000 128\nalloc 20 -> 0x1004\nalloc 1 -> 0x101c\nrealloc 0x1004 40 -> 0x1004\nfree 0x1004\n"
+  with_files([("title.log", unresized_log.bytes), ("level.log", level.bytes)], () => {
+    expect run_command("{small_limits} title.log level.log") == CommandResult {
+      exit_code: 1,
+      stdout: """
+        None of 75,600 candidates reproduces the 19 calls logged.
+        The longest match is 17 calls, by 4 candidates. It ends at
+        level.log:4: realloc 0x1004 40 -> 0x1004
+
+        header  alignment  search  split  carve  merge  resize  gives
+        4       4          first   8      low    both   any     0x1024
+
+        """,
+    }
+  })
+}
+
+test "the longest match counts in the order given, though a short log is named last"
+    with scenarios {
+  short = "heap 0 64\nalloc 8 -> 0\nalloc 900 -> 0\n"
+  with_files([("game.log", headerless_log.bytes), ("short.log", short.bytes)], () => {
+    expect run_command("{small_limits} --zero address game.log short.log") == CommandResult {
+      exit_code: 1,
+      stdout: """
+        None of 18,900 candidates reproduces the 18 calls logged.
+        The longest match is 17 calls, by 1 candidate. It ends at
+        short.log:3: alloc 900 -> 0x0
+
+        header  alignment  search  split  carve  merge  gives
+        0       4          best    8      low    off    refused
+
+        """,
+    }
+  })
+}
+
+test "a resize brings in the rule, even in a file after the longest match has ended"
+    with scenarios {
+  wrong = "{unresized_log}alloc 999 -> 0x1004"
+  later = "heap 0 64\nalloc 1 -> 4\nrealloc 4 1 -> 4"
+  with_files([("wrong.log", wrong.bytes), ("later.log", later.bytes)], () => {
+    expect run_command("{small_limits} wrong.log later.log").stdout == """
+      None of 75,600 candidates reproduces the 18 calls logged.
+      The longest match is 15 calls, by 4 candidates. It ends at
+      wrong.log:17: alloc 999 -> 0x1004
+
+      header  alignment  search  split  carve  merge  resize  gives
+      4       4          first   8      low    both   any     refused
+
+      """
+  })
+}
+
+// ---- Null pointers ----
 
 test "a trace's null pointers are refusals, and frees that aren't counted" with scenarios {
   log = """
@@ -529,8 +533,7 @@ test "a longest match shows a null pointer as `refused`, at its line in the file
 
 test "resizing a null pointer brings in the rule, and is shown as a request" with scenarios {
   level = "heap 0x1000 128\nrealloc 0x0 20 -> 0x1004\nfree 0\nrealloc 0 1 -> 0x1020\n"
-  files = [("title.log", unresized_log.bytes), ("level.log", level.bytes)]
-  scenarios.run(main, autostart: false, files: files, () => {
+  with_files([("title.log", unresized_log.bytes), ("level.log", level.bytes)], () => {
     expect run_command("{small_limits} title.log level.log") == CommandResult {
       exit_code: 1,
       stdout: """
@@ -565,16 +568,7 @@ test "null pointers don't excuse a bad line" with scenarios {
   })
 }
 
-test "a heap may reach 2^62, and no further" with scenarios {
-  call = "alloc 20 -> 0x3fffffffffffff04\n"
-  with_tool(() => {
-    expect run_command("", input: "heap 0x3fffffffffffff00 256\n{call}").exit_code == 0
-    expect run_command("", input: "heap 0x3fffffffffffff00 257\n{call}") == CommandResult {
-      exit_code: 2,
-      stderr: "guess-allocator: stdin:1: a heap's base and size can't add up to more than 2^62\n",
-    }
-  })
-}
+// ---- Heaps that begin at 0 ----
 
 test "a 0 in a heap that begins at 0 is a bad line, until `--zero` says what it is" with scenarios {
   log = "heap 0 64\nalloc 12 -> 4\nalloc 12 -> 20\nalloc 28 -> 36\nfree 4\nalloc 16 -> 0\n"
@@ -628,27 +622,6 @@ test "with `--zero null`, 0 is a null pointer even in a heap that begins there" 
     """)
 }
 
-const headerless_log = """
-  heap 0x0 128
-  alloc 12 -> 0x0
-  alloc 22 -> 0xc
-  alloc 32 -> 0x24
-  free 0x0
-  alloc 22 -> 0x44
-  alloc 14 -> 0x5c
-  free 0x24
-  free 0x44
-  alloc 6 -> 0x0
-  alloc 7 -> 0x6c
-  alloc 13 -> 0x44
-  free 0x6c
-  alloc 1 -> 0x54
-  alloc 43 -> refused
-  free 0x0
-  alloc 7 -> 0x6c
-
-  """
-
 test "with `--zero address`, 0 is an address just in a heap that begins there" with scenarios {
   log = "{headerless_log}heap 0x1000 64\nfree 0x0\nalloc 900 -> 0x0\nalloc 8 -> 0x1000\n"
   expect_report("{small_limits} --zero address", log, """
@@ -668,61 +641,6 @@ test "with `--zero address`, 0 can't be freed or resized unless it's in use" wit
         exit_code: 2,
         stderr: "guess-allocator: stdin:4: this address isn't allocated, so it can't be {verb}\n",
       }
-  })
-}
-
-test "in any heap, a trace gets its retyped log's report, or is asked what 0 means" with scenarios {
-  var rng = random.new(each(0..12))
-  arena = Arena { base: each(0, 8), size: 64 }
-  console = random_candidate(edit rng, 3, 4, 8)
-  log = random_log(edit rng, console, arena, 200, resize_chance: 0.2) + "alloc 99 -> refused\n"
-
-  // A console that gives the address 0 has no trace that could be retyped.
-  if log.contains("-> 0\n") { return }
-  trace = log.replace("refused", "0")
-  line = 1 + (try log.lines().find_where(call => call.ends_with("refused")))
-  with_tool(() => {
-    retyped = run_command(small_limits, input: log)
-    expect retyped.exit_code == 0
-
-    unexplained = run_command(small_limits, input: trace)
-    if arena.base == 0 {
-      expect unexplained.exit_code == 2 and unexplained.stderr.contains("stdin:{line}: this heap")
-    } else {
-      expect unexplained == retyped
-      expect run_command("{small_limits} --zero address", input: trace) == retyped
-    }
-
-    expect run_command("{small_limits} --zero null", input: trace) == retyped
-  })
-}
-
-test "a mistyped name is reported ahead of a bad line in an earlier file" with scenarios {
-  with_tool(() => {
-    expect run_command("bad.log levle.log") == CommandResult {
-      exit_code: 2,
-      stderr: "guess-allocator: \"levle.log\": no such file or folder\n",
-    }
-  })
-}
-
-test "the longest match counts in the order given, though a short log is named last"
-    with scenarios {
-  short = "heap 0 64\nalloc 8 -> 0\nalloc 900 -> 0\n"
-  files = [("game.log", headerless_log.bytes), ("short.log", short.bytes)]
-  scenarios.run(main, autostart: false, files: files, () => {
-    expect run_command("{small_limits} --zero address game.log short.log") == CommandResult {
-      exit_code: 1,
-      stdout: """
-        None of 18,900 candidates reproduces the 18 calls logged.
-        The longest match is 17 calls, by 1 candidate. It ends at
-        short.log:3: alloc 900 -> 0x0
-
-        header  alignment  search  split  carve  merge  gives
-        0       4          best    8      low    off    refused
-
-        """,
-    }
   })
 }
 
@@ -755,4 +673,98 @@ test "a heap at either end of the addresses needs no option, if no call has a 0"
     4       4          first   8      low    both
 
     """)
+}
+
+test "in any heap, a trace gets its retyped log's report, or is asked what 0 means" with scenarios {
+  var rng = random.new(each(0..12))
+  arena = Arena { base: each(0, 8), size: 64 }
+  console = random_candidate(edit rng, 3, 4, 8)
+  log = random_log(edit rng, console, arena, 200, resize_chance: 0.2) + "alloc 99 -> refused\n"
+
+  // A console that gives the address 0 has no trace that could be retyped.
+  if log.contains("-> 0\n") { return }
+  trace = log.replace("refused", "0")
+  line = 1 + (try log.lines().find_where(call => call.ends_with("refused")))
+  with_tool(() => {
+    retyped = run_command(small_limits, input: log)
+    expect retyped.exit_code == 0
+
+    unexplained = run_command(small_limits, input: trace)
+    if arena.base == 0 {
+      expect unexplained.exit_code == 2 and unexplained.stderr.contains("stdin:{line}: this heap")
+    } else {
+      expect unexplained == retyped
+      expect run_command("{small_limits} --zero address", input: trace) == retyped
+    }
+
+    expect run_command("{small_limits} --zero null", input: trace) == retyped
+  })
+}
+
+// ---- Bad input, and lost output ----
+
+test "bad input is reported, and nothing is searched" with scenarios {
+  (arguments, message) = each(
+    ("title.log bad.log", "bad.log:2: this address isn't allocated, so it can't be freed"),
+    ("level.log bad.log missing", "\"missing\": no such file or folder"),
+    ("", "stdin:1: a log has to begin with `heap BASE SIZE`"),
+    ("missing", "\"missing\": no such file or folder"),
+    ("--zero maybe", "--zero has to be one of null, address (see --help)"),
+    ("--max-alignment 3", "--max-alignment: must be a power of two, up to 4096 (see --help)"),
+  )
+
+  with_tool(() => {
+    expect run_command(arguments)
+      == CommandResult { exit_code: 2, stderr: "guess-allocator: {message}\n" }
+  })
+}
+
+test "a mistyped name is reported ahead of a bad line in an earlier file" with scenarios {
+  with_tool(() => {
+    expect run_command("bad.log levle.log") == CommandResult {
+      exit_code: 2,
+      stderr: "guess-allocator: \"levle.log\": no such file or folder\n",
+    }
+  })
+}
+
+test "a block can't be resized at an address that it has moved from" with scenarios {
+  log =
+    "heap 0x1000 128\nalloc 20 -> 0x1004\nrealloc 0x1004 40 -> 0x101c\nrealloc 0x1004 8 -> 0x1004\n"
+  with_tool(() => {
+    expect run_command("", input: log) == CommandResult {
+      exit_code: 2,
+      stderr: "guess-allocator: stdin:4: this address isn't allocated, so it can't be resized\n",
+    }
+  })
+}
+
+test "a heap may reach 2^62, and no further" with scenarios {
+  call = "alloc 20 -> 0x3fffffffffffff04\n"
+  with_tool(() => {
+    expect run_command("", input: "heap 0x3fffffffffffff00 256\n{call}").exit_code == 0
+    expect run_command("", input: "heap 0x3fffffffffffff00 257\n{call}") == CommandResult {
+      exit_code: 2,
+      stderr: "guess-allocator: stdin:1: a heap's base and size can't add up to more than 2^62\n",
+    }
+  })
+}
+
+test "a damaged log is rejected or searched, with no panic" (position: u16, new_byte: u8?) {
+  var contents = copy level_log.bytes
+  var evidence = Evidence.new(Limits { header: 8, alignment: 16, split: 32 })
+  index = Int(position) % contents.size
+  if new_byte is some(byte) { contents[index] = byte } else { contents.truncate(index) }
+  var trial = Trial.new("damaged", evidence.survivors)
+  trial.add_lines(contents) catch _ { return }
+  evidence.add(trial.finish().0) catch _ { return }
+  expect not evidence.findings().finalists.is_empty()
+}
+
+test "a reader that goes away ends the tool with 141" with scenarios {
+  with_tool(() => {
+    process = start_command("title.log")
+    process.close_output()
+    expect process.wait_for_exit(1m) == 141
+  })
 }
