@@ -91,17 +91,40 @@ fn expect_report(arguments: Str, log: Str, stdout: Str) {
 
 // ---- Survivors ----
 
-test "every survivor is listed" with scenarios {
+test "every survivor is listed, with an experiment to tell them apart" with scenarios {
   with_tool(() => {
-    result = run_command("title.log")
-    expect result.exit_code == 0
-    expect result.stdout.starts_with("""
-      1,920 of 2,325,050 candidates reproduce the 7 calls logged.
+    expect run_command("title.log") == CommandResult {
+      stdout: """
+        1,920 of 2,325,050 candidates reproduce the 7 calls logged.
 
-      header  alignment  search             split   carve  merge
-      5-12    16         first,best,newest  16-256  low    any
+        header  alignment  search             split   carve  merge
+        5-12    16         first,best,newest  16-256  low    any
 
-      """)
+        To tell them apart, restart the console with `heap 0x80010000 16384` and log these calls.
+        If a request is refused, skip its free. Here's what 4 of the survivors would give:
+
+        step  call         A           B           C           D
+        1     alloc 186    0x80010010  0x80010010  0x80010010  0x80010010
+        2     alloc 15896  0x800100e0  0x800100e0  0x800100e0  0x800100d0
+        3     alloc 1      0x80013f10  0x80013f10  0x80013f00  0x80013ef0
+        4     alloc 9      0x80013f20  0x80013f20  0x80013f10  0x80013f00
+        5     free step 1
+        6     alloc 1      0x80010010  0x80013f40  0x80010010  0x80010010
+        7     free step 6
+        8     free step 2
+        9     alloc 15947  refused     0x80010010  refused     0x80010020
+        10    alloc 86     0x800100e0  0x80013e70  0x800100e0  0x80013e70
+        11    alloc 53     0x80010140  0x80013f40  0x80010140  0x80013f10
+        12    alloc 1      0x80010180  0x80013f80  0x80010180  0x80010010
+
+           header  alignment  search  split  carve  merge
+        A  9       16         newest  144    low    off
+        B  9       16         best    112    low    both
+        C  8       16         newest  48     low    off
+        D  5       16         first   112    low    below
+
+        """,
+    }
   })
 }
 
@@ -125,6 +148,19 @@ test "with no resize in the logs, the report has no such rule" with scenarios {
 
     header  alignment  search  split  carve  merge
     4       4          first   8      low    both
+
+    """)
+}
+
+test "a log may be written in any mix of styles, and `--max-split` is rounded up" with scenarios {
+  log = "\u{feff}# Power-on.\r\n\r\nheap\t0X2000  160\r\n  alloc 0x28 -> 8312 # the font\r\n"
+    + "alloc 1 -> 0x2070\r\nfree 0X2078\r\nalloc 25 -> 0x0000000000002078\r\nfree 0x2078\r\n"
+    + "free 0x2070\r\nalloc 6 -> 0x2070\r\nalloc 22 -> 0x2058"
+  expect_report("--max-header 8 --max-alignment 8 --max-split 10", log, """
+    1 of 12,600 candidates reproduces the 8 calls logged.
+
+    header  alignment  search  split  carve  merge
+    0       8          newest  16     high   below
 
     """)
 }
@@ -345,6 +381,22 @@ test "it says so when no experiment is found" with scenarios {
   })
 }
 
+test "no experiment is found on a heap of one byte" with scenarios {
+  expect_report(
+    small_limits,
+    "heap 0x1000 1\nalloc 1 -> 0x1000\nalloc 1 -> refused\n",
+    """
+      1,120 of 18,900 candidates reproduce the 2 calls logged.
+
+      header  alignment  search  split  carve  merge
+      0       1          any     1-16   any    any
+
+      No experiment was found that tells them apart. They may act alike on a heap like those logged.
+
+      """,
+  )
+}
+
 // ---- The longest match ----
 
 test "with no survivor, the longest match is shown" with scenarios {
@@ -363,6 +415,67 @@ test "with no survivor, the longest match is shown" with scenarios {
           """,
       }
   })
+}
+
+test "a longest match's table is cut off after 20 rows" with scenarios {
+  log = "heap 0x1000 128\nalloc 8 -> 0x900\nalloc 8 -> 0x910\n"
+  with_tool(() => {
+    expect run_command(small_limits, input: log) == CommandResult {
+      exit_code: 1,
+      stdout: """
+        None of 18,900 candidates reproduces the 2 calls logged.
+        The longest match is 0 calls, by 18,900 candidates. It ends at
+        stdin:2: alloc 8 -> 0x900
+
+        header  alignment  search  split  carve  merge  gives
+        0       1          any     1-16   low    any    0x1000
+        0       2          any     2-16   low    any    0x1000
+        0       4          any     4-16   low    any    0x1000
+        0       8          any     8-16   low    any    0x1000
+        1       1          any     1-16   low    any    0x1001
+        1-2     2          any     2-16   low    any    0x1002
+        2       1          any     1-16   low    any    0x1002
+        3       1          any     1-16   low    any    0x1003
+        1-4     4          any     4-16   low    any    0x1004
+        3-4     2          any     2-16   low    any    0x1004
+        4       1          any     1-16   low    any    0x1004
+        5       1          any     1-16   low    any    0x1005
+        5-6     2          any     2-16   low    any    0x1006
+        6       1          any     1-16   low    any    0x1006
+        7       1          any     1-16   low    any    0x1007
+        1-8     8          any     8-16   low    any    0x1008
+        5-8     4          any     4-16   low    any    0x1008
+        7-8     2          any     2-16   low    any    0x1008
+        8       1          any     1-16   low    any    0x1008
+        0-8     1          any     1-16   high   any    0x1078
+        and 6 more rows
+
+        """,
+    }
+  })
+}
+
+test "a longest match counts the earlier files' calls, whatever a later one rules out"
+    with scenarios {
+  longer = "{unresized_log}alloc 8 -> 0x101c\nalloc 8 -> 0x101c\n"
+  other = "heap 0x1000 64\nalloc 8 -> 0x1000\n"
+  with_files(
+    [("a.log", unresized_log.bytes), ("b.log", longer.bytes), ("c.log", other.bytes)],
+    () => {
+      expect run_command("{small_limits} a.log b.log c.log") == CommandResult {
+        exit_code: 1,
+        stdout: """
+          None of 18,900 candidates reproduces the 33 calls logged.
+          The longest match is 31 calls, by 1 candidate. It ends at
+          b.log:18: alloc 8 -> 0x101c
+
+          header  alignment  search  split  carve  merge  gives
+          4       4          first   8      low    both   0x1028
+
+          """,
+      }
+    },
+  )
 }
 
 test "a longest match may end at a resize" with scenarios {
@@ -724,6 +837,26 @@ test "a mistyped name is reported ahead of a bad line in an earlier file" with s
     expect run_command("bad.log levle.log") == CommandResult {
       exit_code: 2,
       stderr: "guess-allocator: \"levle.log\": no such file or folder\n",
+    }
+  })
+}
+
+test "the earliest file's bad line is reported, though a short file is named after it"
+    with scenarios {
+  long = "{unresized_log}malloc 8 -> 0x101c\n"
+  with_files([("long.log", long.bytes), ("short.log", "free 0x1004\n".bytes)], () => {
+    result = run_command("long.log short.log")
+    expect (result.exit_code, result.stdout) == (2, "")
+    expect result.stderr.starts_with("guess-allocator: long.log:17: expected `heap BASE SIZE`")
+  })
+}
+
+test "a CR inside a comment makes a bad line" with scenarios {
+  log = "heap 0x1000 128\nalloc 20 -> 0x1004 # the font\ralloc 1 -> 0x101c\n"
+  with_tool(() => {
+    expect run_command("", input: log) == CommandResult {
+      exit_code: 2,
+      stderr: "guess-allocator: stdin:2: a line has to end with LF or CR LF, and not with CR alone\n",
     }
   })
 }
