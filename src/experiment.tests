@@ -1,8 +1,8 @@
 import ./candidate { End, Merge, Resize, Search }
+import ./fixtures { family_of, outcome_of }
 import ./model { Model, random_candidate, random_log }
 import ./script { Step }
 import ./search { Evidence, Limits }
-import ./trial { Trial }
 
 const plain = Candidate {
   header: 8,
@@ -15,10 +15,6 @@ const plain = Candidate {
 }
 
 const arena = Arena { base: 0x8000, size: 4096 }
-
-fn alone(candidate: Candidate) -> Family {
-  Family { lowest: candidate, highest_split: candidate.split }
-}
 
 // Runs a script on the model, as a user would on the console. Returns the answers and the log.
 fn perform(script: Script, rules: Candidate) -> (List<Answer>, Text) {
@@ -59,8 +55,8 @@ fn perform(script: Script, rules: Candidate) -> (List<Answer>, Text) {
 }
 
 fn expect_told_apart(a: Candidate, b: Candidate, may_resize: Bool = false) {
-  experiment =
-    suggest([alone(a), alone(b)], [arena], may_resize) else panic("{a} and {b} weren't told apart")
+  experiment = suggest([family_of(a), family_of(b)], [arena], may_resize)
+    else panic("{a} and {b} weren't told apart")
   expect experiment.script.steps.size <= 8
   expect perform(experiment.script, a).0 != perform(experiment.script, b).0
 }
@@ -97,7 +93,8 @@ test "any two ways of resizing are told apart, whatever the other rules are" {
 }
 
 test "no resize is suggested for a console that may have no such call" {
-  expect suggest(Resize.all.map(resize => alone(Candidate { ..plain, resize })), [arena]) is none
+  expect suggest(Resize.all.map(resize => family_of(Candidate { ..plain, resize })), [arena])
+    is none
 }
 
 test "the smallest change to any other rule is told apart" {
@@ -111,7 +108,7 @@ test "the smallest change to any other rule is told apart" {
 }
 
 test "nothing is suggested for one survivor, or for several that always act alike" {
-  expect suggest([alone(plain)], [arena]) is none
+  expect suggest([family_of(plain)], [arena]) is none
 
   // This heap has room for just one block.
   expect suggest([Family { lowest: plain, highest_split: 256 }], [Arena { base: 0, size: 16 }])
@@ -149,7 +146,7 @@ test "one survivor that differs is found among millions that act alike" {
     Candidate { ..usual, split: usual.split - usual.alignment },
     Candidate { ..usual, header: 1 },
   )
-  if odd.header == 0 { survivors[at].lowest = odd } else { survivors.push(alone(odd)) }
+  if odd.header == 0 { survivors[at].lowest = odd } else { survivors.push(family_of(odd)) }
   experiment = try suggest(survivors, [arena])
   expect experiment.forecasts.any(forecast => forecast.candidate == odd)
 }
@@ -164,16 +161,14 @@ test "the highest threshold is found when it's the only one that acts differentl
 }
 
 test "a heap on which they differ is found among those on which they don't" {
-  survivors = [alone(plain), alone(Candidate { ..plain, merge: :off })]
+  survivors = [family_of(plain), family_of(Candidate { ..plain, merge: :off })]
   experiment =
     try suggest(survivors, [Arena { base: 0, size: 0 }, arena, Arena { base: 0, size: 16 }])
   expect experiment.script.arena == arena
 }
 
 fn add_file(edit evidence: Evidence, name: Str, text: Str) {
-  var trial = Trial.new(name, evidence.survivors)
-  trial.add_lines(text)
-  evidence.add(trial.finish().0)
+  evidence.add(outcome_of(name, text, evidence.survivors))
 }
 
 // This is the whole job: run each experiment on a secret console, add its log, and search again.

@@ -1,6 +1,7 @@
 import random
 import system { FakeDisk, FakeStdin }
 import ./candidate { Arena, Candidate }
+import ./fixtures { outcome_of }
 import ./model { random_candidate, random_log }
 
 const limits = Limits { header: 3, alignment: 4, split: 8 }
@@ -26,10 +27,7 @@ test "cores that take the files in any order find what one core would" {
       + (if number >= 2 { last_line } else { "" })
     Fs.files[name] = copy text.bytes
     inputs.push(Input { name, path: "./{name}" })
-
-    var trial = Trial.new(name, expected.survivors)
-    trial.add_lines(text)
-    expected.add(trial.finish().0)
+    expected.add(outcome_of(name, text, expected.survivors))
   }
 
   simulate(only: [], () => expect_same(examine(inputs, limits, max_cores: 3), expected))
@@ -70,13 +68,12 @@ test "files of any lengths show what they would if they were read in the order g
     Fs.files[name] = copy text.bytes
     inputs.push(Input { name, path: "./{name}" })
 
-    var trial = Trial.new(name, expected.survivors)
-    trial.add_lines(text) catch bad {
+    outcome = outcome_of(name, text, expected.survivors) catch bad {
       first_bad = first_bad else "{name}:{bad.line_number}: {bad.problem.message}"
       continue
     }
 
-    expected.add(trial.finish().0)
+    expected.add(outcome)
   }
 
   core_count = rng.between(1, 3)
@@ -91,9 +88,7 @@ test "a second reading tries just the other candidates, unless the file has chan
   input = Input { name: "a.log", path: "./a.log" }
   Fs.files["a.log"] = copy "heap 8 64\n".bytes
   (first_stat, all) = (input.regular_stat(), limits.bundles())
-  var first = Trial.new(input.name, all[..1])
-  first.add_lines("heap 8 64\n")
-  earlier = first.finish().0
+  earlier = outcome_of(input.name, "heap 8 64\n", all[..1])
 
   has_changed = each(false, true)
   if has_changed { Fs.files["a.log"] = copy "heap 8 128\n".bytes }

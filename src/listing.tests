@@ -1,5 +1,6 @@
 import random
 import ./candidate { Candidate }
+import ./fixtures { family_of }
 
 const plain = Candidate {
   header: 4,
@@ -11,24 +12,21 @@ const plain = Candidate {
   resize: :move,
 }
 
-fn alone(candidate: Candidate) -> Family {
-  Family { lowest: candidate, highest_split: candidate.split }
-}
-
 expect numbers_text([0, 4, 5, 6, 7, 9, 10]) == "0,4-7,9-10"
 
 test "rows are combined only if they differ in one cell" {
   var families =
     Merge.all.map(merge => Family { lowest: Candidate { ..plain, merge }, highest_split: 40 })
-  families.push(alone(Candidate { ..plain, header: 2, search: :next }))
-  families.push(alone(Candidate { ..plain, header: 2, search: :first }))
-  families.push(alone(Candidate { ..plain, header: 2, carve: :high }))
+  families.push(family_of(Candidate { ..plain, header: 2, search: :next }))
+  families.push(family_of(Candidate { ..plain, header: 2, search: :first }))
+  families.push(family_of(Candidate { ..plain, header: 2, carve: :high }))
   expect rows(families, has_resizes: false).map(row => row.join(" "))
     == ["2 8 first,next 16 low off", "2 8 best 16 high off", "4 8 best 16-40 low any"]
 }
 
 test "ways of resizing are listed in their order, or as any" {
-  families = [Resize.grow, :move, :trim, :keep].map(resize => alone(Candidate { ..plain, resize }))
+  families =
+    [Resize.grow, :move, :trim, :keep].map(resize => family_of(Candidate { ..plain, resize }))
   expect rows(families[..3], has_resizes: true)[0].join(" ") == "4 8 best 16 low off move,trim,grow"
   expect rows(families, has_resizes: true)[0].join(" ") == "4 8 best 16 low off any"
 }

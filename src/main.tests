@@ -2,9 +2,9 @@
 import random
 import server/scenarios { CommandResult, run_command, start_command }
 import ./candidate { Arena }
+import ./fixtures { outcome_of }
 import ./model { random_candidate, random_log }
 import ./search { Evidence }
-import ./trial { Trial }
 
 const small_limits = "--max-header 8 --max-alignment 8 --max-split 16"
 
@@ -888,9 +888,8 @@ test "a damaged log is rejected or searched, with no panic" (position: u16, new_
   var evidence = Evidence.new(Limits { header: 8, alignment: 16, split: 32 })
   index = Int(position) % contents.size
   if new_byte is some(byte) { contents[index] = byte } else { contents.truncate(index) }
-  var trial = Trial.new("damaged", evidence.survivors)
-  trial.add_lines(contents) catch _ { return }
-  evidence.add(trial.finish().0) catch _ { return }
+  outcome = outcome_of("damaged", contents, evidence.survivors) catch _ { return }
+  evidence.add(outcome)
   expect not evidence.findings().finalists.is_empty()
 }
 

@@ -1,6 +1,7 @@
 import random { Rng }
 import ./calls { refused }
 import ./candidate { Candidate, End, Merge, Resize, Search }
+import ./fixtures { bundle_of }
 import ./model { Model, random_candidate }
 import ./policies { Policies, Resizes }
 import ./search { Limits }
@@ -391,8 +392,8 @@ test "a log that repeats an address fits just the candidates that would, and non
   for earlier in played.filter(call => call.request != freeing) {
     forged = played + [earlier]
     (matched, answer) = model_match(console, arena, forged)
-    replay = replay_in_batches([alone(console)], arena, forged, 1 + rng.below(forged.size))
-    expect replay.outcomes() == [(alone(console), matched, answer)]
+    replay = replay_in_batches([bundle_of(console)], arena, forged, 1 + rng.below(forged.size))
+    expect replay.outcomes() == [(bundle_of(console), matched, answer)]
 
     latest = try played.last_where(call => call.address == earlier.address)
     if latest.address != refused and latest.request != freeing {
@@ -520,18 +521,6 @@ test "candidates can be dropped before the first restart, in a heap that has bee
   expect Set.of(replay.survivors()) == Set.of(all[..3])
 }
 
-fn alone(rules: Candidate) -> Bundle {
-  Bundle {
-    header: rules.header,
-    alignment: rules.alignment,
-    carve: rules.carve,
-    policies: Policies.all().with_search(rules.search).with_merge(rules.merge),
-    resizes: Resizes.only(rules.resize),
-    lowest_split: rules.split,
-    highest_split: rules.split,
-  }
-}
-
 // Returns a few candidates that differ from a console in only some of their rules.
 fn relatives(console: Candidate, edit rng: Rng) -> List<Candidate> {
   varies = List.filled_by(5, _ => rng.chance(0.3))
@@ -576,7 +565,7 @@ fn expect_sound_outlines(edit rng: Rng) -> (Int, Int) {
   (candidates, arena) =
     (relatives(console, edit rng), Arena { base: 64, size: rng.below(32 << rng.below(5)) })
   var models = candidates.map(rules => Model.new(rules, arena)), live = List<Int>()
-  var exact = replay_in_batches(candidates.map(alone), arena, [], 1)
+  var exact = replay_in_batches(candidates.map(bundle_of), arena, [], 1)
   var drawn: (Outline, Heap)? = none, followed = 0, doubted = 0
   (max_request, max_live) = (8 << rng.below(3), rng.between(3, 16))
   for _ in 0..150 {

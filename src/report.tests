@@ -1,17 +1,17 @@
 import ./candidate { Arena, Candidate }
 import ./script { Script, Step }
 
-test "an experiment shows its calls, and what up to four survivors would give" {
-  plain = Candidate {
-    header: 0,
-    alignment: 1,
-    search: :last,
-    split: 1,
-    carve: :low,
-    merge: :off,
-    resize: :move,
-  }
+const plain = Candidate {
+  header: 0,
+  alignment: 1,
+  search: :last,
+  split: 1,
+  carve: :low,
+  merge: :off,
+  resize: :move,
+}
 
+test "an experiment shows its calls, and what up to four survivors would give" {
   script = Script { arena: Arena { base: 16, size: 8 }, steps: [:allocate(6), :free(0)] }
   forecasts = [0, 1, 2, 3, 4].map(header => Forecast {
     candidate: Candidate { ..plain, header },
@@ -36,16 +36,6 @@ test "an experiment shows its calls, and what up to four survivors would give" {
 }
 
 test "an experiment explains its resizes, and shows which are skipped" {
-  plain = Candidate {
-    header: 0,
-    alignment: 1,
-    search: :last,
-    split: 1,
-    carve: :low,
-    merge: :off,
-    resize: :move,
-  }
-
   steps: List<Step> = [:allocate(6), :resize(0, 7), :resize(0, 2), :free(0)]
   forecasts = [
     Forecast { candidate: plain, answers: [16, none, 22, none] },

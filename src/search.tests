@@ -1,8 +1,8 @@
 import random
+import ./fixtures { outcome_of }
 import ./model { Model, random_candidate, random_log }
 import ./parser { Event }
 import ./plain_logs { Logs }
-import ./trial { Trial }
 
 const small = Limits { header: 3, alignment: 4, split: 7 }
 
@@ -16,9 +16,7 @@ fn parse(text: Str) -> Logs {
 fn search(files: [Str]) -> Evidence {
   var evidence = Evidence.new(small)
   for at, text in files {
-    var trial = Trial.new("{at}.log", small.bundles(), :address)
-    trial.add_lines(text)
-    evidence.add(trial.finish().0)
+    evidence.add(outcome_of("{at}.log", text, small.bundles(), :address))
   }
 
   evidence

@@ -1,3 +1,4 @@
+import ./fixtures { outcome_of }
 import ./search { Evidence, Limits }
 
 const limits = Limits { header: 0, alignment: 1, split: 64 }
@@ -14,24 +15,24 @@ fn shrinking_log(last_call: Str) -> Text {
   "{log}{last_call}\n"
 }
 
-fn evidence_of(take trial: Trial) -> Evidence {
+fn evidence_of(outcome: Outcome) -> Evidence {
   var evidence = Evidence.new(limits)
-  evidence.add(trial.finish().0)
+  evidence.add(outcome)
   evidence
 }
 
 test "a trial that falls behind finds what it would from one batch, whenever it catches up" {
   (last_call, is_prompt) = (each("", "alloc 60 -> 6040", "alloc 1 -> 1"), each(false, true))
   log = shrinking_log("") + shrinking_log("alloc 50 -> 5050") + shrinking_log(last_call)
-  var whole = Trial.new("a.log", limits.bundles()), by_lines = copy whole, was_behind = false
-  whole.add_lines(log)
+  var by_lines = Trial.new("a.log", limits.bundles()), was_behind = false
   for line in log.lines() {
     by_lines.add_lines("{line}\n")
     was_behind = was_behind or by_lines.replay.is_behind()
     if is_prompt { _ = by_lines.catch_up() }
   }
 
-  (found, expected) = (evidence_of(by_lines), evidence_of(whole))
+  found = evidence_of(by_lines.finish().0)
+  expected = evidence_of(outcome_of("a.log", log, limits.bundles()))
   expect was_behind and found.findings() == expected.findings()
   expect found.longest_match?.mismatch == expected.longest_match?.mismatch
 }
