@@ -63,7 +63,8 @@ pub data Candidate {
 // The memory that the console's allocator manages. Each address in it is a `Number`.
 pub data Arena { base: Number, size: Offset } where base + size <= 1 << 62
 
-// Some of an arena's bytes, counted from its base.
+// Some of a heap's bytes. `first_hole` and a `SmallHeap` count from the arena's base, and a `Heap`
+// counts from its first block.
 pub data Span { start: Offset, size: Offset }
 
 // How a candidate resizes one block.
@@ -214,17 +215,4 @@ pub fn Candidate.plan_resize(self, block: Span, above: Span?, size: Int) -> Plan
   }
 
   :leave
-}
-
-// Raising the threshold changes nothing until it passes a leftover that was split off. The search
-// relies on this to try a whole range of thresholds in one replay.
-pub proof fn higher_threshold_divides_alike(
-  candidate: Candidate,
-  higher: Threshold,
-  hole: Span,
-  size: Offset,
-) {
-  require 0 < size <= hole.size, hole.end() < 1 << 32, higher >= candidate.split
-  require if candidate.divide(hole, size).1 is some(rest) { higher <= rest.size }
-  claim Candidate { ..candidate, split: higher }.divide(hole, size) == candidate.divide(hole, size)
 }

@@ -31,7 +31,7 @@ data Scorer {
 }
 
 // Returns none if it finds no difference. The same survivors always get the same experiment.
-pub fn suggest(survivors: [Family], arenas: [Arena], may_resize: Bool = false) -> Experiment? {
+pub fn suggest(survivors: [Family], arenas: [Arena], may_resize: Bool) -> Experiment? {
   require not arenas.is_empty()
 
   // At least two survivors are named, and running the script gives a different result for each.

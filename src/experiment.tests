@@ -93,8 +93,11 @@ test "any two ways of resizing are told apart, whatever the other rules are" {
 }
 
 test "no resize is suggested for a console that may have no such call" {
-  expect suggest(Resize.all.map(resize => family_of(Candidate { ..plain, resize })), [arena])
-    is none
+  expect suggest(
+    Resize.all.map(resize => family_of(Candidate { ..plain, resize })),
+    [arena],
+    may_resize: false,
+  ) is none
 }
 
 test "the smallest change to any other rule is told apart" {
@@ -108,11 +111,14 @@ test "the smallest change to any other rule is told apart" {
 }
 
 test "nothing is suggested for one survivor, or for several that always act alike" {
-  expect suggest([family_of(plain)], [arena]) is none
+  expect suggest([family_of(plain)], [arena], may_resize: false) is none
 
   // This heap has room for just one block.
-  expect suggest([Family { lowest: plain, highest_split: 256 }], [Arena { base: 0, size: 16 }])
-    is none
+  expect suggest(
+    [Family { lowest: plain, highest_split: 256 }],
+    [Arena { base: 0, size: 16 }],
+    may_resize: false,
+  ) is none
 }
 
 test "one survivor that differs is found among millions that act alike" {
@@ -138,7 +144,7 @@ test "one survivor that differs is found among millions that act alike" {
     }
   }
 
-  expect suggest(survivors, [arena]) is none
+  expect suggest(survivors, [arena], may_resize: false) is none
 
   at = rng.below(survivors.size)
   usual = survivors[at].lowest
@@ -147,7 +153,7 @@ test "one survivor that differs is found among millions that act alike" {
     Candidate { ..usual, header: 1 },
   )
   if odd.header == 0 { survivors[at].lowest = odd } else { survivors.push(family_of(odd)) }
-  experiment = try suggest(survivors, [arena])
+  experiment = try suggest(survivors, [arena], may_resize: false)
   expect experiment.forecasts.any(forecast => forecast.candidate == odd)
 }
 
@@ -156,14 +162,19 @@ test "the highest threshold is found when it's the only one that acts differentl
   lowest = Candidate { ..plain, header: each(100, 500, 1000), alignment: 1, split: 1 }
   smallest_block = lowest.block_size(1)
   small = Arena { ..arena, size: 2 * smallest_block }
-  expect suggest([Family { lowest, highest_split: smallest_block }], [small]) is none
-  expect suggest([Family { lowest, highest_split: smallest_block + 1 }], [small]) is not none
+  expect suggest([Family { lowest, highest_split: smallest_block }], [small], may_resize: false)
+    is none
+  expect suggest([Family { lowest, highest_split: smallest_block + 1 }], [small], may_resize: false)
+    is not none
 }
 
 test "a heap on which they differ is found among those on which they don't" {
   survivors = [family_of(plain), family_of(Candidate { ..plain, merge: :off })]
-  experiment =
-    try suggest(survivors, [Arena { base: 0, size: 0 }, arena, Arena { base: 0, size: 16 }])
+  experiment = try suggest(
+    survivors,
+    [Arena { base: 0, size: 0 }, arena, Arena { base: 0, size: 16 }],
+    may_resize: false,
+  )
   expect experiment.script.arena == arena
 }
 

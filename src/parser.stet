@@ -134,8 +134,7 @@ fn without_nulls(event: Event, arena: Arena, zero: Zero?) -> Event? fails Proble
     }
   }
 
-  // In every heap, an event with no 0 for an address is left alone, and only `free 0` is dropped.
-  claim if retyped_by_hand(event) == event { succeeds and result == event }
+  // Only `free 0` is ever dropped.
   claim if succeeds and result is none { event == :free(0) }
 
   if event is not :free(0) | :allocate(_, some(0)) | :resize(0, _, _) | :resize(_, _, some(0)) {

@@ -1,8 +1,9 @@
 import random
 import ./calls { resizing }
-import ./plain_logs { Logs }
+import ./plain_logs { Log }
 
-data Parsed { events: List<Event> = [], places: List<Text> = [] }  // There's a place for each call.
+// There's a line number for each call.
+data Parsed { events: List<Event> = [], line_numbers: List<Size> = [] }
 
 fn Parsed.take_calls(edit self, edit calls: Calls) {
   for at, request in calls.requests {
@@ -22,7 +23,7 @@ fn Parsed.take_calls(edit self, edit calls: Calls) {
         :allocate(request, calls.answer(at))
       }
     )
-    @places.push("a.log:{calls.line_number(at)}")
+    @line_numbers.push(calls.line_number(at))
   }
 
   calls.clear()
@@ -41,17 +42,17 @@ fn parse(text: [u8], zero: Zero? = none) -> Parsed {
 }
 
 fn expect_plain_reading(text: [u8], zero: Zero?) {
-  var logs = Logs.new(), places = List<Text>()
-  logs.add_file("a.log", text, zero) catch BadLine { line_number, problem } {
+  log = Log.read(text, zero) catch BadLine { line_number, problem } {
     expect parse(text, zero) fails BadLine { line_number, problem }
     return
   }
 
-  for at, event in logs.events {
-    if event is not :start(_) { places.push(logs.place_of(at)) }
+  var line_numbers = List<Size>()
+  for at, event in log.events {
+    if event is not :start(_) { line_numbers.push(log.line_numbers[at]) }
   }
 
-  expect parse(text, zero) == Parsed { events: logs.events, places }
+  expect parse(text, zero) == Parsed { events: log.events, line_numbers }
 }
 
 test "reads every kind of line" {
@@ -60,7 +61,7 @@ test "reads every kind of line" {
   )
   expect logs.events
     == [:start(Arena { base: 128, size: 64 }), :allocate(8, 138), :allocate(256, none), :free(138)]
-  expect logs.places[0] == "a.log:4"
+  expect logs.line_numbers[0] == 4
 }
 
 test "a bad line is reported with its number" {

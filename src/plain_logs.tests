@@ -2,21 +2,14 @@
 import ./candidate { Answer, Arena, Number, Offset }
 import ./parser { BadLine, Event, Problem, Zero }
 
-data File { name: Text, first_event: Size }
-
-// The events of all the files, in order. Each file's begin with a `start`, and each `free` and
-// `resize` is of an address that the log shows to be in use. So a candidate that has matched so far
-// has a block there.
-pub type Logs {
-  pub readonly events: List<Event> = [],
-  line_numbers: List<Size> = [],  // One for each event.
-  files: List<File> = [],
+// The events begin with a `start`, and each `free` and `resize` is of an address that the log shows
+// to be in use. So a candidate that has matched so far has a block there.
+pub data Log {
+  events: List<Event>,
+  line_numbers: List<Size>,  // One for each event.
 }
 
-pub fn Logs.new() -> Logs { Logs {} }
-
-// Adds nothing if it fails.
-pub fn Logs.add_file(edit self, name: Str, contents: [u8], zero: Zero?) fails BadLine {
+pub fn Log.read(contents: [u8], zero: Zero?) -> Log fails BadLine {
   var events = List<Event>(), line_numbers = List<Size>(), line_number = 0
 
   // These are counts because a log may give an address twice. That isn't a bad line, but the place
@@ -70,25 +63,7 @@ pub fn Logs.add_file(edit self, name: Str, contents: [u8], zero: Zero?) fails Ba
   }
 
   if events.is_empty() { fail BadLine { line_number: 1, problem: :no_heap } }
-  @files.push(File { name, first_event: @events.size })
-  @events.append(events)
-  @line_numbers.append(line_numbers)
-}
-
-// Returns where an event was read from, as FILE:LINE.
-pub fn Logs.place_of(self, event: Size) -> Text {
-  file = @files.last_where(file => file.first_event <= event) else panic("every event has a file")
-  "{file.name}:{@line_numbers[event]}"
-}
-
-// Returns each arena that the logs mention, once.
-pub fn Logs.arenas(self) -> List<Arena> {
-  var arenas = Set<Arena>()
-  for event in @events {
-    if event is :start(arena) { arenas.add(arena) }
-  }
-
-  arenas.keys()
+  Log { events, line_numbers }
 }
 
 // Returns none for a line that has only blanks or a comment.

@@ -162,7 +162,7 @@ fn expect_model_outcomes(game: Game, console: Candidate, edit rng: Rng) {
     }
   }
 
-  expect seen.size == limits.candidate_count()
+  expect seen.size == limits.candidate_count(has_resizes: false)
 }
 
 test "every candidate gets as far as it does alone on the model, for each kind of console and game" {
@@ -228,7 +228,7 @@ fn expect_real_outcomes(
     }
   }
 
-  expect count == default_limits.candidate_count()
+  expect count == default_limits.candidate_count(has_resizes: false)
 }
 
 test "the default candidates agree with the model, for each kind of real console and game" {

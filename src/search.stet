@@ -56,7 +56,7 @@ fn Limits.highest_split(self, alignment: Alignment) -> Threshold { @split.round_
 // there's none, they all fare alike, and the report has `move` stand for them.
 fn is_listed(resize: Resize, has_resizes: Bool) -> Bool { has_resizes or resize is :move }
 
-pub fn Limits.candidate_count(self, has_resizes: Bool = false) -> Int {
+pub fn Limits.candidate_count(self, has_resizes: Bool) -> Int {
   resizes = Resize.all.count(resize => is_listed(resize, has_resizes))
   thresholds = @alignments().sum(alignment => @highest_split(alignment) / alignment)
   thresholds * (@header + 1) * Search.all.size * End.all.size * Merge.all.size * resizes

@@ -2,15 +2,9 @@ import random
 import ./fixtures { outcome_of }
 import ./model { Model, random_candidate, random_log }
 import ./parser { Event }
-import ./plain_logs { Logs }
+import ./plain_logs { Log }
 
 const small = Limits { header: 3, alignment: 4, split: 7 }
-
-fn parse(text: Str) -> Logs {
-  var logs = Logs.new()
-  logs.add_file("a.log", text, :address)
-  logs
-}
 
 // Each file is tried on every candidate, as it is when the earlier ones haven't finished.
 fn search(files: [Str]) -> Evidence {
@@ -93,7 +87,8 @@ fn listed(findings: Findings) -> List<(Candidate, Answer)> {
 test "a log with no calls rules out nothing" {
   found = listed(search(["heap 0 64"]).findings()).map(pair => pair.0)
   expect Set.of(found) == Set.of(small_candidates())
-  expect found.size == small_candidates().size and found.size == small.candidate_count()
+  expect found.size == small_candidates().size
+    and found.size == small.candidate_count(has_resizes: false)
 }
 
 // If the second run comes from another console, there's usually no survivor.
@@ -112,7 +107,7 @@ test "finds exactly the candidates that get furthest when each is replayed on th
   first_run = random_log(edit rng, truth, Arena { base: rng.below(9), size: rng.below(120) }, calls)
   second_arena = Arena { base: rng.below(9), size: rng.below(120) }
   second_run = random_log(edit rng, other, second_arena, calls, resize_chance)
-  logs = parse(first_run + second_run)
+  events = Log.read(first_run + second_run, :address).events
 
   has_resizes = second_run.contains("realloc")
   candidates = Resize.all[..if has_resizes { 4 } else { 1 }].flat_map(
@@ -120,7 +115,7 @@ test "finds exactly the candidates that get furthest when each is replayed on th
   )
   expect candidates.size == small.candidate_count(has_resizes)
 
-  outcomes = candidates.map(candidate => (candidate, model_match(logs.events, candidate)))
+  outcomes = candidates.map(candidate => (candidate, model_match(events, candidate)))
   longest = try outcomes.map(((_, (matched, _))) => matched).max()
   expected = outcomes.filter_map(((candidate, (matched, answer))) => {
     if matched == longest { (candidate, answer) } else { none }
@@ -128,11 +123,11 @@ test "finds exactly the candidates that get furthest when each is replayed on th
 
   findings = search([first_run + second_run]).findings()
   expect search([first_run, second_run]).findings() == findings
-  expect findings.matched == logs.events[..longest].count(event => event is not :start(_))
+  expect findings.matched == events[..longest].count(event => event is not :start(_))
   expect Set.of(listed(findings)) == Set.of(expected) and listed(findings).size == expected.size
   if is_one_console {
     shown = if has_resizes { truth } else { Candidate { ..truth, resize: :move } }
-    expect longest == logs.events.size and expected.has((shown, none))
+    expect longest == events.size and expected.has((shown, none))
   }
 }
 
