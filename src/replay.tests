@@ -6,6 +6,7 @@ import ./model { Model, random_candidate }
 import ./policies { Policies, Resizes }
 import ./search { Limits }
 
+const small_limits = Limits { header: 4, alignment: 4, split: 8 }
 const default_limits = Limits { header: 64, alignment: 256, split: 256 }
 
 type Game = any_size | round_sizes | round_sizes_in_a_stack
@@ -91,28 +92,27 @@ fn batch_of(played: [Call]) -> Calls {
 }
 
 // Where nothing is resized, the ways of resizing have to stay together, and one stands for all.
-fn members(bundle: Bundle) -> List<Candidate> {
-  expect bundle.resizes == Resizes.all()
-  members_with(bundle, :move)
-}
-
-fn all_members(bundle: Bundle) -> List<Candidate> {
-  Resize.all
-    .filter(resize => bundle.resizes.has(resize))
-    .flat_map(resize => members_with(bundle, resize))
-}
-
-fn members_with(bundle: Bundle, resize: Resize) -> List<Candidate> {
+fn members(bundle: Bundle, has_resizes: Bool) -> List<Candidate> {
+  expect has_resizes or bundle.resizes == Resizes.all()
   var found = List<Candidate>()
-  for order in Search.all {
-    for merge in Merge.all.filter(choice => bundle.policies.has(order, choice)) {
-      for split in bundle.lowest_split..=bundle.highest_split by bundle.alignment {
-        found.push(Candidate { ..bundle.example(), search: order, merge, split, resize })
+  for resize in Resize.all {
+    if not bundle.resizes.has(resize) or not (has_resizes or resize is :move) { continue }
+    for order in Search.all {
+      for merge in Merge.all.filter(choice => bundle.policies.has(order, choice)) {
+        for split in bundle.lowest_split..=bundle.highest_split by bundle.alignment {
+          found.push(Candidate { ..bundle.example(), search: order, merge, split, resize })
+        }
       }
     }
   }
 
   found
+}
+
+fn member_count(bundle: Bundle) -> Int {
+  Search.all.sum(order => Merge.all.count(merge => bundle.policies.has(order, merge)))
+    * Resize.all.count(resize => bundle.resizes.has(resize))
+    * ((bundle.highest_split - bundle.lowest_split) / bundle.alignment + 1)
 }
 
 // Returns how many calls the model reproduces, and what it gives for the next.
@@ -148,21 +148,65 @@ fn Replay.outcomes(self) -> List<(Bundle, Int, Answer)> {
   outcomes
 }
 
-fn expect_model_outcomes(game: Game, console: Candidate, edit rng: Rng) {
-  limits = Limits { header: 4, alignment: 4, split: 8 }
-  arena = Arena { base: if rng.chance(0.7) { 64 } else { rng.below(9) }, size: 4 * rng.below(80) }
-  played = play(game, console, arena, edit rng)
-  replay = replay_in_batches(limits.bundles(), arena, played, 1 + rng.below(20))
+// How many of a bundle's candidates are compared with the model. Most bundles miss the first call.
+data Sample { per_bundle: Int = Int.max_value(), if_first_call_missed: Int = 1 }
 
-  var seen = Set<Candidate>()
+const every_candidate = Sample { if_first_call_missed: Int.max_value() }
+
+// Replays a game, and expects that no candidate is lost or doubled, and that each gets as far as it
+// does alone on the model. Returns the survivors.
+fn expect_model_outcomes(
+  bundles: [Bundle],
+  arena: Arena,
+  played: [Call],
+  sample: Sample,
+  edit rng: Rng,
+  max_batch_size: Int? = none,
+) -> ignorable List<Bundle> {
+  replay = replay_in_batches(bundles, arena, played, 1 + rng.below(max_batch_size else played.size))
+  has_resizes = played.any(call => call.resized is not none)
+  var seen = Set<Candidate>(), count = 0
   for (bundle, matched, answer) in replay.outcomes() {
-    for candidate in members(bundle) {
+    count += member_count(bundle)
+    wanted = if matched == 0 { sample.if_first_call_missed } else { sample.per_bundle }
+
+    // It would take long to list millions of candidates, just to draw one from each bundle.
+    pool = if wanted == 1 { with_one_split(bundle, edit rng) } else { bundle }
+    var untried = members(pool, has_resizes)
+    for _ in 0..min(untried.size, wanted) {
+      candidate = untried.swap_remove(rng.below(untried.size))
       expect model_match(candidate, arena, played) == (matched, answer) and not seen.has(candidate)
       seen.add(candidate)
     }
   }
 
-  expect seen.size == limits.candidate_count(has_resizes: false)
+  expect count == bundles.sum(member_count)
+  replay.survivors()
+}
+
+fn with_one_split(bundle: Bundle, edit rng: Rng) -> Bundle {
+  split = rng.between(bundle.lowest_split, bundle.highest_split).round_up(bundle.alignment)
+  Bundle { ..bundle, lowest_split: split, highest_split: split }
+}
+
+test "the bundles have as many candidates as the limits allow" {
+  limits = each(small_limits, default_limits)
+  count = limits.bundles().sum(member_count)
+  expect count == limits.candidate_count(has_resizes: true)
+  expect count == limits.candidate_count(has_resizes: false) * Resize.all.size
+}
+
+fn check_small_console(game: Game, console: Candidate, edit rng: Rng) {
+  arena = Arena { base: if rng.chance(0.7) { 64 } else { rng.below(9) }, size: 4 * rng.below(80) }
+  played = play(game, console, arena, edit rng)
+  expect_model_outcomes(
+    small_limits.bundles(),
+    arena,
+    played,
+    every_candidate,
+    edit rng,
+    max_batch_size: 20,
+  )
 }
 
 test "every candidate gets as far as it does alone on the model, for each kind of console and game" {
@@ -170,7 +214,7 @@ test "every candidate gets as far as it does alone on the model, for each kind o
   (game, order, merge) = (each(Game.all), each(Search.all), each(Merge.all))
   var rng = random.new(Int(game) * 100 + Int(order) * 10 + Int(merge))
   console = Candidate { ..random_candidate(edit rng, 4, 4, 8), search: order, merge }
-  expect_model_outcomes(game, console, edit rng)
+  check_small_console(game, console, edit rng)
 }
 
 test "every candidate gets as far as it does alone on the model, on generated logs" (
@@ -179,7 +223,7 @@ test "every candidate gets as far as it does alone on the model, on generated lo
 ) {
   var rng = random.new(seed)
   console = random_candidate(edit rng, 4, 4, 8)
-  expect_model_outcomes(game, console, edit rng)
+  check_small_console(game, console, edit rng)
 }
 
 // Real consoles align to between 8 and 64 bytes. Then dozens of headers and several alignments
@@ -202,33 +246,13 @@ fn Scale.arena(self, edit rng: Rng) -> Arena {
   }
 }
 
-// Replays all 2.3 million default candidates. Most of them miss the first address, so the model
-// takes just one from each bundle of those. Of any other bundle it takes up to `max_compared`.
-fn expect_real_outcomes(
-  game: Game,
-  console: Candidate,
-  scale: Scale,
-  edit rng: Rng,
-  max_compared: Int = Int.max_value(),
-) {
-  arena = scale.arena(edit rng)
+// Replays all 2.3 million default candidates.
+fn check_real_console(game: Game, console: Candidate, scale: Scale, sample: Sample, edit rng: Rng) {
+  (bundles, arena) = (default_limits.bundles(), scale.arena(edit rng))
   played = play(game, console, arena, edit rng, scale)
-  replay =
-    replay_in_batches(default_limits.bundles(), arena, played, 1 + rng.below(scale.calls / 4))
-  expect replay.survivors().any(bundle => members(bundle).has(console))
-
-  var seen = Set<Candidate>(), count = 0
-  for (bundle, matched, answer) in replay.outcomes() {
-    var untried = members(bundle)
-    count += untried.size
-    for _ in 0..min(untried.size, if matched == 0 { 1 } else { max_compared }) {
-      candidate = untried.swap_remove(rng.below(untried.size))
-      expect model_match(candidate, arena, played) == (matched, answer) and not seen.has(candidate)
-      seen.add(candidate)
-    }
-  }
-
-  expect count == default_limits.candidate_count(has_resizes: false)
+  survivors =
+    expect_model_outcomes(bundles, arena, played, sample, edit rng, max_batch_size: scale.calls / 4)
+  expect survivors.any(bundle => members(bundle, has_resizes: false).has(console))
 }
 
 test "the default candidates agree with the model, for each kind of real console and game" {
@@ -237,7 +261,7 @@ test "the default candidates agree with the model, for each kind of real console
   var rng = random.new(Int(game) * 100 + Int(order) * 10 + Int(merge))
   console = Candidate { ..real_console(edit rng), search: order, merge }
   scale = Scale.random(edit rng)
-  expect_real_outcomes(game, console, scale, edit rng)
+  check_real_console(game, console, scale, Sample {}, edit rng)
 }
 
 test "the default candidates agree with the model, on generated real consoles" (
@@ -247,7 +271,7 @@ test "the default candidates agree with the model, on generated real consoles" (
   set_time_limit(120s)
   var rng = random.new(seed)
   (console, scale) = (real_console(edit rng), Scale.random(edit rng))
-  expect_real_outcomes(game, console, scale, edit rng, max_compared: 3)
+  check_real_console(game, console, scale, Sample { per_bundle: 3 }, edit rng)
 }
 
 test "the default candidates agree with the model, on real consoles with heaps of megabytes" {
@@ -257,7 +281,7 @@ test "the default candidates agree with the model, on real consoles with heaps o
   console = Candidate { ..real_console(edit rng), search: order, merge }
   game: Game = if rng.chance(0.5) { :any_size } else { :round_sizes }
   scale = Scale { unit: 1024, calls: 2000, max_live: 1200 }
-  expect_real_outcomes(game, console, scale, edit rng, max_compared: 1)
+  check_real_console(game, console, scale, Sample { per_bundle: 1 }, edit rng)
 }
 
 // The games above soon rule out all alignments but one. This one asks for sizes that keep several
@@ -278,43 +302,8 @@ test "a candidate gets as far as it does alone, whichever others share its heap"
     console = Candidate { ..sharing[0].example(), search: order, merge: Merge.all[rng.below(5)] }
     requests: List<Int> = [1, unit - max_header, 2 * unit - max_header]
     played = play(:any_size, console, arena, edit rng, Scale { calls: 20, max_live: 4, requests })
-    replay = replay_in_batches(sharing, arena, played, 1 + rng.below(played.size))
-    for (bundle, matched, answer) in replay.outcomes() {
-      for candidate in members(bundle) {
-        expect model_match(candidate, arena, played) == (matched, answer)
-      }
-    }
+    expect_model_outcomes(sharing, arena, played, every_candidate, edit rng)
   }
-}
-
-// Replays a game that resizes its blocks. Of each bundle, the model takes up to `max_compared`, or
-// just one if it misses the first address.
-fn expect_resized_outcomes(
-  bundles: [Bundle],
-  arena: Arena,
-  played: [Call],
-  edit rng: Rng,
-  max_compared: Int = Int.max_value(),
-) {
-  replay = replay_in_batches(bundles, arena, played, 1 + rng.below(played.size))
-  var seen = Set<Candidate>(), count = 0
-  for (bundle, matched, answer) in replay.outcomes() {
-    count += member_count(bundle)
-    var untried = if matched == 0 { [bundle.example()] } else { all_members(bundle) }
-    for _ in 0..min(untried.size, max_compared) {
-      candidate = untried.swap_remove(rng.below(untried.size))
-      expect model_match(candidate, arena, played) == (matched, answer) and not seen.has(candidate)
-      seen.add(candidate)
-    }
-  }
-
-  expect count == bundles.sum(member_count)
-}
-
-fn member_count(bundle: Bundle) -> Int {
-  Search.all.sum(order => Merge.all.count(merge => bundle.policies.has(order, merge)))
-    * Resize.all.count(resize => bundle.resizes.has(resize))
-    * ((bundle.highest_split - bundle.lowest_split) / bundle.alignment + 1)
 }
 
 test "every candidate gets as far as it does alone on the model, when blocks are resized" {
@@ -324,8 +313,7 @@ test "every candidate gets as far as it does alone on the model, when blocks are
   console = Candidate { ..random_candidate(edit rng, 4, 4, 8), search: order, merge, resize }
   arena = Arena { base: if rng.chance(0.7) { 64 } else { rng.below(9) }, size: 4 * rng.below(80) }
   played = play(Game.all[rng.below(3)], console, arena, edit rng, Scale { resize_chance: 0.5 })
-  bundles = Limits { header: 4, alignment: 4, split: 8 }.bundles()
-  expect_resized_outcomes(bundles, arena, played, edit rng)
+  expect_model_outcomes(small_limits.bundles(), arena, played, Sample {}, edit rng)
 }
 
 test "the default candidates agree with the model, on generated real consoles that resize" (
@@ -339,7 +327,8 @@ test "the default candidates agree with the model, on generated real consoles th
   scale = Scale { ..Scale.random(edit rng), resize_chance: 0.4 }
   arena = scale.arena(edit rng)
   played = play(game, console, arena, edit rng, scale)
-  expect_resized_outcomes(default_limits.bundles(), arena, played, edit rng, max_compared: 3)
+  sample = Sample { per_bundle: 3 }
+  expect_model_outcomes(default_limits.bundles(), arena, played, sample, edit rng)
 }
 
 // Each candidate has its own size for the heap's last block, or for the hole above the one before.
@@ -356,11 +345,12 @@ test "a block at the heap's end is resized as it would be alone, whichever other
     if alike.is_empty() { continue }
 
     sharing = rng.sample(alike, min(alike.size, rng.between(2, 6)))
-    console = try rng.choice(members_with(sharing[0], resize))
+    console =
+      try rng.choice(members(try sharing[0].with_resizes(Resizes.only(resize)), has_resizes: true))
     requests: List<Int> = [1, unit - max_header, 2 * unit - max_header, 3 * unit - max_header]
     scale = Scale { calls: 20, max_live: 4, requests, resize_chance: 0.6 }
     played = play(:any_size, console, arena, edit rng, scale)
-    expect_resized_outcomes(sharing, arena, played, edit rng)
+    expect_model_outcomes(sharing, arena, played, Sample {}, edit rng)
   }
 }
 
@@ -377,7 +367,7 @@ test "a block that can't grow moves, though the sweep for that move joins the ho
 
   bundles = Limits { header: 0, alignment: 8, split: 8 }.bundles()
   replay = replay_in_batches(bundles, Arena { base: 0, size: 32 }, played, played.size)
-  survivors = replay.survivors().flat_map(all_members)
+  survivors = replay.survivors().flat_map(bundle => members(bundle, has_resizes: true))
   expect survivors.any(rules => rules.merge is :deferred and rules.resize is :grow) == (logged == 8)
 }
 
@@ -454,7 +444,8 @@ test "next fit wraps around after it takes a heap's last block" {
 
   arena = Arena { base: 0x8001_0018, size: 4096 }
   replay = replay_in_batches(default_limits.bundles(), arena, played, played.size)
-  expect replay.survivors().any(bundle => members(bundle).has(console)) == (logged == first)
+  expect replay.survivors().any(bundle => members(bundle, has_resizes: false).has(console))
+    == (logged == first)
 }
 
 test "a cohort divides over a leftover, and is reunited when that's merged" {
@@ -481,7 +472,7 @@ test "dropping some candidates partway doesn't change what becomes of the others
   var rng = random.new(seed), rest = Calls.new()
   arena = Arena { base: 64, size: 200 }
   played = play(game, random_candidate(edit rng, 4, 4, 8), arena, edit rng)
-  all = Limits { header: 4, alignment: 4, split: 8 }.bundles()
+  all = small_limits.bundles()
   kept = all.filter(_ => rng.chance(0.5))
   cut = rng.below(20)
 
@@ -490,7 +481,8 @@ test "dropping some candidates partway doesn't change what becomes of the others
   rest.extend(1, played[cut..].map(call => call.request), played[cut..].map(call => call.address))
   replay.run(rest)
   expected = replay_in_batches(kept, arena, played, 5).survivors()
-  expect Set.of(replay.survivors().flat_map(members)) == Set.of(expected.flat_map(members))
+  expect Set.of(replay.survivors().flat_map(bundle => members(bundle, has_resizes: false)))
+    == Set.of(expected.flat_map(bundle => members(bundle, has_resizes: false)))
 }
 
 test "the heap grows when the candidates with the shortest one are dropped" {
@@ -512,7 +504,7 @@ test "the heap grows when the candidates with the shortest one are dropped" {
 // An earlier file may end before this one's first line has been read.
 test "candidates can be dropped before the first restart, in a heap that has been used" {
   arena = Arena { base: 64, size: 200 }
-  all = Limits { header: 4, alignment: 4, split: 8 }.bundles()
+  all = small_limits.bundles()
   used = replay_in_batches(all, arena, [Call { request: 4, address: 68 }], 1).into_heap()
 
   var replay = Replay.new(all, used)
@@ -664,5 +656,5 @@ test "cohorts that waited for an outline get as far as they do on the model" {
     played.push(model.answer(Call { request: rng.below(40), address: 0 }))
   }
 
-  expect_resized_outcomes(bundles, arena, played, edit rng, max_compared: 1)
+  expect_model_outcomes(bundles, arena, played, Sample { per_bundle: 1 }, edit rng)
 }
