@@ -49,8 +49,8 @@ pub type Replay {
   is_ending: Bool = false,  // Whether it has been given the last calls before a restart.
 
   outline: Outline? = none,
-  backlog: Deque<Calls> = Deque(),  // What the cohorts haven't replayed.
-  replayed_count: Size = 0,         // How many calls came before that.
+  pub readonly backlog: Deque<Calls> = Deque(),  // What the cohorts haven't replayed.
+  replayed_count: Size = 0,                      // How many calls came before that.
 
   // A shorter batch would take less time than the cohorts spend taking turns.
   pub readonly min_batch_size: Size = 0,
@@ -250,7 +250,7 @@ fn Replay.take_turns(edit self, calls: Calls) {
 }
 
 // Has every cohort wait, and draws an outline of them all in the heap.
-fn Replay.draw_outline(edit self) -> Outline? {
+pub fn Replay.draw_outline(edit self) -> Outline? {
   claim every candidate: Candidate { @copies(candidate) == (old self).copies(candidate) }
 
   if @current.take() is some(cohort) {
