@@ -34,19 +34,7 @@ def renews_block_at_zero(buffer_size, kept_sizes, rounds):
     yield from [f"free 0\nalloc {buffer_size} -> 0"] * rounds
 
 
-log = write("zero.log", renews_block_at_zero(614400, [16] * 300 + [12] * 200_000, 400_000))
-report = run("--zero", "address", log, seconds=5)
-assert report.startswith("6,720 of"), report
-
-# That holds for a block of any size, however the others are aligned.
-rng = random.Random(1)
-for _ in range(6):
-    kept_sizes = [rng.choice([16, 64, 256])] * 300 + [rng.randint(1, 24)] * rng.randint(1, 200_000)
-    log = write("zero.log", renews_block_at_zero(256 << rng.randint(4, 15), kept_sizes, 200_000))
-    run("--zero", "address", log, seconds=5)
-
-
-# The next logs are from a console with a header of 16, an alignment of 16, `first` and `both`.
+# The next two games are on a console with a header of 16, an alignment of 16, `first` and `both`.
 def renews_buffer(rounds):
     rng = random.Random(1)
     yield "heap 0x80000000 0x1000000\nalloc 256 -> 0x80000010\nalloc 32 -> 0x80000120"
@@ -72,29 +60,6 @@ def varied(calls):
         yield f"alloc {request} -> {start + 16:#x}"
 
 
-# Alone, the long log takes minutes.
-slow, short = write("slow.log", renews_buffer(499_999)), write("short.log", varied(300))
-report = run(short, slow, seconds=10)
-assert report.startswith("1 of"), report
-assert run(slow, short, seconds=10) == report
-
-# It's the same wherever the telling log is, among any number of long ones and others that say little.
-others = [slow, slow, write("half.log", renews_buffer(200_000)), write("tiny.log", varied(1))]
-medium = write("medium.log", varied(50_000))
-for _ in range(8):
-    logs = [rng.choice([short, medium])] + rng.choices(others, k=rng.randint(2, 12))
-    report = run(*logs, seconds=30)
-    assert report.startswith("1 of"), report
-    assert run(*reversed(logs), seconds=30) == report
-    assert run(*rng.sample(logs, len(logs)), seconds=30) == report
-
-# A long log that's named first still helps the shorter ones, even if none survives in the end.
-logs = [write("long.log", varied(1_000_000)), *["half.log"] * 12]
-assert run(*logs, seconds=30).startswith("1 of")
-wrong = write("wrong.log", ["heap 8 8", "alloc 1 -> 1"])
-assert "wrong.log:2:" in run(*logs, short, wrong, seconds=30, exit_code=1)
-
-
 # These two games never use what's left over, so the threshold stays hidden. Their sizes are
 # multiples of the console's header, which is also its alignment.
 def shrinks_and_grows(rng, rounds, header=8, size=256, grown=320):
@@ -117,17 +82,76 @@ def reuses_scratch(rng, rounds, header=16, size=512):
         at += 2 * (header + size)
 
 
-report = run(write("game.log", shrinks_and_grows(random.Random(1), 435_000)), seconds=30)
-assert report.startswith("32,800 of 9,300,200 candidates reproduce the 1,001,072 calls"), report
-report = run(write("game.log", reuses_scratch(random.Random(1), 250_000)), seconds=30)
-assert report.startswith("19,200 of 2,325,050 candidates reproduce the 1,000,000 calls"), report
+def check_block_at_zero():
+    log = write("zero.log", renews_block_at_zero(614400, [16] * 300 + [12] * 200_000, 400_000))
+    report = run("--zero", "address", log, seconds=5)
+    assert report.startswith("6,720 of"), report
 
-# It's the same for other sizes and consoles.
-for _ in range(3):
-    header, size = rng.choice([4, 8, 16]), 64 * rng.randint(2, 5)
-    grown = size + 16 * rng.randint(1, 4)
-    run(write("game.log", shrinks_and_grows(rng, 300_000, header, size, grown)), seconds=30)
-    run(write("game.log", reuses_scratch(rng, 200_000, header, size)), seconds=30)
 
-# And for a game that restarts.
-run(write("game.log", [line for _ in range(10) for line in reuses_scratch(rng, 25_000)]), seconds=30)
+def check_block_at_zero_of_any_size():
+    rng = random.Random(1)
+    for _ in range(6):
+        kept_sizes = [rng.choice([16, 64, 256])] * 300 + [rng.randint(1, 24)] * rng.randint(1, 200_000)
+        log = write("zero.log", renews_block_at_zero(256 << rng.randint(4, 15), kept_sizes, 200_000))
+        run("--zero", "address", log, seconds=5)
+
+
+# Alone, the long log takes minutes.
+def check_short_log_helps_in_either_order():
+    slow, short = write("slow.log", renews_buffer(499_999)), write("short.log", varied(300))
+    report = run(short, slow, seconds=10)
+    assert report.startswith("1 of"), report
+    assert run(slow, short, seconds=10) == report
+
+
+# The other logs are long, or say little.
+def check_telling_log_helps_among_any_others():
+    rng = random.Random(1)
+    telling = [write("short.log", varied(300)), write("medium.log", varied(50_000))]
+    slow = write("slow.log", renews_buffer(499_999))
+    others = [slow, slow, write("half.log", renews_buffer(200_000)), write("tiny.log", varied(1))]
+    for _ in range(8):
+        logs = [rng.choice(telling)] + rng.choices(others, k=rng.randint(2, 12))
+        report = run(*logs, seconds=30)
+        assert report.startswith("1 of"), report
+        assert run(*reversed(logs), seconds=30) == report
+        assert run(*rng.sample(logs, len(logs)), seconds=30) == report
+
+
+# That holds even if none survives in the end.
+def check_long_first_log_helps_shorter_ones():
+    logs = [write("long.log", varied(1_000_000)), *[write("half.log", renews_buffer(200_000))] * 12]
+    assert run(*logs, seconds=30).startswith("1 of")
+    short, wrong = write("short.log", varied(300)), write("wrong.log", ["heap 8 8", "alloc 1 -> 1"])
+    assert "wrong.log:2:" in run(*logs, short, wrong, seconds=30, exit_code=1)
+
+
+def check_hidden_threshold():
+    report = run(write("game.log", shrinks_and_grows(random.Random(1), 435_000)), seconds=30)
+    assert report.startswith("32,800 of 9,300,200 candidates reproduce the 1,001,072 calls"), report
+    report = run(write("game.log", reuses_scratch(random.Random(1), 250_000)), seconds=30)
+    assert report.startswith("19,200 of 2,325,050 candidates reproduce the 1,000,000 calls"), report
+
+
+def check_hidden_threshold_with_other_sizes_and_consoles():
+    rng = random.Random(1)
+    for _ in range(3):
+        header, size = rng.choice([4, 8, 16]), 64 * rng.randint(2, 5)
+        grown = size + 16 * rng.randint(1, 4)
+        run(write("game.log", shrinks_and_grows(rng, 300_000, header, size, grown)), seconds=30)
+        run(write("game.log", reuses_scratch(rng, 200_000, header, size)), seconds=30)
+
+
+def check_hidden_threshold_with_restarts():
+    rng = random.Random(1)
+    run(write("game.log", [line for _ in range(10) for line in reuses_scratch(rng, 25_000)]), seconds=30)
+
+
+check_block_at_zero()
+check_block_at_zero_of_any_size()
+check_short_log_helps_in_either_order()
+check_telling_log_helps_among_any_others()
+check_long_first_log_helps_shorter_ones()
+check_hidden_threshold()
+check_hidden_threshold_with_other_sizes_and_consoles()
+check_hidden_threshold_with_restarts()
