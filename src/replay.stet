@@ -40,6 +40,9 @@ data Checkpoint { layout: Frozen<Layout>, next_step: Size = 0 }
 
 data Waiting { cohort: Cohort, start: Checkpoint }
 
+// The cohorts that have had their turn at a batch, and been set aside for the next to have theirs.
+data Round { finished: List<Waiting> = [], saved_count: Size = 0, most_saved_blocks: Size = 0 }
+
 pub type Replay {
   heap: Heap = Heap.new(),
   current: Cohort? = none,  // The one that's in the heap.
@@ -180,7 +183,7 @@ pub fn Replay.run(edit self, calls: Calls, is_last: Bool = false) {
   }
 
   @outline = none
-  if @backlog.is_empty() { @take_turns(calls) } else { @backlog.push_back(calls) }
+  if @backlog.is_empty() { @replay(calls) } else { @backlog.push_back(calls) }
 }
 
 // Whether an outline has given up. The survivors aren't known until the cohorts have caught up.
@@ -198,55 +201,101 @@ pub fn Replay.catch_up(edit self) {
     if may_stop and batch.size() >= @min_batch_size { break }
   }
 
-  @take_turns(batch)
+  @replay(batch)
 }
 
+fn Replay.replay(edit self, calls: Calls) {
+  claim every candidate: Candidate { @copies(candidate) == (old self).copies(candidate) }
+
+  if @current.take() is some(cohort) { @current = @advance(cohort, calls, none) }
+  if @is_ending and @backlog.is_empty() { @take_last_turns(calls) } else { @take_turns(calls) }
+  @replayed_count += calls.call_count
+}
+
+// Takes each waiting cohort through the batch. The last one stays in the heap, and goes first with
+// the next batch.
 fn Replay.take_turns(edit self, calls: Calls) {
   claim every candidate: Candidate { @copies(candidate) == (old self).copies(candidate) }
 
-  keeps_heaps = not @is_ending or not @backlog.is_empty()
-  var finished = List<Waiting>(), saved_blocks = 0
-  var reached_end = if @current.take() is some(cohort) {
-    @advance(cohort, calls, none)
-  } else {
-    none
-  }
-
-  var arrivals = Int(reached_end is not none)
+  var round = Round {}
   while @waiting.pop() is some(next) {
-    invariant @current is none
     invariant every candidate: Candidate {
-      @copies(candidate) + copies_in(reached_end, candidate) + copies_waiting(finished, candidate)
-        == (old self).copies(candidate)
+      @copies(candidate) + copies_waiting(round.finished, candidate) == (old self).copies(candidate)
     }
 
-    if not keeps_heaps and reached_end is some(cohort) {
+    if @current.take() is some(cohort) { round.set_aside(cohort, @heap.save()) }
+    @current = @resume(next, calls)
+  }
+
+  @min_batch_size = round.min_batch_size(is_one_in_heap: @current is not none)
+  @waiting = take round.finished
+  @reunite_current()
+}
+
+// The same for the last batch before a restart or the end of the file, when no heap is worth
+// saving.
+fn Replay.take_last_turns(edit self, calls: Calls) {
+  claim every candidate: Candidate { @copies(candidate) == (old self).copies(candidate) }
+
+  var finished = List<Waiting>()
+  while @waiting.pop() is some(next) {
+    invariant every candidate: Candidate {
+      @copies(candidate) + copies_waiting(finished, candidate) == (old self).copies(candidate)
+    }
+
+    if @current.take() is some(cohort) {
       finished.push(Waiting.at_start(cohort.arena, cohort.bundles))
-    } else if reached_end is some(cohort) {
-      layout = @heap.save()
-      saved_blocks = max(saved_blocks, layout.pieces.size)
-      united = reunite(cohort, layout, edit finished) else cohort
-      finished.push(Waiting { cohort: united, start: Checkpoint { layout: Frozen.of(layout) } })
     }
 
-    @heap.load(next.cohort.terms.setup, next.start.layout.value)
-    @heap.move_end(next.cohort.terms.heap_size)
-    reached_end = @advance(next.cohort, calls, next.start)
-    arrivals += Int(reached_end is not none)
+    @current = @resume(next, calls)
   }
 
-  // The last one stays in the heap, and goes first with the next batch.
-  if keeps_heaps and not finished.is_empty() and edit reached_end is some(cohort) {
-    layout = @heap.save()
-    if reunite(cohort, layout, edit finished) is some(united) {
-      @heap.load(united.terms.setup, layout)
-      cohort = united
-    }
+  @waiting = finished
+}
+
+fn Round.set_aside(edit self, take cohort: Cohort, take layout: Layout) {
+  claim every candidate: Candidate {
+    copies_waiting(@finished, candidate)
+      == copies_waiting(old @finished, candidate) + copies((old cohort).bundles, candidate)
   }
 
-  @min_batch_size = if arrivals > 1 { calls_per_saved_block * saved_blocks } else { 0 }
-  (@current, @waiting) = (reached_end, finished)
-  @replayed_count += calls.call_count
+  @saved_count += 1
+  @most_saved_blocks = max(@most_saved_blocks, layout.pieces.size)
+  united = reunite(cohort, layout, edit @finished) else cohort
+  @finished.push(Waiting { cohort: united, start: Checkpoint { layout: Frozen.of(layout) } })
+}
+
+// If just one cohort got to the end of the batch, it has nobody to take turns with.
+fn Round.min_batch_size(self, is_one_in_heap: Bool) -> Size {
+  if @saved_count + Int(is_one_in_heap) > 1 {
+    calls_per_saved_block * @most_saved_blocks
+  } else {
+    0
+  }
+}
+
+fn Replay.reunite_current(edit self) {
+  claim every candidate: Candidate { @copies(candidate) == (old self).copies(candidate) }
+
+  if @waiting.is_empty() { return }
+  edit cohort = @current else return
+  layout = @heap.save()
+  if reunite(cohort, layout, edit @waiting) is some(united) {
+    @heap.load(united.terms.setup, layout)
+    cohort = united
+  }
+}
+
+// Puts a cohort in the heap and takes it to the end of the batch. Returns what's left of it.
+fn Replay.resume(edit self, take next: Waiting, calls: Calls) -> Cohort? {
+  claim every candidate: Candidate {
+    @copies(candidate) + copies_in(result, candidate)
+      == (old self).copies(candidate) + copies((old next).cohort.bundles, candidate)
+  }
+
+  @heap.load(next.cohort.terms.setup, next.start.layout.value)
+  @heap.move_end(next.cohort.terms.heap_size)
+  @advance(take next.cohort, calls, take next.start)
 }
 
 // Has every cohort wait, and draws an outline of them all in the heap.
