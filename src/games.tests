@@ -66,10 +66,10 @@ pub fn replay_in_batches(
   batch_size: Int,
 ) -> Replay {
   var replay = Replay.new(bundles)
-  replay.restart(arena)
+  replay.run(Calls.new(), :restart(arena))
   for chunk in played.chunks(batch_size) {
-    replay.run(batch_of(chunk))
-    while replay.is_behind() { replay.catch_up() }
+    replay.run(batch_of(chunk), :more_calls)
+    while replay.catch_up() {}
   }
 
   replay
@@ -145,7 +145,7 @@ pub fn model_match(rules: Candidate, arena: Arena, played: [Call]) -> (Int, Answ
 // Returns how many calls each bundle reproduces, and what it gives for the next.
 pub fn outcomes_of(replay: Replay) -> List<(Bundle, Int, Answer)> {
   var outcomes: List<(Bundle, Int, Answer)> =
-    replay.survivors().map(bundle => (bundle, replay.call_count, none))
+    replay.survivors().map(bundle => (bundle, replay.call_count(), none))
   for group in replay.dropouts {
     for (bundle, answer) in group.answers {
       outcomes.push((bundle, group.mismatch.matched, answer))

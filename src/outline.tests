@@ -61,7 +61,7 @@ fn expect_sound_outlines(edit rng: Rng) -> (Int, Int) {
     }
 
     models = after
-    exact.run(batch_of([call]))
+    exact.run(batch_of([call]), :more_calls)
     if call.request == freeing {
       live.retain(block => block != call.address)
     } else if call.address != refused {

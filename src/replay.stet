@@ -35,6 +35,19 @@ pub data Mismatch {
 // Some candidates whose match ended at one call, with what each gave.
 pub data Dropouts { mismatch: Mismatch, answers: List<(Bundle, Answer)> }
 
+// What comes after a batch of calls.
+pub type Sequel = more_calls | restart(Arena) | end_of_file
+
+pub data Batch { calls: Calls, sequel: Sequel }
+
+// What becomes of the next batch.
+type Stage =
+  | keeping_up  // The cohorts replay it at once. There's no backlog.
+  // The outline follows it, as it has all of the backlog, while the cohorts wait.
+  | outlined(Outline)
+  | behind  // The outline has given up, so it joins the backlog until they catch up.
+  | ended   // There can't be one.
+
 // A heap as it was before one of the batch's steps.
 data Checkpoint { layout: Frozen<Layout>, next_step: Size = 0 }
 
@@ -48,12 +61,10 @@ pub type Replay {
   current: Cohort? = none,  // The one that's in the heap.
   waiting: List<Waiting> = [],
   pub readonly dropouts: List<Dropouts> = [],
-  pub readonly call_count: Size = 0,
-  is_ending: Bool = false,  // Whether it has been given the last calls before a restart.
 
-  outline: Outline? = none,
-  pub readonly backlog: Deque<Calls> = Deque(),  // What the cohorts haven't replayed.
-  replayed_count: Size = 0,                      // How many calls came before that.
+  stage: Stage = :keeping_up,
+  pub readonly backlog: Deque<Batch> = Deque(),  // What the cohorts haven't replayed.
+  calls_before_backlog: Size = 0,
 
   // A shorter batch would take less time than the cohorts spend taking turns.
   pub readonly min_batch_size: Size = 0,
@@ -83,7 +94,7 @@ fn Waiting.at_start(arena: Arena, take bundles: List<Bundle>) -> Waiting {
   Waiting { start: Checkpoint { layout: Frozen.of(Layout.empty(cohort.terms.heap_size)) }, cohort }
 }
 
-// It has to be restarted before it's run.
+// It needs a restart before its first call.
 pub fn Replay.new(take candidates: List<Bundle>, take heap: Heap = Heap.new()) -> Replay {
   claim every candidate: Candidate {
     result.copies_surviving(candidate) == copies(old candidates, candidate)
@@ -99,6 +110,10 @@ pub fn Replay.new(take candidates: List<Bundle>, take heap: Heap = Heap.new()) -
 
 pub fn Replay.into_heap(take self) -> Heap { take @heap }
 
+pub fn Replay.call_count(self) -> Size {
+  @calls_before_backlog + @backlog.map(batch => batch.calls.call_count).sum()
+}
+
 pub fn Replay.has_survivors(self) -> Bool { @current is not none or not @waiting.is_empty() }
 
 pub fn Replay.survivors(self) -> List<Bundle> {
@@ -111,7 +126,7 @@ pub fn Replay.survivors(self) -> List<Bundle> {
 }
 
 // Gives every survivor an empty heap.
-pub fn Replay.restart(edit self, arena: Arena) {
+fn Replay.restart(edit self, arena: Arena) {
   require not @is_behind()
   claim every candidate: Candidate {
     @copies_surviving(candidate) == (old self).copies_surviving(candidate)
@@ -127,9 +142,7 @@ pub fn Replay.restart(edit self, arena: Arena) {
     groups.get_or_insert(bundle.first_address(arena), []).push(bundle)
   }
 
-  (@current, @outline, @is_ending) = (none, none, false)
-  (@replayed_count, @min_batch_size) = (@call_count, 0)
-  @backlog.clear()
+  (@current, @min_batch_size) = (none, 0)
   @waiting.clear()
   alike = groups.values()
   for at, bundles in alike {
@@ -164,52 +177,100 @@ pub fn Replay.keep_only(edit self, kept: BundleSet) {
   if @current is some(cohort) { cohort.take_over(edit @heap) }
 }
 
-// Each free and resize has to be of an address that the log shows to be in use. After the last
-// calls, it has to be restarted before it's given more.
-pub fn Replay.run(edit self, calls: Calls, is_last: Bool = false) {
-  require not @is_ending or calls.size() == 0
+// Each free and resize has to be of an address that the log shows to be in use.
+pub fn Replay.run(edit self, calls: Calls, sequel: Sequel) {
+  require @stage is not :ended or calls.size() == 0
 
   // However the cohorts divide and reunite, no candidate is lost or doubled.
   claim every candidate: Candidate { @copies(candidate) == (old self).copies(candidate) }
 
-  if is_last { @is_ending = true }
-  if calls.size() == 0 { return }
-  @call_count += calls.call_count
-  if @waiting.size >= min_outlined_cohorts and not @is_behind() {
-    if @outline is none { @outline = @draw_outline() }
-    if edit @outline is some(outline) and outline.follow(calls, edit @heap) {
-      return @backlog.push_back(calls)
+  if calls.size() > 0 { @try_outline(calls) }
+  match @stage {
+    :keeping_up => @replay(calls, sequel)
+    :outlined(_) if sequel is not :more_calls => {
+      // The outline has answered for the cohorts to the end, so they never replay these calls.
+      @calls_before_backlog = @call_count() + calls.call_count
+      @backlog.clear()
+      @stage = :keeping_up
+      @go_on_to(sequel)
     }
+    :outlined(_) | :behind => @backlog.push_back(Batch { calls, sequel })
+    :ended => {}
   }
-
-  @outline = none
-  if @backlog.is_empty() { @replay(calls) } else { @backlog.push_back(calls) }
 }
 
-// Whether an outline has given up. The survivors aren't known until the cohorts have caught up.
-pub fn Replay.is_behind(self) -> Bool { @outline is none and not @backlog.is_empty() }
-
-// Replays one batch of the backlog.
-pub fn Replay.catch_up(edit self) {
-  require @is_behind()
+// While there are many cohorts, has an outline follow the calls. It's dropped if it can't.
+fn Replay.try_outline(edit self, calls: Calls) {
   claim every candidate: Candidate { @copies(candidate) == (old self).copies(candidate) }
 
+  has_many = @waiting.size >= min_outlined_cohorts
+  if has_many and @stage is :keeping_up and @draw_outline() is some(outline) {
+    @stage = :outlined(outline)
+  }
+
+  if edit @stage is :outlined(outline) and not (has_many and outline.follow(calls, edit @heap)) {
+    @stage = if @backlog.is_empty() { :keeping_up } else { :behind }
+  }
+}
+
+// The survivors aren't known until the cohorts have caught up.
+pub fn Replay.is_behind(self) -> Bool { @stage is :behind }
+
+// Returns false if the replay isn't behind. It does just a part of the work, which can be long, so
+// that candidates can be dropped along the way.
+pub fn Replay.catch_up(edit self) -> Bool {
+  claim every candidate: Candidate { @copies(candidate) == (old self).copies(candidate) }
+
+  if not @is_behind() { return false }
+  batch = @take_from_backlog()
+  if batch.sequel is :more_calls and not @backlog.is_empty() {
+    @replay(batch.calls, batch.sequel)
+    return true
+  }
+
+  // Any later batches come after a restart, so they may get an outline of their own.
+  later = replace(edit @backlog, Deque())
+  @stage = :keeping_up
+  @replay(batch.calls, batch.sequel)
+  for other in later { @run(other.calls, other.sequel) }
+  true
+}
+
+// Joins the first few batches, until they're long enough to be worth taking turns at.
+fn Replay.take_from_backlog(edit self) -> Batch {
   may_stop = @waiting.sum(other => other.start.layout.pieces.size) < max_saved_pieces
-  var batch = Calls.new()
-  while @backlog.pop_front() is some(part) {
-    batch.append(part)
-    if may_stop and batch.size() >= @min_batch_size { break }
+  var batch = Batch { calls: Calls.new(), sequel: :more_calls }
+  while batch.sequel is :more_calls and @backlog.pop_front() is some(part) {
+    batch.calls.append(part.calls)
+    batch.sequel = part.sequel
+
+    // An empty batch may still say that these calls are the last.
+    is_next_empty = @backlog.first()?.calls.size() == 0
+    if may_stop and batch.calls.size() >= @min_batch_size and not is_next_empty { break }
   }
 
-  @replay(batch)
+  batch
 }
 
-fn Replay.replay(edit self, calls: Calls) {
+// Takes every cohort through the batch, beginning with the one that's in the heap.
+fn Replay.replay(edit self, calls: Calls, sequel: Sequel) {
   claim every candidate: Candidate { @copies(candidate) == (old self).copies(candidate) }
 
-  if @current.take() is some(cohort) { @current = @advance(cohort, calls, none) }
-  if @is_ending and @backlog.is_empty() { @take_last_turns(calls) } else { @take_turns(calls) }
-  @replayed_count += calls.call_count
+  if calls.size() > 0 {
+    if @current.take() is some(cohort) { @current = @advance(cohort, calls, none) }
+    if sequel is :more_calls { @take_turns(calls) } else { @take_last_turns(calls) }
+    @calls_before_backlog += calls.call_count
+  }
+
+  @go_on_to(sequel)
+}
+
+fn Replay.go_on_to(edit self, sequel: Sequel) {
+  match sequel {
+    :more_calls => {}
+    :restart(arena) => @restart(arena)
+    :end_of_file => @stage = :ended
+  }
 }
 
 // Takes each waiting cohort through the batch. The last one stays in the heap, and goes first with
@@ -345,7 +406,8 @@ fn Replay.advance(
 
     is_unanimous = votes.mismatches.is_empty() and votes.moves.size == 1
     if not votes.mismatches.is_empty() {
-      (matched, line_number) = (@replayed_count + calls.calls_before(at), calls.line_number(at))
+      (matched, line_number) =
+        (@calls_before_backlog + calls.calls_before(at), calls.line_number(at))
       mismatch = Mismatch { matched, line_number, resized: calls.resized(asked), request, logged }
       @dropouts.push(Dropouts { mismatch, answers: take votes.mismatches })
     }

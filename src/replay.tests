@@ -303,7 +303,7 @@ test "dropping some candidates partway doesn't change what becomes of the others
   var replay = replay_in_batches(all, arena, played[..cut], 5)
   replay.keep_only(BundleSet.of(kept))
   rest.extend(1, played[cut..].map(call => call.request), played[cut..].map(call => call.address))
-  replay.run(rest)
+  replay.run(rest, :more_calls)
   expected = replay_in_batches(kept, arena, played, 5).survivors()
   expect Set.of(replay.survivors().flat_map(bundle => members(bundle, has_resizes: false)))
     == Set.of(expected.flat_map(bundle => members(bundle, has_resizes: false)))
@@ -321,7 +321,7 @@ test "the heap grows when the candidates with the shortest one are dropped" {
   var rest = Calls.new()
   logged = each(76, refused)
   rest.extend(2, [28], [logged])
-  replay.run(rest)
+  replay.run(rest, :more_calls)
   expect replay.survivors() == longest.filter(_ => logged != refused)
 }
 

@@ -4,7 +4,7 @@ import ./calls { Calls }
 import ./candidate { Arena, Candidate }
 import ./heap { Heap }
 import ./parser { BadLine, Parser, Zero }
-import ./replay { Dropouts, Replay, copies_dropped }
+import ./replay { Dropouts, Replay, Sequel, copies_dropped }
 
 // Each candidate that was tried and kept is among either the survivors or the dropouts.
 pub data Outcome {
@@ -39,14 +39,10 @@ pub fn Outcome.joined_with(self, other: Outcome) -> Outcome {
   Outcome { ..self, survivors: @survivors + other.survivors, dropouts: @dropouts + other.dropouts }
 }
 
-type Task = run(Calls, is_last: Bool) | restart(Arena)
-
 pub type Trial {
   pub readonly file_name: Text,
   replay: Replay,
   parser: Parser,
-  // These wait for the replay to catch up, and come before the batch.
-  held_up: Deque<Task> = Deque(),
   batch: Calls = Calls.new(),
   arenas: Set<Arena> = Set(),
 }
@@ -83,7 +79,7 @@ pub fn Trial.add_lines(edit self, text: [u8]) fails BadLine {
 
   // A batch waits for more text, since the last one needs far less memory.
   if not text.is_empty() and @batch.size() >= @replay.min_batch_size {
-    run_batch(edit @replay, edit @batch, edit @held_up, is_last: false)
+    run_batch(edit @replay, edit @batch, :more_calls)
   }
 
   @parser.parse(text, edit @batch, (edit earlier, arena) => {
@@ -91,8 +87,7 @@ pub fn Trial.add_lines(edit self, text: [u8]) fails BadLine {
       @replay.copies(candidate) == (old @replay).copies(candidate)
     }
 
-    run_batch(edit @replay, edit earlier, edit @held_up, is_last: true)
-    if @replay.is_behind() { @held_up.push_back(:restart(arena)) } else { @replay.restart(arena) }
+    run_batch(edit @replay, edit earlier, :restart(arena))
     @arenas.add(arena)
   })
 }
@@ -101,24 +96,14 @@ pub fn Trial.add_lines(edit self, text: [u8]) fails BadLine {
 pub fn Trial.end_input(edit self) {
   claim every candidate: Candidate { @replay.copies(candidate) == (old @replay).copies(candidate) }
 
-  run_batch(edit @replay, edit @batch, edit @held_up, is_last: true)
+  run_batch(edit @replay, edit @batch, :end_of_file)
 }
 
-// Returns false if the replay isn't behind. It does just a part of the work, which can be long, so
-// that candidates can be dropped along the way.
+// Returns false if there was nothing to do.
 pub fn Trial.catch_up(edit self) -> Bool {
   claim every candidate: Candidate { @replay.copies(candidate) == (old @replay).copies(candidate) }
 
-  if not @replay.is_behind() { return false }
   @replay.catch_up()
-  while not @replay.is_behind() and @held_up.pop_front() is some(task) {
-    match task {
-      :run(calls, is_last) => @replay.run(calls, is_last)
-      :restart(arena) => @replay.restart(arena)
-    }
-  }
-
-  true
 }
 
 pub fn Trial.finish(take self) -> (Outcome, Heap) fails BadLine {
@@ -136,7 +121,7 @@ pub fn Trial.finish(take self) -> (Outcome, Heap) fails BadLine {
   outcome = Outcome {
     file_name: @file_name,
     arenas: @arenas.keys(),
-    call_count: @replay.call_count,
+    call_count: @replay.call_count(),
     has_resizes: @parser.has_resizes,
     survivors: @replay.survivors(),
     dropouts: @replay.dropouts,
@@ -145,12 +130,7 @@ pub fn Trial.finish(take self) -> (Outcome, Heap) fails BadLine {
   (outcome, (take @replay).into_heap())
 }
 
-fn run_batch(edit replay: Replay, edit batch: Calls, edit held_up: Deque<Task>, is_last: Bool) {
-  if held_up.is_empty() {
-    replay.run(batch, is_last)
-  } else {
-    held_up.push_back(:run(batch, is_last))
-  }
-
+fn run_batch(edit replay: Replay, edit batch: Calls, sequel: Sequel) {
+  replay.run(batch, sequel)
   batch.clear()
 }

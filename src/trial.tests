@@ -35,4 +35,5 @@ test "a trial that falls behind finds what it would from one batch, whenever it 
   expected = evidence_of(outcome_of("a.log", log, limits.bundles()))
   expect was_behind and found.findings() == expected.findings()
   expect found.longest_match?.mismatch == expected.longest_match?.mismatch
+  expect found.call_count == log.lines().count(line => line.contains("alloc"))
 }
