@@ -6,7 +6,7 @@
 // long ones most of their work.
 import ./bundle { Bundle }
 import ./search { Evidence, Limits }
-import ./tally { Tally }
+import ./tally { Reading, Tally }
 import ./trial { Outcome }
 
 // Changing files empties a core's caches, so it isn't worth it for less than this many bytes.
@@ -16,8 +16,7 @@ pub data Progress { file: Size, bytes_left: Size }
 
 pub data Shortlist { edition: Size, survivors: List<Bundle> }
 
-// A file has an `earlier` outcome if this is its second reading.
-pub type Assignment<Job> = open(file: Size, earlier: Outcome?) | resume(Job)
+pub type Assignment<Job> = open(file: Size, Reading) | resume(Job)
 
 // A failure holds the message for the user.
 pub type Ending = finished(Outcome) | failed(Text)
@@ -29,7 +28,6 @@ pub type Agenda<Job> {
   sizes: List<Size>,
   largest_size: Size,
   wave_count: Size,
-  unopened: List<Size>,  // In order.
   paused: List<(Progress, Job)> = [],
   first_unended: Size = 0,
   edition: Size = 0,  // Of the shortlist.
@@ -41,7 +39,6 @@ pub fn Agenda.new<Job>(take sizes: List<Size>, core_count: Int, limits: Limits) 
   Agenda {
     largest_size: sizes.max() else 0,
     wave_count: max(sizes.size / core_count, 1),
-    unopened: List.filled_by(sizes.size, file => Size(file)),
     tally: Tally.new(sizes.size, limits),
     sizes,
   }
@@ -49,7 +46,7 @@ pub fn Agenda.new<Job>(take sizes: List<Size>, core_count: Int, limits: Limits) 
 
 // The first few files each have a core at once.
 pub fn Agenda.scouts_needed<Job>(self, core_count: Int) -> Int {
-  min(@unopened[core_count..].count(file => @is_short(file)), core_count)
+  min(@tally.due[core_count..].count(file => @is_short(file)), core_count)
 }
 
 // Returns none if the other cores have all the work that's left.
@@ -59,8 +56,7 @@ pub fn Agenda.assign<Job>(edit self, is_scout: Bool) -> Assignment<Job>? {
     return :resume(@paused.swap_remove(at).1)
   }
 
-  @unopened.retain(other => other != file)
-  :open(file, @tally.outcomes[file])
+  :open(file, @tally.begin_reading(file))
 }
 
 // Returns the candidates that are still worth trying, unless the caller has the latest edition.
@@ -86,15 +82,14 @@ pub fn Agenda.end_file<Job>(edit self, file: Size, take ending: Ending) {
   @edition += 1
   match take ending {
     :finished(outcome) => if @failure is none {
-      for again in @tally.record(file, outcome) {
-        @unopened.insert(@unopened.partition_point(other => other < again), again)
+      @tally.end_reading(file, outcome)
+      while @first_unended < @sizes.size and @tally.has_been_read(@first_unended) {
+        @first_unended += 1
       }
-
-      while @tally.outcomes.get(@first_unended) is some(some(_)) { @first_unended += 1 }
     }
     :failed(message) => if not (@failure is some(other) and other.file < file) {
       @failure = Failure { file, message }
-      @unopened.retain(other => other < file)
+      @tally.cancel_from(file)
       @paused.retain(other => other.0.file < file)
     }
   }
@@ -107,22 +102,21 @@ pub fn Agenda.conclusion<Job>(self) -> Conclusion {
 
 fn Agenda.most_urgent<Job>(self) -> Progress? {
   var waiting = @paused.map(other => other.0)
-  if @unopened.first() is some(file) { waiting.push(Progress { file, bytes_left: @sizes[file] }) }
+  if @tally.due.first() is some(file) { waiting.push(Progress { file, bytes_left: @sizes[file] }) }
 
-  waiting.min_by(other => (not @has_been_read(other.file), @wave_of(other.file), -other.bytes_left))
+  waiting.min_by(
+    other => (not @tally.has_been_read(other.file), @wave_of(other.file), -other.bytes_left)
+  )
 }
 
-// If none can survive, a file helps only those after it, and they may be keeping every core from
-// its second reading.
+// If none can survive, a short file no longer helps the ones before it.
 fn Agenda.next_for_scout<Job>(self) -> Size? {
-  if not @tally.may_have_survivors() { return @unopened.first_where(file => @has_been_read(file)) }
+  if not @tally.may_have_survivors() { return @tally.next_second_reading() }
 
-  shortest = try @unopened.min_by(file => @sizes[file])
+  shortest = try @tally.due.min_by(file => @sizes[file])
   if @is_short(shortest) { shortest } else { none }
 }
 
 fn Agenda.is_short<Job>(self, file: Size) -> Bool { 2 * @sizes[file] <= @largest_size }
-
-fn Agenda.has_been_read<Job>(self, file: Size) -> Bool { @tally.outcomes[file] is not none }
 
 fn Agenda.wave_of<Job>(self, file: Size) -> Int { file * @wave_count / @sizes.size }

@@ -6,7 +6,8 @@ import ./bundle { Bundle }
 import ./heap { Heap }
 import ./parser { BadLine, Zero }
 import ./search { Evidence, Limits }
-import ./trial { Outcome, Trial }
+import ./tally { Reading }
+import ./trial { Trial }
 
 // With no path, it's standard input.
 pub data Input { name: Text, path: Path?, zero: Zero? = none }
@@ -15,10 +16,10 @@ pub data BadInput { message: Text }
 
 type Job {
   file: Size,
+  reading: Reading,
   reader: io.Reader,
   trial: Trial,
   edition_heeded: Size,
-  earlier: Outcome?,  // Of the first reading, whose candidates aren't tried again.
   has_more_lines: Bool = true,
 }
 
@@ -73,7 +74,7 @@ fn work(inputs: [Input], stats: [io.Stat?], is_scout: Bool) {
 
     {
       job = match take assignment {
-        :open(_, earlier) => open(file, inputs[file], stats[file], earlier)
+        :open(_, reading) => open(file, inputs[file], stats[file], reading)
         :resume(paused) => paused
       }
 
@@ -87,29 +88,19 @@ fn work(inputs: [Input], stats: [io.Stat?], is_scout: Bool) {
   }
 }
 
-fn open(file: Size, input: Input, first_stat: io.Stat?, take earlier: Outcome?) -> Job {
+fn open(file: Size, input: Input, first_stat: io.Stat?, take reading: Reading) -> Job {
   reader = io.reader_or_stdin(input.path)
-
-  // A file that has changed since its first reading is read afresh.
-  if earlier is not none and input.path is some(path) and io.stat(path) != first_stat {
-    earlier = none
-  }
-
+  reading.start_over_if(() => input.path is some(path) and io.stat(path) != first_stat)
   shortlist = Files.news_since(none) else panic("everything is news to a new job")
-  untried = if earlier?.tried() is some(tried) {
-    shortlist.survivors.flat_map(bundle => tried.missing_from(bundle))
-  } else {
-    shortlist.survivors
-  }
-
-  trial = Trial.new(input.name, untried, input.zero, SpareHeaps.reuse())
-  Job { file, reader, trial, edition_heeded: shortlist.edition, earlier }
+  candidates = reading.candidates_to_try(shortlist.survivors)
+  trial = Trial.new(input.name, candidates, input.zero, SpareHeaps.reuse())
+  Job { file, reading, reader, trial, edition_heeded: shortlist.edition }
 }
 
 // Carries on until the file ends, or another needs this core more. A scout never gives way.
 fn take_turn(take job: Job, is_scout: Bool) {
   while job.advance() {
-    if job.earlier is not none and job.trial.is_decided() { break }
+    if job.reading.may_stop_early(job.trial) { break }
     if Files.news_since(job.edition_heeded) is some(shortlist) {
       job.trial.keep_only(shortlist.survivors)
       job.edition_heeded = shortlist.edition
@@ -122,7 +113,7 @@ fn take_turn(take job: Job, is_scout: Bool) {
 
   (outcome, heap) = (take job.trial).finish()
   SpareHeaps.put_back(heap)
-  Files.end_file(job.file, :finished(job.earlier?.joined_with(outcome) else outcome))
+  Files.end_file(job.file, :finished(job.reading.whole_outcome(outcome)))
 }
 
 // Does a little of the work. Returns false if there was none left.

@@ -93,8 +93,8 @@ test "a second reading tries just the other candidates, unless the file has chan
   has_changed = each(false, true)
   if has_changed { Fs.files["a.log"] = copy "heap 8 128\n".bytes }
   with Files = Agenda<Job>.new([10], 1, limits), SpareHeaps = HeapPool {} {
-    var job = open(0, input, first_stat, earlier)
-    expect (job.earlier is none) == has_changed
+    var job = open(0, input, first_stat, :second(earlier))
+    expect (job.reading is :first) == has_changed
     _ = read_lines(edit job.reader, edit job.trial)
     expect Set.of(job.trial.finish().0.survivors) == Set.of(all[Int(not has_changed)..])
   }

@@ -77,9 +77,11 @@ pub fn Parser.parse(edit self, text: [u8], edit calls: Calls, restart: fn(edit C
   }
 }
 
+pub fn Parser.has_read_heap(self) -> Bool { @in_use is not none }
+
 // Call this at the end of the file.
 pub fn Parser.finish(self) fails BadLine {
-  if @in_use is none { fail BadLine { line_number: 1, problem: :no_heap } }
+  if not @has_read_heap() { fail BadLine { line_number: 1, problem: :no_heap } }
 }
 
 fn Parser.add_usual_lines(edit self, from: Int, to: Int, edit calls: Calls) fails BadLine {

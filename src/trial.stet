@@ -70,8 +70,9 @@ pub fn Trial.keep_only(edit self, candidates: [Bundle]) {
   @replay.keep_only(BundleSet.of(candidates))
 }
 
-// Whether it has begun, and has no candidate left.
-pub fn Trial.is_decided(self) -> Bool { not @arenas.is_empty() and not @replay.has_survivors() }
+pub fn Trial.has_begun(self) -> Bool { @parser.has_read_heap() }
+
+pub fn Trial.has_survivors(self) -> Bool { @replay.has_survivors() }
 
 // The text has to end at the end of a line or of the file.
 pub fn Trial.add_lines(edit self, text: [u8]) fails BadLine {
