@@ -5,8 +5,8 @@
 // together. Meanwhile scouts take the short files out of order, since any of those may save the
 // long ones most of their work.
 import ./bundle { Bundle }
-import ./search { Evidence, Limits }
-import ./tally { Reading, Tally }
+import ./search { Limits }
+import ./tally { Reading, Summary, Tally }
 import ./trial { Outcome }
 
 // Changing files empties a core's caches, so it isn't worth it for less than this many bytes.
@@ -20,7 +20,7 @@ pub type Assignment<Job> = open(file: Size, Reading) | resume(Job)
 
 // A failure holds the message for the user.
 pub type Ending = finished(Outcome) | failed(Text)
-pub type Conclusion = found(Evidence) | failed(Text)
+pub type Conclusion = found(Summary) | failed(Text)
 
 data Failure { file: Size, message: Text }
 
@@ -97,7 +97,7 @@ pub fn Agenda.end_file<Job>(edit self, file: Size, take ending: Ending) {
 
 // Call this when all the work is done.
 pub fn Agenda.conclusion<Job>(self) -> Conclusion {
-  if @failure is some(failure) { :failed(failure.message) } else { :found(@tally.conclusion()) }
+  if @failure is some(failure) { :failed(failure.message) } else { :found(@tally.summary()) }
 }
 
 fn Agenda.most_urgent<Job>(self) -> Progress? {

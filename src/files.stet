@@ -5,12 +5,12 @@ import ./agenda { Agenda, Progress }
 import ./bundle { Bundle }
 import ./heap { Heap }
 import ./parser { BadLine, Zero }
-import ./search { Evidence, Limits }
-import ./tally { Reading }
+import ./search { Limits }
+import ./tally { Reading, Summary }
 import ./trial { Trial }
 
 // With no path, it's standard input.
-pub data Input { name: Text, path: Path?, zero: Zero? = none }
+pub data Input { name: Text, path: Path? }
 
 pub data BadInput { message: Text }
 
@@ -34,7 +34,8 @@ fn HeapPool.reuse(edit self) -> Heap { @heaps.pop() else Heap.new() }
 
 fn HeapPool.put_back(edit self, take heap: Heap) { @heaps.push(heap) }
 
-pub fn examine(inputs: [Input], limits: Limits, max_cores: Int) -> Evidence fails BadInput {
+pub fn examine(inputs: [Input], limits: Limits, zero: Zero?, max_cores: Int) -> Summary
+    fails BadInput {
   stats = inputs.map(input => input.regular_stat())
   sizes = stats.map(stat => Size(stat?.size else 0))
 
@@ -46,11 +47,11 @@ pub fn examine(inputs: [Input], limits: Limits, max_cores: Int) -> Evidence fail
 
   with Files = take agenda, SpareHeaps = HeapPool {} {
     cores.each(min(core_count + scout_count, cores.most_threads), worker => {
-      work(inputs, stats, is_scout: worker >= core_count)
+      work(inputs, stats, zero, is_scout: worker >= core_count)
     })
 
     match Files.conclusion() {
-      :found(evidence) => evidence
+      :found(summary) => summary
       :failed(message) => fail BadInput { message }
     }
   }
@@ -65,7 +66,7 @@ fn Input.regular_stat(self) -> io.Stat? fails BadInput {
   if stat.kind is :file { stat } else { none }
 }
 
-fn work(inputs: [Input], stats: [io.Stat?], is_scout: Bool) {
+fn work(inputs: [Input], stats: [io.Stat?], zero: Zero?, is_scout: Bool) {
   while Files.assign(is_scout) is some(assignment) {
     file = match assignment {
       :open(number, _) => number
@@ -74,7 +75,7 @@ fn work(inputs: [Input], stats: [io.Stat?], is_scout: Bool) {
 
     {
       job = match take assignment {
-        :open(_, reading) => open(file, inputs[file], stats[file], reading)
+        :open(_, reading) => open(file, inputs[file], stats[file], reading, zero)
         :resume(paused) => paused
       }
 
@@ -88,12 +89,12 @@ fn work(inputs: [Input], stats: [io.Stat?], is_scout: Bool) {
   }
 }
 
-fn open(file: Size, input: Input, first_stat: io.Stat?, take reading: Reading) -> Job {
+fn open(file: Size, input: Input, first_stat: io.Stat?, take reading: Reading, zero: Zero?) -> Job {
   reader = io.reader_or_stdin(input.path)
   reading.start_over_if(() => input.path is some(path) and io.stat(path) != first_stat)
   shortlist = Files.news_since(none) else panic("everything is news to a new job")
   candidates = reading.candidates_to_try(shortlist.survivors)
-  trial = Trial.new(input.name, candidates, input.zero, SpareHeaps.reuse())
+  trial = Trial.new(input.name, candidates, zero, SpareHeaps.reuse())
   Job { file, reading, reader, trial, edition_heeded: shortlist.edition }
 }
 

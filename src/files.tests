@@ -3,34 +3,40 @@ import system { FakeDisk, FakeStdin }
 import ./candidate { Arena, Candidate }
 import ./fixtures { outcome_of }
 import ./model { random_candidate, random_log }
+import ./search { Evidence }
 
 const limits = Limits { header: 3, alignment: 4, split: 8 }
 
 with Fs, Disk, FileInfo, FileControl = FakeDisk.new()
 
-fn expect_same(evidence: Evidence, expected: Evidence) {
+fn expect_same(summary: Summary, expected: Evidence, arenas: Set<Arena>) {
+  evidence = summary.evidence
   expect evidence.findings() == expected.findings() and evidence.call_count == expected.call_count
 
   // The findings have the rest of the longest match, which may be bundled differently.
   expect evidence.longest_match.map(longest => (longest.file_name, longest.mismatch))
     == expected.longest_match.map(longest => (longest.file_name, longest.mismatch))
-  expect evidence.arenas.keys() == expected.arenas.keys()
+  expect summary.arenas == arenas.keys()
 }
 
 test "cores that take the files in any order find what one core would" {
   var rng = random.new(each(1, 2)), inputs = List<Input>(), expected = Evidence.new(limits)
+  var arenas = Set<Arena>()
   console = random_candidate(edit rng, 3, 4, 8)
   last_line = each("", "alloc 1 -> 999")
   for number, calls in each([4, 4, 4, 4, 4], [40, 1, 15, 0, 4]) {
-    name = "{number}.log"
-    text = random_log(edit rng, console, Arena { base: 8, size: 60 + number }, calls)
-      + (if number >= 2 { last_line } else { "" })
+    (name, arena) = ("{number}.log", Arena { base: 8, size: 60 + number })
+    text = random_log(edit rng, console, arena, calls) + (if number >= 2 { last_line } else { "" })
     Fs.files[name] = copy text.bytes
     inputs.push(Input { name, path: "./{name}" })
     expected.add(outcome_of(name, text, expected.survivors))
+    arenas.add(arena)
   }
 
-  simulate(only: [], () => expect_same(examine(inputs, limits, max_cores: 3), expected))
+  simulate(
+    only: [],
+    () => expect_same(examine(inputs, limits, none, max_cores: 3), expected, arenas),
+  )
 }
 
 test "the first missing file is reported before any file is opened" (is_missing: [Bool; 4]) {
@@ -42,7 +48,7 @@ test "the first missing file is reported before any file is opened" (is_missing:
     inputs.push(Input { name, path: "./{name}" })
   }
 
-  expect examine(inputs, limits, max_cores: 2) fails BadInput {
+  expect examine(inputs, limits, none, max_cores: 2) fails BadInput {
     message: "\"./{first}.log\": no such file or folder",
   }
 
@@ -52,7 +58,7 @@ test "the first missing file is reported before any file is opened" (is_missing:
 // A file from another console usually leaves no survivor, and then the order matters.
 test "files of any lengths show what they would if they were read in the order given" (seed: u32) {
   var rng = random.new(seed), inputs = List<Input>(), expected = Evidence.new(limits)
-  var first_bad: Text? = none
+  var first_bad: Text? = none, arenas = Set<Arena>()
   console = random_candidate(edit rng, 3, 4, 8)
   for number in 0..rng.between(2, 6) {
     name = "{number}.log"
@@ -74,13 +80,14 @@ test "files of any lengths show what they would if they were read in the order g
     }
 
     expected.add(outcome)
+    arenas.add(arena)
   }
 
   core_count = rng.between(1, 3)
   if first_bad is some(message) {
-    expect examine(inputs, limits, core_count) fails BadInput { message }
+    expect examine(inputs, limits, none, core_count) fails BadInput { message }
   } else {
-    expect_same(examine(inputs, limits, core_count), expected)
+    expect_same(examine(inputs, limits, none, core_count), expected, arenas)
   }
 }
 
@@ -93,7 +100,7 @@ test "a second reading tries just the other candidates, unless the file has chan
   has_changed = each(false, true)
   if has_changed { Fs.files["a.log"] = copy "heap 8 128\n".bytes }
   with Files = Agenda<Job>.new([10], 1, limits), SpareHeaps = HeapPool {} {
-    var job = open(0, input, first_stat, :second(earlier))
+    var job = open(0, input, first_stat, :second(earlier), none)
     expect (job.reading is :first) == has_changed
     _ = read_lines(edit job.reader, edit job.trial)
     expect Set.of(job.trial.finish().0.survivors) == Set.of(all[Int(not has_changed)..])

@@ -40,13 +40,13 @@ fn run(options: Options) -> Bool {
     split: options.max_split,
   }
 
-  zero = options.zero
-  var inputs = options.logs.map(file => Input { name: file.text(), path: file.path(), zero })
-  if inputs.is_empty() { inputs.push(Input { name: "stdin", path: none, zero }) }
-  evidence = examine(inputs, limits, cores.count()) catch bad {
+  var inputs = options.logs.map(file => Input { name: file.text(), path: file.path() })
+  if inputs.is_empty() { inputs.push(Input { name: "stdin", path: none }) }
+  summary = examine(inputs, limits, options.zero, cores.count()) catch bad {
     fail Failure.bad_input(bad.message)
   }
 
+  evidence = summary.evidence
   if evidence.longest_match is some(longest) {
     print(report.longest_match(evidence, limits, longest))
     return false
@@ -54,8 +54,7 @@ fn run(options: Options) -> Bool {
 
   survivors = evidence.findings().finalists.map(finalist => finalist.family)
   print(report.survivors(evidence, limits, survivors))
-  if experiment.suggest(survivors, evidence.arenas.keys(), evidence.has_resizes)
-      is some(suggested) {
+  if experiment.suggest(survivors, summary.arenas, evidence.has_resizes) is some(suggested) {
     print("\n{report.experiment(suggested, evidence.has_resizes)}")
   } else if member_count(survivors) > 1 {
     print("\n{report.no_experiment}")

@@ -1,8 +1,6 @@
 // Says which candidates to try, and finds the ones that get furthest through all of the files.
 import ./bundle { Bundle, BundleSet, copies, copies_giving }
-import ./candidate {
-  Alignment, Answer, Arena, Candidate, End, Header, Merge, Resize, Search, Threshold,
-}
+import ./candidate { Alignment, Answer, Candidate, End, Header, Merge, Resize, Search, Threshold }
 import ./policies { Policies, Resizes }
 import ./replay { Dropouts, Mismatch }
 import ./trial { Outcome }
@@ -37,7 +35,6 @@ pub data LongestMatch {
 pub type Evidence {
   pub readonly call_count: Size = 0,
   pub readonly has_resizes: Bool = false,
-  pub readonly arenas: Set<Arena> = Set(),
   pub readonly survivors: List<Bundle>,
   pub readonly longest_match: LongestMatch? = none,
 }
@@ -156,11 +153,7 @@ pub fn Evidence.add(edit self, outcome: Outcome) {
 
   @call_count += outcome.call_count
   @has_resizes = @has_resizes or outcome.has_resizes
-  @arenas.extend(outcome.arenas)
 }
-
-// The experiment depends on their order, which should be that of the files as they were given.
-pub fn Evidence.reorder_arenas(edit self, arenas: [Arena]) { @arenas = Set.of(arenas) }
 
 pub fn Evidence.findings(self) -> Findings {
   claim result.matched == (@longest_match?.matched else @call_count)

@@ -5,10 +5,14 @@
 // survive the ones before it. If a later file had it skip some of those, it's due a second reading,
 // which tries just them.
 import ./bundle { Bundle }
+import ./candidate { Arena }
 import ./search { Evidence, Limits }
 import ./trial { Outcome, Trial }
 
 pub type Reading = first | second(earlier: Outcome)
+
+// The arenas are in the order that the files were given, since the experiment depends on that.
+pub data Summary { evidence: Evidence, arenas: List<Arena> }
 
 pub type Tally {
   pub readonly due: List<Size>,  // The files that wait for a reading to begin, in order.
@@ -116,12 +120,11 @@ fn Tally.outcome_of(self, file: Size) -> read Outcome {
 }
 
 // Every file has to have ended, and had any second reading.
-pub fn Tally.conclusion(self) -> Evidence {
-  if not @may_have_survivors() { return @ordered }
-
-  var evidence = copy @pooled
-  evidence.reorder_arenas(
-    @outcomes.flat_map(outcome => (outcome else panic("it has ended")).arenas)
-  )
-  evidence
+pub fn Tally.summary(self) -> Summary {
+  var arenas = Set<Arena>()
+  for file in 0..@outcomes.size { arenas.extend(@outcome_of(file).arenas) }
+  Summary {
+    evidence: if @may_have_survivors() { @pooled } else { @ordered },
+    arenas: arenas.keys(),
+  }
 }

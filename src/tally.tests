@@ -23,8 +23,20 @@ test "a file that a later one narrowed is read again, just if none survives" {
 
   expect tally.due == [0] and tally.next_second_reading() == 0
   tally.read(0, log_with_header(header))
-  longest = try tally.conclusion().longest_match
+  longest = try tally.summary().evidence.longest_match
   expect tally.due.is_empty() and (longest.file_name, longest.matched) == ("1.log", 1)
+}
+
+test "each arena is listed once, in the order given, whichever file ends first" {
+  logs = [
+    "heap 0 64\nalloc 1 -> 2",
+    "\nheap 0 32\nheap 0 64\n{each("", "alloc 1 -> 99")}",
+    "heap 0 8",
+  ]
+  var tally = Tally.new(logs.size, limits)
+  for file in each([0, 1, 2], [2, 1, 0], [1, 2, 0]) { tally.read(file, logs[file]) }
+  while tally.next_second_reading() is some(file) { tally.read(file, logs[file]) }
+  expect tally.summary().arenas == [64, 32, 8].map(size => Arena { base: 0, size })
 }
 
 test "only a second reading stops early, and not before its first heap" {
