@@ -6,11 +6,25 @@
 // the request, and if the log shows that it did move, the last is the free of the old block.
 import ./candidate { Answer, Number }
 
-// What stands in the place of the request in a free and in a resize's first step, and of a
-// refusal's address.
+// What stands in the place of a request that isn't one.
 pub const freeing = -1
-pub const resizing = -3
+pub const unusual = -2   // A line that the scanner leaves to the parser. It's never in a batch.
+pub const resizing = -3  // A resize's first step.
+
+// What stands in the place of a refusal's address.
 pub const refused = -1
+
+pub type Step =
+  | free(address: Int)
+  | allocate(request: Number, logged: Answer)
+  | resize(address: Int, request: Number, logged: Answer)
+
+// What's decided at a resize's first step, and how many steps that finishes. A block that stays has
+// no use for its request's.
+pub table Fate | steps_done: Size {
+  moves        | 1
+  stays        | 2
+}
 
 // Some steps that are on consecutive lines.
 data Stretch { first_step: Size, calls_before: Size, line_number: Size }
@@ -20,6 +34,12 @@ pub type Calls {
   pub readonly addresses: List<Int> = [],
   pub readonly call_count: Size = 0,
   stretches: List<Stretch> = [],
+}
+
+// How many steps this one finishes, if it goes as the log says.
+pub inline fn Step.steps_done(self) -> Size {
+  :resize(address, _, logged) = self else return 1
+  (if logged == address { Fate.stays } else { Fate.moves }).steps_done
 }
 
 pub fn Calls.new() -> Calls { Calls {} }
@@ -75,7 +95,14 @@ pub fn Calls.clear(edit self) {
   @call_count = 0
 }
 
-pub fn Calls.answer(self, step: Size) -> Answer {
+pub inline fn Calls.step(self, at: Size) -> Step {
+  (request, address) = (@requests[at], @addresses[at])
+  if request == freeing { return :free(address) }
+  if request == resizing { return :resize(address, @requests[at + 1], @answer(at + 1)) }
+  :allocate(request, @answer(at))
+}
+
+inline fn Calls.answer(self, step: Size) -> Answer {
   if @addresses[step] == refused { none } else { @addresses[step] }
 }
 

@@ -2,6 +2,7 @@
 // have the same blocks at the same addresses. Only the last block's size may differ, since each
 // header and alignment trims the arena's end in its own way. The heap is kept at the shortest.
 import ./bundle { Bundle, BundleSet, copies }
+import ./calls { Fate, Step }
 import ./candidate { Answer, Arena, Candidate, Merge, Number, Offset, Resize, Search, Span }
 import ./heap { Heap }
 import ./policies { Policies, Resizes }
@@ -33,10 +34,11 @@ pub type Move =
   | trim(spare_start: Offset, joins_above: Bool)
   | grow(leftover_start: Offset?)
 
-// How many steps a move finishes. A resized block that stays has no use for its request's step.
+// How many steps a move finishes.
 pub table steps_done(move: Move) -> Size {
   :sweep                           => 0
-  :keep or :trim(_, _) or :grow(_) => 2
+  :leave                           => Fate.moves.steps_done
+  :keep or :trim(_, _) or :grow(_) => Fate.stays.steps_done
   else                             => 1
 }
 
@@ -82,8 +84,18 @@ pub fn Cohort.take_over(self, edit heap: Heap) {
   heap.move_end(@terms.heap_size)
 }
 
-// Asks each candidate what it would do with a request, and leaves the heap as it was.
-pub fn Cohort.vote_on_request(self, request: Number, logged: Answer, edit heap: Heap) -> Votes {
+// Asks each candidate what it would do at a step, and leaves the heap as it was.
+pub fn Cohort.vote(self, step: Step, edit heap: Heap) -> Votes {
+  claim every candidate: Candidate { result.cast_by(candidate) == copies(@bundles, candidate) }
+
+  match step {
+    :allocate(request, logged) => @vote_on_request(request, logged, edit heap)
+    :free(address) => @vote_on_free(address, heap)
+    :resize(address, request, logged) => @vote_on_resize(address, request, logged, edit heap)
+  }
+}
+
+fn Cohort.vote_on_request(self, request: Number, logged: Answer, edit heap: Heap) -> Votes {
   claim every candidate: Candidate { result.cast_by(candidate) == copies(@bundles, candidate) }
 
   var votes = Votes {}, choices = List<(Span?, Policies)>()
@@ -128,7 +140,7 @@ pub fn Cohort.vote_on_request(self, request: Number, logged: Answer, edit heap: 
   votes
 }
 
-pub fn Cohort.vote_on_free(self, address: Int, heap: Heap) -> Votes {
+fn Cohort.vote_on_free(self, address: Int, heap: Heap) -> Votes {
   claim every candidate: Candidate { result.cast_by(candidate) == copies(@bundles, candidate) }
 
   block = heap.used_block_at(address - @terms.first_address)
@@ -169,8 +181,8 @@ pub fn Cohort.vote_on_free(self, address: Int, heap: Heap) -> Votes {
   votes
 }
 
-// Asks each candidate whether a resized block stays, and leaves the heap as it was.
-pub fn Cohort.vote_on_resize(
+// Asks only whether the block stays.
+fn Cohort.vote_on_resize(
   self,
   address: Int,
   request: Number,
@@ -209,22 +221,24 @@ pub fn Cohort.vote_on_resize(
   votes
 }
 
-// Makes the move that all of the cohort voted for.
-pub fn Cohort.make_move(self, move: Move, request: Int, address: Int, edit heap: Heap) {
+// Makes the move that all of the cohort voted for at this step.
+pub fn Cohort.make_move(self, move: Move, step: Step, edit heap: Heap) {
   shortest = @bundles.first_where(bundle => bundle.heap_size(@arena) == heap.size)
     else panic("the heap's size is one of the bundles'")
   rules = shortest.example()
-  match move {
-    :refuse | :leave | :keep => {}
-    :sweep => heap.sweep()
-    :allocate(hole_start, _) => {
+  match (move, step) {
+    (:refuse | :leave | :keep, _) => {}
+    (:sweep, _) => heap.sweep()
+    (:allocate(hole_start, _), :allocate(request, _)) => {
       hole = heap.hole_at(hole_start) else panic("the search found it")
       (block, leftover) = rules.divide(hole, rules.block_size(request))
       heap.allocate(heap.setup.searches, hole, block, leftover)
     }
-    :free(_, _) => heap.free(heap.setup.searches, address - @terms.first_address, rules.merge)
-    :trim(_, _) | :grow(_) =>
+    (:free(_, _), :free(address)) =>
+      heap.free(heap.setup.searches, address - @terms.first_address, rules.merge)
+    (:trim(_, _) | :grow(_), :resize(address, request, _)) =>
       heap.resize_in_place(address - @terms.first_address, rules.block_size(request), rules)
+    else => panic("each kind of step has its own moves")
   }
 }
 

@@ -4,11 +4,13 @@
 // They start in a map. Once there have been enough calls to pay for it, they move to a bitmap of
 // the arena, and the map keeps only those that are repeated, misaligned or outside.
 import ./calls { freeing, refused }
-import ./candidate { Arena, Shift }
+import ./candidate { Answer, Arena, Shift }
 
 // This many are enough to show how the addresses are aligned.
 const min_calls_for_bitmap = 200
 const bits_per_call = 4096
+
+const any_request = 1
 
 pub type InUse {
   pub readonly arena: Arena,
@@ -20,7 +22,8 @@ pub type InUse {
 
 pub fn InUse.new(arena: Arena) -> InUse { InUse { arena } }
 
-// Returns the position of the first call that frees an address that isn't in use, and stops there.
+// Takes requests and frees. Returns the position of the first that frees an address that isn't in
+// use, and stops there.
 pub fn InUse.follow(edit self, requests: [Int], addresses: [Int]) -> Size? {
   require requests.size == addresses.size
 
@@ -32,6 +35,12 @@ pub fn InUse.follow(edit self, requests: [Int], addresses: [Int]) -> Size? {
     if @words.is_empty() { @consider_bitmap(addresses[at]) }
     at += 1
   }
+}
+
+// Returns false if the block isn't in use. Only addresses matter here, so a resize is a free and
+// then a request that's given the block's new address, or its old one after a refusal.
+pub fn InUse.resize(edit self, address: Int, answer: Answer) -> Bool {
+  @follow([freeing, any_request], [address, answer else address]) is none
 }
 
 // Returns the address of the first bit.
@@ -55,7 +64,7 @@ fn flip_bits(
     if index >> 6 >= u64(words.size) { return at }
     edit word = words[Int(index >> 6)]
     bit = is_given << Int(index & 63)
-    expected = u64.wrap(requests[at] >> 63)  // Only a free's request is negative.
+    expected = u64.wrap(-Int(requests[at] == freeing))  // Only a free expects its bit to be set.
     if (word ^ expected) & bit != 0 { return at }
     word ^= bit
   }
@@ -83,7 +92,7 @@ fn InUse.consider_bitmap(edit self, latest: Int) {
 
   @words = List.filled(bit_count.ceil_div(64), u64(0))
   for address, count in replace(edit @counts, Map()) {
-    left = count - flip_bits(edit @words, @origin(), @shift, [1], [address])
+    left = count - flip_bits(edit @words, @origin(), @shift, [any_request], [address])
     if left > 0 { @counts[address] = left }
   }
 }

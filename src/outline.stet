@@ -9,7 +9,7 @@
 // of those touch, so each of the other holes is inside one of them.
 import cpu/simd512
 import ./bundle { Bundle }
-import ./calls { Calls, freeing, refused, resizing }
+import ./calls { Calls, Step }
 import ./candidate { Candidate, Number, Offset, Search, Span }
 import ./cohort { Cohort }
 import ./heap { Heap, Layout, Piece, Setup }
@@ -94,31 +94,32 @@ pub simd fn Outline.follow(edit self, calls: Calls, edit heap: Heap) -> Bool {
   simd512.enable()
   var at: Size = 0
   while at < calls.size() {
-    (request, address) = (calls.requests[at], calls.addresses[at])
-    start = address - @terms.first_address
-    at += 1
-    if request == freeing {
-      @free(heap.used_block_at(start), edit heap)
-    } else if request != resizing {
-      is_sure = if address == refused {
-        @refuse(request, edit heap)
-      } else {
-        @allocate(request, start, edit heap)
-      }
-
-      if not is_sure { return false }
-    } else if calls.addresses[at] == address {
-      if not @resize_in_place(heap.used_block_at(start), calls.requests[at], edit heap) {
-        return false
-      }
-
-      at += 1
-    } else if not @has_to_move(heap.used_block_at(start), calls.requests[at], heap) {
-      return false
-    }
+    step = calls.step(at)
+    if not @follow_step(step, edit heap) { return false }
+    at += step.steps_done()
   }
 
   true
+}
+
+inline fn Outline.follow_step(edit self, step: Step, edit heap: Heap) -> Bool {
+  match step {
+    :allocate(request, none) => @refuse(request, edit heap)
+    :allocate(request, some(address)) =>
+      @allocate(request, address - @terms.first_address, edit heap)
+    :free(address) => {
+      @free(heap.used_block_at(address - @terms.first_address), edit heap)
+      true
+    }
+    :resize(address, request, logged) => {
+      block = heap.used_block_at(address - @terms.first_address)
+      if logged == address {
+        @resize_in_place(block, request, edit heap)
+      } else {
+        @has_to_move(block, request, heap)
+      }
+    }
+  }
 }
 
 // Returns the least and the most that a request takes.

@@ -1,4 +1,5 @@
 import random { Rng }
+import ./calls { freeing, refused }
 import ./candidate { Arena, Resize }
 import ./fixtures { bundle_of }
 import ./games { Call, Sample, answered_by, batch_of, expect_model_outcomes, replay_in_batches }

@@ -6,10 +6,10 @@
 //   realloc 0x8008 40 -> 0x8028
 //   free 0x8028
 //   free 0                  # A null pointer, which any call may have in place of an address.
-import ./calls { Calls, freeing, refused }
+import ./calls { Calls, freeing, refused, unusual }
 import ./candidate { Answer, Arena, Number, Offset }
 import ./in_use { InUse }
-import ./scanner { Scanner, unusual }
+import ./scanner { Scanner }
 
 pub type Event =
   | start(Arena)
@@ -115,9 +115,7 @@ fn Parser.add_unusual_line(edit self, line: [u8], edit calls: Calls, restart: fn
     :free(address) => add_calls(line_number, [freeing], [Int(address)], edit @in_use, edit calls)
     :resize(address, request, answer) => {
       edit known = @in_use else fail BadLine { line_number, problem: :no_heap }
-      if known.follow([freeing, request], [address, answer else address]) is not none {
-        fail BadLine { line_number, problem: :not_resizable }
-      }
+      if not known.resize(address, answer) { fail BadLine { line_number, problem: :not_resizable } }
 
       calls.add_resize(line_number, address, request, answer)
     }

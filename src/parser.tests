@@ -1,28 +1,32 @@
 import random
-import ./calls { resizing }
 import ./plain_logs { Log }
 
 // There's a line number for each call.
 data Parsed { events: List<Event> = [], line_numbers: List<Size> = [] }
 
 fn Parsed.take_calls(edit self, edit calls: Calls) {
-  for at, request in calls.requests {
-    // A resize is read from its request, which is the second of its steps.
-    if request == resizing { continue }
-    if at > 0 and request == freeing and calls.calls_before(at) == calls.calls_before(at - 1) {
-      expect calls.resized(at - 1) == calls.addresses[at]
+  for at in 0..calls.size() {
+    step = calls.step(at)
+
+    // A resize is read from its first step, and its request and any free have to agree with that.
+    if at > 0 and calls.calls_before(at) == calls.calls_before(at - 1) {
+      :resize(address, request, answer) = @events[@events.size - 1] else panic("it has one step")
+      expect calls.line_number(at) == @line_numbers.last()
+      if calls.resized(at) is some(resized) {
+        expect resized == address and step == :allocate(request, answer)
+      } else {
+        expect calls.resized(at - 1) == address and step == :free(address)
+      }
+
       continue
     }
 
-    @events.push(
-      if request == freeing {
-        :free(calls.addresses[at])
-      } else if calls.resized(at) is some(address) {
-        :resize(address, request, calls.answer(at))
-      } else {
-        :allocate(request, calls.answer(at))
-      }
-    )
+    @events.push(match step {
+      :free(address) => :free(address)
+      :allocate(request, answer) => :allocate(request, answer)
+      :resize(address, request, answer) => :resize(address, request, answer)
+    })
+
     @line_numbers.push(calls.line_number(at))
   }
 

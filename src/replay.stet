@@ -8,7 +8,7 @@
 // If there are many, they all wait while an outline follows the log for them. They only have to
 // catch up if it comes to a call that it isn't sure of.
 import ./bundle { Bundle, BundleSet, copies }
-import ./calls { Calls, freeing, resizing }
+import ./calls { Calls }
 import ./candidate { Answer, Arena, Candidate, Number }
 import ./cohort { Cohort, copies_in, steps_done }
 import ./heap { Heap, Layout }
@@ -393,23 +393,11 @@ fn Replay.advance(
     at = unanimous.make_calls(cohort.terms, calls, at, edit @heap)
     if at == calls.size() { return cohort }
 
-    is_resize = calls.requests[at] == resizing
-    asked = at + Int(is_resize)
-    (request, address, logged) = (calls.requests[asked], calls.addresses[at], calls.answer(asked))
-    var votes = if is_resize {
-      cohort.vote_on_resize(address, request, logged, edit @heap)
-    } else if request == freeing {
-      cohort.vote_on_free(address, @heap)
-    } else {
-      cohort.vote_on_request(request, logged, edit @heap)
-    }
-
+    step = calls.step(at)
+    var votes = cohort.vote(step, edit @heap)
     is_unanimous = votes.mismatches.is_empty() and votes.moves.size == 1
     if not votes.mismatches.is_empty() {
-      (matched, line_number) =
-        (@calls_before_backlog + calls.calls_before(at), calls.line_number(at))
-      mismatch = Mismatch { matched, line_number, resized: calls.resized(asked), request, logged }
-      @dropouts.push(Dropouts { mismatch, answers: take votes.mismatches })
+      @dropouts.push(Dropouts { mismatch: @mismatch_at(calls, at), answers: take votes.mismatches })
     }
 
     // The first move is made now. Those who voted for another will come back to this step.
@@ -433,8 +421,29 @@ fn Replay.advance(
       cohort.take_over(edit @heap)
     }
 
-    cohort.make_move(move, request, address, edit @heap)
+    cohort.make_move(move, step, edit @heap)
     at += steps_done(move)
+  }
+}
+
+fn Replay.mismatch_at(self, calls: Calls, at: Size) -> Mismatch {
+  (matched, line_number) = (@calls_before_backlog + calls.calls_before(at), calls.line_number(at))
+  match calls.step(at) {
+    :allocate(request, logged) => Mismatch {
+      matched,
+      line_number,
+      resized: calls.resized(at),
+      request,
+      logged,
+    }
+    :resize(address, request, logged) => Mismatch {
+      matched,
+      line_number,
+      resized: address,
+      request,
+      logged,
+    }
+    :free(_) => panic("a free has no answer to get wrong")
   }
 }
 

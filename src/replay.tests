@@ -1,5 +1,5 @@
 import random { Rng }
-import ./calls { refused }
+import ./calls { freeing, refused }
 import ./candidate { Candidate, End, Merge, Resize, Search }
 import ./fixtures { bundle_of }
 import ./games {

@@ -8,10 +8,7 @@
 // than 0. Any other line is only marked as unusual, for the general parser to read or reject.
 import masks
 import cpu/simd512
-import ./calls { freeing, refused }
-
-// What stands in the place of an unusual line's request.
-pub const unusual = -2
+import ./calls { freeing, refused, unusual }
 
 const window_size = 4096
 const max_lines = 256

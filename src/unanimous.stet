@@ -2,8 +2,8 @@
 // same move, and gives the logged answer. At any other call they stop, with the heap as it was
 // before that call, and leave it to a vote.
 import cpu/simd512
-import ./calls { Calls, freeing, refused, resizing }
-import ./candidate { Candidate, End, Number, Offset, Span }
+import ./calls { Calls, Fate, freeing, refused, resizing }
+import ./candidate { Answer, Candidate, End, Number, Offset, Span }
 import ./heap { Heap }
 import ./policies { Searches }
 import ./region { Block }
@@ -18,22 +18,28 @@ pub fn make_calls(terms: Terms, calls: Calls, from: Size, edit heap: Heap) -> Si
   loop {
     at += follow_stack(terms, calls.requests[at..], calls.addresses[at..], edit heap)
     at += follow_any(terms, calls.requests[at..], calls.addresses[at..], edit heap)
-    if calls.requests.get(at) != resizing { return at }
-    (request, logged) = (calls.requests[at + 1], calls.addresses[at + 1])
-    at += try_resize(terms, calls.addresses[at], request, logged, edit heap) else return at
+    if at == calls.size() { return at }
+    :resize(address, request, logged) = calls.step(at) else return at
+    fate = try_resize(terms, address, request, logged, edit heap) else return at
+    at += fate.steps_done
   }
 }
 
-// Returns how many steps it made: just the resize's first if the block has to move, and its request
-// too if the block stays.
-fn try_resize(terms: Terms, address: Int, request: Number, logged: Int, edit heap: Heap) -> Size? {
+// Resizes the block if it stays. If it moves, the next steps do that.
+fn try_resize(
+  terms: Terms,
+  address: Int,
+  request: Number,
+  logged: Answer,
+  edit heap: Heap,
+) -> Fate? {
   // Each candidate has the same plan for the block, which only stays if the log says so. Neither it
   // nor the hole above it is longer in any candidate's own heap.
   spec found = (old heap).used_block_at(address - terms.first_address)
   spec hole = (old heap).hole_at(found.end())
   spec plan = terms.rules.plan_resize(found, hole, terms.rules.block_size(request))
-  claim if result is some(steps) {
-    (if plan is :leave { steps == 1 } else { steps == 2 and logged == address })
+  claim if result is some(fate) {
+    (if plan is :leave { fate is :moves } else { fate is :stays and logged == address })
       and (terms.slack == 0 or (hole else found).end() != (old heap).size)
       and every candidate: Candidate {
         if terms.covers(candidate) {
@@ -53,13 +59,13 @@ fn try_resize(terms: Terms, address: Int, request: Number, logged: Int, edit hea
   }
 
   match terms.rules.plan_resize(block, above, size) {
-    :leave => return 1
+    :leave => return :moves
     :trim(_, _) if terms.disputes.joins_above and above is not none => return none
     else => if logged != address { return none }
   }
 
   heap.resize_in_place(block.start, size, terms.rules)
-  2
+  :stays
 }
 
 // Usually one search is left, so each has its own copy of the loop.
