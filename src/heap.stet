@@ -9,6 +9,7 @@ import ./by_address { ByAddress }
 import ./by_age { Age, ByAge }
 import ./by_size { BySize }
 import ./candidate { Alignment, Candidate, End, Merge, Offset, Search, Span }
+import ./layout { Layout, Piece }
 import ./policies { Searches }
 import ./region { Block, Region }
 
@@ -23,12 +24,6 @@ pub data Setup {
   max_size: Offset = 0,
   may_sweep: Bool = false,
 }
-
-// `freed_at` is 0 for a block that's in use. A newer hole has a higher one, if the searches care.
-pub data Piece { size: u32, freed_at: u32 }
-
-// All of a heap's state, in far less room than its bytes take.
-pub data Layout { pieces: List<Piece>, rover: Offset = 0 }
 
 pub type Heap {
   pub readonly setup: Setup = Setup {},
@@ -55,24 +50,6 @@ pub type Heap {
 
   // Where a block has since grown over a hole's start. There's no tag to be read there.
   overgrown: Set<u32> = Set(),
-}
-
-pub fn Layout.empty(size: Offset) -> Layout {
-  Layout { pieces: if size > 0 { [Piece { size: u32(size), freed_at: 1 }] } else { [] } }
-}
-
-// Returns it with each series of neighboring holes joined.
-fn Layout.swept(self) -> Layout {
-  var pieces = List<Piece>()
-  for piece in @pieces {
-    if piece.freed_at > 0 and edit pieces.last() is some(last) and last.freed_at > 0 {
-      last = Piece { size: last.size + piece.size, freed_at: max(last.freed_at, piece.freed_at) }
-    } else {
-      pieces.push(piece)
-    }
-  }
-
-  Layout { pieces, rover: @rover }
 }
 
 pub spec fn Heap.is_hole(self, span: Span) -> Bool {
@@ -131,9 +108,7 @@ simd fn Heap.lay_out(edit self, layout: Layout) {
     @by_address.restart(granule_shift, setup.smallest_block, setup.max_size)
   }
 
-  if uses_ages(setup.searches) {
-    @by_age.restart(layout.pieces.max_by(piece => piece.freed_at)?.freed_at else 0)
-  }
+  if uses_ages(setup.searches) { @by_age.restart(layout.age_count()) }
 
   if setup.searches.has(:best) { @by_size.restart(granule_shift) }
 
@@ -145,14 +120,14 @@ simd fn Heap.lay_out(edit self, layout: Layout) {
     invariant @is_whole()
 
     span = Span { start: @size, size: piece.size }
-    if piece.freed_at == 0 {
-      @region.mark(Block { span, is_free: false })
-    } else {
-      @add_hole(setup.searches, span, piece.freed_at - 1)
+    if piece.age() is some(age) {
+      @add_hole(setup.searches, span, age)
       if follows_hole { @note_unswept(span) }
+    } else {
+      @region.mark(Block { span, is_free: false })
     }
 
-    (@size, follows_hole) = (span.end(), piece.freed_at > 0)
+    (@size, follows_hole) = (span.end(), piece.age() is not none)
   }
 }
 
@@ -556,14 +531,15 @@ simd fn Heap.join_group(edit self, hole: Span) -> Span {
 inline fn Heap.read_pieces(self, edit at: Offset, end: Offset, edit pieces: List<Piece>) {
   while at < end {
     block = @region.block_at(at)
-    pieces.push(Piece { size: u32(block.span.size), freed_at: u32(Int(block.is_free)) })
+    size = block.span.size
+    pieces.push(if block.is_free { Piece.hole(size, 0) } else { Piece.used(size) })
     at = block.span.end()
   }
 }
 
 inline fn Heap.read_through(self, edit at: Offset, hole: Span, age: Age, edit pieces: List<Piece>) {
   @read_pieces(edit at, hole.start, edit pieces)
-  pieces.push(Piece { size: u32(hole.size), freed_at: u32(age + 1) })
+  pieces.push(Piece.hole(hole.size, age))
   at = hole.end()
 }
 

@@ -12,7 +12,8 @@ import ./bundle { Bundle }
 import ./calls { Calls, Step }
 import ./candidate { Candidate, Number, Offset, Search, Span }
 import ./cohort { Cohort }
-import ./heap { Heap, Layout, Piece, Setup }
+import ./heap { Heap, Setup }
+import ./layout { Layout, Piece }
 import ./overlay { Ages, Extent, Layer, Overlay }
 import ./policies { Policies, Resizes }
 import ./terms { Terms }
@@ -65,9 +66,9 @@ pub fn Outline.of(all: Cohort, layers: [Layer], edit heap: Heap) -> Outline? {
     rover: if overlay.is_rover_exact { overlay.rover } else { none },
   }
 
-  pieces = overlay.parts.map(part => Piece {
-    size: u32(part.span.size),
-    freed_at: if part.kind is :hole(age) { u32(age + 1) } else { 0 },
+  pieces = overlay.parts.map(part => match part.kind {
+    :hole(age) => Piece.hole(part.span.size, age)
+    :used(_) | :unsure => Piece.used(part.span.size)
   })
 
   heap.load(Setup { ..all.terms.setup, may_sweep: false }, Layout { pieces, rover: overlay.rover })

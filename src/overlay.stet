@@ -2,8 +2,10 @@
 //
 // They've all matched the same log, so their blocks in use begin at the same addresses. They differ
 // in where those blocks end, and in how the bytes between them are divided into holes.
+import ./by_age { Age }
 import ./candidate { Offset, Span }
-import ./heap { Layout, uses_ages }
+import ./heap { uses_ages }
+import ./layout { Layout }
 import ./terms { Terms }
 
 pub data Layer { terms: Terms, layout: Frozen<Layout> }
@@ -32,6 +34,8 @@ pub data Overlay {
 
 pub fn Ages.widen(edit self, from: Int, to: Int) { (@from, @to) = (min(@from, from), max(@to, to)) }
 
+fn Ages.is_empty(self) -> Bool { @from > @to }
+
 // The terms are those of all the layers together. Returns none if the heaps begin at different
 // addresses, or if a search would take their common holes in different orders.
 pub fn Overlay.of(layers: [Layer], terms: Terms) -> Overlay? {
@@ -54,13 +58,13 @@ pub fn Overlay.of(layers: [Layer], terms: Terms) -> Overlay? {
   Overlay { unsure_ages, rover, is_rover_exact: rovers.all(own => own == rover), parts }
 }
 
-// Visits each piece with its `freed_at`, and whether it's the last.
-inline fn Layer.each_piece(self, visit: fn(Span, u32, Bool)) {
+// Visits each piece with its age if it's a hole, and whether it's the last.
+inline fn Layer.each_piece(self, visit: fn(Span, Age?, Bool)) {
   var start: Offset = 0
   for at, piece in @layout.pieces {
     is_last = at == @layout.pieces.size - 1
     span = Span { start, size: if is_last { @terms.heap_size - start } else { Int(piece.size) } }
-    visit(span, piece.freed_at, is_last)
+    visit(span, piece.age(), is_last)
     start = span.end()
   }
 }
@@ -76,8 +80,13 @@ fn common_parts(layers: [Layer], heap_size: Offset) -> List<Part> {
   shortest = layers.first_where(layer => layer.terms.heap_size == heap_size)
     else panic("the heap's size is one of the layers'")
   var parts = List<Part>()
-  shortest.each_piece((span, freed_at, _) => {
-    kind: Kind = if freed_at > 0 { :hole(0) } else { :used(Extent { room: span.size, longest: 0 }) }
+  shortest.each_piece((span, age, _) => {
+    kind: Kind = if age is not none {
+      :hole(0)
+    } else {
+      :used(Extent { room: span.size, longest: 0 })
+    }
+
     parts.push(Part { span, kind })
   })
 
@@ -107,21 +116,22 @@ fn common_parts(layers: [Layer], heap_size: Offset) -> List<Part> {
 
 // Numbers the common holes from the oldest, and returns where the other holes come among them.
 fn set_ages(edit common: [Part], layers: [Layer]) -> Ages? {
-  var order: List<Size>? = none, unsure_ages = Ages {}, freed_at = List.filled(common.size, 0)
+  var order: List<Size>? = none, unsure_ages = Ages {}, own_ages = List.filled(common.size, 0)
   for layer in layers {
     if not uses_ages(layer.terms.setup.searches) { continue }
     var at: Size = 0, others = Ages {}
-    layer.each_piece((span, time, _) => {
-      if seek(common, edit at, span.start) { freed_at[at] = time } else { others.widen(time, time) }
+    layer.each_piece((span, hole_age, _) => {
+      age = hole_age else return
+      if seek(common, edit at, span.start) { own_ages[at] = age } else { others.widen(age, age) }
     })
 
-    holes = order.take() else holes_from_oldest(freed_at)
-    times = holes.map(hole => freed_at[hole])
-    if not times.is_sorted() { return none }
-    if others.to > 0 {
+    holes = order.take() else holes_from_oldest(common, own_ages)
+    ages = holes.map(hole => own_ages[hole])
+    if not ages.is_sorted() { return none }
+    if not others.is_empty() {
       unsure_ages.widen(
-        times.partition_point(time => time < others.from),
-        times.partition_point(time => time < others.to),
+        ages.partition_point(age => age < others.from),
+        ages.partition_point(age => age < others.to),
       )
     }
 
@@ -132,11 +142,11 @@ fn set_ages(edit common: [Part], layers: [Layer]) -> Ages? {
   unsure_ages
 }
 
-fn holes_from_oldest(freed_at: [Int]) -> List<Size> {
+fn holes_from_oldest(common: [Part], ages: [Int]) -> List<Size> {
   List
-    .filled_by(freed_at.size, at => Size(at))
-    .filter(at => freed_at[at] > 0)
-    .sorted_by(at => freed_at[at])
+    .filled_by(common.size, at => Size(at))
+    .filter(at => common[at].kind is :hole(_))
+    .sorted_by(at => ages[at])
 }
 
 fn with_gaps_unsure(common: [Part], heap_size: Offset) -> List<Part> {

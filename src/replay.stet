@@ -11,7 +11,8 @@ import ./bundle { Bundle, BundleSet, copies }
 import ./calls { Calls }
 import ./candidate { Answer, Arena, Candidate, Number }
 import ./cohort { Cohort, copies_in, steps_done }
-import ./heap { Heap, Layout }
+import ./heap { Heap }
+import ./layout { Layout }
 import ./outline { Outline }
 import ./overlay { Layer }
 import ./unanimous

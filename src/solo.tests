@@ -1,6 +1,7 @@
 // A heap that follows just one candidate's rules.
 import ./candidate { Answer, Arena, Candidate, Number }
-import ./heap { Heap, Layout, Setup }
+import ./heap { Heap, Setup }
+import ./layout { Layout }
 import ./policies { Searches }
 
 pub data Solo { candidate: Candidate, first_address: Int = 0, heap: Heap = Heap.new() }
