@@ -10,13 +10,13 @@
 import cpu/simd512
 import ./bundle { Bundle }
 import ./calls { Calls, Step }
-import ./candidate { Candidate, Number, Offset, Search, Span }
+import ./candidate { Candidate, Number, Offset, Plan, Search, Span }
 import ./cohort { Cohort }
 import ./heap { Heap, Setup }
 import ./layout { Layout, Piece }
 import ./overlay { Ages, Extent, Layer, Overlay }
-import ./policies { Policies, Resizes }
-import ./terms { Terms }
+import ./policies { Policies, Resizes, Searches }
+import ./terms { Terms, starts }
 
 // These are true of every hole that any candidate has in an unsure part.
 data Bounds { largest: Int = 0, start: Int = Int.max_value(), end: Int = 0, ages: Ages }
@@ -125,6 +125,10 @@ inline fn Outline.follow_step(edit self, step: Step, edit heap: Heap) -> Bool {
 
 // Returns the least and the most that a request takes.
 inline fn Outline.sizes(self, request: Number) -> (Int, Int) {
+  claim if (every shape in @shapes { @terms.covers(shape) }) {
+    every shape in @shapes { result.0 <= shape.block_size(request) <= result.1 }
+  }
+
   var least = @shapes[0].block_size(request), most = least
   if @terms.agrees_on_size(request) { return (least, most) }
   for shape in @shapes {
@@ -142,32 +146,60 @@ inline fn Outline.refuse(edit self, request: Number, edit heap: Heap) -> Bool {
   @bounds.largest < least and heap.surely_refuses(heap.setup.searches, least, @terms.slack)
 }
 
-// A hole that's chosen for the least size is chosen for any larger one that it fits.
 inline fn Outline.allocate(edit self, request: Number, start: Int, edit heap: Heap) -> Bool {
-  (searches, rules, (least, most)) = (heap.setup.searches, @terms.rules, @sizes(request))
-  if start < 0 or most > heap.size - start { return false }
-  hole = heap.agreed_hole(searches, Span { start, size: least }, rules.carve) else return false
-  if hole.size < most
-      or heap.slack_could_matter(searches, hole, least, @terms.slack)
-      or (least <= @bounds.largest
-        and Search.all.any(search => searches.has(search) and not @beats_unsure(search, hole))) {
-    return false
-  }
-
-  slack = @terms.slack_after(hole)
-  is_never_split = hole.size + slack - least < @terms.lowest_split
-  if is_never_split or (least == most and @terms.agrees_on_division(hole, most, slack)) {
+  (rules, (least, most)) = (@terms.rules, @sizes(request))
+  hole = @sure_choice(start, least, most, edit heap) else return false
+  if @divides_alike(hole, least, most) {
     (block, leftover) = rules.divide(hole, most)
     @use_hole(hole, block, leftover, edit heap)
     return block.start == start
   }
 
-  if @terms.disputes.carve or rules.carve is :high or hole.start != start { return false }
+  // They differ in where the block ends, so they only agree on its start if it's the hole's.
+  may_carve_high = @terms.disputes.carve or rules.carve is :high
+  if may_carve_high or hole.start != start { return false }
   age = @age_of(hole)
   @use_hole(hole, hole, none, edit heap)
   @cut_short(hole, least, request, age, edit heap)
   @rover = none
   true
+}
+
+// Returns the hole that every candidate chooses, for a block that's logged at this start. One
+// that's chosen for the least size is chosen for any larger one that it fits.
+inline fn Outline.sure_choice(self, start: Int, least: Int, most: Int, edit heap: Heap) -> Span? {
+  may_be_outside_heap = start < 0 or most > heap.size - start
+  if may_be_outside_heap { return none }
+
+  searches = heap.setup.searches
+  hole = try heap.agreed_hole(searches, Span { start, size: least }, @terms.rules.carve)
+  may_be_too_small = hole.size < most
+  if may_be_too_small { return none }
+  if heap.slack_could_matter(searches, hole, least, @terms.slack) { return none }
+  if @may_choose_unsure(searches, hole, least) { return none }
+  hole
+}
+
+// Whether some candidate may have a hole in an unsure part that fits, and that it prefers.
+inline fn Outline.may_choose_unsure(self, searches: Searches, hole: Span, least: Int) -> Bool {
+  least <= @bounds.largest
+    and Search.all.any(search => searches.has(search) and not @beats_unsure(search, hole))
+}
+
+// Whether every candidate starts the block and the leftover at the same places in this hole.
+inline fn Outline.divides_alike(self, hole: Span, least: Offset, most: Offset) -> Bool {
+  claim every candidate: Candidate, own: Span, size: Offset {
+    if result
+        and @terms.covers(candidate)
+        and 0 < least <= size <= most <= hole.size
+        and own.extends(hole, if hole.end() == @terms.heap_size { @terms.slack } else { 0 }) {
+      starts(candidate.divide(own, size)) == starts(@terms.rules.divide(hole, most))
+    }
+  }
+
+  slack = @terms.slack_after(hole)
+  is_never_split = hole.size + slack - least < @terms.lowest_split
+  is_never_split or (least == most and @terms.agrees_on_division(hole, most, slack))
 }
 
 // Whether a search prefers this hole to any that's in an unsure part.
@@ -191,16 +223,11 @@ inline fn Outline.use_hole(edit self, hole: Span, block: Span, leftover: Span?, 
 }
 
 inline fn Outline.free(edit self, block: Span, edit heap: Heap) {
-  (merge, disputes) = (@terms.rules.merge, @terms.disputes)
-  may_join_below = merge.joins_below or disputes.joins_below
-  may_join_above = merge.joins_above or disputes.joins_above
-  below = if may_join_below { heap.hole_before(block.start) } else { none }
-  above = if may_join_above { @hole_in_reach(block, heap) } else { none }
-  is_unsure = @extent_of(block).longest > block.size
-    or (may_join_below and @unsure_before(block.start, heap) is not none)
-    or (may_join_above and @unsure_at(block.end(), heap) is not none)
-    or (disputes.joins_below and below is not none)
-    or (disputes.joins_above and above is not none)
+  below = if @terms.may_join_below() { heap.hole_before(block.start) } else { none }
+  above = if @terms.may_join_above() { @hole_in_reach(block, heap) } else { none }
+  may_be_longer = @extent_of(block).longest > block.size
+  is_unsure =
+    may_be_longer or @may_join_unsure(block, heap) or @terms.disputes_joining(below, above)
 
   _ = @extents.swap_remove(block.start)
   if is_unsure {
@@ -210,10 +237,16 @@ inline fn Outline.free(edit self, block: Span, edit heap: Heap) {
   }
 
   for neighbor in [below, above] { _ = @forget(neighbor else continue) }
-  heap.free(heap.setup.searches, block.start, merge)
+  heap.free(heap.setup.searches, block.start, @terms.rules.merge)
   start = (below else block).start
   @hole_ages[start] = @new_age()
   for edge in [start, (above else block).end()] { @note_seam(edge, heap) }
+}
+
+// Whether some candidate may join a freed block to a hole in an unsure part.
+inline fn Outline.may_join_unsure(self, block: Span, heap: Heap) -> Bool {
+  (@terms.may_join_below() and @unsure_before(block.start, heap) is not none)
+    or (@terms.may_join_above() and @unsure_at(block.end(), heap) is not none)
 }
 
 fn Outline.has_to_move(self, block: Span, request: Number, heap: Heap) -> Bool {
@@ -236,31 +269,52 @@ inline fn Outline.resize_in_place(
   edit heap: Heap,
 ) -> Bool {
   (extent, above, (least, most)) = (@extent_of(block), @hole_in_reach(block, heap), @sizes(request))
-  if least == most
-      and @unsure_at(block.end(), heap) is none
-      and @terms.slack_after(above else block) == 0
+  has_one_size = least == most
+  if has_one_size
+      and @has_sure_room(block, above, heap)
       and @terms.agrees_on_plan(block, above, most) {
-    match @terms.rules.plan_resize(block, above, most) {
-      :leave => return false
-      :keep => {}
-      :trim(kept, spare) => {
-        for part in [kept, spare] { heap.cover(part) }
-        @free(spare, edit heap)
-      }
-      :grow(taken, leftover) => {
-        @use_hole(above else panic("a block only grows into a hole"), taken, leftover, edit heap)
-        heap.cover(block.joined_with(taken))
-      }
-    }
-
-    return true
+    return @follow_plan(block, above, @terms.rules.plan_resize(block, above, most), edit heap)
   }
 
-  if @terms.rules.resize is :move or max(request, 1) > extent.room { return false }
+  // Their plans may differ, so the block is only sure to stay if it's large enough in every heap.
+  some_always_move = @terms.rules.resize is :move
+  may_be_too_small = max(request, 1) > extent.room
+  if some_always_move or may_be_too_small { return false }
   if may_trim(@trimmers, extent, request) {
     @cut_short(block, min(least, block.size), request, @new_age(), edit heap)
     if above is some(hole) and may_trim(@joining_trimmers, extent, request) {
       @blur_hole(hole, edit heap)
+    }
+  }
+
+  true
+}
+
+// Whether a block and any hole above it have these sizes in every candidate's own heap.
+inline fn Outline.has_sure_room(self, block: Span, above: Span?, heap: Heap) -> Bool {
+  touches_unsure_part = @unsure_at(block.end(), heap) is not none
+  may_end_later = @terms.slack_after(above else block) > 0
+  not touches_unsure_part and not may_end_later
+}
+
+// Returns false if the block doesn't stay.
+inline fn Outline.follow_plan(
+  edit self,
+  block: Span,
+  above: Span?,
+  plan: Plan,
+  edit heap: Heap,
+) -> Bool {
+  match plan {
+    :leave => return false
+    :keep => {}
+    :trim(kept, spare) => {
+      for part in [kept, spare] { heap.cover(part) }
+      @free(spare, edit heap)
+    }
+    :grow(taken, leftover) => {
+      @use_hole(above else panic("a block only grows into a hole"), taken, leftover, edit heap)
+      heap.cover(block.joined_with(taken))
     }
   }
 

@@ -171,6 +171,34 @@ pub inline fn Terms.agrees_on_plan(self, block: Span, above: Span?, size: Int) -
   boldest.plan_resize(block, above, size) == @rules.plan_resize(block, above, size)
 }
 
+pub inline fn Terms.may_join_below(self) -> Bool {
+  claim every candidate: Candidate {
+    if @covers(candidate) and candidate.merge.joins_below { result }
+  }
+
+  @rules.merge.joins_below or @disputes.joins_below
+}
+
+pub inline fn Terms.may_join_above(self) -> Bool {
+  claim every candidate: Candidate {
+    if @covers(candidate) and candidate.merge.joins_above { result }
+  }
+
+  @rules.merge.joins_above or @disputes.joins_above
+}
+
+// Whether only some of the candidates may join a freed block to one of these holes.
+pub inline fn Terms.disputes_joining(self, below: Span?, above: Span?) -> Bool {
+  claim every candidate: Candidate {
+    if not result and @covers(candidate) {
+      (below is none or candidate.merge.joins_below == @rules.merge.joins_below)
+        and (above is none or candidate.merge.joins_above == @rules.merge.joins_above)
+    }
+  }
+
+  (@disputes.joins_below and below is not none) or (@disputes.joins_above and above is not none)
+}
+
 // Where a block starts, and its leftover.
 pub spec fn starts(parts: (Span, Span?)) -> (Offset, Offset?) { (parts.0.start, parts.1?.start) }
 
