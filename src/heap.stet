@@ -184,6 +184,8 @@ pub simd fn Heap.move_end(edit self, size: Offset) {
 }
 
 pub inline fn Heap.find_hole(edit self, search: Search, size: Int) -> Span? {
+  claim @size == old @size
+
   if size > @size { return none }
   match search {
     :first => @by_address.find(0, :up, size)
@@ -201,6 +203,8 @@ inline fn Heap.find_from_rover(edit self, size: Offset) -> Span? {
 }
 
 inline fn Heap.walk_from_rover(edit self, size: Offset) -> Span? {
+  claim @size == old @size
+
   @steps_left = min(@steps_left + steps_per_search, max_steps_left)
   var at = @rover
   while @steps_left > 0 {
@@ -210,9 +214,10 @@ inline fn Heap.walk_from_rover(edit self, size: Offset) -> Span? {
     @steps_left -= 1
   }
 
-  layout = @save()
+  (layout, old_size) = (@save(), @size)
   @walks_tags = false
   @lay_out(layout)
+  if @size != old_size { panic("a heap's layout covers it") }
   @find_from_rover(size)
 }
 

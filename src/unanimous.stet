@@ -33,6 +33,8 @@ fn try_resize(
   logged: Answer,
   edit heap: Heap,
 ) -> Fate? {
+  require heap.size == terms.heap_size
+
   // Each candidate has the same plan for the block, which only stays if the log says so. Neither it
   // nor the hole above it is longer in any candidate's own heap.
   spec found = (old heap).used_block_at(address - terms.first_address)
@@ -53,7 +55,7 @@ fn try_resize(
 
   block = heap.used_block_at(address - terms.first_address)
   (above, size) = (heap.hole_at(block.end()), terms.rules.block_size(request))
-  if terms.slack > 0 and (above else block).end() == heap.size { return none }
+  if terms.slack_after(above else block) > 0 { return none }
   if not terms.agrees_on_size(request) or not terms.agrees_on_plan(block, above, size) {
     return none
   }
@@ -70,7 +72,7 @@ fn try_resize(
 
 // Usually one search is left, so each has its own copy of the loop.
 simd fn follow_any(terms: Terms, requests: [Int], addresses: [Int], edit heap: Heap) -> Size {
-  require requests.size == addresses.size
+  require requests.size == addresses.size, heap.size == terms.heap_size
 
   simd512.enable()
   match terms.setup.searches.sole() {
@@ -92,7 +94,11 @@ inline fn follow(
   addresses: [Int],
   edit heap: Heap,
 ) -> Size {
+  proved require heap.size == terms.heap_size
+
   for at, request in requests {
+    invariant heap.size == terms.heap_size
+
     if at + lookahead < addresses.size {
       start = addresses[at + lookahead] - terms.first_address
       heap.prefetch(searches, start)
@@ -137,6 +143,9 @@ inline fn try_request(
   address: Int,
   edit heap: Heap,
 ) -> Bool {
+  proved require heap.size == terms.heap_size
+  claim heap.size == old heap.size
+
   // Each candidate would put the block at the logged address, and leave the same leftover, even if
   // this is the last hole and its own heap is longer.
   claim before Heap.allocate(found, _, chosen, given, rest) {
@@ -159,7 +168,7 @@ inline fn try_request(
   if terms.slack > 0 and heap.slack_could_matter(searches, hole, size, terms.slack) { return false }
 
   (block, leftover) = terms.rules.divide(hole, size)
-  slack = if hole.end() == heap.size { terms.slack } else { 0 }
+  slack = terms.slack_after(hole)
   if not terms.agrees_on_division(hole, size, slack) or block.start != start { return false }
   heap.allocate(searches, hole, block, leftover)
   true
