@@ -36,6 +36,14 @@ pub type Calls {
   stretches: List<Stretch> = [],
 }
 
+// Returns all ones for a free and 0 for a request, in one instruction. It can't take a resize.
+pub inline fn free_mask(request: Int) -> u64 {
+  claim if request == freeing { result == u64.max_value() }
+  claim if Number.of(request) is not none { result == 0 }
+
+  u64.wrap(request >> 63)
+}
+
 // How many steps this one finishes, if it goes as the log says.
 pub inline fn Step.steps_done(self) -> Size {
   :resize(address, _, logged) = self else return 1

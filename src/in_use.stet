@@ -3,7 +3,7 @@
 //
 // They start in a map. Once there have been enough calls to pay for it, they move to a bitmap of
 // the arena, and the map keeps only those that are repeated, misaligned or outside.
-import ./calls { freeing, refused }
+import ./calls { free_mask, freeing, refused }
 import ./candidate { Answer, Arena, Shift }
 
 // This many are enough to show how the addresses are aligned.
@@ -64,7 +64,7 @@ fn flip_bits(
     if index >> 6 >= u64(words.size) { return at }
     edit word = words[Int(index >> 6)]
     bit = is_given << Int(index & 63)
-    expected = u64.wrap(-Int(requests[at] == freeing))  // Only a free expects its bit to be set.
+    expected = free_mask(requests[at])  // Only a free expects its bit to be set.
     if (word ^ expected) & bit != 0 { return at }
     word ^= bit
   }
