@@ -34,5 +34,5 @@ None.
 - The longest match is counted across the files in the order given, from the first.
 - The first file that doesn't exist is reported before any is read. Otherwise, if several files are
   bad, the earliest one's error is reported.
-- If a file has changed by the time of its second reading, that reading is the one that counts.
+- If a file is read twice and has changed in between, the second reading counts.
 - An experiment uses one of the logged heaps, and never asks for 0 bytes.

@@ -9,6 +9,8 @@ import ./search { Evidence }
 const small_limits = "--max-header 8 --max-alignment 8 --max-split 16"
 
 const title_log: [u8] = embed "../examples/title.log"
+const experiment_log: [u8] = embed "../examples/experiment.log"
+const readme: [u8] = embed "../README.md"
 
 // With the title screen's log, this leaves only one candidate.
 const level_log = """
@@ -301,6 +303,16 @@ test "the limits can be raised to find a match" with scenarios {
 }
 
 // ---- Experiments ----
+
+test "README.md's example runs as it's shown, and ends with one survivor" with scenarios {
+  with_files([("title.log", title_log), ("experiment.log", experiment_log)], () => {
+    (first, second) = (run_command("title.log"), run_command("title.log experiment.log"))
+    expect second.stdout.starts_with("1 of")
+    for shown in [title_log, first.stdout.bytes, experiment_log, second.stdout.bytes] {
+      expect readme.contains(concat(["```\n", shown, "```\n"]))
+    }
+  })
+}
 
 test "two survivors get an experiment, whose log settles it" with scenarios {
   log = level_log.trim_suffix("alloc 1 -> 0x800100d0")
