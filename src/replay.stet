@@ -41,13 +41,11 @@ pub type Sequel = more_calls | restart(Arena) | end_of_file
 
 pub data Batch { calls: Calls, sequel: Sequel }
 
-// What becomes of the next batch.
 type Stage =
-  | keeping_up  // The cohorts replay it at once. There's no backlog.
-  // The outline follows it, as it has all of the backlog, while the cohorts wait.
-  | outlined(Outline)
-  | behind  // The outline has given up, so it joins the backlog until they catch up.
-  | ended   // There can't be one.
+  | keeping_up         // The cohorts replay each batch as it comes, so there's no backlog.
+  | outlined(Outline)  // The cohorts wait, and this has followed all of the backlog for them.
+  | behind             // The outline has given up, and the cohorts have the backlog to replay.
+  | ended              // The file has had its last calls.
 
 // A heap as it was before one of the batch's steps.
 data Checkpoint { layout: Frozen<Layout>, next_step: Size = 0 }
