@@ -97,8 +97,6 @@ inline fn follow(
   proved require heap.size == terms.heap_size
 
   for at, request in requests {
-    invariant heap.size == terms.heap_size
-
     if at + lookahead < addresses.size {
       start = addresses[at + lookahead] - terms.first_address
       heap.prefetch(searches, start)
